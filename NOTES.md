@@ -1,0 +1,40 @@
+# Notes
+
+## Open questions
+- **Does declining a full membership cost a position?** The brief protects only those who decline limited hours. Here no answer costs one, and nor does silence.
+- **How do the club's present members and its paper list get in?** The secretary enters them, with their real dates. That isn't an offer, so it isn't held to the limits or the order. The secretary is trusted to use it honestly, as with correcting a date or taking someone off the list.
+- **Does a limited member who is offered a full membership count twice in their own bands?** Yes. The brief counts each open offer as one more visitor, and that errs toward an emptier sauna.
+- **What about those who forget to log a visit?** The secretary may enter a head count for a sitting, and the higher of the two figures is used.
+
+## Rules that always hold
+1. No offer pushes a band over its limit. Each open offer and each new member counts as one more visitor, and so do the offers that are sent together.
+2. Nobody is offered hours ahead of someone who has waited longer and could be offered them.
+3. Only the person who was offered a place can accept or decline it. They can do so once, while it's open, and its terms never change.
+4. Declining limited hours never costs anyone their position for a full membership. Nor does accepting them, or letting the offer lapse.
+5. People join the list at its end. Only the secretary can enter or correct a date.
+6. Someone on the list becomes a member only by accepting an offer, and gets just the hours that it names.
+7. Only a member logs their own visits, once for each sitting, in their own hours.
+8. Only the secretary sets the bands, their limits and the head counts, and makes offers. Bands never overlap.
+
+### Who may see and do what
+| Who | Sees | Does |
+|-|-|-|
+| A visitor | The sign-in page | Creates an account |
+| Anyone with an account | The bands and how crowded they are, as numbers. The length of the list. Their own position, offers and visits | Joins or leaves the list, says which hours suit them, and answers their own offers |
+| A member | The same | Also logs their visits, and may resign |
+| The secretary | Also the whole list, the members and every offer, but not who came when | Sets bands and head counts, makes and withdraws offers, keeps the list and the register, and invites or disables people |
+| An admin | What the secretary does | Also gives out roles |
+
+## Other rules
+- Days and times are Helsinki's, wherever the reader is.
+- A band is a stretch of one weekday, so it has one *sitting* a week. Its hours and limit can be changed, but not its day.
+- A band's average is over its last four sittings before today. A sitting with no figure is left out if nobody logged a visit that whole day, as when the sauna was closed, or if the band hadn't been added yet. Otherwise it counts as 0.
+- A band with no figure for any of those sittings can't be offered. A full membership needs room in every band.
+- A member is new for 28 days after getting their hours, until every sitting in the average could include them.
+- A visit can be logged or taken back from the start of its sitting until 7 days later.
+- An offer is open through the 14th day after it's made. It's honored even if the band has filled up since.
+- Hours that someone declined or left unanswered aren't offered to them again until 8 weeks after that offer, so that the people behind them get a turn. A full membership and limited hours are counted apart.
+- Someone can have one open offer of each kind. Accepting a full membership, or leaving the list, withdraws the rest.
+- Limited hours are offered only to people who aren't members, and only in bands that they say would suit them.
+- Of two people with the same date, the one who was entered first is ahead.
+- A band can't be removed while it's in an open offer of limited hours, or is all that a limited member has.
