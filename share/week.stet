@@ -1,0 +1,50 @@
+// The days of the week, and the stretches of them that the secretary makes into bands.
+import time { TimeOfDay }
+
+pub table Weekday | label: Str  | short: Str {
+  monday          | "Monday"    | "Mon"
+  tuesday         | "Tuesday"   | "Tue"
+  wednesday       | "Wednesday" | "Wed"
+  thursday        | "Thursday"  | "Thu"
+  friday          | "Friday"    | "Fri"
+  saturday        | "Saturday"  | "Sat"
+  sunday          | "Sunday"    | "Sun"
+}
+
+const minutes_in_day = 1440
+
+// A time of day, in minutes since midnight.
+pub type Minute = Int where 0 <= it <= minutes_in_day
+
+// When a band is. It includes `from`, and ends just before `until`.
+pub data Slot { day: Weekday, from: Minute, until: Minute } where from < until
+
+// Returns none unless it ends after it begins. An end of 00:00 is the midnight that ends the day.
+pub fn slot_between(day: Weekday, from: TimeOfDay, until: TimeOfDay) -> Slot? {
+  start = minute_of(from)
+  end = if minute_of(until) == 0 { minutes_in_day } else { minute_of(until) }
+  if start < end { Slot { day, from: start, until: end } } else { none }
+}
+
+pub fn minute_of(clock: TimeOfDay) -> Minute { clock.hour * 60 + clock.minute }
+
+pub fn Slot.overlaps(self, other: Slot) -> Bool {
+  claim result == (@day == other.day and max(@from, other.from) < min(@until, other.until))
+
+  @day == other.day and @from < other.until and other.from < @until
+}
+
+// Sorting by this puts slots in the order of the week.
+pub fn Slot.order(self) -> Int { Int(@day) * minutes_in_day + @from }
+
+// As in "6–9" or "17:30–20".
+pub fn Slot.times(self) -> Text { "{clock_text(@from)}–{clock_text(@until)}" }
+
+// As in "Tue 17:30–20".
+pub fn Slot.label(self) -> Text { "{@day.short} {@times()}" }
+
+fn clock_text(minute: Minute) -> Text {
+  if minute % 60 == 0 { "{minute / 60}" } else { "{minute / 60}:{(minute % 60).zero_pad(2)}" }
+}
+
+expect Slot { day: :tuesday, from: 1025, until: 1440 }.label() == "Tue 17:05–24"

@@ -1,0 +1,53 @@
+// The secretary divides the week into bands, which everyone with an account can see.
+import calls
+import time { TimeOfDay }
+import server/backend { Staff, Tx, User }
+import ../share/week { Slot, Weekday }
+import ./clock
+import ./state { Band, Limit, State }
+
+pub data ListedBand { key id: Text, slot: Slot, limit: Limit }
+
+// Every band with its id, in the order of the week.
+pub fn in_order(db: State) -> List<(Text, Band)> {
+  db.bands.all().to_list().sorted_by(((_, band)) => band.slot.order())
+}
+
+export query list(_: User, db: State) -> List<ListedBand> {
+  in_order(db).map(((id, band)) => ListedBand { id, slot: band.slot, limit: band.limit })
+}
+
+// Adds the same hours on each of `days`, or else on none of them.
+export mutation add(
+  _: Staff,
+  edit db: State,
+  edit tx: Tx,
+  days: List<Weekday>,
+  from: TimeOfDay,
+  until: TimeOfDay,
+  limit: Limit,
+) {
+  if days.is_empty() {
+    fail calls.invalid("Choose at least one day.", field: "days")
+  }
+
+  for day in days {
+    id = tx.new_id()
+    slot = free_slot(db, id, day, from, until)
+    db.bands.insert(id, Band { slot, limit, added: clock.today(tx.now) })
+  }
+}
+
+// Refuses times that are backward, or that overlap any band other than `band_id`.
+fn free_slot(db: State, band_id: Str, day: Weekday, from: TimeOfDay, until: TimeOfDay) -> Slot {
+  slot = week.slot_between(day, from, until)
+    else fail calls.invalid("A band has to end after it begins.", field: "until")
+
+  for (id, other) in in_order(db) {
+    if id != band_id and other.slot.overlaps(slot) {
+      fail calls.invalid("That overlaps the band {other.slot.label()}.")
+    }
+  }
+
+  slot
+}

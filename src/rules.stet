@@ -1,0 +1,32 @@
+// The rules that run after every change, whichever mutation, job or sign-up made it. If one is
+// broken, nothing is saved. The mutations check first, so that they can say what's wrong.
+part of state
+
+pub State is saved_state.Stored {
+  keeps_members = true
+  keeps_jobs = true
+  staff_role = Role.secretary.rank()
+
+  fn rules(before: State, after: State, edit tx: saved_state.Tx) {
+    // A new table won't compile until it's listed here, and so has been thought about.
+    State { names, bands } = after
+    is_secretary = tx.role >= Role.secretary.rank()
+
+    only_own_name = names.all_changes(before.names, (id, _, _) => id == tx.user_id)
+    tx.guard_rule("only the secretary sets someone else's name", is_secretary or only_own_name)
+
+    same_bands = bands.all_changes(before.bands, (_, _, _) => false)
+    kept_bands = tx.keeps_rule("only the secretary sets the bands", is_secretary or same_bands)
+    proved require kept_bands
+
+    tx.guard_rule("bands never overlap", bands_stay_apart(before, after))
+  }
+}
+
+fn bands_stay_apart(before: State, after: State) -> Bool {
+  after.bands.all_new_values(
+    before.bands,
+    band => band.slot,
+    slot => after.bands.all().values().count(band => band.slot.overlaps(slot)) == 1,
+  )
+}
