@@ -28,6 +28,19 @@ h1 { font-size: 2rem }
 .pick input { margin: 0 }
 .pick:has(:checked) { border-color: var(--primary); background: var(--selected) }
 
+.band-choices { margin: .25rem 0 .5rem 1.6rem }
+
+/* The night-blue card that says where someone stands. */
+.hero {
+  display: grid; gap: .6rem; justify-items: start; align-content: center; min-height: 11rem;
+  padding: 1.75rem 2rem; border-radius: calc(var(--radius) * 1.5); color: #fff;
+  background: url(./lake.svg) right bottom / auto 100% no-repeat, var(--night);
+}
+.hero h2 { font-size: 1.7rem }
+.hero h2 strong { color: #ffc466 }
+.hero p { max-width: 30rem; color: #d4e6f4 }
+.hero .link { color: #d4e6f4 }
+
 /* Signing in */
 .welcome { display: grid; grid-template-columns: 3fr minmax(22rem, 2fr); align-items: center; min-height: 100dvh }
 .welcome-scene {

@@ -6,6 +6,7 @@ import ./account { joined, signed_in }
 import ./bands { at_hour }
 import ./main { play }
 import ./people { invited }
+import ./waiting
 
 // This fails if a user can see or change what's another's, or use what's only for staff. It finds
 // each export by itself, so keep it when you replace the example. If the app is meant to share
@@ -16,6 +17,7 @@ test "each route keeps users apart" with scenarios {
     :shared("/_calls/account/join"),
     :shared("/_calls/reset/*"),
     :shared("/_calls/bands/list"),
+    :shared_reply("/_calls/waiting/standing"),  // It counts everyone on the list.
   ])
 }
 
@@ -50,6 +52,7 @@ fn set_up_users(name: Str) -> Customer {
     (invited("clerk-{name}", :secretary), invited("left-{name}", :secretary))
   day = if name == access_test.names[0] { Weekday.monday } else { Weekday.tuesday }
   admin.send(Server.bands.add([day], at_hour(6), at_hour(9), 10))
+  user.send(Server.waiting.join())
   Customer {
     people: [user],
     staff: [copy admin, copy clerk],  // They may see every user's data.

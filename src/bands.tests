@@ -15,7 +15,7 @@ test "the secretary adds a band on several days, and they're listed in the week'
   play(() => {
     secretary = signed_in("admin")
     secretary.send(Server.bands.add([:tuesday], at_hour(18), at_hour(0), 12))
-    tab = secretary.open_tab("/")
+    tab = secretary.open_tab("/week")
     tab.click("Add bands")
     tab.click("Mon")
     tab.click("Tue")
@@ -45,7 +45,7 @@ test "a band that overlaps, runs backward or has no day is refused, along with t
 test "only the secretary adds bands, and a visitor can't see them" {
   play(() => {
     ann = joined("ann")
-    expect not ann.open_tab("/").is_visible("Add bands")
+    expect not ann.open_tab("/week").is_visible("Add bands")
     expect ann.send(Server.bands.add([:monday], at_hour(6), at_hour(9), 12)) fails e
       and e.kind is :forbidden
     expect anonymous().send(Server.bands.list()) fails e and e.kind is :signed_out

@@ -9,7 +9,7 @@ pub State is saved_state.Stored {
 
   fn rules(before: State, after: State, edit tx: saved_state.Tx) {
     // A new table won't compile until it's listed here, and so has been thought about.
-    State { names, bands } = after
+    State { names, bands, places: _ } = after
     is_secretary = tx.role >= Role.secretary.rank()
 
     only_own_name = names.all_changes(before.names, (id, _, _) => id == tx.user_id)
@@ -20,6 +20,12 @@ pub State is saved_state.Stored {
     proved require kept_bands
 
     tx.guard_rule("bands never overlap", bands_stay_apart(before, after))
+
+    kept_places = tx.keeps_rule(
+      "people join the list at its end, and change only their own place",
+      is_secretary or only_own_place(before, after, tx.user_id, clock.today(tx.now)),
+    )
+    proved require kept_places
   }
 }
 
@@ -29,4 +35,13 @@ fn bands_stay_apart(before: State, after: State) -> Bool {
     band => band.slot,
     slot => after.bands.all().values().count(band => band.slot.overlaps(slot)) == 1,
   )
+}
+
+fn only_own_place(before: State, after: State, user_id: Str, today: Date) -> Bool {
+  after.places.all_changes(before.places, (id, old_place, new_place) => {
+    if id != user_id { return false }
+    place = new_place else return true
+    earlier = old_place else return place.since == today
+    place.since == earlier.since and place.ticket == earlier.ticket
+  })
 }

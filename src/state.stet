@@ -5,7 +5,9 @@ import time { Date }
 import server/members
 import server/saved_state
 import server/store
+import ../share/hours { Wish }
 import ../share/week { Slot }
+import ./clock
 import ./roles { Role }
 
 // A form shows the message that follows each `where`.
@@ -17,12 +19,21 @@ pub type Limit = Int where 1 <= it <= 999, "Enter a limit from 1 to 999."
 // A stretch of the week, and the most visitors that it should have on average.
 pub data Band { slot: Slot, limit: Limit, added: Date }
 
+// Someone's place on the waiting list. Tickets go up, and settle a tie between equal dates.
+pub data Place { since: Date, ticket: Text, wish: Wish = Wish {} }
+
 pub type State {
   pub names: store.Table<Text, UserName> = store.Table(),  // by account id
   pub bands: store.Table<Text, Band> = store.Table(),
+  pub places: store.Table<Text, Place> = store.Table(),  // by account id
 }
 
 pub State is store.Tables
+
+// The waiting list with each person's id, starting with whoever has waited longest.
+pub fn State.line(self) -> List<(Text, Place)> {
+  @places.all().to_list().sorted_by(((_, place)) => (place.since.day_number(), place.ticket[..]))
+}
 
 pub const database = saved_state.Database<State>.new()
 

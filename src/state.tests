@@ -8,10 +8,16 @@ fn band_at(from_hour: Int, until_hour: Int, limit: Limit = 3) -> Band {
   Band { slot, limit, added: today }
 }
 
+fn days_ago(days: Int) -> Date { today.plus_days(-days) else never }
+fn place_since(days: Int) -> Place { Place { since: days_ago(days), ticket: "1" } }
+
+// Ann and then Bo are on the waiting list.
 fn sample_state() -> State {
   var sample = State {}
   sample.bands.put("morning", band_at(6, 9))
   sample.bands.put("evening", band_at(17, 20))
+  sample.places.put("ann", place_since(300))
+  sample.places.put("bo", place_since(200))
   sample
 }
 
@@ -40,4 +46,17 @@ test "bands may touch, but never overlap" {
   expect broken_by("secretary", club => club.bands.put("noon", band_at(9, 17))) == ""
   clash = each(band_at(8, 10), band_at(6, 9), band_at(7, 8), band_at(5, 21))
   expect broken_by("secretary", club => club.bands.put("noon", clash)).contains("never overlap")
+}
+
+test "people join the list at its end, and change only their own place" {
+  expect broken_by("cy", club => club.places.put("cy", place_since(0))) == ""
+  expect broken_by("bo", club => club.places.remove("bo")) == ""
+  expect broken_by("secretary", club => club.places.put("bo", place_since(400))) == ""
+
+  rule = "people join the list at its end"
+  expect broken_by("cy", club => club.places.put("cy", place_since(1))).contains(rule)
+  expect broken_by("bo", club => club.places.put("bo", place_since(400))).contains(rule)
+  expect broken_by("bo", club => club.places.remove("ann")).contains(rule)
+  jumped = Place { ..place_since(200), ticket: "0" }
+  expect broken_by("bo", club => club.places.put("bo", jumped)).contains(rule)
 }

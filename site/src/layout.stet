@@ -31,7 +31,8 @@ pub view Shell(children: view()) in Layout {
     <header>
       <a class="brand" href="/"><Icon name={icons.flame}/>"Room in the Sauna"</a>
       <nav>
-        <NavLink section="" label="The week" icon={icons.chart_column}/>
+        <NavLink section="" label="Home" icon={icons.house}/>
+        <NavLink section="week" label="The week" icon={icons.chart_column}/>
       </nav>
       <div class="row">
         <a class="account-link" href="/account" aria-label="Your account"><Avatar name={@name}/></a>

@@ -5,7 +5,7 @@ import ../../src/bands
 import ./band_forms { NewBandsDialog }
 import ./layout { Heading, Shell }
 
-view WeekScreen() at "/" in Shell {
+view WeekScreen() at "/week" in Shell {
   live listed = await Server.bands.list()
   live is_secretary = await Server.account.is_staff()
   var is_adding = false

@@ -1,0 +1,15 @@
+// The hours that someone would like.
+
+// Everyone on the list is waiting for a full membership. This says what they'd take meanwhile.
+pub type Meanwhile = any_band | chosen_bands | nothing
+
+// `band_ids` only matters with :chosen_bands.
+pub data Wish { meanwhile: Meanwhile = :any_band, band_ids: List<Text> = [] }
+
+pub fn Wish.suits(self, band_id: Str) -> Bool {
+  match @meanwhile {
+    :any_band => true
+    :chosen_bands => @band_ids.has(band_id)
+    :nothing => false
+  }
+}

@@ -1,0 +1,18 @@
+// Who may see and do what. Queries and mutations get people's rows from these functions, and don't
+// test the user themselves. An export that's only for the secretary takes `Staff`.
+import calls
+import server/backend { User }
+import ./state { Place, State }
+
+// ## The waiting list
+
+// The user's place, and its position, which is 1 for whoever has waited longest.
+pub fn own_position(db: State, user: User) -> (Int, Place)? {
+  line = db.line()
+  index = try line.find_where(((id, _)) => id == user.id)
+  (index + 1, line[index].1)
+}
+
+pub fn own_place(db: State, user: User) -> Place {
+  db.places.get(user.id) else fail calls.not_found("You aren't on the waiting list.")
+}
