@@ -18,6 +18,7 @@ h1 { font-size: 2rem }
 /* Forms */
 .short-form { max-width: 28rem }
 .field-row { display: grid; grid-template-columns: repeat(auto-fit, minmax(7.5rem, 1fr)); gap: .75rem }
+.row-buttons { display: flex; justify-content: end; gap: .25rem }
 .chips { display: flex; flex-wrap: wrap; gap: .4rem }
 
 /* A checkbox that's drawn as a chip. */

@@ -1,7 +1,7 @@
 // Who may see and do what. Queries and mutations get people's rows from these functions, and don't
 // test the user themselves. An export that's only for the secretary takes `Staff`.
 import calls
-import server/backend { User }
+import server/backend { Staff, User }
 import ./state { Place, State }
 
 // ## The waiting list
@@ -15,4 +15,10 @@ pub fn own_position(db: State, user: User) -> (Int, Place)? {
 
 pub fn own_place(db: State, user: User) -> Place {
   db.places.get(user.id) else fail calls.not_found("You aren't on the waiting list.")
+}
+
+pub fn whole_line(db: State, _: Staff) -> List<(Text, Place)> { db.line() }
+
+pub fn place_of(db: State, _: Staff, id: Str) -> Place {
+  db.places.get(id) else fail calls.not_found("They're no longer on the waiting list.")
 }

@@ -1,4 +1,5 @@
 // The club keeps Helsinki's time, wherever the server or the reader is.
+import calls
 import time { Date }
 import tzdata
 import zone { LocalTime }
@@ -7,6 +8,12 @@ const helsinki = tzdata.load("Europe/Helsinki") else panic("tzdata has every zon
 
 pub fn local(now: Moment) -> LocalTime { helsinki.to_local(now) }
 pub fn today(now: Moment) -> Date { local(now).date }
+
+pub fn check_not_future(date: Date, now: Moment) {
+  if date > today(now) {
+    fail calls.invalid("That date hasn't come yet.", field: "since")
+  }
+}
 
 expect "{today(time.parse("2027-01-09T21:59:00Z") else never)}" == "2027-01-09"
 expect "{today(time.parse("2027-01-09T22:00:00Z") else never)}" == "2027-01-10"

@@ -7,6 +7,7 @@ import ./home_screen
 import ./people_screen
 import ./reset_screens
 import ./sign_in { Welcome }
+import ./waiting_screen
 import ./week_screen
 
 const config = site.Config {}

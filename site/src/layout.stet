@@ -24,6 +24,7 @@ pub view Layout(children: view()) {
 // Goes around the screens that need an account.
 pub view Shell(children: view()) in Layout {
   live name = await Server.account.my_name()
+  live is_secretary = await Server.account.is_staff()
 
   task live { await Server.follow_changes() }
 
@@ -33,6 +34,9 @@ pub view Shell(children: view()) in Layout {
       <nav>
         <NavLink section="" label="Home" icon={icons.house}/>
         <NavLink section="week" label="The week" icon={icons.chart_column}/>
+        if @is_secretary {
+          <NavLink section="waiting" label="Waiting" icon={icons.list_ordered}/>
+        }
       </nav>
       <div class="row">
         <a class="account-link" href="/account" aria-label="Your account"><Avatar name={@name}/></a>

@@ -1,0 +1,83 @@
+// The secretary's view of the waiting list, and corrections to it.
+import calls { Edit, Seen }
+import fields
+import time { Date }
+import server/backend { After, Now, Staff, Tx }
+import ../share/hours { Wish }
+import ./access
+import ./account { UserName }
+import ./account_mail
+import ./bands
+import ./clock
+import ./people
+import ./state { Place, State }
+
+// What the secretary saw of a place before removing it.
+pub data Entry { id: Text, since: Date }
+
+pub data Row { key id: Text, position: Int, name: Text, since: Date, would_take: Text }
+pub Row is fields.Fields
+
+pub data WaitingList { today: Date, rows: List<Row> = [] }
+
+export query everyone(staff: Staff, db: State, now: Now) -> WaitingList {
+  var list = WaitingList { today: clock.today(now) }
+  for index, (id, place) in access.whole_line(db, staff) {
+    list.rows.push(Row {
+      id,
+      position: index + 1,
+      name: account.name_of(db, id),
+      since: place.since,
+      would_take: describe(db, place.wish),
+    })
+  }
+
+  list
+}
+
+fn describe(db: State, wish: Wish) -> Text {
+  if wish.meanwhile is :any_band { return "Any band" }
+  suitable = bands.in_order(db).filter(((id, _)) => wish.suits(id))
+  if suitable.is_empty() { return "Full membership only" }
+  suitable.map(((_, band)) => band.slot.label()).join(", ")
+}
+
+// Enters someone from the club's paper list, and invites them if they have no account.
+export mutation add(_: Staff, name: UserName, email: Text, since: Date) -> After<NewEntry, ()> {
+  account_mail.check_can_send()
+  After(NewEntry { name, email, since })
+}
+
+data NewEntry { name: UserName, email: Text, since: Date }
+
+NewEntry is backend.Change {
+  fn save(self, staff: Staff, edit db: State, edit tx: Tx) {
+    clock.check_not_future(@since, tx.now)
+    id = people.find_or_invite(staff, edit db, edit tx, @name, @email)
+    if db.places.has(id) {
+      fail calls.invalid("They're already on the list. You can correct their date there.")
+    }
+
+    db.places.insert(id, Place { since: @since, ticket: tx.new_id() })
+  }
+}
+
+export mutation set_date(
+  staff: Staff,
+  edit db: State,
+  edit tx: Tx,
+  id: Text,
+  change: Edit<Date>,
+) -> Date {
+  place = access.place_of(db, staff, id)
+  since = change.over(place.since)
+  clock.check_not_future(since, tx.now)
+  db.places.put(id, Place { ..place, since })
+  since
+}
+
+export mutation remove(staff: Staff, edit db: State, seen: Seen<Entry>) {
+  id = seen.value.id
+  seen.check_unchanged(Entry { id, since: access.place_of(db, staff, id).since })
+  db.places.remove(id)
+}
