@@ -1,4 +1,14 @@
-// The hours that someone would like.
+// The hours that someone has, is offered or would like.
+
+// Full hours include any band that's added later.
+pub type Hours = full | limited(band_ids: List<Text>)
+
+pub fn Hours.includes(self, band_id: Str) -> Bool {
+  match self {
+    :full => true
+    :limited(band_ids) => band_ids.has(band_id)
+  }
+}
 
 // Everyone on the list is waiting for a full membership. This says what they'd take meanwhile.
 pub type Meanwhile = any_band | chosen_bands | nothing

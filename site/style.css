@@ -42,6 +42,8 @@ h1 { font-size: 2rem }
 .hero p { max-width: 30rem; color: #d4e6f4 }
 .hero .link { color: #d4e6f4 }
 
+.membership { display: flex; flex-wrap: wrap; align-items: center; justify-content: space-between; gap: .75rem }
+
 /* Signing in */
 .welcome { display: grid; grid-template-columns: 3fr minmax(22rem, 2fr); align-items: center; min-height: 100dvh }
 .welcome-scene {

@@ -2,7 +2,7 @@
 // test the user themselves. An export that's only for the secretary takes `Staff`.
 import calls
 import server/backend { Staff, User }
-import ./state { Place, State }
+import ./state { Membership, Place, State }
 
 // ## The waiting list
 
@@ -21,4 +21,16 @@ pub fn whole_line(db: State, _: Staff) -> List<(Text, Place)> { db.line() }
 
 pub fn place_of(db: State, _: Staff, id: Str) -> Place {
   db.places.get(id) else fail calls.not_found("They're no longer on the waiting list.")
+}
+
+// ## Members
+
+pub fn own_membership(db: State, user: User) -> Membership? { db.memberships.get(user.id) }
+
+pub fn all_memberships(db: State, _: Staff) -> List<(Text, Membership)> {
+  db.memberships.all().to_list()
+}
+
+pub fn membership_of(db: State, _: Staff, id: Str) -> Membership {
+  db.memberships.get(id) else fail calls.not_found("They're no longer a member.")
 }

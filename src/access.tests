@@ -6,6 +6,7 @@ import ./account { joined, signed_in }
 import ./bands { at_hour }
 import ./main { play }
 import ./people { invited }
+import ./register { old_member }
 import ./waiting
 
 // This fails if a user can see or change what's another's, or use what's only for staff. It finds
@@ -54,9 +55,12 @@ fn set_up_users(name: Str) -> Customer {
   admin.send(Server.bands.add([day], at_hour(6), at_hour(9), 10))
   user.send(Server.waiting.join())
   Customer {
-    people: [user],
+    people: [user, old_member(admin, "member-{name}")],
     staff: [copy admin, copy clerk],  // They may see every user's data.
-    staff_only: ["/_calls/people/*", "/_calls/bands/add", "/_calls/waiting_list/*"],
+    staff_only: [
+      "/_calls/people/*", "/_calls/bands/add", "/_calls/waiting_list/*",
+      "/_calls/register/everyone", "/_calls/register/add", "/_calls/register/remove",
+    ],
     refused: [(signed_out, "/_calls/account/my_name"), (clerk, only_for_admins)],
     leavers: [(leaver, admin.new_call(Server.people.set_disabled(leaver_id, true)))],
   }

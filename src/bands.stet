@@ -2,6 +2,7 @@
 import calls
 import time { TimeOfDay }
 import server/backend { Staff, Tx, User }
+import ../share/hours { Hours }
 import ../share/week { Slot, Weekday }
 import ./clock
 import ./state { Band, Limit, State }
@@ -11,6 +12,13 @@ pub data ListedBand { key id: Text, slot: Slot, limit: Limit }
 // Every band with its id, in the order of the week.
 pub fn in_order(db: State) -> List<(Text, Band)> {
   db.bands.all().to_list().sorted_by(((_, band)) => band.slot.order())
+}
+
+// As in "Mon 6–9, Wed 6–9". A band that has been removed is left out.
+pub fn describe(db: State, hours: Hours) -> Text {
+  if hours is :full { return "Every band" }
+  included = in_order(db).filter(((id, _)) => hours.includes(id))
+  included.map(((_, band)) => band.slot.label()).join(", ")
 }
 
 export query list(_: User, db: State) -> List<ListedBand> {

@@ -86,6 +86,7 @@ pub fn find_or_invite(
 // Removes someone who hasn't accepted, which ends their link and frees their address.
 export mutation withdraw(staff: Staff, edit db: State, edit tx: Tx, id: Text) {
   if db.places.has(id) { fail calls.invalid("Take them off the waiting list first.") }
+  if db.memberships.has(id) { fail calls.invalid("End their membership first.") }
   members.withdraw_invitation(edit tx, id, members.as_staff(staff), database)
   db.names.remove(id)
 }

@@ -5,6 +5,7 @@ import ./account
 import ./account_mail
 import ./bands
 import ./people
+import ./register
 import ./reset
 import ./state { database }
 import ./waiting
@@ -22,6 +23,7 @@ pub fn add(edit router: backend.Router) {
   account.add_routes(edit router)
   bands.add_routes(edit router)
   people.add_routes(edit router)
+  register.add_routes(edit router)
   reset.add_routes(edit router)
   waiting.add_routes(edit router)
   waiting_list.add_routes(edit router)

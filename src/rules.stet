@@ -9,7 +9,7 @@ pub State is saved_state.Stored {
 
   fn rules(before: State, after: State, edit tx: saved_state.Tx) {
     // A new table won't compile until it's listed here, and so has been thought about.
-    State { names, bands, places: _ } = after
+    State { names, bands, places: _, memberships: _ } = after
     is_secretary = tx.role >= Role.secretary.rank()
 
     only_own_name = names.all_changes(before.names, (id, _, _) => id == tx.user_id)
@@ -26,6 +26,12 @@ pub State is saved_state.Stored {
       is_secretary or only_own_place(before, after, tx.user_id, clock.today(tx.now)),
     )
     proved require kept_places
+
+    kept_memberships = tx.keeps_rule(
+      "someone on the list becomes a member only by accepting an offer",
+      memberships_are_earned(before, after, tx.user_id, is_secretary),
+    )
+    proved require kept_memberships
   }
 }
 
@@ -43,5 +49,12 @@ fn only_own_place(before: State, after: State, user_id: Str, today: Date) -> Boo
     place = new_place else return true
     earlier = old_place else return place.since == today
     place.since == earlier.since and place.ticket == earlier.ticket
+  })
+}
+
+fn memberships_are_earned(before: State, after: State, user_id: Str, is_secretary: Bool) -> Bool {
+  after.memberships.all_changes(before.memberships, (id, old_membership, new_membership) => {
+    if new_membership is none { return is_secretary or id == user_id }
+    is_secretary and old_membership is none and not before.places.has(id)
   })
 }

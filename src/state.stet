@@ -5,7 +5,7 @@ import time { Date }
 import server/members
 import server/saved_state
 import server/store
-import ../share/hours { Wish }
+import ../share/hours { Hours, Wish }
 import ../share/week { Slot }
 import ./clock
 import ./roles { Role }
@@ -22,10 +22,14 @@ pub data Band { slot: Slot, limit: Limit, added: Date }
 // Someone's place on the waiting list. Tickets go up, and settle a tie between equal dates.
 pub data Place { since: Date, ticket: Text, wish: Wish = Wish {} }
 
+// `hours_since` is later than `joined` for a limited member who has become a full one.
+pub data Membership { hours: Hours, joined: Date, hours_since: Date }
+
 pub type State {
   pub names: store.Table<Text, UserName> = store.Table(),  // by account id
   pub bands: store.Table<Text, Band> = store.Table(),
-  pub places: store.Table<Text, Place> = store.Table(),  // by account id
+  pub places: store.Table<Text, Place> = store.Table(),            // by account id
+  pub memberships: store.Table<Text, Membership> = store.Table(),  // by account id
 }
 
 pub State is store.Tables
@@ -34,6 +38,8 @@ pub State is store.Tables
 pub fn State.line(self) -> List<(Text, Place)> {
   @places.all().to_list().sorted_by(((_, place)) => (place.since.day_number(), place.ticket[..]))
 }
+
+pub fn State.is_full_member(self, id: Str) -> Bool { @memberships.get(id)?.hours == some(:full) }
 
 pub const database = saved_state.Database<State>.new()
 

@@ -11,13 +11,18 @@ fn band_at(from_hour: Int, until_hour: Int, limit: Limit = 3) -> Band {
 fn days_ago(days: Int) -> Date { today.plus_days(-days) else never }
 fn place_since(days: Int) -> Place { Place { since: days_ago(days), ticket: "1" } }
 
-// Ann and then Bo are on the waiting list.
+fn full_since(days: Int) -> Membership {
+  Membership { hours: :full, joined: days_ago(days), hours_since: days_ago(days) }
+}
+
+// Aino is a member, and Ann and then Bo are on the waiting list.
 fn sample_state() -> State {
   var sample = State {}
   sample.bands.put("morning", band_at(6, 9))
   sample.bands.put("evening", band_at(17, 20))
   sample.places.put("ann", place_since(300))
   sample.places.put("bo", place_since(200))
+  sample.memberships.put("aino", full_since(900))
   sample
 }
 
@@ -59,4 +64,14 @@ test "people join the list at its end, and change only their own place" {
   expect broken_by("bo", club => club.places.remove("ann")).contains(rule)
   jumped = Place { ..place_since(200), ticket: "0" }
   expect broken_by("bo", club => club.places.put("bo", jumped)).contains(rule)
+}
+
+test "the secretary enters present members, but nobody from the list" {
+  expect broken_by("secretary", club => club.memberships.put("cy", full_since(90))) == ""
+  expect broken_by(each("aino", "secretary"), club => club.memberships.remove("aino")) == ""
+
+  rule = "only by accepting an offer"
+  expect broken_by("cy", club => club.memberships.put("cy", full_since(90))).contains(rule)
+  expect broken_by("secretary", club => club.memberships.put("bo", full_since(90))).contains(rule)
+  expect broken_by("bo", club => club.memberships.remove("aino")).contains(rule)
 }

@@ -21,6 +21,7 @@ export query standing(user: User, db: State, now: Now) -> Standing {
 // Joining again from a second device changes nothing, so it can't cost anyone their position.
 export mutation join(edit db: State, edit tx: Tx) {
   if db.places.has(tx.user_id) { return }
+  if db.is_full_member(tx.user_id) { fail calls.invalid("You're already a full member.") }
   place = Place { since: clock.today(tx.now), ticket: tx.new_id() }
   db.places.insert(tx.user_id, place)
 }

@@ -37,9 +37,8 @@ export query everyone(staff: Staff, db: State, now: Now) -> WaitingList {
 
 fn describe(db: State, wish: Wish) -> Text {
   if wish.meanwhile is :any_band { return "Any band" }
-  suitable = bands.in_order(db).filter(((id, _)) => wish.suits(id))
-  if suitable.is_empty() { return "Full membership only" }
-  suitable.map(((_, band)) => band.slot.label()).join(", ")
+  suitable = db.bands.all().keys().filter(id => wish.suits(id))
+  if suitable.is_empty() { "Full membership only" } else { bands.describe(db, :limited(suitable)) }
 }
 
 // Enters someone from the club's paper list, and invites them if they have no account.
@@ -54,6 +53,7 @@ NewEntry is backend.Change {
   fn save(self, staff: Staff, edit db: State, edit tx: Tx) {
     clock.check_not_future(@since, tx.now)
     id = people.find_or_invite(staff, edit db, edit tx, @name, @email)
+    if db.is_full_member(id) { fail calls.invalid("They're already a full member.") }
     if db.places.has(id) {
       fail calls.invalid("They're already on the list. You can correct their date there.")
     }

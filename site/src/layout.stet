@@ -36,6 +36,7 @@ pub view Shell(children: view()) in Layout {
         <NavLink section="week" label="The week" icon={icons.chart_column}/>
         if @is_secretary {
           <NavLink section="waiting" label="Waiting" icon={icons.list_ordered}/>
+          <NavLink section="members" label="Members" icon={icons.users}/>
         }
       </nav>
       <div class="row">
