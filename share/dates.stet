@@ -1,8 +1,12 @@
 // Dates in words. The page and the mail share these, so that they always agree.
 import time { Date }
+import ./week
 
 // As in "2 Mar 2027".
 pub fn in_full(date: Date) -> Text { "{date.day} {month(date)} {date.year}" }
+
+// As in "Tue 2 Mar".
+pub fn with_weekday(date: Date) -> Text { "{week.weekday_of(date).short} {date.day} {month(date)}" }
 
 fn month(date: Date) -> Str { time.month_names[date.month - 1].first_bytes(3) }
 

@@ -1,5 +1,5 @@
 // The days of the week, and the stretches of them that the secretary makes into bands.
-import time { TimeOfDay }
+import time { Date, TimeOfDay }
 
 pub table Weekday | label: Str  | short: Str {
   monday          | "Monday"    | "Mon"
@@ -10,6 +10,10 @@ pub table Weekday | label: Str  | short: Str {
   saturday        | "Saturday"  | "Sat"
   sunday          | "Sunday"    | "Sun"
 }
+
+pub fn weekday_of(date: Date) -> Weekday { Weekday.all[date.weekday() - 1] }
+
+expect weekday_of(Date { year: 2027, month: 3, day: 7 }) is :sunday
 
 const minutes_in_day = 1440
 

@@ -42,6 +42,9 @@ h1 { font-size: 2rem }
 .hero p { max-width: 30rem; color: #d4e6f4 }
 .hero .link { color: #d4e6f4 }
 
+.logbook { margin: 0; padding: 0; list-style: none }
+.logbook li { display: grid; grid-template-columns: 6rem 1fr; align-items: center; gap: .5rem; padding: .5rem 0 }
+.logbook li + li { border-top: 1px solid var(--border) }
 .membership { display: flex; flex-wrap: wrap; align-items: center; justify-content: space-between; gap: .75rem }
 
 /* Signing in */

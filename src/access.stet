@@ -1,8 +1,11 @@
 // Who may see and do what. Queries and mutations get people's rows from these functions, and don't
 // test the user themselves. An export that's only for the secretary takes `Staff`.
 import calls
+import time { Date }
 import server/backend { Staff, User }
-import ./state { Membership, Place, State }
+import ../share/week
+import ./clock
+import ./state { Membership, Place, State, days_to_log }
 
 // ## The waiting list
 
@@ -33,4 +36,24 @@ pub fn all_memberships(db: State, _: Staff) -> List<(Text, Membership)> {
 
 pub fn membership_of(db: State, _: Staff, id: Str) -> Membership {
   db.memberships.get(id) else fail calls.not_found("They're no longer a member.")
+}
+
+// ## Visits
+
+// Returns why someone may not log this visit or take it back, or none if they may. The logbook asks
+// this too, so the page offers only what the server would allow.
+pub fn visit_refusal(db: State, user_id: Str, now: Moment, date: Date, band_id: Str) -> Str? {
+  membership = db.memberships.get(user_id) else return "Only members can log visits."
+  band = db.bands.get(band_id) else return "That band has been removed."
+  if not membership.hours.includes(band_id) { return "That band isn't in your hours." }
+  if week.weekday_of(date) != band.slot.day { return "That band isn't on that day." }
+  if date < membership.joined { return "That was before you joined." }
+
+  age = time.days_between(date, clock.today(now))
+  if age > days_to_log {
+    return "A visit can only be logged or taken back for a week."
+  }
+
+  has_begun = age > 0 or (age == 0 and band.slot.from <= week.minute_of(clock.local(now).time))
+  if has_begun { none } else { "That sitting hasn't begun yet." }
 }

@@ -7,6 +7,18 @@ with scenarios, test_tabs
 
 pub fn at_hour(hour: Int) -> TimeOfDay { TimeOfDay.of(hour, 0, 0) else never }
 
+// Returns the new band's id.
+pub fn add_band(
+  secretary: TestClient,
+  day: Weekday,
+  from: Int,
+  until: Int,
+  limit: Limit = 10,
+) -> Text {
+  secretary.send(Server.bands.add([day], at_hour(from), at_hour(until), limit))
+  secretary.send(Server.bands.list()).map(band => band.id).max() else never
+}
+
 fn labels(reader: TestClient) -> List<Text> {
   reader.send(Server.bands.list()).map(band => band.slot.label())
 }

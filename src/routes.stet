@@ -8,6 +8,7 @@ import ./people
 import ./register
 import ./reset
 import ./state { database }
+import ./visits
 import ./waiting
 import ./waiting_list
 
@@ -25,6 +26,7 @@ pub fn add(edit router: backend.Router) {
   people.add_routes(edit router)
   register.add_routes(edit router)
   reset.add_routes(edit router)
+  visits.add_routes(edit router)
   waiting.add_routes(edit router)
   waiting_list.add_routes(edit router)
   backend.add_sign_out(edit router, database)

@@ -9,7 +9,7 @@ pub State is saved_state.Stored {
 
   fn rules(before: State, after: State, edit tx: saved_state.Tx) {
     // A new table won't compile until it's listed here, and so has been thought about.
-    State { names, bands, places: _, memberships: _ } = after
+    State { names, bands, places: _, memberships: _, visits: _ } = after
     is_secretary = tx.role >= Role.secretary.rank()
 
     only_own_name = names.all_changes(before.names, (id, _, _) => id == tx.user_id)
@@ -32,6 +32,12 @@ pub State is saved_state.Stored {
       memberships_are_earned(before, after, tx.user_id, is_secretary),
     )
     proved require kept_memberships
+
+    kept_visits = tx.keeps_rule(
+      "only a member logs their own visits, in their own hours",
+      only_own_visits(before, after, tx.user_id),
+    )
+    proved require kept_visits
   }
 }
 
@@ -56,5 +62,14 @@ fn memberships_are_earned(before: State, after: State, user_id: Str, is_secretar
   after.memberships.all_changes(before.memberships, (id, old_membership, new_membership) => {
     if new_membership is none { return is_secretary or id == user_id }
     is_secretary and old_membership is none and not before.places.has(id)
+  })
+}
+
+fn only_own_visits(before: State, after: State, user_id: Str) -> Bool {
+  after.visits.all_changes(before.visits, (key, _, _) => {
+    (_, band_id, member_id) = key
+    member_id == user_id
+      and before.memberships.get(user_id) is some(membership)
+      and membership.hours.includes(band_id)
   })
 }

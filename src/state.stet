@@ -1,7 +1,9 @@
 // What the server saves. rules.stet has the rules that every change has to follow.
+part logbook
 part rules
 
 import time { Date }
+import server/backend { User }
 import server/members
 import server/saved_state
 import server/store
@@ -30,6 +32,7 @@ pub type State {
   pub bands: store.Table<Text, Band> = store.Table(),
   pub places: store.Table<Text, Place> = store.Table(),            // by account id
   pub memberships: store.Table<Text, Membership> = store.Table(),  // by account id
+  visits: store.Table<VisitKey, Visit, store.InMemory, VisitIndexes> = store.Table(),
 }
 
 pub State is store.Tables

@@ -15,7 +15,7 @@ fn full_since(days: Int) -> Membership {
   Membership { hours: :full, joined: days_ago(days), hours_since: days_ago(days) }
 }
 
-// Aino is a member, and Ann and then Bo are on the waiting list.
+// Aino is a full member, Eino has the morning, and Ann and then Bo are on the waiting list.
 fn sample_state() -> State {
   var sample = State {}
   sample.bands.put("morning", band_at(6, 9))
@@ -23,6 +23,7 @@ fn sample_state() -> State {
   sample.places.put("ann", place_since(300))
   sample.places.put("bo", place_since(200))
   sample.memberships.put("aino", full_since(900))
+  sample.memberships.put("eino", Membership { ..full_since(90), hours: :limited(["morning"]) })
   sample
 }
 
@@ -74,4 +75,18 @@ test "the secretary enters present members, but nobody from the list" {
   expect broken_by("cy", club => club.memberships.put("cy", full_since(90))).contains(rule)
   expect broken_by("secretary", club => club.memberships.put("bo", full_since(90))).contains(rule)
   expect broken_by("bo", club => club.memberships.remove("aino")).contains(rule)
+}
+
+fn add_visit(edit club: State, band_id: Str, member_id: Str) {
+  club.visits.put((today, band_id, member_id), Visit { logged_at: Moment.epoch() })
+}
+
+test "only a member logs their own visits, in their own hours" {
+  expect broken_by("eino", club => add_visit(edit club, "morning", "eino")) == ""
+
+  rule = "logs their own visits"
+  expect broken_by("eino", club => add_visit(edit club, "evening", "eino")).contains(rule)
+  expect broken_by("ann", club => add_visit(edit club, "morning", "ann")).contains(rule)
+  forger = each("aino", "secretary")
+  expect broken_by(forger, club => add_visit(edit club, "morning", "eino")).contains(rule)
 }
