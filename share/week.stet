@@ -15,6 +15,18 @@ pub fn weekday_of(date: Date) -> Weekday { Weekday.all[date.weekday() - 1] }
 
 expect weekday_of(Date { year: 2027, month: 3, day: 7 }) is :sunday
 
+// The last `count` dates of this weekday, oldest first. Today is never one of them.
+pub fn Weekday.dates_before(self, today: Date, count: Int) -> List<Date> {
+  latest = (Int(weekday_of(today)) - Int(self) + 6) % 7 + 1
+  List.filled_by(count, i => latest + 7 * (count - 1 - i)).filter_map(age => today.plus_days(-age))
+}
+
+test "a weekday's recent dates are the ones in that many weeks before today" {
+  (day, today) = (Weekday.all[each(0..7)], Date { year: 2027, month: 3, day: each(1..=7) })
+  two_weeks = (today.plus_days(-14) else never).through(today.plus_days(-1) else never)
+  expect day.dates_before(today, 2) == two_weeks.filter(date => weekday_of(date) == day)
+}
+
 const minutes_in_day = 1440
 
 // A time of day, in minutes since midnight.

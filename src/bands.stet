@@ -2,27 +2,27 @@
 import calls
 import time { TimeOfDay }
 import server/backend { Staff, Tx, User }
+import ../share/crowd { Limit }
 import ../share/hours { Hours }
 import ../share/week { Slot, Weekday }
 import ./clock
-import ./state { Band, Limit, State }
+import ./state { Band, State }
 
 pub data ListedBand { key id: Text, slot: Slot, limit: Limit }
 
-// Every band with its id, in the order of the week.
-pub fn in_order(db: State) -> List<(Text, Band)> {
-  db.bands.all().to_list().sorted_by(((_, band)) => band.slot.order())
+pub fn find(db: State, id: Str) -> Band {
+  db.bands.get(id) else fail calls.not_found("That band has been removed.")
 }
 
 // As in "Mon 6–9, Wed 6–9". A band that has been removed is left out.
 pub fn describe(db: State, hours: Hours) -> Text {
   if hours is :full { return "Every band" }
-  included = in_order(db).filter(((id, _)) => hours.includes(id))
+  included = db.timetable().filter(((id, _)) => hours.includes(id))
   included.map(((_, band)) => band.slot.label()).join(", ")
 }
 
 export query list(_: User, db: State) -> List<ListedBand> {
-  in_order(db).map(((id, band)) => ListedBand { id, slot: band.slot, limit: band.limit })
+  db.timetable().map(((id, band)) => ListedBand { id, slot: band.slot, limit: band.limit })
 }
 
 // Adds the same hours on each of `days`, or else on none of them.
@@ -51,7 +51,7 @@ fn free_slot(db: State, band_id: Str, day: Weekday, from: TimeOfDay, until: Time
   slot = week.slot_between(day, from, until)
     else fail calls.invalid("A band has to end after it begins.", field: "until")
 
-  for (id, other) in in_order(db) {
+  for (id, other) in db.timetable() {
     if id != band_id and other.slot.overlaps(slot) {
       fail calls.invalid("That overlaps the band {other.slot.label()}.")
     }

@@ -15,9 +15,11 @@ VisitIndexes is store.Indexes<VisitKey, Visit> {
 // How long after a visit it can still be logged or taken back.
 pub const days_to_log = 7
 
-pub fn State.visits_to(self, date: Date, band_id: Str) -> Int {
+pub fn State.visits_to(self, date: Date, band_id: Str) -> Size {
   @visits.count_under((date, band_id))
 }
+
+fn State.had_visits(self, date: Date) -> Bool { @visits.count_under(date) > 0 }
 
 // The date and the band of each.
 pub fn State.own_visits(self, user: User) -> List<(Date, Text)> {

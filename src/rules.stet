@@ -9,14 +9,16 @@ pub State is saved_state.Stored {
 
   fn rules(before: State, after: State, edit tx: saved_state.Tx) {
     // A new table won't compile until it's listed here, and so has been thought about.
-    State { names, bands, places: _, memberships: _, visits: _ } = after
+    State { names, bands, head_counts, places: _, memberships: _, visits: _ } = after
     is_secretary = tx.role >= Role.secretary.rank()
 
     only_own_name = names.all_changes(before.names, (id, _, _) => id == tx.user_id)
     tx.guard_rule("only the secretary sets someone else's name", is_secretary or only_own_name)
 
     same_bands = bands.all_changes(before.bands, (_, _, _) => false)
-    kept_bands = tx.keeps_rule("only the secretary sets the bands", is_secretary or same_bands)
+      and head_counts.all_changes(before.head_counts, (_, _, _) => false)
+    kept_bands =
+      tx.keeps_rule("only the secretary sets the bands and head counts", is_secretary or same_bands)
     proved require kept_bands
 
     tx.guard_rule("bands never overlap", bands_stay_apart(before, after))

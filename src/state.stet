@@ -1,4 +1,5 @@
 // What the server saves. rules.stet has the rules that every change has to follow.
+part crowds
 part logbook
 part rules
 
@@ -7,6 +8,7 @@ import server/backend { User }
 import server/members
 import server/saved_state
 import server/store
+import ../share/crowd { BandCrowd, Crowd, Limit, recent_weeks }
 import ../share/hours { Hours, Wish }
 import ../share/week { Slot }
 import ./clock
@@ -16,7 +18,7 @@ import ./roles { Role }
 pub type UserName = Text
   where not it.is_blank() and it.char_count() <= 100, "Enter a name of up to 100 characters."
 
-pub type Limit = Int where 1 <= it <= 999, "Enter a limit from 1 to 999."
+pub type HeadCount = Int where 0 <= it <= 999, "Enter a head count from 0 to 999."
 
 // A stretch of the week, and the most visitors that it should have on average.
 pub data Band { slot: Slot, limit: Limit, added: Date }
@@ -30,8 +32,9 @@ pub data Membership { hours: Hours, joined: Date, hours_since: Date }
 pub type State {
   pub names: store.Table<Text, UserName> = store.Table(),  // by account id
   pub bands: store.Table<Text, Band> = store.Table(),
-  pub places: store.Table<Text, Place> = store.Table(),            // by account id
-  pub memberships: store.Table<Text, Membership> = store.Table(),  // by account id
+  pub head_counts: store.Table<(Text, Date), HeadCount> = store.Table(),  // by band id and date
+  pub places: store.Table<Text, Place> = store.Table(),                   // by account id
+  pub memberships: store.Table<Text, Membership> = store.Table(),         // by account id
   visits: store.Table<VisitKey, Visit, store.InMemory, VisitIndexes> = store.Table(),
 }
 

@@ -42,10 +42,11 @@ test "only the secretary sets someone else's name" {
   expect broken_by("bo", club => club.names.put("ann", "Ann")).contains("someone else's name")
 }
 
-test "only the secretary sets the bands" {
+test "only the secretary sets the bands and head counts" {
   expect broken_by("secretary", club => club.bands.put("morning", band_at(6, 9, 50))) == ""
   expect broken_by("ann", club => club.bands.put("morning", band_at(6, 9, 50))).contains("bands")
   expect broken_by("ann", club => club.bands.remove("morning")).contains("sets the bands")
+  expect broken_by("aino", club => club.head_counts.put(("morning", today), 0)).contains("counts")
 }
 
 test "bands may touch, but never overlap" {

@@ -4,7 +4,6 @@ import time { Date }
 import server/backend { Now, Tx, User }
 import ../share/week { Slot }
 import ./access
-import ./bands
 import ./clock
 import ./state { State, days_to_log }
 
@@ -19,7 +18,7 @@ export query logbook(user: User, db: State, now: Now) -> Logbook {
   var days = List<Day>()
   for age in 0..=days_to_log {
     date = today.plus_days(-age) else continue
-    sittings = bands.in_order(db)
+    sittings = db.timetable()
       .filter(((id, _)) => access.visit_refusal(db, user.id, now, date, id) is none)
       .map(((id, band)) => Sitting { band_id: id, slot: band.slot, came: visits.has((date, id)) })
     if not sittings.is_empty() { days.push(Day { date, sittings }) }
