@@ -34,6 +34,11 @@ pub fn Crowd.room(self) -> Size {
   max(0, @limit - @visitors.ceil_div(@sittings) - @new_members - @open_offers)
 }
 
+// A full member may come at any time, so the band with the least room decides.
+pub fn room_for_full_members(bands: [BandCrowd]) -> Size {
+  bands.map(band => band.crowd.room()).min() else 0
+}
+
 pub fn Crowd.average(self) -> F64? {
   if @sittings == 0 { none } else { F64(@visitors) / F64(@sittings) }
 }

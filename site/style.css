@@ -47,6 +47,36 @@ h1 { font-size: 2rem }
 .logbook li + li { border-top: 1px solid var(--border) }
 .membership { display: flex; flex-wrap: wrap; align-items: center; justify-content: space-between; gap: .75rem }
 
+/* Charts. A bar has the same colors wherever it's drawn. */
+.average { background: var(--chart-1) }
+.is-full .average { background: var(--ember) }
+.new { background: light-dark(#7cc4c0, #4fa39e) }
+.offered { background: repeating-linear-gradient(135deg, #e9a326 0 3px, #fbe2ae 3px 6px) }
+.badge.ember { background: color-mix(in srgb, var(--ember) 14%, transparent); color: light-dark(#a33810, #ffab85) }
+.legend { display: flex; flex-wrap: wrap; gap: .4rem 1.25rem; padding: 0; list-style: none; font-size: .85rem; color: var(--muted-foreground) }
+.legend li { display: flex; align-items: center; gap: .4rem; margin: 0 }
+.key { width: .85rem; height: .85rem; border-radius: 3px }
+.key.limit { height: 0; border-top: 2px solid var(--foreground); border-radius: 0 }
+
+.plot { position: relative; display: flex; flex-direction: column; justify-content: end; width: 100%; height: 10rem }
+.plot .bar { position: relative; flex: none; margin-inline: 4px }
+.capacity { position: absolute; inset: auto 0 0; background: var(--secondary) }
+.capacity::before { content: ""; position: absolute; z-index: 1; inset: -1px 0 auto; border-top: 2px solid var(--foreground) }
+
+.week-chart { display: flex; flex-wrap: wrap; gap: .6rem }
+.day { padding: .75rem .35rem .4rem; border: 1px solid var(--border); border-radius: var(--radius); background: var(--card) }
+.day h2 { margin: 0 0 .5rem; font-size: 1.05rem; text-align: center }
+.day-bands { display: flex; flex-wrap: wrap; justify-content: center }
+.band {
+  display: grid; flex: 1 0 3.9rem; justify-items: center; gap: .15rem; max-width: 6rem; padding: .4rem .25rem;
+  border-radius: calc(var(--radius) * .7); color: inherit; text-decoration: none; white-space: nowrap;
+}
+.band:hover { background: var(--selected) }
+.band .plot { max-width: 2.75rem; margin-bottom: .25rem }
+.figures { font-size: .8rem; color: var(--muted-foreground); font-variant-numeric: tabular-nums }
+.figures b { font-size: .95rem; color: var(--foreground) }
+.times { font-size: .8rem }
+
 /* Signing in */
 .welcome { display: grid; grid-template-columns: 3fr minmax(22rem, 2fr); align-items: center; min-height: 100dvh }
 .welcome-scene {

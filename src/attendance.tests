@@ -1,13 +1,14 @@
+import test_tabs { BrowserTab, css }
 import server/scenarios { TestClient, wait }
 import ../share/crowd { Crowd }
-import ./account { signed_in }
+import ./account { joined, signed_in }
 import ./bands { add_band }
 import ./main { play }
 import ./register { old_member }
 import ./waiting_list { date }
 import ./visits
 
-with scenarios
+with scenarios, test_tabs
 
 pub fn crowd_in(reader: TestClient, band_id: Str) -> Crowd {
   found = reader.send(Server.attendance.week()).first_where(band => band.id == band_id)
@@ -100,5 +101,45 @@ test "a head count is only for a recent sitting, from the secretary, and never o
     expect count_heads(aino, monday, "2027-02-22", 3) fails e and e.kind is :forbidden
     count_heads(secretary, monday, "2027-02-22", 3)
     expect count_heads(secretary, monday, "2027-02-22", 4) fails e and e.code == "changed_elsewhere"
+  })
+}
+
+// ## Through the page
+
+// The height of one part of a band's column.
+pub fn height(tab: BrowserTab, band_id: Str, part: Str) -> Text {
+  style = tab.attribute(css("[href='/week/{band_id}'] .{part}"), "style") else ""
+  style.replace("height:", "").replace(";", "").trim()
+}
+
+test "the chart draws each band's average, new members, limit and room to one scale" {
+  play(() => {
+    secretary = signed_in("admin")
+    packed = add_band(secretary, :tuesday, 17, 20, 16)
+    quiet = add_band(secretary, :tuesday, 6, 9, 10)
+    unknown = add_band(secretary, :monday, 6, 9, 4)
+    count_heads(secretary, packed, "2027-02-23", 19)
+    count_heads(secretary, quiet, "2027-02-23", 4)
+    count_heads(secretary, quiet, "2027-02-16", 5)
+    secretary.send(Server.register.add("Aino", "aino@example.com", date("2027-02-20")))
+
+    tab = joined("ann").open_tab("/week")
+    expect tab.texts(css(".day h2")) == ["Monday", "Tuesday"]
+    expect tab.texts(css(".band .times")) == ["6–9", "6–9", "17–20"]
+    expect tab.texts(css(".band .figures")) == ["?/4", "4.5/10", "19/16"]
+    expect tab.texts(css(".band .badge")) == ["No data", "+4", "Full"]
+    ids: List<Text> = [unknown, quiet, packed]
+    expect ids.map(id => height(tab, id, "capacity")) == ["20%", "50%", "80%"]
+    expect ids.map(id => height(tab, id, "average")) == ["0%", "22.5%", "95%"]
+    expect ids.map(id => height(tab, id, "new")) == ["5%", "5%", "5%"]
+    expect tab.texts(css(".stats dd"))
+      == ["1 of 3", "1 has no figures yet", "1", "Tue 17–20", "0", "Each needs room in every band"]
+  })
+}
+
+test "the week says so when it has no bands" {
+  play(() => {
+    tab = joined("ann").open_tab("/week")
+    expect tab.is_visible("The secretary hasn't divided the week into bands yet.")
   })
 }
