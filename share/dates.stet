@@ -5,6 +5,9 @@ import ./week
 // As in "2 Mar 2027".
 pub fn in_full(date: Date) -> Text { "{date.day} {month(date)} {date.year}" }
 
+// As in "2 Mar".
+pub fn short(date: Date) -> Text { "{date.day} {month(date)}" }
+
 // As in "Tue 2 Mar".
 pub fn with_weekday(date: Date) -> Text { "{week.weekday_of(date).short} {date.day} {month(date)}" }
 

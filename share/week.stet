@@ -44,6 +44,10 @@ pub fn slot_between(day: Weekday, from: TimeOfDay, until: TimeOfDay) -> Slot? {
 
 pub fn minute_of(clock: TimeOfDay) -> Minute { clock.hour * 60 + clock.minute }
 
+pub fn time_at(minute: Minute) -> TimeOfDay {
+  TimeOfDay.from_ms_since_midnight(minute % minutes_in_day * 60_000)
+}
+
 pub fn Slot.overlaps(self, other: Slot) -> Bool {
   claim result == (@day == other.day and max(@from, other.from) < min(@until, other.until))
 

@@ -1,5 +1,5 @@
 <svg xmlns="http://www.w3.org/2000/svg" viewBox="0 0 800 300" preserveAspectRatio="xMidYMax slice">
-  <path fill="#1b4263" d="M0 170l22-46 18 34 20-58 24 62 18-36 20 44 24-64 22 56 20-30 26 44h120l18-38 16 30 20-52 22 58h250l20-50 18 36 22-66 24 64 20-40 22 48 18-30 16 30v134H0z"/>
+  <path fill="#0a2136" d="M0 170l22-46 18 34 20-58 24 62 18-36 20 44 24-64 22 56 20-30 26 44h120l18-38 16 30 20-52 22 58h250l20-50 18 36 22-66 24 64 20-40 22 48 18-30 16 30v134H0z"/>
   <path fill="#dcebf5" d="M0 196c130-22 250-10 400-14s270-8 400 10v108H0z"/>
   <path fill="#c3dbec" d="M0 240c170-22 330 4 480-4s220-2 320 14v50H0z"/>
   <path fill="none" stroke="#fff" stroke-opacity=".35" stroke-width="9" stroke-linecap="round" d="M566 84c-16-18 16-26 2-44s10-22 4-32"/>

@@ -5,6 +5,7 @@
 
 :root {
   --font-heading: "Iowan Old Style", "Palatino Linotype", Georgia, serif;
+  --font-size: 15px;
   --radius: 10px;
   --ember: light-dark(#c2491d, #ff9466);
   --night: linear-gradient(#0a1d33, #17456a);
@@ -12,7 +13,7 @@
 
 h1 { font-size: 2rem }
 .brand { font-family: var(--font-heading); font-size: 1.1rem }
-.brand svg { color: var(--ember) }
+.brand svg { color: #ffc466; background: var(--night) }
 .account-link { display: flex; text-decoration: none }
 
 /* Forms */
@@ -33,14 +34,26 @@ h1 { font-size: 2rem }
 
 /* The night-blue card that says where someone stands. */
 .hero {
-  display: grid; gap: .6rem; justify-items: start; align-content: center; min-height: 11rem;
-  padding: 1.75rem 2rem; border-radius: calc(var(--radius) * 1.5); color: #fff;
-  background: url(./lake.svg) right bottom / auto 100% no-repeat, var(--night);
+  position: relative; isolation: isolate; overflow: hidden;
+  display: grid; gap: .75rem; justify-items: start; align-content: center; min-height: 12rem;
+  padding: 1.75rem 45% 1.75rem 2rem; border-radius: calc(var(--radius) * 1.5); color: #fff; background: var(--night);
 }
-.hero h2 { font-size: 1.7rem }
+.hero::before {
+  content: ""; position: absolute; z-index: -1; inset: auto 0 0 auto; width: 45%; aspect-ratio: 8 / 3;
+  background: url(./lake.svg) bottom / cover; mask-image: linear-gradient(to right, transparent, #000 30%);
+}
+.hero > * { margin: 0 }
+.hero h2 { font-family: var(--font-heading); font-size: 1.9rem }
 .hero h2 strong { color: #ffc466 }
 .hero p { max-width: 30rem; color: #d4e6f4 }
 .hero .link { color: #d4e6f4 }
+.hero .primary { color: #2b1a02; background: #ffc466 }
+@media (max-width: 48rem) {
+  .hero { padding: 1.25rem 1.25rem 34% }
+  .hero::before { width: 100%; mask-image: none }
+  .hero h2 { font-size: 1.5rem }
+}
+form.card:not(.short-form) { max-width: none }
 
 .logbook { margin: 0; padding: 0; list-style: none }
 .logbook li { display: grid; grid-template-columns: 6rem 1fr; align-items: center; gap: .5rem; padding: .5rem 0 }
@@ -63,19 +76,29 @@ h1 { font-size: 2rem }
 .capacity { position: absolute; inset: auto 0 0; background: var(--secondary) }
 .capacity::before { content: ""; position: absolute; z-index: 1; inset: -1px 0 auto; border-top: 2px solid var(--foreground) }
 
-.week-chart { display: flex; flex-wrap: wrap; gap: .6rem }
-.day { padding: .75rem .35rem .4rem; border: 1px solid var(--border); border-radius: var(--radius); background: var(--card) }
+.week-chart { display: flex; flex-wrap: wrap; gap: .4rem; margin-top: 1.5rem }
+.day { padding: .75rem .2rem .3rem; border: 1px solid var(--border); border-radius: var(--radius); background: var(--card) }
 .day h2 { margin: 0 0 .5rem; font-size: 1.05rem; text-align: center }
 .day-bands { display: flex; flex-wrap: wrap; justify-content: center }
 .band {
-  display: grid; flex: 1 0 3.9rem; justify-items: center; gap: .15rem; max-width: 6rem; padding: .4rem .25rem;
+  display: grid; flex: 1 0 auto; justify-items: center; gap: .15rem; min-width: 3.1rem; max-width: 6rem; padding: .4rem .2rem;
   border-radius: calc(var(--radius) * .7); color: inherit; text-decoration: none; white-space: nowrap;
 }
 .band:hover { background: var(--selected) }
 .band .plot { max-width: 2.75rem; margin-bottom: .25rem }
-.figures { font-size: .8rem; color: var(--muted-foreground); font-variant-numeric: tabular-nums }
-.figures b { font-size: .95rem; color: var(--foreground) }
+.figures { font-size: .75rem; color: var(--muted-foreground); font-variant-numeric: tabular-nums }
+.figures b { font-size: .85rem; color: var(--foreground) }
 .times { font-size: .8rem }
+
+.history { display: flex; gap: .25rem; margin: 0; padding: 1.5rem 0 0; list-style: none; text-align: center }
+.history li { flex: 1 1 0; min-width: 0; margin: 0 }
+.history .plot { height: 12rem }
+.history .capacity { inset-inline: -.125rem; background: none }
+.history .bar { margin-inline: 12%; border-radius: 4px 4px 0 0 }
+.history .bar b { position: absolute; z-index: 2; inset: auto 0 100%; width: fit-content; margin: 0 auto .15rem; font-size: .85rem; background: var(--card) }
+.history .is-older .bar { background: var(--input) }
+.history .times { color: var(--muted-foreground) }
+@media (max-width: 48rem) { .history li:nth-last-child(n + 9) { display: none } }
 
 /* Signing in */
 .welcome { display: grid; grid-template-columns: 3fr minmax(22rem, 2fr); align-items: center; min-height: 100dvh }
@@ -85,6 +108,7 @@ h1 { font-size: 2rem }
 }
 .welcome-scene h1 { margin-bottom: 1rem; font-size: clamp(2.2rem, 4.5vw, 3.6rem); line-height: 1.1 }
 .welcome-scene p { max-width: 32rem; font-size: 1.15rem; color: #d4e6f4 }
+.sign-in h2 { font-family: var(--font-heading); font-size: 1.7rem }
 .welcome .sign-in { border: 0; background: none; box-shadow: none }
 @media (max-width: 48rem) {
   .welcome { grid-template-columns: 1fr; align-content: start }

@@ -17,6 +17,7 @@ test "each route keeps users apart" with scenarios {
   access_test.run(play, set_up_users, [
     :shared("/_calls/account/join"),
     :shared("/_calls/reset/*"),
+    :shared("/_calls/attendance/history"),
     :shared("/_calls/attendance/week"),
     :shared("/_calls/bands/list"),
     :shared_reply("/_calls/waiting/standing"),  // It counts everyone on the list.
@@ -60,8 +61,8 @@ fn set_up_users(name: Str) -> Customer {
     staff: [copy admin, copy clerk],  // They may see every user's data.
     staff_only: [
       "/_calls/people/*", "/_calls/attendance/set_head_count", "/_calls/bands/add",
-      "/_calls/waiting_list/*", "/_calls/register/everyone", "/_calls/register/add",
-      "/_calls/register/remove",
+      "/_calls/bands/update", "/_calls/bands/remove", "/_calls/waiting_list/*",
+      "/_calls/register/everyone", "/_calls/register/add", "/_calls/register/remove",
     ],
     refused: [(signed_out, "/_calls/account/my_name"), (clerk, only_for_admins)],
     leavers: [(leaver, admin.new_call(Server.people.set_disabled(leaver_id, true)))],

@@ -11,6 +11,26 @@ pub type HeadCount = state.HeadCount
 
 export query week(_: User, db: State, now: Now) -> List<BandCrowd> { db.crowds(clock.today(now)) }
 
+// `turnout` is none if it isn't known.
+pub data PastSitting { key date: Date, turnout: Int?, is_in_average: Bool }
+
+// The oldest sitting comes first.
+pub data History { band: BandCrowd, sittings: List<PastSitting> }
+
+const weeks_of_history = 12
+
+export query history(_: User, db: State, now: Now, id: Text) -> History {
+  (band, today) = (bands.find(db, id), clock.today(now))
+  recent = band.slot.day.dates_before(today, recent_weeks)
+  sittings = band.slot.day.dates_before(today, weeks_of_history).map(date => PastSitting {
+    date,
+    turnout: db.turnout(id, band, date),
+    is_in_average: recent.has(date),
+  })
+
+  History { band: BandCrowd { id, slot: band.slot, crowd: db.crowd(id, band, today) }, sittings }
+}
+
 // Records how many really came to one of the sittings in a band's average, or with none, forgets
 // it.
 export mutation set_head_count(

@@ -143,3 +143,23 @@ test "the week says so when it has no bands" {
     expect tab.is_visible("The secretary hasn't divided the week into bands yet.")
   })
 }
+
+test "a band's own screen has its past sittings, and the sum behind its room" {
+  play(() => {
+    secretary = signed_in("admin")
+    tuesday = add_band(secretary, :tuesday, 17, 20, 10)
+    count_heads(secretary, tuesday, "2027-02-02", 20)
+    count_heads(secretary, tuesday, "2027-02-09", 4)
+    count_heads(secretary, tuesday, "2027-02-23", 7)
+    secretary.send(Server.register.add("Aino", "aino@example.com", date("2027-02-20")))
+    wait(48h)
+
+    tab = joined("ann").open_tab("/week/{tuesday}")
+    expect tab.texts(css(".history .times"))[7..] == ["2 Feb", "9 Feb", "16 Feb", "23 Feb", "2 Mar"]
+    expect tab.texts(css(".history b"))[7..] == ["20", "4", "–", "7", "–"]
+    expect tab.count(css(".history .is-older")) == 8
+    expect tab.attribute(css(".history li:nth-child(11) .bar"), "style")?.contains("35%") == true
+    expect tab.texts(css(".stats dd")) == ["10", "5.5", "over 2 sittings", "1", "0", "3"]
+    expect not tab.is_visible("Change")
+  })
+}

@@ -1,5 +1,5 @@
 // The secretary divides the week into bands, which everyone with an account can see.
-import calls
+import calls { Edit, Seen }
 import time { TimeOfDay }
 import server/backend { Staff, Tx, User }
 import ../share/crowd { Limit }
@@ -44,6 +44,43 @@ export mutation add(
     slot = free_slot(db, id, day, from, until)
     db.bands.insert(id, Band { slot, limit, added: clock.today(tx.now) })
   }
+}
+
+// A band's day can't be changed, since its past visits would then say nothing about it.
+pub data Terms { from: TimeOfDay, until: TimeOfDay, limit: Limit }
+
+fn Terms.new(band: Band) -> Terms {
+  Terms {
+    from: week.time_at(band.slot.from),
+    until: week.time_at(band.slot.until),
+    limit: band.limit,
+  }
+}
+
+export mutation update(_: Staff, edit db: State, id: Text, change: Edit<Terms>) -> Terms {
+  band = find(db, id)
+  Terms { from, until, limit } = change.over(Terms(band))
+  changed = Band { ..band, slot: free_slot(db, id, band.slot.day, from, until), limit }
+  db.bands.put(id, changed)
+  Terms(changed)
+}
+
+// Its visits stay in their members' logbooks.
+export mutation remove(_: Staff, edit db: State, seen: Seen<ListedBand>) {
+  id = seen.value.id
+  band = find(db, id)
+  seen.check_unchanged(ListedBand { id, slot: band.slot, limit: band.limit })
+  others = db.bands.all().keys().filter(other => other != id)
+  if db.memberships.all()
+      .values()
+      .any(it => it.hours is :limited(ids) and not others.any(other => ids.has(other))) {
+    fail calls.invalid(
+      "That's the only band that some limited members have. You can change its hours instead."
+    )
+  }
+
+  db.bands.remove(id)
+  for key in db.head_counts.all().under(id).keys() { db.head_counts.remove(key) }
 }
 
 // Refuses times that are backward, or that overlap any band other than `band_id`.

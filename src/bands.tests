@@ -54,6 +54,36 @@ test "a band that overlaps, runs backward or has no day is refused, along with t
   })
 }
 
+test "the secretary changes a band's hours and limit, but not over its neighbor" {
+  play(() => {
+    secretary = signed_in("admin")
+    _ = add_band(secretary, :monday, 6, 9)
+    tab = secretary.open_tab("/week/{add_band(secretary, :monday, 18, 0)}")
+    tab.click("Change")
+    expect tab.value("Until") == "00:00"
+    tab.type("From", "08:00")
+    tab.click("Save")
+    expect tab.is_visible("That overlaps the band Mon 6–9.")
+    tab.type("From", "17:30")
+    tab.type("Crowd limit", "7")
+    tab.click("Save")
+    expect tab.is_visible("Monday 17:30–24") and secretary.send(Server.bands.list())[1].limit == 7
+  })
+}
+
+test "the secretary removes a band, and a link to it then says so" {
+  play(() => {
+    secretary = signed_in("admin")
+    address: Text = "/week/{add_band(secretary, :monday, 6, 9)}"
+    tab = secretary.open_tab(address)
+    tab.click("Remove")
+    tab.click("Remove it")
+    expect tab.address() == "/week" and labels(secretary).is_empty()
+    tab.visit(address)
+    expect tab.is_visible("That band has been removed.")
+  })
+}
+
 test "only the secretary adds bands, and a visitor can't see them" {
   play(() => {
     ann = joined("ann")

@@ -3,6 +3,7 @@ import calls { CallError }
 import site
 import ./layout { Layout, Notice }
 import ./account_screen
+import ./band_screen
 import ./home_screen
 import ./members_screen
 import ./people_screen

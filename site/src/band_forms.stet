@@ -1,7 +1,9 @@
 // The secretary's forms for bands.
+import editing { Draft }
 import widgets/dialog
+import ../../share/crowd { BandCrowd }
 import ../../share/week { Weekday }
-import ../../src/bands
+import ../../src/bands { Terms }
 import ./layout { Field }
 
 pub view NewBandsDialog(on.close) {
@@ -33,6 +35,39 @@ pub view NewBandsDialog(on.close) {
       </div>
       <footer>
         <button class="primary">"Add"</button>
+        <button type="button" on.click={on.close()}>"Cancel"</button>
+      </footer>
+    </form>
+  </dialog.Dialog>
+}
+
+pub view EditBandDialog(band: BandCrowd, on.close) {
+  live saved = Terms {
+    from: week.time_at(band.slot.from),
+    until: week.time_at(band.slot.until),
+    limit: band.crowd.limit,
+  }
+
+  var draft = Draft.of(@saved)
+
+  <dialog.Dialog aria-label="Change this band" on.close={on.close()}>
+    <h2>"Change {band.slot.label()}"</h2>
+    <form
+      edits={edit @draft}
+      key={band.id}
+      on.submit={
+        await Server.bands.update(band.id, form)
+        on.close()
+      }
+    >
+      <div class="field-row">
+        <Field label="From" type="time" value={edit @draft.from} required/>
+        <Field label="Until" type="time" value={edit @draft.until} required/>
+        <Field label="Crowd limit" type="number" value={edit @draft.limit} required/>
+      </div>
+      <p class="muted">"A lower limit stops new offers, but those already made still stand."</p>
+      <footer>
+        <button class="primary">"Save"</button>
         <button type="button" on.click={on.close()}>"Cancel"</button>
       </footer>
     </form>

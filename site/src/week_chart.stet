@@ -9,7 +9,7 @@ pub view WeekChart(bands: List<BandCrowd>) {
     for day in Weekday.all key day {
       of_day = bands.filter(band => band.slot.day == day)
       if of_day.is_empty() { continue }
-      <div class="day" style.flex-grow="{of_day.size}">
+      <div class="day" style.flex-grow="{of_day.size}" style.max-width="{of_day.size * 7}rem">
         <h2>{day.label}</h2>
         <div class="day-bands">
           for band in of_day { <BandColumn band={band} scale={@scale}/> }

@@ -46,7 +46,9 @@ view RoomSummary(bands: List<BandCrowd>) {
     <div>
       <dt>"Bands with room"</dt>
       <dd>"{@with_room} of {bands.size}"</dd>
-      if @unknown > 0 { <dd>"{@unknown.with_noun("has", "have")} no figures yet"</dd> }
+      if @unknown > 0 {
+        <dd>"{@unknown.with_noun("has", "have")} no figures yet"</dd>
+      }
     </div>
     <div>
       <dt>"Full bands"</dt>
