@@ -1,8 +1,9 @@
 // How crowded the sauna gets. Everyone with an account sees these figures, which name nobody.
 import calls { Edit }
+import fields
 import time { Date }
 import server/backend { Now, Staff, Tx, User }
-import ../share/crowd { BandCrowd, recent_weeks }
+import ../share/crowd { BandCrowd, Crowd, recent_weeks }
 import ./bands
 import ./clock
 import ./state { State }
@@ -29,6 +30,24 @@ export query history(_: User, db: State, now: Now, id: Text) -> History {
   })
 
   History { band: BandCrowd { id, slot: band.slot, crowd: db.crowd(id, band, today) }, sittings }
+}
+
+pub data CountedSitting { date: Date, logged: Int, head_count: HeadCount? }
+pub data CountRow { key id: Text, label: Text, crowd: Crowd, sittings: List<CountedSitting> }
+pub CountRow is fields.Fields
+
+// The sittings in each band's average, oldest first.
+export query count_sheet(_: Staff, db: State, now: Now) -> List<CountRow> {
+  db.crowds(clock.today(now)).map(band => {
+    sittings = band.slot.day.dates_before(clock.today(now), recent_weeks)
+      .map(date => CountedSitting {
+        date,
+        logged: db.visits_to(date, band.id),
+        head_count: db.head_counts.get((band.id, date)),
+      })
+
+    CountRow { id: band.id, label: band.slot.label(), crowd: band.crowd, sittings }
+  })
 }
 
 // Records how many really came to one of the sittings in a band's average, or with none, forgets

@@ -163,3 +163,25 @@ test "a band's own screen has its past sittings, and the sum behind its room" {
     expect not tab.is_visible("Change")
   })
 }
+
+test "the secretary types head counts into the sheet, beside what was logged" {
+  play(() => {
+    secretary = signed_in("admin")
+    sunday = add_band(secretary, :sunday, 8, 10)
+    old_member(secretary, "aino").send(Server.visits.log(date("2027-02-28"), sunday, true))
+    tab = secretary.open_tab("/week")
+    tab.click("Head counts")
+    expect tab.texts(css(".count small")).map(text => text.contains("1 logged"))
+      == [false, false, false, true]
+    for (typed, average) in [("6", "3.5"), ("0", "0.5"), ("", "1")] {
+      tab.type("Sun 8–10, 14 Feb", typed)
+      tab.press("tab")
+      expect tab.texts(css("tbody b")) == [average]
+    }
+
+    tab.type("Sun 8–10, 14 Feb", "1000")
+    tab.press("tab")
+    expect tab.has_text(css("body"), "Enter a head count from 0 to 999.")
+    expect visitors_and_sittings(secretary, sunday) == (1, 1)
+  })
+}

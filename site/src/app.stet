@@ -4,6 +4,7 @@ import site
 import ./layout { Layout, Notice }
 import ./account_screen
 import ./band_screen
+import ./counts_screen
 import ./home_screen
 import ./members_screen
 import ./people_screen

@@ -17,6 +17,7 @@ view WeekScreen() at "/week" in Shell {
     about="Average attendance over the last {recent_weeks} weeks, and how many more each band has room for."
   >
     if @is_secretary {
+      <a class="button" href="/week/counts"><Icon name={icons.notebook_pen}/>"Head counts"</a>
       <button class="primary" on.click={@is_adding = true}>
         <Icon name={icons.plus}/>"Add bands"
       </button>
@@ -32,6 +33,15 @@ view WeekScreen() at "/week" in Shell {
       }
     </p>
   } else {
+    if @is_secretary and @bands.any(band => band.crowd.sittings == 0) {
+      <p class="alert warning">
+        <span>
+          "A band with no figures can't be offered. Wait for members to log their visits, or "
+          <a href="/week/counts">"enter head counts"</a>
+          " for the past weeks."
+        </span>
+      </p>
+    }
     <RoomSummary bands={@bands}/>
     <WeekChart bands={@bands}/>
   }
