@@ -1,0 +1,109 @@
+// A round is the offers that the secretary sends together. This decides whether one may be sent.
+// The page asks as it's put together, and the server asks again as it's saved.
+import time { Date }
+import ./crowd { BandCrowd }
+import ./hours { Hours }
+
+// Someone on the waiting list, and what they could be offered now if there were room.
+pub data Applicant {
+  key id: Text,
+  name: Text,
+  since: Date,
+  can_take_full: Bool,
+  band_ids: List<Text>,
+}
+
+pub data Proposal { person_id: Text, hours: Hours }
+
+// What a round is judged by. `line` starts with whoever has waited longest.
+pub data Desk { bands: List<BandCrowd>, line: List<Applicant> }
+
+// Returns why the round can't be sent, in words for the secretary, or none if it can.
+pub fn Desk.refusal(self, round: [Proposal]) -> Text? {
+  // Refusing everything would be safe too, so this says exactly which rounds are accepted.
+  claim (result is none)
+    == (@suits_everyone(round) and @keeps_limits(round) and @keeps_order(round))
+
+  if round.first_where(proposal => not @can_make(proposal, round)) is some(proposal) {
+    person = @line.first_where(it => it.id == proposal.person_id)
+      else return "Someone in this round is no longer on the waiting list."
+    return "{person.name} can't be offered those hours now."
+  }
+
+  if @bands.first_where(band => added_to(band.id, round) > band.crowd.room()) is some(band) {
+    return no_room_in(band, added_to(band.id, round))
+  }
+
+  passed_over = try @first_passed_over(round)
+  "{passed_over.name} has waited longer, and has to be offered a place first."
+}
+
+// How many more visitors the round would bring to a band.
+pub fn added_to(band_id: Str, round: [Proposal]) -> Size {
+  round.count(proposal => proposal.hours.includes(band_id))
+}
+
+fn no_room_in(band: BandCrowd, wanted: Int) -> Text {
+  if band.crowd.sittings == 0 { return "{band.slot.label()} has no attendance figures yet." }
+  "{band.slot.label()} has room for {band.crowd.room()}, and this round would add {wanted}."
+}
+
+fn Desk.can_make(self, proposal: Proposal, round: [Proposal]) -> Bool {
+  not @bands.is_empty()
+    and round.count(other => other.person_id == proposal.person_id) == 1
+    and @line.any(person => person.id == proposal.person_id and person.can_take(proposal.hours))
+}
+
+pub fn Applicant.can_take(self, hours: Hours) -> Bool {
+  match hours {
+    :full => @can_take_full
+    :limited(ids) => not ids.is_empty() and ids.all(id => @band_ids.has(id))
+  }
+}
+
+fn Desk.first_passed_over(self, round: [Proposal]) -> Applicant? {
+  claim (result is none) == @keeps_order(round)
+
+  for position, person in @line {
+    for proposal in round {
+      if proposal.person_id != person.id { continue }
+      for ahead in @line[..position] {
+        if ahead.comes_first_for(proposal.hours, round) { return ahead }
+      }
+    }
+  }
+
+  none
+}
+
+// Whether they'd be wronged if someone behind them got these hours. Limited hours never use up
+// their turn for a full membership.
+fn Applicant.comes_first_for(self, hours: Hours, round: [Proposal]) -> Bool {
+  match hours {
+    :full => @can_take_full and not round.any(it => it.person_id == @id and it.hours is :full)
+    :limited(ids) => ids.any(id => @band_ids.has(id)) and not round.any(it => it.person_id == @id)
+  }
+}
+
+// ## What the claims mean
+
+spec fn Desk.suits_everyone(self, round: [Proposal]) -> Bool {
+  every proposal in round { @can_make(proposal, round) }
+}
+
+spec fn Desk.keeps_limits(self, round: [Proposal]) -> Bool {
+  every band in @bands {
+    more = round.count(proposal => proposal.hours.includes(band.id))
+    more == 0 or band.crowd.has_room_for(more)
+  }
+}
+
+spec fn Desk.keeps_order(self, round: [Proposal]) -> Bool {
+  every later in 0..@line.size {
+    every proposal in round {
+      if proposal.person_id == @line[later].id {
+        every ahead in @line[..later] { not ahead.comes_first_for(proposal.hours, round) }
+      }
+    }
+  }
+}
