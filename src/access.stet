@@ -3,6 +3,7 @@
 import calls
 import time { Date }
 import server/backend { Staff, User }
+import ../share/round { Desk }
 import ../share/week
 import ./clock
 import ./state { Membership, Place, State, days_to_log }
@@ -37,6 +38,10 @@ pub fn all_memberships(db: State, _: Staff) -> List<(Text, Membership)> {
 pub fn membership_of(db: State, _: Staff, id: Str) -> Membership {
   db.memberships.get(id) else fail calls.not_found("They're no longer a member.")
 }
+
+// ## Offers
+
+pub fn desk(db: State, _: Staff, today: Date) -> Desk { db.desk(today) }
 
 // ## Visits
 

@@ -62,7 +62,8 @@ fn set_up_users(name: Str) -> Customer {
     staff_only: [
       "/_calls/people/*", "/_calls/attendance/count_sheet", "/_calls/attendance/set_head_count",
       "/_calls/bands/add", "/_calls/bands/update", "/_calls/bands/remove", "/_calls/waiting_list/*",
-      "/_calls/register/everyone", "/_calls/register/add", "/_calls/register/remove",
+      "/_calls/rounds/*", "/_calls/register/everyone", "/_calls/register/add",
+      "/_calls/register/remove",
     ],
     refused: [(signed_out, "/_calls/account/my_name"), (clerk, only_for_admins)],
     leavers: [(leaver, admin.new_call(Server.people.set_disabled(leaver_id, true)))],

@@ -24,7 +24,7 @@ pub fn State.crowd(self, band_id: Str, band: Band, today: Date) -> Crowd {
     new_members: @memberships.all()
       .values()
       .count(it => it.is_new(today) and it.hours.includes(band_id)),
-    open_offers: 0,
+    open_offers: @open_offers(today).count(offer => offer.hours.includes(band_id)),
   }
 }
 

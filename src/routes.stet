@@ -8,6 +8,7 @@ import ./bands
 import ./people
 import ./register
 import ./reset
+import ./rounds
 import ./state { database }
 import ./visits
 import ./waiting
@@ -28,6 +29,7 @@ pub fn add(edit router: backend.Router) {
   people.add_routes(edit router)
   register.add_routes(edit router)
   reset.add_routes(edit router)
+  rounds.add_routes(edit router)
   visits.add_routes(edit router)
   waiting.add_routes(edit router)
   waiting_list.add_routes(edit router)

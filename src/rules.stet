@@ -9,8 +9,9 @@ pub State is saved_state.Stored {
 
   fn rules(before: State, after: State, edit tx: saved_state.Tx) {
     // A new table won't compile until it's listed here, and so has been thought about.
-    State { names, bands, head_counts, places: _, memberships: _, visits: _ } = after
+    State { names, bands, head_counts, places: _, memberships: _, offers, visits: _ } = after
     is_secretary = tx.role >= Role.secretary.rank()
+    today = clock.today(tx.now)
 
     only_own_name = names.all_changes(before.names, (id, _, _) => id == tx.user_id)
     tx.guard_rule("only the secretary sets someone else's name", is_secretary or only_own_name)
@@ -25,7 +26,7 @@ pub State is saved_state.Stored {
 
     kept_places = tx.keeps_rule(
       "people join the list at its end, and change only their own place",
-      is_secretary or only_own_place(before, after, tx.user_id, clock.today(tx.now)),
+      is_secretary or only_own_place(before, after, tx.user_id, today),
     )
     proved require kept_places
 
@@ -34,6 +35,19 @@ pub State is saved_state.Stored {
       memberships_are_earned(before, after, tx.user_id, is_secretary),
     )
     proved require kept_memberships
+
+    are_made_properly = offers.all_changes(before.offers, (_, old_offer, new_offer) => {
+      old_offer is not none or (is_secretary and new_offer?.status == some(:unanswered))
+    })
+
+    kept_making = tx.keeps_rule("only the secretary makes an offer", are_made_properly)
+    proved require kept_making
+
+    tx.guard_rule("no offer pushes a band over its limit", offers_keep_limits(before, after, today))
+    tx.guard_rule(
+      "offers go to those who have waited longest",
+      offers_keep_order(before, after, today),
+    )
 
     kept_visits = tx.keeps_rule(
       "only a member logs their own visits, in their own hours",
@@ -65,6 +79,44 @@ fn memberships_are_earned(before: State, after: State, user_id: Str, is_secretar
     if new_membership is none { return is_secretary or id == user_id }
     is_secretary and old_membership is none and not before.places.has(id)
   })
+}
+
+// This and the next rule judge the rows as a change leaves them, with all of its offers in place.
+// They don't use `Desk.refusal`, so that a slip there can't get past them too.
+fn offers_keep_limits(before: State, after: State, today: Date) -> Bool {
+  after.offers.all_new_values(
+    before.offers,
+    offer => offer.hours,
+    hours => {
+      after.crowds(today).all(band => not hours.includes(band.id) or is_within_limit(band.crowd))
+    },
+  )
+}
+
+fn is_within_limit(band: Crowd) -> Bool {
+  places_left = band.limit - band.new_members - band.open_offers
+  band.sittings > 0 and band.visitors <= places_left * band.sittings
+}
+
+fn offers_keep_order(before: State, after: State, today: Date) -> Bool {
+  after.offers.all_new_values(
+    before.offers,
+    offer => (offer.person_id, offer.hours),
+    ((person_id, hours)) => {
+      for (id, place) in after.line() {
+        if id == person_id { return true }
+        ahead = after.applicant(id, place, today)
+        is_passed_over = match hours {
+          :full => ahead.can_take_full
+          :limited(band_ids) => band_ids.any(band_id => ahead.band_ids.has(band_id))
+        }
+
+        if is_passed_over { return false }
+      }
+
+      false  // They aren't on the list at all.
+    },
+  )
 }
 
 fn only_own_visits(before: State, after: State, user_id: Str) -> Bool {

@@ -2,6 +2,7 @@
 part crowds
 part logbook
 part rules
+part turns
 
 import time { Date }
 import server/backend { User }
@@ -10,6 +11,7 @@ import server/saved_state
 import server/store
 import ../share/crowd { BandCrowd, Crowd, Limit, recent_weeks }
 import ../share/hours { Hours, Wish }
+import ../share/round { Applicant, Desk }
 import ../share/week { Slot }
 import ./clock
 import ./roles { Role }
@@ -35,6 +37,7 @@ pub type State {
   pub head_counts: store.Table<(Text, Date), HeadCount> = store.Table(),  // by band id and date
   pub places: store.Table<Text, Place> = store.Table(),                   // by account id
   pub memberships: store.Table<Text, Membership> = store.Table(),         // by account id
+  pub offers: store.Table<Text, Offer, store.InMemory, OfferIndexes> = store.Table(),
   visits: store.Table<VisitKey, Visit, store.InMemory, VisitIndexes> = store.Table(),
 }
 

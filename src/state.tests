@@ -15,7 +15,12 @@ fn full_since(days: Int) -> Membership {
   Membership { hours: :full, joined: days_ago(days), hours_since: days_ago(days) }
 }
 
-// Aino is a full member, Eino has the morning, and Ann and then Bo are on the waiting list.
+fn offer_to(person_id: Str, take hours: Hours, status: Status = :unanswered) -> Offer {
+  Offer { person_id, hours, made: today, answer_by: days_ago(-14), status }
+}
+
+// Aino is a full member, Eino has the morning, and Ann and then Bo are on the waiting list. Ann has
+// been offered the morning, which has room for two more. The evening has room for one.
 fn sample_state() -> State {
   var sample = State {}
   sample.bands.put("morning", band_at(6, 9))
@@ -24,6 +29,9 @@ fn sample_state() -> State {
   sample.places.put("bo", place_since(200))
   sample.memberships.put("aino", full_since(900))
   sample.memberships.put("eino", Membership { ..full_since(90), hours: :limited(["morning"]) })
+  sample.head_counts.put(("morning", days_ago(7)), 0)
+  sample.head_counts.put(("evening", days_ago(7)), 2)
+  sample.offers.put("first", offer_to("ann", :limited(["morning"])))
   sample
 }
 
@@ -90,4 +98,42 @@ test "only a member logs their own visits, in their own hours" {
   expect broken_by("ann", club => add_visit(edit club, "morning", "ann")).contains(rule)
   forger = each("aino", "secretary")
   expect broken_by(forger, club => add_visit(edit club, "morning", "eino")).contains(rule)
+}
+
+test "only the secretary makes an offer, and it begins unanswered" {
+  expect broken_by("secretary", club => club.offers.put("new", offer_to("ann", :full))) == ""
+
+  rule = "only the secretary makes an offer"
+  expect broken_by("ann", club => club.offers.put("new", offer_to("ann", :full))).contains(rule)
+  answered = offer_to("ann", :full, :declined)
+  expect broken_by("secretary", club => club.offers.put("new", answered)).contains(rule)
+}
+
+// Offers Ann a full membership and Bo one band, in one change.
+fn offer_both(edit club: State, band_id: Text) {
+  club.offers.put("to ann", offer_to("ann", :full))
+  club.offers.put("to bo", offer_to("bo", :limited([band_id])))
+}
+
+test "no offer pushes a band over its limit, counting other offers and new members" {
+  expect broken_by("secretary", club => offer_both(edit club, "morning")) == ""
+
+  rule = "over its limit"
+  expect broken_by("secretary", club => offer_both(edit club, "evening")).contains(rule)
+  with_new_member = broken_by("secretary", club => {
+    club.memberships.put("cy", Membership { ..full_since(28), hours: :limited(["morning"]) })
+    offer_both(edit club, "morning")
+  })
+
+  expect with_new_member.contains(rule)
+}
+
+test "offers go to those who have waited longest" {
+  rule = "waited longest"
+  expect broken_by("secretary", club => club.offers.put("new", offer_to(each("bo", "cy"), :full)))
+    .contains(rule)
+  expect broken_by("secretary", club => {
+    club.places.put("cy", place_since(250))
+    club.offers.put("new", offer_to("bo", :limited(["evening"])))
+  }).contains(rule)
 }

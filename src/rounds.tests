@@ -1,0 +1,134 @@
+import calls { Edit }
+import tasks
+import server/scenarios { TestClient, wait }
+import ../share/hours { Wish }
+import ./account { signed_in }
+import ./attendance { count_heads, crowd_in }
+import ./bands { add_band }
+import ./main { play }
+import ./people { invited }
+import ./waiting { applicant }
+import ./waiting_list { row_for }
+
+with scenarios
+
+// Ann, Bo and Cy are waiting, in that order. Each band's limit is 10. Monday 6–9 has room for two,
+// and Tuesday 17–20 for one.
+pub data Club {
+  secretary: TestClient,
+  monday: Text,
+  tuesday: Text,
+  ann: TestClient,
+  bo: TestClient,
+  cy: TestClient,
+}
+
+pub fn small_club() -> Club {
+  secretary = signed_in("admin")
+  (monday, tuesday) = (add_band(secretary, :monday, 6, 9), add_band(secretary, :tuesday, 17, 20))
+  count_heads(secretary, monday, "2027-02-22", 8)
+  count_heads(secretary, tuesday, "2027-02-23", 9)
+  Club {
+    secretary,
+    monday,
+    tuesday,
+    ann: applicant("ann"),
+    bo: applicant("bo"),
+    cy: applicant("cy"),
+  }
+}
+
+pub fn Club.full(self, name: Str) -> Proposal {
+  Proposal { person_id: row_for(@secretary, name).id, hours: :full }
+}
+
+pub fn Club.limited(self, name: Str, band_id: Text) -> Proposal {
+  Proposal { person_id: row_for(@secretary, name).id, hours: :limited([band_id]) }
+}
+
+// Returns "sent", or why the round was refused.
+pub fn Club.offer(self, round: List<Proposal>) -> Text {
+  @secretary.send(Server.rounds.send(round)) catch refusal { return refusal.message }
+  "sent"
+}
+
+// What Monday and Tuesday have room for.
+pub fn Club.room(self) -> (Int, Int) {
+  (crowd_in(@secretary, @monday).room(), crowd_in(@secretary, @tuesday).room())
+}
+
+test "an open offer takes a place in each of its bands" {
+  play(() => {
+    club = small_club()
+    expect club.offer([club.full("ann")]) == "sent" and club.room() == (1, 0)
+    expect club.offer([club.full("bo")]) == "Tue 17–20 has room for 0, and this round would add 1."
+    expect club.offer([club.limited("bo", club.monday)]) == "sent" and club.room() == (0, 0)
+  })
+}
+
+test "a round that's too large saves none of its offers" {
+  play(() => {
+    club = small_club()
+    round = ["ann", "bo", "cy"].map(name => club.limited(name, club.monday))
+    expect club.offer(round) == "Mon 6–9 has room for 2, and this round would add 3."
+    expect club.offer([]) == "Choose at least one offer to send."
+    expect club.room() == (2, 1)
+  })
+}
+
+test "of two secretaries who offer the last place at once, one is refused" {
+  play(() => {
+    simulate(only: [], () => {
+      club = small_club()
+      secretaries = [copy club.secretary, invited("di", :secretary).0]
+      rounds: List<List<Proposal>> = [
+        [club.limited("ann", club.tuesday)],
+        [club.limited("ann", club.monday), club.limited("bo", club.tuesday)],
+      ]
+      replies = tasks.map_index(2, i => secretaries[i].post_call(Server.rounds.send(rounds[i])))
+      expect replies.map(reply => reply.status()).sorted() == [200, 400]
+      expect crowd_in(club.secretary, club.tuesday).open_offers == 1
+    })
+  })
+}
+
+test "a round is saved once and whole, even if the server crashes or its disk fails" {
+  play(() => {
+    club = small_club()
+    call = Server.rounds.send([club.full("ann"), club.limited("bo", club.monday)])
+    same_call = club.secretary.with_header("idempotency-key", "first-round")
+    _ = simulate(() => same_call.post_call(call))
+    same_call.send(call)
+    expect crowd_in(club.secretary, club.monday).open_offers == 2
+  })
+}
+
+test "an offer holds its place through its 14th day" {
+  play(() => {
+    club = small_club()
+    expect club.offer([club.full("ann")]) == "sent"
+    wait(24h * 14 + 12h)
+    expect crowd_in(signed_in("admin"), club.tuesday).open_offers == 1
+    wait(1h)
+    expect crowd_in(signed_in("admin"), club.tuesday).open_offers == 0
+  })
+}
+
+test "nobody is passed over, unless they've said that the band wouldn't suit them" {
+  play(() => {
+    club = small_club()
+    expect club.offer([club.limited("bo", club.monday)]).starts_with("ann has waited longer")
+    only_tuesday = Wish { meanwhile: :chosen_bands, band_ids: [club.tuesday] }
+    _ = club.ann.send(Server.waiting.set_wish(Edit.of(Wish {}, only_tuesday)))
+    expect club.offer([club.limited("ann", club.monday)]) == "ann can't be offered those hours now."
+    expect club.offer([club.limited("bo", club.monday)]) == "sent"
+  })
+}
+
+test "only the secretary makes offers, or sees who could take one" {
+  play(() => {
+    club = small_club()
+    expect club.ann.send(Server.rounds.send([club.full("ann")])) fails e and e.kind is :forbidden
+    expect club.ann.send(Server.rounds.desk()) fails e and e.kind is :forbidden
+  })
+}

@@ -1,0 +1,72 @@
+// Offers, and what each person on the list could be offered next.
+part of state
+
+pub type Status = unanswered | accepted | declined | withdrawn
+
+// One that's still unanswered after `answer_by` has lapsed.
+pub data Offer {
+  person_id: Text,
+  hours: Hours,
+  made: Date,
+  answer_by: Date,
+  status: Status = :unanswered,
+}
+
+pub data OfferIndexes { person: store.Index<Text>, unanswered: store.Index<Date> }
+
+pub OfferIndexes is store.Indexes<Text, Offer> {
+  fn add_keys(edit self, _id: Text, offer: Offer) {
+    @person.add(offer.person_id)
+    if offer.status is :unanswered { @unanswered.add(offer.answer_by) }
+  }
+}
+
+pub const days_to_answer = 14
+
+// How long it is before the same hours are offered to the same person again.
+pub const weeks_between_offers = 8
+
+pub fn Offer.is_open(self, today: Date) -> Bool { @status is :unanswered and today <= @answer_by }
+
+// Whether its person has had their turn at its hours for now. Without this, someone who always
+// declines or never answers would hold up everyone behind them.
+fn Offer.used_turn(self, today: Date) -> Bool {
+  @status is :unanswered | :declined and time.days_between(@made, today) < weeks_between_offers * 7
+}
+
+pub fn State.open_offers(self, today: Date) -> List<Offer> {
+  @offers.all_by(it => it.unanswered).from(today).values()
+}
+
+pub fn State.desk(self, today: Date) -> Desk {
+  Desk { bands: @crowds(today), line: @line().map(((id, place)) => @applicant(id, place, today)) }
+}
+
+fn State.applicant(self, id: Str, place: Place, today: Date) -> Applicant {
+  offers = @offers.all_with_key(it => it.person, id).values()
+  wants_hours = not @memberships.has(id) and not offers.any(offer => offer.is_open(today))
+  band_ids = @bands.all().keys().filter(band_id => {
+    wants_hours and place.wish.suits(band_id) and is_due_band(offers, band_id, today)
+  })
+
+  Applicant {
+    id,
+    name: @names.get(id) else "",
+    since: place.since,
+    can_take_full: is_due_full(offers, today),
+    band_ids,
+  }
+}
+
+fn is_due_full(offers: [Offer], today: Date) -> Bool {
+  // No offer of limited hours, however it was answered, can hold someone back from a full one.
+  claim if every offer in offers { offer.hours is :limited(_) } { result }
+
+  not offers.any(offer => offer.hours is :full and offer.used_turn(today))
+}
+
+fn is_due_band(offers: [Offer], band_id: Str, today: Date) -> Bool {
+  not offers.any(
+    offer => offer.hours is :limited(ids) and ids.has(band_id) and offer.used_turn(today)
+  )
+}
