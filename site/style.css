@@ -57,6 +57,13 @@ h1 { font-size: 2rem }
 }
 form.card:not(.short-form) { max-width: none }
 
+.offer { display: flex; gap: 1.25rem; border-color: var(--warning-mark); background: var(--warning-soft) }
+.offer > svg { flex: none; width: 2.5rem; height: 2.5rem; color: var(--ember) }
+.offer .stack { --gap: .6rem }
+.offer .stack > * { margin: 0 }
+.offer h2 { font-family: var(--font-heading); font-size: 1.5rem }
+.offer-hours { font-size: 1.15rem; font-weight: 600 }
+
 .logbook { margin: 0; padding: 0; list-style: none }
 .logbook li { display: grid; grid-template-columns: 6rem 1fr; align-items: center; gap: .5rem; padding: .5rem 0 }
 .logbook li + li { border-top: 1px solid var(--border) }

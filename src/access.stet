@@ -6,7 +6,7 @@ import server/backend { Staff, User }
 import ../share/round { Desk }
 import ../share/week
 import ./clock
-import ./state { Membership, Place, State, days_to_log }
+import ./state { Membership, Offer, Place, State, days_to_log }
 
 // ## The waiting list
 
@@ -40,6 +40,17 @@ pub fn membership_of(db: State, _: Staff, id: Str) -> Membership {
 }
 
 // ## Offers
+
+// With their ids, oldest first.
+pub fn own_offers(db: State, user: User) -> List<(Text, Offer)> {
+  db.offers.all_with_key(it => it.person, user.id).to_list()
+}
+
+// Someone else's offer gets the same refusal as one that doesn't exist.
+pub fn own_offer(db: State, user_id: Str, id: Str) -> Offer {
+  if db.offers.get(id) is some(offer) and offer.person_id == user_id { return offer }
+  fail calls.not_found("That isn't one of your offers.")
+}
 
 pub fn desk(db: State, _: Staff, today: Date) -> Desk { db.desk(today) }
 

@@ -1,6 +1,6 @@
 // The secretary divides the week into bands, which everyone with an account can see.
 import calls { Edit, Seen }
-import time { TimeOfDay }
+import time { Date, TimeOfDay }
 import server/backend { Staff, Tx, User }
 import ../share/crowd { Limit }
 import ../share/hours { Hours }
@@ -66,21 +66,28 @@ export mutation update(_: Staff, edit db: State, id: Text, change: Edit<Terms>) 
 }
 
 // Its visits stay in their members' logbooks.
-export mutation remove(_: Staff, edit db: State, seen: Seen<ListedBand>) {
+export mutation remove(_: Staff, edit db: State, edit tx: Tx, seen: Seen<ListedBand>) {
   id = seen.value.id
   band = find(db, id)
   seen.check_unchanged(ListedBand { id, slot: band.slot, limit: band.limit })
-  others = db.bands.all().keys().filter(other => other != id)
-  if db.memberships.all()
-      .values()
-      .any(it => it.hours is :limited(ids) and not others.any(other => ids.has(other))) {
-    fail calls.invalid(
-      "That's the only band that some limited members have. You can change its hours instead."
-    )
-  }
-
+  check_not_needed(db, id, clock.today(tx.now))
   db.bands.remove(id)
   for key in db.head_counts.all().under(id).keys() { db.head_counts.remove(key) }
+}
+
+fn check_not_needed(db: State, band_id: Str, today: Date) {
+  if db.open_offers(today).any(offer => offer.hours is :limited(ids) and ids.has(band_id)) {
+    fail calls.invalid("That band is in an open offer. Wait for the answer, or withdraw the offer.")
+  }
+
+  for membership in db.memberships.all().values() {
+    :limited(ids) = membership.hours else continue
+    if ids.has(band_id) and not ids.any(id => id != band_id and db.bands.has(id)) {
+      fail calls.invalid(
+        "That's the only band that a member has. You can change its times instead."
+      )
+    }
+  }
 }
 
 // Refuses times that are backward, or that overlap any band other than `band_id`.

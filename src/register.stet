@@ -3,6 +3,7 @@ import calls { Seen }
 import fields
 import time { Date }
 import server/backend { After, Staff, Tx, User }
+import ../share/hours { Hours }
 import ./access
 import ./account { UserName }
 import ./account_mail
@@ -16,6 +17,10 @@ pub table Kind | label: Str {
   limited      | "Limited"
 }
 
+pub fn Kind.new(hours: Hours) -> Kind {
+  if hours is :full { :full } else { :limited }
+}
+
 // `hours` is in words.
 pub data Row { key id: Text, name: Text, kind: Kind, hours: Text, joined: Date }
 pub Row is fields.Fields
@@ -24,7 +29,7 @@ fn Row.new(db: State, id: Str, membership: Membership) -> Row {
   Row {
     id,
     name: account.name_of(db, id),
-    kind: if membership.hours is :full { :full } else { :limited },
+    kind: Kind(membership.hours),
     hours: bands.describe(db, membership.hours),
     joined: membership.joined,
   }

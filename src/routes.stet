@@ -5,6 +5,7 @@ import ./account
 import ./account_mail
 import ./attendance
 import ./bands
+import ./offers
 import ./people
 import ./register
 import ./reset
@@ -26,6 +27,7 @@ pub fn add(edit router: backend.Router) {
   account.add_routes(edit router)
   attendance.add_routes(edit router)
   bands.add_routes(edit router)
+  offers.add_routes(edit router)
   people.add_routes(edit router)
   register.add_routes(edit router)
   reset.add_routes(edit router)

@@ -43,6 +43,18 @@ pub State is saved_state.Stored {
     kept_making = tx.keeps_rule("only the secretary makes an offer", are_made_properly)
     proved require kept_making
 
+    kept_answers = tx.keeps_rule(
+      "only the person who was offered a place answers, once, while it's open",
+      only_own_answers(before, after, tx.user_id, is_secretary, today),
+    )
+    proved require kept_answers
+
+    kept_positions = tx.keeps_rule(
+      "declining an offer or taking limited hours moves nobody on the list",
+      answers_keep_positions(before, after),
+    )
+    proved require kept_positions
+
     tx.guard_rule("no offer pushes a band over its limit", offers_keep_limits(before, after, today))
     tx.guard_rule(
       "offers go to those who have waited longest",
@@ -76,8 +88,52 @@ fn only_own_place(before: State, after: State, user_id: Str, today: Date) -> Boo
 
 fn memberships_are_earned(before: State, after: State, user_id: Str, is_secretary: Bool) -> Bool {
   after.memberships.all_changes(before.memberships, (id, old_membership, new_membership) => {
-    if new_membership is none { return is_secretary or id == user_id }
-    is_secretary and old_membership is none and not before.places.has(id)
+    membership = new_membership else return is_secretary or id == user_id
+    offer_id = membership.offer_id
+      else return is_secretary and old_membership is none and not before.places.has(id)
+
+    before.offers.get(offer_id) is some(offer)
+      and offer.person_id == id
+      and offer.status is :unanswered
+      and after.offers.get(offer_id)?.status == some(:accepted)
+  })
+}
+
+// An offer is never deleted, and only its status can change.
+fn only_own_answers(
+  before: State,
+  after: State,
+  user_id: Str,
+  is_secretary: Bool,
+  today: Date,
+) -> Bool {
+  after.offers.all_changes(before.offers, (_, old_offer, new_offer) => {
+    offer = old_offer else return true
+    changed = new_offer else return false
+    is_theirs = offer.person_id == user_id
+    is_allowed = match changed.status {
+      :accepted => is_theirs and after.has_granted(offer, today)
+      :declined => is_theirs
+      :withdrawn => is_theirs or is_secretary
+      :unanswered => false
+    }
+
+    is_allowed and offer.is_open(today) and changed == Offer { ..offer, status: changed.status }
+  })
+}
+
+// Whether the offer's person has just its hours, and so counts in them as a new member.
+fn State.has_granted(self, offer: Offer, today: Date) -> Bool {
+  @memberships.get(offer.person_id) is some(membership)
+    and membership.hours == offer.hours
+    and membership.hours_since == today
+}
+
+fn answers_keep_positions(before: State, after: State) -> Bool {
+  is_same_list = after.places.all_changes(before.places, (_, _, _) => false)
+  is_same_list or after.offers.all_changes(before.offers, (_, _, new_offer) => {
+    offer = new_offer else return true
+    offer.status is not :declined and (offer.status is not :accepted or offer.hours is :full)
   })
 }
 

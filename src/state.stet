@@ -28,8 +28,9 @@ pub data Band { slot: Slot, limit: Limit, added: Date }
 // Someone's place on the waiting list. Tickets go up, and settle a tie between equal dates.
 pub data Place { since: Date, ticket: Text, wish: Wish = Wish {} }
 
-// `hours_since` is later than `joined` for a limited member who has become a full one.
-pub data Membership { hours: Hours, joined: Date, hours_since: Date }
+// `hours_since` is later than `joined` for a limited member who has become a full one. `offer_id`
+// is the offer that gave them their hours, or none if they were entered from the club's papers.
+pub data Membership { hours: Hours, joined: Date, hours_since: Date, offer_id: Text? = none }
 
 pub type State {
   pub names: store.Table<Text, UserName> = store.Table(),  // by account id

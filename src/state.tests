@@ -84,6 +84,8 @@ test "the secretary enters present members, but nobody from the list" {
   expect broken_by("cy", club => club.memberships.put("cy", full_since(90))).contains(rule)
   expect broken_by("secretary", club => club.memberships.put("bo", full_since(90))).contains(rule)
   expect broken_by("bo", club => club.memberships.remove("aino")).contains(rule)
+  unaccepted = Membership { ..full_since(0), offer_id: "first" }
+  expect broken_by("ann", club => club.memberships.put("ann", unaccepted)).contains(rule)
 }
 
 fn add_visit(edit club: State, band_id: Str, member_id: Str) {
@@ -136,4 +138,59 @@ test "offers go to those who have waited longest" {
     club.places.put("cy", place_since(250))
     club.offers.put("new", offer_to("bo", :limited(["evening"])))
   }).contains(rule)
+}
+
+// Sets the status of Ann's offer, and gives her its hours if she accepts.
+fn answer(edit club: State, status: Status) {
+  club.offers.put("first", offer_to("ann", :limited(["morning"]), status))
+  if status is :accepted {
+    club.memberships.put("ann", Membership {
+      ..full_since(0),
+      hours: :limited(["morning"]),
+      offer_id: "first",
+    })
+  }
+}
+
+test "only the person who was offered a place answers" {
+  status = each(Status.accepted, Status.declined)
+  expect broken_by("ann", club => answer(edit club, status)) == ""
+  expect broken_by(each("bo", "secretary"), club => answer(edit club, status))
+    .contains("answers, once")
+  expect broken_by("secretary", club => answer(edit club, :withdrawn)) == ""
+  expect broken_by("bo", club => answer(edit club, :withdrawn)).contains("answers, once")
+}
+
+test "an offer that has lapsed or been answered stays as it is" {
+  closed = each(offer_to("ann", :limited(["morning"]), :declined), Offer {
+    ..offer_to("ann", :limited(["morning"])),
+    answer_by: days_ago(1),
+  })
+
+  var before = sample_state()
+  before.offers.put("first", closed)
+  var after = copy before
+  after.offers.put("first", Offer { ..closed, status: :withdrawn })
+  expect not only_own_answers(before, after, "ann", true, today)
+}
+
+test "an offer's terms are fixed, and accepting it gives just its hours" {
+  expect broken_by("ann", club => club.offers.remove("first")).contains("answers, once")
+  longer = Offer { ..offer_to("ann", :limited(["morning"])), answer_by: days_ago(-99) }
+  expect broken_by("ann", club => club.offers.put("first", longer)).contains("answers, once")
+  taking_more = broken_by("ann", club => {
+    answer(edit club, :accepted)
+    club.memberships.put("ann", Membership { ..full_since(0), offer_id: "first" })
+  })
+
+  expect taking_more.contains("answers, once")
+}
+
+test "declining an offer or taking limited hours moves nobody on the list" {
+  dropping_out = broken_by("ann", club => {
+    answer(edit club, each(Status.accepted, Status.declined))
+    club.places.remove("ann")
+  })
+
+  expect dropping_out.contains("moves nobody")
 }

@@ -28,6 +28,24 @@ pub const weeks_between_offers = 8
 
 pub fn Offer.is_open(self, today: Date) -> Bool { @status is :unanswered and today <= @answer_by }
 
+// An offer's status as people are told it.
+pub table Outcome | label: Str {
+  open            | "Open"
+  accepted        | "Accepted"
+  declined        | "Declined"
+  lapsed          | "Lapsed"
+  withdrawn       | "Withdrawn"
+}
+
+pub fn Offer.outcome(self, today: Date) -> Outcome {
+  match @status {
+    :unanswered => if @is_open(today) { :open } else { :lapsed }
+    :accepted => :accepted
+    :declined => :declined
+    :withdrawn => :withdrawn
+  }
+}
+
 // Whether its person has had their turn at its hours for now. Without this, someone who always
 // declines or never answers would hold up everyone behind them.
 fn Offer.used_turn(self, today: Date) -> Bool {
@@ -36,6 +54,16 @@ fn Offer.used_turn(self, today: Date) -> Bool {
 
 pub fn State.open_offers(self, today: Date) -> List<Offer> {
   @offers.all_by(it => it.unanswered).from(today).values()
+}
+
+// Their open offers go too, so that those stop holding places.
+pub fn State.take_off_list(edit self, person_id: Str, today: Date) {
+  @places.remove(person_id)
+  for id in @offers.all_with_key(it => it.person, person_id).keys() {
+    if @offers.get(id) is some(offer) and offer.is_open(today) {
+      @offers.put(id, Offer { ..offer, status: :withdrawn })
+    }
+  }
 }
 
 pub fn State.desk(self, today: Date) -> Desk {

@@ -26,7 +26,9 @@ export mutation join(edit db: State, edit tx: Tx) {
   db.places.insert(tx.user_id, place)
 }
 
-export mutation leave(edit db: State, edit tx: Tx) { db.places.remove(tx.user_id) }
+export mutation leave(edit db: State, edit tx: Tx) {
+  db.take_off_list(tx.user_id, clock.today(tx.now))
+}
 
 export mutation set_wish(user: User, edit db: State, edit tx: Tx, change: Edit<Wish>) -> Wish {
   place = access.own_place(db, user)

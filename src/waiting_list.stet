@@ -76,8 +76,8 @@ export mutation set_date(
   since
 }
 
-export mutation remove(staff: Staff, edit db: State, seen: Seen<Entry>) {
+export mutation remove(staff: Staff, edit db: State, edit tx: Tx, seen: Seen<Entry>) {
   id = seen.value.id
   seen.check_unchanged(Entry { id, since: access.place_of(db, staff, id).since })
-  db.places.remove(id)
+  db.take_off_list(id, clock.today(tx.now))
 }

@@ -1,11 +1,13 @@
 // The front page, which says where the user stands with the club.
 import ../../src/account
+import ../../src/offers
 import ../../src/register
 import ../../src/visits
 import ../../src/waiting
 import ./layout { Heading, Shell }
 import ./logbook_card { LogbookCard }
 import ./member_cards { MembershipCard }
+import ./offer_cards { OpenOfferCard, PastOffers }
 import ./place_cards { JoinCard, PlaceCard, WishForm }
 
 view HomeScreen() at "/" in Shell {
@@ -13,8 +15,12 @@ view HomeScreen() at "/" in Shell {
   live standing = await Server.waiting.standing()
   live membership = await Server.register.mine()
   live logbook = await Server.visits.logbook()
+  live my_offers = await Server.offers.mine()
+  live open_offers = @my_offers.filter(offer => offer.outcome is :open)
+  live past_offers = @my_offers.filter(offer => offer.outcome is not :open)
 
   <Heading title="Hei, {@name}" about="Here's where you stand with the club."/>
+  for offer in @open_offers key offer.terms.id { <OpenOfferCard offer={offer}/> }
   if @membership is not none { <LogbookCard logbook={@logbook}/> }
   if @standing.place is some(place) {
     <PlaceCard place={place} list_length={@standing.list_length} today={@standing.today}/>
@@ -23,4 +29,5 @@ view HomeScreen() at "/" in Shell {
     <JoinCard list_length={@standing.list_length}/>
   }
   if @membership is some(membership) { <MembershipCard membership={membership}/> }
+  if not @past_offers.is_empty() { <PastOffers offers={@past_offers}/> }
 }

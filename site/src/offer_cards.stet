@@ -1,0 +1,69 @@
+// Someone's own offers.
+import calls
+import icons { Icon }
+import widgets/dialog
+import widgets/toasts
+import ../../share/dates
+import ../../src/offers { Outcome, OwnOffer }
+
+pub view OpenOfferCard(offer: OwnOffer) {
+  live decision = calls.deciding_on(offer.terms)
+  live is_full = offer.terms.kind is :full
+  live title = if @is_full { "a full membership" } else { "limited hours" }
+
+  fn accept() {
+    await Server.offers.accept(@decision.seen)
+    toasts.show("Tervetuloa! See you on the benches.", kind: :success)
+  }
+
+  fn decline() {
+    detail =
+      "You keep your position on the list, but won't be offered these hours again for some weeks."
+    if await dialog.confirm("Decline {@title}?", detail, accept: "Yes, decline") {
+      await Server.offers.decline(@decision.seen)
+    }
+  }
+
+  <div class="card offer">
+    <Icon name={icons.flame}/>
+    <div class="stack">
+      <h2>"You're offered {@title}"</h2>
+      <p class="offer-hours">{offer.terms.hours}</p>
+      <p class="muted">
+        "We're holding it for you through {dates.with_weekday(offer.answer_by)}."
+        if not @is_full {
+          " Whatever you answer, you keep your position for a full membership."
+        }
+      </p>
+      <div class="row">
+        <button class="primary" aria-label="Accept {@title}" on.click={await accept()}>
+          "Accept"
+        </button>
+        <button aria-label="Decline {@title}" on.click={await decline()}>"Decline"</button>
+      </div>
+    </div>
+  </div>
+}
+
+pub view PastOffers(offers: List<OwnOffer>) {
+  <section>
+    <h2>"Your earlier offers"</h2>
+    <ul class="list past-offers">
+      for offer in offers key offer.terms.id {
+        <li>
+          <div>
+            if offer.terms.kind is :full { "Full membership" } else { {offer.terms.hours} }
+            <small>"Offered on {dates.in_full(offer.made)}"</small>
+          </div>
+          <OutcomeBadge outcome={offer.outcome}/>
+        </li>
+      }
+    </ul>
+  </section>
+}
+
+pub view OutcomeBadge(outcome: Outcome) {
+  <span class="badge" class.warning={outcome is :open} class.success={outcome is :accepted}>
+    {outcome.label}
+  </span>
+}

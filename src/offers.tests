@@ -1,0 +1,172 @@
+import calls { Edit }
+import tasks
+import test_tabs { css }
+import server/scenarios { TestClient, kill, start, wait }
+import ./account { signed_in }
+import ./attendance { crowd_in }
+import ./bands { at_hour }
+import ./main { play }
+import ./rounds { small_club }
+import ./waiting { position_of }
+import ./waiting_list { date, row_for }
+import ./visits
+
+with scenarios, test_tabs
+
+pub fn newest_offer(person: TestClient) -> Seen<Terms> {
+  Seen.of(person.send(Server.offers.mine())[0].terms)
+}
+
+fn outcomes(person: TestClient) -> List<Outcome> {
+  person.send(Server.offers.mine()).map(offer => offer.outcome)
+}
+
+test "someone who accepts limited hours may log just those, and is still first for a full place" {
+  play(() => {
+    club = small_club()
+    expect club.offer([club.limited("ann", club.monday)]) == "sent"
+    tab = club.ann.open_tab("/")
+    expect tab.texts(css(".offer-hours")) == ["Mon 6–9"]
+      and tab.has_text(css(".offer"), "Mon 15 Mar")
+    tab.click("Accept limited hours")
+    expect tab.is_visible("Mon 6–9. You joined on 1 Mar 2027.")
+      and tab.is_visible("You're number 1 of 3")
+    expect tab.texts(css(".logbook label")) == ["6–9"]
+    expect club.ann.send(Server.visits.log(date("2027-02-23"), club.tuesday, true)) fails e
+      and e.message == "That band isn't in your hours."
+
+    // She now counts as a new member, in place of her offer.
+    expect crowd_in(club.secretary, club.monday).new_members == 1 and club.room() == (1, 1)
+    expect club.offer([club.full("bo")]).starts_with("ann has waited longer")
+    expect club.offer([club.full("ann")]) == "sent"
+  })
+}
+
+test "declining limited hours frees them for the next person, and costs nothing" {
+  play(() => {
+    club = small_club()
+    expect club.offer([club.limited("ann", club.monday)]) == "sent"
+    tab = club.ann.open_tab("/")
+    tab.click("Decline limited hours")
+    tab.click("Yes, decline")
+    expect tab.is_visible("You're number 1 of 3")
+      and tab.texts(css(".past-offers .badge")) == ["Declined"]
+
+    expect club.offer([club.limited("ann", club.monday)]) == "ann can't be offered those hours now."
+    expect club.offer([club.limited("bo", club.monday)]) == "sent"
+    expect club.offer([club.full("bo")]).starts_with("ann has waited longer")
+    expect club.offer([club.full("ann")]) == "sent"
+  })
+}
+
+test "accepting a full membership ends the wait, and withdraws the other offer" {
+  play(() => {
+    club = small_club()
+    expect club.offer([club.limited("ann", club.monday)]) == "sent"
+    limited_hours = newest_offer(club.ann)
+    expect club.offer([club.full("ann")]) == "sent"
+    club.ann.open_tab("/").click("Accept a full membership")
+    kill()
+    start([])
+    expect club.ann.send(Server.offers.accept(limited_hours)) fails e
+      and e.message == "That offer has been withdrawn."
+    expect club.ann.send(Server.register.mine())?.kind == some(:full) and club.room() == (1, 0)
+    expect position_of(club.ann) is none and position_of(club.bo) == 1
+  })
+}
+
+test "someone who declines a full membership lets the next have a turn, for eight weeks" {
+  play(() => {
+    club = small_club()
+    expect club.offer([club.full("ann")]) == "sent"
+    club.ann.send(Server.offers.decline(newest_offer(club.ann)))
+    expect position_of(club.ann) == 1 and club.offer([club.full("bo")]) == "sent"
+
+    wait(24h * 55)
+    expect not signed_in("admin").send(Server.rounds.desk()).line[0].can_take_full
+    wait(24h)
+    expect signed_in("admin").send(Server.rounds.desk()).line[0].can_take_full
+  })
+}
+
+test "nobody else can answer an offer, even the secretary" {
+  play(() => {
+    club = small_club()
+    expect club.offer([club.full("ann")]) == "sent"
+    anns = newest_offer(club.ann)
+    for other in [copy club.bo, copy club.secretary] {
+      expect other.send(Server.offers.accept(anns)) fails e and e.kind is :not_found
+      expect other.send(Server.offers.decline(anns)) fails e and e.kind is :not_found
+      expect outcomes(other).is_empty()
+    }
+  })
+}
+
+test "an offer that's accepted and declined at once gets one answer" {
+  play(() => {
+    simulate(only: [], () => {
+      club = small_club()
+      expect club.offer([club.full("ann")]) == "sent"
+      answers = [
+        Server.offers.accept(newest_offer(club.ann)),
+        Server.offers.decline(newest_offer(club.ann)),
+      ]
+      replies = tasks.map_index(2, i => club.ann.post_call(answers[i]))
+      expect replies.map(reply => reply.status()).sorted() == [200, 400]
+      expect (club.ann.send(Server.register.mine()) is not none) == (replies[0].status() == 200)
+    })
+  })
+}
+
+test "an offer can't be accepted once it has lapsed, but its person keeps their position" {
+  play(() => {
+    club = small_club()
+    expect club.offer([club.limited("ann", club.monday)]) == "sent"
+    wait(24h * 15)
+    ann = signed_in("ann")
+    expect ann.send(Server.offers.accept(newest_offer(ann))) fails e
+      and e.message == "The time to answer that offer has run out."
+    expect outcomes(ann) == [:lapsed] and position_of(ann) == 1
+  })
+}
+
+test "an offer stands if its band fills up, but has to be read again if its times change" {
+  play(() => {
+    club = small_club()
+    expect club.offer([club.limited("ann", club.monday)]) == "sent"
+    as_first_read = newest_offer(club.ann)
+    was = bands.Terms { from: at_hour(6), until: at_hour(9), limit: 10 }
+    earlier = bands.Terms { ..was, until: at_hour(7), limit: 1 }
+    _ = club.secretary.send(Server.bands.update(club.monday, Edit.of(was, earlier)))
+    expect club.ann.send(Server.offers.accept(as_first_read)) fails e
+      and e.code == "changed_elsewhere"
+    club.ann.send(Server.offers.accept(newest_offer(club.ann)))
+  })
+}
+
+test "leaving the list, or being taken off it, frees the place that was held" {
+  play(() => {
+    club = small_club()
+    expect club.offer([club.full("ann"), club.limited("bo", club.monday)]) == "sent"
+    club.ann.send(Server.waiting.leave())
+    row = row_for(club.secretary, "bo")
+    club.secretary.send(Server.waiting_list.remove(Seen.of(waiting_list.Entry {
+      id: row.id,
+      since: row.since,
+    })))
+
+    expect club.room() == (2, 1)
+      and outcomes(club.ann) + outcomes(club.bo) == [:withdrawn, :withdrawn]
+  })
+}
+
+test "a band can't be removed from under an open offer, or a member who has no other" {
+  play(() => {
+    club = small_club()
+    expect club.offer([club.limited("ann", club.monday)]) == "sent"
+    removal = Server.bands.remove(Seen.of(club.secretary.send(Server.bands.list())[0]))
+    expect club.secretary.send(removal) fails e and e.message.contains("open offer")
+    club.ann.send(Server.offers.accept(newest_offer(club.ann)))
+    expect club.secretary.send(removal) fails e and e.message.contains("the only band")
+  })
+}
