@@ -52,6 +52,12 @@ pub fn own_offer(db: State, user_id: Str, id: Str) -> Offer {
   fail calls.not_found("That isn't one of your offers.")
 }
 
+pub fn all_offers(db: State, _: Staff) -> List<(Text, Offer)> { db.offers.all().to_list() }
+
+pub fn any_offer(db: State, _: Staff, id: Str) -> Offer {
+  db.offers.get(id) else fail calls.not_found("There's no such offer.")
+}
+
 pub fn desk(db: State, _: Staff, today: Date) -> Desk { db.desk(today) }
 
 // ## Visits

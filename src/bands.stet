@@ -18,6 +18,7 @@ pub fn find(db: State, id: Str) -> Band {
 pub fn describe(db: State, hours: Hours) -> Text {
   if hours is :full { return "Every band" }
   included = db.timetable().filter(((id, _)) => hours.includes(id))
+  if included.is_empty() { return "A band that has been removed" }
   included.map(((_, band)) => band.slot.label()).join(", ")
 }
 

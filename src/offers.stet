@@ -52,12 +52,16 @@ export mutation decline(edit db: State, edit tx: Tx, seen: Seen<Terms>) {
 
 fn offer_to_answer(db: State, user_id: Str, seen: Seen<Terms>, today: Date) -> Offer {
   offer = access.own_offer(db, user_id, seen.value.id)
-  if why_closed(offer.outcome(today)) is some(reason) { fail calls.invalid(reason) }
+  check_open(offer, today)
   seen.check_unchanged(Terms(db, seen.value.id, offer))
   offer
 }
 
-pub table why_closed(outcome: Outcome) -> Str? {
+pub fn check_open(offer: Offer, today: Date) {
+  if why_closed(offer.outcome(today)) is some(reason) { fail calls.invalid(reason) }
+}
+
+table why_closed(outcome: Outcome) -> Str? {
   :open      => none
   :accepted  => "That offer has already been accepted."
   :declined  => "That offer has already been declined."

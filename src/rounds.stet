@@ -1,10 +1,15 @@
-// The secretary makes offers.
+// The secretary makes offers, and follows what becomes of them.
 import calls
+import fields
+import time { Date }
 import server/backend { Now, Staff, Tx }
 import ../share/round { Desk, Proposal }
 import ./access
+import ./account
+import ./bands
 import ./clock
-import ./state { Offer, State, days_to_answer }
+import ./offers
+import ./state { Offer, Outcome, State, days_to_answer }
 
 export query desk(staff: Staff, db: State, now: Now) -> Desk {
   access.desk(db, staff, clock.today(now))
@@ -22,4 +27,36 @@ export mutation send(staff: Staff, edit db: State, edit tx: Tx, round: List<Prop
     id = tx.new_id()
     db.offers.insert(id, Offer { person_id, hours, made: today, answer_by })
   }
+}
+
+pub data SentOffer {
+  key id: Text,
+  name: Text,
+  hours: Text,
+  made: Date,
+  answer_by: Date,
+  outcome: Outcome,
+}
+
+pub SentOffer is fields.Fields
+
+// Open offers come first, and then the newest.
+export query history(staff: Staff, db: State, now: Now) -> List<SentOffer> {
+  sent = access.all_offers(db, staff).reversed().map(((id, offer)) => SentOffer {
+    id,
+    name: account.name_of(db, offer.person_id),
+    hours: if offer.hours is :full { "Full membership" } else { bands.describe(db, offer.hours) },
+    made: offer.made,
+    answer_by: offer.answer_by,
+    outcome: offer.outcome(clock.today(now)),
+  })
+
+  sent.sorted_by(offer => offer.outcome is not :open)
+}
+
+// An id is enough here, since all that can happen to an open offer is that it closes.
+export mutation withdraw(staff: Staff, edit db: State, edit tx: Tx, id: Text) {
+  offer = access.any_offer(db, staff, id)
+  offers.check_open(offer, clock.today(tx.now))
+  db.offers.put(id, Offer { ..offer, status: :withdrawn })
 }

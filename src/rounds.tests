@@ -1,16 +1,18 @@
 import calls { Edit }
 import tasks
+import test_tabs { css }
 import server/scenarios { TestClient, wait }
 import ../share/hours { Wish }
 import ./account { signed_in }
 import ./attendance { count_heads, crowd_in }
 import ./bands { add_band }
 import ./main { play }
+import ./offers { newest_offer }
 import ./people { invited }
 import ./waiting { applicant }
-import ./waiting_list { row_for }
+import ./waiting_list { column, row_for }
 
-with scenarios
+with scenarios, test_tabs
 
 // Ann, Bo and Cy are waiting, in that order. Each band's limit is 10. Monday 6–9 has room for two,
 // and Tuesday 17–20 for one.
@@ -130,5 +132,38 @@ test "only the secretary makes offers, or sees who could take one" {
     club = small_club()
     expect club.ann.send(Server.rounds.send([club.full("ann")])) fails e and e.kind is :forbidden
     expect club.ann.send(Server.rounds.desk()) fails e and e.kind is :forbidden
+    expect club.ann.send(Server.rounds.history()) fails e and e.kind is :forbidden
+  })
+}
+
+test "an offer that was accepted just before it's withdrawn stays accepted" {
+  play(() => {
+    club = small_club()
+    expect club.offer([club.full("ann")]) == "sent"
+    withdrawal = Server.rounds.withdraw(newest_offer(club.ann).value.id)
+    expect club.bo.send(withdrawal) fails e and e.kind is :forbidden
+    club.ann.send(Server.offers.accept(newest_offer(club.ann)))
+    expect club.secretary.send(withdrawal) fails e
+      and e.message == "That offer has already been accepted."
+  })
+}
+
+// ## Through the page
+
+test "the secretary sees each offer's outcome, and withdrawing one gives back its turn" {
+  play(() => {
+    club = small_club()
+    expect club.offer([club.full("ann"), club.limited("bo", club.monday)]) == "sent"
+    club.bo.send(Server.offers.decline(newest_offer(club.bo)))
+    tab = club.secretary.open_tab("/offers")
+    expect tab.is_visible("1 offer is waiting for an answer.")
+    expect column(tab, 1) == ["ann", "bo"] and column(tab, 2) == ["Full membership", "Mon 6–9"]
+    expect column(tab, 4) == ["15 Mar 2027", "15 Mar 2027"]
+      and column(tab, 5) == ["Open", "Declined"]
+
+    tab.click("Withdraw the offer to ann")
+    tab.click("Withdraw it")
+    expect column(tab, 5) == ["Declined", "Withdrawn"] and club.room() == (2, 1)
+    expect club.offer([club.full("bo")]).starts_with("ann has waited longer")
   })
 }

@@ -7,6 +7,7 @@ import ./band_screen
 import ./counts_screen
 import ./home_screen
 import ./members_screen
+import ./offers_screen
 import ./people_screen
 import ./reset_screens
 import ./sign_in { Welcome }

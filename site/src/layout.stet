@@ -35,6 +35,7 @@ pub view Shell(children: view()) in Layout {
         <NavLink section="" label="Home" icon={icons.house}/>
         <NavLink section="week" label="The week" icon={icons.chart_column}/>
         if @is_secretary {
+          <NavLink section="offers" label="Offers" icon={icons.send}/>
           <NavLink section="waiting" label="Waiting" icon={icons.list_ordered}/>
           <NavLink section="members" label="Members" icon={icons.users}/>
         }

@@ -1,0 +1,56 @@
+// The secretary's record of every offer.
+import extra/data_table { DataTable }
+import widgets/dialog
+import ../../share/dates
+import ../../src/rounds { SentOffer }
+import ./layout { Heading, Shell }
+import ./offer_cards { OutcomeBadge }
+
+const columns: List<data_table.Column> = [
+  data_table.column("name", "Name"),
+  data_table.column("hours", "Hours"),
+  data_table.column("made", "Offered"),
+  data_table.column("answer_by", "Answer by"),
+  data_table.column("outcome", "Outcome", filter: true),
+  data_table.actions_column("Changes", width: 110),
+]
+
+view OffersScreen() at "/offers" in Shell {
+  live sent = await Server.rounds.history()
+  live table = data_table.table(@sent, offer => offer.id, columns)
+  live open_count = @sent.count(offer => offer.outcome is :open)
+
+  <Heading
+    title="Offers"
+    about="{@open_count.with_noun("offer is", "offers are")} waiting for an answer."
+  ></Heading>
+  <DataTable table={@table} label="Offers" empty="No offers have been made yet.">
+    view cell(offer, field) {
+      match field {
+        "made" => "{dates.in_full(offer.made)}"
+        "answer_by" => "{dates.in_full(offer.answer_by)}"
+        "outcome" => <OutcomeBadge outcome={offer.outcome}/>
+        "actions" => if offer.outcome is :open { <WithdrawButton offer={offer}/> }
+        else => "{@table.cell_text(offer, field)}"
+      }
+    }
+  </DataTable>
+}
+
+view WithdrawButton(offer: SentOffer) {
+  fn withdraw() {
+    question = "Withdraw the offer to {offer.name}?"
+    detail = "They keep their position, and their turn for these hours."
+    if await dialog.confirm(question, detail, accept: "Withdraw it", is_destructive: true) {
+      await Server.rounds.withdraw(offer.id)
+    }
+  }
+
+  <button
+    class="ghost small"
+    aria-label="Withdraw the offer to {offer.name}"
+    on.click={await withdraw()}
+  >
+    "Withdraw"
+  </button>
+}
