@@ -38,6 +38,12 @@ pub fn Desk.refusal(self, round: [Proposal]) -> Text? {
   "{passed_over.name} has waited longer, and has to be offered a place first."
 }
 
+// Whether there's room in any hours that they could take.
+pub fn Desk.has_something_for(self, person: Applicant) -> Bool {
+  (person.can_take_full and crowd.room_for_full_members(@bands) > 0)
+    or @bands.any(band => person.band_ids.has(band.id) and band.crowd.room() > 0)
+}
+
 // How many more visitors the round would bring to a band.
 pub fn added_to(band_id: Str, round: [Proposal]) -> Size {
   round.count(proposal => proposal.hours.includes(band_id))
@@ -54,7 +60,7 @@ fn Desk.can_make(self, proposal: Proposal, round: [Proposal]) -> Bool {
     and @line.any(person => person.id == proposal.person_id and person.can_take(proposal.hours))
 }
 
-pub fn Applicant.can_take(self, hours: Hours) -> Bool {
+fn Applicant.can_take(self, hours: Hours) -> Bool {
   match hours {
     :full => @can_take_full
     :limited(ids) => not ids.is_empty() and ids.all(id => @band_ids.has(id))

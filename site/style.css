@@ -109,6 +109,31 @@ form.card:not(.short-form) { max-width: none }
 .history .times { color: var(--muted-foreground) }
 @media (max-width: 48rem) { .history li:nth-last-child(n + 9) { display: none } }
 
+/* A round of offers */
+.round { display: grid; grid-template-columns: minmax(0, 1fr) 22rem; align-items: start; gap: 1.5rem }
+.round aside { position: sticky; top: 4.5rem; margin: 0 }
+.applicants, .meters { margin: 0; padding: 0; list-style: none }
+.applicants li { margin: 0 0 .4rem; border: 1px solid var(--border); border-radius: var(--radius); background: var(--card) }
+.applicants .is-chosen { border-color: var(--warning-mark) }
+.applicants details { margin: 0; padding: 0; border: 0 }
+.applicants summary { display: flex; align-items: center; gap: .75rem; margin: 0; padding: .5rem .9rem; font-weight: 400 }
+.applicants .chips { margin: 0; padding: .25rem .9rem .9rem }
+.position { min-width: 1.5rem; font-family: var(--font-heading); font-size: 1.25rem; color: var(--muted-foreground) }
+.who { display: grid; min-width: 8rem; overflow-wrap: anywhere }
+.who small { color: var(--muted-foreground) }
+.chosen { display: flex; flex: 1; flex-wrap: wrap; justify-content: end; gap: .25rem }
+.meters li { display: grid; grid-template-columns: 7rem 1fr 3.5rem; align-items: center; gap: .5rem; margin: .35rem 0 0; font-size: .85rem }
+.meters b { text-align: end; font-variant-numeric: tabular-nums }
+.meter { display: flex; height: .7rem; overflow: hidden; border-radius: 3px; background: var(--secondary) }
+.meter > * { flex: none; transition: width .2s }
+.send-bar {
+  position: sticky; z-index: 3; bottom: .75rem; display: flex; flex-wrap: wrap; align-items: center; justify-content: end; gap: .5rem;
+  padding: .6rem 1rem; border: 1px solid var(--border); border-radius: var(--radius); background: var(--popover); box-shadow: 0 4px 20px #0003;
+}
+.send-bar p { flex: 1 1 16rem; margin: 0 }
+@media (max-width: 56rem) { .round { grid-template-columns: minmax(0, 1fr) } .round aside { position: static } }
+@media (max-width: 48rem) { .send-bar { bottom: 4.25rem } }
+
 /* Signing in */
 .welcome { display: grid; grid-template-columns: 3fr minmax(22rem, 2fr); align-items: center; min-height: 100dvh }
 .welcome-scene {

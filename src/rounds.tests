@@ -1,10 +1,10 @@
 import calls { Edit }
 import tasks
-import test_tabs { css }
-import server/scenarios { TestClient, wait }
+import test_tabs { BrowserTab, css }
+import server/scenarios { TestClient, becomes_true, wait }
 import ../share/hours { Wish }
 import ./account { signed_in }
-import ./attendance { count_heads, crowd_in }
+import ./attendance { count_heads, crowd_in, height }
 import ./bands { add_band }
 import ./main { play }
 import ./offers { newest_offer }
@@ -165,5 +165,65 @@ test "the secretary sees each offer's outcome, and withdrawing one gives back it
     tab.click("Withdraw it")
     expect column(tab, 5) == ["Declined", "Withdrawn"] and club.room() == (2, 1)
     expect club.offer([club.full("bo")]).starts_with("ann has waited longer")
+  })
+}
+
+fn tick(tab: BrowserTab, name: Str, hours: Str) {
+  tab.click("Hours for {name}")
+  tab.click("{hours} for {name}")
+}
+
+test "the secretary ticks a round, is told what's wrong with it, and sends it" {
+  play(() => {
+    club = small_club()
+    tab = club.secretary.open_tab("/offers")
+    tab.click("New round")
+    expect tab.texts(css(".who b")) == ["ann", "bo", "cy"] and tab.is_disabled("Send offers")
+    expect tab.texts(css(".meters b")) == ["2 left", "1 left"]
+
+    tick(tab, "bo", "Tue 17–20")
+    expect tab.count(css("input:checked")) == 1
+    expect tab.is_visible("ann has waited longer, and has to be offered a place first.")
+    tick(tab, "ann", "Full membership")
+    expect tab.texts(css(".meters b")) == ["1 left", "1 over"] and tab.is_disabled("Send offers")
+    tick(tab, "bo", "Mon 6–9")
+    tab.click("Tue 17–20 for bo")
+    expect tab.texts(css(".chosen")) == ["Full membership", "Mon 6–9", "No offer"]
+    expect tab.attribute(css(".meters li:first-child .offered"), "style")?.contains("20%") == true
+    expect tab.is_visible("1 full and 1 with limited hours, all within the limits.")
+
+    tab.set_network(:lost_reply(1))
+    tab.click("Send offers")
+    expect becomes_true(45s, () => tab.is_visible("2 offers are waiting for an answer."))
+    tab.click("New round")
+    expect tab.is_visible("There's no room that anyone on the list could take just now.")
+  })
+}
+
+test "a round that another secretary has overtaken is refused, with the reason" {
+  play(() => {
+    club = small_club()
+    (tab, (di, _)) = (club.secretary.open_tab("/offers/new"), invited("di", :secretary))
+    tick(tab, "ann", "Mon 6–9")
+    tick(tab, "bo", "Tue 17–20")
+    tab.set_network(:late_request(2s))
+    tab.click("Send offers")
+    di.send(Server.rounds.send([club.limited("ann", club.tuesday)]))
+    expect becomes_true(
+      10s,
+      () => tab.has_text(css(".send-bar"), "ann can't be offered those hours"),
+    )
+    expect club.room() == (2, 0)
+  })
+}
+
+test "the chart draws an open offer in its band alone" {
+  play(() => {
+    club = small_club()
+    expect club.offer([club.limited("ann", club.monday)]) == "sent"
+    tab = club.cy.open_tab("/week")
+    expect height(tab, club.monday, "offered") == "10%"
+      and height(tab, club.tuesday, "offered") == "0%"
+    expect tab.texts(css(".band .badge")) == ["+1", "+1"]
   })
 }

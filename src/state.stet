@@ -49,7 +49,7 @@ pub fn State.line(self) -> List<(Text, Place)> {
   @places.all().to_list().sorted_by(((_, place)) => (place.since.day_number(), place.ticket[..]))
 }
 
-pub fn State.is_full_member(self, id: Str) -> Bool { @memberships.get(id)?.hours == some(:full) }
+pub fn State.is_full_member(self, id: Str) -> Bool { @memberships.get(id)?.hours is some(:full) }
 
 pub const database = saved_state.Database<State>.new()
 

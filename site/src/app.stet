@@ -10,6 +10,7 @@ import ./members_screen
 import ./offers_screen
 import ./people_screen
 import ./reset_screens
+import ./round_screen
 import ./sign_in { Welcome }
 import ./waiting_screen
 import ./week_screen

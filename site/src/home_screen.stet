@@ -25,7 +25,7 @@ view HomeScreen() at "/" in Shell {
   if @standing.place is some(place) {
     <PlaceCard place={place} list_length={@standing.list_length} today={@standing.today}/>
     if @membership is none { <WishForm wish={place.wish}/> }
-  } else if @membership?.kind != some(:full) {
+  } else if @membership?.kind is not some(:full) {
     <JoinCard list_length={@standing.list_length}/>
   }
   if @membership is some(membership) { <MembershipCard membership={membership}/> }

@@ -1,4 +1,5 @@
 // The secretary's record of every offer.
+import icons { Icon }
 import extra/data_table { DataTable }
 import widgets/dialog
 import ../../share/dates
@@ -23,7 +24,9 @@ view OffersScreen() at "/offers" in Shell {
   <Heading
     title="Offers"
     about="{@open_count.with_noun("offer is", "offers are")} waiting for an answer."
-  ></Heading>
+  >
+    <a class="button primary" href="/offers/new"><Icon name={icons.plus}/>"New round"</a>
+  </Heading>
   <DataTable table={@table} label="Offers" empty="No offers have been made yet.">
     view cell(offer, field) {
       match field {

@@ -1,0 +1,101 @@
+// Where the secretary puts a round of offers together, and sends it.
+import router
+import widgets/toasts
+import ../../share/round { Desk, Proposal }
+import ../../src/rounds
+import ./layout { Heading, Shell }
+import ./room_meters { RoomMeters }
+import ./round_rows { ApplicantRow }
+
+const rows_at_a_time = 15
+
+view RoundScreen() at "/offers/new" in Shell {
+  live desk = await Server.rounds.desk()
+  var ticked: List<Proposal> = []
+
+  // Someone may leave the list while this is open, and their row goes with them.
+  live proposals = @ticked.filter(it => @desk.line.any(person => person.id == it.person_id))
+  live refusal = @desk.refusal(@proposals)
+
+  fn send() {
+    count = @proposals.size
+    await Server.rounds.send(@proposals)
+    @ticked = []
+    toasts.show("{count.with_noun("offer", "offers")} sent.", kind: :success)
+    router.push("/offers")
+  }
+
+  <Heading
+    title="A new round of offers"
+    about="Those who have waited longest come first. Nothing is held until you send the round."
+  />
+  <div class="round">
+    <div class="stack">
+      <Applicants desk={@desk} proposals={@proposals} on.change={@ticked = value}/>
+    </div>
+    <RoomMeters bands={@desk.bands} proposals={@proposals}/>
+  </div>
+  <div class="send-bar">
+    <p role="status" class.danger={@refusal is not none}>{@refusal else summary(@proposals)}</p>
+    <button class="ghost" disabled={@proposals.is_empty()} on.click={@ticked = []}>"Clear"</button>
+    <button
+      class="primary"
+      disabled={@proposals.is_empty() or @refusal is not none}
+      on.click={await send()}
+    >
+      "Send offers"
+    </button>
+  </div>
+}
+
+fn summary(proposals: [Proposal]) -> Text {
+  if proposals.is_empty() { return "No offers chosen yet." }
+  full = proposals.count(proposal => proposal.hours is :full)
+  "{full} full and {proposals.size - full} with limited hours, all within the limits."
+}
+
+view Applicants(desk: Desk, proposals: List<Proposal>, on.change: List<Proposal>) {
+  var row_limit = rows_at_a_time
+
+  // These are places in the line. Whoever is in the round is always listed, so they can be
+  // unticked.
+  live listed = List.filled_by(desk.line.size, i => i).filter(i => {
+    desk.has_something_for(desk.line[i]) or proposals.any(it => it.person_id == desk.line[i].id)
+  })
+
+  live last_in_round =
+    @listed.find_last_where(i => proposals.any(it => it.person_id == desk.line[i].id))
+  live shown =
+    @listed[..min(@listed.size, max(@row_limit, (@last_in_round else 0) + 1))].map(i => i)
+
+  if @listed.is_empty() {
+    <p class="empty">
+      if desk.line.is_empty() {
+        "Nobody is on the waiting list."
+      } else {
+        "There's no room that anyone on the list could take just now."
+      }
+    </p>
+  }
+  <ol class="applicants">
+    for i in @shown key desk.line[i].id {
+      <ApplicantRow
+        position={i + 1}
+        person={desk.line[i]}
+        bands={desk.bands}
+        proposals={proposals}
+        on.change={on.change(value)}
+      />
+    }
+  </ol>
+  if @shown.size < @listed.size {
+    <button class="ghost" on.click={@row_limit = @shown.size + rows_at_a_time}>
+      "Show more people"
+    </button>
+  }
+  if 0 < @listed.size < desk.line.size {
+    <p class="muted">
+      "Left out: {(desk.line.size - @listed.size).with_noun("person", "people")} who couldn't take what has room, already had an offer of it, or must answer one first."
+    </p>
+  }
+}
