@@ -112,6 +112,7 @@ form.card:not(.short-form) { max-width: none }
 /* A round of offers */
 .round { display: grid; grid-template-columns: minmax(0, 1fr) 22rem; align-items: start; gap: 1.5rem }
 .round aside { position: sticky; top: 4.5rem; margin: 0 }
+.suggester select { width: auto }
 .applicants, .meters { margin: 0; padding: 0; list-style: none }
 .applicants li { margin: 0 0 .4rem; border: 1px solid var(--border); border-radius: var(--radius); background: var(--card) }
 .applicants .is-chosen { border-color: var(--warning-mark) }

@@ -200,6 +200,18 @@ test "the secretary ticks a round, is told what's wrong with it, and sends it" {
   })
 }
 
+test "a suggested round can be sent as it is" {
+  play(() => {
+    club = small_club()
+    tab = club.secretary.open_tab("/offers/new")
+    tab.click("Suggest a round")
+    expect tab.texts(css(".chosen")) == ["Full membership", "Mon 6–9", "No offer"]
+    expect tab.texts(css(".meters b")) == ["Full", "Full"]
+    tab.click("Send offers")
+    expect club.room() == (0, 0) and tab.address() == "/offers"
+  })
+}
+
 test "a round that another secretary has overtaken is refused, with the reason" {
   play(() => {
     club = small_club()

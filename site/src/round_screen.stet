@@ -1,7 +1,9 @@
 // Where the secretary puts a round of offers together, and sends it.
+import icons { Icon }
 import router
 import widgets/toasts
 import ../../share/round { Desk, Proposal }
+import ../../share/suggestion
 import ../../src/rounds
 import ./layout { Heading, Shell }
 import ./room_meters { RoomMeters }
@@ -31,6 +33,7 @@ view RoundScreen() at "/offers/new" in Shell {
   />
   <div class="round">
     <div class="stack">
+      <Suggester desk={@desk} on.suggest={@ticked = value}/>
       <Applicants desk={@desk} proposals={@proposals} on.change={@ticked = value}/>
     </div>
     <RoomMeters bands={@desk.bands} proposals={@proposals}/>
@@ -46,6 +49,23 @@ view RoundScreen() at "/offers/new" in Shell {
       "Send offers"
     </button>
   </div>
+}
+
+view Suggester(desk: Desk, on.suggest: List<Proposal>) {
+  var bands_each: Size = 2
+
+  if desk.line.any(person => desk.has_something_for(person)) {
+    <div class="row suggester">
+      <button on.click={on.suggest(suggestion.suggest(desk, @bands_each))}>
+        <Icon name={icons.sparkles}/>"Suggest a round"
+      </button>
+      <select aria-label="Bands for each person" value={edit @bands_each}>
+        for count in 1..=5 {
+          <option value={count}>"with up to {count.with_noun("band", "bands")} each"</option>
+        }
+      </select>
+    </div>
+  }
 }
 
 fn summary(proposals: [Proposal]) -> Text {
