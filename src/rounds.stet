@@ -8,6 +8,7 @@ import ./access
 import ./account
 import ./bands
 import ./clock
+import ./offer_mail
 import ./offers
 import ./state { Offer, Outcome, State, days_to_answer }
 
@@ -26,6 +27,7 @@ export mutation send(staff: Staff, edit db: State, edit tx: Tx, round: List<Prop
   for Proposal { person_id, hours } in round {
     id = tx.new_id()
     db.offers.insert(id, Offer { person_id, hours, made: today, answer_by })
+    offer_mail.announce(edit tx, id)
   }
 }
 

@@ -1,0 +1,60 @@
+// Tells people of their offers. After years on the list, nobody looks at the site every week.
+import error
+import smtp
+import server/jobs
+import server/mail
+import server/saved_state
+import ../share/dates
+import ./account
+import ./bands
+import ./clock
+import ./mail_settings { Mailer }
+import ./state { database, Offer, State }
+
+// A job holds an offer's id.
+data OfferMails {}
+OfferMails is jobs.Queue { name = "offer_mails" }
+
+// Call this in the change that saves the offer, so that a crash can't save one without the other.
+pub fn announce(edit tx: saved_state.Tx, offer_id: Text) {
+  OfferMails {}.add(edit tx, "club", offer_id)
+}
+
+// Runs until the server stops. account_mail logs what's wrong with the settings.
+pub fn send_all() {
+  (mailer, site_url) = (mail_settings.mailer(), mail_settings.site_url()) catch _ { return }
+  OfferMails {}.run_calls(database, :one_peer, job => send(mailer, site_url, job.value))
+}
+
+// If this fails, it's called again later, by when the offer may have closed.
+fn send(mailer: Mailer, site_url: Href, offer_id: Str) {
+  offer = database.state().offers.get(offer_id) else return
+  if not offer.is_open(clock.today(Clock.now())) { return }
+  person = database.members().get(offer.person_id) else return
+  address = smtp.Address.parse_international(person.name)
+    else fail jobs.give_up(error.other("the address can't be mailed"))
+
+  message = smtp.Mail {
+    sender: smtp.Mailbox { name: "Room in the Sauna", address: mailer.sender },
+    to: [smtp.Mailbox { name: "", address }],
+    subject: "There's room for you in the sauna",
+    text: letter(database.state(), offer, site_url),
+  }
+
+  with mail.Transport = mailer.relay { jobs.require_sent(mail.try_send("", message)) }
+}
+
+fn letter(db: State, offer: Offer, site_url: Href) -> Text {
+  what: Text = match offer.hours {
+    :full => "a full membership."
+    :limited(_) => "limited hours: {bands.describe(db, offer.hours)}. Whatever you answer, you keep your position for a full membership."
+  }
+
+  """
+    Hei {account.name_of(db, offer.person_id)},
+
+    The club can offer you {what}
+
+    Please accept or decline by the end of {dates.in_full(offer.answer_by)}, at {site_url}
+    """
+}
