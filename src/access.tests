@@ -1,33 +1,95 @@
+import calls { Edit }
 import server/access_test { Customer }
 import server/scenarios { anonymous }
 import server/two_worlds
-import ../share/week { Weekday }
+import ../share/hours { Wish }
+import ../share/round { Proposal }
 import ./account { joined, signed_in }
-import ./bands { at_hour }
+import ./attendance { count_heads }
+import ./bands { add_band }
 import ./main { play }
+import ./offers { newest_offer }
 import ./people { invited }
 import ./register { old_member }
-import ./waiting
+import ./rounds { small_club }
+import ./visits
+import ./waiting { applicant }
+import ./waiting_list { date, row_for }
 
-// This fails if a user can see or change what's another's, or use what's only for staff. It finds
-// each export by itself, so keep it when you replace the example. If the app is meant to share
-// something, list that here.
-test "each route keeps users apart" with scenarios {
-  set_time_limit(5m)
+with scenarios
+
+// This fails if a user can see or change what's another's, or use what's only for the secretary. It
+// finds each export by itself, so what everyone may use has to be listed here.
+test "each route keeps users apart" {
+  set_time_limit(10m)
   access_test.run(play, set_up_users, [
     :shared("/_calls/account/join"),
     :shared("/_calls/reset/*"),
     :shared("/_calls/attendance/history"),
     :shared("/_calls/attendance/week"),
     :shared("/_calls/bands/list"),
-    :shared_reply("/_calls/waiting/standing"),  // It counts everyone on the list.
+    :shared_reply("/_calls/waiting/standing"),       // It counts everyone on the list.
+    :shared_input("/_calls/visits/log", "band_id"),  // The bands are everyone's.
+    :shared_input("/_calls/waiting/set_wish", "band_ids"),
   ])
 }
 
-// The test above lets a `:shared` route send anything. This one plays a scene twice, changing only
-// a secret, and fails if any route then sends an outsider something different. Copy it for each
-// thing that your app hides, such as a private title or a bid.
-test "only staff can tell what a member's email address is" with scenarios {
+const only_for_the_secretary: List<Text> = [
+  "/_calls/attendance/count_sheet",
+  "/_calls/attendance/set_head_count",
+  "/_calls/bands/add",
+  "/_calls/bands/remove",
+  "/_calls/bands/update",
+  "/_calls/people/*",
+  "/_calls/register/add",
+  "/_calls/register/everyone",
+  "/_calls/register/remove",
+  "/_calls/rounds/*",
+  "/_calls/waiting_list/*",
+]
+
+// List what a lower role may use after `except`, so that a route that's added later is refused too.
+const only_for_admins = """
+  /_calls/people/* except /_calls/people/list /_calls/people/invite /_calls/people/withdraw
+  /_calls/people/set_disabled
+  """
+
+// This is called for each of two customers, on one server. Each is someone who is waiting and has
+// an open offer, and a member who has logged a visit.
+fn set_up_users(name: Str) -> Customer {
+  (user, signed_out, admin) = (applicant(name), joined("old-{name}"), signed_in("admin"))
+  expect signed_out.post("/_calls/sign_out", "").status() == 204
+  ((clerk, _), (leaver, leaver_id)) =
+    (invited("clerk-{name}", :secretary), invited("left-{name}", :secretary))
+  member = old_member(admin, "member-{name}")
+
+  hour = if name == access_test.names[0] { 6 } else { 12 }
+  band_id = add_band(admin, :sunday, hour, hour + 3)
+  member.send(Server.visits.log(date("2027-02-28"), band_id, true))
+  wish = Wish { meanwhile: :chosen_bands, band_ids: [band_id] }
+  _ = user.send(Server.waiting.set_wish(Edit.of(Wish {}, wish)))
+
+  // The test's own requests may have put others on the list by now, who would be owed the offer.
+  row = row_for(admin, name)
+  _ = admin.send(Server.waiting_list.set_date(row.id, Edit.of(row.since, date("1960-01-01"))))
+  proposal = Proposal { person_id: row.id, hours: :limited([band_id]) }
+  admin.send(Server.rounds.send([proposal]))
+  count_heads(admin, band_id, "2027-02-21", 2)
+
+  Customer {
+    people: [user, member],
+    staff: [copy admin, copy clerk],  // They may see every user's data.
+    staff_only: only_for_the_secretary,
+    refused: [(signed_out, "/_calls/account/my_name"), (clerk, only_for_admins)],
+    leavers: [(leaver, admin.new_call(Server.people.set_disabled(leaver_id, true)))],
+  }
+}
+
+// ## Secrets
+// The test above lets a `:shared` route send anything. Each of these plays a scene twice, changing
+// only a secret, and fails if any route then sends an outsider something different.
+
+test "only the secretary can tell what someone's email address is" {
   set_time_limit(5m)
   two_worlds.run(play, worlds => {
     (admin, (bo, _)) = (signed_in("admin"), invited("bo"))
@@ -40,32 +102,45 @@ test "only staff can tell what a member's email address is" with scenarios {
   })
 }
 
-// List what a lower role may use after `except`, so that a route that's added later is refused too.
-const only_for_admins = """
-  /_calls/people/* except /_calls/people/list /_calls/people/invite /_calls/people/withdraw
-  /_calls/people/set_disabled
-  """
+test "only the secretary can tell who else is on the list" {
+  set_time_limit(5m)
+  two_worlds.run(play, worlds => {
+    (admin, bo, since) = (signed_in("admin"), applicant("bo"), date("2020-01-01"))
+    _ = worlds.secretly_either(
+      owner: admin,
+      outsiders: [bo, anonymous()],
+      () => admin.post_call(Server.waiting_list.add("Ann", "ann@example.com", since)),
+      () => admin.post_call(Server.waiting_list.add("Amy", "amy@example.com", since)),
+    )
+  })
+}
 
-// This is called for each of two users, on one server. If the test can't make an export work, it
-// prints a line to add here, and a release waits for that.
-fn set_up_users(name: Str) -> Customer {
-  (user, signed_out, admin) = (joined(name), joined("old-{name}"), signed_in("admin"))
-  expect signed_out.post("/_calls/sign_out", "").status() == 204
-  ((clerk, _), (leaver, leaver_id)) =
-    (invited("clerk-{name}", :secretary), invited("left-{name}", :secretary))
-  day = if name == access_test.names[0] { Weekday.monday } else { Weekday.tuesday }
-  admin.send(Server.bands.add([day], at_hour(6), at_hour(9), 10))
-  user.send(Server.waiting.join())
-  Customer {
-    people: [user, old_member(admin, "member-{name}")],
-    staff: [copy admin, copy clerk],  // They may see every user's data.
-    staff_only: [
-      "/_calls/people/*", "/_calls/attendance/count_sheet", "/_calls/attendance/set_head_count",
-      "/_calls/bands/add", "/_calls/bands/update", "/_calls/bands/remove", "/_calls/waiting_list/*",
-      "/_calls/rounds/*", "/_calls/register/everyone", "/_calls/register/add",
-      "/_calls/register/remove",
-    ],
-    refused: [(signed_out, "/_calls/account/my_name"), (clerk, only_for_admins)],
-    leavers: [(leaver, admin.new_call(Server.people.set_disabled(leaver_id, true)))],
-  }
+test "nobody else can tell which member came to a sitting, not even the secretary" {
+  set_time_limit(5m)
+  two_worlds.run(play, worlds => {
+    admin = signed_in("admin")
+    visit = Server.visits.log(date("2027-02-28"), add_band(admin, :sunday, 8, 10), true)
+    (aino, eino) = (old_member(admin, "aino"), old_member(admin, "eino"))
+    _ = worlds.secretly_either(
+      owner: aino,
+      outsiders: [copy admin, old_member(admin, "onni")],
+      () => aino.post_call(visit),
+      () => eino.post_call(visit),
+    )
+  })
+}
+
+test "others on the list can't tell whether an offer was declined or withdrawn" {
+  set_time_limit(5m)
+  two_worlds.run(play, worlds => {
+    club = small_club()
+    expect club.offer([club.limited("ann", club.monday)]) == "sent"
+    offer = newest_offer(club.ann)
+    _ = worlds.secretly_either(
+      owner: club.ann,
+      outsiders: [club.bo],
+      () => club.ann.post_call(Server.offers.decline(offer)),
+      () => club.secretary.post_call(Server.rounds.withdraw(offer.value.id)),
+    )
+  })
 }
