@@ -67,7 +67,13 @@ form.card:not(.short-form) { max-width: none }
 .logbook { margin: 0; padding: 0; list-style: none }
 .logbook li { display: grid; grid-template-columns: 6rem 1fr; align-items: center; gap: .5rem; padding: .5rem 0 }
 .logbook li + li { border-top: 1px solid var(--border) }
-.membership { display: flex; flex-wrap: wrap; align-items: center; justify-content: space-between; gap: .75rem }
+
+.member-columns { display: grid; grid-template-columns: 3fr 2fr; align-items: start; gap: 1rem }
+.member-columns > *, .member-columns .stack > * { margin: 0 }
+.hero.membership { padding: 1.25rem 1.25rem 34% }
+.hero.membership::before { width: 100%; mask-image: none }
+.next-step { display: flex; flex-wrap: wrap; align-items: center; justify-content: space-between; gap: .75rem }
+@media (max-width: 48rem) { .member-columns { grid-template-columns: 1fr } }
 
 /* Charts. A bar has the same colors wherever it's drawn. */
 .average { background: var(--chart-1) }

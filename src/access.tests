@@ -26,6 +26,7 @@ test "each route keeps users apart" {
     :shared("/_calls/account/join"),
     :shared("/_calls/reset/*"),
     :shared("/_calls/attendance/history"),
+    :shared("/_calls/attendance/quietest"),
     :shared("/_calls/attendance/week"),
     :shared("/_calls/bands/list"),
     :shared_reply("/_calls/waiting/standing"),       // It counts everyone on the list.

@@ -4,6 +4,7 @@ import fields
 import time { Date }
 import server/backend { Now, Staff, Tx, User }
 import ../share/crowd { BandCrowd, Crowd, recent_weeks }
+import ./access
 import ./bands
 import ./clock
 import ./state { State }
@@ -11,6 +12,16 @@ import ./state { State }
 pub type HeadCount = state.HeadCount
 
 export query week(_: User, db: State, now: Now) -> List<BandCrowd> { db.crowds(clock.today(now)) }
+
+// Up to three of a member's own bands, starting with the one that has the fewest visitors.
+export query quietest(user: User, db: State, now: Now) -> List<BandCrowd> {
+  hours = access.own_membership(db, user)?.hours else return []
+  var own =
+    db.crowds(clock.today(now)).filter(it => hours.includes(it.id) and it.crowd.sittings > 0)
+  own.sort_with((a, b) => a.crowd.visitors * b.crowd.sittings < b.crowd.visitors * a.crowd.sittings)
+  own.truncate(3)
+  own
+}
 
 // `turnout` is none if it isn't known.
 pub data PastSitting { key date: Date, turnout: Int?, is_in_average: Bool }

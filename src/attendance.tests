@@ -185,3 +185,15 @@ test "the secretary types head counts into the sheet, beside what was logged" {
     expect visitors_and_sittings(secretary, sunday) == (1, 1)
   })
 }
+
+test "a member's front page has their three quietest bands, by average" {
+  play(() => {
+    secretary = signed_in("admin")
+    ids = [6, 9, 12, 15, 18].map(hour => add_band(secretary, :sunday, hour, hour + 2))
+    for i, heads in [9, 4, 7, 5] { count_heads(secretary, ids[i], "2027-02-28", heads) }
+    count_heads(secretary, ids[1], "2027-02-21", 5)
+    tab = old_member(secretary, "aino").open_tab("/")
+    expect tab.texts(css(".quietest a")) == ["Sun 9–11", "Sun 15–17", "Sun 12–14"]
+    expect tab.texts(css(".quietest span")) == ["4.5 on average", "5 on average", "7 on average"]
+  })
+}

@@ -32,6 +32,7 @@ test "someone who accepts limited hours may log just those, and is still first f
     expect tab.is_visible("Mon 6–9. You joined on 1 Mar 2027.")
       and tab.is_visible("You're number 1 of 3")
     expect tab.texts(css(".logbook label")) == ["6–9"]
+      and tab.texts(css(".quietest a")) == ["Mon 6–9"]
     expect club.ann.send(Server.visits.log(date("2027-02-23"), club.tuesday, true)) fails e
       and e.message == "That band isn't in your hours."
 

@@ -239,3 +239,18 @@ test "the chart draws an open offer in its band alone" {
     expect tab.texts(css(".band .badge")) == ["+1", "+1"]
   })
 }
+
+test "the secretary's front page leads from an empty club to its first round" {
+  play(() => {
+    secretary = signed_in("admin")
+    tab = secretary.open_tab("/")
+    expect tab.is_visible("Go to the week")
+    monday = add_band(secretary, :monday, 6, 9)
+    expect becomes_true(15s, () => tab.is_visible("Enter head counts"))
+    count_heads(secretary, monday, "2027-02-22", 8)
+    expect becomes_true(15s, () => tab.is_visible("Go to the list"))
+    ann = applicant("ann")
+    expect becomes_true(15s, () => tab.is_visible("Plan a round"))
+    expect not ann.open_tab("/").is_visible("The secretary's desk")
+  })
+}

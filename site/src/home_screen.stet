@@ -6,12 +6,14 @@ import ../../src/visits
 import ../../src/waiting
 import ./layout { Heading, Shell }
 import ./logbook_card { LogbookCard }
-import ./member_cards { MembershipCard }
+import ./member_cards { MembershipCard, QuietestBands }
 import ./offer_cards { OpenOfferCard, PastOffers }
 import ./place_cards { JoinCard, PlaceCard, WishForm }
+import ./secretary_card { SecretaryCard }
 
 view HomeScreen() at "/" in Shell {
   live name = await Server.account.my_name()
+  live is_secretary = await Server.account.is_staff()
   live standing = await Server.waiting.standing()
   live membership = await Server.register.mine()
   live logbook = await Server.visits.logbook()
@@ -21,13 +23,21 @@ view HomeScreen() at "/" in Shell {
 
   <Heading title="Hei, {@name}" about="Here's where you stand with the club."/>
   for offer in @open_offers key offer.terms.id { <OpenOfferCard offer={offer}/> }
-  if @membership is not none { <LogbookCard logbook={@logbook}/> }
+  if @is_secretary { <SecretaryCard/> }
+  if @membership is some(membership) {
+    <div class="member-columns">
+      <LogbookCard logbook={@logbook}/>
+      <div class="stack">
+        <MembershipCard membership={membership}/>
+        <QuietestBands/>
+      </div>
+    </div>
+  }
   if @standing.place is some(place) {
     <PlaceCard place={place} list_length={@standing.list_length} today={@standing.today}/>
     if @membership is none { <WishForm wish={place.wish}/> }
   } else if @membership?.kind is not some(:full) {
     <JoinCard list_length={@standing.list_length}/>
   }
-  if @membership is some(membership) { <MembershipCard membership={membership}/> }
   if not @past_offers.is_empty() { <PastOffers offers={@past_offers}/> }
 }
