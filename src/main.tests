@@ -1,6 +1,7 @@
 // Scenes run the real main on a simulated network, disk and clock.
+import test_tabs { css }
 import server/scenarios
-import ./account { joined }  // so that stet eval has it
+import ./account { joined, signed_in }
 
 // Starts the server and runs a scene. Put any settings that the server needs here, as in "LIMIT=5".
 pub fn play(scene: fn()) {
@@ -13,4 +14,20 @@ pub fn play(scene: fn()) {
   ]
 
   scenarios.run(main, settings: settings, scene)
+}
+
+test "each link in the header opens its screen, and only the secretary has them all"
+    with scenarios, test_tabs {
+  play(() => {
+    tab = signed_in("admin").open_tab("/account")
+    for (link, heading) in [
+      ("The week", "The week"), ("Offers", "Offers"), ("Waiting", "Waiting list"),
+      ("Members", "Members"), ("Home", "Hei, Admin"),
+    ] {
+      tab.click(link)
+      expect tab.texts(css("h1")) == [heading] and tab.texts(css("header [aria-current]")) == [link]
+    }
+
+    expect joined("ann").open_tab("/").texts(css("header nav a")) == ["Home", "The week"]
+  })
 }

@@ -1,5 +1,7 @@
 // A user's own account.
-import ../../src/account
+import editing { Draft }
+import widgets/toasts
+import ../../src/account { UserName }
 import ./layout { Field, Heading, Shell }
 
 view AccountScreen() at "/account" in Shell {
@@ -10,6 +12,7 @@ view AccountScreen() at "/account" in Shell {
   <Heading title="Your account" about="You're signed in as {@name}.">
     if @is_staff { <a class="button" href="/people">"People"</a> }
   </Heading>
+  <NameForm name={@name}/>
   <form
     class="card short-form"
     on.submit={
@@ -37,5 +40,22 @@ view AccountScreen() at "/account" in Shell {
     <p role="status">
       if @is_changed { "Your password has been changed." }
     </p>
+  </form>
+}
+
+view NameForm(name: UserName) {
+  var draft = Draft.of(name)
+
+  <form
+    class="card short-form"
+    edits={edit @draft}
+    key={1}
+    on.submit={
+      await Server.account.rename(form)
+      toasts.show("Your name is saved.", kind: :success)
+    }
+  >
+    <Field label="Your name" value={edit @draft} required autocomplete="name"/>
+    <button>"Save name"</button>
   </form>
 }

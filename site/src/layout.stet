@@ -32,12 +32,12 @@ pub view Shell(children: view()) in Layout {
     <header>
       <a class="brand" href="/"><Icon name={icons.flame}/>"Room in the Sauna"</a>
       <nav>
-        <NavLink section="" label="Home" icon={icons.house}/>
-        <NavLink section="week" label="The week" icon={icons.chart_column}/>
+        <NavLink href="/" label="Home" icon={icons.house}/>
+        <NavLink href="/week" label="The week" icon={icons.chart_column}/>
         if @is_secretary {
-          <NavLink section="offers" label="Offers" icon={icons.send}/>
-          <NavLink section="waiting" label="Waiting" icon={icons.list_ordered}/>
-          <NavLink section="members" label="Members" icon={icons.users}/>
+          <NavLink href="/offers" label="Offers" icon={icons.send}/>
+          <NavLink href="/waiting" label="Waiting" icon={icons.list_ordered}/>
+          <NavLink href="/members" label="Members" icon={icons.users}/>
         }
       </nav>
       <div class="row">
@@ -49,10 +49,10 @@ pub view Shell(children: view()) in Layout {
   </div>
 }
 
-view NavLink(section: Str, label: Str, icon: icons.Drawing) {
-  live is_here = (router.segments().first() else "") == section
+view NavLink(href: Href, label: Str, icon: icons.Drawing) {
+  live is_here = "/{router.segments().first() else ""}" == "{href}"
 
-  <a href="/{section}" aria-current={if @is_here { "page" }}>
+  <a href={href} aria-current={if @is_here { "page" }}>
     <Icon name={icon}/>{label}
   </a>
 }

@@ -1,75 +1,117 @@
-// The staff's list of accounts. For anyone else the query is refused, and they get the error page.
+// The secretary's list of accounts. For anyone else the query is refused, and they get the error
+// page.
+import icons { Icon }
+import extra/data_table { DataTable }
+import widgets/dialog
+import widgets/toasts
 import ../../src/account
 import ../../src/people { Person }
 import ../../src/roles { Role }
 import ./layout { Field, Heading, Shell }
 
+const columns: List<data_table.Column> = [
+  data_table.column("name", "Name"),
+  data_table.column("email", "Email"),
+  data_table.column("role", "Role", filter: true),
+  data_table.actions_column("Changes", width: 500),
+]
+
 view PeopleScreen() at "/people" in Shell {
   live everyone = await Server.people.list()
   live is_admin = await Server.account.is_admin()
+  live table = data_table.table(@everyone, person => person.id, columns, default_sort: "name")
+  var is_inviting = false
 
-  <Heading title="People" about="Everyone who has an account, or has been invited to one."/>
-  <ul class="list">
-    for person in @everyone { <PersonRow person={person} is_admin={@is_admin}/> }
-  </ul>
-  <h2>"Invite someone"</h2>
-  <form
-    class="card short-form"
-    on.submit={
-      await Server.people.invite(form)
-      form.reset()
+  <Heading title="People" about="Everyone who has an account, or has been invited to one.">
+    <button on.click={@is_inviting = true}><Icon name={icons.plus}/>"Invite someone"</button>
+  </Heading>
+  <DataTable table={@table} label="People">
+    view cell(person, field) {
+      match field {
+        "role" => <RoleText person={person}/>
+        "actions" => if person.may_change { <PersonButtons person={person} is_admin={@is_admin}/> }
+        else => "{@table.cell_text(person, field)}"
+      }
     }
-  >
-    <Field label="Their name" name="name" required autocomplete="off"/>
-    <Field label="Their email" name="email" type="email" required autocomplete="off"/>
-    <label>
-      "Their role"
-      <select name="role">
-        for role in Role.all.filter(it => @is_admin or it is :swimmer) key role {
-          <option value={role}>{role.name}</option>
-        }
-      </select>
-    </label>
-    if @is_admin {
-      <p class="muted">"An admin can demote or disable any other admin, including you."</p>
-    }
-    <button class="primary">"Invite"</button>
-  </form>
+  </DataTable>
+  if @is_inviting {
+    <InviteDialog is_admin={@is_admin} on.close={@is_inviting = false}/>
+  }
 }
 
-view PersonRow(person: Person, is_admin: Bool) {
-  <li tabindex="-1">
-    <div>
-      "{person.name} ({person.email})"
-      <small>
-        {person.role.name}
-        if person.is_invited { ", invited" }
-      </small>
-    </div>
-    if person.may_change {
-      for role in Role.all.filter(it => is_admin and it != person.role) key role {
-        <button
-          aria-label="Make {person.email} {role.name}"
-          on.click={await Server.people.set_role(person.id, role)}
-        >
-          "Make {role.name}"
-        </button>
-      }
-      verb = if person.is_disabled { "Enable" } else { "Disable" }
-      <button
-        aria-label="{verb} {person.email}"
-        on.click={await Server.people.set_disabled(person.id, not person.is_disabled)}
-      >
-        {verb}
-      </button>
-      if person.is_invited {
-        <button
-          aria-label="Delete {person.email}"
-          on.click={await Server.people.withdraw(person.id)}
-        >
-          "Delete"
-        </button>
-      }
+view RoleText(person: Person) {
+  <span>
+    {person.role.name}
+    if person.is_invited { ", invited" }
+    if person.is_disabled { ", disabled" }
+  </span>
+}
+
+view PersonButtons(person: Person, is_admin: Bool) {
+  live verb = if person.is_disabled { "Enable" } else { "Disable" }
+
+  // An invitation lasts a week, and people from the paper list may not open it that soon.
+  fn invite_again() {
+    await Server.people.invite(person.name, person.email, person.role)
+    toasts.show("A new invitation is on its way to {person.email}.", kind: :success)
+  }
+
+  <div class="row-buttons">
+    if person.is_invited {
+      <SmallButton label="Resend" about={person.email} on.click={await invite_again()}/>
+      <SmallButton
+        label="Delete"
+        about={person.email}
+        on.click={await Server.people.withdraw(person.id)}
+      />
     }
-  </li>
+    for role in Role.all.filter(it => is_admin and it != person.role) key role {
+      <button
+        class="ghost small"
+        aria-label="Make {person.email} {role.name}"
+        on.click={await Server.people.set_role(person.id, role)}
+      >
+        "Make {role.name}"
+      </button>
+    }
+    <SmallButton
+      label={@verb}
+      about={person.email}
+      on.click={await Server.people.set_disabled(person.id, not person.is_disabled)}
+    />
+  </div>
+}
+
+view SmallButton(label: Str, about: Str, ...button) {
+  <button class="ghost small" aria-label="{label} {about}" ...>{label}</button>
+}
+
+view InviteDialog(is_admin: Bool, on.close) {
+  <dialog.Dialog aria-label="Invitation" on.close={on.close()}>
+    <h2>"Invite someone"</h2>
+    <form
+      on.submit={
+        await Server.people.invite(form)
+        on.close()
+      }
+    >
+      <Field label="Their name" name="name" required autocomplete="off"/>
+      <Field label="Their email" name="email" type="email" required autocomplete="off"/>
+      <label>
+        "Their role"
+        <select name="role">
+          for role in Role.all.filter(it => is_admin or it is :swimmer) key role {
+            <option value={role}>{role.name}</option>
+          }
+        </select>
+      </label>
+      if is_admin {
+        <p class="muted">"An admin can demote or disable any other admin, including you."</p>
+      }
+      <footer>
+        <button class="primary">"Invite"</button>
+        <button type="button" on.click={on.close()}>"Cancel"</button>
+      </footer>
+    </form>
+  </dialog.Dialog>
 }
