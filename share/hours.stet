@@ -4,6 +4,9 @@
 pub type Hours = full | limited(band_ids: List<Text>)
 
 pub fn Hours.includes(self, band_id: Str) -> Bool {
+  // The code that counts a band's visitors and the claims about it both rest on this.
+  claim result == (self is :full or (self is :limited(ids) and any id in ids { id == band_id }))
+
   match self {
     :full => true
     :limited(band_ids) => band_ids.has(band_id)

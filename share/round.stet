@@ -108,7 +108,21 @@ spec fn Desk.keeps_order(self, round: [Proposal]) -> Bool {
   every later in 0..@line.size {
     every proposal in round {
       if proposal.person_id == @line[later].id {
-        every ahead in @line[..later] { not ahead.comes_first_for(proposal.hours, round) }
+        every ahead in @line[..later] { ahead.has_had_turn_at(proposal.hours, round) }
+      }
+    }
+  }
+}
+
+// If they could take the hours, the round has an offer for them too, and a full one for a full one.
+spec fn Applicant.has_had_turn_at(self, hours: Hours, round: [Proposal]) -> Bool {
+  match hours {
+    :full => if @can_take_full {
+      any own in round { own.person_id == @id and own.hours is :full }
+    }
+    :limited(ids) => every id in ids {
+      if @band_ids.has(id) {
+        any own in round { own.person_id == @id }
       }
     }
   }

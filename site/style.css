@@ -101,6 +101,7 @@ form.card:not(.short-form) { max-width: none }
 }
 .band:hover { background: var(--selected) }
 .band .plot { max-width: 2.75rem; margin-bottom: .25rem }
+@media (min-width: 60rem) { .band .plot { height: 15rem } }
 .figures { font-size: .75rem; color: var(--muted-foreground); font-variant-numeric: tabular-nums }
 .figures b { font-size: .85rem; color: var(--foreground) }
 .times { font-size: .8rem }
@@ -109,7 +110,7 @@ form.card:not(.short-form) { max-width: none }
 .history li { flex: 1 1 0; min-width: 0; margin: 0 }
 .history .plot { height: 12rem }
 .history .capacity { inset-inline: -.125rem; background: none }
-.history .bar { margin-inline: 12%; border-radius: 4px 4px 0 0 }
+.history .bar { width: min(76%, 5rem); margin-inline: auto; border-radius: 4px 4px 0 0 }
 .history .bar b { position: absolute; z-index: 2; inset: auto 0 100%; width: fit-content; margin: 0 auto .15rem; font-size: .85rem; background: var(--card) }
 .history .is-older .bar { background: var(--input) }
 .history .times { color: var(--muted-foreground) }
@@ -117,11 +118,11 @@ form.card:not(.short-form) { max-width: none }
 
 /* A round of offers */
 .round { display: grid; grid-template-columns: minmax(0, 1fr) 22rem; align-items: start; gap: 1.5rem }
-.round aside { position: sticky; top: 4.5rem; margin: 0 }
+.round aside { position: sticky; top: 4.5rem; max-height: calc(100dvh - 10rem); margin: 0; overflow-y: auto }
 .suggester select { width: auto }
 .applicants, .meters { margin: 0; padding: 0; list-style: none }
 .applicants li { margin: 0 0 .4rem; border: 1px solid var(--border); border-radius: var(--radius); background: var(--card) }
-.applicants .is-chosen { border-color: var(--warning-mark) }
+.applicants .is-chosen .position { color: var(--ember) }
 .applicants details { margin: 0; padding: 0; border: 0 }
 .applicants summary { display: flex; align-items: center; gap: .75rem; margin: 0; padding: .5rem .9rem; font-weight: 400 }
 .applicants .chips { margin: 0; padding: .25rem .9rem .9rem }
@@ -137,8 +138,8 @@ form.card:not(.short-form) { max-width: none }
   position: sticky; z-index: 3; bottom: .75rem; display: flex; flex-wrap: wrap; align-items: center; justify-content: end; gap: .5rem;
   padding: .6rem 1rem; border: 1px solid var(--border); border-radius: var(--radius); background: var(--popover); box-shadow: 0 4px 20px #0003;
 }
-.send-bar p { flex: 1 1 16rem; margin: 0 }
-@media (max-width: 56rem) { .round { grid-template-columns: minmax(0, 1fr) } .round aside { position: static } }
+.send-bar p { flex: 1 1 16rem; max-width: none; margin: 0 }
+@media (max-width: 56rem) { .round { grid-template-columns: minmax(0, 1fr) } .round aside { position: static; max-height: none } }
 @media (max-width: 48rem) { .send-bar { bottom: 4.25rem } }
 
 /* Signing in */

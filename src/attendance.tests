@@ -155,10 +155,10 @@ test "a band's own screen has its past sittings, and the sum behind its room" {
     wait(48h)
 
     tab = joined("ann").open_tab("/week/{tuesday}")
-    expect tab.texts(css(".history .times"))[7..] == ["2 Feb", "9 Feb", "16 Feb", "23 Feb", "2 Mar"]
-    expect tab.texts(css(".history b"))[7..] == ["20", "4", "–", "7", "–"]
-    expect tab.count(css(".history .is-older")) == 8
-    expect tab.attribute(css(".history li:nth-child(11) .bar"), "style")?.contains("35%") == true
+    expect tab.texts(css(".history .times")) == ["2 Feb", "9 Feb", "16 Feb", "23 Feb", "2 Mar"]
+    expect tab.texts(css(".history b")) == ["20", "4", "–", "7", "–"]
+    expect tab.count(css(".history .is-older")) == 1
+    expect tab.attribute(css(".history li:nth-child(4) .bar"), "style")?.contains("35%") == true
     expect tab.texts(css(".stats dd")) == ["10", "5.5", "over 2 sittings", "1", "0", "3"]
     expect not tab.is_visible("Change")
   })

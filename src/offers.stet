@@ -13,7 +13,8 @@ pub type Outcome = state.Outcome
 // What someone is saying yes or no to. `hours` is in words, so it changes if a band's times do.
 pub data Terms { id: Text, kind: Kind, hours: Text }
 
-pub data OwnOffer { terms: Terms, made: Date, answer_by: Date, outcome: Outcome }
+// If it's declined or lapses, the same hours aren't offered again before `next_turn`.
+pub data OwnOffer { terms: Terms, made: Date, answer_by: Date, next_turn: Date, outcome: Outcome }
 
 fn Terms.new(db: State, id: Str, offer: Offer) -> Terms {
   Terms { id, kind: Kind(offer.hours), hours: bands.describe(db, offer.hours) }
@@ -25,6 +26,7 @@ export query mine(user: User, db: State, now: Now) -> List<OwnOffer> {
     terms: Terms(db, id, offer),
     made: offer.made,
     answer_by: offer.answer_by,
+    next_turn: offer.next_turn(),
     outcome: offer.outcome(clock.today(now)),
   })
 }

@@ -36,6 +36,8 @@ test "someone who accepts limited hours may log just those, and is still first f
     expect club.ann.send(Server.visits.log(date("2027-02-23"), club.tuesday, true)) fails e
       and e.message == "That band isn't in your hours."
 
+    expect row_for(club.secretary, "ann").meanwhile == "Has Mon 6–9"
+
     // She now counts as a new member, in place of her offer.
     expect crowd_in(club.secretary, club.monday).new_members == 1 and club.room() == (1, 1)
     expect club.offer([club.full("bo")]).starts_with("ann has waited longer")
@@ -49,6 +51,7 @@ test "declining limited hours frees them for the next person, and costs nothing"
     expect club.offer([club.limited("ann", club.monday)]) == "sent"
     tab = club.ann.open_tab("/")
     tab.click("Decline limited hours")
+    expect tab.has_text(css("dialog"), "again before 26 Apr 2027.")
     tab.click("Yes, decline")
     expect tab.is_visible("You're number 1 of 3")
       and tab.texts(css(".past-offers .badge")) == ["Declined"]

@@ -24,7 +24,7 @@ pub OfferIndexes is store.Indexes<Text, Offer> {
 pub const days_to_answer = 14
 
 // How long it is before the same hours are offered to the same person again.
-pub const weeks_between_offers = 8
+const days_between_offers = 56
 
 pub fn Offer.is_open(self, today: Date) -> Bool { @status is :unanswered and today <= @answer_by }
 
@@ -46,10 +46,14 @@ pub fn Offer.outcome(self, today: Date) -> Outcome {
   }
 }
 
+pub fn Offer.next_turn(self) -> Date {
+  @made.plus_days(days_between_offers) else panic("it isn't the year 9999")
+}
+
 // Whether its person has had their turn at its hours for now. Without this, someone who always
 // declines or never answers would hold up everyone behind them.
 fn Offer.used_turn(self, today: Date) -> Bool {
-  @status is :unanswered | :declined and time.days_between(@made, today) < weeks_between_offers * 7
+  @status is :unanswered | :declined and today < @next_turn()
 }
 
 pub fn State.open_offers(self, today: Date) -> List<Offer> {

@@ -15,7 +15,7 @@ import ./state { Place, State }
 // What the secretary saw of a place before removing it.
 pub data Entry { id: Text, since: Date }
 
-pub data Row { key id: Text, position: Int, name: Text, since: Date, would_take: Text }
+pub data Row { key id: Text, position: Int, name: Text, since: Date, meanwhile: Text }
 pub Row is fields.Fields
 
 pub data WaitingList { today: Date, rows: List<Row> = [] }
@@ -28,14 +28,18 @@ export query everyone(staff: Staff, db: State, now: Now) -> WaitingList {
       position: index + 1,
       name: account.name_of(db, id),
       since: place.since,
-      would_take: describe(db, place.wish),
+      meanwhile: describe(db, id, place.wish),
     })
   }
 
   list
 }
 
-fn describe(db: State, wish: Wish) -> Text {
+fn describe(db: State, person_id: Str, wish: Wish) -> Text {
+  if db.memberships.get(person_id) is some(membership) {
+    return "Has {bands.describe(db, membership.hours)}"
+  }
+
   if wish.meanwhile is :any_band { return "Any band" }
   suitable = db.bands.all().keys().filter(id => wish.suits(id))
   if suitable.is_empty() { "Full membership only" } else { bands.describe(db, :limited(suitable)) }

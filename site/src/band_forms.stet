@@ -24,7 +24,7 @@ pub view NewBandsDialog(on.close) {
             </label>
           }
         </div>
-        <small>
+        <small class="muted">
           "Each day gets a band of its own, since one evening can be busier than the next."
         </small>
       </fieldset>

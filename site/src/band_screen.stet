@@ -51,8 +51,11 @@ view RoomSum(crowd: Crowd) {
 view HistoryChart(sittings: List<PastSitting>, limit: Int) {
   live scale = F64(max(limit, sittings.filter_map(sitting => sitting.turnout).max() else 0))
 
+  // A new band's chart doesn't begin with weeks of blanks.
+  live first = sittings.find_where(it => it.is_in_average or it.turnout is not none) else 0
+
   <ol class="history">
-    for sitting in sittings {
+    for sitting in sittings[@first..] {
       turnout = sitting.turnout else 0
       <li class.is-older={not sitting.is_in_average} class.is-full={turnout >= limit}>
         <div class="plot">

@@ -17,8 +17,7 @@ pub view OpenOfferCard(offer: OwnOffer) {
   }
 
   fn decline() {
-    detail =
-      "You keep your position on the list, but won't be offered these hours again for some weeks."
+    detail = "You keep your position on the list, but won't be offered these hours again before {dates.in_full(offer.next_turn)}."
     if await dialog.confirm("Decline {@title}?", detail, accept: "Yes, decline") {
       await Server.offers.decline(@decision.seen)
     }

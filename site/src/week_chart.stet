@@ -61,5 +61,6 @@ pub view Legend() {
     <li><span class="key new"></span>"New members"</li>
     <li><span class="key offered"></span>"Open offers"</li>
     <li><span class="key limit"></span>"Limit"</li>
+    <li>"Under each bar: average/limit, hours, and room for more"</li>
   </ul>
 }
