@@ -33,8 +33,11 @@
 - A member is new for 28 days after getting their hours, until every sitting in the average could include them.
 - A visit can be logged or taken back from the start of its sitting until 7 days later.
 - An offer is open through the 14th day after it's made. It's honored even if the band has filled up since.
+- Each offer is mailed to its person, along with a new invitation if they still have no password.
 - Hours that someone declined or left unanswered aren't offered to them again until 8 weeks after that offer, so that the people behind them get a turn. A full membership and limited hours are counted apart.
 - Someone can have one open offer of each kind. Accepting a full membership, or leaving the list, withdraws the rest.
 - Limited hours are offered only to people who aren't members, and only in bands that they say would suit them.
 - Of two people with the same date, the one who was entered first is ahead.
+- A limited member stays on the list, and keeps their position if their membership ends.
+- An invitation can't be deleted while its person is on the list or in the register.
 - A band can't be removed while it's in an open offer of limited hours, or is all that a limited member has.

@@ -1,6 +1,10 @@
-import server/scenarios { Checkpoint, becomes_true, checkpoint, wait }
+import server/scenarios { Checkpoint, anonymous, becomes_true, checkpoint, wait }
+import ./account { signed_in }
 import ./main { play }
+import ./offers { newest_offer }
+import ./reset
 import ./rounds { small_club }
+import ./waiting_list { date }
 
 with scenarios
 
@@ -29,5 +33,21 @@ test "a round that's refused mails nobody" {
     since = checkpoint()
     expect club.offer([club.full("ann"), club.full("bo")]) != "sent"
     expect not becomes_true(1m, () => not since.outgoing_calls("MAIL").is_empty())
+  })
+}
+
+test "someone from the paper list whose invitation has expired can still answer their offer" {
+  play(() => {
+    club = small_club()
+    club.secretary.send(Server.waiting_list.add("Veikko", "veikko@example.com", date("2020-01-01")))
+    wait(24h * 10)
+    since = checkpoint()
+    expect club.offer([club.full("Veikko")]) == "sent"
+    wait(1m)
+    invitation = letters_to("veikko", since).first_where(it => it.contains("/reset#")) else never
+    code = invitation.lines()[0].cut('#').1 else never
+    anonymous().send(Server.reset.set_password(code, "a-password"))
+    veikko = signed_in("veikko")
+    veikko.send(Server.offers.accept(newest_offer(veikko)))
   })
 }

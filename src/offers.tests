@@ -37,6 +37,7 @@ test "someone who accepts limited hours may log just those, and is still first f
       and e.message == "That band isn't in your hours."
 
     expect row_for(club.secretary, "ann").meanwhile == "Has Mon 6–9"
+    expect club.secretary.open_tab("/members").is_visible("0 full and 1 with limited hours.")
 
     // She now counts as a new member, in place of her offer.
     expect crowd_in(club.secretary, club.monday).new_members == 1 and club.room() == (1, 1)

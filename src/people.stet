@@ -86,6 +86,14 @@ pub fn find_or_invite(
   invitee.id
 }
 
+// Sends a new link to someone who still has no password, since their last may have expired.
+pub fn renew_invitation(staff: Staff, edit tx: Tx, id: Str) {
+  person = tx.members.get(id) else return
+  if person.invited and not person.disabled and person.role < staff.role {
+    _ = password_reset.invite(edit tx, person.name, members.as_staff(staff), database)
+  }
+}
+
 // Removes someone who hasn't accepted, which ends their link and frees their address.
 export mutation withdraw(staff: Staff, edit db: State, edit tx: Tx, id: Text) {
   if db.places.has(id) { fail calls.invalid("Take them off the waiting list first.") }

@@ -10,6 +10,7 @@ import ./bands
 import ./clock
 import ./offer_mail
 import ./offers
+import ./people
 import ./state { Offer, Outcome, State, days_to_answer }
 
 export query desk(staff: Staff, db: State, now: Now) -> Desk {
@@ -28,6 +29,7 @@ export mutation send(staff: Staff, edit db: State, edit tx: Tx, round: List<Prop
     id = tx.new_id()
     db.offers.insert(id, Offer { person_id, hours, made: today, answer_by })
     offer_mail.announce(edit tx, id)
+    people.renew_invitation(staff, edit tx, person_id)
   }
 }
 
