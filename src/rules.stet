@@ -118,7 +118,9 @@ fn only_own_answers(
       :unanswered => false
     }
 
-    is_allowed and offer.is_open(today) and changed == Offer { ..offer, status: changed.status }
+    // This doesn't call `is_open`, which the mutations do, so that a slip there would show.
+    was_open = offer.status is :unanswered and today <= offer.answer_by
+    is_allowed and was_open and changed == Offer { ..offer, status: changed.status }
   })
 }
 
