@@ -159,6 +159,7 @@ test "a band's own screen has its past sittings, and the sum behind its room" {
     expect tab.texts(css(".history b")) == ["20", "4", "–", "7", "–"]
     expect tab.count(css(".history .is-older")) == 1
     expect tab.attribute(css(".history li:nth-child(4) .bar"), "style")?.contains("35%") == true
+    expect tab.attribute(css(".history li:first-child .capacity"), "style")?.contains("50%") == true
     expect tab.texts(css(".stats dd")) == ["10", "5.5", "over 2 sittings", "1", "0", "3"]
     expect not tab.is_visible("Change")
   })

@@ -1,4 +1,4 @@
-import server/scenarios { Checkpoint, anonymous, becomes_true, checkpoint, wait }
+import server/scenarios { Checkpoint, anonymous, becomes_true, checkpoint, set_peer, wait }
 import ./account { signed_in }
 import ./main { play }
 import ./offers { newest_offer }
@@ -49,5 +49,19 @@ test "someone from the paper list whose invitation has expired can still answer 
     anonymous().send(Server.reset.set_password(code, "a-password"))
     veikko = signed_in("veikko")
     veikko.send(Server.offers.accept(newest_offer(veikko)))
+  })
+}
+
+test "mail that was held up goes out later, but not for an offer that has been withdrawn" {
+  play(() => {
+    club = small_club()
+    set_peer("smtp", :down)
+    expect club.offer([club.full("ann"), club.limited("bo", club.monday)]) == "sent"
+    wait(1m)
+    club.secretary.send(Server.rounds.withdraw(newest_offer(club.ann).value.id))
+    since = checkpoint()
+    set_peer("smtp", :ok)
+    wait(30m)
+    expect letters_to("ann", since).is_empty() and letters_to("bo", since).size == 1
   })
 }

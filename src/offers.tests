@@ -46,6 +46,20 @@ test "someone who accepts limited hours may log just those, and is still first f
   })
 }
 
+test "a limited member is next offered only a full membership, and keeps the day they joined" {
+  play(() => {
+    club = small_club()
+    expect club.offer([club.limited("ann", club.monday)]) == "sent"
+    club.ann.send(Server.offers.accept(newest_offer(club.ann)))
+    expect club.offer([club.limited("ann", club.tuesday)])
+      == "ann can't be offered those hours now."
+    wait(48h)
+    expect club.offer([club.full("ann")]) == "sent"
+    club.ann.send(Server.offers.accept(newest_offer(club.ann)))
+    expect club.ann.open_tab("/").is_visible("Every band. You joined on 1 Mar 2027.")
+  })
+}
+
 test "declining limited hours frees them for the next person, and costs nothing" {
   play(() => {
     club = small_club()

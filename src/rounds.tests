@@ -190,6 +190,7 @@ test "the secretary ticks a round, is told what's wrong with it, and sends it" {
     tab.click("Tue 17–20 for bo")
     expect tab.texts(css(".chosen")) == ["Full membership", "Mon 6–9", "No offer"]
     expect tab.attribute(css(".meters li:first-child .offered"), "style")?.contains("20%") == true
+    expect tab.attribute(css(".meters li:first-child .average"), "style")?.contains("80%") == true
     expect tab.is_visible("1 full and 1 with limited hours, all within the limits.")
 
     tab.set_network(:lost_reply(1))
