@@ -19,7 +19,7 @@ h1 { font-size: 2rem }
 /* Forms */
 .short-form { max-width: 28rem }
 .field-row { display: grid; grid-template-columns: repeat(auto-fit, minmax(7.5rem, 1fr)); gap: .75rem }
-.row-buttons { display: flex; flex-wrap: wrap; justify-content: end; gap: .25rem }
+.row-buttons { display: flex; justify-content: end; gap: .25rem }
 .count { display: flex; align-items: center; gap: .5rem; line-height: 1.2 }
 .count input { flex: none; width: 3.75rem; text-align: end }
 .chips { display: flex; flex-wrap: wrap; gap: .4rem }

@@ -33,9 +33,11 @@ test "an admin invites someone as secretary, demotes them, and disables them"
 
     ann = signed_in("ann")
     expect ann.send(Server.people.list()).size == 2
-    office.click("Make ann@example.com swimmer")
+    office.click("Change ann@example.com")
+    office.click("Make swimmer")
     expect ann.send(Server.people.list()) fails e and e.kind is :forbidden
-    office.click("Disable ann@example.com")
+    office.click("Change ann@example.com")
+    office.click("Disable")
     expect ann.send(Server.people.list()) fails e and e.kind is :signed_out
   })
 }
@@ -66,7 +68,8 @@ test "an invitation that has expired can be sent again" with scenarios, test_tab
     admin.send(Server.people.invite("Ann", "ann@example.com", :swimmer))
     wait(24h * 8)
     (tab, since) = (admin.open_tab("/people"), checkpoint())
-    tab.click("Resend ann@example.com")
+    tab.click("Change ann@example.com")
+    tab.click("Resend the invitation")
     anonymous().send(Server.reset.set_password(mailed_code("ann", since), "a-password"))
     expect signed_in("ann").send(Server.account.my_name()) == "Ann"
   })

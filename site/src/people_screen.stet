@@ -3,6 +3,7 @@
 import icons { Icon }
 import extra/data_table { DataTable }
 import widgets/dialog
+import widgets/menus { Menu, MenuItem }
 import widgets/toasts
 import ../../src/account
 import ../../src/people { Person }
@@ -13,7 +14,7 @@ const columns: List<data_table.Column> = [
   data_table.column("name", "Name"),
   data_table.column("email", "Email"),
   data_table.column("role", "Role", filter: true),
-  data_table.actions_column("Changes", width: 500),
+  data_table.actions_column("Changes"),
 ]
 
 view PeopleScreen() at "/people" in Shell {
@@ -29,7 +30,7 @@ view PeopleScreen() at "/people" in Shell {
     view cell(person, field) {
       match field {
         "role" => <RoleText person={person}/>
-        "actions" => if person.may_change { <PersonButtons person={person} is_admin={@is_admin}/> }
+        "actions" => if person.may_change { <PersonMenu person={person} is_admin={@is_admin}/> }
         else => "{@table.cell_text(person, field)}"
       }
     }
@@ -47,7 +48,7 @@ view RoleText(person: Person) {
   </span>
 }
 
-view PersonButtons(person: Person, is_admin: Bool) {
+view PersonMenu(person: Person, is_admin: Bool) {
   live verb = if person.is_disabled { "Enable" } else { "Disable" }
 
   // An invitation lasts a week, and people from the paper list may not open it that soon.
@@ -56,34 +57,23 @@ view PersonButtons(person: Person, is_admin: Bool) {
     toasts.show("A new invitation is on its way to {person.email}.", kind: :success)
   }
 
-  <div class="row-buttons">
+  <Menu class="ghost icon small" aria-label="Change {person.email}">
+    view label() { <Icon name={icons.ellipsis}/> }
     if person.is_invited {
-      <SmallButton label="Resend" about={person.email} on.click={await invite_again()}/>
-      <SmallButton
-        label="Delete"
-        about={person.email}
-        on.click={await Server.people.withdraw(person.id)}
-      />
+      <MenuItem on.click={await invite_again()}>"Resend the invitation"</MenuItem>
+      <MenuItem on.click={await Server.people.withdraw(person.id)}>
+        "Delete the invitation"
+      </MenuItem>
     }
     for role in Role.all.filter(it => is_admin and it != person.role) key role {
-      <button
-        class="ghost small"
-        aria-label="Make {person.email} {role.name}"
-        on.click={await Server.people.set_role(person.id, role)}
-      >
+      <MenuItem on.click={await Server.people.set_role(person.id, role)}>
         "Make {role.name}"
-      </button>
+      </MenuItem>
     }
-    <SmallButton
-      label={@verb}
-      about={person.email}
-      on.click={await Server.people.set_disabled(person.id, not person.is_disabled)}
-    />
-  </div>
-}
-
-view SmallButton(label: Str, about: Str, ...button) {
-  <button class="ghost small" aria-label="{label} {about}" ...>{label}</button>
+    <MenuItem on.click={await Server.people.set_disabled(person.id, not person.is_disabled)}>
+      {@verb}
+    </MenuItem>
+  </Menu>
 }
 
 view InviteDialog(is_admin: Bool, on.close) {
