@@ -65,6 +65,12 @@ pub fn desk(db: State, _: Staff, today: Date) -> Desk { db.desk(today) }
 // Returns why someone may not log this visit or take it back, or none if they may. The logbook asks
 // this too, so the page offers only what the server would allow.
 pub fn visit_refusal(db: State, user_id: Str, now: Moment, date: Date, band_id: Str) -> Str? {
+  // It refuses only what the rules would, so a member can always log a visit that they made.
+  claim (result is none)
+    == (db.is_recent_sitting(user_id, band_id, date, now)
+      and db.memberships.row(user_id) is some(member)
+      and member.hours.includes(band_id))
+
   membership = db.memberships.get(user_id) else return "Only members can log visits."
   band = db.bands.get(band_id) else return "That band has been removed."
   if not membership.hours.includes(band_id) { return "That band isn't in your hours." }

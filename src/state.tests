@@ -35,9 +35,13 @@ fn sample_state() -> State {
   sample
 }
 
-// Returns the name of the rule that stops `user_id` from making this edit, or "" if none does.
+// Returns the name of the rule that stops `user_id` from making this edit, or "" if none does. It's
+// 11:00 in Helsinki.
 fn broken_by(user_id: Str, make_edit: fn(edit State)) -> Text {
-  before = sample_state()
+  broken_in(sample_state(), user_id, make_edit)
+}
+
+fn broken_in(before: State, user_id: Str, make_edit: fn(edit State)) -> Text {
   role = if user_id == "secretary" { Role.secretary } else { Role.swimmer }
   var after = copy before, tx = saved_state.fake_tx(user_id, today.start_of_day() + 9h, role.rank())
   make_edit(edit after)
@@ -88,8 +92,8 @@ test "the secretary enters present members, but nobody from the list" {
   expect broken_by("ann", club => club.memberships.put("ann", unaccepted)).contains(rule)
 }
 
-fn add_visit(edit club: State, band_id: Str, member_id: Str) {
-  club.visits.put((today, band_id, member_id), Visit { logged_at: Moment.epoch() })
+fn add_visit(edit club: State, band_id: Str, member_id: Str, date: Date = today) {
+  club.visits.put((date, band_id, member_id), Visit { logged_at: Moment.epoch() })
 }
 
 test "only a member logs their own visits, in their own hours" {
@@ -100,6 +104,34 @@ test "only a member logs their own visits, in their own hours" {
   expect broken_by("ann", club => add_visit(edit club, "morning", "ann")).contains(rule)
   forger = each("aino", "secretary")
   expect broken_by(forger, club => add_visit(edit club, "morning", "eino")).contains(rule)
+}
+
+test "a visit is to a sitting that began in the past week" {
+  expect broken_by("aino", club => add_visit(edit club, "evening", "aino", date: days_ago(7))) == ""
+
+  // Too far ahead, next week, yesterday (a Sunday), too long ago, tonight, and no band at all.
+  (band_id, days) = each(
+    ("morning", -30),
+    ("morning", -7),
+    ("morning", 1),
+    ("morning", 14),
+    ("evening", 0),
+    ("gone", 0),
+  )
+  expect broken_by("aino", club => add_visit(edit club, band_id, "aino", date: days_ago(days)))
+    .contains("in the past week")
+}
+
+test "a visit isn't from before its member joined, and an old one isn't taken back" {
+  var before = sample_state()
+  before.memberships.put("cy", full_since(6))
+  add_visit(edit before, "morning", "aino", date: days_ago(14))
+
+  rule = "in the past week"
+  expect broken_in(before, "cy", club => add_visit(edit club, "morning", "cy", date: days_ago(7)))
+    .contains(rule)
+  expect broken_in(before, "aino", club => club.visits.remove((days_ago(14), "morning", "aino")))
+    .contains(rule)
 }
 
 test "only the secretary makes an offer, and it begins unanswered" {
