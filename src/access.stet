@@ -12,6 +12,14 @@ import ./state { Membership, Offer, Place, State, days_to_log }
 
 // The user's place, and its position, which is 1 for whoever has waited longest.
 pub fn own_position(db: State, user: User) -> (Int, Place)? {
+  claim (result is none) == (db.places.row(user.id) is none)
+  claim if result is some((position, place)) {
+    others = db.places.entries()
+    db.places.row(user.id) == some(place)
+      and position > others.count(((_, other)) => other.is_ahead_of(place))
+      and position <= others.count(((_, other)) => not place.is_ahead_of(other))
+  }
+
   line = db.line()
   index = try line.find_where(((id, _)) => id == user.id)
   (index + 1, line[index].1)

@@ -83,6 +83,11 @@ fn bands_stay_apart(before: State, after: State) -> Bool {
   )
 }
 
+// The order of the list. `State.line` sorts by a key of its own, and is proved to agree with this.
+pub fn Place.is_ahead_of(self, other: Place) -> Bool {
+  @since < other.since or (@since == other.since and @ticket < other.ticket)
+}
+
 fn only_own_place(before: State, after: State, user_id: Str, today: Date) -> Bool {
   after.places.all_changes(before.places, (id, old_place, new_place) => {
     if id != user_id { return false }

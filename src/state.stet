@@ -46,6 +46,11 @@ pub State is store.Tables
 
 // The waiting list with each person's id, starting with whoever has waited longest.
 pub fn State.line(self) -> List<(Text, Place)> {
+  claim is_permutation(result, @places.entries())
+  claim every later in 0..result.size {
+    every earlier in 0..later { not result[later].1.is_ahead_of(result[earlier].1) }
+  }
+
   @places.all().to_list().sorted_by(((_, place)) => (place.since.day_number(), place.ticket[..]))
 }
 
