@@ -38,6 +38,7 @@
 - Someone can have one open offer of each kind. Accepting a full membership, or leaving the list, withdraws the rest.
 - Limited hours are offered only to people who aren't members, and only in bands that they say would suit them.
 - Of two people with the same date, the one who was entered first is ahead.
+- A newcomer's date is today's. If the server's clock has been set back and the list ends with a later date, they get that date, so that they're still last.
 - A limited member stays on the list, and keeps their position if their membership ends.
 - An invitation can't be deleted while its person is on the list or in the register.
 - A band can't be removed while it's in an open offer of limited hours, or is all that a limited member has.

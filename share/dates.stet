@@ -18,7 +18,8 @@ pub fn span(since: Date, today: Date) -> Text {
   calendar_months = (today.year - since.year) * 12 + today.month - since.month
   months = if today.day < since.day { calendar_months - 1 } else { calendar_months }
   if months < 1 {
-    return time.days_between(since, today).with_noun("day", "days")
+    // `since` can be later than today if the server's clock has been set back.
+    return max(0, time.days_between(since, today)).with_noun("day", "days")
   }
 
   years = (months / 12).with_noun("year", "years")

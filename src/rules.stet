@@ -30,6 +30,9 @@ pub State is saved_state.Stored {
     )
     proved require kept_places
 
+    // A proof doesn't know that each `tx.new_id()` sorts after the last, so this is only guarded.
+    tx.guard_rule("a new place has the highest ticket, and keeps it", tickets_go_up(before, after))
+
     kept_memberships = tx.keeps_rule(
       "someone on the list becomes a member only by accepting an offer",
       memberships_are_earned(before, after, tx.user_id, is_secretary),
@@ -92,8 +95,25 @@ fn only_own_place(before: State, after: State, user_id: Str, today: Date) -> Boo
   after.places.all_changes(before.places, (id, old_place, new_place) => {
     if id != user_id { return false }
     place = new_place else return true
-    earlier = old_place else return place.since == today
+    earlier = old_place else return before.is_joining_date(place.since, today)
     place.since == earlier.since and place.ticket == earlier.ticket
+  })
+}
+
+// That's today, unless the clock has been set back and the list ends with a later date.
+fn State.is_joining_date(self, since: Date, today: Date) -> Bool {
+  places = @places.all().values()
+  since >= today
+    and places.all(place => place.since <= since)
+    and (since == today or places.any(place => place.since == since))
+}
+
+// This binds the secretary too, so of two people with one date, the first entered stays ahead.
+fn tickets_go_up(before: State, after: State) -> Bool {
+  after.places.all_changes(before.places, (_, old_place, new_place) => {
+    place = new_place else return true
+    if old_place is some(earlier) { return place.ticket == earlier.ticket }
+    before.places.all().values().all(other => other.ticket < place.ticket)
   })
 }
 

@@ -9,7 +9,7 @@ fn band_at(from_hour: Int, until_hour: Int, limit: Limit = 3) -> Band {
 }
 
 fn days_ago(days: Int) -> Date { today.plus_days(-days) else never }
-fn place_since(days: Int) -> Place { Place { since: days_ago(days), ticket: "1" } }
+fn place_since(days: Int, ticket: Str = "3") -> Place { Place { since: days_ago(days), ticket } }
 
 fn full_since(days: Int) -> Membership {
   Membership { hours: :full, joined: days_ago(days), hours_since: days_ago(days) }
@@ -25,8 +25,8 @@ fn sample_state() -> State {
   var sample = State {}
   sample.bands.put("morning", band_at(6, 9))
   sample.bands.put("evening", band_at(17, 20))
-  sample.places.put("ann", place_since(300))
-  sample.places.put("bo", place_since(200))
+  sample.places.put("ann", place_since(300, ticket: "1"))
+  sample.places.put("bo", place_since(200, ticket: "2"))
   sample.memberships.put("aino", full_since(900))
   sample.memberships.put("eino", Membership { ..full_since(90), hours: :limited(["morning"]) })
   sample.head_counts.put(("morning", days_ago(7)), 0)
@@ -70,14 +70,36 @@ test "bands may touch, but never overlap" {
 test "people join the list at its end, and change only their own place" {
   expect broken_by("cy", club => club.places.put("cy", place_since(0))) == ""
   expect broken_by("bo", club => club.places.remove("bo")) == ""
-  expect broken_by("secretary", club => club.places.put("bo", place_since(400))) == ""
+  expect broken_by("secretary", club => club.places.put("bo", place_since(400, ticket: "2"))) == ""
 
   rule = "people join the list at its end"
   expect broken_by("cy", club => club.places.put("cy", place_since(1))).contains(rule)
-  expect broken_by("bo", club => club.places.put("bo", place_since(400))).contains(rule)
+  expect broken_by("bo", club => club.places.put("bo", place_since(400, ticket: "2")))
+    .contains(rule)
   expect broken_by("bo", club => club.places.remove("ann")).contains(rule)
   jumped = Place { ..place_since(200), ticket: "0" }
   expect broken_by("bo", club => club.places.put("bo", jumped)).contains(rule)
+}
+
+test "nobody joins ahead of those who joined today, even if the secretary enters them" {
+  var before = sample_state()
+  before.places.put("cy", place_since(0, ticket: "5"))
+  who = each("di", "secretary")
+  expect broken_in(before, who, club => club.places.put("di", place_since(0, ticket: "6"))) == ""
+
+  rule = "the highest ticket"
+  early = place_since(0, ticket: each("4", "5"))
+  expect broken_in(before, who, club => club.places.put("di", early)).contains(rule)
+  expect broken_in(before, "secretary", club => club.places.put("cy", place_since(0, ticket: "9")))
+    .contains(rule)
+}
+
+test "a newcomer's date is only later than today if the list's last date is" {
+  var before = sample_state()
+  before.places.put("cy", place_since(-2))
+  expect broken_in(before, "di", club => club.places.put("di", place_since(-2, ticket: "4"))) == ""
+  wrong = place_since(each(0, -1, -3), ticket: "4")
+  expect broken_in(before, "di", club => club.places.put("di", wrong)).contains("at its end")
 }
 
 test "the secretary enters present members, but nobody from the list" {

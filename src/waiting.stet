@@ -22,7 +22,16 @@ export query standing(user: User, db: State, now: Now) -> Standing {
 export mutation join(edit db: State, edit tx: Tx) {
   if db.places.has(tx.user_id) { return }
   if db.is_full_member(tx.user_id) { fail calls.invalid("You're already a full member.") }
-  place = Place { since: clock.today(tx.now), ticket: tx.new_id() }
+
+  // If the clock has been set back, today's date would put them ahead of those who joined last.
+  today = clock.today(tx.now)
+  since = if db.line().last() is some((_, last)) and last.since > today {
+    last.since
+  } else {
+    today
+  }
+
+  place = Place { since, ticket: tx.new_id() }
   db.places.insert(tx.user_id, place)
 }
 

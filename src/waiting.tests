@@ -1,6 +1,6 @@
 import tasks
 import test_tabs { css }
-import server/scenarios { TestClient, becomes_true, kill, start, wait }
+import server/scenarios { TestClient, becomes_true, kill, move_clock, start, wait }
 import ./account { joined, signed_in }
 import ./bands { at_hour }
 import ./main { play }
@@ -45,6 +45,16 @@ test "joining twice keeps the first position, and so does a restart" {
     kill()
     start([])
     expect position_of(ann) == 1 and position_of(bo) == 2
+  })
+}
+
+test "someone who joins after the clock is set back to yesterday is still last" {
+  play(() => {
+    (ann, bo) = (applicant("ann"), joined("bo"))
+    move_clock(-12h)
+    bo.send(Server.waiting.join())
+    expect position_of(ann) == 1 and position_of(bo) == 2
+    expect bo.open_tab("/").is_visible("Waiting for a full membership since 1 Mar 2027 (0 days).")
   })
 }
 
