@@ -17,8 +17,26 @@ expect weekday_of(Date { year: 2027, month: 3, day: 7 }) is :sunday
 
 // The last `count` dates of this weekday, oldest first. Today is never one of them.
 pub fn Weekday.dates_before(self, today: Date, count: Int) -> List<Date> {
-  latest = (Int(weekday_of(today)) - Int(self) + 6) % 7 + 1
-  List.filled_by(count, i => latest + 7 * (count - 1 - i)).filter_map(age => today.plus_days(-age))
+  claim every date: Date {
+    result.has(date)
+      == (date.weekday() == Int(self) + 1 and 1 <= time.days_between(date, today) <= 7 * count)
+  }
+
+  claim every i in 1..result.size { result[i - 1] < result[i] }
+
+  var dates = List<Date>()
+  for age in reverse 1..7 * count + 1 {
+    invariant every date: Date {
+      dates.has(date)
+        == (date.weekday() == Int(self) + 1 and age <= time.days_between(date, today) <= 7 * count)
+    }
+
+    invariant every i in 1..dates.size { dates[i - 1] < dates[i] }
+
+    if today.plus_days(-age) is some(date) and weekday_of(date) == self { dates.push(date) }
+  }
+
+  dates
 }
 
 test "a weekday's recent dates are the ones in that many weeks before today" {

@@ -41,6 +41,14 @@ export mutation add(
   }
 
   for day in days {
+    invariant every id: Text {
+      match ((old db).bands.row(id), db.bands.row(id)) {
+        (some(earlier), band) => band == some(earlier)
+        (none, some(band)) => db.is_free(band.slot, id)
+        (none, none) => true
+      }
+    }
+
     id = tx.new_id()
     slot = free_slot(db, id, day, from, until)
     db.bands.insert(id, Band { slot, limit, added: clock.today(tx.now) })
@@ -77,7 +85,15 @@ export mutation remove(_: Staff, edit db: State, edit tx: Tx, seen: Seen<ListedB
 }
 
 fn check_not_needed(db: State, band_id: Str, today: Date) {
-  if db.open_offers(today).any(offer => offer.hours is :limited(ids) and ids.has(band_id)) {
+  claim if succeeds {
+    every (_, membership) in db.memberships.entries() {
+      if membership.hours is :limited(ids) and ids.has(band_id) {
+        any id in ids { id != band_id and db.bands.has(id) }
+      }
+    }
+  }
+
+  if db.open_offers(today).any((_, offer) => offer.hours is :limited(ids) and ids.has(band_id)) {
     fail calls.invalid("That band is in an open offer. Wait for the answer, or withdraw the offer.")
   }
 
@@ -93,6 +109,8 @@ fn check_not_needed(db: State, band_id: Str, today: Date) {
 
 // Refuses times that are backward, or that overlap any band other than `band_id`.
 fn free_slot(db: State, band_id: Str, day: Weekday, from: TimeOfDay, until: TimeOfDay) -> Slot {
+  claim if succeeds { result.day == day and db.is_free(result, band_id) }
+
   slot = week.slot_between(day, from, until)
     else fail calls.invalid("A band has to end after it begins.", field: "until")
 

@@ -3,6 +3,8 @@ part of state
 
 // The bands with their ids, in the order of the week.
 pub fn State.timetable(self) -> List<(Text, Band)> {
+  claim is_permutation(result, @bands.entries())
+
   @bands.all().to_list().sorted_by(((_, band)) => band.slot.order())
 }
 
@@ -24,7 +26,7 @@ pub fn State.crowd(self, band_id: Str, band: Band, today: Date) -> Crowd {
     new_members: @memberships.all()
       .values()
       .count(it => it.is_new(today) and it.hours.includes(band_id)),
-    open_offers: @open_offers(today).count(offer => offer.hours.includes(band_id)),
+    open_offers: @open_offers(today).count((_, offer) => offer.hours.includes(band_id)),
   }
 }
 

@@ -22,7 +22,23 @@ pub State is saved_state.Stored {
       tx.keeps_rule("only the secretary sets the bands and head counts", is_secretary or same_bands)
     proved require kept_bands
 
-    tx.guard_rule("bands never overlap", bands_stay_apart(before, after))
+    kept_apart = tx.keeps_rule("bands never overlap", bands_stay_apart(before, after))
+    proved require kept_apart
+
+    kept_days = tx.keeps_rule("a band keeps its day", bands_keep_days(before, after))
+    proved require kept_days
+
+    kept_needed = tx.keeps_rule(
+      "a band isn't removed while an offer or a member needs it",
+      needed_bands_stay(before, after, today),
+    )
+    proved require kept_needed
+
+    kept_counts = tx.keeps_rule(
+      "a head count is for one of its band's last four sittings",
+      only_recent_counts(before, after, today),
+    )
+    proved require kept_counts
 
     kept_places = tx.keeps_rule(
       "people join the list at its end, and change only their own place",
@@ -76,14 +92,6 @@ pub State is saved_state.Stored {
     )
     proved require kept_sittings
   }
-}
-
-fn bands_stay_apart(before: State, after: State) -> Bool {
-  after.bands.all_new_values(
-    before.bands,
-    band => band.slot,
-    slot => after.bands.all().values().count(band => band.slot.overlaps(slot)) == 1,
-  )
 }
 
 // The order of the list. `State.line` sorts by a key of its own, and is proved to agree with this.
@@ -149,11 +157,14 @@ fn only_own_answers(
       :unanswered => false
     }
 
-    // This doesn't call `is_open`, which the mutations do, so that a slip there would show.
-    was_open = offer.status is :unanswered and today <= offer.answer_by
-    is_allowed and was_open and changed == Offer { ..offer, status: changed.status }
+    is_allowed
+      and offer.awaits_answer(today)
+      and changed == Offer { ..offer, status: changed.status }
   })
 }
+
+// The rules don't call `is_open`, which the mutations do, so that a slip there would show.
+fn Offer.awaits_answer(self, today: Date) -> Bool { @status is :unanswered and today <= @answer_by }
 
 // Whether the offer's person has just its hours, and so counts in them as a new member.
 fn State.has_granted(self, offer: Offer, today: Date) -> Bool {
@@ -242,5 +253,3 @@ pub fn State.is_recent_sitting(
     and 0 <= days_ago <= 7
     and (days_ago > 0 or band.slot.from <= local.time.hour * 60 + local.time.minute)
 }
-
-fn Band.is_held_on(self, date: Date) -> Bool { date.weekday() == Int(@slot.day) + 1 }

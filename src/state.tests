@@ -67,6 +67,42 @@ test "bands may touch, but never overlap" {
   expect broken_by("secretary", club => club.bands.put("noon", clash)).contains("never overlap")
 }
 
+test "a band keeps its day, and the date that it was added" {
+  band = band_at(6, 9)
+  moved = each(
+    Band { ..band, slot: Slot { ..band.slot, day: :friday } },
+    Band { ..band, added: days_ago(1) },
+  )
+  expect broken_by("secretary", club => club.bands.put("morning", moved)).contains("keeps its day")
+}
+
+test "a band isn't removed while it's in an open offer, or is all that a member has" {
+  var before = sample_state()
+  (is_offered, is_only_band) = (each(true, false), each(true, false))
+  if not is_offered {
+    before.offers.put("first", Offer {
+      ..offer_to("ann", :limited(["morning"])),
+      answer_by: days_ago(1),
+    })
+  }
+
+  other_band: Text = if is_only_band { "gone" } else { "evening" }
+  before.memberships.put("eino", Membership {
+    ..full_since(90),
+    hours: :limited(["morning", other_band]),
+  })
+
+  broken = broken_in(before, "secretary", club => club.bands.remove("morning"))
+  expect if is_offered or is_only_band { broken.contains("needs it") } else { broken == "" }
+}
+
+test "a head count is for one of its band's last four sittings" {
+  expect broken_by("secretary", club => club.head_counts.put(("morning", days_ago(28)), 5)) == ""
+  (band_id, days) = each(("morning", 0), ("morning", 8), ("morning", 35), ("gone", 7))
+  expect broken_by("secretary", club => club.head_counts.put((band_id, days_ago(days)), 5))
+    .contains("last four sittings")
+}
+
 test "people join the list at its end, and change only their own place" {
   expect broken_by("cy", club => club.places.put("cy", place_since(0))) == ""
   expect broken_by("bo", club => club.places.remove("bo")) == ""

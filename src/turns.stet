@@ -12,12 +12,14 @@ pub data Offer {
   status: Status = :unanswered,
 }
 
-pub data OfferIndexes { person: store.Index<Text>, unanswered: store.Index<Date> }
+// `unanswered` is by the last day's number, since a proof can follow a range of Ints but not of
+// Dates.
+pub data OfferIndexes { person: store.Index<Text>, unanswered: store.Index<Int> }
 
 pub OfferIndexes is store.Indexes<Text, Offer> {
   fn add_keys(edit self, _id: Text, offer: Offer) {
     @person.add(offer.person_id)
-    if offer.status is :unanswered { @unanswered.add(offer.answer_by) }
+    if offer.status is :unanswered { @unanswered.add(offer.answer_by.day_number()) }
   }
 }
 
@@ -56,8 +58,16 @@ fn Offer.used_turn(self, today: Date) -> Bool {
   @status is :unanswered | :declined and today < @next_turn()
 }
 
-pub fn State.open_offers(self, today: Date) -> List<Offer> {
-  @offers.all_by(it => it.unanswered).from(today).values()
+pub fn State.open_offers(self, today: Date) -> Map<Text, Offer> {
+  claim every id, offer in result {
+    @offers.row(id) == some(offer) and offer.awaits_answer(today)
+  }
+
+  claim every id: Text {
+    if @offers.row(id) is some(offer) and offer.awaits_answer(today) { result.get(id) == offer }
+  }
+
+  @offers.all_by(it => it.unanswered).from(today.day_number()).to_map()
 }
 
 // Their open offers go too, so that those stop holding places.

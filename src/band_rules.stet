@@ -1,0 +1,51 @@
+// What the rules about bands and head counts mean. rules.stet applies them to every change.
+part of state
+
+fn Band.is_held_on(self, date: Date) -> Bool { date.weekday() == Int(@slot.day) + 1 }
+
+fn bands_stay_apart(before: State, after: State) -> Bool {
+  after.bands.all_changes(before.bands, (id, _, new_band) => {
+    band = new_band else return true
+    after.is_free(band.slot, id)
+  })
+}
+
+// Whether no band overlaps the slot, apart from `band_id`.
+pub fn State.is_free(self, slot: Slot, band_id: Str) -> Bool {
+  claim result == every id: Text {
+    if id != band_id and @bands.row(id) is some(other) { not other.slot.overlaps(slot) }
+  }
+
+  @bands.all().to_list().all(((id, other)) => id == band_id or not other.slot.overlaps(slot))
+}
+
+// With another day, or a later date of adding, its busy sittings would drop out of its average.
+fn bands_keep_days(before: State, after: State) -> Bool {
+  after.bands.all_changes(before.bands, (_, old_band, new_band) => {
+    (some(earlier), some(band)) = (old_band, new_band) else return true
+    band.slot.day == earlier.slot.day and band.added == earlier.added
+  })
+}
+
+fn needed_bands_stay(before: State, after: State, today: Date) -> Bool {
+  after.bands.all_changes(before.bands, (id, _, new_band) => {
+    if new_band is not none { return true }
+    is_offered = after.offers.all().values().any(offer => {
+      offer.awaits_answer(today) and offer.hours is :limited(ids) and ids.has(id)
+    })
+
+    strands_member = after.memberships.all().values().any(membership => {
+      membership.hours is :limited(ids) and ids.has(id) and not ids.any(it => after.bands.has(it))
+    })
+
+    not is_offered and not strands_member
+  })
+}
+
+fn only_recent_counts(before: State, after: State, today: Date) -> Bool {
+  after.head_counts.all_changes(before.head_counts, (key, _, count) => {
+    (band_id, date) = key
+    band = after.bands.get(band_id) else return count is none  // They go along with their band.
+    band.is_held_on(date) and 1 <= time.days_between(date, today) <= 28
+  })
+}
