@@ -9,7 +9,7 @@ pub State is saved_state.Stored {
 
   fn rules(before: State, after: State, edit tx: saved_state.Tx) {
     // A new table won't compile until it's listed here, and so has been thought about.
-    State { names, bands, head_counts, places: _, memberships: _, offers, visits: _ } = after
+    State { names, bands, head_counts, places, memberships, offers, visits: _ } = after
     is_secretary = tx.role >= Role.secretary.rank()
     today = clock.today(tx.now)
 
@@ -55,6 +55,14 @@ pub State is saved_state.Stored {
     )
     proved require kept_memberships
 
+    kept_accounts = tx.keeps_rule(
+      "nobody is deleted while they're on the list or in the register",
+      names.all_changes(before.names, (id, _, name) => {
+        name is not none or not (places.has(id) or memberships.has(id))
+      }),
+    )
+    proved require kept_accounts
+
     are_made_properly = offers.all_changes(before.offers, (_, old_offer, new_offer) => {
       old_offer is not none or (is_secretary and new_offer?.status == some(:unanswered))
     })
@@ -73,6 +81,16 @@ pub State is saved_state.Stored {
       answers_keep_positions(before, after),
     )
     proved require kept_positions
+
+    kept_leaving = tx.keeps_rule(
+      "someone who leaves the list has no open offer",
+      leavers_hold_nothing(before, after, today),
+    )
+    proved require kept_leaving
+
+    kept_off_list =
+      tx.keeps_rule("a full member isn't on the list", full_members_are_off_list(before, after))
+    proved require kept_off_list
 
     tx.guard_rule("no offer pushes a band over its limit", offers_keep_limits(before, after, today))
     tx.guard_rule(
@@ -138,6 +156,16 @@ fn memberships_are_earned(before: State, after: State, user_id: Str, is_secretar
   })
 }
 
+fn full_members_are_off_list(before: State, after: State) -> Bool {
+  no_member_joins = after.places.all_changes(before.places, (id, old_place, _) => {
+    old_place is not none or after.memberships.get(id)?.hours is not some(:full)
+  })
+
+  no_member_joins and after.memberships.all_changes(before.memberships, (id, _, membership) => {
+    membership?.hours is not some(:full) or not after.places.has(id)
+  })
+}
+
 // An offer is never deleted, and only its status can change.
 fn only_own_answers(
   before: State,
@@ -153,7 +181,8 @@ fn only_own_answers(
     is_allowed = match changed.status {
       :accepted => is_theirs and after.has_granted(offer, today)
       :declined => is_theirs
-      :withdrawn => is_theirs or is_secretary
+      // If they could withdraw it and stay, they'd decline without using up their turn.
+      :withdrawn => is_secretary or (is_theirs and not after.places.has(user_id))
       :unanswered => false
     }
 
@@ -178,6 +207,13 @@ fn answers_keep_positions(before: State, after: State) -> Bool {
   is_same_list or after.offers.all_changes(before.offers, (_, _, new_offer) => {
     offer = new_offer else return true
     offer.status is not :declined and (offer.status is not :accepted or offer.hours is :full)
+  })
+}
+
+fn leavers_hold_nothing(before: State, after: State, today: Date) -> Bool {
+  after.places.all_changes(before.places, (id, _, place) => {
+    place is not none
+      or not after.offers.all().values().any(it => it.person_id == id and it.awaits_answer(today))
   })
 }
 

@@ -150,6 +150,29 @@ test "the secretary enters present members, but nobody from the list" {
   expect broken_by("ann", club => club.memberships.put("ann", unaccepted)).contains(rule)
 }
 
+test "a full member isn't on the list" {
+  expect broken_by("eino", club => club.places.put("eino", place_since(0))) == ""
+
+  rule = "a full member isn't on the list"
+  expect broken_by("aino", club => club.places.put("aino", place_since(0))).contains(rule)
+  var before = sample_state()
+  before.offers.put("first", offer_to("ann", :full))
+  staying_on = broken_in(before, "ann", club => {
+    club.offers.put("first", offer_to("ann", :full, :accepted))
+    club.memberships.put("ann", Membership { ..full_since(0), offer_id: "first" })
+  })
+
+  expect staying_on.contains(rule)
+}
+
+test "nobody is deleted while they're on the list or in the register" {
+  var before = sample_state()
+  for id in ["aino", "bo", "cy"] { before.names.put(id, "Someone") }
+  expect broken_in(before, "secretary", club => club.names.remove("cy")) == ""
+  expect broken_in(before, "secretary", club => club.names.remove(each("aino", "bo")))
+    .contains("nobody is deleted")
+}
+
 fn add_visit(edit club: State, band_id: Str, member_id: Str, date: Date = today) {
   club.visits.put((date, band_id, member_id), Visit { logged_at: Moment.epoch() })
 }
@@ -283,4 +306,11 @@ test "declining an offer or taking limited hours moves nobody on the list" {
   })
 
   expect dropping_out.contains("moves nobody")
+}
+
+test "leaving the list withdraws an open offer, which its person can't otherwise do" {
+  who = each("ann", "secretary")
+  expect broken_by(who, club => club.take_off_list("ann", today)) == ""
+  expect broken_by(who, club => club.places.remove("ann")).contains("has no open offer")
+  expect broken_by("ann", club => answer(edit club, :withdrawn)).contains("answers, once")
 }

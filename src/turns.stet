@@ -73,7 +73,14 @@ pub fn State.open_offers(self, today: Date) -> Map<Text, Offer> {
 // Their open offers go too, so that those stop holding places.
 pub fn State.take_off_list(edit self, person_id: Str, today: Date) {
   @places.remove(person_id)
-  for id in @offers.all_with_key(it => it.person, person_id).keys() {
+  ids = @offers.all_with_key(it => it.person, person_id).keys()
+  for done, id in ids {
+    invariant every other: Text {
+      if @offers.row(other) is some(offer) and offer.person_id == person_id {
+        ids[done..].has(other) or not offer.awaits_answer(today)
+      }
+    }
+
     if @offers.get(id) is some(offer) and offer.is_open(today) {
       @offers.put(id, Offer { ..offer, status: :withdrawn })
     }
