@@ -1,4 +1,5 @@
-// Works out each band's crowd from the saved rows. The rules, the offers and the charts share this.
+// Works out each band's crowd from the saved rows. The offers and the charts share this, and
+// it's proved to agree with the plain count in limit_rule.stet.
 part of state
 
 // The bands with their ids, in the order of the week.
@@ -11,14 +12,25 @@ pub fn State.timetable(self) -> List<(Text, Band)> {
 // How many came to a sitting, or none if it isn't known. A day on which nobody came at all is
 // taken to be closed, or else a holiday or the summer would make a packed band look quiet.
 pub fn State.turnout(self, band_id: Str, band: Band, date: Date) -> Size? {
+  claim (result is not none) == @has_figure(band_id, band, date)
+  claim (result else 0) == @came_to(band_id, date)
+
   logged = @visits_to(date, band_id)
   if @head_counts.get((band_id, date)) is some(counted) { return max(logged, counted) }
   if logged > 0 or (date > band.added and @had_visits(date)) { logged } else { none }
 }
 
 pub fn State.crowd(self, band_id: Str, band: Band, today: Date) -> Crowd {
+  claim result.limit == band.limit
+  claim (result.visitors, result.sittings) == @attendance(band_id, band, today)
+  claim result.new_members
+    == @memberships.entries().count(((_, it)) => it.holds_place(band_id, today))
+  claim result.open_offers == @offers.entries().count(((_, it)) => it.holds_place(band_id, today))
+
   dates = band.slot.day.dates_before(today, recent_weeks)
   turnouts = dates.filter_map(date => @turnout(band_id, band, date))
+  prove turnouts.size == dates.count(date => @has_figure(band_id, band, date))
+  prove turnouts.sum() == dates.sum(date => @came_to(band_id, date))
   Crowd {
     limit: band.limit,
     visitors: turnouts.sum(),
@@ -26,8 +38,32 @@ pub fn State.crowd(self, band_id: Str, band: Band, today: Date) -> Crowd {
     new_members: @memberships.all()
       .values()
       .count(it => it.is_new(today) and it.hours.includes(band_id)),
-    open_offers: @open_offers(today).count((_, offer) => offer.hours.includes(band_id)),
+    open_offers: @open_offers_in(band_id, today),
   }
+}
+
+fn State.open_offers_in(self, band_id: Str, today: Date) -> Size {
+  claim result == @offers.entries().count(((_, offer)) => offer.holds_place(band_id, today))
+
+  open = @open_offers(today)
+
+  // Each offer that the index finds is one of the rows, and the other way round.
+  spec found = open.entry_list().filter(entry => entry.value.hours.includes(band_id))
+  spec rows = @offers.entries().filter(((_, offer)) => offer.holds_place(band_id, today))
+  proof pigeonhole(found, entry => entry.key, rows.map(row => row.0))
+  prove @offers.entries().all_distinct(row => row.0)
+  prove rows.all_distinct(row => row.0)
+  prove every row in rows {
+    open.get(row.0) == some(row.1) and row.1.hours.includes(band_id)
+  }
+
+  prove every row in rows {
+    any entry in found { entry.key == row.0 }
+  }
+
+  proof pigeonhole(rows, row => row.0, found.map(entry => entry.key))
+
+  open.count((_, offer) => offer.hours.includes(band_id))
 }
 
 pub fn State.crowds(self, today: Date) -> List<BandCrowd> {

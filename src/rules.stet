@@ -217,23 +217,8 @@ fn leavers_hold_nothing(before: State, after: State, today: Date) -> Bool {
   })
 }
 
-// This and the next rule judge the rows as a change leaves them, with all of its offers in place.
-// They don't use `Desk.refusal`, so that a slip there can't get past them too.
-fn offers_keep_limits(before: State, after: State, today: Date) -> Bool {
-  after.offers.all_new_values(
-    before.offers,
-    offer => offer.hours,
-    hours => {
-      after.crowds(today).all(band => not hours.includes(band.id) or is_within_limit(band.crowd))
-    },
-  )
-}
-
-fn is_within_limit(band: Crowd) -> Bool {
-  places_left = band.limit - band.new_members - band.open_offers
-  band.sittings > 0 and band.visitors <= places_left * band.sittings
-}
-
+// This judges the rows as a change leaves them, with all of its offers in place. It doesn't use
+// `Desk.refusal`, so that a slip there can't get past it too.
 fn offers_keep_order(before: State, after: State, today: Date) -> Bool {
   after.offers.all_new_values(
     before.offers,

@@ -1,6 +1,7 @@
 // What the server saves. rules.stet has the rules that every change has to follow.
 part band_rules
 part crowds
+part limit_rule
 part logbook
 part rules
 part turns

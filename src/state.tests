@@ -243,6 +243,45 @@ test "no offer pushes a band over its limit, counting other offers and new membe
   expect with_new_member.contains(rule)
 }
 
+// Whether the evening still has its one place for Ann, after this edit to the sample.
+fn evening_has_room(make_edit: fn(edit State)) -> Bool {
+  var before = sample_state()
+  make_edit(edit before)
+  broken = broken_in(before, "secretary", club => club.offers.put("new", offer_to("ann", :full)))
+  expect broken == "" or broken.contains("over its limit")
+  broken == ""
+}
+
+test "an offer holds a place through its last day, and a new member for 28 days" {
+  days = each(0, 1)
+  offer = Offer { ..offer_to("bo", :limited(["evening"])), answer_by: days_ago(days) }
+  expect evening_has_room(club => club.offers.put("second", offer)) == (days == 1)
+  expect evening_has_room(club => club.offers.put("second", Offer { ..offer, status: :declined }))
+  expect evening_has_room(club => club.memberships.put("cy", full_since(28 + days))) == (days == 1)
+}
+
+test "the limit goes by the higher of visits and head count, over the last four sittings" {
+  (days, visitors) = (each(7, 28, 35), each(2, 3))
+  has_room = evening_has_room(
+    club => for member in 0..visitors {
+      add_visit(edit club, "evening", "{member}", date: days_ago(days))
+    }
+  )
+
+  expect has_room == (visitors == 2 or days == 35)
+}
+
+test "a band with no figure has no room, and an empty sitting is a figure if the sauna was open" {
+  (was_open, added) = (each(true, false), each(7, 8))
+  has_room = evening_has_room(club => {
+    club.head_counts.remove(("evening", days_ago(7)))
+    club.bands.put("evening", Band { ..band_at(17, 20), added: days_ago(added) })
+    if was_open { add_visit(edit club, "morning", "eino", date: days_ago(7)) }
+  })
+
+  expect has_room == (was_open and added == 8)
+}
+
 test "offers go to those who have waited longest" {
   rule = "waited longest"
   expect broken_by("secretary", club => club.offers.put("new", offer_to(each("bo", "cy"), :full)))
