@@ -97,7 +97,7 @@ spec fn Desk.suits_everyone(self, round: [Proposal]) -> Bool {
   every proposal in round { @can_make(proposal, round) }
 }
 
-spec fn Desk.keeps_limits(self, round: [Proposal]) -> Bool {
+pub spec fn Desk.keeps_limits(self, round: [Proposal]) -> Bool {
   every band in @bands {
     more = round.count(proposal => proposal.hours.includes(band.id))
     more == 0 or band.crowd.has_room_for(more)

@@ -17,26 +17,27 @@ expect weekday_of(Date { year: 2027, month: 3, day: 7 }) is :sunday
 
 // The last `count` dates of this weekday, oldest first. Today is never one of them.
 pub fn Weekday.dates_before(self, today: Date, count: Int) -> List<Date> {
-  claim every date: Date {
-    result.has(date)
-      == (date.weekday() == Int(self) + 1 and 1 <= time.days_between(date, today) <= 7 * count)
+  claim result == @dates_in_weeks_before(today, count)
+  claim every date in result {
+    date.weekday() == Int(self) + 1 and 1 <= time.days_between(date, today) <= 7 * count
   }
 
-  claim every i in 1..result.size { result[i - 1] < result[i] }
-
   var dates = List<Date>()
-  for age in reverse 1..7 * count + 1 {
-    invariant every date: Date {
-      dates.has(date)
-        == (date.weekday() == Int(self) + 1 and age <= time.days_between(date, today) <= 7 * count)
-    }
-
-    invariant every i in 1..dates.size { dates[i - 1] < dates[i] }
-
-    if today.plus_days(-age) is some(date) and weekday_of(date) == self { dates.push(date) }
+  for days in -7 * count..0 {
+    if today.plus_days(days) is some(date) and weekday_of(date) == self { dates.push(date) }
   }
 
   dates
+}
+
+pub spec fn Weekday.dates_in_weeks_before(self, today: Date, weeks: Int) -> List<Date> {
+  opaque
+
+  range_list(-7 * weeks, 0).flat_map(days => {
+    date = time.date_of_epoch_day(time.epoch_day(today) + days)
+    is_in_calendar = time.days_between(today, date) == days
+    if is_in_calendar and date.weekday() == Int(self) + 1 { [date] } else { [] }
+  })
 }
 
 test "a weekday's recent dates are the ones in that many weeks before today" {

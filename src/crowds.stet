@@ -21,11 +21,7 @@ pub fn State.turnout(self, band_id: Str, band: Band, date: Date) -> Size? {
 }
 
 pub fn State.crowd(self, band_id: Str, band: Band, today: Date) -> Crowd {
-  claim result.limit == band.limit
-  claim (result.visitors, result.sittings) == @attendance(band_id, band, today)
-  claim result.new_members
-    == @memberships.entries().count(((_, it)) => it.holds_place(band_id, today))
-  claim result.open_offers == @offers.entries().count(((_, it)) => it.holds_place(band_id, today))
+  claim @has_crowd(band_id, band, today, result)
 
   dates = band.slot.day.dates_before(today, recent_weeks)
   turnouts = dates.filter_map(date => @turnout(band_id, band, date))
@@ -43,7 +39,7 @@ pub fn State.crowd(self, band_id: Str, band: Band, today: Date) -> Crowd {
 }
 
 fn State.open_offers_in(self, band_id: Str, today: Date) -> Size {
-  claim result == @offers.entries().count(((_, offer)) => offer.holds_place(band_id, today))
+  claim result == @places_offered(band_id, today)
 
   open = @open_offers(today)
 
@@ -67,6 +63,8 @@ fn State.open_offers_in(self, band_id: Str, today: Date) -> Size {
 }
 
 pub fn State.crowds(self, today: Date) -> List<BandCrowd> {
+  claim @has_crowds(today, result)
+
   @timetable()
     .map(((id, band)) => BandCrowd { id, slot: band.slot, crowd: @crowd(id, band, today) })
 }
@@ -74,4 +72,24 @@ pub fn State.crowds(self, today: Date) -> List<BandCrowd> {
 // A member is new until every sitting in the average is from after they got their hours.
 fn Membership.is_new(self, today: Date) -> Bool {
   time.days_between(@hours_since, today) <= recent_weeks * 7
+}
+
+// ## What the claims mean
+
+spec fn State.has_crowd(self, band_id: Str, band: Band, today: Date, crowd: Crowd) -> Bool {
+  crowd.limit == band.limit
+    and crowd.visitors == @recent_visitors(band_id, band, today)
+    and crowd.sittings == @recent_sittings(band_id, band, today)
+    and crowd.new_members == @new_members_in(band_id, today)
+    and crowd.open_offers == @places_offered(band_id, today)
+}
+
+// Every band is listed with its true figures, and nothing else is.
+spec fn State.has_crowds(self, today: Date, crowds: [BandCrowd]) -> Bool {
+  (every listed in crowds {
+    @bands.row(listed.id) is some(band) and @has_crowd(listed.id, band, today, listed.crowd)
+  })
+    and every (id, _) in @bands.entries() {
+      any listed in crowds { listed.id == id }
+    }
 }

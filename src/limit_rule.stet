@@ -6,29 +6,32 @@
 part of state
 
 fn offers_keep_limits(before: State, after: State, today: Date) -> Bool {
+  if after.offers.all_changes(before.offers, (_, old_offer, _) => old_offer is not none) {
+    return true
+  }
+
   after.bands.all().to_list().all(((id, band)) => {
-    after.offers.all_new_values(
-      before.offers,
-      offer => offer.hours,
-      hours => not hours.includes(id),
-    ) or after.is_within_limit(id, band, today)
+    gets_no_offer = after.offers.all_changes(before.offers, (_, old_offer, new_offer) => {
+      old_offer is not none or new_offer?.hours.includes(id) != true
+    })
+
+    gets_no_offer or after.is_within_limit(id, band, today)
   })
 }
 
 fn State.is_within_limit(self, band_id: Str, band: Band, today: Date) -> Bool {
-  (visitors, sittings) = @attendance(band_id, band, today)
+  claim result == @keeps_limit(band_id, band, today)
+
+  dates = band.slot.day.dates_before(today, 4)
+  visitors = dates.sum(date => @came_to(band_id, date))
+  sittings = dates.count(date => @has_figure(band_id, band, date))
   new_members = @memberships.all().values().count(it => it.holds_place(band_id, today))
   open_offers = @offers.all().values().count(it => it.holds_place(band_id, today))
+  prove visitors == @recent_visitors(band_id, band, today)
+  prove sittings == @recent_sittings(band_id, band, today)
+  prove new_members == @new_members_in(band_id, today)
+  prove open_offers == @places_offered(band_id, today)
   sittings > 0 and visitors <= (band.limit - new_members - open_offers) * sittings
-}
-
-// How many came to the band's last four sittings, and how many of those sittings have a figure.
-fn State.attendance(self, band_id: Str, band: Band, today: Date) -> (Int, Int) {
-  dates = band.slot.day.dates_before(today, 4)
-  (
-    dates.sum(date => @came_to(band_id, date)),
-    dates.count(date => @has_figure(band_id, band, date)),
-  )
 }
 
 fn State.came_to(self, band_id: Str, date: Date) -> Int {
@@ -48,4 +51,30 @@ fn Membership.holds_place(self, band_id: Str, today: Date) -> Bool {
 
 fn Offer.holds_place(self, band_id: Str, today: Date) -> Bool {
   @hours.includes(band_id) and @awaits_answer(today)
+}
+
+// ## What the claims mean
+
+// The average, the new members and the open offers come to no more than the limit. Both
+// sides are multiplied by the number of sittings in the average.
+spec fn State.keeps_limit(self, band_id: Str, band: Band, today: Date) -> Bool {
+  sittings = @recent_sittings(band_id, band, today)
+  held = @new_members_in(band_id, today) + @places_offered(band_id, today)
+  sittings > 0 and @recent_visitors(band_id, band, today) + held * sittings <= band.limit * sittings
+}
+
+spec fn State.recent_visitors(self, band_id: Str, band: Band, today: Date) -> Int {
+  band.slot.day.dates_in_weeks_before(today, 4).sum(date => @came_to(band_id, date))
+}
+
+spec fn State.recent_sittings(self, band_id: Str, band: Band, today: Date) -> Int {
+  band.slot.day.dates_in_weeks_before(today, 4).count(date => @has_figure(band_id, band, date))
+}
+
+spec fn State.new_members_in(self, band_id: Str, today: Date) -> Int {
+  @memberships.entries().count(((_, membership)) => membership.holds_place(band_id, today))
+}
+
+spec fn State.places_offered(self, band_id: Str, today: Date) -> Int {
+  @offers.entries().count(((_, offer)) => offer.holds_place(band_id, today))
 }

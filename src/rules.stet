@@ -92,7 +92,12 @@ pub State is saved_state.Stored {
       tx.keeps_rule("a full member isn't on the list", full_members_are_off_list(before, after))
     proved require kept_off_list
 
-    tx.guard_rule("no offer pushes a band over its limit", offers_keep_limits(before, after, today))
+    kept_limits = tx.keeps_rule(
+      "no offer pushes a band over its limit",
+      offers_keep_limits(before, after, today),
+    )
+    proved require kept_limits
+
     tx.guard_rule(
       "offers go to those who have waited longest",
       offers_keep_order(before, after, today),

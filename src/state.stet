@@ -3,6 +3,7 @@ part band_rules
 part crowds
 part limit_rule
 part logbook
+part round_proof
 part rules
 part turns
 
@@ -13,7 +14,7 @@ import server/saved_state
 import server/store
 import ../share/crowd { BandCrowd, Crowd, Limit, recent_weeks }
 import ../share/hours { Hours, Wish }
-import ../share/round { Applicant, Desk }
+import ../share/round { Applicant, Desk, Proposal }
 import ../share/week { Slot }
 import ./clock
 import ./roles { Role }

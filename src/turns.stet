@@ -88,6 +88,8 @@ pub fn State.take_off_list(edit self, person_id: Str, today: Date) {
 }
 
 pub fn State.desk(self, today: Date) -> Desk {
+  claim @has_crowds(today, result.bands)
+
   Desk { bands: @crowds(today), line: @line().map(((id, place)) => @applicant(id, place, today)) }
 }
 

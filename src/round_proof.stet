@@ -1,0 +1,50 @@
+// Proves that a round which `Desk.refusal` accepts keeps the rules once it's saved. None of this
+// runs.
+part of state
+
+// Whether this is `before` with an offer for each of the proposals, and with no other change.
+pub spec fn State.has_added(self, before: State, round: [Proposal], today: Date) -> Bool {
+  identical(self, State { ..before, offers: @offers })
+    and (every id: Text {
+      match (before.offers.row(id), @offers.row(id)) {
+        (some(earlier), offer) => offer == some(earlier)
+        (none, some(offer)) => any proposal in round { offer.is_made_from(proposal, today) }
+        (none, none) => true
+      }
+    })
+    and every band_id: Text {
+      @places_offered(band_id, today)
+        == before.places_offered(band_id, today) + round.count(it => it.hours.includes(band_id))
+    }
+}
+
+spec fn Offer.is_made_from(self, proposal: Proposal, today: Date) -> Bool {
+  @person_id == proposal.person_id
+    and @hours == proposal.hours
+    and @made == today
+    and @status is :unanswered
+    and time.days_between(today, @answer_by) == 14
+}
+
+pub proof fn round_keeps_limits(
+  before: State,
+  after: State,
+  desk: Desk,
+  round: [Proposal],
+  today: Date,
+) {
+  require before.has_crowds(today, desk.bands) and desk.keeps_limits(round)
+  require after.has_added(before, round, today)
+  claim every (band_id, band) in after.bands.entries() {
+    if any proposal in round { proposal.hours.includes(band_id) } {
+      after.keeps_limit(band_id, band, today)
+    }
+  } by {
+    listed = desk.bands.first_where(it => it.id == band_id) else never
+    prove before.has_crowd(band_id, band, today, listed.crowd)
+    prove after.recent_visitors(band_id, band, today) == listed.crowd.visitors
+    prove after.recent_sittings(band_id, band, today) == listed.crowd.sittings
+    prove after.new_members_in(band_id, today) == listed.crowd.new_members
+    prove listed.crowd.has_room_for(round.count(it => it.hours.includes(band_id)))
+  }
+}
