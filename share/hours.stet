@@ -20,6 +20,11 @@ pub type Meanwhile = any_band | chosen_bands | nothing
 pub data Wish { meanwhile: Meanwhile = :any_band, band_ids: List<Text> = [] }
 
 pub fn Wish.suits(self, band_id: Str) -> Bool {
+  // The rules and the code that they judge both rest on this.
+  claim result
+    == (@meanwhile is :any_band
+      or (@meanwhile is :chosen_bands and any id in @band_ids { id == band_id }))
+
   match @meanwhile {
     :any_band => true
     :chosen_bands => @band_ids.has(band_id)

@@ -222,29 +222,6 @@ fn leavers_hold_nothing(before: State, after: State, today: Date) -> Bool {
   })
 }
 
-// This judges the rows as a change leaves them, with all of its offers in place. It doesn't use
-// `Desk.refusal`, so that a slip there can't get past it too.
-fn offers_keep_order(before: State, after: State, today: Date) -> Bool {
-  after.offers.all_new_values(
-    before.offers,
-    offer => (offer.person_id, offer.hours),
-    ((person_id, hours)) => {
-      for (id, place) in after.line() {
-        if id == person_id { return true }
-        ahead = after.applicant(id, place, today)
-        is_passed_over = match hours {
-          :full => ahead.can_take_full
-          :limited(band_ids) => band_ids.any(band_id => ahead.band_ids.has(band_id))
-        }
-
-        if is_passed_over { return false }
-      }
-
-      false  // They aren't on the list at all.
-    },
-  )
-}
-
 fn only_own_visits(before: State, after: State, user_id: Str) -> Bool {
   after.visits.all_changes(before.visits, (key, _, _) => {
     (_, band_id, member_id) = key

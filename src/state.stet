@@ -3,6 +3,7 @@ part band_rules
 part crowds
 part limit_rule
 part logbook
+part offer_rules
 part round_proof
 part rules
 part turns

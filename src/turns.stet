@@ -49,13 +49,19 @@ pub fn Offer.outcome(self, today: Date) -> Outcome {
 }
 
 pub fn Offer.next_turn(self) -> Date {
+  claim time.days_between(@made, result) == 56
+
   @made.plus_days(days_between_offers) else panic("it isn't the year 9999")
 }
 
 // Whether its person has had their turn at its hours for now. Without this, someone who always
 // declines or never answers would hold up everyone behind them.
 fn Offer.used_turn(self, today: Date) -> Bool {
-  @status is :unanswered | :declined and today < @next_turn()
+  claim result == (@awaits_answer(today) or @was_turned_down_lately(today))
+
+  @is_open(today)
+    or (@status is :unanswered | :declined
+      and time.days_between(@made, today) < days_between_offers)
 }
 
 pub fn State.open_offers(self, today: Date) -> Map<Text, Offer> {
@@ -89,16 +95,25 @@ pub fn State.take_off_list(edit self, person_id: Str, today: Date) {
 
 pub fn State.desk(self, today: Date) -> Desk {
   claim @has_crowds(today, result.bands)
+  claim @has_line(today, result.line)
 
   Desk { bands: @crowds(today), line: @line().map(((id, place)) => @applicant(id, place, today)) }
 }
 
 fn State.applicant(self, id: Str, place: Place, today: Date) -> Applicant {
-  offers = @offers.all_with_key(it => it.person, id).values()
+  claim result.id == id and @describes(result, place, today)
+
+  offers = @offers_to(id)
   wants_hours = not @memberships.has(id) and not offers.any(offer => offer.is_open(today))
   band_ids = @bands.all().keys().filter(band_id => {
     wants_hours and place.wish.suits(band_id) and is_due_band(offers, band_id, today)
   })
+
+  prove is_due_full(offers, today) == @could_take_full(id, today)
+  prove every band_id in band_ids { @could_take_band(id, place.wish, band_id, today) }
+  prove every band_id: Text {
+    if @could_take_band(id, place.wish, band_id, today) { band_ids.has(band_id) }
+  }
 
   Applicant {
     id,
@@ -107,6 +122,18 @@ fn State.applicant(self, id: Str, place: Place, today: Date) -> Applicant {
     can_take_full: is_due_full(offers, today),
     band_ids,
   }
+}
+
+fn State.offers_to(self, person_id: Str) -> List<Offer> {
+  claim every offer in result {
+    offer.person_id == person_id and any id: Text { @offers.row(id) == some(offer) }
+  }
+
+  claim every id: Text {
+    if @offers.row(id) is some(offer) and offer.person_id == person_id { result.has(offer) }
+  }
+
+  @offers.all_with_key(it => it.person, person_id).values()
 }
 
 fn is_due_full(offers: [Offer], today: Date) -> Bool {
