@@ -93,7 +93,7 @@ fn Applicant.comes_first_for(self, hours: Hours, round: [Proposal]) -> Bool {
 
 // ## What the claims mean
 
-spec fn Desk.suits_everyone(self, round: [Proposal]) -> Bool {
+pub spec fn Desk.suits_everyone(self, round: [Proposal]) -> Bool {
   every proposal in round { @can_make(proposal, round) }
 }
 
@@ -104,7 +104,7 @@ pub spec fn Desk.keeps_limits(self, round: [Proposal]) -> Bool {
   }
 }
 
-spec fn Desk.keeps_order(self, round: [Proposal]) -> Bool {
+pub spec fn Desk.keeps_order(self, round: [Proposal]) -> Bool {
   every later in 0..@line.size {
     every proposal in round {
       if proposal.person_id == @line[later].id {
@@ -115,7 +115,7 @@ spec fn Desk.keeps_order(self, round: [Proposal]) -> Bool {
 }
 
 // If they could take the hours, the round has an offer for them too, and a full one for a full one.
-spec fn Applicant.has_had_turn_at(self, hours: Hours, round: [Proposal]) -> Bool {
+pub spec fn Applicant.has_had_turn_at(self, hours: Hours, round: [Proposal]) -> Bool {
   match hours {
     :full => if @can_take_full {
       any own in round { own.person_id == @id and own.hours is :full }

@@ -6,11 +6,7 @@
 part of state
 
 fn offers_keep_limits(before: State, after: State, today: Date) -> Bool {
-  if after.offers.all_changes(before.offers, (_, old_offer, _) => old_offer is not none) {
-    return true
-  }
-
-  after.bands.all().to_list().all(((id, band)) => {
+  adds_no_offer(before, after) or after.bands.all().to_list().all(((id, band)) => {
     gets_no_offer = after.offers.all_changes(before.offers, (_, old_offer, new_offer) => {
       old_offer is not none or new_offer?.hours.includes(id) != true
     })

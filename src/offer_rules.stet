@@ -3,25 +3,31 @@ part of state
 
 // This judges the rows as a change leaves them, with all of its offers in place. It doesn't use
 // `Desk.refusal`, so that a slip there can't get past it too.
+// The rules ask this first, which settles their proofs for the mutations that only answer offers.
+fn adds_no_offer(before: State, after: State) -> Bool {
+  after.offers.all_changes(before.offers, (_, old_offer, _) => old_offer is not none)
+}
+
 fn offers_keep_order(before: State, after: State, today: Date) -> Bool {
-  after.offers.all_new_values(
-    before.offers,
-    offer => (offer.person_id, offer.hours),
-    ((person_id, hours)) => {
-      for (id, place) in after.line() {
-        if id == person_id { return true }
-        ahead = after.applicant(id, place, today)
-        is_passed_over = match hours {
-          :full => ahead.can_take_full
-          :limited(band_ids) => band_ids.any(band_id => ahead.band_ids.has(band_id))
-        }
+  adds_no_offer(before, after)
+    or after.offers.all_changes(before.offers, (_, old_offer, new_offer) => {
+      (none, some(offer)) = (old_offer, new_offer) else return true
+      after.is_next_for(offer.person_id, offer.hours, today)
+    })
+}
 
-        if is_passed_over { return false }
-      }
+fn State.is_next_for(self, person_id: Str, hours: Hours, today: Date) -> Bool {
+  claim result == @passes_nobody_over(person_id, hours, today)
 
-      false  // They aren't on the list at all.
-    },
-  )
+  own_place = @places.get(person_id) else return false
+  @places.all().to_list().all(((id, place)) => {
+    if not place.is_ahead_of(own_place) { return true }
+    ahead = @applicant(id, place, today)
+    match hours {
+      :full => not ahead.can_take_full
+      :limited(band_ids) => not band_ids.any(band_id => ahead.band_ids.has(band_id))
+    }
+  })
 }
 
 // Whether it was made less than 8 weeks ago, and was declined or hasn't been answered.
@@ -30,6 +36,28 @@ fn Offer.was_turned_down_lately(self, today: Date) -> Bool {
 }
 
 // ## What the claims mean
+
+// They're on the list, and nobody who has waited longer could be offered any of these hours.
+spec fn State.passes_nobody_over(self, person_id: Str, hours: Hours, today: Date) -> Bool {
+  @places.row(person_id) is some(own_place) and every (id, place) in @places.entries() {
+    if place.is_ahead_of(own_place) { not @could_take_any_of(id, place.wish, hours, today) }
+  }
+}
+
+spec fn State.could_take_any_of(
+  self,
+  person_id: Str,
+  wish: Wish,
+  hours: Hours,
+  today: Date,
+) -> Bool {
+  match hours {
+    :full => @could_take_full(person_id, today)
+    :limited(band_ids) => any band_id in band_ids {
+      @could_take_band(person_id, wish, band_id, today)
+    }
+  }
+}
 
 // Only an offer of a full membership can stand in the way of another. So no answer to limited
 // hours costs anyone their turn.

@@ -12,6 +12,11 @@ pub spec fn State.has_added(self, before: State, round: [Proposal], today: Date)
         (none, none) => true
       }
     })
+    and (every proposal in round {
+      any id: Text {
+        @offers.row(id) is some(offer) and offer.is_made_from(proposal, today)
+      }
+    })
     and every band_id: Text {
       @places_offered(band_id, today)
         == before.places_offered(band_id, today) + round.count(it => it.hours.includes(band_id))
@@ -46,5 +51,56 @@ pub proof fn round_keeps_limits(
     prove after.recent_sittings(band_id, band, today) == listed.crowd.sittings
     prove after.new_members_in(band_id, today) == listed.crowd.new_members
     prove listed.crowd.has_room_for(round.count(it => it.hours.includes(band_id)))
+  }
+}
+
+pub proof fn round_keeps_order(
+  before: State,
+  after: State,
+  desk: Desk,
+  round: [Proposal],
+  today: Date,
+) {
+  require before.has_line(today, desk.line)
+    and desk.suits_everyone(round)
+    and desk.keeps_order(round)
+  require after.has_added(before, round, today)
+  claim every proposal in round {
+    after.passes_nobody_over(proposal.person_id, proposal.hours, today)
+  } by {
+    later = desk.line.find_where(it => it.id == proposal.person_id) else never
+    own_place = before.places.row(proposal.person_id) else never
+    prove every (id, place) in before.places.entries() {
+      if place.is_ahead_of(own_place) {
+        not after.could_take_any_of(id, place.wish, proposal.hours, today)
+      }
+    } by {
+      earlier = desk.line.find_where(it => it.id == id) else never
+      prove earlier < later
+      prove desk.line[..later][earlier].has_had_turn_at(proposal.hours, round)
+      turn_is_used(before, after, desk.line[earlier], place, proposal.hours, round, today)
+    }
+  }
+}
+
+// Either they couldn't take the hours before the round, or its offer to them now stands in the way.
+proof fn turn_is_used(
+  before: State,
+  after: State,
+  person: Applicant,
+  place: Place,
+  hours: Hours,
+  round: [Proposal],
+  today: Date,
+) {
+  require before.describes(person, place, today) and person.has_had_turn_at(hours, round)
+  require after.has_added(before, round, today)
+  claim not after.could_take_any_of(person.id, place.wish, hours, today)
+
+  prove if after.could_take_full(person.id, today) { before.could_take_full(person.id, today) }
+  prove every band_id: Text {
+    if after.could_take_band(person.id, place.wish, band_id, today) {
+      before.could_take_band(person.id, place.wish, band_id, today)
+    }
   }
 }

@@ -36,6 +36,7 @@ export mutation send(staff: Staff, edit db: State, edit tx: Tx, round: List<Prop
   }
 
   proof state.round_keeps_limits(old db, db, judged_by, round, today)
+  proof state.round_keeps_order(old db, db, judged_by, round, today)
 }
 
 pub data SentOffer {

@@ -98,10 +98,11 @@ pub State is saved_state.Stored {
     )
     proved require kept_limits
 
-    tx.guard_rule(
+    kept_order = tx.keeps_rule(
       "offers go to those who have waited longest",
       offers_keep_order(before, after, today),
     )
+    proved require kept_order
 
     kept_visits = tx.keeps_rule(
       "only a member logs their own visits, in their own hours",

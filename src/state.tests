@@ -292,6 +292,14 @@ test "offers go to those who have waited longest" {
   }).contains(rule)
 }
 
+test "of two people with the same date, the lower ticket is offered first" {
+  var before = sample_state()
+  ticket = each("0", "3")
+  before.places.put("cy", place_since(300, ticket: ticket))
+  broken = broken_in(before, "secretary", club => club.offers.put("new", offer_to("ann", :full)))
+  expect if ticket == "0" { broken.contains("waited longest") } else { broken == "" }
+}
+
 // Sets the status of Ann's offer, and gives her its hours if she accepts.
 fn answer(edit club: State, status: Status) {
   club.offers.put("first", offer_to("ann", :limited(["morning"]), status))
