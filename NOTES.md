@@ -36,7 +36,7 @@
 - Each offer is mailed to its person, along with a new invitation if they still have no password.
 - Hours that someone declined or left unanswered aren't offered to them again until 8 weeks after that offer, so that the people behind them get a turn. A full membership and limited hours are counted apart.
 - Someone can have one open offer of each kind. Accepting a full membership, or leaving the list, withdraws the rest.
-- Limited hours are offered only to people who aren't members, and only in bands that they say would suit them.
+- Limited hours are offered only to people who aren't members and have no open offer, and only in bands that they say would suit them.
 - Of two people with the same date, the one who was entered first is ahead.
 - A newcomer's date is today's. If the server's clock has been set back and the list ends with a later date, they get that date, so that they're still last.
 - A limited member stays on the list, and keeps their position if their membership ends.

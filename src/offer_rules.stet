@@ -8,11 +8,11 @@ fn adds_no_offer(before: State, after: State) -> Bool {
   after.offers.all_changes(before.offers, (_, old_offer, _) => old_offer is not none)
 }
 
-fn offers_keep_order(before: State, after: State, today: Date) -> Bool {
+fn all_new_offers(before: State, after: State, rule: fn(Str, Offer) -> Bool) -> Bool {
   adds_no_offer(before, after)
-    or after.offers.all_changes(before.offers, (_, old_offer, new_offer) => {
+    or after.offers.all_changes(before.offers, (id, old_offer, new_offer) => {
       (none, some(offer)) = (old_offer, new_offer) else return true
-      after.is_next_for(offer.person_id, offer.hours, today)
+      rule(id, offer)
     })
 }
 
@@ -26,6 +26,39 @@ fn State.is_next_for(self, person_id: Str, hours: Hours, today: Date) -> Bool {
     match hours {
       :full => not ahead.can_take_full
       :limited(band_ids) => not band_ids.any(band_id => ahead.band_ids.has(band_id))
+    }
+  })
+}
+
+fn Offer.is_made_on(self, today: Date) -> Bool {
+  @made == today and time.days_between(today, @answer_by) == 14
+}
+
+fn State.suits_person(self, offer: Offer) -> Bool {
+  place = @places.get(offer.person_id) else return false
+  :limited(band_ids) = offer.hours else return @bands.size() > 0
+  not @memberships.has(offer.person_id)
+    and not band_ids.is_empty()
+    and band_ids.all(id => @bands.has(id) and place.wish.suits(id))
+}
+
+fn State.is_only_one_open(self, id: Str, offer: Offer, today: Date) -> Bool {
+  claim result == @has_no_twin(id, offer, today)
+
+  @offers.all_with_key(it => it.person, offer.person_id).to_list().all(((other_id, other)) => {
+    other_id == id
+      or not other.awaits_answer(today)
+      or (other.hours is :full) != (offer.hours is :full)
+  })
+}
+
+// A full membership and limited hours are counted apart.
+fn State.had_turn_at(self, offer: Offer, today: Date) -> Bool {
+  @offers_to(offer.person_id).any(earlier => {
+    earlier.was_turned_down_lately(today) and match (earlier.hours, offer.hours) {
+      (:full, :full) => true
+      (:limited(earlier_ids), :limited(ids)) => ids.any(id => earlier_ids.has(id))
+      _ => false
     }
   })
 }
@@ -55,6 +88,17 @@ spec fn State.could_take_any_of(
     :full => @could_take_full(person_id, today)
     :limited(band_ids) => any band_id in band_ids {
       @could_take_band(person_id, wish, band_id, today)
+    }
+  }
+}
+
+// Its person has no other open offer of its kind.
+spec fn State.has_no_twin(self, id: Str, offer: Offer, today: Date) -> Bool {
+  every other_id: Text {
+    if other_id != id
+        and @offers.row(other_id) is some(other)
+        and other.person_id == offer.person_id {
+      not other.awaits_answer(today) or (other.hours is :full) != (offer.hours is :full)
     }
   }
 }

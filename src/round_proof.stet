@@ -17,18 +17,32 @@ pub spec fn State.has_added(self, before: State, round: [Proposal], today: Date)
         @offers.row(id) is some(offer) and offer.is_made_from(proposal, today)
       }
     })
+    and (if round.all_distinct(it => it.person_id) { @has_one_new_offer_each(before) })
     and every band_id: Text {
       @places_offered(band_id, today)
         == before.places_offered(band_id, today) + round.count(it => it.hours.includes(band_id))
     }
 }
 
+spec fn State.has_one_new_offer_each(self, before: State) -> Bool {
+  every id: Text {
+    every other_id: Text {
+      if @new_offer(before, id) is some(offer) and @new_offer(before, other_id) is some(other) {
+        id == other_id or offer.person_id != other.person_id
+      }
+    }
+  }
+}
+
+spec fn State.new_offer(self, before: State, id: Str) -> Offer? {
+  if before.offers.row(id) is none { @offers.row(id) } else { none }
+}
+
 spec fn Offer.is_made_from(self, proposal: Proposal, today: Date) -> Bool {
   @person_id == proposal.person_id
     and @hours == proposal.hours
-    and @made == today
     and @status is :unanswered
-    and time.days_between(today, @answer_by) == 14
+    and @is_made_on(today)
 }
 
 pub proof fn round_keeps_limits(
@@ -102,5 +116,44 @@ proof fn turn_is_used(
     if after.could_take_band(person.id, place.wish, band_id, today) {
       before.could_take_band(person.id, place.wish, band_id, today)
     }
+  }
+}
+
+pub proof fn round_suits_people(
+  before: State,
+  after: State,
+  desk: Desk,
+  round: [Proposal],
+  today: Date,
+) {
+  require before.has_crowds(today, desk.bands) and before.has_line(today, desk.line)
+  require desk.suits_everyone(round) and after.has_added(before, round, today)
+  claim every id: Text {
+    if after.new_offer(before, id) is some(offer) {
+      after.suits_person(offer) and before.could_take_all_of(offer.person_id, offer.hours, today)
+    }
+  } by {
+    offer = after.new_offer(before, id) else never
+    proposal = round.first_where(it => offer.is_made_from(it, today)) else never
+    prove before.bands.size() > 0 by { prove before.bands.row(desk.bands[0].id) is not none }
+    prove before.could_take_all_of(proposal.person_id, proposal.hours, today)
+  }
+
+  claim every id: Text {
+    if after.new_offer(before, id) is some(offer) { after.has_no_twin(id, offer, today) }
+  } by {
+    offer = after.new_offer(before, id) else never
+    prove before.could_take_all_of(offer.person_id, offer.hours, today)
+    prove if offer.hours is :limited(ids) { ids.has(ids[0]) }
+  }
+
+  prove round.all_distinct(it => it.person_id)
+}
+
+spec fn State.could_take_all_of(self, person_id: Str, hours: Hours, today: Date) -> Bool {
+  @places.row(person_id) is some(place) and match hours {
+    :full => @could_take_full(person_id, today)
+    :limited(ids) => ids.size > 0
+      and every id in ids { @could_take_band(person_id, place.wish, id, today) }
   }
 }

@@ -37,6 +37,7 @@ export mutation send(staff: Staff, edit db: State, edit tx: Tx, round: List<Prop
 
   proof state.round_keeps_limits(old db, db, judged_by, round, today)
   proof state.round_keeps_order(old db, db, judged_by, round, today)
+  proof state.round_suits_people(old db, db, judged_by, round, today)
 }
 
 pub data SentOffer {

@@ -100,9 +100,37 @@ pub State is saved_state.Stored {
 
     kept_order = tx.keeps_rule(
       "offers go to those who have waited longest",
-      offers_keep_order(before, after, today),
+      all_new_offers(
+        before,
+        after,
+        (_, offer) => after.is_next_for(offer.person_id, offer.hours, today),
+      ),
     )
     proved require kept_order
+
+    kept_terms = tx.keeps_rule(
+      "an offer is open for 14 days from today",
+      all_new_offers(before, after, (_, offer) => offer.is_made_on(today)),
+    )
+    proved require kept_terms
+
+    kept_hours = tx.keeps_rule(
+      "an offer is of bands that exist, and limited hours are for a non-member whom they suit",
+      all_new_offers(before, after, (_, offer) => after.suits_person(offer)),
+    )
+    proved require kept_hours
+
+    kept_single = tx.keeps_rule(
+      "someone has only one open offer of each kind",
+      all_new_offers(before, after, (id, offer) => after.is_only_one_open(id, offer, today)),
+    )
+    proved require kept_single
+
+    kept_turns = tx.keeps_rule(
+      "hours that were turned down aren't offered again for 8 weeks",
+      all_new_offers(before, after, (_, offer) => not before.had_turn_at(offer, today)),
+    )
+    proved require kept_turns
 
     kept_visits = tx.keeps_rule(
       "only a member logs their own visits, in their own hours",

@@ -1,5 +1,6 @@
 // These tests break each rule in `State.rules` on purpose. The mutations never do, so nothing else
 // would notice if a rule were weakened or removed.
+import ../share/hours { Meanwhile }
 
 const today = Date { year: 2027, month: 3, day: 1 }  // a Monday
 
@@ -298,6 +299,72 @@ test "of two people with the same date, the lower ticket is offered first" {
   before.places.put("cy", place_since(300, ticket: ticket))
   broken = broken_in(before, "secretary", club => club.offers.put("new", offer_to("ann", :full)))
   expect if ticket == "0" { broken.contains("waited longest") } else { broken == "" }
+}
+
+test "an offer is open for 14 days from today" {
+  offer = offer_to("ann", :full)
+  misdated = each(
+    Offer { ..offer, answer_by: days_ago(-13) },
+    Offer { ..offer, answer_by: days_ago(-15) },
+    Offer { ..offer, made: days_ago(60) },
+  )
+  expect broken_by("secretary", club => club.offers.put("new", misdated)).contains("14 days")
+}
+
+fn offer_bo(before: State, take hours: Hours) -> Text {
+  broken_in(before, "secretary", club => club.offers.put("new", offer_to("bo", hours)))
+}
+
+test "an offer is of bands that exist" {
+  rule = "bands that exist"
+  expect offer_bo(sample_state(), :limited(["evening"])) == ""
+  band_ids: List<Text> = each([], ["gone"], ["evening", "gone"])
+  expect offer_bo(sample_state(), :limited(band_ids)).contains(rule)
+
+  var without_bands = State {}
+  without_bands.places.put("bo", place_since(200))
+  expect offer_bo(without_bands, :full).contains(rule)
+}
+
+test "limited hours aren't offered to a member, or to someone whom they wouldn't suit" {
+  var member = sample_state(), choosy = sample_state()
+  hours = each(Hours.full, Hours.limited(["morning"]))
+  member.memberships.put("bo", Membership { ..full_since(90), hours })
+  wish = Wish { meanwhile: each(Meanwhile.nothing, Meanwhile.chosen_bands), band_ids: ["morning"] }
+  choosy.places.put("bo", Place { ..place_since(200), wish })
+
+  rule = "for a non-member whom they suit"
+  expect offer_bo(member, :limited(["evening"])).contains(rule)
+  expect offer_bo(choosy, :limited(["evening"])).contains(rule)
+}
+
+test "someone has only one open offer of each kind" {
+  rule = "only one open offer"
+  second = offer_to("ann", :limited([each("morning", "evening")]))
+  expect broken_by("secretary", club => club.offers.put("new", second)).contains(rule)
+  twice_at_once = broken_by("secretary", club => {
+    club.head_counts.put(("evening", days_ago(7)), 0)
+    for id in ["new", "newer"] { club.offers.put(id, offer_to("ann", :full)) }
+  })
+
+  expect twice_at_once.contains(rule)
+}
+
+test "hours that were turned down aren't offered again for 8 weeks" {
+  var before = sample_state()
+  before.places.remove("ann")
+  kinds: List<Hours> = [:full, :limited(["morning"]), :limited(["evening"])]
+  (earlier, again, days) = (each(0..3), each(0..3), each(55, 56))
+  status = each(Status.declined, Status.unanswered, Status.withdrawn)
+  before.offers.put("first", Offer {
+    ..offer_to("bo", kinds[earlier], status),
+    made: days_ago(days),
+    answer_by: days_ago(days - 14),
+  })
+
+  broken = offer_bo(before, kinds[again])
+  is_too_soon = earlier == again and days == 55 and status is not :withdrawn
+  expect if is_too_soon { broken.contains("8 weeks") } else { broken == "" }
 }
 
 // Sets the status of Ann's offer, and gives her its hours if she accepts.
