@@ -10,6 +10,7 @@ import ./waiting { position_of }
 import ./waiting_list { row_for }
 import ./offers
 import ./attendance
+import ./register
 
 // Starts the server and runs a scene. Put any settings that the server needs here, as in "LIMIT=5".
 pub fn play(scene: fn()) {
@@ -51,26 +52,72 @@ type Step =
   | offer_two(Package, Package)
   | accept(Who)
   | decline(Who)
+  | withdraw(Who)
   | rejoin(Who)
+  | resign(Who)
   | pass_ten_days
 
 // An open offer or a new member, which takes a place in its bands through `last_day`.
 data Hold { who: Who, package: Package, is_offer: Bool, last_day: Int }
 
-data Ledger { day: Int = 0, line: List<Who> = [:ann, :bo, :cy], holds: List<Hold> = [] }
+data Ledger {
+  day: Int = 0,
+  line: List<Who> = [:ann, :bo, :cy],
+  members: List<Who> = [],
+  holds: List<Hold> = [],
+  turned_down: List<Hold> = [],  // the offers that were declined, or that lapsed
+}
 
 // What Monday and Tuesday have left of the two places and the one that they began with.
 fn Ledger.room(self) -> (Int, Int) {
-  held = @holds.filter(hold => hold.last_day >= @day)
   (
-    2 - held.count(it => it.package is not :tuesday),
-    1 - held.count(it => it.package is not :monday),
+    2 - @holds.count(it => it.package is not :tuesday),
+    1 - @holds.count(it => it.package is not :monday),
   )
 }
 
-test "whatever happens, no band is overfilled and no answer costs a position" (steps: [Step; 24])
-    with scenarios {
+// Whether they could be offered a full membership, or else the one band.
+fn Ledger.could_take(self, who: Who, part: Package) -> Bool {
+  open = @holds.filter(it => it.who == who and it.is_offer)
+  recent = @turned_down.filter(it => it.who == who and @day < it.last_day - 14 + 56)
+  if part is :full { return not (open + recent).any(it => it.package is :full) }
+  open.is_empty() and not @members.has(who) and not recent.any(it => parts(it.package).has(part))
+}
+
+fn parts(package: Package) -> List<Package> {
+  if package is :both { [:monday, :tuesday] } else { [package] }
+}
+
+fn Ledger.allows(self, round: [(Who, Package)]) -> Bool {
+  for (who, package) in round {
+    if not parts(package).all(part => @could_take(who, part)) { return false }
+    for ahead in @line[..@line.find(who) else never] {
+      is_served = round.any(it => it.0 == ahead and (it.1 is :full or package is not :full))
+      if not is_served and parts(package).any(part => @could_take(ahead, part)) { return false }
+    }
+  }
+
+  (monday, tuesday) = @room()
+  round.count(it => it.1 is not :tuesday) <= monday
+    and round.count(it => it.1 is not :monday) <= tuesday
+}
+
+test "whatever happens, just the fair rounds are sent, and no answer costs a position" (
+  steps: [Step; 24],
+) with scenarios {
   set_time_limit(5m)
+  play_season(steps)
+}
+
+// Random seasons are seldom long enough for this.
+test "hours that were declined or left to lapse come round again" with scenarios {
+  package = each(Package.monday, Package.full)
+  var steps: List<Step> = [:offer(package), :decline(:ann), :offer(package)]
+  for _ in 0..7 { steps.extend([:pass_ten_days, :offer(package)]) }
+  play_season(steps)
+}
+
+fn play_season(steps: [Step]) {
   play(() => {
     var club = small_club(), ledger = Ledger {}
     for step in steps {
@@ -95,12 +142,13 @@ fn take_step(edit club: Club, edit ledger: Ledger, step: Step) {
     }
     :accept(who) => answer(club, edit ledger, who, is_yes: true)
     :decline(who) => answer(club, edit ledger, who, is_yes: false)
+    :withdraw(who) => withdraw(club, edit ledger, who)
     :rejoin(who) => rejoin(club, edit ledger, who)
+    :resign(who) => resign(club, edit ledger, who)
     :pass_ten_days => pass_ten_days(edit club, edit ledger)
   }
 }
 
-// The server may refuse the round, but has to say why.
 fn send_round(club: Club, edit ledger: Ledger, round: [(Who, Package)]) {
   proposals = round.map(((who, package)) => Proposal {
     person_id: row_for(club.secretary, who.name).id,
@@ -108,8 +156,8 @@ fn send_round(club: Club, edit ledger: Ledger, round: [(Who, Package)]) {
   })
 
   status = club.secretary.post_call(Server.rounds.send(proposals)).status()
+  expect status == if ledger.allows(round) { 200 } else { 400 }
   if status == 400 { return }
-  expect status == 200
   for (who, package) in round {
     ledger.holds.push(Hold { who, package, is_offer: true, last_day: ledger.day + 14 })
   }
@@ -124,23 +172,47 @@ fn hours_in(club: Club, package: Package) -> Hours {
   }
 }
 
-// Answers their newest open offer, if they have one.
-fn answer(club: Club, edit ledger: Ledger, who: Who, is_yes: Bool) {
-  person = client(club, who)
-  offer = person.send(Server.offers.mine()).first_where(it => it.outcome is :open) else return
-  seen = Seen.of(offer.terms)
-  person.send(if is_yes { Server.offers.accept(seen) } else { Server.offers.decline(seen) })
+// Takes their newest open offer out of the ledger, if they have one, and finds it on the server.
+fn close_offer(club: Club, edit ledger: Ledger, who: Who) -> (Hold, offers.Terms)? {
+  offer = client(club, who).send(Server.offers.mine()).first_where(it => it.outcome is :open)
+  index = ledger.holds.find_last_where(it => it.who == who and it.is_offer)
+  expect (offer is none) == (index is none)
+  (ledger.holds.remove(try index), (try offer).terms)
+}
 
-  package = ledger.holds.remove(
-    ledger.holds.find_last_where(it => it.who == who and it.is_offer) else never
-  ).package
-  if not is_yes { return }
-  if package is :full {
+fn answer(club: Club, edit ledger: Ledger, who: Who, is_yes: Bool) {
+  (offer, terms) = close_offer(club, edit ledger, who) else return
+  if not is_yes {
+    client(club, who).send(Server.offers.decline(Seen.of(terms)))
+    ledger.turned_down.push(offer)
+    return
+  }
+
+  client(club, who).send(Server.offers.accept(Seen.of(terms)))
+  if offer.package is :full {
     ledger.holds.retain(hold => hold.who != who)
     ledger.line.retain(other => other != who)
   }
 
-  ledger.holds.push(Hold { who, package, is_offer: false, last_day: ledger.day + 28 })
+  ledger.members.push(who)
+  ledger.holds.push(Hold { ..offer, is_offer: false, last_day: ledger.day + 28 })
+}
+
+fn withdraw(club: Club, edit ledger: Ledger, who: Who) {
+  (_, terms) = close_offer(club, edit ledger, who) else return
+  club.secretary.send(Server.rounds.withdraw(terms.id))
+}
+
+// A full member then joins the list again, and a limited one is still on it.
+fn resign(club: Club, edit ledger: Ledger, who: Who) {
+  person = client(club, who)
+  membership = person.send(Server.register.mine())
+  expect (membership is not none) == ledger.members.has(who)
+  person.send(Server.register.resign(Seen.of(membership else return)))
+  person.send(Server.waiting.join())
+  ledger.members.retain(other => other != who)
+  ledger.holds.retain(hold => hold.who != who or hold.is_offer)
+  if not ledger.line.has(who) { ledger.line.push(who) }
 }
 
 fn rejoin(club: Club, edit ledger: Ledger, who: Who) {
@@ -156,6 +228,9 @@ fn rejoin(club: Club, edit ledger: Ledger, who: Who) {
 fn pass_ten_days(edit club: Club, edit ledger: Ledger) {
   wait(240h)
   ledger.day += 10
+  today = ledger.day
+  ledger.turned_down += ledger.holds.filter(hold => hold.is_offer and hold.last_day < today)
+  ledger.holds.retain(hold => hold.last_day >= today)
   club.secretary = signed_in("admin")
   (club.ann, club.bo, club.cy) = (signed_in("ann"), signed_in("bo"), signed_in("cy"))
   for row in club.secretary.send(Server.attendance.count_sheet()) {
