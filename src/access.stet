@@ -51,11 +51,22 @@ pub fn membership_of(db: State, _: Staff, id: Str) -> Membership {
 
 // With their ids, oldest first.
 pub fn own_offers(db: State, user: User) -> List<(Text, Offer)> {
+  claim every (id, offer) in result {
+    db.offers.row(id) == some(offer) and offer.person_id == user.id
+  }
+
+  claim every (id, offer) in db.offers.entries() {
+    if offer.person_id == user.id { result.has((id, offer)) }
+  }
+
   db.offers.all_with_key(it => it.person, user.id).to_list()
 }
 
 // Someone else's offer gets the same refusal as one that doesn't exist.
 pub fn own_offer(db: State, user_id: Str, id: Str) -> Offer {
+  claim succeeds == (db.offers.row(id) is some(offer) and offer.person_id == user_id)
+  claim if succeeds { db.offers.row(id) == some(result) }
+
   if db.offers.get(id) is some(offer) and offer.person_id == user_id { return offer }
   fail calls.not_found("That isn't one of your offers.")
 }

@@ -120,14 +120,21 @@ test "nobody else can tell which member came to a sitting, not even the secretar
   set_time_limit(5m)
   two_worlds.run(play, worlds => {
     admin = signed_in("admin")
-    visit = Server.visits.log(date("2027-02-28"), add_band(admin, :sunday, 8, 10), true)
+    sunday = add_band(admin, :sunday, 8, 10, 1)
+    visit = Server.visits.log(date("2027-02-28"), sunday, true)
     (aino, eino) = (old_member(admin, "aino"), old_member(admin, "eino"))
+    (onni, _) = (old_member(admin, "onni"), applicant("ann"))
     _ = worlds.secretly_either(
       owner: aino,
-      outsiders: [copy admin, old_member(admin, "onni")],
+      outsiders: [copy admin, copy onni],
       () => aino.post_call(visit),
       () => eino.post_call(visit),
     )
+
+    // The visit fills the band, so the refusal depends on it.
+    proposal = Proposal { person_id: row_for(admin, "ann").id, hours: :limited([sunday]) }
+    expect admin.post_call(Server.rounds.send([proposal])).status() == 400
+    expect onni.post_call(visit).status() == 200
   })
 }
 
@@ -139,9 +146,13 @@ test "others on the list can't tell whether an offer was declined or withdrawn" 
     offer = newest_offer(club.ann)
     _ = worlds.secretly_either(
       owner: club.ann,
-      outsiders: [club.bo],
+      outsiders: [copy club.bo],
       () => club.ann.post_call(Server.offers.decline(offer)),
       () => club.secretary.post_call(Server.rounds.withdraw(offer.value.id)),
     )
+
+    expect club.bo.post_call(Server.offers.accept(offer)).status() == 404
+    expect club.bo.post_call(Server.visits.log(date("2027-03-01"), club.monday, true)).status()
+      == 400
   })
 }

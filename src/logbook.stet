@@ -23,6 +23,11 @@ fn State.had_visits(self, date: Date) -> Bool { @visits.count_under(date) > 0 }
 
 // The date and the band of each.
 pub fn State.own_visits(self, user: User) -> List<(Date, Text)> {
+  claim every (date, band_id) in result { @visits.row((date, band_id, user.id)) is not none }
+  claim every ((date, band_id, member_id), _) in @visits.entries() {
+    if member_id == user.id { result.has((date, band_id)) }
+  }
+
   @visits.all_with_key(it => it.member, user.id).keys().map(key => (key.0, key.1))
 }
 
@@ -33,4 +38,27 @@ pub fn State.set_own_visit(edit self, tx: saved_state.Tx, date: Date, band_id: S
   } else if not @visits.has(key) {
     @visits.insert(key, Visit { logged_at: tx.now })
   }
+}
+
+// Proves that no count tells who came: none changes if a visit was someone else's instead. Nothing
+// calls this.
+pub fn counts_hide_visitors(
+  db: State,
+  visit: (Date, Text, Text),
+  other_id: Text,
+  date: Date,
+  band_id: Text,
+) -> Bool fails nothing {
+  claim result
+
+  row = db.visits.get(visit) else return true
+  others_visit: VisitKey = (visit.0, visit.1, other_id)
+  if db.visits.has(others_visit) { return true }
+  var swapped = copy db
+
+  // allow(lost-edit): the copy is only compared with the original.
+  swapped.visits.remove(visit)
+  swapped.visits.insert(others_visit, row)
+  swapped.visits_to(date, band_id) == db.visits_to(date, band_id)
+    and swapped.had_visits(date) == db.had_visits(date)
 }
