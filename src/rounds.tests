@@ -1,4 +1,4 @@
-import calls { Edit }
+import calls { Edit, Seen }
 import tasks
 import test_tabs { BrowserTab, css }
 import server/scenarios { TestClient, becomes_true, wait }
@@ -90,6 +90,27 @@ test "of two secretaries who offer the last place at once, one is refused" {
       replies = tasks.map_index(2, i => secretaries[i].post_call(Server.rounds.send(rounds[i])))
       expect replies.map(reply => reply.status()).sorted() == [200, 400]
       expect crowd_in(club.secretary, club.tuesday).open_offers == 1
+    })
+  })
+}
+
+test "an offer is never left open if its band is removed, or its person leaves, at the same time" {
+  play(() => {
+    simulate(only: [], () => {
+      club = small_club()
+      round = Server.rounds.send([club.limited("ann", club.monday)])
+      removal = Server.bands.remove(Seen.of(club.secretary.send(Server.bands.list())[0]))
+      statuses = tasks.map_index(3, i => match i {
+        0 => club.secretary.post_call(round).status()
+        1 => club.secretary.post_call(removal).status()
+        else => club.ann.post_call(Server.waiting.leave()).status()
+      })
+
+      // The band is only kept for an offer that was sent, and leaving withdraws that.
+      expect statuses[..] is [200, 200 | 400, 200] | [400, 200, 200]
+      outcomes = club.ann.send(Server.offers.mine()).map(offer => offer.outcome)
+      expect outcomes == if statuses[0] == 200 { [:withdrawn] } else { [] }
+      expect club.secretary.send(Server.bands.list()).size == if statuses[1] == 200 { 1 } else { 2 }
     })
   })
 }
