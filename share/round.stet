@@ -94,7 +94,20 @@ fn Applicant.comes_first_for(self, hours: Hours, round: [Proposal]) -> Bool {
 // ## What the claims mean
 
 pub spec fn Desk.suits_everyone(self, round: [Proposal]) -> Bool {
-  every proposal in round { @can_make(proposal, round) }
+  every proposal in round {
+    @bands.size > 0
+      and round.count(other => other.person_id == proposal.person_id) == 1
+      and any person in @line {
+        person.id == proposal.person_id and person.would_take(proposal.hours)
+      }
+  }
+}
+
+spec fn Applicant.would_take(self, hours: Hours) -> Bool {
+  match hours {
+    :full => @can_take_full
+    :limited(ids) => ids.size > 0 and every id in ids { @band_ids.has(id) }
+  }
 }
 
 pub spec fn Desk.keeps_limits(self, round: [Proposal]) -> Bool {
