@@ -31,7 +31,8 @@
 - A band's average is over its last four sittings before today. A sitting with no figure is left out if nobody logged a visit that whole day, as when the sauna was closed, or if the band hadn't been added yet. Otherwise it counts as 0.
 - A band with no figure for any of those sittings can't be offered. A full membership needs room in every band.
 - A member is new for 28 days after getting their hours, until every sitting in the average could include them.
-- A visit can be logged or taken back from the start of its sitting until 7 days later.
+- A visit can be logged or taken back from the start of its sitting until 7 days later, but not for a day before its member joined.
+- A head count can be entered or changed only for one of its band's last four sittings.
 - An offer is open through the 14th day after it's made. It's honored even if the band has filled up since.
 - Each offer is mailed to its person, along with a new invitation if they still have no password.
 - Hours that someone declined or left unanswered aren't offered to them again until 8 weeks after that offer, so that the people behind them get a turn. A full membership and limited hours are counted apart.
@@ -39,6 +40,6 @@
 - Limited hours are offered only to people who aren't members and have no open offer, and only in bands that they say would suit them.
 - Of two people with the same date, the one who was entered first is ahead.
 - A newcomer's date is today's. If the server's clock has been set back and the list ends with a later date, they get that date, so that they're still last.
-- A limited member stays on the list, and keeps their position if their membership ends.
+- A full member can't be on the list. A limited member stays on it, and keeps their position if their membership ends.
 - An invitation can't be deleted while its person is on the list or in the register.
 - A band can't be removed while it's in an open offer of limited hours, or is all that a limited member has.

@@ -1,5 +1,6 @@
 // Who came when is the most personal thing that the club knows, so State's `visits` is private.
-// These functions are the only way to it. They give out counts, and the caller's own visits.
+// Apart from the rules, these functions are the only way to it. They give out counts, and the
+// caller's own visits.
 part of state
 
 // A visit is to one band on one date, by one member, so none can be counted twice.

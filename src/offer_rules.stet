@@ -1,8 +1,7 @@
-// What the rules about new offers mean. rules.stet applies them to every change.
+// What the rules about new offers mean. rules.stet applies them to every change. They don't use
+// `Desk.refusal`, so that a slip there can't get past them too.
 part of state
 
-// This judges the rows as a change leaves them, with all of its offers in place. It doesn't use
-// `Desk.refusal`, so that a slip there can't get past it too.
 // The rules ask this first, which settles their proofs for the mutations that only answer offers.
 fn adds_no_offer(before: State, after: State) -> Bool {
   after.offers.all_changes(before.offers, (_, old_offer, _) => old_offer is not none)
@@ -16,6 +15,7 @@ fn all_new_offers(before: State, after: State, rule: fn(Str, Offer) -> Bool) -> 
     })
 }
 
+// This is asked once all of a round's offers are in place, so those who got one aren't passed over.
 fn State.is_next_for(self, person_id: Str, hours: Hours, today: Date) -> Bool {
   claim result == @passes_nobody_over(person_id, hours, today)
 

@@ -45,6 +45,7 @@ spec fn Offer.is_made_from(self, proposal: Proposal, today: Date) -> Bool {
     and @is_made_on(today)
 }
 
+// The desk had room for the round's offers, and they're all that has changed the count.
 pub proof fn round_keeps_limits(
   before: State,
   after: State,
@@ -68,6 +69,7 @@ pub proof fn round_keeps_limits(
   }
 }
 
+// Anyone who has waited longer came earlier in the desk's line, and so has had their turn.
 pub proof fn round_keeps_order(
   before: State,
   after: State,
@@ -119,6 +121,7 @@ proof fn turn_is_used(
   }
 }
 
+// The desk only lists hours that a person could take, and a round has one offer for each person.
 pub proof fn round_suits_people(
   before: State,
   after: State,

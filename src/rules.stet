@@ -1,5 +1,7 @@
 // The rules that run after every change, whichever mutation, job or sign-up made it. If one is
 // broken, nothing is saved. The mutations check first, so that they can say what's wrong.
+// A `keeps_rule` is proved for every mutation too. band_rules.stet, limit_rule.stet and
+// offer_rules.stet have the details of some.
 part of state
 
 pub State is saved_state.Stored {
