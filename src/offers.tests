@@ -1,7 +1,7 @@
 import calls { Edit }
 import tasks
 import test_tabs { css }
-import server/scenarios { TestClient, kill, start, wait }
+import server/scenarios { TestClient, kill, move_clock, start, wait }
 import ./account { signed_in }
 import ./attendance { crowd_in }
 import ./bands { at_hour }
@@ -146,6 +146,39 @@ test "an offer can't be accepted once it has lapsed, but its person keeps their 
     expect ann.send(Server.offers.accept(newest_offer(ann))) fails e
       and e.message == "The time to answer that offer has run out."
     expect outcomes(ann) == [:lapsed] and position_of(ann) == 1
+  })
+}
+
+type Sequel = given_to_bo | offered_other_hours | left_list | became_full_member | band_removed
+
+test "a lapsed offer that the club has moved on from stays lapsed if the clock is set back" {
+  play(() => {
+    club = small_club()
+    expect club.offer([club.limited("ann", club.monday)]) == "sent"
+    lapsed = newest_offer(club.ann)
+    sequel = Sequel.all[each(0..5)]
+    wait(48h)
+    if sequel is :became_full_member { expect club.offer([club.full("ann")]) == "sent" }
+
+    wait(24h * 12 + 13h)  // It's just after midnight, at the end of the offer's last day.
+    match sequel {
+      :given_to_bo => {
+        expect club.offer(["bo", "cy"].map(name => club.limited(name, club.monday))) == "sent"
+      }
+      :offered_other_hours => {
+        expect club.offer([club.limited("ann", club.tuesday)]) == "sent"
+      }
+      :left_list => club.ann.send(Server.waiting.leave())
+      :became_full_member => club.ann.send(Server.offers.accept(newest_offer(club.ann)))
+      :band_removed => club.secretary.send(
+        Server.bands.remove(Seen.of(club.secretary.send(Server.bands.list())[0]))
+      )
+    }
+
+    move_clock(-1h)
+    expect outcomes(club.ann).last() == :lapsed
+    expect club.ann.send(Server.offers.accept(lapsed)) fails e
+      and e.message == "The time to answer that offer has run out."
   })
 }
 
