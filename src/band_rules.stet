@@ -27,11 +27,11 @@ fn bands_keep_days(before: State, after: State) -> Bool {
   })
 }
 
-fn needed_bands_stay(before: State, after: State, today: Date) -> Bool {
+fn needed_bands_stay(before: State, after: State) -> Bool {
   after.bands.all_changes(before.bands, (id, _, new_band) => {
     if new_band is not none { return true }
     is_offered = after.offers.all().values().any(offer => {
-      offer.awaits_answer(today) and offer.hours is :limited(ids) and ids.has(id)
+      offer.is_binding() and offer.hours is :limited(ids) and ids.has(id)
     })
 
     strands_member = after.memberships.all().values().any(membership => {

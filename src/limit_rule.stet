@@ -22,11 +22,11 @@ fn State.is_within_limit(self, band_id: Str, band: Band, today: Date) -> Bool {
   visitors = dates.sum(date => @came_to(band_id, date))
   sittings = dates.count(date => @has_figure(band_id, band, date))
   new_members = @memberships.all().values().count(it => it.holds_place(band_id, today))
-  open_offers = @offers.all().values().count(it => it.holds_place(band_id, today))
+  open_offers = @offers.all().values().count(it => it.is_binding() and it.hours.includes(band_id))
   prove visitors == @recent_visitors(band_id, band, today)
   prove sittings == @recent_sittings(band_id, band, today)
   prove new_members == @new_members_in(band_id, today)
-  prove open_offers == @places_offered(band_id, today)
+  prove open_offers == @places_promised(band_id)
   sittings > 0 and visitors <= (band.limit - new_members - open_offers) * sittings
 }
 
@@ -55,7 +55,7 @@ fn Offer.holds_place(self, band_id: Str, today: Date) -> Bool {
 // sides are multiplied by the number of sittings in the average.
 spec fn State.keeps_limit(self, band_id: Str, band: Band, today: Date) -> Bool {
   sittings = @recent_sittings(band_id, band, today)
-  held = @new_members_in(band_id, today) + @places_offered(band_id, today)
+  held = @new_members_in(band_id, today) + @places_promised(band_id)
   sittings > 0 and @recent_visitors(band_id, band, today) + held * sittings <= band.limit * sittings
 }
 
@@ -69,6 +69,10 @@ spec fn State.recent_sittings(self, band_id: Str, band: Band, today: Date) -> In
 
 spec fn State.new_members_in(self, band_id: Str, today: Date) -> Int {
   @memberships.entries().count(((_, membership)) => membership.holds_place(band_id, today))
+}
+
+spec fn State.places_promised(self, band_id: Str) -> Int {
+  @offers.entries().count(((_, offer)) => offer.is_binding() and offer.hours.includes(band_id))
 }
 
 spec fn State.places_offered(self, band_id: Str, today: Date) -> Int {

@@ -42,13 +42,11 @@ fn State.suits_person(self, offer: Offer) -> Bool {
     and band_ids.all(id => @bands.has(id) and place.wish.suits(id))
 }
 
-fn State.is_only_one_open(self, id: Str, offer: Offer, today: Date) -> Bool {
-  claim result == @has_no_twin(id, offer, today)
+fn State.is_only_one_open(self, id: Str, offer: Offer) -> Bool {
+  claim result == @has_no_twin(id, offer)
 
   @offers.all_with_key(it => it.person, offer.person_id).to_list().all(((other_id, other)) => {
-    other_id == id
-      or not other.awaits_answer(today)
-      or (other.hours is :full) != (offer.hours is :full)
+    other_id == id or not other.is_binding() or (other.hours is :full) != (offer.hours is :full)
   })
 }
 
@@ -93,12 +91,12 @@ spec fn State.could_take_any_of(
 }
 
 // Its person has no other open offer of its kind.
-spec fn State.has_no_twin(self, id: Str, offer: Offer, today: Date) -> Bool {
+spec fn State.has_no_twin(self, id: Str, offer: Offer) -> Bool {
   every other_id: Text {
     if other_id != id
         and @offers.row(other_id) is some(other)
         and other.person_id == offer.person_id {
-      not other.awaits_answer(today) or (other.hours is :full) != (offer.hours is :full)
+      not other.is_binding() or (other.hours is :full) != (offer.hours is :full)
     }
   }
 }

@@ -143,7 +143,7 @@ pub proof fn round_suits_people(
   }
 
   claim every id: Text {
-    if after.new_offer(before, id) is some(offer) { after.has_no_twin(id, offer, today) }
+    if after.new_offer(before, id) is some(offer) { after.has_no_twin(id, offer) }
   } by {
     offer = after.new_offer(before, id) else never
     prove before.could_take_all_of(offer.person_id, offer.hours, today)

@@ -32,7 +32,7 @@ pub State is saved_state.Stored {
 
     kept_needed = tx.keeps_rule(
       "a band isn't removed while an offer or a member needs it",
-      needed_bands_stay(before, after, today),
+      needed_bands_stay(before, after),
     )
     proved require kept_needed
 
@@ -86,7 +86,7 @@ pub State is saved_state.Stored {
 
     kept_leaving = tx.keeps_rule(
       "someone who leaves the list has no open offer",
-      leavers_hold_nothing(before, after, today),
+      leavers_hold_nothing(before, after),
     )
     proved require kept_leaving
 
@@ -124,7 +124,7 @@ pub State is saved_state.Stored {
 
     kept_single = tx.keeps_rule(
       "someone has only one open offer of each kind",
-      all_new_offers(before, after, (id, offer) => after.is_only_one_open(id, offer, today)),
+      all_new_offers(before, after, (id, offer) => after.is_only_one_open(id, offer)),
     )
     proved require kept_single
 
@@ -231,6 +231,10 @@ fn only_own_answers(
 // The rules don't call `is_open`, which the mutations do, so that a slip there would show.
 fn Offer.awaits_answer(self, today: Date) -> Bool { @status is :unanswered and today <= @answer_by }
 
+// Whether it could ever be accepted. Its last day doesn't settle that, since the clock may be set
+// back.
+fn Offer.is_binding(self) -> Bool { @status is :unanswered }
+
 // Whether the offer's person has just its hours, and so counts in them as a new member.
 fn State.has_granted(self, offer: Offer, today: Date) -> Bool {
   @memberships.get(offer.person_id) is some(membership)
@@ -246,10 +250,10 @@ fn answers_keep_positions(before: State, after: State) -> Bool {
   })
 }
 
-fn leavers_hold_nothing(before: State, after: State, today: Date) -> Bool {
+fn leavers_hold_nothing(before: State, after: State) -> Bool {
   after.places.all_changes(before.places, (id, _, place) => {
     place is not none
-      or not after.offers.all().values().any(it => it.person_id == id and it.awaits_answer(today))
+      or not after.offers.all().values().any(it => it.person_id == id and it.is_binding())
   })
 }
 
