@@ -79,12 +79,19 @@ export mutation remove(_: Staff, edit db: State, edit tx: Tx, seen: Seen<ListedB
   id = seen.value.id
   band = find(db, id)
   seen.check_unchanged(ListedBand { id, slot: band.slot, limit: band.limit })
-  check_not_needed(db, id, clock.today(tx.now))
+  db.save_lapses(clock.today(tx.now))
+  check_not_needed(db, id)
   db.bands.remove(id)
   for key in db.head_counts.all().under(id).keys() { db.head_counts.remove(key) }
 }
 
-fn check_not_needed(db: State, band_id: Str, today: Date) {
+fn check_not_needed(db: State, band_id: Str) {
+  claim if succeeds {
+    every (_, offer) in db.offers.entries() {
+      if offer.status is :unanswered and offer.hours is :limited(ids) { not ids.has(band_id) }
+    }
+  }
+
   claim if succeeds {
     every (_, membership) in db.memberships.entries() {
       if membership.hours is :limited(ids) and ids.has(band_id) {
@@ -93,7 +100,8 @@ fn check_not_needed(db: State, band_id: Str, today: Date) {
     }
   }
 
-  if db.open_offers(today).any((_, offer) => offer.hours is :limited(ids) and ids.has(band_id)) {
+  unanswered = db.offers.all_by(it => it.unanswered).values()
+  if unanswered.any(offer => offer.hours is :limited(ids) and ids.has(band_id)) {
     fail calls.invalid("That band is in an open offer. Wait for the answer, or withdraw the offer.")
   }
 

@@ -61,9 +61,9 @@ fn State.had_turn_at(self, offer: Offer, today: Date) -> Bool {
   })
 }
 
-// Whether it was made less than 8 weeks ago, and was declined or hasn't been answered.
+// Whether it was made less than 8 weeks ago, and was declined or never answered.
 fn Offer.was_turned_down_lately(self, today: Date) -> Bool {
-  @status is :declined | :unanswered and time.days_between(@made, today) < 56
+  @status is :declined | :unanswered | :lapsed and time.days_between(@made, today) < 56
 }
 
 // ## What the claims mean

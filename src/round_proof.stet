@@ -19,8 +19,8 @@ pub spec fn State.has_added(self, before: State, round: [Proposal], today: Date)
     })
     and (if round.all_distinct(it => it.person_id) { @has_one_new_offer_each(before) })
     and every band_id: Text {
-      @places_offered(band_id, today)
-        == before.places_offered(band_id, today) + round.count(it => it.hours.includes(band_id))
+      @places_promised(band_id)
+        == before.places_promised(band_id) + round.count(it => it.hours.includes(band_id))
     }
 }
 
@@ -31,6 +31,12 @@ spec fn State.has_one_new_offer_each(self, before: State) -> Bool {
         id == other_id or offer.person_id != other.person_id
       }
     }
+  }
+}
+
+spec fn State.has_saved_lapses(self, today: Date) -> Bool {
+  every id: Text {
+    if @offers.row(id) is some(offer) and offer.is_binding() { offer.awaits_answer(today) }
   }
 }
 
@@ -54,7 +60,7 @@ pub proof fn round_keeps_limits(
   today: Date,
 ) {
   require before.has_crowds(today, desk.bands) and desk.keeps_limits(round)
-  require after.has_added(before, round, today)
+  require before.has_saved_lapses(today) and after.has_added(before, round, today)
   claim every (band_id, band) in after.bands.entries() {
     if any proposal in round { proposal.hours.includes(band_id) } {
       after.keeps_limit(band_id, band, today)
@@ -65,6 +71,7 @@ pub proof fn round_keeps_limits(
     prove after.recent_visitors(band_id, band, today) == listed.crowd.visitors
     prove after.recent_sittings(band_id, band, today) == listed.crowd.sittings
     prove after.new_members_in(band_id, today) == listed.crowd.new_members
+    prove before.places_promised(band_id) == listed.crowd.open_offers
     prove listed.crowd.has_room_for(round.count(it => it.hours.includes(band_id)))
   }
 }
@@ -130,7 +137,8 @@ pub proof fn round_suits_people(
   today: Date,
 ) {
   require before.has_crowds(today, desk.bands) and before.has_line(today, desk.line)
-  require desk.suits_everyone(round) and after.has_added(before, round, today)
+  require desk.suits_everyone(round) and before.has_saved_lapses(today)
+  require after.has_added(before, round, today)
   claim every id: Text {
     if after.new_offer(before, id) is some(offer) {
       after.suits_person(offer) and before.could_take_all_of(offer.person_id, offer.hours, today)

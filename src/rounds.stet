@@ -22,12 +22,14 @@ export query desk(staff: Staff, db: State, now: Now) -> Desk {
 export mutation send(staff: Staff, edit db: State, edit tx: Tx, round: List<Proposal>) {
   if round.is_empty() { fail calls.invalid("Choose at least one offer to send.") }
   today = clock.today(tx.now)
+  db.save_lapses(today)
+  spec before = db
   judged_by = access.desk(db, staff, today)
   if judged_by.refusal(round) is some(reason) { fail calls.invalid(reason) }
 
   answer_by = today.plus_days(days_to_answer) else panic("it isn't the year 9999")
   for done, Proposal { person_id, hours } in round {
-    invariant db.has_added(old db, round[..done], today)
+    invariant db.has_added(before, round[..done], today)
 
     id = tx.new_id()
     db.offers.insert(id, Offer { person_id, hours, made: today, answer_by })
@@ -35,9 +37,9 @@ export mutation send(staff: Staff, edit db: State, edit tx: Tx, round: List<Prop
     people.renew_invitation(staff, edit tx, person_id)
   }
 
-  proof state.round_keeps_limits(old db, db, judged_by, round, today)
-  proof state.round_keeps_order(old db, db, judged_by, round, today)
-  proof state.round_suits_people(old db, db, judged_by, round, today)
+  proof state.round_keeps_limits(before, db, judged_by, round, today)
+  proof state.round_keeps_order(before, db, judged_by, round, today)
+  proof state.round_suits_people(before, db, judged_by, round, today)
 }
 
 pub data SentOffer {

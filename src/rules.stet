@@ -202,7 +202,7 @@ fn full_members_are_off_list(before: State, after: State) -> Bool {
   })
 }
 
-// An offer is never deleted, and only its status can change.
+// An offer is never deleted, and only its status can change. After its last day, it can only lapse.
 fn only_own_answers(
   before: State,
   after: State,
@@ -219,11 +219,13 @@ fn only_own_answers(
       :declined => is_theirs
       // If they could withdraw it and stay, they'd decline without using up their turn.
       :withdrawn => is_secretary or (is_theirs and not after.places.has(user_id))
+      :lapsed => is_secretary or is_theirs
       :unanswered => false
     }
 
     is_allowed
-      and offer.awaits_answer(today)
+      and offer.is_binding()
+      and (changed.status is :lapsed) == (offer.answer_by < today)
       and changed == Offer { ..offer, status: changed.status }
   })
 }

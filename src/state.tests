@@ -80,12 +80,11 @@ test "a band keeps its day, and the date that it was added" {
 test "a band isn't removed while it's in an open offer, or is all that a member has" {
   var before = sample_state()
   (is_offered, is_only_band) = (each(true, false), each(true, false))
-  if not is_offered {
-    before.offers.put("first", Offer {
-      ..offer_to("ann", :limited(["morning"])),
-      answer_by: days_ago(1),
-    })
-  }
+  status: Status = if is_offered { :unanswered } else { :lapsed }
+  before.offers.put("first", Offer {
+    ..offer_to("ann", :limited(["morning"]), status),
+    answer_by: days_ago(each(0, 1)),
+  })
 
   other_band: Text = if is_only_band { "gone" } else { "evening" }
   before.memberships.put("eino", Membership {
@@ -253,11 +252,12 @@ fn evening_has_room(make_edit: fn(edit State)) -> Bool {
   broken == ""
 }
 
-test "an offer holds a place through its last day, and a new member for 28 days" {
+test "an offer holds a place until it's saved as closed, and a new member for 28 days" {
   days = each(0, 1)
   offer = Offer { ..offer_to("bo", :limited(["evening"])), answer_by: days_ago(days) }
-  expect evening_has_room(club => club.offers.put("second", offer)) == (days == 1)
-  expect evening_has_room(club => club.offers.put("second", Offer { ..offer, status: :declined }))
+  expect not evening_has_room(club => club.offers.put("second", offer))
+  closed = Offer { ..offer, status: each(Status.declined, Status.lapsed) }
+  expect evening_has_room(club => club.offers.put("second", closed))
   expect evening_has_room(club => club.memberships.put("cy", full_since(28 + days))) == (days == 1)
 }
 
@@ -350,12 +350,26 @@ test "someone has only one open offer of each kind" {
   expect twice_at_once.contains(rule)
 }
 
+test "an offer that's past its last day is saved as lapsed before its person gets another" {
+  var before = sample_state()
+  before.places.remove("ann")
+  before.offers.put("first", Offer {
+    ..offer_to("bo", :limited(["morning"])),
+    made: days_ago(60),
+    answer_by: days_ago(46),
+  })
+
+  expect offer_bo(before, :limited(["evening"])).contains("only one open offer")
+  before.save_lapses(today)
+  expect offer_bo(before, :limited(["evening"])) == ""
+}
+
 test "hours that were turned down aren't offered again for 8 weeks" {
   var before = sample_state()
   before.places.remove("ann")
   kinds: List<Hours> = [:full, :limited(["morning"]), :limited(["evening"])]
   (earlier, again, days) = (each(0..3), each(0..3), each(55, 56))
-  status = each(Status.declined, Status.unanswered, Status.withdrawn)
+  status = each(Status.declined, Status.lapsed, Status.withdrawn)
   before.offers.put("first", Offer {
     ..offer_to("bo", kinds[earlier], status),
     made: days_ago(days),
@@ -399,6 +413,16 @@ test "an offer that has lapsed or been answered stays as it is" {
   var after = copy before
   after.offers.put("first", Offer { ..closed, status: :withdrawn })
   expect not only_own_answers(before, after, "ann", true, today)
+}
+
+test "an offer only lapses after its last day, and then can't be answered" {
+  var before = sample_state()
+  (days, status) = (each(0, 1), each(Status.lapsed, Status.declined))
+  offer = Offer { ..offer_to("ann", :limited(["morning"])), answer_by: days_ago(days) }
+  before.offers.put("first", offer)
+  broken = broken_in(before, "ann", club => club.offers.put("first", Offer { ..offer, status }))
+  is_allowed = (status is :lapsed) == (days == 1)
+  expect if is_allowed { broken == "" } else { broken.contains("answers, once") }
 }
 
 test "an offer's terms are fixed, and accepting it gives just its hours" {

@@ -1,9 +1,10 @@
 // Offers, and what each person on the list could be offered next.
 part of state
 
-pub type Status = unanswered | accepted | declined | withdrawn
+pub type Status = unanswered | accepted | declined | withdrawn | lapsed
 
-// One that's still unanswered after `answer_by` has lapsed.
+// One that's still unanswered after `answer_by` has lapsed. That's only saved as its status once a
+// change relies on it, so a clock that's briefly ahead doesn't end everyone's offers.
 pub data Offer {
   person_id: Text,
   hours: Hours,
@@ -45,6 +46,7 @@ pub fn Offer.outcome(self, today: Date) -> Outcome {
     :accepted => :accepted
     :declined => :declined
     :withdrawn => :withdrawn
+    :lapsed => :lapsed
   }
 }
 
@@ -60,7 +62,7 @@ fn Offer.used_turn(self, today: Date) -> Bool {
   claim result == (@awaits_answer(today) or @was_turned_down_lately(today))
 
   @is_open(today)
-    or (@status is :unanswered | :declined
+    or (@status is :unanswered | :declined | :lapsed
       and time.days_between(@made, today) < days_between_offers)
 }
 
@@ -76,6 +78,34 @@ pub fn State.open_offers(self, today: Date) -> Map<Text, Offer> {
   @offers.all_by(it => it.unanswered).from(today.day_number()).to_map()
 }
 
+// Call this before relying on an offer's having lapsed, or it would be open again if the clock were
+// set back.
+pub fn State.save_lapses(edit self, today: Date) {
+  claim identical(self, State { ..old self, offers: @offers })
+  claim every id: Text { @offers.row(id) == (old self).offer_as_of(id, today) }
+
+  ids = @offers.all_by(it => it.unanswered).before(today.day_number()).keys()
+  for done, id in ids {
+    invariant identical(self, State { ..old self, offers: @offers })
+    invariant every other: Text {
+      @offers.row(other) == (old self).offer_as_of(other, today)
+        or (ids[done..].has(other) and @offers.row(other) == (old self).offers.row(other))
+    }
+
+    offer = @offers.get(id) else panic("the index has only saved offers")
+    @offers.put(id, Offer { ..offer, status: :lapsed })
+  }
+}
+
+spec fn State.offer_as_of(self, id: Str, today: Date) -> Offer? {
+  offer = try @offers.row(id)
+  if offer.is_binding() and offer.answer_by < today {
+    Offer { ..offer, status: :lapsed }
+  } else {
+    offer
+  }
+}
+
 // Their open offers go too, so that those stop holding places.
 pub fn State.take_off_list(edit self, person_id: Str, today: Date) {
   @places.remove(person_id)
@@ -83,12 +113,13 @@ pub fn State.take_off_list(edit self, person_id: Str, today: Date) {
   for done, id in ids {
     invariant every other: Text {
       if @offers.row(other) is some(offer) and offer.person_id == person_id {
-        ids[done..].has(other) or not offer.awaits_answer(today)
+        ids[done..].has(other) or not offer.is_binding()
       }
     }
 
-    if @offers.get(id) is some(offer) and offer.is_open(today) {
-      @offers.put(id, Offer { ..offer, status: :withdrawn })
+    if @offers.get(id) is some(offer) and offer.status is :unanswered {
+      status: Status = if offer.is_open(today) { :withdrawn } else { :lapsed }
+      @offers.put(id, Offer { ..offer, status })
     }
   }
 }
