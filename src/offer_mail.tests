@@ -52,6 +52,22 @@ test "someone from the paper list whose invitation has expired can still answer 
   })
 }
 
+test "an invitation that came with an offer still works nine days later" {
+  play(() => {
+    club = small_club()
+    club.secretary.send(Server.waiting_list.add("Veikko", "veikko@example.com", date("2020-01-01")))
+    wait(24h * 10)
+    since = checkpoint()
+    expect club.offer([club.full("Veikko")]) == "sent"
+    wait(24h * 9)
+    invitation = letters_to("veikko", since).first_where(it => it.contains("/reset#")) else never
+    code = invitation.lines()[0].cut('#').1 else never
+    anonymous().send(Server.reset.set_password(code, "a-password"))
+    veikko = signed_in("veikko")
+    veikko.send(Server.offers.accept(newest_offer(veikko)))
+  })
+}
+
 test "mail that was held up goes out later, but not for an offer that has been withdrawn" {
   play(() => {
     club = small_club()
