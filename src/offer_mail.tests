@@ -1,10 +1,17 @@
-import server/scenarios { Checkpoint, anonymous, becomes_true, checkpoint, set_peer, wait }
+import time
+import server/scenarios {
+  Checkpoint, anonymous, becomes_true, checkpoint, move_clock, set_peer, wait,
+}
+import ../share/round { Proposal }
+import ../share/week { Weekday }
 import ./account { signed_in }
+import ./attendance { count_heads }
+import ./bands { add_band }
 import ./main { play }
 import ./offers { newest_offer }
 import ./reset
 import ./rounds { small_club }
-import ./waiting_list { date }
+import ./waiting_list { date, row_for }
 
 with scenarios
 
@@ -36,6 +43,15 @@ test "a round that's refused mails nobody" {
   })
 }
 
+// Chooses a password by the link in their invitation, and accepts their offer.
+fn accept_from_mail(name: Str, since: Checkpoint) {
+  invitation = letters_to(name, since).last_where(it => it.contains("/reset#")) else never
+  code = invitation.lines()[0].cut('#').1 else never
+  anonymous().send(Server.reset.set_password(code, "a-password"))
+  person = signed_in(name)
+  person.send(Server.offers.accept(newest_offer(person)))
+}
+
 test "someone from the paper list whose invitation has expired can still answer their offer" {
   play(() => {
     club = small_club()
@@ -44,27 +60,33 @@ test "someone from the paper list whose invitation has expired can still answer 
     since = checkpoint()
     expect club.offer([club.full("Veikko")]) == "sent"
     wait(1m)
-    invitation = letters_to("veikko", since).first_where(it => it.contains("/reset#")) else never
-    code = invitation.lines()[0].cut('#').1 else never
-    anonymous().send(Server.reset.set_password(code, "a-password"))
-    veikko = signed_in("veikko")
-    veikko.send(Server.offers.accept(newest_offer(veikko)))
+    accept_from_mail("veikko", since)
   })
 }
 
-test "an invitation that came with an offer still works nine days later" {
+test "someone with no password can answer from their mail until the last minute of their offer" {
+  // These are sent just after midnight, and the last two run over a change of the clocks.
+  sent_at = each("2027-03-01T22:00:30Z", "2027-03-20T22:00:30Z", "2027-10-23T21:00:30Z")
   play(() => {
-    club = small_club()
-    club.secretary.send(Server.waiting_list.add("Veikko", "veikko@example.com", date("2020-01-01")))
-    wait(24h * 10)
-    since = checkpoint()
-    expect club.offer([club.full("Veikko")]) == "sent"
-    wait(24h * 9)
-    invitation = letters_to("veikko", since).first_where(it => it.contains("/reset#")) else never
-    code = invitation.lines()[0].cut('#').1 else never
-    anonymous().send(Server.reset.set_password(code, "a-password"))
-    veikko = signed_in("veikko")
-    veikko.send(Server.offers.accept(newest_offer(veikko)))
+    signed_in("admin")
+      .send(Server.waiting_list.add("Veikko", "veikko@example.com", date("2020-01-01")))
+    wait(1m)
+    move_clock((time.parse(sent_at) else never) - Clock.now())
+    (secretary, since) = (signed_in("admin"), checkpoint())
+    sunday = add_band(secretary, :sunday, 8, 10)
+    count_heads(
+      secretary,
+      sunday,
+      "{Weekday.sunday.dates_before(clock.today(Clock.now()), 1)[0]}",
+      0,
+    )
+    person_id = row_for(secretary, "Veikko").id
+    secretary.send(Server.rounds.send([Proposal { person_id, hours: :full }]))
+
+    last_day = secretary.send(Server.rounds.history())[0].answer_by
+    wait(58m)
+    while clock.today(Clock.now() + 1h) <= last_day { move_clock(1h) }
+    accept_from_mail("veikko", since)
   })
 }
 
