@@ -9,6 +9,11 @@ import server/mail
 import server/members
 import server/password_reset
 import ./mail_settings { Mailer }
+import ./state { days_to_answer }
+
+// The invitation that's sent with an offer has to outlast it. An offer is open for the rest of the
+// day that it's made on too, and the clocks may go back an hour meanwhile.
+const days_to_accept_invitation = days_to_answer + 2
 
 // Keeps someone from waiting for a mail that can't come.
 pub fn check_can_send() {
@@ -48,7 +53,12 @@ pub fn send_links<D: members.Database>(database: D) {
       database,
       code => link_text(site_url, code, "an hour"),
       subject: "Reset your password",
-      invitation_text: code => link_text(site_url, code, "a week of being invited"),
+      invitation_lifetime: 24h * days_to_accept_invitation,
+      invitation_text: code => link_text(
+        site_url,
+        code,
+        "{days_to_accept_invitation} days of being invited",
+      ),
       invitation_subject: "Your ice swimming club invites you to Room in the Sauna",
     )
   }

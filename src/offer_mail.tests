@@ -56,7 +56,7 @@ test "someone from the paper list whose invitation has expired can still answer 
   play(() => {
     club = small_club()
     club.secretary.send(Server.waiting_list.add("Veikko", "veikko@example.com", date("2020-01-01")))
-    wait(24h * 10)
+    wait(24h * 17)
     since = checkpoint()
     expect club.offer([club.full("Veikko")]) == "sent"
     wait(1m)

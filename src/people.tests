@@ -65,8 +65,13 @@ test "an admin can disable another, even the first, but not themselves" with sce
 test "an invitation that has expired can be sent again" with scenarios, test_tabs {
   play(() => {
     admin = signed_in("admin")
+    first = checkpoint()
     admin.send(Server.people.invite("Ann", "ann@example.com", :swimmer))
-    wait(24h * 8)
+    wait(24h * 16 + 1h)
+    expect anonymous()
+        .send(Server.reset.set_password(mailed_code("ann", first), "a-password")) fails e
+      and e.message.contains("expired")
+
     (tab, since) = (admin.open_tab("/people"), checkpoint())
     tab.click("Change ann@example.com")
     tab.click("Resend the invitation")

@@ -51,7 +51,7 @@ view RoleText(person: Person) {
 view PersonMenu(person: Person, is_admin: Bool) {
   live verb = if person.is_disabled { "Enable" } else { "Disable" }
 
-  // An invitation lasts a week, and people from the paper list may not open it that soon.
+  // People from the paper list may not open their invitation before it expires.
   fn invite_again() {
     await Server.people.invite(person.name, person.email, person.role)
     toasts.show("A new invitation is on its way to {person.email}.", kind: :success)
