@@ -1,6 +1,6 @@
 import time
 import server/scenarios {
-  Checkpoint, anonymous, becomes_true, checkpoint, move_clock, set_peer, wait,
+  Checkpoint, PeerResponse, anonymous, becomes_true, checkpoint, move_clock, set_peer, wait,
 }
 import ../share/round { Proposal }
 import ../share/week { Weekday }
@@ -101,5 +101,18 @@ test "mail that was held up goes out later, but not for an offer that has been w
     set_peer("smtp", :ok)
     wait(30m)
     expect letters_to("ann", since).is_empty() and letters_to("bo", since).size == 1
+  })
+}
+
+test "an offer is still mailed if the relay comes back after days" {
+  play(() => {
+    club = small_club()
+    set_peer("smtp", each(PeerResponse.down, PeerResponse.status(550)))
+    expect club.offer([club.full("ann")]) == "sent"
+    wait(24h * 4)
+    since = checkpoint()
+    set_peer("smtp", :ok)
+    wait(2h)
+    expect letters_to("ann", since).size == 1
   })
 }
