@@ -23,10 +23,15 @@ pub fn announce(edit tx: saved_state.Tx, offer_id: Text) {
 // Runs until the server stops. account_mail logs what's wrong with the settings.
 pub fn send_all() {
   (mailer, site_url) = (mail_settings.mailer(), mail_settings.site_url()) catch _ { return }
-  OfferMails {}.run_calls(database, :one_peer, job => send(mailer, site_url, job.value))
+  OfferMails {}.run_calls(
+    database,
+    :one_peer,
+    job => send(mailer, site_url, job.value),
+    options: jobs.Options { give_up: :not_ever },
+  )
 }
 
-// If this fails, it's called again later, by when the offer may have closed.
+// If this fails, it's called again until it works or the offer closes.
 fn send(mailer: Mailer, site_url: Href, offer_id: Str) {
   offer = database.state().offers.get(offer_id) else return
   if not offer.is_open(clock.today(Clock.now())) { return }

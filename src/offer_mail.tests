@@ -50,6 +50,7 @@ fn accept_from_mail(name: Str, since: Checkpoint) {
   anonymous().send(Server.reset.set_password(code, "a-password"))
   person = signed_in(name)
   person.send(Server.offers.accept(newest_offer(person)))
+  expect person.send(Server.offers.mine())[0].outcome is :accepted
 }
 
 test "someone from the paper list whose invitation has expired can still answer their offer" {
@@ -114,5 +115,22 @@ test "an offer is still mailed if the relay comes back after days" {
     set_peer("smtp", :ok)
     wait(2h)
     expect letters_to("ann", since).size == 1
+  })
+}
+
+test "an invitation that was lost in an outage can be asked for while the offer is open" {
+  play(() => {
+    club = small_club()
+    club.secretary.send(Server.waiting_list.add("Veikko", "veikko@example.com", date("2020-01-01")))
+    wait(1m)
+    move_clock(24h * 17)
+    set_peer("smtp", :down)
+    expect club.offer([club.full("Veikko")]) == "sent"
+    wait(24h * 4)
+    since = checkpoint()
+    set_peer("smtp", :ok)
+    anonymous().send(Server.reset.send_link("veikko@example.com"))
+    wait(1m)
+    accept_from_mail("veikko", since)
   })
 }
