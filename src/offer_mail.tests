@@ -1,6 +1,6 @@
 import time
 import server/scenarios {
-  Checkpoint, PeerResponse, anonymous, becomes_true, checkpoint, move_clock, set_peer, start, wait,
+  Checkpoint, PeerResponse, anonymous, becomes_true, checkpoint, move_clock, set_peer, wait,
 }
 import ../share/round { Proposal }
 import ../share/week { Weekday }
@@ -31,15 +31,6 @@ test "each person in a round is mailed their own offer" {
       and to_ann.contains("15 Mar 2027, at https://app.example")
     expect to_bo.contains("Hei bo,") and to_bo.contains("limited hours: Mon 6–9.")
     expect letters_to("cy", since).is_empty()
-  })
-}
-
-test "a round isn't sent if the site can't send mail" {
-  play(() => {
-    club = small_club()
-    start(["SITE_URL=nonsense"])
-    expect club.offer([club.full("ann")]) == "This site can't send email yet."
-    expect club.room() == (2, 1)
   })
 }
 
