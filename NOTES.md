@@ -35,7 +35,7 @@
 - A head count can be entered or changed only for one of its band's last four sittings.
 - An offer is open through the 14th day after it's made. It's honored even if the band has filled up since.
 - Each offer is mailed to its person, along with a new invitation if they still have no password, unless their role is as high as the sender's. An invitation lasts 16 days, so it outlasts the offer.
-- An offer's letter is tried until it goes or the offer closes. An invitation is tried for three days, and after that "Forgot your password?" sends another.
+- No round is sent while a mail setting is missing or wrong. An offer's letter is tried until it goes or the offer closes. An invitation is tried for three days, and after that "Forgot your password?" sends another.
 - Hours that someone declined or left unanswered aren't offered to them again until 8 weeks after that offer, so that the people behind them get a turn. A full membership and limited hours are counted apart.
 - Someone can have one open offer of each kind. Accepting a full membership, or leaving the list, withdraws the rest.
 - Limited hours are offered only to people who aren't members and have no open offer, and only in bands that they say would suit them.

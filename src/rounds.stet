@@ -2,10 +2,11 @@
 import calls
 import fields
 import time { Date }
-import server/backend { Now, Staff, Tx }
+import server/backend { After, Now, Staff, Tx }
 import ../share/round { Desk, Proposal }
 import ./access
 import ./account
+import ./account_mail
 import ./bands
 import ./clock
 import ./offer_mail
@@ -17,29 +18,38 @@ export query desk(staff: Staff, db: State, now: Now) -> Desk {
   access.desk(db, staff, clock.today(now))
 }
 
-// Saves all of the round's offers, or else none. The page may be out of date, so the round is
-// judged by the rows as they are now.
-export mutation send(staff: Staff, edit db: State, edit tx: Tx, round: List<Proposal>) {
-  if round.is_empty() { fail calls.invalid("Choose at least one offer to send.") }
-  today = clock.today(tx.now)
-  db.save_lapses(today)
-  spec before = db
-  judged_by = access.desk(db, staff, today)
-  if judged_by.refusal(round) is some(reason) { fail calls.invalid(reason) }
+export mutation send(_: Staff, round: List<Proposal>) -> After<Round, ()> {
+  account_mail.check_can_send()
+  After(Round { proposals: round })
+}
 
-  answer_by = today.plus_days(days_to_answer) else panic("it isn't the year 9999")
-  for done, Proposal { person_id, hours } in round {
-    invariant db.has_added(before, round[..done], today)
+data Round { proposals: List<Proposal> }
 
-    id = tx.new_id()
-    db.offers.insert(id, Offer { person_id, hours, made: today, answer_by })
-    offer_mail.announce(edit tx, id)
-    people.renew_invitation(staff, edit tx, person_id)
+Round is backend.Change {
+  // Saves all of the round's offers, or else none. The page may be out of date, so the round is
+  // judged by the rows as they are now.
+  fn save(self, staff: Staff, edit db: State, edit tx: Tx) {
+    if @proposals.is_empty() { fail calls.invalid("Choose at least one offer to send.") }
+    today = clock.today(tx.now)
+    db.save_lapses(today)
+    spec before = db
+    judged_by = access.desk(db, staff, today)
+    if judged_by.refusal(@proposals) is some(reason) { fail calls.invalid(reason) }
+
+    answer_by = today.plus_days(days_to_answer) else panic("it isn't the year 9999")
+    for done, Proposal { person_id, hours } in @proposals {
+      invariant db.has_added(before, @proposals[..done], today)
+
+      id = tx.new_id()
+      db.offers.insert(id, Offer { person_id, hours, made: today, answer_by })
+      offer_mail.announce(edit tx, id)
+      people.renew_invitation(staff, edit tx, person_id)
+    }
+
+    proof state.round_keeps_limits(before, db, judged_by, @proposals, today)
+    proof state.round_keeps_order(before, db, judged_by, @proposals, today)
+    proof state.round_suits_people(before, db, judged_by, @proposals, today)
   }
-
-  proof state.round_keeps_limits(before, db, judged_by, round, today)
-  proof state.round_keeps_order(before, db, judged_by, round, today)
-  proof state.round_suits_people(before, db, judged_by, round, today)
 }
 
 pub data SentOffer {
