@@ -79,3 +79,18 @@ test "an invitation that has expired can be sent again" with scenarios, test_tab
     expect signed_in("ann").send(Server.account.my_name()) == "Ann"
   })
 }
+
+test "resending an invitation doesn't give back a role that has just been taken away"
+    with scenarios, test_tabs {
+  play(() => {
+    admin = signed_in("admin")
+    admin.send(Server.people.invite("Ann", "ann@example.com", :admin))
+    tab = admin.open_tab("/people")
+    tab.click("Change ann@example.com")
+    tab.set_network(:late_request(5s))
+    tab.click("Resend the invitation")
+    admin.send(Server.people.set_role(id_of(admin, "ann"), :swimmer))
+    wait(20s)
+    expect admin.send(Server.people.list()).map(person => person.role) == [:admin, :swimmer]
+  })
+}
