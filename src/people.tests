@@ -80,17 +80,35 @@ test "an invitation that has expired can be sent again" with scenarios, test_tab
   })
 }
 
-test "resending an invitation doesn't give back a role that has just been taken away"
+type Meanwhile = nothing | demoted | promoted | renamed | disabled | deleted | accepted
+
+test "resending an invitation changes no account, whatever has happened since it was shown"
     with scenarios, test_tabs {
   play(() => {
-    admin = signed_in("admin")
-    admin.send(Server.people.invite("Ann", "ann@example.com", :admin))
+    (admin, first) = (signed_in("admin"), checkpoint())
+    admin.send(Server.people.invite("Ann", "ann@example.com", :secretary))
+    (id, code) = (id_of(admin, "ann"), mailed_code("ann", first))
     tab = admin.open_tab("/people")
     tab.click("Change ann@example.com")
-    tab.set_network(:late_request(5s))
+    tab.set_network(:late_request(10s))
     tab.click("Resend the invitation")
-    admin.send(Server.people.set_role(id_of(admin, "ann"), :swimmer))
-    wait(20s)
-    expect admin.send(Server.people.list()).map(person => person.role) == [:admin, :swimmer]
+
+    meanwhile = Meanwhile.all[each(0..7)]
+    match meanwhile {
+      :nothing => {}
+      :demoted => admin.send(Server.people.set_role(id, :swimmer))
+      :promoted => admin.send(Server.people.set_role(id, :admin))
+      :renamed => admin.send(Server.people.invite("Anni", "ann@example.com", :secretary))
+      :disabled => admin.send(Server.people.set_disabled(id, true))
+      :deleted => admin.send(Server.people.withdraw(id))
+      :accepted => anonymous().send(Server.reset.set_password(code, "a-password"))
+    }
+
+    wait(5s)
+    (accounts, since) = (admin.send(Server.people.list()), checkpoint())
+    wait(30s)
+    expect admin.send(Server.people.list()) == accounts
+    expect since.outgoing_calls("MAIL").is_empty()
+      == (meanwhile is :disabled | :deleted | :accepted)
   })
 }
