@@ -52,7 +52,7 @@ const only_for_the_secretary: List<Text> = [
 // List what a lower role may use after `except`, so that a route that's added later is refused too.
 const only_for_admins = """
   /_calls/people/* except /_calls/people/list /_calls/people/invite /_calls/people/withdraw
-  /_calls/people/set_disabled
+  /_calls/people/resend /_calls/people/set_disabled
   """
 
 // This is called for each of two customers, on one server. Each is someone who is waiting and has

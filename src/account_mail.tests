@@ -18,6 +18,7 @@ test "whatever promises someone a mail is refused while a mail setting is wrong"
       anonymous().post_call(Server.account.join("Di", email, "a-password", none)),
       anonymous().post_call(Server.reset.send_link("ann@example.com")),
       secretary.post_call(Server.people.invite("Di", email, :swimmer)),
+      secretary.post_call(Server.people.resend("anyone")),
       secretary.post_call(Server.register.add("Di", email, since)),
       secretary.post_call(Server.waiting_list.add("Di", email, since)),
       secretary.post_call(Server.rounds.send([club.full("ann")])),

@@ -53,7 +53,8 @@ export query list(staff: Staff) -> List<Person> {
   })
 }
 
-// Adds a member, and mails them a link. Until they've used it, inviting them again sends a new one.
+// Adds a member, and mails them a link. Until they've used it, inviting them again replaces the
+// invitation, along with its name and role.
 // Checking the mail settings needs a port, which a transaction can't use. So this returns `After`,
 // and Invitation's `save` is the transaction.
 export mutation invite(_: Staff, name: UserName, email: Text, role: Role) -> After<Invitation, ()> {
@@ -69,6 +70,24 @@ Invitation is backend.Change {
     member = password_reset.invite(edit tx, @email, members.as_staff(staff), database)
     members.set_role(edit tx, member.id, @role.rank(), members.as_staff(staff), database)
     db.names.put(member.id, @name)
+  }
+}
+
+// This takes only the id, so that a screen that's out of date can't bring back a role or an
+// account.
+export mutation resend(_: Staff, id: Text) -> After<NewLink, ()> {
+  account_mail.check_can_send()
+  After(NewLink { id })
+}
+
+data NewLink { id: Text }
+
+NewLink is backend.Change {
+  fn save(self, staff: Staff, edit _db: State, edit tx: Tx) {
+    person = tx.members.get(@id) else fail calls.not_found("That invitation has been deleted.")
+    if person.disabled { fail calls.invalid("Enable their account first.") }
+    if not person.invited { fail calls.invalid("They've already chosen a password.") }
+    _ = password_reset.invite(edit tx, person.name, members.as_staff(staff), database)
   }
 }
 

@@ -53,6 +53,17 @@ test "a secretary can't give a role, or change their equals or an admin" with sc
   })
 }
 
+test "a secretary resends a swimmer's invitation, but not a secretary's or an admin's"
+    with scenarios {
+  play(() => {
+    (admin, (ann, _), role) = (signed_in("admin"), invited("ann", :secretary), Role.all[each(0..3)])
+    admin.send(Server.people.invite("Bo", "bo@example.com", role))
+    resending = Server.people.resend(id_of(admin, "bo"))
+    expect ann.post_call(resending).status() == if role is :swimmer { 200 } else { 403 }
+    admin.send(resending)
+  })
+}
+
 test "an admin can disable another, even the first, but not themselves" with scenarios {
   play(() => {
     ((ann, ann_id), first) = (invited("ann", :admin), signed_in("admin"))

@@ -53,7 +53,7 @@ view PersonMenu(person: Person, is_admin: Bool) {
 
   // People from the paper list may not open their invitation before it expires.
   fn invite_again() {
-    await Server.people.invite(person.name, person.email, person.role)
+    await Server.people.resend(person.id)
     toasts.show("A new invitation is on its way to {person.email}.", kind: :success)
   }
 
