@@ -251,6 +251,21 @@ test "a round that another secretary has overtaken is refused, with the reason" 
   })
 }
 
+test "a band that's removed while it's ticked leaves the round" {
+  play(() => {
+    club = small_club()
+    tab = club.secretary.open_tab("/offers/new")
+    tick(tab, "ann", "Mon 6–9")
+    tab.click("Tue 17–20 for ann")
+    club.secretary.send(Server.bands.remove(Seen.of(club.secretary.send(Server.bands.list())[0])))
+    wait(15s)
+    expect tab.texts(css(".chosen")) == ["Tue 17–20", "No offer", "No offer"]
+    expect not tab.is_disabled("Send offers")
+    tab.click("Send offers")
+    expect newest_offer(club.ann).value.hours == "Tue 17–20"
+  })
+}
+
 test "the chart draws an open offer in its band alone" {
   play(() => {
     club = small_club()
