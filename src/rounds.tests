@@ -251,18 +251,43 @@ test "a round that another secretary has overtaken is refused, with the reason" 
   })
 }
 
-test "a band that's removed while it's ticked leaves the round" {
+type Upset = band_removed | band_filled | person_left | wish_changed | offered_elsewhere
+
+test "whatever changes under a round, its ticks are all that it has, so unticking mends it" {
   play(() => {
     club = small_club()
     tab = club.secretary.open_tab("/offers/new")
+    tick(tab, "bo", "Mon 6–9")
     tick(tab, "ann", "Mon 6–9")
     tab.click("Tue 17–20 for ann")
-    club.secretary.send(Server.bands.remove(Seen.of(club.secretary.send(Server.bands.list())[0])))
+
+    upset = Upset.all[each(0..5)]
+    match upset {
+      :band_removed => club.secretary.send(
+        Server.bands.remove(Seen.of(club.secretary.send(Server.bands.list())[0]))
+      )
+      :band_filled => count_heads(club.secretary, club.monday, "2027-02-15", 30)
+      :person_left => club.bo.send(Server.waiting.leave())
+      :wish_changed => {
+        _ = club.bo.send(Server.waiting.set_wish(Edit.of(Wish {}, Wish { meanwhile: :nothing })))
+      }
+      :offered_elsewhere => {
+        expect club.offer([club.limited("ann", club.monday)]) == "sent"
+      }
+    }
+
     wait(15s)
-    expect tab.texts(css(".chosen")) == ["Tue 17–20", "No offer", "No offer"]
-    expect not tab.is_disabled("Send offers")
-    tab.click("Send offers")
-    expect newest_offer(club.ann).value.hours == "Tue 17–20"
+    if upset is not :band_removed { tab.click("Mon 6–9 for ann") }
+    if upset is not :band_removed | :person_left { tick(tab, "bo", "Mon 6–9") }
+    expect tab.count(css("input:checked")) == 1
+    expect tab.has_text(
+      css(".send-bar"),
+      if upset is :offered_elsewhere {
+        "ann can't be offered"
+      } else {
+        "0 full and 1 with limited hours"
+      },
+    )
   })
 }
 
