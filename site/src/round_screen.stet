@@ -15,8 +15,7 @@ view RoundScreen() at "/offers/new" in Shell {
   live desk = await Server.rounds.desk()
   var ticked: List<Proposal> = []
 
-  // Someone may leave the list while this is open, and their row goes with them.
-  live proposals = @ticked.filter(it => @desk.line.any(person => person.id == it.person_id))
+  live proposals = @ticked.filter_map(proposal => still_shown(proposal, @desk))
   live refusal = @desk.refusal(@proposals)
 
   fn send() {
@@ -49,6 +48,15 @@ view RoundScreen() at "/offers/new" in Shell {
       "Send offers"
     </button>
   </div>
+}
+
+// A person may leave the list or a band be removed while this screen is open. Their ticks go along
+// with their boxes, since those could no longer be unticked.
+fn still_shown(proposal: Proposal, desk: Desk) -> Proposal? {
+  if not desk.line.any(person => person.id == proposal.person_id) { return none }
+  :limited(ticked_ids) = proposal.hours else return proposal
+  ids = ticked_ids.filter(id => desk.bands.any(band => band.id == id))
+  if ids.is_empty() { none } else { Proposal { ..proposal, hours: :limited(ids) } }
 }
 
 view Suggester(desk: Desk, on.suggest: List<Proposal>) {
