@@ -1,12 +1,12 @@
 import calls { Edit }
 import server/access_test { Customer }
-import server/scenarios { anonymous }
+import server/scenarios { TestClient, anonymous }
 import server/two_worlds
 import ../share/hours { Wish }
 import ../share/round { Proposal }
 import ./account { joined, signed_in }
 import ./attendance { count_heads }
-import ./bands { add_band }
+import ./bands { add_band, at_hour }
 import ./main { play }
 import ./offers { newest_offer }
 import ./people { invited }
@@ -15,6 +15,7 @@ import ./rounds { small_club }
 import ./visits
 import ./waiting { applicant }
 import ./waiting_list { date, row_for }
+import ./reset
 
 with scenarios
 
@@ -90,16 +91,29 @@ fn set_up_users(name: Str) -> Customer {
 // The test above lets a `:shared` route send anything. Each of these plays a scene twice, changing
 // only a secret, and fails if any route then sends an outsider something different.
 
+// two_worlds can't make up arguments for these writes, so an outsider sends them in the scene.
+fn try_awkward_writes(outsider: TestClient, band_id: Text, person_id: Text) {
+  terms = bands.Terms { from: at_hour(8), until: at_hour(10), limit: 10 }
+  _ = outsider.post_call(Server.bands.add([:friday], at_hour(8), at_hour(10), 10))
+  _ = outsider.post_call(Server.bands.update(band_id, Edit.of(terms, terms)))
+  _ = outsider.post_call(Server.rounds.send([Proposal { person_id, hours: :full }]))
+  _ = outsider.post_call(Server.visits.log(date("2027-02-28"), band_id, true))
+  _ = outsider.post_call(Server.reset.set_password("a-guess", "a-password"))
+}
+
 test "only the secretary can tell what someone's email address is" {
   set_time_limit(5m)
   two_worlds.run(play, worlds => {
-    (admin, (bo, _)) = (signed_in("admin"), invited("bo"))
+    (admin, (bo, bo_id)) = (signed_in("admin"), invited("bo"))
+    sunday = add_band(admin, :sunday, 8, 10)
     _ = worlds.secretly_either(
       owner: admin,
-      outsiders: [bo, anonymous()],
+      outsiders: [copy bo, anonymous()],
       () => admin.post_call(Server.people.invite("Ann", "ann@example.com", :swimmer)),
       () => admin.post_call(Server.people.invite("Ann", "amy@example.com", :swimmer)),
     )
+
+    for outsider in [bo, anonymous()] { try_awkward_writes(outsider, sunday, bo_id) }
   })
 }
 
@@ -107,12 +121,15 @@ test "only the secretary can tell who else is on the list" {
   set_time_limit(5m)
   two_worlds.run(play, worlds => {
     (admin, bo, since) = (signed_in("admin"), applicant("bo"), date("2020-01-01"))
+    (sunday, bo_id) = (add_band(admin, :sunday, 8, 10), copy row_for(admin, "bo").id)
     _ = worlds.secretly_either(
       owner: admin,
-      outsiders: [bo, anonymous()],
+      outsiders: [copy bo, anonymous()],
       () => admin.post_call(Server.waiting_list.add("Ann", "ann@example.com", since)),
       () => admin.post_call(Server.waiting_list.add("Amy", "amy@example.com", since)),
     )
+
+    for outsider in [bo, anonymous()] { try_awkward_writes(outsider, sunday, bo_id) }
   })
 }
 
@@ -135,6 +152,7 @@ test "nobody else can tell which member came to a sitting, not even the secretar
     proposal = Proposal { person_id: row_for(admin, "ann").id, hours: :limited([sunday]) }
     expect admin.post_call(Server.rounds.send([proposal])).status() == 400
     expect onni.post_call(visit).status() == 200
+    for outsider in [admin, onni] { try_awkward_writes(outsider, sunday, proposal.person_id) }
   })
 }
 
@@ -143,7 +161,7 @@ test "others on the list can't tell whether an offer was declined or withdrawn" 
   two_worlds.run(play, worlds => {
     club = small_club()
     expect club.offer([club.limited("ann", club.monday)]) == "sent"
-    offer = newest_offer(club.ann)
+    (offer, ann_id) = (newest_offer(club.ann), copy row_for(club.secretary, "ann").id)
     _ = worlds.secretly_either(
       owner: club.ann,
       outsiders: [copy club.bo],
@@ -154,5 +172,6 @@ test "others on the list can't tell whether an offer was declined or withdrawn" 
     expect club.bo.post_call(Server.offers.accept(offer)).status() == 404
     expect club.bo.post_call(Server.visits.log(date("2027-03-01"), club.monday, true)).status()
       == 400
+    try_awkward_writes(club.bo, club.monday, ann_id)
   })
 }

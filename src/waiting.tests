@@ -48,10 +48,15 @@ test "joining twice keeps the first position, and so does a restart" {
   })
 }
 
-test "someone who joins after the clock is set back to yesterday is still last" {
+test "someone who joins after the clock is set back to yesterday is still last, even after a restart" {
   play(() => {
     (ann, bo) = (applicant("ann"), joined("bo"))
     move_clock(-12h)
+    if each(false, true) {
+      kill()
+      start([])
+    }
+
     bo.send(Server.waiting.join())
     expect position_of(ann) == 1 and position_of(bo) == 2
     expect bo.open_tab("/").is_visible("Waiting for a full membership since 1 Mar 2027 (0 days).")
