@@ -78,6 +78,19 @@ test "declining limited hours frees them for the next person, and costs nothing"
   })
 }
 
+test "someone with both offers can decline limited hours, and then accept a full membership" {
+  play(() => {
+    club = small_club()
+    expect club.offer([club.limited("ann", club.monday)]) == "sent"
+    expect club.offer([club.full("ann")]) == "sent"
+    tab = club.ann.open_tab("/")
+    tab.click("Decline limited hours")
+    tab.click("Yes, decline")
+    tab.click("Accept a full membership")
+    expect outcomes(club.ann) == [:accepted, :declined]
+  })
+}
+
 test "accepting a full membership ends the wait, and withdraws the other offer" {
   play(() => {
     club = small_club()

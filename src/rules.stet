@@ -84,6 +84,12 @@ pub State is saved_state.Stored {
     )
     proved require kept_positions
 
+    kept_full_offers = tx.keeps_rule(
+      "answering limited hours leaves an offer of a full membership alone",
+      answers_keep_full_offers(before, after),
+    )
+    proved require kept_full_offers
+
     kept_leaving = tx.keeps_rule(
       "someone who leaves the list has no open offer",
       leavers_hold_nothing(before, after),
@@ -249,6 +255,15 @@ fn answers_keep_positions(before: State, after: State) -> Bool {
   is_same_list or after.offers.all_changes(before.offers, (_, _, new_offer) => {
     offer = new_offer else return true
     offer.status is not :declined and (offer.status is not :accepted or offer.hours is :full)
+  })
+}
+
+fn answers_keep_full_offers(before: State, after: State) -> Bool {
+  are_same =
+    after.offers.all_changes(before.offers, (_, _, offer) => offer?.hours is not some(:full))
+  are_same or after.offers.all_changes(before.offers, (_, _, new_offer) => {
+    offer = new_offer else return true
+    offer.hours is :full or offer.status is not :accepted | :declined
   })
 }
 

@@ -446,6 +446,19 @@ test "declining an offer or taking limited hours moves nobody on the list" {
   expect dropping_out.contains("moves nobody")
 }
 
+test "answering limited hours leaves an offer of a full membership alone" {
+  var before = sample_state()
+  before.offers.put("full", offer_to("ann", :full))
+  status = each(Status.accepted, Status.declined)
+  expect broken_in(before, "ann", club => answer(edit club, status)) == ""
+  declining_both = broken_in(before, "ann", club => {
+    answer(edit club, status)
+    club.offers.put("full", offer_to("ann", :full, :declined))
+  })
+
+  expect declining_both.contains("full membership alone")
+}
+
 test "leaving the list withdraws an open offer, which its person can't otherwise do" {
   who = each("ann", "secretary")
   expect broken_by(who, club => club.take_off_list("ann", today)) == ""
