@@ -84,6 +84,16 @@ spec fn State.has_crowd(self, band_id: Str, band: Band, today: Date, crowd: Crow
     and crowd.open_offers == @places_offered(band_id, today)
 }
 
+// The charts leave out an offer as soon as its last day is over. The limit counts the same ones
+// once lapses have been saved, as they are before a round.
+spec fn State.places_offered(self, band_id: Str, today: Date) -> Int {
+  @offers.entries().count(((_, offer)) => offer.holds_place(band_id, today))
+}
+
+spec fn Offer.holds_place(self, band_id: Str, today: Date) -> Bool {
+  @hours.includes(band_id) and @awaits_answer(today)
+}
+
 // Every band is listed with its true figures, and nothing else is.
 spec fn State.has_crowds(self, today: Date, crowds: [BandCrowd]) -> Bool {
   (every listed in crowds {

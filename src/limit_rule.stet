@@ -45,10 +45,6 @@ fn Membership.holds_place(self, band_id: Str, today: Date) -> Bool {
   @hours.includes(band_id) and today.day_number() <= @hours_since.day_number() + 28
 }
 
-fn Offer.holds_place(self, band_id: Str, today: Date) -> Bool {
-  @hours.includes(band_id) and @awaits_answer(today)
-}
-
 // ## What the claims mean
 
 // The average, the new members and the open offers come to no more than the limit. Both
@@ -73,8 +69,4 @@ spec fn State.new_members_in(self, band_id: Str, today: Date) -> Int {
 
 spec fn State.places_promised(self, band_id: Str) -> Int {
   @offers.entries().count(((_, offer)) => offer.is_binding() and offer.hours.includes(band_id))
-}
-
-spec fn State.places_offered(self, band_id: Str, today: Date) -> Int {
-  @offers.entries().count(((_, offer)) => offer.holds_place(band_id, today))
 }

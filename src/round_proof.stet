@@ -72,7 +72,9 @@ pub proof fn round_keeps_limits(
     prove after.recent_sittings(band_id, band, today) == listed.crowd.sittings
     prove after.new_members_in(band_id, today) == listed.crowd.new_members
     prove before.places_promised(band_id) == listed.crowd.open_offers
-    prove listed.crowd.has_room_for(round.count(it => it.hours.includes(band_id)))
+    more = round.count(it => it.hours.includes(band_id))
+    prove after.places_promised(band_id) == listed.crowd.open_offers + more
+    prove listed.crowd.has_room_for(more)
   }
 }
 

@@ -236,7 +236,7 @@ fn only_own_answers(
   })
 }
 
-// The rules don't call `is_open`, which the mutations do, so that a slip there would show.
+// The claims don't call `is_open`, which the mutations do, so that a slip there would show.
 fn Offer.awaits_answer(self, today: Date) -> Bool { @status is :unanswered and today <= @answer_by }
 
 // Whether it could ever be accepted. Its last day doesn't settle that, since the clock may be set

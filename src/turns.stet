@@ -66,7 +66,7 @@ fn Offer.used_turn(self, today: Date) -> Bool {
       and time.days_between(@made, today) < days_between_offers)
 }
 
-pub fn State.open_offers(self, today: Date) -> Map<Text, Offer> {
+fn State.open_offers(self, today: Date) -> Map<Text, Offer> {
   claim every id, offer in result {
     @offers.row(id) == some(offer) and offer.awaits_answer(today)
   }
