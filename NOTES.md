@@ -1,6 +1,13 @@
 # Notes
 
 ## Open questions
+The first three let a crowded band be offered, or the order be bent, so settle them before a release.
+- **Should a sitting count as 0 just because nobody has logged it?** It does from the next day, if anyone logged any other band that day, though members have a week to log. So one morning tick gives an evening that had 20 of 20 for four weeks room for 5, until its visitors log or a head count is entered. The average could instead wait out that week, or leave out sittings with no visit and no head count.
+- **Should a band keep its figures, offers and members when its times change?** It does. Moving Mon 6–9 to Mon 17–21 offers the evening on the morning's average, and changes what open offers and limited members have, with no mail. It could instead lose its figures, and be fixed while it's in an open offer.
+- **How far may the secretary choose within a round?** Any offer is that person's turn at limited hours, so the first in line can be given Monday and the second the only Tuesday. Withdrawing the first one's offer leaves the second's standing. Instead, people could pick their hours in order, and a withdrawal could take later offers with it.
+- **Should a disabled account stay on the list?** It does, and has to be offered a place in its turn, which it can't answer. That holds the place for 14 days, unless the secretary takes them off the list. Disabling could instead do that, or have them skipped.
+- **Should strangers be able to join the list?** Anyone with an email address can, once for each address, and the list shows only the name that they chose. The secretary could approve newcomers instead.
+- **Is there an earliest date for the paper list?** None is set, so a slip such as the year 24 for 2024 puts someone first until it's corrected.
 - **Does declining a full membership cost a position?** The brief protects only those who decline limited hours. Here no answer costs one, and nor does silence.
 - **How do the club's present members and its paper list get in?** The secretary enters them, with their real dates. That isn't an offer, so it isn't held to the limits or the order. The secretary is trusted to use it honestly, as with correcting a date or taking someone off the list.
 - **Does a limited member who is offered a full membership count twice in their own bands?** Yes. The brief counts each open offer as one more visitor, and that errs toward an emptier sauna.
@@ -8,8 +15,8 @@
 
 ## Rules that always hold
 1. No offer pushes a band over its limit. Each open offer and each new member counts as one more visitor, and so do the offers that are sent together.
-2. Nobody is offered hours ahead of someone who has waited longer and could be offered them.
-3. Only the person who was offered a place can accept or decline it. They can do so once, while it's open, and its terms never change.
+2. Nobody is offered hours ahead of someone who has waited longer and could be offered them. Someone with an open offer, even one from the same round, can't be offered limited hours.
+3. Only the person who was offered a place can accept or decline it. They can do so once, while it's open, and its bands and last day never change.
 4. Declining limited hours never costs anyone their position for a full membership. Nor does accepting them, or letting the offer lapse.
 5. People join the list at its end. Only the secretary can enter or correct a date.
 6. Someone on the list becomes a member only by accepting an offer, and gets just the hours that it names.
@@ -31,9 +38,10 @@
 - A band's average is over its last four sittings before today. A sitting with no figure is left out if nobody logged a visit that whole day, as when the sauna was closed, or if the band hadn't been added yet. Otherwise it counts as 0.
 - A band with no figure for any of those sittings can't be offered. A full membership needs room in every band.
 - A member is new for 28 days after getting their hours, until every sitting in the average could include them.
-- A visit can be logged or taken back from the start of its sitting until 7 days later, but not for a day before its member joined.
+- A visit can be logged or taken back from the start of its sitting until 7 days later, but not for a day before its member joined. It goes by the hours that they have as they log it.
 - A head count can be entered or changed only for one of its band's last four sittings.
 - An offer is open through the 14th day after it's made. It's honored even if the band has filled up since.
+- If the server's clock is set back, a lapsed offer stays lapsed if a round has been sent or a band removed since, or its person has left the list. Otherwise it's open again.
 - Each offer is mailed to its person, along with a new invitation if they still have no password, unless their role is as high as the sender's. An invitation lasts 16 days, so it outlasts the offer.
 - No round is sent while a mail setting is missing or wrong. An offer's letter is tried until it goes or the offer closes. An invitation is tried for three days, and after that "Forgot your password?" sends another.
 - Hours that someone declined or left unanswered aren't offered to them again until 8 weeks after that offer, so that the people behind them get a turn. A full membership and limited hours are counted apart.
