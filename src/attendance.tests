@@ -1,12 +1,16 @@
 import test_tabs { BrowserTab, css }
 import server/scenarios { TestClient, wait }
 import ../share/crowd { Crowd }
+import ../share/hours { Hours }
+import ../share/round { Proposal }
 import ./account { joined, signed_in }
 import ./bands { add_band }
 import ./main { play }
 import ./register { old_member }
-import ./waiting_list { date }
+import ./waiting { applicant }
+import ./waiting_list { date, row_for }
 import ./visits
+import ./rounds
 
 with scenarios, test_tabs
 
@@ -101,6 +105,97 @@ test "a head count is only for a recent sitting, from the secretary, and never o
     expect count_heads(aino, monday, "2027-02-22", 3) fails e and e.kind is :forbidden
     count_heads(secretary, monday, "2027-02-22", 3)
     expect count_heads(secretary, monday, "2027-02-22", 4) fails e and e.code == "changed_elsewhere"
+  })
+}
+
+// ## The latest sitting
+
+pub fn average_and_room(reader: TestClient, band_id: Str) -> (F64?, Int) {
+  found = crowd_in(reader, band_id)
+  (found.average(), found.room())
+}
+
+// Has that many members log a sitting, and returns them.
+pub fn log_visits(secretary: TestClient, band_id: Str, day: Str, count: Size) -> List<TestClient> {
+  members = List.filled_by(count, i => old_member(secretary, "member{i}"))
+  for member in members { member.send(Server.visits.log(date(day), band_id, true)) }
+  members
+}
+
+// Returns "sent", or why the offer was refused.
+pub fn offer_ann(secretary: TestClient, take hours: Hours) -> Text {
+  round: List<Proposal> = [Proposal { person_id: row_for(secretary, "ann").id, hours }]
+  secretary.send(Server.rounds.send(round)) catch refusal { return refusal.message }
+  "sent"
+}
+
+// Adds Sun 17–21 with the same head count for three weeks, and waits until Monday 8 March.
+fn counted_evening(secretary: TestClient, limit: Int, heads: HeadCount) -> Text {
+  evening = add_band(secretary, :sunday, 17, 21, limit)
+  for day in ["2027-02-14", "2027-02-21", "2027-02-28"] {
+    count_heads(secretary, evening, day, heads)
+  }
+
+  wait(24h * 7)
+  evening
+}
+
+test "a packed evening gets no room from a sitting that people haven't logged yet" {
+  play(() => {
+    (secretary, _) = (signed_in("admin"), applicant("ann"))
+    morning = add_band(secretary, :sunday, 6, 9)
+    evening = counted_evening(secretary, limit: 20, heads: 20)
+    aino = old_member(secretary, "aino")
+    for band_id in [copy morning, copy evening] {
+      aino.send(Server.visits.log(date("2027-03-07"), band_id, true))
+      expect average_and_room(secretary, evening) == (some(20.0), 0)
+      expect offer_ann(secretary, :limited([evening]))
+        == "Sun 17–21 has room for 0, and this round would add 1."
+    }
+
+    count_heads(secretary, evening, "2027-03-07", 12)
+    expect average_and_room(secretary, evening) == (some(18.0), 2)
+  })
+}
+
+test "a quiet sitting is left out of the average until its 8th day" {
+  play(() => {
+    secretary = signed_in("admin")
+    evening = counted_evening(secretary, limit: 10, heads: 6)
+    _ = log_visits(secretary, evening, "2027-03-07", 1)
+    expect average_and_room(secretary, evening) == (some(6.0), 4)
+    wait(24h * 6 + 12h)  // It's just after 23:00 on Sunday 14 March.
+    expect average_and_room(secretary, evening) == (some(6.0), 4)
+    wait(1h)
+    expect visitors_and_sittings(secretary, evening) == (13, 3)
+      and crowd_in(secretary, evening).room() == 5
+  })
+}
+
+test "the latest sitting enters the average once its visits are above it" {
+  play(() => {
+    secretary = signed_in("admin")
+    evening = counted_evening(secretary, limit: 10, heads: 6)
+    _ = log_visits(secretary, evening, "2027-03-07", 6)
+    expect visitors_and_sittings(secretary, evening) == (18, 3)
+    for name in ["aino", "eino"] {
+      old_member(secretary, name).send(Server.visits.log(date("2027-03-07"), evening, true))
+    }
+
+    expect average_and_room(secretary, evening) == (some(6.5), 3)
+  })
+}
+
+test "the latest sitting makes no average by itself, until it has a head count" {
+  play(() => {
+    (secretary, _) = (signed_in("admin"), applicant("ann"))
+    morning = add_band(secretary, :sunday, 6, 9)
+    wait(24h * 7)
+    _ = log_visits(secretary, morning, "2027-03-07", 3)
+    expect average_and_room(secretary, morning) == (none, 0)
+    expect offer_ann(secretary, :limited([morning])) == "Sun 6–9 has no attendance figures yet."
+    count_heads(secretary, morning, "2027-03-07", 2)
+    expect average_and_room(secretary, morning) == (some(3.0), 7)
   })
 }
 
