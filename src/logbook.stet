@@ -33,6 +33,15 @@ pub fn State.own_visits(self, user: User) -> List<(Date, Text)> {
 }
 
 pub fn State.set_own_visit(edit self, tx: saved_state.Tx, date: Date, band_id: Str, came: Bool) {
+  // A visit can only show that the sauna is fuller than it seemed, so it makes room in no band.
+  spec today = clock.today(tx.now)
+  proved require time.days_between(date, today) <= 7
+  claim if came {
+    every (id, band) in @bands.entries() {
+      @crowd(id, band, today).room() <= (old self).crowd(id, band, today).room()
+    }
+  }
+
   key: VisitKey = (date, band_id, tx.user_id)
   if not came {
     @visits.remove(key)
