@@ -1,8 +1,7 @@
 # Notes
 
 ## Open questions
-The first three let a crowded band be offered, or the order be bent, so settle them before a release.
-- **Should a sitting count as 0 just because nobody has logged it?** It does from the next day, if anyone logged any other band that day, though members have a week to log. So one morning tick gives an evening that had 20 of 20 for four weeks room for 5, until its visitors log or a head count is entered. The average could instead wait out that week, or leave out sittings with no visit and no head count.
+The first two let a crowded band be offered, or the order be bent, so settle them before a release.
 - **Should a band keep its figures, offers and members when its times change?** It does. Moving Mon 6–9 to Mon 17–21 offers the evening on the morning's average, and changes what open offers and limited members have, with no mail. It could instead lose its figures, and be fixed while it's in an open offer.
 - **How far may the secretary choose within a round?** Any offer is that person's turn at limited hours, so the first in line can be given Monday and the second the only Tuesday. Withdrawing the first one's offer leaves the second's standing. Instead, people could pick their hours in order, and a withdrawal could take later offers with it.
 - **Should a disabled account stay on the list?** It does, and has to be offered a place in its turn, which it can't answer. That holds the place for 14 days, unless the secretary takes them off the list. Disabling could instead do that, or have them skipped.
@@ -22,6 +21,7 @@ The first three let a crowded band be offered, or the order be bent, so settle t
 6. Someone on the list becomes a member only by accepting an offer, and gets just the hours that it names.
 7. Only a member logs their own visits, once for each sitting, in their own hours.
 8. Only the secretary sets the bands, their limits and the head counts, and makes offers. Bands never overlap.
+9. No band has more room just after a visit is logged than just before.
 
 ### Who may see and do what
 | Who | Sees | Does |
@@ -36,7 +36,8 @@ The first three let a crowded band be offered, or the order be bent, so settle t
 - Days and times are Helsinki's, wherever the reader is.
 - A band is a stretch of one weekday, so it has one *sitting* a week. Its hours and limit can be changed, but not its day.
 - A band's average is over its last four sittings before today. A sitting with no figure is left out if nobody logged a visit that whole day, as when the sauna was closed, or if the band hadn't been added yet. Otherwise it counts as 0.
-- A band with no figure for any of those sittings can't be offered. A full membership needs room in every band.
+- A band's latest sitting, the one in the 7 days before today, is still being logged. Unless it has a head count, it's in the average only if another of the four has a figure, and its visits are above the average of those that do. No older sitting takes its place.
+- A band with no average can't be offered. A full membership needs room in every band.
 - A member is new for 28 days after getting their hours, until every sitting in the average could include them.
 - A visit can be logged or taken back from the start of its sitting until 7 days later, but not for a day before its member joined. It goes by the hours that they have as they log it.
 - A head count can be entered or changed only for one of its band's last four sittings.

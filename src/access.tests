@@ -75,8 +75,8 @@ fn set_up_users(name: Str) -> Customer {
   row = row_for(admin, name)
   _ = admin.send(Server.waiting_list.set_date(row.id, Edit.of(row.since, date("1960-01-01"))))
   proposal = Proposal { person_id: row.id, hours: :limited([band_id]) }
-  admin.send(Server.rounds.send([proposal]))
   count_heads(admin, band_id, "2027-02-21", 2)
+  admin.send(Server.rounds.send([proposal]))
 
   Customer {
     people: [user, member],
@@ -138,6 +138,7 @@ test "nobody else can tell which member came to a sitting, not even the secretar
   two_worlds.run(play, worlds => {
     admin = signed_in("admin")
     sunday = add_band(admin, :sunday, 8, 10, 1)
+    count_heads(admin, sunday, "2027-02-21", 0)
     visit = Server.visits.log(date("2027-02-28"), sunday, true)
     (aino, eino) = (old_member(admin, "aino"), old_member(admin, "eino"))
     (onni, _) = (old_member(admin, "onni"), applicant("ann"))

@@ -37,8 +37,8 @@ test "a sitting counts as the higher of its head count and its logged visits" {
       old_member(secretary, name).send(Server.visits.log(date("2027-02-28"), sunday, true))
     }
 
-    expect visitors_and_sittings(secretary, sunday) == (2, 1)
     count_heads(secretary, sunday, "2027-02-28", 1)
+    expect visitors_and_sittings(secretary, sunday) == (2, 1)
     count_heads(secretary, sunday, "2027-02-14", 0)
     count_heads(secretary, sunday, "2027-02-07", 7)
     expect visitors_and_sittings(secretary, sunday) == (9, 3)
@@ -60,6 +60,7 @@ test "an empty sitting counts as nobody, but not on a closed day or before its b
     aino.send(Server.visits.log(date("2027-02-23"), evening, true))
     wait(72h)
     aino.send(Server.visits.log(date("2027-03-02"), evening, true))
+    wait(24h * 6)  // so that neither day is still being logged
     expect visitors_and_sittings(aino, evening) == (2, 2)
     expect visitors_and_sittings(aino, morning) == (0, 1)
     expect visitors_and_sittings(aino, closed) == (0, 0)
@@ -71,12 +72,12 @@ test "at Helsinki's midnight the day's sitting enters the average, and the oldes
     secretary = signed_in("admin")
     monday = add_band(secretary, :monday, 6, 9)
     count_heads(secretary, monday, "2027-02-01", 30)
-    count_heads(secretary, monday, "2027-02-08", 4)
+    count_heads(secretary, monday, "2027-02-08", 0)
     old_member(secretary, "aino").send(Server.visits.log(date("2027-03-01"), monday, true))
     wait(12h)
-    expect visitors_and_sittings(secretary, monday) == (34, 2)
+    expect visitors_and_sittings(secretary, monday) == (30, 2)
     wait(1h)
-    expect visitors_and_sittings(secretary, monday) == (5, 2)
+    expect visitors_and_sittings(secretary, monday) == (1, 2)
   })
 }
 
@@ -269,7 +270,7 @@ test "the secretary types head counts into the sheet, beside what was logged" {
     tab.click("Head counts")
     expect tab.texts(css(".count small")).map(text => text.contains("1 logged"))
       == [false, false, false, true]
-    for (typed, average) in [("6", "3.5"), ("0", "0.5"), ("", "1")] {
+    for (typed, average) in [("6", "6"), ("0", "0.5"), ("", "?")] {
       tab.type("Sun 8–10, 14 Feb", typed)
       tab.press("tab")
       expect tab.texts(css("tbody b")) == [average]
@@ -278,7 +279,7 @@ test "the secretary types head counts into the sheet, beside what was logged" {
     tab.type("Sun 8–10, 14 Feb", "1000")
     tab.press("tab")
     expect tab.has_text(css("body"), "Enter a head count from 0 to 999.")
-    expect visitors_and_sittings(secretary, sunday) == (1, 1)
+    expect visitors_and_sittings(secretary, sunday) == (0, 0)
   })
 }
 

@@ -20,13 +20,49 @@ pub fn State.turnout(self, band_id: Str, band: Band, date: Date) -> Size? {
   if logged > 0 or (date > band.added and @had_visits(date)) { logged } else { none }
 }
 
+// The figures of the sittings in a band's average that can no longer be logged.
+fn State.settled_turnouts(self, band_id: Str, band: Band, today: Date) -> List<Size> {
+  claim result.size == @settled_sittings(band_id, band, today)
+  claim result.sum() == @settled_visitors(band_id, band, today)
+
+  dates = band.slot.day.dates_before(today, recent_weeks)
+    .filter(date => time.days_between(date, today) > days_to_log)
+  prove dates == band.settled_dates(today)
+  @turnouts(band_id, band, dates)
+}
+
+fn State.turnouts(self, band_id: Str, band: Band, dates: [Date]) -> List<Size> {
+  claim result.size == dates.count(date => @has_figure(band_id, band, date))
+  claim result.sum() == dates.sum(date => @came_to(band_id, date))
+
+  var turnouts = List<Size>()
+  for done, date in dates {
+    invariant turnouts.size == dates[..done].count(it => @has_figure(band_id, band, it))
+    invariant turnouts.sum() == dates[..done].sum(it => @came_to(band_id, it))
+
+    if @turnout(band_id, band, date) is some(turnout) { turnouts.push(turnout) }
+  }
+
+  turnouts
+}
+
+// What the latest sitting adds to a band's average, or none if it's left out. It's still being
+// logged, so without a head count it may raise an average, but never lower one or make one.
+pub fn State.latest_turnout(self, band_id: Str, band: Band, today: Date) -> Size? {
+  claim result == @latest_figure(band_id, band, today)
+
+  date = try band.slot.day.dates_before(today, 1).first()
+  turnout = try @turnout(band_id, band, date)
+  if @head_counts.has((band_id, date)) { return turnout }
+  others = @settled_turnouts(band_id, band, today)
+  if not others.is_empty() and turnout * others.size > others.sum() { turnout } else { none }
+}
+
 pub fn State.crowd(self, band_id: Str, band: Band, today: Date) -> Crowd {
   claim @has_crowd(band_id, band, today, result)
 
-  dates = band.slot.day.dates_before(today, recent_weeks)
-  turnouts = dates.filter_map(date => @turnout(band_id, band, date))
-  prove turnouts.size == dates.count(date => @has_figure(band_id, band, date))
-  prove turnouts.sum() == dates.sum(date => @came_to(band_id, date))
+  var turnouts = @settled_turnouts(band_id, band, today)
+  if @latest_turnout(band_id, band, today) is some(latest) { turnouts.push(latest) }
   Crowd {
     limit: band.limit,
     visitors: turnouts.sum(),

@@ -18,9 +18,19 @@ fn offers_keep_limits(before: State, after: State, today: Date) -> Bool {
 fn State.is_within_limit(self, band_id: Str, band: Band, today: Date) -> Bool {
   claim result == @keeps_limit(band_id, band, today)
 
-  dates = band.slot.day.dates_before(today, 4)
-  visitors = dates.sum(date => @came_to(band_id, date))
-  sittings = dates.count(date => @has_figure(band_id, band, date))
+  dates = band.slot.day.dates_before(today, 4).filter(date => time.days_between(date, today) > 7)
+  var visitors = dates.sum(date => @heads_at(band_id, date))
+  var sittings = dates.count(date => @is_counted(band_id, band, date))
+  prove visitors == @settled_visitors(band_id, band, today)
+  prove sittings == @settled_sittings(band_id, band, today)
+  if band.slot.day.dates_before(today, 1).first() is some(latest) {
+    came = @heads_at(band_id, latest)
+    if @head_counts.has((band_id, latest)) or (sittings > 0 and came * sittings > visitors) {
+      visitors += came
+      sittings += 1
+    }
+  }
+
   new_members = @memberships.all().values().count(it => it.holds_place(band_id, today))
   open_offers = @offers.all().values().count(it => it.is_binding() and it.hours.includes(band_id))
   prove visitors == @recent_visitors(band_id, band, today)
@@ -30,12 +40,15 @@ fn State.is_within_limit(self, band_id: Str, band: Band, today: Date) -> Bool {
   sittings > 0 and visitors <= (band.limit - new_members - open_offers) * sittings
 }
 
-fn State.came_to(self, band_id: Str, date: Date) -> Int {
+fn State.heads_at(self, band_id: Str, date: Date) -> Int {
+  claim result == @came_to(band_id, date)
+
   max(@visits.count_under((date, band_id)), @head_counts.get((band_id, date)) else 0)
 }
 
-// A sitting that nobody came to counts if the band was there, and the sauna was open that day.
-fn State.has_figure(self, band_id: Str, band: Band, date: Date) -> Bool {
+fn State.is_counted(self, band_id: Str, band: Band, date: Date) -> Bool {
+  claim result == @has_figure(band_id, band, date)
+
   @head_counts.has((band_id, date))
     or @visits.count_under((date, band_id)) > 0
     or (band.added < date and @visits.count_under(date) > 0)
@@ -56,11 +69,44 @@ spec fn State.keeps_limit(self, band_id: Str, band: Band, today: Date) -> Bool {
 }
 
 spec fn State.recent_visitors(self, band_id: Str, band: Band, today: Date) -> Int {
-  band.slot.day.dates_in_weeks_before(today, 4).sum(date => @came_to(band_id, date))
+  @settled_visitors(band_id, band, today) + (@latest_figure(band_id, band, today) else 0)
 }
 
 spec fn State.recent_sittings(self, band_id: Str, band: Band, today: Date) -> Int {
-  band.slot.day.dates_in_weeks_before(today, 4).count(date => @has_figure(band_id, band, date))
+  latest = if @latest_figure(band_id, band, today) is none { 0 } else { 1 }
+  @settled_sittings(band_id, band, today) + latest
+}
+
+// The sitting in the past 7 days counts if it has a head count, or is above the others' average.
+spec fn State.latest_figure(self, band_id: Str, band: Band, today: Date) -> Int? {
+  date = try band.slot.day.dates_in_weeks_before(today, 1).first()
+  (came, others) = (@came_to(band_id, date), @settled_sittings(band_id, band, today))
+  is_above = others > 0 and came * others > @settled_visitors(band_id, band, today)
+  if is_above or @head_counts.row((band_id, date)) is not none { came } else { none }
+}
+
+spec fn State.settled_visitors(self, band_id: Str, band: Band, today: Date) -> Int {
+  band.settled_dates(today).sum(date => @came_to(band_id, date))
+}
+
+spec fn State.settled_sittings(self, band_id: Str, band: Band, today: Date) -> Int {
+  band.settled_dates(today).count(date => @has_figure(band_id, band, date))
+}
+
+// The other three of its last four sittings.
+spec fn Band.settled_dates(self, today: Date) -> List<Date> {
+  @slot.day.dates_in_weeks_before(today, 4).filter(date => time.days_between(date, today) > 7)
+}
+
+spec fn State.came_to(self, band_id: Str, date: Date) -> Int {
+  max(@visits.count_in(:under((date, band_id))), @head_counts.row((band_id, date)) else 0)
+}
+
+// A sitting that nobody came to counts if the band was there, and the sauna was open that day.
+spec fn State.has_figure(self, band_id: Str, band: Band, date: Date) -> Bool {
+  @head_counts.row((band_id, date)) is not none
+    or @came_to(band_id, date) > 0
+    or (band.added < date and @visits.count_in(:under(date)) > 0)
 }
 
 spec fn State.new_members_in(self, band_id: Str, today: Date) -> Int {

@@ -36,17 +36,14 @@ pub fn State.set_own_visit(edit self, tx: saved_state.Tx, date: Date, band_id: S
   // A visit can only show that the sauna is fuller than it seemed, so it makes room in no band.
   spec today = clock.today(tx.now)
   proved require time.days_between(date, today) <= 7
-  claim if came {
-    every (id, band) in @bands.entries() {
-      @crowd(id, band, today).room() <= (old self).crowd(id, band, today).room()
-    }
-  }
+  claim if came { @has_no_more_room_than(old self, today) }
 
   key: VisitKey = (date, band_id, tx.user_id)
   if not came {
     @visits.remove(key)
   } else if not @visits.has(key) {
     @visits.insert(key, Visit { logged_at: tx.now })
+    proof visit_makes_no_room(old self, self, key, today)
   }
 }
 

@@ -7,6 +7,7 @@ part offer_rules
 part round_proof
 part rules
 part turns
+part visit_proof
 
 import time { Date }
 import server/backend { User }

@@ -273,14 +273,29 @@ test "the limit goes by the higher of visits and head count, over the last four 
 }
 
 test "a band with no figure has no room, and an empty sitting is a figure if the sauna was open" {
-  (was_open, added) = (each(true, false), each(7, 8))
+  (was_open, added) = (each(true, false), each(14, 15))
   has_room = evening_has_room(club => {
     club.head_counts.remove(("evening", days_ago(7)))
     club.bands.put("evening", Band { ..band_at(17, 20), added: days_ago(added) })
-    if was_open { add_visit(edit club, "morning", "eino", date: days_ago(7)) }
+    if was_open { add_visit(edit club, "morning", "eino", date: days_ago(14)) }
   })
 
-  expect has_room == (was_open and added == 8)
+  expect has_room == (was_open and added == 15)
+}
+
+test "without a head count, the latest sitting can take room away but can't make any" {
+  (earlier, visitors) = (each(none, some(2), some(3)), each(0..4))
+  has_room = evening_has_room(club => {
+    club.bands.put("evening", Band { ..band_at(17, 20), added: days_ago(99) })
+    club.head_counts.remove(("evening", days_ago(7)))
+    if earlier is some(heads) { club.head_counts.put(("evening", days_ago(14)), heads) }
+    add_visit(edit club, "morning", "eino", date: days_ago(7))
+    for member in 0..visitors {
+      add_visit(edit club, "evening", "{member}", date: days_ago(7))
+    }
+  })
+
+  expect has_room == (earlier == 2 and visitors <= 2)
 }
 
 test "offers go to those who have waited longest" {
