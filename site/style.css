@@ -112,7 +112,7 @@ form.card:not(.short-form) { max-width: none }
 .history .capacity { inset-inline: -.125rem; background: none }
 .history .bar { width: min(76%, 5rem); margin-inline: auto; border-radius: 4px 4px 0 0 }
 .history .bar b { position: absolute; z-index: 2; inset: auto 0 100%; width: fit-content; margin: 0 auto .15rem; font-size: .85rem; background: var(--card) }
-.history .is-older .bar { background: var(--input) }
+.history .is-left-out .bar { background: var(--input) }
 .history .times { color: var(--muted-foreground) }
 @media (max-width: 48rem) { .history li:nth-last-child(n + 9) { display: none } }
 

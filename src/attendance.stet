@@ -26,21 +26,26 @@ export query quietest(user: User, db: State, now: Now) -> List<BandCrowd> {
 // `turnout` is none if it isn't known.
 pub data PastSitting { key date: Date, turnout: Int?, is_in_average: Bool }
 
-// The oldest sitting comes first.
-pub data History { band: BandCrowd, sittings: List<PastSitting> }
+// The oldest sitting comes first. `left_out` is the latest one's date, if it isn't in the average.
+pub data History { band: BandCrowd, sittings: List<PastSitting>, left_out: Date? }
 
 const weeks_of_history = 12
 
 export query history(_: User, db: State, now: Now, id: Text) -> History {
   (band, today) = (bands.find(db, id), clock.today(now))
   recent = band.slot.day.dates_before(today, recent_weeks)
+  left_out = if db.latest_turnout(id, band, today) is none { recent.last() } else { none }
   sittings = band.slot.day.dates_before(today, weeks_of_history).map(date => PastSitting {
     date,
     turnout: db.turnout(id, band, date),
-    is_in_average: recent.has(date),
+    is_in_average: recent.has(date) and left_out != date,
   })
 
-  History { band: BandCrowd { id, slot: band.slot, crowd: db.crowd(id, band, today) }, sittings }
+  History {
+    band: BandCrowd { id, slot: band.slot, crowd: db.crowd(id, band, today) },
+    sittings,
+    left_out,
+  }
 }
 
 pub data CountedSitting { date: Date, logged: Int, head_count: HeadCount? }

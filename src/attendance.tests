@@ -253,11 +253,34 @@ test "a band's own screen has its past sittings, and the sum behind its room" {
     tab = joined("ann").open_tab("/week/{tuesday}")
     expect tab.texts(css(".history .times")) == ["2 Feb", "9 Feb", "16 Feb", "23 Feb", "2 Mar"]
     expect tab.texts(css(".history b")) == ["20", "4", "–", "7", "–"]
-    expect tab.count(css(".history .is-older")) == 1
+    expect tab.texts(css(".history .is-left-out .times")) == ["2 Feb", "2 Mar"]
     expect tab.attribute(css(".history li:nth-child(4) .bar"), "style")?.contains("35%") == true
     expect tab.attribute(css(".history li:first-child .capacity"), "style")?.contains("50%") == true
     expect tab.texts(css(".stats dd")) == ["10", "5.5", "over 2 sittings", "1", "0", "3"]
     expect not tab.is_visible("Change")
+  })
+}
+
+test "a band's own screen says that its latest sitting is left out, for just as long as it is" {
+  play(() => {
+    secretary = signed_in("admin")
+    evening = counted_evening(secretary, limit: 10, heads: 1)
+    _ = log_visits(secretary, evening, "2027-03-07", 1)
+    tab = joined("ann").open_tab("/week/{evening}")
+    expect tab.is_visible("Sun 7 Mar is still being logged, and is left out of the average.")
+    expect tab.texts(css(".history b")) == ["1", "1", "1", "1"]
+    expect tab.texts(css(".history .is-left-out .times")) == ["7 Mar"]
+    expect tab.is_visible("over 3 sittings")
+
+    if each(true, false) {
+      count_heads(secretary, evening, "2027-03-07", 0)
+    } else {
+      old_member(secretary, "aino").send(Server.visits.log(date("2027-03-07"), evening, true))
+    }
+
+    tab.reload()
+    expect tab.is_visible("over 4 sittings") and tab.count(css(".history .is-left-out")) == 0
+    expect not tab.has_text(css("main"), "still being logged")
   })
 }
 

@@ -31,6 +31,9 @@ view BandScreen(id: Text) at "/week/{id}" in Shell {
       </p>
     </hgroup>
     <HistoryChart sittings={@history.sittings} limit={@band.crowd.limit}/>
+    if @history.left_out is some(date) {
+      <p class="muted">"{dates.with_weekday(date)} is still being logged, and is left out of the average."</p>
+    }
   </div>
 }
 
@@ -57,7 +60,7 @@ view HistoryChart(sittings: List<PastSitting>, limit: Int) {
   <ol class="history">
     for sitting in sittings[@first..] {
       turnout = sitting.turnout else 0
-      <li class.is-older={not sitting.is_in_average} class.is-full={turnout >= limit}>
+      <li class.is-left-out={not sitting.is_in_average} class.is-full={turnout >= limit}>
         <div class="plot">
           <div class="capacity" style.height="{percent(F64(limit), @scale)}%"></div>
           <div class="bar average" style.height="{percent(F64(turnout), @scale)}%">
