@@ -1,7 +1,13 @@
 import test_tabs { css }
-import server/scenarios { TestClient, anonymous }
+import server/scenarios { TestClient, anonymous, wait }
 import ./account { joined, signed_in }
+import ./attendance { average_and_room, count_heads, log_visits, offer_ann }
 import ./main { play }
+import ./offers { newest_offer }
+import ./rounds { small_club }
+import ./waiting { applicant }
+import ./visits
+import ./register
 
 with scenarios, test_tabs
 
@@ -91,5 +97,88 @@ test "only the secretary adds bands, and a visitor can't see them" {
     expect ann.send(Server.bands.add([:monday], at_hour(6), at_hour(9), 12)) fails e
       and e.kind is :forbidden
     expect anonymous().send(Server.bands.list()) fails e and e.kind is :signed_out
+  })
+}
+
+// ## New times
+
+// Returns "saved", or why the change was refused.
+pub fn change_band(
+  secretary: TestClient,
+  id: Str,
+  from: Int,
+  until: Int,
+  limit: Limit = 10,
+) -> Text {
+  band = secretary.send(Server.bands.list()).first_where(it => it.id == id) else never
+  saved = Terms {
+    from: week.time_at(band.slot.from),
+    until: week.time_at(band.slot.until),
+    limit: band.limit,
+  }
+
+  change = Edit.of(saved, Terms { from: at_hour(from), until: at_hour(until), limit })
+  _ = secretary.send(Server.bands.update(id, change)) catch refusal { return refusal.message }
+  "saved"
+}
+
+test "a band that's shortened keeps its figures, and one that's moved loses them" {
+  play(() => {
+    (secretary, _) = (signed_in("admin"), applicant("ann"))
+    monday = add_band(secretary, :monday, 6, 9)
+    for day in ["2027-02-15", "2027-02-22"] { count_heads(secretary, monday, day, 2) }
+    expect change_band(secretary, monday, 7, 9) == "saved"
+    expect average_and_room(secretary, monday) == (some(2.0), 8)
+
+    expect change_band(secretary, monday, 17, 21) == "saved"
+    expect average_and_room(secretary, monday) == (none, 0)
+    expect offer_ann(secretary, :limited([monday])) == "Mon 17–21 has no attendance figures yet."
+    expect offer_ann(secretary, :full) == "Mon 17–21 has no attendance figures yet."
+    count_heads(secretary, monday, "2027-02-22", 9)
+    expect average_and_room(secretary, monday) == (some(9.0), 1)
+  })
+}
+
+test "visits from before a band gained hours no longer count, but stay in the logbooks" {
+  play(() => {
+    secretary = signed_in("admin")
+    tuesday = add_band(secretary, :tuesday, 6, 9)
+    wait(24h)
+    members = log_visits(secretary, tuesday, "2027-03-02", 5)
+    wait(24h * 8)
+    expect average_and_room(secretary, tuesday) == (some(5.0), 5)
+
+    expect change_band(secretary, tuesday, 6, 10) == "saved"
+    expect average_and_room(secretary, tuesday) == (none, 0)
+    count_heads(secretary, tuesday, "2027-03-02", 3)
+    expect average_and_room(secretary, tuesday) == (some(3.0), 7)
+    expect secretary.send(Server.attendance.count_sheet())[0].sittings.all(it => it.logged == 0)
+    for member in members { expect member.send(Server.visits.logbook()).visit_count == 1 }
+  })
+}
+
+test "a band's times wait for the answer to an offer of it, and its members then keep it" {
+  play(() => {
+    club = small_club()
+    expect club.offer([club.limited("ann", club.monday)]) == "sent"
+    expect change_band(club.secretary, club.monday, 7, 9, limit: 12)
+      == "That band is in an open offer, so its times can't be changed. Wait for the answer, or withdraw the offer."
+    expect labels(club.secretary)[0] == "Mon 6–9"
+      and club.secretary.send(Server.bands.list())[0].limit == 10
+    expect change_band(club.secretary, club.monday, 6, 9, limit: 12) == "saved"
+    expect club.room() == (3, 1)
+
+    club.ann.send(Server.offers.accept(newest_offer(club.ann)))
+    expect change_band(club.secretary, club.monday, 17, 21, limit: 12) == "saved"
+    expect club.ann.send(Server.register.mine())?.hours == "Mon 17–21"
+  })
+}
+
+test "an offer of a full membership, or of another band, doesn't hold a band's times" {
+  play(() => {
+    club = small_club()
+    expect club.offer([club.full("ann"), club.limited("bo", club.monday)]) == "sent"
+    expect change_band(club.secretary, club.tuesday, 6, 9) == "saved"
+    club.ann.send(Server.offers.accept(newest_offer(club.ann)))
   })
 }
