@@ -4,7 +4,7 @@ import ../share/crowd { Crowd }
 import ../share/hours { Hours }
 import ../share/round { Proposal }
 import ./account { joined, signed_in }
-import ./bands { add_band }
+import ./bands { add_band, change_band }
 import ./main { play }
 import ./register { old_member }
 import ./waiting { applicant }
@@ -198,6 +198,119 @@ test "the latest sitting makes no average by itself, until it has a head count" 
     count_heads(secretary, morning, "2027-03-07", 2)
     expect average_and_room(secretary, morning) == (some(3.0), 7)
   })
+}
+
+// ## Some weeks of one band
+// Things happen in any order, and the band's average is compared with a guest book that's kept by
+// hand. Days are counted from Monday 1 March, when the band is added.
+
+table Times | from: Int | until: Int {
+  usual     | 6         | 9
+  shorter   | 7         | 9
+  longer    | 6         | 10
+  earlier   | 5         | 8
+  elsewhere | 2         | 4
+}
+
+fn Times.has(self, hour: Int) -> Bool { @from <= hour < @until }
+
+type Few = Int where 0 <= it <= 3
+
+type Event =
+  | visits(members: Few, is_a_week_ago: Bool)
+  | visit_to_other_band
+  | head_count(weeks_ago: Few, heads: Few?)
+  | new_times(Times)
+  | pass_days(Few)
+  | pass_a_week
+
+data GuestBook {
+  today: Int = 0,
+  times: Times = :usual,
+  gained_hours: Int? = none,
+  logged: Map<Int, Int> = Map(),
+  head_counts: Map<Int, HeadCount> = Map(),
+  open_days: Set<Int> = Set(),
+}
+
+fn GuestBook.latest_sitting(self) -> Int { (@today - 1).floor_div(7) * 7 }
+
+fn GuestBook.figure(self, day: Int) -> Int? {
+  if @gained_hours is some(changed) and day <= changed { return @head_counts.get(day) }
+  logged = @logged.get(day) else 0
+  if @head_counts.get(day) is some(heads) { return max(heads, logged) }
+  if logged > 0 or (day > 0 and @open_days.has(day)) { logged } else { none }
+}
+
+fn GuestBook.visitors_and_sittings(self) -> (Int, Int) {
+  latest = @latest_sitting()
+  var figures = [7, 14, 21].filter_map(days => @figure(latest - days))
+  if @figure(latest) is some(figure) {
+    is_above = not figures.is_empty() and F64(figure) > F64(figures.sum()) / F64(figures.size)
+    if is_above or @head_counts.has(latest) { figures.push(figure) }
+  }
+
+  (figures.sum(), figures.size)
+}
+
+fn date_of(day: Int) -> Date { date("2027-03-01").plus_days(day) else never }
+
+test "whatever happens to a band, its average is of its present hours, and no visit makes room" (
+  events: [Event; 24],
+) {
+  set_time_limit(5m)
+  play(() => {
+    secretary = signed_in("admin")
+    (band, other) = (add_band(secretary, :monday, 6, 9), add_band(secretary, :monday, 10, 11))
+    for i in 0..3 { _ = old_member(secretary, "member{i}") }
+    var book = GuestBook {}, room = 0
+    for event in events {
+      play_event(edit book, event, band, other)
+      found = crowd_in(signed_in("admin"), band)
+      expect (Int(found.visitors), Int(found.sittings)) == book.visitors_and_sittings()
+      if event is :visits(_, _) | :visit_to_other_band { expect found.room() <= room }
+      room = found.room()
+    }
+  })
+}
+
+// Everyone signs in each time, since a session doesn't last for months.
+fn play_event(edit book: GuestBook, event: Event, band: Str, other: Str) {
+  monday = book.today / 7 * 7
+  match event {
+    :visits(members, is_a_week_ago) => for i in 0..members {
+      day = if is_a_week_ago { book.latest_sitting() } else { monday }
+      signed_in("member{i}").send(Server.visits.log(date_of(day), band, true))
+      book.logged[day] = max(book.logged.get(day) else 0, i + 1)
+      book.open_days.add(day)
+    }
+    :visit_to_other_band => {
+      signed_in("member0").send(Server.visits.log(date_of(monday), other, true))
+      book.open_days.add(monday)
+    }
+    :head_count(weeks_ago, heads) => {
+      day = book.latest_sitting() - weeks_ago * 7
+      change = Edit.of(book.head_counts.get(day), heads.map(it => HeadCount(it)))
+      _ = signed_in("admin").send(Server.attendance.set_head_count(band, date_of(day), change))
+      _ = book.head_counts.swap_remove(day)
+      if heads is some(count) { book.head_counts[day] = count }
+    }
+    :new_times(times) => {
+      expect change_band(signed_in("admin"), band, times.from, times.until) == "saved"
+      if any hour in times.from..times.until { not book.times.has(hour) } {
+        (book.gained_hours, book.head_counts) = (book.today, Map())
+      }
+
+      book.times = times
+    }
+    :pass_days(days) => pass_days(edit book, days)
+    :pass_a_week => pass_days(edit book, 7)
+  }
+}
+
+fn pass_days(edit book: GuestBook, days: Int) {
+  wait(24h * days)
+  book.today += days
 }
 
 // ## Through the page

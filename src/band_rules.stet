@@ -42,6 +42,19 @@ fn needed_bands_stay(before: State, after: State) -> Bool {
   })
 }
 
+// From the change that makes an offer to the one that accepts it, its bands keep their times.
+fn offered_times_stay(before: State, after: State) -> Bool {
+  after.bands.all_changes(before.bands, (id, old_band, new_band) => {
+    if old_band?.slot == new_band?.slot or old_band is none { return true }
+    after.offers.all().to_list().all(((offer_id, offer)) => {
+      is_just_accepted = offer.status is :accepted and before.offers.get(offer_id) != some(offer)
+      not ((offer.is_binding() or is_just_accepted)
+        and offer.hours is :limited(ids)
+        and ids.has(id))
+    })
+  })
+}
+
 fn only_recent_counts(before: State, after: State, today: Date) -> Bool {
   after.head_counts.all_changes(before.head_counts, (key, _, count) => {
     (band_id, date) = key

@@ -36,6 +36,12 @@ pub State is saved_state.Stored {
     )
     proved require kept_needed
 
+    kept_times = tx.keeps_rule(
+      "limited hours are accepted only at the times that were offered",
+      offered_times_stay(before, after),
+    )
+    proved require kept_times
+
     kept_counts = tx.keeps_rule(
       "a head count is for one of its band's last four sittings",
       only_recent_counts(before, after, today),

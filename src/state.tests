@@ -96,6 +96,27 @@ test "a band isn't removed while it's in an open offer, or is all that a member 
   expect if is_offered or is_only_band { broken.contains("needs it") } else { broken == "" }
 }
 
+test "a band keeps its times while an offer of it could be accepted, or is being accepted" {
+  var before = sample_state()
+  status = each(Status.unanswered, Status.accepted, Status.declined, Status.lapsed)
+  hours = each(Hours.limited(["evening", "morning"]), Hours.limited(["evening"]), Hours.full)
+  before.offers.put("first", Offer {
+    ..offer_to("ann", hours, status),
+    answer_by: days_ago(each(0, 1)),
+  })
+
+  expect broken_in(before, "secretary", club => club.bands.put("morning", band_at(6, 9, 50))) == ""
+
+  rule = "the times that were offered"
+  broken = broken_in(before, "secretary", club => club.bands.put("morning", band_at(7, 9)))
+  is_held = status is :unanswered and hours is :limited(ids) and ids.has("morning")
+  expect if is_held { broken.contains(rule) } else { broken == "" }
+  expect broken_by("secretary", club => {
+    answer(edit club, :accepted)
+    club.bands.put("morning", band_at(7, 9))
+  }).contains(rule)
+}
+
 test "a head count is for one of its band's last four sittings" {
   expect broken_by("secretary", club => club.head_counts.put(("morning", days_ago(28)), 5)) == ""
   (band_id, days) = each(("morning", 0), ("morning", 8), ("morning", 35), ("gone", 7))
