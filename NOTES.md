@@ -22,6 +22,7 @@ The first two let a crowded band be offered, or the order be bent, so settle the
 7. Only a member logs their own visits, once for each sitting, in their own hours.
 8. Only the secretary sets the bands, their limits and the head counts, and makes offers. Bands never overlap.
 9. No band has more room just after a visit is logged than just before.
+10. Limited hours are accepted only at the times that were offered.
 
 ### Who may see and do what
 | Who | Sees | Does |
@@ -34,7 +35,7 @@ The first two let a crowded band be offered, or the order be bent, so settle the
 
 ## Other rules
 - Days and times are Helsinki's, wherever the reader is.
-- A band is a stretch of one weekday, so it has one *sitting* a week. Its hours and limit can be changed, but not its day.
+- A band is a stretch of one weekday, so it has one *sitting* a week. Its limit can always be changed, and its day never. Its times can be changed unless it's in an open offer of limited hours.
 - A band's average is over its last four sittings before today. A sitting with no figure is left out if nobody logged a visit that whole day, as when the sauna was closed, or if the band hadn't been added yet. Otherwise it counts as 0.
 - A band's latest sitting, the one in the 7 days before today, is still being logged. Unless it has a head count, it's in the average only if another of the four has a figure, and its visits are above the average of those that do. No older sitting takes its place.
 - A band with no average can't be offered. A full membership needs room in every band.
@@ -42,7 +43,7 @@ The first two let a crowded band be offered, or the order be bent, so settle the
 - A visit can be logged or taken back from the start of its sitting until 7 days later, but not for a day before its member joined. It goes by the hours that they have as they log it.
 - A head count can be entered or changed only for one of its band's last four sittings.
 - An offer is open through the 14th day after it's made. It's honored even if the band has filled up since.
-- If the server's clock is set back, a lapsed offer stays lapsed if a round has been sent or a band removed since, or its person has left the list. Otherwise it's open again.
+- If the server's clock is set back, a lapsed offer stays lapsed if a round has been sent or a band removed or given new times since, or its person has left the list. Otherwise it's open again.
 - Each offer is mailed to its person, along with a new invitation if they still have no password, unless their role is as high as the sender's. An invitation lasts 16 days, so it outlasts the offer.
 - No round is sent while a mail setting is missing or wrong. An offer's letter is tried until it goes or the offer closes. An invitation is tried for three days, and after that "Forgot your password?" sends another.
 - Hours that someone declined or left unanswered aren't offered to them again until 8 weeks after that offer, so that the people behind them get a turn. A full membership and limited hours are counted apart.

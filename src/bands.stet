@@ -66,10 +66,25 @@ fn Terms.new(band: Band) -> Terms {
   }
 }
 
-export mutation update(_: Staff, edit db: State, id: Text, change: Edit<Terms>) -> Terms {
+export mutation update(
+  _: Staff,
+  edit db: State,
+  edit tx: Tx,
+  id: Text,
+  change: Edit<Terms>,
+) -> Terms {
   band = find(db, id)
   Terms { from, until, limit } = change.over(Terms(band))
   changed = Band { ..band, slot: free_slot(db, id, band.slot.day, from, until), limit }
+  if changed.slot != band.slot {
+    db.save_lapses(clock.today(tx.now))
+    if is_offered(db, id) {
+      fail calls.invalid(
+        "That band is in an open offer, so its times can't be changed. Wait for the answer, or withdraw the offer."
+      )
+    }
+  }
+
   db.bands.put(id, changed)
   Terms(changed)
 }
@@ -83,6 +98,16 @@ export mutation remove(_: Staff, edit db: State, edit tx: Tx, seen: Seen<ListedB
   check_not_needed(db, id)
   db.bands.remove(id)
   for key in db.head_counts.all().under(id).keys() { db.head_counts.remove(key) }
+}
+
+// Whether it's in an offer of limited hours that hasn't been saved as closed.
+fn is_offered(db: State, band_id: Str) -> Bool {
+  claim result == any (_, offer) in db.offers.entries() {
+    offer.status is :unanswered and offer.hours is :limited(ids) and ids.has(band_id)
+  }
+
+  unanswered = db.offers.all_by(it => it.unanswered).values()
+  unanswered.any(offer => offer.hours is :limited(ids) and ids.has(band_id))
 }
 
 fn check_not_needed(db: State, band_id: Str) {
@@ -100,8 +125,7 @@ fn check_not_needed(db: State, band_id: Str) {
     }
   }
 
-  unanswered = db.offers.all_by(it => it.unanswered).values()
-  if unanswered.any(offer => offer.hours is :limited(ids) and ids.has(band_id)) {
+  if is_offered(db, band_id) {
     fail calls.invalid("That band is in an open offer. Wait for the answer, or withdraw the offer.")
   }
 

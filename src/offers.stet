@@ -10,7 +10,7 @@ import ./state { Membership, Offer, State }
 
 pub type Outcome = state.Outcome
 
-// What someone is saying yes or no to. `hours` is in words, so it changes if a band's times do.
+// What someone is saying yes or no to. `hours` is in words.
 pub data Terms { id: Text, kind: Kind, hours: Text }
 
 // If it's declined or lapses, the same hours aren't offered again before `next_turn`.

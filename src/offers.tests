@@ -4,7 +4,7 @@ import test_tabs { css }
 import server/scenarios { TestClient, kill, move_clock, start, wait }
 import ./account { signed_in }
 import ./attendance { crowd_in }
-import ./bands { at_hour }
+import ./bands { change_band }
 import ./main { play }
 import ./rounds { small_club }
 import ./waiting { position_of }
@@ -162,14 +162,20 @@ test "an offer can't be accepted once it has lapsed, but its person keeps their 
   })
 }
 
-type Sequel = given_to_bo | offered_other_hours | left_list | became_full_member | band_removed
+type Sequel =
+  | given_to_bo
+  | offered_other_hours
+  | left_list
+  | became_full_member
+  | band_removed
+  | band_moved
 
 test "a lapsed offer that the club has moved on from stays lapsed if the clock is set back" {
   play(() => {
     club = small_club()
     expect club.offer([club.limited("ann", club.monday)]) == "sent"
     lapsed = newest_offer(club.ann)
-    sequel = Sequel.all[each(0..5)]
+    sequel = Sequel.all[each(0..6)]
     wait(48h)
     if sequel is :became_full_member { expect club.offer([club.full("ann")]) == "sent" }
 
@@ -186,6 +192,9 @@ test "a lapsed offer that the club has moved on from stays lapsed if the clock i
       :band_removed => club.secretary.send(
         Server.bands.remove(Seen.of(club.secretary.send(Server.bands.list())[0]))
       )
+      :band_moved => {
+        expect change_band(club.secretary, club.monday, 17, 21) == "saved"
+      }
     }
 
     move_clock(-1h)
@@ -195,17 +204,15 @@ test "a lapsed offer that the club has moved on from stays lapsed if the clock i
   })
 }
 
-test "an offer stands if its band fills up, but has to be read again if its times change" {
+test "an offer stands if its band fills up, but isn't accepted for hours that it doesn't name" {
   play(() => {
     club = small_club()
     expect club.offer([club.limited("ann", club.monday)]) == "sent"
     as_first_read = newest_offer(club.ann)
-    was = bands.Terms { from: at_hour(6), until: at_hour(9), limit: 10 }
-    earlier = bands.Terms { ..was, until: at_hour(7), limit: 1 }
-    _ = club.secretary.send(Server.bands.update(club.monday, Edit.of(was, earlier)))
-    expect club.ann.send(Server.offers.accept(as_first_read)) fails e
-      and e.code == "changed_elsewhere"
-    club.ann.send(Server.offers.accept(newest_offer(club.ann)))
+    expect change_band(club.secretary, club.monday, 6, 9, limit: 1) == "saved"
+    misread = Seen.of(Terms { ..as_first_read.value, hours: "Mon 6–7" })
+    expect club.ann.send(Server.offers.accept(misread)) fails e and e.code == "changed_elsewhere"
+    club.ann.send(Server.offers.accept(as_first_read))
   })
 }
 
