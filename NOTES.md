@@ -1,8 +1,7 @@
 # Notes
 
 ## Open questions
-The first two let a crowded band be offered, or the order be bent, so settle them before a release.
-- **Should a band keep its figures, offers and members when its times change?** It does. Moving Mon 6–9 to Mon 17–21 offers the evening on the morning's average, and changes what open offers and limited members have, with no mail. It could instead lose its figures, and be fixed while it's in an open offer.
+The first lets the order be bent, so settle it before a release.
 - **How far may the secretary choose within a round?** Any offer is that person's turn at limited hours, so the first in line can be given Monday and the second the only Tuesday. Withdrawing the first one's offer leaves the second's standing. Instead, people could pick their hours in order, and a withdrawal could take later offers with it.
 - **Should a disabled account stay on the list?** It does, and has to be offered a place in its turn, which it can't answer. That holds the place for 14 days, unless the secretary takes them off the list. Disabling could instead do that, or have them skipped.
 - **Should strangers be able to join the list?** Anyone with an email address can, once for each address, and the list shows only the name that they chose. The secretary could approve newcomers instead.
@@ -23,6 +22,7 @@ The first two let a crowded band be offered, or the order be bent, so settle the
 8. Only the secretary sets the bands, their limits and the head counts, and makes offers. Bands never overlap.
 9. No band has more room just after a visit is logged than just before.
 10. Limited hours are accepted only at the times that were offered.
+11. No new offer rests on anything that was logged or entered before its band gained hours.
 
 ### Who may see and do what
 | Who | Sees | Does |
@@ -36,6 +36,9 @@ The first two let a crowded band be offered, or the order be bent, so settle the
 ## Other rules
 - Days and times are Helsinki's, wherever the reader is.
 - A band is a stretch of one weekday, so it has one *sitting* a week. Its limit can always be changed, and its day never. Its times can be changed unless it's in an open offer of limited hours.
+- A band whose new times include a minute that the old ones didn't starts afresh. Its sittings up to and including that day lose their figures, and only a head count that's entered afterwards gives one a figure again. Visits to them stay in their members' logbooks, and still show other bands that the sauna was open. A band that's only shortened keeps its figures.
+- If the server's clock has been set back since someone logged a later day, a band that starts afresh loses its sittings through that day too.
+- Limited members keep a band at its new times. So do the wishes that name it, and the 8 weeks' wait of anyone who turned it down.
 - A band's average is over its last four sittings before today. A sitting with no figure is left out if nobody logged a visit that whole day, as when the sauna was closed, or if the band hadn't been added yet. Otherwise it counts as 0.
 - A band's latest sitting, the one in the 7 days before today, is still being logged. Unless it has a head count, it's in the average only if another of the four has a figure, and its visits are above the average of those that do. No older sitting takes its place.
 - A band with no average can't be offered. A full membership needs room in every band.

@@ -73,6 +73,11 @@ pub fn Slot.overlaps(self, other: Slot) -> Bool {
   @day == other.day and @from < other.until and other.from < @until
 }
 
+// Whether it includes every minute that `other` does.
+pub fn Slot.covers(self, other: Slot) -> Bool {
+  @day == other.day and @from <= other.from and other.until <= @until
+}
+
 // Sorting by this puts slots in the order of the week.
 pub fn Slot.order(self) -> Int { Int(@day) * minutes_in_day + @from }
 

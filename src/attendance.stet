@@ -52,17 +52,17 @@ pub data CountedSitting { date: Date, logged: Int, head_count: HeadCount? }
 pub data CountRow { key id: Text, label: Text, crowd: Crowd, sittings: List<CountedSitting> }
 pub CountRow is fields.Fields
 
-// The sittings in each band's average, oldest first.
+// Each band's last four sittings, oldest first.
 export query count_sheet(_: Staff, db: State, now: Now) -> List<CountRow> {
-  db.crowds(clock.today(now)).map(band => {
-    sittings = band.slot.day.dates_before(clock.today(now), recent_weeks)
-      .map(date => CountedSitting {
-        date,
-        logged: db.visits_to(date, band.id),
-        head_count: db.head_counts.get((band.id, date)),
-      })
+  today = clock.today(now)
+  db.timetable().map(((id, band)) => {
+    sittings = band.slot.day.dates_before(today, recent_weeks).map(date => CountedSitting {
+      date,
+      logged: db.logged_for(id, band, date),
+      head_count: db.head_counts.get((id, date)),
+    })
 
-    CountRow { id: band.id, label: band.slot.label(), crowd: band.crowd, sittings }
+    CountRow { id, label: band.slot.label(), crowd: db.crowd(id, band, today), sittings }
   })
 }
 

@@ -55,10 +55,56 @@ fn offered_times_stay(before: State, after: State) -> Bool {
   })
 }
 
+fn Band.has_gained_on(self, earlier: Band) -> Bool {
+  @slot.from < earlier.slot.from or earlier.slot.until < @slot.until
+}
+
+// No other change moves `void_through`, so none brings back a figure that was lost.
+fn new_hours_start_afresh(before: State, after: State, today: Date) -> Bool {
+  after.bands.all_changes(before.bands, (id, old_band, new_band) => {
+    (some(earlier), some(band)) = (old_band, new_band) else return true
+    if not band.has_gained_on(earlier) { return band.void_through == earlier.void_through }
+    band.is_void_on(today) and after.has_no_figures(id, band)
+  })
+}
+
+fn State.has_no_figures(self, band_id: Str, band: Band) -> Bool {
+  claim if result {
+    every date: Date { not @has_figure(band_id, band, date) }
+  }
+
+  prove every date: Date {
+    if @visits.count_in(:under(date)) + @visits.count_in(:under((date, band_id))) > 0 {
+      any (key, _) in @visits.entries() { key.0 == date }
+    }
+  } by {
+    counted_visit_exists(self, band_id, date)
+  }
+
+  @head_counts.all().keys().all(key => key.0 != band_id)
+    and @visits.all().keys().all(key => band.is_void_on(key.0))
+}
+
 fn only_recent_counts(before: State, after: State, today: Date) -> Bool {
   after.head_counts.all_changes(before.head_counts, (key, _, count) => {
     (band_id, date) = key
     band = after.bands.get(band_id) else return count is none  // They go along with their band.
+    if count is none
+        and before.bands.get(band_id) is some(earlier)
+        and band.has_gained_on(earlier) {
+      return true
+    }
+
     band.is_held_on(date) and 1 <= time.days_between(date, today) <= 28
   })
+}
+
+proof fn counted_visit_exists(db: State, band_id: Str, date: Date) {
+  claim if db.visits.count_in(:under(date)) > 0 {
+    any (key, _) in db.visits.entries() { key.0 == date }
+  }
+
+  claim if db.visits.count_in(:under((date, band_id))) > 0 {
+    any (key, _) in db.visits.entries() { key.0 == date }
+  }
 }

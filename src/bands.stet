@@ -75,14 +75,21 @@ export mutation update(
 ) -> Terms {
   band = find(db, id)
   Terms { from, until, limit } = change.over(Terms(band))
-  changed = Band { ..band, slot: free_slot(db, id, band.slot.day, from, until), limit }
+  var changed = Band { ..band, slot: free_slot(db, id, band.slot.day, from, until), limit }
+  today = clock.today(tx.now)
   if changed.slot != band.slot {
-    db.save_lapses(clock.today(tx.now))
+    db.save_lapses(today)
     if is_offered(db, id) {
       fail calls.invalid(
         "That band is in an open offer, so its times can't be changed. Wait for the answer, or withdraw the offer."
       )
     }
+  }
+
+  // Its figures say nothing about the hours that it gains, so it starts afresh.
+  if not band.slot.covers(changed.slot) {
+    changed.void_through = db.last_logging_day(today)
+    db.forget_head_counts(id)
   }
 
   db.bands.put(id, changed)
@@ -97,7 +104,7 @@ export mutation remove(_: Staff, edit db: State, edit tx: Tx, seen: Seen<ListedB
   db.save_lapses(clock.today(tx.now))
   check_not_needed(db, id)
   db.bands.remove(id)
-  for key in db.head_counts.all().under(id).keys() { db.head_counts.remove(key) }
+  db.forget_head_counts(id)
 }
 
 // Whether it's in an offer of limited hours that hasn't been saved as closed.

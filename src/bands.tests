@@ -1,5 +1,5 @@
 import test_tabs { css }
-import server/scenarios { TestClient, anonymous, wait }
+import server/scenarios { TestClient, anonymous, kill, move_clock, start, wait }
 import ./account { joined, signed_in }
 import ./attendance { average_and_room, count_heads, log_visits, offer_ann }
 import ./main { play }
@@ -122,6 +122,11 @@ pub fn change_band(
   "saved"
 }
 
+// The figures on a band's own screen, oldest first.
+fn turnouts(reader: TestClient, id: Str) -> List<Int> {
+  reader.send(Server.attendance.history(id)).sittings.filter_map(sitting => sitting.turnout)
+}
+
 test "a band that's shortened keeps its figures, and one that's moved loses them" {
   play(() => {
     (secretary, _) = (signed_in("admin"), applicant("ann"))
@@ -154,6 +159,36 @@ test "visits from before a band gained hours no longer count, but stay in the lo
     expect average_and_room(secretary, tuesday) == (some(3.0), 7)
     expect secretary.send(Server.attendance.count_sheet())[0].sittings.all(it => it.logged == 0)
     for member in members { expect member.send(Server.visits.logbook()).visit_count == 1 }
+  })
+}
+
+test "a band loses its older figures too, and changing its times back restores none" {
+  play(() => {
+    secretary = signed_in("admin")
+    monday = add_band(secretary, :monday, 6, 9)
+    count_heads(secretary, monday, "2027-02-01", 2)
+    _ = log_visits(secretary, monday, "2027-03-01", 1)
+    wait(24h * 8)
+    expect turnouts(secretary, monday) == [2, 1]
+    for (from, until) in [(17, 21), (6, 9)] {
+      expect change_band(secretary, monday, from, until) == "saved"
+      kill()
+      start([])
+      expect turnouts(secretary, monday).is_empty()
+    }
+  })
+}
+
+test "a visit that was logged before a band gained hours doesn't count if the clock had gone back" {
+  play(() => {
+    secretary = signed_in("admin")
+    tuesday = add_band(secretary, :tuesday, 0, 2)
+    wait(13h)  // It's just after midnight.
+    _ = log_visits(secretary, tuesday, "2027-03-02", 1)
+    move_clock(-1h)
+    expect change_band(secretary, tuesday, 17, 21) == "saved"
+    wait(24h * 9)
+    expect turnouts(secretary, tuesday).is_empty()
   })
 }
 

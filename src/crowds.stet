@@ -9,15 +9,26 @@ pub fn State.timetable(self) -> List<(Text, Band)> {
   @bands.all().to_list().sorted_by(((_, band)) => band.slot.order())
 }
 
+fn Band.counts_visits_on(self, date: Date) -> Bool {
+  last_void = @void_through else return true
+  date > last_void
+}
+
+// How many of the visits that were logged for a sitting count for its band.
+pub fn State.logged_for(self, band_id: Str, band: Band, date: Date) -> Size {
+  if band.counts_visits_on(date) { @visits_to(date, band_id) } else { 0 }
+}
+
 // How many came to a sitting, or none if it isn't known. A day on which nobody came at all is
 // taken to be closed, or else a holiday or the summer would make a packed band look quiet.
 pub fn State.turnout(self, band_id: Str, band: Band, date: Date) -> Size? {
   claim (result is not none) == @has_figure(band_id, band, date)
-  claim (result else 0) == @came_to(band_id, date)
+  claim (result else 0) == @came_to(band_id, band, date)
 
-  logged = @visits_to(date, band_id)
+  logged = @logged_for(band_id, band, date)
   if @head_counts.get((band_id, date)) is some(counted) { return max(logged, counted) }
-  if logged > 0 or (date > band.added and @had_visits(date)) { logged } else { none }
+  was_there = date > band.added and band.counts_visits_on(date)
+  if logged > 0 or (was_there and @had_visits(date)) { logged } else { none }
 }
 
 // The figures of the sittings in a band's average that can no longer be logged.
@@ -33,12 +44,12 @@ fn State.settled_turnouts(self, band_id: Str, band: Band, today: Date) -> List<S
 
 fn State.turnouts(self, band_id: Str, band: Band, dates: [Date]) -> List<Size> {
   claim result.size == dates.count(date => @has_figure(band_id, band, date))
-  claim result.sum() == dates.sum(date => @came_to(band_id, date))
+  claim result.sum() == dates.sum(date => @came_to(band_id, band, date))
 
   var turnouts = List<Size>()
   for done, date in dates {
     invariant turnouts.size == dates[..done].count(it => @has_figure(band_id, band, it))
-    invariant turnouts.sum() == dates[..done].sum(it => @came_to(band_id, it))
+    invariant turnouts.sum() == dates[..done].sum(it => @came_to(band_id, band, it))
 
     if @turnout(band_id, band, date) is some(turnout) { turnouts.push(turnout) }
   }
@@ -103,6 +114,24 @@ pub fn State.crowds(self, today: Date) -> List<BandCrowd> {
 
   @timetable()
     .map(((id, band)) => BandCrowd { id, slot: band.slot, crowd: @crowd(id, band, today) })
+}
+
+pub fn State.forget_head_counts(edit self, band_id: Str) {
+  claim identical(self, State { ..old self, head_counts: @head_counts })
+  claim every key: (Text, Date) {
+    @head_counts.row(key) == if key.0 == band_id { none } else { (old self).head_counts.row(key) }
+  }
+
+  keys = @head_counts.keys_in(:under(band_id))
+  for done, key in keys {
+    invariant identical(self, State { ..old self, head_counts: @head_counts })
+    invariant every other: (Text, Date) {
+      @head_counts.row(other)
+        == if keys[..done].has(other) { none } else { (old self).head_counts.row(other) }
+    }
+
+    @head_counts.remove(key)
+  }
 }
 
 // A member is new until every sitting in the average is from after they got their hours.

@@ -19,12 +19,12 @@ fn State.is_within_limit(self, band_id: Str, band: Band, today: Date) -> Bool {
   claim result == @keeps_limit(band_id, band, today)
 
   dates = band.slot.day.dates_before(today, 4).filter(date => time.days_between(date, today) > 7)
-  var visitors = dates.sum(date => @heads_at(band_id, date))
+  var visitors = dates.sum(date => @heads_at(band_id, band, date))
   var sittings = dates.count(date => @is_counted(band_id, band, date))
   prove visitors == @settled_visitors(band_id, band, today)
   prove sittings == @settled_sittings(band_id, band, today)
   if band.slot.day.dates_before(today, 1).first() is some(latest) {
-    came = @heads_at(band_id, latest)
+    came = @heads_at(band_id, band, latest)
     if @head_counts.has((band_id, latest)) or (sittings > 0 and came * sittings > visitors) {
       visitors += came
       sittings += 1
@@ -40,19 +40,22 @@ fn State.is_within_limit(self, band_id: Str, band: Band, today: Date) -> Bool {
   sittings > 0 and visitors <= (band.limit - new_members - open_offers) * sittings
 }
 
-fn State.heads_at(self, band_id: Str, date: Date) -> Int {
-  claim result == @came_to(band_id, date)
+fn State.heads_at(self, band_id: Str, band: Band, date: Date) -> Int {
+  claim result == @came_to(band_id, band, date)
 
-  max(@visits.count_under((date, band_id)), @head_counts.get((band_id, date)) else 0)
+  logged = if band.is_void_on(date) { 0 } else { @visits.count_under((date, band_id)) }
+  max(logged, @head_counts.get((band_id, date)) else 0)
 }
 
 fn State.is_counted(self, band_id: Str, band: Band, date: Date) -> Bool {
   claim result == @has_figure(band_id, band, date)
 
   @head_counts.has((band_id, date))
-    or @visits.count_under((date, band_id)) > 0
-    or (band.added < date and @visits.count_under(date) > 0)
+    or @heads_at(band_id, band, date) > 0
+    or (band.added < date and not band.is_void_on(date) and @visits.count_under(date) > 0)
 }
+
+fn Band.is_void_on(self, date: Date) -> Bool { @void_through is some(last) and date <= last }
 
 fn Membership.holds_place(self, band_id: Str, today: Date) -> Bool {
   @hours.includes(band_id) and today.day_number() <= @hours_since.day_number() + 28
@@ -80,13 +83,13 @@ spec fn State.recent_sittings(self, band_id: Str, band: Band, today: Date) -> In
 // The sitting in the past 7 days counts if it has a head count, or is above the others' average.
 spec fn State.latest_figure(self, band_id: Str, band: Band, today: Date) -> Int? {
   date = try band.slot.day.dates_in_weeks_before(today, 1).first()
-  (came, others) = (@came_to(band_id, date), @settled_sittings(band_id, band, today))
+  (came, others) = (@came_to(band_id, band, date), @settled_sittings(band_id, band, today))
   is_above = others > 0 and came * others > @settled_visitors(band_id, band, today)
   if is_above or @head_counts.row((band_id, date)) is not none { came } else { none }
 }
 
 spec fn State.settled_visitors(self, band_id: Str, band: Band, today: Date) -> Int {
-  band.settled_dates(today).sum(date => @came_to(band_id, date))
+  band.settled_dates(today).sum(date => @came_to(band_id, band, date))
 }
 
 spec fn State.settled_sittings(self, band_id: Str, band: Band, today: Date) -> Int {
@@ -98,15 +101,16 @@ spec fn Band.settled_dates(self, today: Date) -> List<Date> {
   @slot.day.dates_in_weeks_before(today, 4).filter(date => time.days_between(date, today) > 7)
 }
 
-spec fn State.came_to(self, band_id: Str, date: Date) -> Int {
-  max(@visits.count_in(:under((date, band_id))), @head_counts.row((band_id, date)) else 0)
+spec fn State.came_to(self, band_id: Str, band: Band, date: Date) -> Int {
+  logged = if band.is_void_on(date) { 0 } else { @visits.count_in(:under((date, band_id))) }
+  max(logged, @head_counts.row((band_id, date)) else 0)
 }
 
 // A sitting that nobody came to counts if the band was there, and the sauna was open that day.
 spec fn State.has_figure(self, band_id: Str, band: Band, date: Date) -> Bool {
   @head_counts.row((band_id, date)) is not none
-    or @came_to(band_id, date) > 0
-    or (band.added < date and @visits.count_in(:under(date)) > 0)
+    or @came_to(band_id, band, date) > 0
+    or (band.added < date and not band.is_void_on(date) and @visits.count_in(:under(date)) > 0)
 }
 
 spec fn State.new_members_in(self, band_id: Str, today: Date) -> Int {

@@ -16,11 +16,16 @@ VisitIndexes is store.Indexes<VisitKey, Visit> {
 // How long after a visit it can still be logged or taken back.
 pub const days_to_log = 7
 
-pub fn State.visits_to(self, date: Date, band_id: Str) -> Size {
-  @visits.count_under((date, band_id))
-}
+fn State.visits_to(self, date: Date, band_id: Str) -> Size { @visits.count_under((date, band_id)) }
 
 fn State.had_visits(self, date: Date) -> Bool { @visits.count_under(date) > 0 }
+
+// That's today, unless the clock has been set back since someone logged a later sitting.
+pub fn State.last_logging_day(self, today: Date) -> Date {
+  claim today <= result and every (key, _) in @visits.entries() { key.0 <= result }
+
+  max(today, @visits.all().keys().map(key => key.0).max() else today)
+}
 
 // The date and the band of each.
 pub fn State.own_visits(self, user: User) -> List<(Date, Text)> {

@@ -42,6 +42,12 @@ pub State is saved_state.Stored {
     )
     proved require kept_times
 
+    kept_afresh = tx.keeps_rule(
+      "a band that gains hours starts afresh",
+      new_hours_start_afresh(before, after, today),
+    )
+    proved require kept_afresh
+
     kept_counts = tx.keeps_rule(
       "a head count is for one of its band's last four sittings",
       only_recent_counts(before, after, today),

@@ -27,8 +27,9 @@ pub type UserName = Text
 
 pub type HeadCount = Int where 0 <= it <= 999, "Enter a head count from 0 to 999."
 
-// A stretch of the week, and the most visitors that it should have on average.
-pub data Band { slot: Slot, limit: Limit, added: Date }
+// A stretch of the week, and the most visitors that it should have on average. If it has gained
+// hours, what was logged for its sittings up to and including `void_through` no longer counts.
+pub data Band { slot: Slot, limit: Limit, added: Date, void_through: Date? = none }
 
 // Someone's place on the waiting list. Tickets go up, and settle a tie between equal dates.
 pub data Place { since: Date, ticket: Text, wish: Wish = Wish {} }

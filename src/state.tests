@@ -117,6 +117,41 @@ test "a band keeps its times while an offer of it could be accepted, or is being
   }).contains(rule)
 }
 
+// Gives the evening new hours, and may remove its head counts.
+fn move_evening(before: State, hours: (Int, Int), void_through: Date?, keeps_counts: Bool) -> Text {
+  broken_in(before, "secretary", club => {
+    club.bands.put("evening", Band { ..band_at(hours.0, hours.1), void_through })
+    if keeps_counts { return }
+    for days in [7, 35] { club.head_counts.remove(("evening", days_ago(days))) }
+  })
+}
+
+test "a band that gains hours keeps no figure, even for a day that the clock has gone back before" {
+  var before = sample_state()
+  before.head_counts.put(("evening", days_ago(35)), 2)
+  hours = each((16, 20), (17, 21), (12, 13))
+  expect move_evening(before, hours, today, keeps_counts: false) == ""
+
+  rule = "starts afresh"
+  expect move_evening(before, hours, today, keeps_counts: true).contains(rule)
+  expect move_evening(before, hours, each(none, some(days_ago(1))), keeps_counts: false)
+    .contains(rule)
+  add_visit(edit before, "morning", "eino", date: days_ago(-7))
+  expect move_evening(before, hours, today, keeps_counts: false).contains(rule)
+}
+
+test "a band that gains no hours neither gets back figures, nor loses its older ones" {
+  var before = sample_state()
+  before.bands.put("evening", Band { ..band_at(17, 20), void_through: days_ago(7) })
+  before.head_counts.put(("evening", days_ago(35)), 2)
+  hours = each((17, 20), (18, 19))
+  expect move_evening(before, hours, days_ago(7), keeps_counts: true) == ""
+  expect move_evening(before, hours, each(none, some(today)), keeps_counts: true)
+    .contains("starts afresh")
+  expect move_evening(before, hours, days_ago(7), keeps_counts: false)
+    .contains("last four sittings")
+}
+
 test "a head count is for one of its band's last four sittings" {
   expect broken_by("secretary", club => club.head_counts.put(("morning", days_ago(28)), 5)) == ""
   (band_id, days) = each(("morning", 0), ("morning", 8), ("morning", 35), ("gone", 7))
@@ -317,6 +352,27 @@ test "without a head count, the latest sitting can take room away but can't make
   })
 
   expect has_room == (earlier == 2 and visitors <= 2)
+}
+
+test "visits from before a band gained hours neither take its room, nor make any" {
+  (void_days, heads) = (each(14, 15), each(none, some(2)))
+  visitors = each(0, 3)
+  has_room = evening_has_room(club => {
+    club.bands.put("evening", Band {
+      ..band_at(17, 20),
+      added: days_ago(99),
+      void_through: days_ago(void_days),
+    })
+
+    club.head_counts.remove(("evening", days_ago(7)))
+    if heads is some(count) { club.head_counts.put(("evening", days_ago(14)), count) }
+    add_visit(edit club, "morning", "eino", date: days_ago(14))
+    for member in 0..visitors {
+      add_visit(edit club, "evening", "{member}", date: days_ago(14))
+    }
+  })
+
+  expect has_room == if void_days == 14 { heads is not none } else { visitors == 0 }
 }
 
 test "offers go to those who have waited longest" {

@@ -57,7 +57,7 @@ proof fn visit_lowers_no_average(
     >= before.recent_visitors(id, band, today) * sittings
 
   prove every date in band.settled_dates(today) {
-    after.came_to(id, date) == before.came_to(id, date)
+    after.came_to(id, band, date) == before.came_to(id, band, date)
       and after.has_figure(id, band, date) == before.has_figure(id, band, date)
   } by {
     visit_adds_to_its_day(before, after, key, id, band, date)
@@ -96,9 +96,9 @@ proof fn visit_adds_to_its_day(
   date: Date,
 ) {
   require after.has_logged(before, key)
-  claim after.came_to(id, date) >= before.came_to(id, date)
+  claim after.came_to(id, band, date) >= before.came_to(id, band, date)
   claim if date != key.0 {
-    after.came_to(id, date) == before.came_to(id, date)
+    after.came_to(id, band, date) == before.came_to(id, band, date)
       and after.has_figure(id, band, date) == before.has_figure(id, band, date)
   }
 }

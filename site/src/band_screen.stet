@@ -32,7 +32,9 @@ view BandScreen(id: Text) at "/week/{id}" in Shell {
     </hgroup>
     <HistoryChart sittings={@history.sittings} limit={@band.crowd.limit}/>
     if @history.left_out is some(date) {
-      <p class="muted">"{dates.with_weekday(date)} is still being logged, and is left out of the average."</p>
+      <p class="muted">
+        "{dates.with_weekday(date)} is still being logged, and is left out of the average."
+      </p>
     }
   </div>
 }
