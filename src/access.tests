@@ -40,6 +40,7 @@ const only_for_the_secretary: List<Text> = [
   "/_calls/attendance/count_sheet",
   "/_calls/attendance/set_head_count",
   "/_calls/bands/add",
+  "/_calls/bands/limited_members",
   "/_calls/bands/remove",
   "/_calls/bands/update",
   "/_calls/people/*",

@@ -5,6 +5,7 @@ import server/backend { Staff, Tx, User }
 import ../share/crowd { Limit }
 import ../share/hours { Hours }
 import ../share/week { Slot, Weekday }
+import ./access
 import ./clock
 import ./state { Band, State }
 
@@ -24,6 +25,12 @@ pub fn describe(db: State, hours: Hours) -> Text {
 
 export query list(_: User, db: State) -> List<ListedBand> {
   db.timetable().map(((id, band)) => ListedBand { id, slot: band.slot, limit: band.limit })
+}
+
+// How many limited members have the band.
+export query limited_members(staff: Staff, db: State, id: Text) -> Int {
+  access.all_memberships(db, staff)
+    .count(((_, membership)) => membership.hours is :limited(ids) and ids.has(id))
 }
 
 // Adds the same hours on each of `days`, or else on none of them.

@@ -1,13 +1,14 @@
-import test_tabs { css }
+import tasks
+import test_tabs { BrowserTab, css }
 import server/scenarios { TestClient, anonymous, kill, move_clock, start, wait }
 import ./account { joined, signed_in }
 import ./attendance { average_and_room, count_heads, log_visits, offer_ann }
 import ./main { play }
 import ./offers { newest_offer }
+import ./register { old_member }
 import ./rounds { small_club }
 import ./waiting { applicant }
 import ./visits
-import ./register
 
 with scenarios, test_tabs
 
@@ -192,6 +193,8 @@ test "a visit that was logged before a band gained hours doesn't count if the cl
   })
 }
 
+fn warnings(tab: BrowserTab) -> List<Text> { tab.texts(css("dialog .warning")) }
+
 test "a band's times wait for the answer to an offer of it, and its members then keep it" {
   play(() => {
     club = small_club()
@@ -204,7 +207,15 @@ test "a band's times wait for the answer to an offer of it, and its members then
     expect club.room() == (3, 1)
 
     club.ann.send(Server.offers.accept(newest_offer(club.ann)))
-    expect change_band(club.secretary, club.monday, 17, 21, limit: 12) == "saved"
+    tab = club.secretary.open_tab("/week/{club.monday}")
+    tab.click("Change")
+    tab.type("From", "17:00")
+    tab.type("Until", "21:00")
+    expect warnings(tab) == [
+      "1 limited member has this band, and will keep it at the new times. Its figures will be lost, since it gains hours.",
+    ]
+    tab.click("Save")
+    expect tab.is_visible("Monday 17–21") and tab.is_visible("over 0 sittings")
     expect club.ann.send(Server.register.mine())?.hours == "Mon 17–21"
   })
 }
@@ -215,5 +226,65 @@ test "an offer of a full membership, or of another band, doesn't hold a band's t
     expect club.offer([club.full("ann"), club.limited("bo", club.monday)]) == "sent"
     expect change_band(club.secretary, club.tuesday, 6, 9) == "saved"
     club.ann.send(Server.offers.accept(newest_offer(club.ann)))
+  })
+}
+
+test "the form warns of new times alone, and counts just the band's own limited members" {
+  play(() => {
+    club = small_club()
+    _ = old_member(club.secretary, "aino")
+    expect club.offer(["ann", "bo"].map(name => club.limited(name, club.monday))) == "sent"
+    for person in [copy club.ann, copy club.bo] {
+      person.send(Server.offers.accept(newest_offer(person)))
+    }
+
+    tab = club.secretary.open_tab("/week/{club.monday}")
+    tab.click("Change")
+    tab.type("Crowd limit", "12")
+    expect warnings(tab).is_empty()
+    tab.type("From", "06:01")
+    expect warnings(tab) == [
+      "2 limited members have this band, and will keep it at the new times. It keeps its figures, since it's only shortened.",
+    ]
+    tab.click("Cancel")
+
+    tab.visit("/week/{club.tuesday}")
+    tab.click("Change")
+    tab.type("Until", each("20:01", "00:00"))
+    expect warnings(tab)
+      == ["No limited member has this band. Its figures will be lost, since it gains hours."]
+  })
+}
+
+test "new times can't be saved until the form knows who has the band" {
+  play(() => {
+    club = small_club()
+    tab = club.secretary.open_tab("/week/{club.monday}")
+    tab.set_network(:late_request(5s), only: "limited_members")
+    tab.click("Change")
+    tab.type("From", "05:00")
+    expect warnings(tab).is_empty() and tab.is_disabled("Save")
+    wait(6s)
+    expect warnings(tab).size == 1 and tab.is_enabled("Save")
+  })
+}
+
+test "if a band is moved just as it's offered, only one of the two is saved" {
+  play(() => {
+    simulate(only: [], () => {
+      club = small_club()
+      round = Server.rounds.send([club.limited("ann", club.monday)])
+      morning = Terms { from: at_hour(6), until: at_hour(9), limit: 10 }
+      evening = Terms { ..morning, from: at_hour(17), until: at_hour(21) }
+      moving = Server.bands.update(club.monday, Edit.of(morning, evening))
+      statuses = tasks.map_index(2, i => match i {
+        0 => club.secretary.post_call(round).status()
+        else => club.secretary.post_call(moving).status()
+      })
+
+      expect statuses.sorted() == [200, 400]
+      offered = club.ann.send(Server.offers.mine()).map(offer => offer.terms.hours)
+      expect offered == if statuses[0] == 200 { ["Mon 6–9"] } else { [] }
+    })
   })
 }

@@ -1,8 +1,9 @@
 // The secretary's forms for bands.
 import editing { Draft }
+import time { TimeOfDay }
 import widgets/dialog
 import ../../share/crowd { BandCrowd }
-import ../../share/week { Weekday }
+import ../../share/week { Slot, Weekday }
 import ../../src/bands { Terms }
 import ./layout { Field }
 
@@ -49,6 +50,8 @@ pub view EditBandDialog(band: BandCrowd, on.close) {
   }
 
   var draft = Draft.of(@saved)
+  live new_slot = changed_slot(band.slot, @draft.from.value(), @draft.until.value())
+  live members = Server.bands.limited_members(band.id)
 
   <dialog.Dialog aria-label="Change this band" on.close={on.close()}>
     <h2>"Change {band.slot.label()}"</h2>
@@ -66,10 +69,40 @@ pub view EditBandDialog(band: BandCrowd, on.close) {
         <Field label="Crowd limit" type="number" value={edit @draft.limit} required/>
       </div>
       <p class="muted">"A lower limit stops new offers, but those already made still stand."</p>
+      if @new_slot is some(slot) and @members is some(count) {
+        <p class="alert warning" role="status">
+          {consequences(count, keeps_figures: band.slot.covers(slot))}
+        </p>
+      }
       <footer>
-        <button class="primary">"Save"</button>
+        // New times aren't saved until the secretary has been told what they'd do.
+        <button class="primary" disabled={@new_slot is not none and @members is none}>
+          "Save"
+        </button>
         <button type="button" on.click={on.close()}>"Cancel"</button>
       </footer>
     </form>
   </dialog.Dialog>
+}
+
+// Returns none unless the times that are typed make a band, and differ from the saved ones.
+fn changed_slot(saved: Slot, from: TimeOfDay?, until: TimeOfDay?) -> Slot? {
+  typed = try week.slot_between(saved.day, try from, try until)
+  if typed == saved { none } else { typed }
+}
+
+fn consequences(members: Int, keeps_figures: Bool) -> Text {
+  who: Text = if members == 0 {
+    "No limited member has this band."
+  } else {
+    "{members.with_noun("limited member has", "limited members have")} this band, and will keep it at the new times."
+  }
+
+  figures = if keeps_figures {
+    "It keeps its figures, since it's only shortened."
+  } else {
+    "Its figures will be lost, since it gains hours."
+  }
+
+  "{who} {figures}"
 }
