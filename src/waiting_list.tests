@@ -1,10 +1,11 @@
 import test_tabs { BrowserTab, css }
-import server/scenarios { TestClient, anonymous, checkpoint }
+import server/scenarios { TestClient, anonymous, checkpoint, wait }
 import ./account { mailed_code, signed_in }
 import ./bands { at_hour }
 import ./main { play }
 import ./waiting { applicant, position_of }
 import ./reset
+import ./register
 
 with scenarios, test_tabs
 
@@ -52,6 +53,54 @@ test "nobody is entered twice, however their address is spelled, or with a date 
       Server.waiting_list.add("Bo", "bo@example.com", date("2027-03-02"))
     ) fails e and e.message == "That date hasn't come yet."
     expect secretary.send(Server.people.list()).size == 2
+  })
+}
+
+test "a date before 1900 is refused for the paper list, a correction and the register" {
+  play(() => {
+    (secretary, _, bo) = (signed_in("admin"), applicant("ann"), applicant("bo"))
+    (row, since) = (row_for(secretary, "bo"), checkpoint())
+    (early, reason) =
+      (date(each("0024-03-01", "1899-12-31")), "The date can't be before 1 January 1900.")
+    expect secretary.send(Server.waiting_list.add("Cy", "cy@example.com", early)) fails e
+      and e.message == reason
+    expect secretary.send(Server.waiting_list.set_date(row.id, Edit.of(row.since, early))) fails e
+      and e.message == reason
+    expect secretary.send(Server.register.add("Di", "di@example.com", early)) fails e
+      and e.message == reason
+    wait(1m)
+    expect position_of(bo) == 2 and secretary.send(Server.people.list()).size == 3
+    expect since.outgoing_calls("MAIL").is_empty()
+
+    earliest = date("1900-01-01")
+    _ = secretary.send(Server.waiting_list.set_date(row.id, Edit.of(row.since, earliest)))
+    secretary.send(Server.waiting_list.add("Cy", "cy@example.com", earliest))
+    secretary.send(Server.register.add("Di", "di@example.com", earliest))
+    expect position_of(bo) == 1 and row_for(secretary, "Cy").position == 2
+    expect secretary.send(Server.register.everyone()).map(member => member.joined) == [earliest]
+  })
+}
+
+test "each form that takes a date says so if its year is a slip" {
+  play(() => {
+    _ = applicant("ann")
+    (address, button, label) = each(
+      ("/waiting", "Correct the date for ann", "Waiting since"),
+      ("/waiting", "Add from the paper list", "Waiting since"),
+      ("/members", "Add a present member", "Full member since"),
+    )
+    tab = signed_in("admin").open_tab(address)
+    tab.click(button)
+    tab.type(label, "0024-03-01")
+    if button.starts_with("Add") {
+      tab.type("Name", "Veikko")
+      tab.type("Email", "veikko@example.com")
+      tab.click("Add")
+    } else {
+      tab.click("Save")
+    }
+
+    expect tab.has_text(css("dialog"), "The date can't be before 1 January 1900.")
   })
 }
 
