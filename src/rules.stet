@@ -63,6 +63,10 @@ pub State is saved_state.Stored {
     // A proof doesn't know that each `tx.new_id()` sorts after the last, so this is only guarded.
     tx.guard_rule("a new place has the highest ticket, and keeps it", tickets_go_up(before, after))
 
+    kept_dates =
+      tx.keeps_rule("nobody is backdated to before 1900", dates_are_plausible(before, after, today))
+    proved require kept_dates
+
     kept_memberships = tx.keeps_rule(
       "someone on the list becomes a member only by accepting an offer",
       memberships_are_earned(before, after, tx.user_id, is_secretary),
@@ -195,6 +199,17 @@ fn tickets_go_up(before: State, after: State) -> Bool {
     if old_place is some(earlier) { return place.ticket == earlier.ticket }
     before.places.all().values().all(other => other.ticket < place.ticket)
   })
+}
+
+// This isn't a `where` on the dates' type, since one that an earlier release saved has to stay.
+fn dates_are_plausible(before: State, after: State, today: Date) -> Bool {
+  earliest = min(today, Date { year: 1900, month: 1, day: 1 })
+  after.places.all_new_values(before.places, place => place.since, date => date >= earliest)
+    and after.memberships.all_new_values(
+      before.memberships,
+      it => it.joined,
+      date => date >= earliest,
+    )
 }
 
 fn memberships_are_earned(before: State, after: State, user_id: Str, is_secretary: Bool) -> Bool {

@@ -194,6 +194,31 @@ test "a newcomer's date is only later than today if the list's last date is" {
   expect broken_in(before, "di", club => club.places.put("di", wrong)).contains("at its end")
 }
 
+test "nobody is backdated to before 1900" {
+  since = each(Date { year: 1899, month: 12, day: 31 }, Date { year: 1900, month: 1, day: 1 })
+  broken = broken_by("secretary", club => match each(0..3) {
+    0 => club.places.put("cy", Place { since, ticket: "3" })
+    1 => club.places.put("bo", Place { since, ticket: "2" })
+    else =>
+      club.memberships.put("cy", Membership { hours: :full, joined: since, hours_since: since })
+  })
+
+  expect if since.year == 1899 { broken.contains("before 1900") } else { broken == "" }
+}
+
+test "a date from before 1900 that's already saved stays, and can be corrected" {
+  var before = sample_state()
+  slip = Place { since: Date { year: 24, month: 3, day: 1 }, ticket: "2" }
+  before.places.put("bo", slip)
+  choosier = Place { ..slip, wish: Wish { meanwhile: :nothing } }
+  expect broken_in(before, "bo", club => club.places.put("bo", choosier)) == ""
+  expect broken_in(
+    before,
+    "secretary",
+    club => club.places.put("bo", place_since(200, ticket: "2")),
+  ) == ""
+}
+
 test "the secretary enters present members, but nobody from the list" {
   expect broken_by("secretary", club => club.memberships.put("cy", full_since(90))) == ""
   expect broken_by(each("aino", "secretary"), club => club.memberships.remove("aino")) == ""
