@@ -5,7 +5,6 @@ The first lets the order be bent, so settle it before a release.
 - **How far may the secretary choose within a round?** Any offer is that person's turn at limited hours, so the first in line can be given Monday and the second the only Tuesday. Withdrawing the first one's offer leaves the second's standing. Instead, people could pick their hours in order, and a withdrawal could take later offers with it.
 - **Should a disabled account stay on the list?** It does, and has to be offered a place in its turn, which it can't answer. That holds the place for 14 days, unless the secretary takes them off the list. Disabling could instead do that, or have them skipped.
 - **Should strangers be able to join the list?** Anyone with an email address can, once for each address, and the list shows only the name that they chose. The secretary could approve newcomers instead.
-- **Is there an earliest date for the paper list?** None is set, so a slip such as the year 24 for 2024 puts someone first until it's corrected.
 - **Does declining a full membership cost a position?** The brief protects only those who decline limited hours. Here no answer costs one, and nor does silence.
 - **How do the club's present members and its paper list get in?** The secretary enters them, with their real dates. That isn't an offer, so it isn't held to the limits or the order. The secretary is trusted to use it honestly, as with correcting a date or taking someone off the list.
 - **Does a limited member who is offered a full membership count twice in their own bands?** Yes. The brief counts each open offer as one more visitor, and that errs toward an emptier sauna.
@@ -52,6 +51,7 @@ The first lets the order be bent, so settle it before a release.
 - Hours that someone declined or left unanswered aren't offered to them again until 8 weeks after that offer, so that the people behind them get a turn. A full membership and limited hours are counted apart.
 - Someone can have one open offer of each kind. Accepting a full membership, or leaving the list, withdraws the rest.
 - Limited hours are offered only to people who aren't members and have no open offer, and only in bands that they say would suit them.
+- A date that the secretary enters or corrects has to be from 1 January 1900 through today. An earlier one that's already saved stays, and on the list it can be corrected.
 - Of two people with the same date, the one who was entered first is ahead.
 - A newcomer's date is today's. If the server's clock has been set back and the list ends with a later date, they get that date, so that they're still last.
 - A full member can't be on the list. A limited member stays on it, and keeps their position if their membership ends.

@@ -13,6 +13,11 @@ pub fn with_weekday(date: Date) -> Text { "{week.weekday_of(date).short} {date.d
 
 fn month(date: Date) -> Str { time.month_names[date.month - 1].first_bytes(3) }
 
+// Says so if the date is too early for anyone to have been waiting or a member since.
+pub fn too_early(since: Date) -> Str? {
+  if since.year < 1900 { "The date can't be before 1 January 1900." } else { none }
+}
+
 // How long it's been, rounded down, as in "12 days" or "2 years 3 months".
 pub fn span(since: Date, today: Date) -> Text {
   calendar_months = (today.year - since.year) * 12 + today.month - since.month

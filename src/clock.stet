@@ -3,13 +3,16 @@ import calls
 import time { Date }
 import tzdata
 import zone { LocalTime }
+import ../share/dates
 
 const helsinki = tzdata.load("Europe/Helsinki") else panic("tzdata has every zone")
 
 pub fn local(now: Moment) -> LocalTime { helsinki.to_local(now) }
 pub fn today(now: Moment) -> Date { local(now).date }
 
-pub fn check_not_future(date: Date, now: Moment) {
+// Refuses a date that nobody can have been waiting or a member since.
+pub fn check_since(date: Date, now: Moment) {
+  if dates.too_early(date) is some(reason) { fail calls.invalid(reason, field: "since") }
   if date > today(now) {
     fail calls.invalid("That date hasn't come yet.", field: "since")
   }

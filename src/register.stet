@@ -53,7 +53,7 @@ data NewMember { name: UserName, email: Text, since: Date }
 
 NewMember is backend.Change {
   fn save(self, staff: Staff, edit db: State, edit tx: Tx) {
-    clock.check_not_future(@since, tx.now)
+    clock.check_since(@since, tx.now)
     id = people.find_or_invite(staff, edit db, edit tx, @name, @email)
     if db.memberships.has(id) { fail calls.invalid("They're already a member.") }
     if db.places.has(id) {

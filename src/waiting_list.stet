@@ -55,7 +55,7 @@ data NewEntry { name: UserName, email: Text, since: Date }
 
 NewEntry is backend.Change {
   fn save(self, staff: Staff, edit db: State, edit tx: Tx) {
-    clock.check_not_future(@since, tx.now)
+    clock.check_since(@since, tx.now)
     id = people.find_or_invite(staff, edit db, edit tx, @name, @email)
     if db.is_full_member(id) { fail calls.invalid("They're already a full member.") }
     if db.places.has(id) {
@@ -75,7 +75,7 @@ export mutation set_date(
 ) -> Date {
   place = access.place_of(db, staff, id)
   since = change.over(place.since)
-  clock.check_not_future(since, tx.now)
+  clock.check_since(since, tx.now)
   db.places.put(id, Place { ..place, since })
   since
 }

@@ -91,16 +91,19 @@ test "each form that takes a date says so if its year is a slip" {
     )
     tab = signed_in("admin").open_tab(address)
     tab.click(button)
-    tab.type(label, "0024-03-01")
-    if button.starts_with("Add") {
+    is_new_person = button.starts_with("Add")
+    if is_new_person {
       tab.type("Name", "Veikko")
       tab.type("Email", "veikko@example.com")
-      tab.click("Add")
-    } else {
-      tab.click("Save")
     }
 
-    expect tab.has_text(css("dialog"), "The date can't be before 1 January 1900.")
+    for typed in ["0024-03-01", "1899-12-31", "1900-01-01"] {
+      tab.type(label, typed)
+      tab.click(if is_new_person { "Add" } else { "Save" })
+      is_early = typed != "1900-01-01"
+      expect tab.is_visible("The date can't be before 1 January 1900.") == is_early
+      expect tab.has_text(css("main"), "1 Jan 1900") != is_early
+    }
   })
 }
 

@@ -6,7 +6,7 @@ import extra/data_table { DataTable }
 import widgets/dialog
 import ../../share/dates
 import ../../src/waiting_list { Entry, Row }
-import ./entry_dialog { EntryDialog }
+import ./entry_dialog { EntryDialog, date_problem }
 import ./layout { Field, Heading, Shell }
 
 const columns: List<data_table.Column> = [
@@ -97,7 +97,13 @@ view DateDialog(row: Row, on.close) {
         on.close()
       }
     >
-      <Field label="Waiting since" type="date" value={edit @draft} required/>
+      <Field
+        label="Waiting since"
+        type="date"
+        value={edit @draft}
+        form-problem={date_problem(@draft.text())}
+        required
+      />
       <p class="muted">
         "The list is in the order of these dates, so this can move other people too."
       </p>
