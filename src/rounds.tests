@@ -3,9 +3,10 @@ import tasks
 import test_tabs { BrowserTab, css }
 import server/scenarios { TestClient, becomes_true, wait }
 import ../share/hours { Wish }
+import ../share/week { Weekday }
 import ./account { signed_in }
-import ./attendance { count_heads, crowd_in, height }
-import ./bands { add_band }
+import ./attendance { HeadCount, count_heads, crowd_in, height }
+import ./bands { add_band, at_hour }
 import ./main { play }
 import ./offers { newest_offer }
 import ./people { invited }
@@ -314,5 +315,40 @@ test "the secretary's front page leads from an empty club to its first round" {
     ann = applicant("ann")
     expect becomes_true(15s, () => tab.is_visible("Plan a round"))
     expect not ann.open_tab("/").is_visible("The secretary's desk")
+  })
+}
+
+// ## Three bands a day
+
+// A week of 21 bands, and that many people who are waiting. Returns the secretary.
+fn busy_club(waiting: Int) -> TestClient {
+  secretary = signed_in("admin")
+  for (from, until) in [(6, 9), (11, 14), (17, 21)] {
+    secretary.send(Server.bands.add(Weekday.all, at_hour(from), at_hour(until), 20))
+  }
+
+  for i, row in secretary.send(Server.attendance.count_sheet()) {
+    count_heads(secretary, row.id, "{row.sittings[0].date}", HeadCount(i))
+  }
+
+  for i in 0..waiting { _ = applicant("person{i}") }
+  secretary
+}
+
+test "in a window of 1280 by 800, three bands a day fit in one row of the week's chart" {
+  play(() => {
+    tab = busy_club(0).open_tab("/week")
+    tab.resize(1280, 800)
+    columns = tab.bounding_boxes(css(".band"))
+    expect columns.size == 21 and columns.all(box => box.y == columns[0].y)
+  })
+}
+
+test "in a window of 1280 by 800, the send bar hides none of 21 meters" {
+  play(() => {
+    tab = busy_club(20).open_tab("/offers/new")
+    tab.resize(1280, 800)
+    (meters, bar) = (tab.bounding_boxes(css(".meters li")), tab.bounding_box(css(".send-bar")))
+    expect meters.size == 21 and not meters.any(meter => meter.overlaps(bar))
   })
 }
