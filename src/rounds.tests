@@ -2,10 +2,11 @@ import calls { Edit, Seen }
 import tasks
 import test_tabs { BrowserTab, css }
 import server/scenarios { TestClient, becomes_true, wait }
+import ../share/crowd { Limit }
 import ../share/hours { Wish }
 import ../share/week { Weekday }
 import ./account { signed_in }
-import ./attendance { HeadCount, count_heads, crowd_in, height }
+import ./attendance { count_heads, crowd_in, height }
 import ./bands { add_band, at_hour }
 import ./main { play }
 import ./offers { newest_offer }
@@ -320,35 +321,54 @@ test "the secretary's front page leads from an empty club to its first round" {
 
 // ## Three bands a day
 
+// What's written beside a band, which decides how much space it wants.
+type Labels = short | no_figures | longest
+
 // A week of 21 bands, and that many people who are waiting. Returns the secretary.
-fn busy_club(waiting: Int) -> TestClient {
+fn busy_club(labels: Labels, waiting: Int) -> TestClient {
   secretary = signed_in("admin")
-  for (from, until) in [(6, 9), (11, 14), (17, 21)] {
-    secretary.send(Server.bands.add(Weekday.all, at_hour(from), at_hour(until), 20))
+  (minutes, limit) = if labels is :longest { (30m, Limit(999)) } else { (0m, Limit(20)) }
+  for hour in [10, 14, 20] {
+    (from, until) = (at_hour(hour).plus(minutes), at_hour(hour + 3).plus(minutes))
+    secretary.send(Server.bands.add(Weekday.all, from, until, limit))
   }
 
-  for i, row in secretary.send(Server.attendance.count_sheet()) {
-    count_heads(secretary, row.id, "{row.sittings[0].date}", HeadCount(i))
+  for row in secretary.send(Server.attendance.count_sheet()) {
+    if labels is :no_figures { continue }
+    heads = if labels is :longest { 888 } else { 18 }
+    for i in 0..2 {
+      count_heads(secretary, row.id, "{row.sittings[i].date}", heads + i)
+    }
   }
 
   for i in 0..waiting { _ = applicant("person{i}") }
   secretary
 }
 
-test "in a window of 1280 by 800, three bands a day fit in one row of the week's chart" {
+test "in a window of 1280 by 800, three bands a day fit in one row, whatever their labels" {
   play(() => {
-    tab = busy_club(0).open_tab("/week")
+    tab = busy_club(Labels.all[each(0..3)], waiting: 0).open_tab("/week")
     tab.resize(1280, 800)
-    columns = tab.bounding_boxes(css(".band"))
-    expect columns.size == 21 and columns.all(box => box.y == columns[0].y)
+    plots = tab.bounding_boxes(css(".band .plot"))
+    expect plots.size == 21 and plots.all(box => box.y == plots[0].y)
+    expect not tab.overflows_horizontally(css("html, .day, .band, .band > *"))
   })
 }
 
-test "in a window of 1280 by 800, the send bar hides none of 21 meters" {
+test "in a window of 1280 by 800, all 21 meters are in sight, however far the round is scrolled" {
+  set_time_limit(2m)
   play(() => {
-    tab = busy_club(20).open_tab("/offers/new")
+    (labels, waiting) = each((Labels.short, 16), (Labels.longest, 16), (Labels.no_figures, 1))
+    tab = busy_club(labels, waiting).open_tab("/offers/new")
     tab.resize(1280, 800)
-    (meters, bar) = (tab.bounding_boxes(css(".meters li")), tab.bounding_box(css(".send-bar")))
-    expect meters.size == 21 and not meters.any(meter => meter.overlaps(bar))
+    for distance in [0.0, 60.0, 5000.0] {
+      tab.scroll_by(css(".send-bar"), 0.0, distance)
+      meters = tab.bounding_boxes(css(".meters li"))
+      (bar, card) = (tab.bounding_box(css(".send-bar")), tab.bounding_box(css(".round aside")))
+      expect meters.size == 21 and not meters.any(meter => meter.overlaps(bar))
+      header = tab.bounding_box(css(".shell > header"))
+      expect meters[0].y >= header.y + header.height
+      expect meters[20].y + meters[20].height <= min(800.0, card.y + card.height)
+    }
   })
 }
