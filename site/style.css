@@ -95,10 +95,14 @@ form.card:not(.short-form) { max-width: none }
 .day { padding: .75rem .2rem .3rem; border: 1px solid var(--border); border-radius: var(--radius); background: var(--card) }
 .day h2 { margin: 0 0 .5rem; font-size: 1.05rem; text-align: center }
 .day-bands { display: flex; flex-wrap: wrap; justify-content: center }
+
+/* Its width doesn't depend on its labels, which wrap instead, so 21 bands always fit in the page's full width. */
 .band {
-  display: grid; flex: 1 0 auto; justify-items: center; gap: .15rem; min-width: 3.1rem; max-width: 6rem; padding: .4rem .2rem;
-  border-radius: calc(var(--radius) * .7); color: inherit; text-decoration: none; white-space: nowrap;
+  display: grid; flex: 1 0 auto; grid-template-rows: auto auto 1fr auto; justify-items: center; gap: .15rem; width: 3rem; max-width: 6rem; padding: .4rem 0;
+  border-radius: calc(var(--radius) * .7); color: inherit; text-align: center; text-decoration: none;
 }
+.band .badge { margin-inline: 1px; padding-inline: .35rem; white-space: normal }
+.band .badge:not(.success, .ember) { padding-inline: .2rem; font-size: .72rem }
 .band:hover { background: var(--selected) }
 .band .plot { max-width: 2.75rem; margin-bottom: .25rem }
 @media (min-width: 60rem) { .band .plot { height: 15rem } }
@@ -130,7 +134,7 @@ form.card:not(.short-form) { max-width: none }
 .who { display: grid; min-width: 8rem; overflow-wrap: anywhere }
 .who small { color: var(--muted-foreground) }
 .chosen { display: flex; flex: 1; flex-wrap: wrap; justify-content: end; gap: .25rem }
-.meters li { display: grid; grid-template-columns: 7rem 1fr 3.5rem; align-items: center; gap: .5rem; margin: .35rem 0 0; font-size: .85rem }
+.meters li { display: grid; grid-template-columns: 7.5rem 1fr 3.5rem; align-items: center; gap: .5rem; margin: .35rem 0 0; font-size: .85rem }
 .meters b { text-align: end; font-variant-numeric: tabular-nums }
 .meter { display: flex; height: .7rem; overflow: hidden; border-radius: 3px; background: var(--secondary) }
 .meter > * { flex: none; transition: width .2s }
@@ -139,6 +143,9 @@ form.card:not(.short-form) { max-width: none }
   padding: .6rem 1rem; border: 1px solid var(--border); border-radius: var(--radius); background: var(--popover); box-shadow: 0 4px 20px #0003;
 }
 .send-bar p { flex: 1 1 16rem; max-width: none; margin: 0 }
+
+/* Beside the meters, the bar keeps to the people's column. */
+@media (width > 56rem) { .send-bar { margin-inline-end: calc(22rem + 1.5rem) } }
 @media (max-width: 56rem) { .round { grid-template-columns: minmax(0, 1fr) } .round aside { position: static; max-height: none } }
 @media (max-width: 48rem) { .send-bar { bottom: 4.25rem } }
 

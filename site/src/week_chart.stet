@@ -30,7 +30,7 @@ view BandColumn(band: BandCrowd, scale: F64) {
       <div class="bar new" style.height="{percent(F64(@crowd.new_members), scale)}%"></div>
       <div class="bar average" style.height="{percent(@crowd.average() else 0.0, scale)}%"></div>
     </div>
-    <span class="figures"><b>{average_text(@crowd)}</b> "/{@crowd.limit}"</span>
+    <span class="figures"><b>{average_text(@crowd)}</b><wbr/>"/{@crowd.limit}"</span>
     <span class="times">{band.slot.times()}</span>
     <RoomBadge crowd={@crowd}/>
   </a>
