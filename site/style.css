@@ -111,6 +111,7 @@ form.card:not(.short-form) { max-width: none }
 .times { font-size: .8rem }
 
 .history { display: flex; gap: .25rem; margin: 0; padding: 1.5rem 0 0; list-style: none; text-align: center }
+.history + p { margin: 1rem 0 0 }
 .history li { flex: 1 1 0; min-width: 0; margin: 0 }
 .history .plot { height: 12rem }
 .history .capacity { inset-inline: -.125rem; background: none }
