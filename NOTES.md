@@ -1,14 +1,7 @@
 # Notes
 
 ## Open questions
-The first lets the order be bent, so settle it before a release.
-- **How far may the secretary choose within a round?** Any offer is that person's turn at limited hours, so the first in line can be given Monday and the second the only Tuesday. Withdrawing the first one's offer leaves the second's standing. Instead, people could pick their hours in order, and a withdrawal could take later offers with it.
-- **Should a disabled account stay on the list?** It does, and has to be offered a place in its turn, which it can't answer. That holds the place for 14 days, unless the secretary takes them off the list. Disabling could instead do that, or have them skipped.
-- **Should strangers be able to join the list?** Anyone with an email address can, once for each address, and the list shows only the name that they chose. The secretary could approve newcomers instead.
-- **Does declining a full membership cost a position?** The brief protects only those who decline limited hours. Here no answer costs one, and nor does silence.
-- **How do the club's present members and its paper list get in?** The secretary enters them, with their real dates. That isn't an offer, so it isn't held to the limits or the order. The secretary is trusted to use it honestly, as with correcting a date or taking someone off the list.
-- **Does a limited member who is offered a full membership count twice in their own bands?** Yes. The brief counts each open offer as one more visitor, and that errs toward an emptier sauna.
-- **What about those who forget to log a visit?** The secretary may enter a head count for a sitting, and the higher of the two figures is used.
+- **Should limited members count as new again when their band is moved?** They don't. The head counts that give a moved band its first average come from hours that those members didn't have, so for up to four weeks it can show more room than it will have once they come. They could instead count as new members for 28 days after the change.
 
 ## Rules that always hold
 1. No offer pushes a band over its limit. Each open offer and each new member counts as one more visitor, and so do the offers that are sent together.
@@ -35,7 +28,7 @@ The first lets the order be bent, so settle it before a release.
 ## Other rules
 - Days and times are Helsinki's, wherever the reader is.
 - A band is a stretch of one weekday, so it has one *sitting* a week. Its limit can always be changed, and its day never. Its times can be changed unless it's in an open offer of limited hours.
-- A band whose new times include a minute that the old ones didn't starts afresh. Its sittings up to and including that day lose their figures, and only a head count that's entered afterwards gives one a figure again. Visits to them stay in their members' logbooks, and still show other bands that the sauna was open. A band that's only shortened keeps its figures.
+- A band whose new times include a minute that the old ones didn't starts afresh. Its sittings up to and including that day lose their figures, and only a head count that's entered afterwards gives one a figure again. Visits to them stay in their members' logbooks, under the band's new times, and still show other bands that the sauna was open. A band that's only shortened keeps its figures.
 - If the server's clock has been set back since someone logged a later day, a band that starts afresh loses its sittings through that day too.
 - Limited members keep a band at its new times. So do the wishes that name it, and the 8 weeks' wait of anyone who turned it down.
 - A band's average is over its last four sittings before today. A sitting with no figure is left out if nobody logged a visit that whole day, as when the sauna was closed, or if the band hadn't been added yet. Otherwise it counts as 0.
@@ -43,7 +36,12 @@ The first lets the order be bent, so settle it before a release.
 - A band with no average can't be offered. A full membership needs room in every band.
 - A member is new for 28 days after getting their hours, until every sitting in the average could include them.
 - A visit can be logged or taken back from the start of its sitting until 7 days later, but not for a day before its member joined. It goes by the hours that they have as they log it.
+- A sitting that has a head count counts as that or its logged visits, whichever is higher.
 - A head count can be entered or changed only for one of its band's last four sittings.
+- Within a round, the secretary chooses who gets which hours, so the first in line can be given Monday and the second the only Tuesday.
+- A withdrawn offer costs its person neither position nor turn, and the round's other offers stand.
+- Declining a full membership costs no position either, and nor does leaving it unanswered.
+- A limited member who is offered a full membership counts twice in their own bands, since the offer is one more visitor.
 - An offer is open through the 14th day after it's made. It's honored even if the band has filled up since.
 - If the server's clock is set back, a lapsed offer stays lapsed if a round has been sent or a band removed or given new times since, or its person has left the list. Otherwise it's open again.
 - Each offer is mailed to its person, along with a new invitation if they still have no password, unless their role is as high as the sender's. An invitation lasts 16 days, so it outlasts the offer.
@@ -51,6 +49,9 @@ The first lets the order be bent, so settle it before a release.
 - Hours that someone declined or left unanswered aren't offered to them again until 8 weeks after that offer, so that the people behind them get a turn. A full membership and limited hours are counted apart.
 - Someone can have one open offer of each kind. Accepting a full membership, or leaving the list, withdraws the rest.
 - Limited hours are offered only to people who aren't members and have no open offer, and only in bands that they say would suit them.
+- Anyone with an email address can join the list, once for each address and with no approval. It shows only the name that they chose.
+- A disabled account stays on the list, and is offered a place in its turn. That holds the place for 14 days, unless the secretary withdraws the offer or takes them off the list.
+- The secretary enters the present members and the paper list, with their real dates. That isn't an offer, so it isn't held to the limits or the order. The secretary is trusted with it, as with correcting a date or taking someone off the list.
 - A date that the secretary enters or corrects has to be from 1 January 1900 through today. An earlier one that's already saved stays, and on the list it can be corrected.
 - Of two people with the same date, the one who was entered first is ahead.
 - A newcomer's date is today's. If the server's clock has been set back and the list ends with a later date, they get that date, so that they're still last.
