@@ -419,6 +419,24 @@ test "the secretary types head counts into the sheet, beside what was logged" {
   })
 }
 
+test "a head count that was typed before its band gained hours isn't saved after it" {
+  play(() => {
+    secretary = signed_in("admin")
+    monday = add_band(secretary, :monday, 6, 9)
+    tab = secretary.open_tab("/week/counts")
+    tab.set_network(:late_request(5s))
+    tab.type("Mon 6–9, 22 Feb", "2")
+    tab.press("tab")
+    times = Times.all[each(0..5)]
+    expect change_band(secretary, monday, times.from, times.until) == "saved"
+
+    wait(10s)
+    is_kept = times is :usual | :shorter
+    expect visitors_and_sittings(secretary, monday) == if is_kept { (2, 1) } else { (0, 0) }
+    expect tab.has_text(css("body"), "That band has gained hours") != is_kept
+  })
+}
+
 test "a member's front page has their three quietest bands, by average" {
   play(() => {
     secretary = signed_in("admin")
