@@ -37,7 +37,7 @@
 - A member is new for 28 days after getting their hours, until every sitting in the average could include them.
 - A visit can be logged or taken back from the start of its sitting until 7 days later, but not for a day before its member joined. It goes by the hours that they have as they log it.
 - A sitting that has a head count counts as that or its logged visits, whichever is higher.
-- A head count can be entered or changed only for one of its band's last four sittings.
+- A head count can be entered or changed only for one of its band's last four sittings. It's refused if the band has gained hours since the sheet showed it.
 - Within a round, the secretary chooses who gets which hours, so the first in line can be given Monday and the second the only Tuesday.
 - A withdrawn offer costs its person neither position nor turn, and the round's other offers stand.
 - Declining a full membership costs no position either, and nor does leaving it unanswered.

@@ -4,6 +4,7 @@ import server/scenarios { TestClient, anonymous }
 import server/two_worlds
 import ../share/hours { Wish }
 import ../share/round { Proposal }
+import ../share/week { Slot }
 import ./account { joined, signed_in }
 import ./attendance { count_heads }
 import ./bands { add_band, at_hour }
@@ -76,7 +77,10 @@ fn set_up_users(name: Str) -> Customer {
   row = row_for(admin, name)
   _ = admin.send(Server.waiting_list.set_date(row.id, Edit.of(row.since, date("1960-01-01"))))
   proposal = Proposal { person_id: row.id, hours: :limited([band_id]) }
-  count_heads(admin, band_id, "2027-02-21", 2)
+  shown = Slot { day: :sunday, from: hour * 60, until: (hour + 3) * 60 }
+  _ = admin.send(
+    Server.attendance.set_head_count(band_id, date("2027-02-21"), Edit.of(none, 2), shown: shown)
+  )
   admin.send(Server.rounds.send([proposal]))
 
   Customer {
@@ -97,6 +101,9 @@ fn try_awkward_writes(outsider: TestClient, band_id: Text, person_id: Text) {
   terms = bands.Terms { from: at_hour(8), until: at_hour(10), limit: 10 }
   _ = outsider.post_call(Server.bands.add([:friday], at_hour(8), at_hour(10), 10))
   _ = outsider.post_call(Server.bands.update(band_id, Edit.of(terms, terms)))
+  _ = outsider.post_call(
+    Server.attendance.set_head_count(band_id, date("2027-02-14"), Edit.of(none, 1))
+  )
   _ = outsider.post_call(Server.rounds.send([Proposal { person_id, hours: :full }]))
   _ = outsider.post_call(Server.visits.log(date("2027-02-28"), band_id, true))
   _ = outsider.post_call(Server.reset.set_password("a-guess", "a-password"))

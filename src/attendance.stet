@@ -4,6 +4,7 @@ import fields
 import time { Date }
 import server/backend { Now, Staff, Tx, User }
 import ../share/crowd { BandCrowd, Crowd, recent_weeks }
+import ../share/week { Slot }
 import ./access
 import ./bands
 import ./clock
@@ -49,7 +50,15 @@ export query history(_: User, db: State, now: Now, id: Text) -> History {
 }
 
 pub data CountedSitting { date: Date, logged: Int, head_count: HeadCount? }
-pub data CountRow { key id: Text, label: Text, crowd: Crowd, sittings: List<CountedSitting> }
+
+pub data CountRow {
+  key id: Text,
+  label: Text,
+  slot: Slot,
+  crowd: Crowd,
+  sittings: List<CountedSitting>,
+}
+
 pub CountRow is fields.Fields
 
 // Each band's last four sittings, oldest first.
@@ -62,12 +71,18 @@ export query count_sheet(_: Staff, db: State, now: Now) -> List<CountRow> {
       head_count: db.head_counts.get((id, date)),
     })
 
-    CountRow { id, label: band.slot.label(), crowd: db.crowd(id, band, today), sittings }
+    CountRow {
+      id,
+      label: band.slot.label(),
+      slot: band.slot,
+      crowd: db.crowd(id, band, today),
+      sittings,
+    }
   })
 }
 
-// Records how many really came to one of the sittings in a band's average, or with none, forgets
-// it.
+// Records how many really came to one of a band's last four sittings, or with none, forgets it.
+// `shown` is the band's times on the sheet, which a page from an earlier release doesn't send.
 export mutation set_head_count(
   _: Staff,
   edit db: State,
@@ -75,10 +90,17 @@ export mutation set_head_count(
   band_id: Text,
   date: Date,
   change: Edit<HeadCount?>,
+  shown: Slot? = none,
 ) -> HeadCount? {
   band = bands.find(db, band_id)
   if not band.slot.day.dates_before(clock.today(tx.now), recent_weeks).has(date) {
     fail calls.invalid("That isn't one of the band's last {recent_weeks} sittings.")
+  }
+
+  if shown is some(slot) and not slot.covers(band.slot) {
+    fail calls.invalid(
+      "That band has gained hours, and is now {band.slot.label()}. Enter the count for those."
+    )
   }
 
   count = change.over(db.head_counts.get((band_id, date)))

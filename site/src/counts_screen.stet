@@ -51,7 +51,7 @@ view CountField(row: CountRow, sitting: CountedSitting) {
     }
 
     change = Edit.of(sitting.head_count, count)
-    _ = await Server.attendance.set_head_count(row.id, sitting.date, change)
+    _ = await Server.attendance.set_head_count(row.id, sitting.date, change, shown: row.slot)
   }
 
   <div class="count">
