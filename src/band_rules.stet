@@ -69,6 +69,7 @@ fn new_hours_start_afresh(before: State, after: State, today: Date) -> Bool {
 }
 
 fn State.has_no_figures(self, band_id: Str, band: Band) -> Bool {
+  claim result == @is_wiped(band_id, band)
   claim if result {
     every date: Date { not @has_figure(band_id, band, date) }
   }
@@ -97,6 +98,14 @@ fn only_recent_counts(before: State, after: State, today: Date) -> Bool {
 
     band.is_held_on(date) and 1 <= time.days_between(date, today) <= 28
   })
+}
+
+// ## What the claims mean
+
+// It has no head count, and every visit that has been logged is too early to count for it.
+pub spec fn State.is_wiped(self, band_id: Str, band: Band) -> Bool {
+  (every date: Date { @head_counts.row((band_id, date)) is none })
+    and every (key, _) in @visits.entries() { band.is_void_on(key.0) }
 }
 
 proof fn counted_visit_exists(db: State, band_id: Str, date: Date) {

@@ -97,6 +97,7 @@ export mutation update(
   if not band.slot.covers(changed.slot) {
     changed.void_through = db.last_logging_day(today)
     db.forget_head_counts(id)
+    prove db.is_wiped(id, changed)
   }
 
   db.bands.put(id, changed)
