@@ -1,20 +1,23 @@
 # Notes
 
 ## Open questions
-- **Should limited members count as new again when their band is moved?** They don't. The head counts that give a moved band its first average come from hours that those members didn't have, so for up to four weeks it can show more room than it will have once they come. They could instead count as new members for 28 days after the change.
+- **Should a suggested round ever put a change before a full membership?** In the ticket's first case there's room for one full member, and A is first in line for it, yet the suggested round is to have Tue for A. So it does, but only in that situation: the last full place would go to a member, and would take the last place in every band that they could be offered as a change. Otherwise full memberships come first, as they always have. A keeps their position, and the secretary can tick Full membership instead, but once Tue is taken there's no room for a full member. Suggesting the full membership, which includes Tue, may serve A better.
 
 ## Rules that always hold
 1. No offer pushes a band over its limit. Each open offer and each new member counts as one more visitor, and so do the offers that are sent together.
-2. Nobody is offered hours ahead of someone who has waited longer and could be offered them. Someone with an open offer, even one from the same round, can't be offered limited hours.
+2. Nobody is offered hours ahead of someone who has waited longer and could be offered them. Someone with an open offer, even one from the same round, can't be offered limited hours or a change.
 3. Only the person who was offered a place can accept or decline it. They can do so once, while it's open, and its bands and last day never change.
-4. Declining limited hours never costs anyone their position for a full membership. Nor does accepting them, or letting the offer lapse.
+4. Declining limited hours never costs anyone their position for a full membership. Nor does accepting them, or letting the offer lapse. Nor does asking for a change, answering one or giving a band back.
 5. People join the list at its end. Only the secretary can enter or correct a date.
-6. Someone on the list becomes a member only by accepting an offer, and gets just the hours that it names.
+6. Someone on the list becomes a member only by accepting an offer, and gets just the hours of it that they accept.
 7. Only a member logs their own visits, once for each sitting, in their own hours.
 8. Only the secretary sets the bands, their limits and the head counts, and makes offers. Bands never overlap.
 9. No band has more room just after a visit is logged than just before.
 10. Limited hours are accepted only at the times that were offered.
 11. No new offer rests on anything that was logged or entered before its band gained hours.
+12. A limited member gains a band only by accepting an offer of it. A change takes away only the bands that it named, as it's accepted.
+13. For the bands that it adds, a change follows every rule of an offer of limited hours, here and below. So none pushes a band over its limit, or passes over someone who has waited longer.
+14. Only a limited member on the list has a request. Only they can make it, and only they and the secretary see it.
 
 ### Who may see and do what
 | Who | Sees | Does |
@@ -22,7 +25,8 @@
 | A visitor | The sign-in page | Creates an account |
 | Anyone with an account | The bands and how crowded they are, as numbers. The length of the list. Their own position, offers and visits | Joins or leaves the list, says which hours suit them, and answers their own offers |
 | A member | The same | Also logs their visits, and may resign |
-| The secretary | Also the whole list, the members and every offer, but not who came when | Sets bands and head counts, makes and withdraws offers, keeps the list and the register, and invites or disables people |
+| A limited member | Also their own request | Also gives back a band, and if they're on the list, makes, alters or cancels a request |
+| The secretary | Also the whole list, the members, and every request and offer, but not who came when | Sets bands and head counts, makes and withdraws offers, keeps the list and the register, and invites or disables people |
 | An admin | What the secretary does | Also gives out roles |
 
 ## Other rules
@@ -34,7 +38,8 @@
 - A band's average is over its last four sittings before today. A sitting with no figure is left out if nobody logged a visit that whole day, as when the sauna was closed, or if the band hadn't been added yet. Otherwise it counts as 0.
 - A band's latest sitting, the one in the 7 days before today, is still being logged. Unless it has a head count, it's in the average only if another of the four has a figure, and its visits are above the average of those that do. No older sitting takes its place.
 - A band with no average can't be offered. A full membership needs room in every band.
-- A member is new for 28 days after getting their hours, until every sitting in the average could include them.
+- A full member is new for 28 days after getting their hours, until every sitting in the average could include them.
+- A limited member is new in each band for 28 days after getting it, while they have it. A change doesn't restart or cut short the count in a band that they keep. They're also new in a band for 28 days after the day through which it last started afresh.
 - A visit can be logged or taken back from the start of its sitting until 7 days later, but not for a day before its member joined. It goes by the hours that they have as they log it.
 - A sitting that has a head count counts as that or its logged visits, whichever is higher.
 - A head count can be entered or changed only for one of its band's last four sittings. It's refused if the band has gained hours since the sheet showed it.
@@ -43,12 +48,13 @@
 - Declining a full membership costs no position either, and nor does leaving it unanswered.
 - A limited member who is offered a full membership counts twice in their own bands, since the offer is one more visitor.
 - An offer is open through the 14th day after it's made. It's honored even if the band has filled up since.
-- If the server's clock is set back, a lapsed offer stays lapsed if a round has been sent or a band removed or given new times since, or its person has left the list. Otherwise it's open again.
+- If the server's clock is set back, a lapsed offer stays lapsed if a round has been sent or a band removed or given new times since, or its person has left the list. So does a change whose membership has ended. Otherwise it's open again.
 - Each offer is mailed to its person, along with a new invitation if they still have no password, unless their role is as high as the sender's. An invitation lasts 16 days, so it outlasts the offer.
 - No round is sent while a mail setting is missing or wrong. An offer's letter is tried until it goes or the offer closes. An invitation is tried for three days, and after that "Forgot your password?" sends another.
 - Hours that someone declined or left unanswered aren't offered to them again until 8 weeks after that offer, so that the people behind them get a turn. A full membership and limited hours are counted apart.
 - Someone can have one open offer of each kind. Accepting a full membership, or leaving the list, withdraws the rest.
-- Limited hours are offered only to people who aren't members and have no open offer, and only in bands that they say would suit them.
+- Limited hours are offered only to people who aren't members and have no open offer, and only in bands that they say would suit them. A limited member can be offered a change instead.
+- Limited hours or a change can be accepted in part, with at least one band. The rest count as declined. A full membership is all or nothing.
 - Anyone with an email address can join the list, once for each address and with no approval. It shows only the name that they chose.
 - A disabled account stays on the list, and is offered a place in its turn. That holds the place for 14 days, unless the secretary withdraws the offer or takes them off the list.
 - The secretary enters the present members and the paper list, with their real dates. That isn't an offer, so it isn't held to the limits or the order. The secretary is trusted with it, as with correcting a date or taking someone off the list.
@@ -58,3 +64,15 @@
 - A full member can't be on the list. A limited member stays on it, and keeps their position if their membership ends.
 - An invitation can't be deleted while its person is on the list or in the register.
 - A band can't be removed while it's in an open offer of limited hours, or is all that a limited member has.
+
+### Changing limited hours
+- A *request* has at least one band that the member wants and doesn't have, and any of their own that they'd give up, even all of them. They have one at most, and it holds no room. The hours that suited them as an applicant neither make a request nor limit one.
+- A band that's removed or given back drops out of a request, which ends if no wanted band is left. Altering or cancelling it never changes an offer that has been made.
+- A *change* offers one or more of the wanted bands, in return for all that the request gives up when the round is sent. It counts as one more visitor in the bands that it adds, and frees nothing until it's accepted. A member with no request holds nobody up for limited hours.
+- A band that a change only gives up can still be removed or given new times.
+- Accepting a change, even in part, takes away all the bands that it gives up. It also ends the request, even one that has been altered since. The member keeps their other bands and the date that they joined.
+- Someone who accepts a change isn't offered another until 8 weeks after that offer was made, even if they resign and come back. Meanwhile they hold nobody up for limited hours.
+- A change that's declined, lapses or is withdrawn leaves the member's hours and request as they were. A band that was turned down waits its 8 weeks whether it was offered as limited hours or in a change.
+- If the membership ends, or the member leaves the list, the request ends and an open change is withdrawn. An open offer of a full membership outlasts the membership.
+- A limited member can give back any band but their last, and needn't be on the list. A band that has been removed doesn't count as another. An open change that gives it up can still be accepted.
+- Visits to a band that a member no longer has still count. They stay in the logbook, and can't be taken back.
