@@ -2,6 +2,7 @@ import tasks
 import test_tabs { BrowserTab, css }
 import server/scenarios { TestClient, anonymous, kill, move_clock, start, wait }
 import ./account { joined, signed_in }
+import ./april_club { AprilClub }
 import ./attendance { average_and_room, count_heads, log_visits, offer_ann }
 import ./main { play }
 import ./offers { newest_offer }
@@ -190,6 +191,21 @@ test "a visit that was logged before a band gained hours doesn't count if the cl
     expect change_band(secretary, tuesday, 17, 21) == "saved"
     wait(24h * 9)
     expect turnouts(secretary, tuesday).is_empty()
+  })
+}
+
+test "a limited member is new in a band for 28 days after it gains hours, and a full one isn't" {
+  play(() => {
+    var club = AprilClub()
+    _ = old_member(club.secretary, "aino")
+    expect change_band(club.secretary, club.thu, 13, 16) == "saved"
+    expect change_band(club.secretary, club.mon, 6, 10) == "saved"
+    count_heads(club.secretary, club.mon, "2027-03-29", 4)
+    expect club.room() == [5, 1, 3, 8]
+    club.go_to("2027-05-03")
+    expect club.room() == [5, 1, 3, 8]
+    club.go_to("2027-05-04")
+    expect club.room() == [6, 1, 3, 8]
   })
 }
 

@@ -78,9 +78,7 @@ pub fn State.crowd(self, band_id: Str, band: Band, today: Date) -> Crowd {
     limit: band.limit,
     visitors: turnouts.sum(),
     sittings: turnouts.size,
-    new_members: @memberships.all()
-      .values()
-      .count(it => it.is_new(today) and it.hours.includes(band_id)),
+    new_members: @memberships.all().values().count(it => it.is_new_in(band_id, band, today)),
     open_offers: @open_offers_in(band_id, today),
   }
 }
@@ -134,10 +132,17 @@ pub fn State.forget_head_counts(edit self, band_id: Str) {
   }
 }
 
-// A member is new until every sitting in the average is from after they got their hours.
-fn Membership.is_new(self, today: Date) -> Bool {
-  time.days_between(@hours_since, today) <= recent_weeks * 7
+// A member is new until every sitting in the average is from after they got their hours. When a
+// band gains hours, so do its limited members, whom the earlier head counts leave out.
+fn Membership.is_new_in(self, band_id: Str, band: Band, today: Date) -> Bool {
+  claim result == @holds_place(band_id, band, today)
+
+  if not @hours.includes(band_id) { return false }
+  is_recent(@hours_since, today)
+    or (@hours is :limited(_) and band.void_through is some(moved) and is_recent(moved, today))
 }
+
+fn is_recent(date: Date, today: Date) -> Bool { time.days_between(date, today) <= recent_weeks * 7 }
 
 // ## What the claims mean
 
@@ -145,7 +150,7 @@ spec fn State.has_crowd(self, band_id: Str, band: Band, today: Date, crowd: Crow
   crowd.limit == band.limit
     and crowd.visitors == @recent_visitors(band_id, band, today)
     and crowd.sittings == @recent_sittings(band_id, band, today)
-    and crowd.new_members == @new_members_in(band_id, today)
+    and crowd.new_members == @new_members_in(band_id, band, today)
     and crowd.open_offers == @places_offered(band_id, today)
 }
 

@@ -31,11 +31,11 @@ fn State.is_within_limit(self, band_id: Str, band: Band, today: Date) -> Bool {
     }
   }
 
-  new_members = @memberships.all().values().count(it => it.holds_place(band_id, today))
+  new_members = @memberships.all().values().count(it => it.holds_place(band_id, band, today))
   open_offers = @offers.all().values().count(it => it.is_binding() and it.hours.includes(band_id))
   prove visitors == @recent_visitors(band_id, band, today)
   prove sittings == @recent_sittings(band_id, band, today)
-  prove new_members == @new_members_in(band_id, today)
+  prove new_members == @new_members_in(band_id, band, today)
   prove open_offers == @places_promised(band_id)
   sittings > 0 and visitors <= (band.limit - new_members - open_offers) * sittings
 }
@@ -57,8 +57,11 @@ fn State.is_counted(self, band_id: Str, band: Band, date: Date) -> Bool {
 
 fn Band.is_void_on(self, date: Date) -> Bool { @void_through is some(last) and date <= last }
 
-fn Membership.holds_place(self, band_id: Str, today: Date) -> Bool {
-  @hours.includes(band_id) and today.day_number() <= @hours_since.day_number() + 28
+fn Membership.holds_place(self, band_id: Str, band: Band, today: Date) -> Bool {
+  earliest = today.day_number() - 28
+  has_new_times = band.void_through is some(date) and date.day_number() >= earliest
+  @hours.includes(band_id)
+    and (@hours_since.day_number() >= earliest or (@hours is not :full and has_new_times))
 }
 
 // ## What the claims mean
@@ -67,7 +70,7 @@ fn Membership.holds_place(self, band_id: Str, today: Date) -> Bool {
 // sides are multiplied by the number of sittings in the average.
 spec fn State.keeps_limit(self, band_id: Str, band: Band, today: Date) -> Bool {
   sittings = @recent_sittings(band_id, band, today)
-  held = @new_members_in(band_id, today) + @places_promised(band_id)
+  held = @new_members_in(band_id, band, today) + @places_promised(band_id)
   sittings > 0 and @recent_visitors(band_id, band, today) + held * sittings <= band.limit * sittings
 }
 
@@ -113,8 +116,8 @@ spec fn State.has_figure(self, band_id: Str, band: Band, date: Date) -> Bool {
     or (band.added < date and not band.is_void_on(date) and @visits.count_in(:under(date)) > 0)
 }
 
-spec fn State.new_members_in(self, band_id: Str, today: Date) -> Int {
-  @memberships.entries().count(((_, membership)) => membership.holds_place(band_id, today))
+spec fn State.new_members_in(self, band_id: Str, band: Band, today: Date) -> Int {
+  @memberships.entries().count(((_, membership)) => membership.holds_place(band_id, band, today))
 }
 
 spec fn State.places_promised(self, band_id: Str) -> Int {

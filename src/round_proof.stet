@@ -70,7 +70,7 @@ pub proof fn round_keeps_limits(
     prove before.has_crowd(band_id, band, today, listed.crowd)
     prove after.recent_visitors(band_id, band, today) == listed.crowd.visitors
     prove after.recent_sittings(band_id, band, today) == listed.crowd.sittings
-    prove after.new_members_in(band_id, today) == listed.crowd.new_members
+    prove after.new_members_in(band_id, band, today) == listed.crowd.new_members
     prove before.places_promised(band_id) == listed.crowd.open_offers
     more = round.count(it => it.hours.includes(band_id))
     prove after.places_promised(band_id) == listed.crowd.open_offers + more

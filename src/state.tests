@@ -342,6 +342,16 @@ test "an offer holds a place until it's saved as closed, and a new member for 28
   expect evening_has_room(club => club.memberships.put("cy", full_since(28 + days))) == (days == 1)
 }
 
+test "a limited member holds a place for 28 days after their band gains hours" {
+  (days, hours) = (each(28, 29), each(Hours.full, Hours.limited(["evening"])))
+  has_room = evening_has_room(club => {
+    club.bands.put("evening", Band { ..band_at(17, 20), void_through: days_ago(days) })
+    club.memberships.put("cy", Membership { ..full_since(90), hours })
+  })
+
+  expect has_room == (days == 29 or hours is :full)
+}
+
 test "the limit goes by the higher of visits and head count, over the last four sittings" {
   (days, visitors) = (each(7, 28, 35), each(2, 3))
   has_room = evening_has_room(
