@@ -63,6 +63,8 @@ form.card:not(.short-form) { max-width: none }
 .offer .stack > * { margin: 0 }
 .offer h2 { font-family: var(--font-heading); font-size: 1.5rem }
 .offer-hours { font-size: 1.15rem; font-weight: 600 }
+.offer-terms { white-space: normal }
+.offer-terms small { display: block; color: var(--muted-foreground) }
 
 .logbook { margin: 0; padding: 0; list-style: none }
 .logbook li { display: grid; grid-template-columns: 6rem 1fr; align-items: center; gap: .5rem; padding: .5rem 0 }

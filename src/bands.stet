@@ -23,9 +23,14 @@ pub fn describe(db: State, hours: Hours) -> Text {
   included.map(((_, band)) => band.slot.label()).join(", ")
 }
 
-export query list(_: User, db: State) -> List<ListedBand> {
-  db.timetable().map(((id, band)) => ListedBand { id, slot: band.slot, limit: band.limit })
+// The bands that some hours include, in the order of the week.
+pub fn listed(db: State, hours: Hours) -> List<ListedBand> {
+  db.timetable()
+    .filter(((id, _)) => hours.includes(id))
+    .map(((id, band)) => ListedBand { id, slot: band.slot, limit: band.limit })
 }
+
+export query list(_: User, db: State) -> List<ListedBand> { listed(db, :full) }
 
 // How many limited members have the band.
 export query limited_members(staff: Staff, db: State, id: Text) -> Int {

@@ -55,10 +55,13 @@ fn letter(db: State, offer: Offer, site_url: Href) -> Text {
     :limited(_) => "limited hours: {bands.describe(db, offer.hours)}. Whatever you answer, you keep your position for a full membership."
   }
 
+  has_choice = offer.hours is :limited(ids) and ids.size > 1
+  choice = if has_choice { " You may accept just some of the bands." } else { "" }
+
   """
     Hei {account.name_of(db, offer.person_id)},
 
-    The club can offer you {what}
+    The club can offer you {what}{choice}
 
     Please accept or decline by the end of {dates.in_full(offer.answer_by)}, at {site_url}
     """

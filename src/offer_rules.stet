@@ -52,18 +52,25 @@ fn State.is_only_one_open(self, id: Str, offer: Offer) -> Bool {
 
 // A full membership and limited hours are counted apart.
 fn State.had_turn_at(self, offer: Offer, today: Date) -> Bool {
-  @offers_to(offer.person_id).any(earlier => {
-    earlier.was_turned_down_lately(today) and match (earlier.hours, offer.hours) {
-      (:full, :full) => true
-      (:limited(earlier_ids), :limited(ids)) => ids.any(id => earlier_ids.has(id))
-      _ => false
-    }
+  @offers_to(offer.person_id).any(earlier => match offer.hours {
+    :full => earlier.hours is :full and earlier.was_turned_down_lately(today)
+    :limited(ids) => ids.any(id => earlier.had_band_turned_down_lately(id, today))
   })
 }
 
 // Whether it was made less than 8 weeks ago, and was declined or never answered.
 fn Offer.was_turned_down_lately(self, today: Date) -> Bool {
   @status is :declined | :unanswered | :lapsed and time.days_between(@made, today) < 56
+}
+
+// That includes a band which was left out when the rest were accepted.
+fn Offer.had_band_turned_down_lately(self, band_id: Str, today: Date) -> Bool {
+  @hours is :limited(ids)
+    and ids.has(band_id)
+    and (@was_turned_down_lately(today)
+      or (@status is :accepted
+        and @declined_ids.has(band_id)
+        and time.days_between(@made, today) < 56))
 }
 
 // ## What the claims mean
@@ -117,10 +124,7 @@ spec fn State.could_take_band(self, person_id: Str, wish: Wish, band_id: Str, to
     and wish.suits(band_id)
     and every id: Text {
       if @offers.row(id) is some(offer) and offer.person_id == person_id {
-        not offer.awaits_answer(today)
-          and not (offer.hours is :limited(ids)
-            and ids.has(band_id)
-            and offer.was_turned_down_lately(today))
+        not offer.awaits_answer(today) and not offer.had_band_turned_down_lately(band_id, today)
       }
     }
 }

@@ -3,7 +3,7 @@ import calls { Seen }
 import time { Date }
 import server/backend { Now, Tx, User }
 import ./access
-import ./bands
+import ./bands { ListedBand }
 import ./clock
 import ./register { Kind }
 import ./state { Membership, Offer, State }
@@ -14,37 +14,81 @@ pub type Outcome = state.Outcome
 pub data Terms { id: Text, kind: Kind, hours: Text }
 
 // If it's declined or lapses, the same hours aren't offered again before `next_turn`.
-pub data OwnOffer { terms: Terms, made: Date, answer_by: Date, next_turn: Date, outcome: Outcome }
+// `choices` has the bands of limited hours that are still open.
+pub data OwnOffer {
+  terms: Terms,
+  made: Date,
+  answer_by: Date,
+  next_turn: Date,
+  outcome: Outcome,
+  choices: List<ListedBand>,
+  taken: Text?,
+}
 
 fn Terms.new(db: State, id: Str, offer: Offer) -> Terms {
   Terms { id, kind: Kind(offer.hours), hours: bands.describe(db, offer.hours) }
 }
 
+// The bands that were taken, in words, if it was only accepted in part.
+pub fn part_taken(db: State, offer: Offer) -> Text? {
+  if offer.declined_ids.is_empty() { none } else { bands.describe(db, offer.taken()) }
+}
+
 // The newest comes first.
 export query mine(user: User, db: State, now: Now) -> List<OwnOffer> {
+  today = clock.today(now)
   access.own_offers(db, user).reversed().map(((id, offer)) => OwnOffer {
     terms: Terms(db, id, offer),
     made: offer.made,
     answer_by: offer.answer_by,
     next_turn: offer.next_turn(),
-    outcome: offer.outcome(clock.today(now)),
+    outcome: offer.outcome(today),
+    choices: if offer.is_open(today) and offer.hours is not :full {
+      bands.listed(db, offer.hours)
+    } else {
+      []
+    },
+    taken: part_taken(db, offer),
   })
 }
 
 // The offer has held its place since it was made, so this doesn't look at the limits again.
-export mutation accept(edit db: State, edit tx: Tx, seen: Seen<Terms>) {
+// With no `band_ids`, all of it is accepted.
+export mutation accept(
+  edit db: State,
+  edit tx: Tx,
+  seen: Seen<Terms>,
+  band_ids: List<Text>? = none,
+) {
   today = clock.today(tx.now)
-  offer = offer_to_answer(db, tx.user_id, seen, today)
+  open = offer_to_answer(db, tx.user_id, seen, today)
+  offer = Offer { ..open, status: :accepted, declined_ids: left_out(open, band_ids) }
   membership = Membership {
-    hours: offer.hours,
+    hours: offer.taken(),
     joined: db.memberships.get(tx.user_id)?.joined else today,
     hours_since: today,
     offer_id: seen.value.id,
   }
 
-  db.offers.put(seen.value.id, Offer { ..offer, status: :accepted })
+  db.offers.put(seen.value.id, offer)
   db.memberships.put(tx.user_id, membership)
   if offer.hours is :full { db.take_off_list(tx.user_id, today) }
+}
+
+// The offer's bands that aren't among those chosen.
+fn left_out(offer: Offer, band_ids: List<Text>?) -> List<Text> {
+  :limited(offered) = offer.hours else {
+    if band_ids is none { return [] }
+    fail calls.invalid("A full membership can't be accepted in part.")
+  }
+
+  chosen = band_ids else offered
+  if chosen.is_empty() { fail calls.invalid("Tick at least one band to accept.") }
+  if not chosen.all(id => offered.has(id)) {
+    fail calls.invalid("You can only accept bands that you were offered.")
+  }
+
+  offered.filter(id => not chosen.has(id))
 }
 
 export mutation decline(edit db: State, edit tx: Tx, seen: Seen<Terms>) {

@@ -3,12 +3,13 @@ import tasks
 import test_tabs { css }
 import server/scenarios { TestClient, kill, move_clock, start, wait }
 import ./account { signed_in }
+import ./april_club { AprilClub, hours_of }
 import ./attendance { crowd_in }
 import ./bands { change_band }
 import ./main { play }
 import ./rounds { small_club }
 import ./waiting { position_of }
-import ./waiting_list { date, row_for }
+import ./waiting_list { column, date, row_for }
 import ./visits
 
 with scenarios, test_tabs
@@ -17,7 +18,7 @@ pub fn newest_offer(person: TestClient) -> Seen<Terms> {
   Seen.of(person.send(Server.offers.mine())[0].terms)
 }
 
-fn outcomes(person: TestClient) -> List<Outcome> {
+pub fn outcomes(person: TestClient) -> List<Outcome> {
   person.send(Server.offers.mine()).map(offer => offer.outcome)
 }
 
@@ -240,5 +241,71 @@ test "a band can't be removed from under an open offer, or a member who has no o
     expect club.secretary.send(removal) fails e and e.message.contains("open offer")
     club.ann.send(Server.offers.accept(newest_offer(club.ann)))
     expect club.secretary.send(removal) fails e and e.message.contains("the only band")
+  })
+}
+
+// ## Accepting in part
+
+test "some of an offer's bands can be accepted, but not none or another, and the rest are freed" {
+  play(() => {
+    club = AprilClub()
+    expect club.offer("bo", [club.tue, club.wed]) == "sent" and club.room() == [6, 0, 2, 8]
+    offer = newest_offer(club.bo)
+    expect club.bo.send(Server.offers.accept(offer, band_ids: some([]))) fails e
+      and e.message == "Tick at least one band to accept."
+    expect club.bo.send(Server.offers.accept(offer, band_ids: some([club.wed, club.thu]))) fails e
+      and e.message == "You can only accept bands that you were offered."
+
+    club.bo.send(Server.offers.accept(offer, band_ids: some([club.wed])))
+    expect hours_of(club.bo) == "Wed 17–21" and club.room() == [6, 1, 2, 8]
+    expect position_of(club.bo) == 2
+    expect club.bo.send(Server.offers.accept(offer, band_ids: some([club.tue]))) fails e
+      and e.message == "That offer has already been accepted."
+  })
+}
+
+test "a band that was left out waits its 8 weeks, and one that was taken doesn't" {
+  play(() => {
+    var club = AprilClub()
+    expect club.offer("bo", [club.tue, club.wed]) == "sent"
+    club.bo.send(Server.offers.accept(newest_offer(club.bo), band_ids: some([club.wed])))
+    club.bo.send(Server.register.resign(Seen.of(club.bo.send(Server.register.mine()) else never)))
+    club.go_to("2027-05-30")
+    expect club.secretary.send(Server.rounds.desk()).line[1].band_ids
+      == [club.mon, club.wed, club.thu]
+    club.go_to("2027-05-31")
+    expect club.offer("bo", [club.tue]) == "sent"
+  })
+}
+
+test "a full membership is all or nothing" {
+  play(() => {
+    club = small_club()
+    expect club.offer([club.full("ann")]) == "sent"
+    expect club.ann.open_tab("/").count(css(".offer input")) == 0
+    in_part = Server.offers.accept(newest_offer(club.ann), band_ids: some([club.monday]))
+    expect club.ann.send(in_part) fails e and e.message.contains("can't be accepted in part")
+  })
+}
+
+test "someone unticks a band of their offer, and both lists of offers show what they took" {
+  play(() => {
+    club = AprilClub()
+    expect club.offer("bo", [club.wed, club.tue]) == "sent"
+    tab = club.bo.open_tab("/")
+    expect tab.texts(css(".offer .pick")) == ["Tue 17–21", "Wed 17–21"]
+    expect tab.has_text(css(".offer"), "again before 31 May 2027.")
+    for label in ["Take Tue 17–21", "Take Wed 17–21"] { tab.click(label) }
+    expect tab.is_disabled("Accept limited hours")
+    tab.click("Take Wed 17–21")
+    tab.click("Accept limited hours")
+    expect hours_of(club.bo) == "Wed 17–21"
+    expect tab.texts(css(".past-offers small"))
+      == ["You took only Wed 17–21", "Offered on 5 Apr 2027"]
+
+    desk = club.secretary.open_tab("/offers")
+    expect column(desk, 1) == ["bo", "ann"] and column(desk, 5) == ["Accepted", "Accepted"]
+    expect column(desk, 2)[0].starts_with("Tue 17–21, Wed 17–21")
+    expect desk.texts(css(".offer-terms small")) == ["Took only Wed 17–21"]
   })
 }

@@ -59,6 +59,7 @@ pub data SentOffer {
   made: Date,
   answer_by: Date,
   outcome: Outcome,
+  taken: Text?,  // if it was accepted in part
 }
 
 pub SentOffer is fields.Fields
@@ -72,6 +73,7 @@ export query history(staff: Staff, db: State, now: Now) -> List<SentOffer> {
     made: offer.made,
     answer_by: offer.answer_by,
     outcome: offer.outcome(clock.today(now)),
+    taken: offers.part_taken(db, offer),
   })
 
   sent.sorted_by(offer => offer.outcome is not :open)

@@ -235,7 +235,7 @@ fn full_members_are_off_list(before: State, after: State) -> Bool {
   })
 }
 
-// An offer is never deleted, and only its status can change. After its last day, it can only lapse.
+// An offer is never deleted, and only its answer can change. After its last day, it can only lapse.
 fn only_own_answers(
   before: State,
   after: State,
@@ -248,7 +248,7 @@ fn only_own_answers(
     changed = new_offer else return false
     is_theirs = offer.person_id == user_id
     is_allowed = match changed.status {
-      :accepted => is_theirs and after.has_granted(offer, today)
+      :accepted => is_theirs and after.has_granted(changed, today)
       :declined => is_theirs
       // If they could withdraw it and stay, they'd decline without using up their turn.
       :withdrawn => is_secretary or (is_theirs and not after.places.has(user_id))
@@ -259,7 +259,8 @@ fn only_own_answers(
     is_allowed
       and offer.is_binding()
       and (changed.status is :lapsed) == (offer.answer_by < today)
-      and changed == Offer { ..offer, status: changed.status }
+      and changed == Offer { ..offer, status: changed.status, declined_ids: changed.declined_ids }
+      and (changed.status is :accepted or changed.declined_ids == offer.declined_ids)
   })
 }
 
@@ -270,11 +271,20 @@ fn Offer.awaits_answer(self, today: Date) -> Bool { @status is :unanswered and t
 // back.
 fn Offer.is_binding(self) -> Bool { @status is :unanswered }
 
-// Whether the offer's person has just its hours, and so counts in them as a new member.
+// Whether the offer's person has just the hours that they accepted, and so is new in them.
 fn State.has_granted(self, offer: Offer, today: Date) -> Bool {
-  @memberships.get(offer.person_id) is some(membership)
-    and membership.hours == offer.hours
-    and membership.hours_since == today
+  membership = @memberships.get(offer.person_id) else return false
+  membership.hours_since == today and match (offer.hours, membership.hours) {
+    (:full, :full) => true
+    (:limited(offered), :limited(own)) => not own.is_empty()
+      and own.all(id => offer.grants(id))
+      and offered.all(id => own.has(id) or offer.declined_ids.has(id))
+    _ => false
+  }
+}
+
+fn Offer.grants(self, band_id: Str) -> Bool {
+  @hours.includes(band_id) and not @declined_ids.has(band_id)
 }
 
 fn answers_keep_positions(before: State, after: State) -> Bool {

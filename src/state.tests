@@ -564,6 +564,42 @@ test "an offer's terms are fixed, and accepting it gives just its hours" {
   expect taking_more.contains("answers, once")
 }
 
+test "accepting in part gives at least one band, and just those that weren't declined" {
+  var before = sample_state()
+  offer = offer_to("ann", :limited(["morning", "evening"]))
+  before.offers.put("first", offer)
+  subsets: List<List<Text>> = [[], ["morning"], ["evening"], ["morning", "evening"]]
+  (declined, own) = (each(0..4), each(0..4))
+  broken = broken_in(before, "ann", club => {
+    club.offers.put("first", Offer { ..offer, status: :accepted, declined_ids: subsets[declined] })
+    club.memberships.put("ann", Membership {
+      ..full_since(0),
+      hours: :limited(subsets[own]),
+      offer_id: "first",
+    })
+  })
+
+  expect if own > 0 and declined + own == 3 {
+    broken == ""
+  } else {
+    broken.contains("answers, once")
+  }
+}
+
+test "a band that was left out of an acceptance isn't offered again for 8 weeks" {
+  var before = sample_state()
+  before.places.remove("ann")
+  (band_id, days) = (each("morning", "evening"), each(55, 56))
+  before.offers.put("first", Offer {
+    ..offer_to("bo", :limited(["morning", "evening"]), :accepted),
+    made: days_ago(days),
+    declined_ids: ["evening"],
+  })
+
+  broken = offer_bo(before, :limited([band_id]))
+  expect if band_id == "evening" and days == 55 { broken.contains("8 weeks") } else { broken == "" }
+}
+
 test "declining an offer or taking limited hours moves nobody on the list" {
   dropping_out = broken_by("ann", club => {
     answer(edit club, each(Status.accepted, Status.declined))

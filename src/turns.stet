@@ -5,12 +5,14 @@ pub type Status = unanswered | accepted | declined | withdrawn | lapsed
 
 // One that's still unanswered after `answer_by` has lapsed. That's only saved as its status once a
 // change relies on it, so a clock that's briefly ahead doesn't end everyone's offers.
+// `declined_ids` has the bands that were left out when it was accepted.
 pub data Offer {
   person_id: Text,
   hours: Hours,
   made: Date,
   answer_by: Date,
   status: Status = :unanswered,
+  declined_ids: List<Text> = [],
 }
 
 // `unanswered` is by the last day's number, since a proof can follow a range of Ints but not of
@@ -30,6 +32,12 @@ pub const days_to_answer = 14
 const days_between_offers = 56
 
 pub fn Offer.is_open(self, today: Date) -> Bool { @status is :unanswered and today <= @answer_by }
+
+// The hours that its person took, once it has been accepted.
+pub fn Offer.taken(self) -> Hours {
+  :limited(ids) = @hours else return :full
+  :limited(ids.filter(id => not @declined_ids.has(id)))
+}
 
 // An offer's status as people are told it.
 pub table Outcome | label: Str {
@@ -61,9 +69,11 @@ pub fn Offer.next_turn(self) -> Date {
 fn Offer.used_turn(self, today: Date) -> Bool {
   claim result == (@awaits_answer(today) or @was_turned_down_lately(today))
 
-  @is_open(today)
-    or (@status is :unanswered | :declined | :lapsed
-      and time.days_between(@made, today) < days_between_offers)
+  @is_open(today) or (@status is :unanswered | :declined | :lapsed and @is_recent(today))
+}
+
+fn Offer.is_recent(self, today: Date) -> Bool {
+  time.days_between(@made, today) < days_between_offers
 }
 
 fn State.open_offers(self, today: Date) -> Map<Text, Offer> {
@@ -175,7 +185,9 @@ fn is_due_full(offers: [Offer], today: Date) -> Bool {
 }
 
 fn is_due_band(offers: [Offer], band_id: Str, today: Date) -> Bool {
-  not offers.any(
-    offer => offer.hours is :limited(ids) and ids.has(band_id) and offer.used_turn(today)
-  )
+  not offers.any(offer => {
+    :limited(ids) = offer.hours else return false
+    was_left_out = offer.status is :accepted and offer.declined_ids.has(band_id)
+    ids.has(band_id) and (offer.used_turn(today) or (was_left_out and offer.is_recent(today)))
+  })
 }

@@ -10,9 +10,16 @@ pub view OpenOfferCard(offer: OwnOffer) {
   live decision = calls.deciding_on(offer.terms)
   live is_full = offer.terms.kind is :full
   live title = if @is_full { "a full membership" } else { "limited hours" }
+  var unticked: List<Text> = []
+  live ticked = offer.choices.map(band => band.id).filter(id => not @unticked.has(id))
+
+  fn tick(band_id: Text, is_ticked: Bool) {
+    @unticked.retain(id => id != band_id)
+    if not is_ticked { @unticked.push(band_id) }
+  }
 
   fn accept() {
-    await Server.offers.accept(@decision.seen)
+    await Server.offers.accept(@decision.seen, band_ids: if @is_full { none } else { @ticked })
     toasts.show("Tervetuloa! See you on the benches.", kind: :success)
   }
 
@@ -28,6 +35,24 @@ pub view OpenOfferCard(offer: OwnOffer) {
     <div class="stack">
       <h2>"You're offered {@title}"</h2>
       <p class="offer-hours">{offer.terms.hours}</p>
+      if offer.choices.size > 1 {
+        <div class="chips" role="group" aria-label="Bands to accept">
+          for band in offer.choices {
+            <label class="pick">
+              <input
+                type="checkbox"
+                aria-label="Take {band.slot.label()}"
+                checked={@ticked.has(band.id)}
+                on.change={tick(band.id, checked)}
+              />
+              {band.slot.label()}
+            </label>
+          }
+        </div>
+        <p class="muted">
+          "Take at least one. Any that you untick count as declined, and won't be offered to you again before {dates.in_full(offer.next_turn)}."
+        </p>
+      }
       <p class="muted">
         "We're holding it for you through {dates.with_weekday(offer.answer_by)}."
         if not @is_full {
@@ -35,7 +60,7 @@ pub view OpenOfferCard(offer: OwnOffer) {
         }
       </p>
       <div class="row">
-        <button class="primary" aria-label="Accept {@title}" on.click={await accept()}>
+        <button class="primary" aria-label="Accept {@title}" disabled={not @is_full and @ticked.is_empty()} on.click={await accept()}>
           "Accept"
         </button>
         <button aria-label="Decline {@title}" on.click={await decline()}>"Decline"</button>
@@ -52,6 +77,7 @@ pub view PastOffers(offers: List<OwnOffer>) {
         <li>
           <div>
             if offer.terms.kind is :full { "Full membership" } else { {offer.terms.hours} }
+            if offer.taken is some(taken) { <small>"You took only {taken}"</small> }
             <small>"Offered on {dates.in_full(offer.made)}"</small>
           </div>
           <OutcomeBadge outcome={offer.outcome}/>

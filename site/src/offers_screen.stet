@@ -9,7 +9,7 @@ import ./offer_cards { OutcomeBadge }
 
 const columns: List<data_table.Column> = [
   data_table.column("name", "Name"),
-  data_table.column("hours", "Hours"),
+  data_table.column("hours", "Hours", also_shows: ["taken"]),
   data_table.column("made", "Offered"),
   data_table.column("answer_by", "Answer by"),
   data_table.column("outcome", "Outcome", filter: true),
@@ -30,6 +30,10 @@ view OffersScreen() at "/offers" in Shell {
   <DataTable table={@table} label="Offers" empty="No offers have been made yet.">
     view cell(offer, field) {
       match field {
+        "hours" => <div class="offer-terms">
+          {offer.hours}
+          if offer.taken is some(taken) { <small>"Took only {taken}"</small> }
+        </div>
         "made" => "{dates.in_full(offer.made)}"
         "answer_by" => "{dates.in_full(offer.answer_by)}"
         "outcome" => <OutcomeBadge outcome={offer.outcome}/>
