@@ -77,6 +77,12 @@ form.card:not(.short-form) { max-width: none }
 .next-step { display: flex; flex-wrap: wrap; align-items: center; justify-content: space-between; gap: .75rem }
 @media (max-width: 48rem) { .member-columns { grid-template-columns: 1fr } }
 
+/* The cards in a row are equally tall, and one that's alone in its row fills it. */
+.limited-cards { display: flex; flex-wrap: wrap; gap: 1rem }
+.limited-cards > * { flex: 1 1 max(40%, 20rem); min-width: 0; margin: 0 }
+.limited-cards .stack { align-content: start }
+.own-hours > .link { justify-self: start; align-self: start }
+
 /* Charts. A bar has the same colors wherever it's drawn. */
 .average { background: var(--chart-1) }
 .is-full .average { background: var(--ember) }

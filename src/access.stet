@@ -39,6 +39,15 @@ pub fn place_of(db: State, _: Staff, id: Str) -> Place {
 
 pub fn own_membership(db: State, user: User) -> Membership? { db.memberships.get(user.id) }
 
+// The user's membership, and the ids of its bands.
+pub fn own_limited_hours(db: State, user_id: Str) -> (Membership, List<Text>) {
+  if db.memberships.get(user_id) is some(membership) and membership.hours is :limited(ids) {
+    return (membership, ids)
+  }
+
+  fail calls.invalid("You aren't a limited member.")
+}
+
 pub fn all_memberships(db: State, _: Staff) -> List<(Text, Membership)> {
   db.memberships.all().to_list()
 }

@@ -30,7 +30,8 @@ test "someone who accepts limited hours may log just those, and is still first f
     expect tab.texts(css(".offer-hours")) == ["Mon 6–9"]
       and tab.has_text(css(".offer"), "Mon 15 Mar")
     tab.click("Accept limited hours")
-    expect tab.is_visible("Mon 6–9. You joined on 1 Mar 2027.")
+    expect tab.texts(css(".own-hours li")) == ["Mon 6–9"]
+      and tab.is_visible("Limited membership. You joined on 1 Mar 2027.")
       and tab.is_visible("You're number 1 of 3")
     expect tab.texts(css(".logbook label")) == ["6–9"]
       and tab.texts(css(".quietest a")) == ["Mon 6–9"]

@@ -7,6 +7,7 @@ import ./attendance
 import ./bands
 import ./offer_mail
 import ./offers
+import ./own_hours
 import ./people
 import ./register
 import ./reset
@@ -29,6 +30,7 @@ pub fn add(edit router: backend.Router) {
   attendance.add_routes(edit router)
   bands.add_routes(edit router)
   offers.add_routes(edit router)
+  own_hours.add_routes(edit router)
   people.add_routes(edit router)
   register.add_routes(edit router)
   reset.add_routes(edit router)

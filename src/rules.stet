@@ -1,7 +1,7 @@
 // The rules that run after every change, whichever mutation, job or sign-up made it. If one is
 // broken, nothing is saved. The mutations check first, so that they can say what's wrong.
-// A `keeps_rule` is proved for every mutation too. band_rules.stet, limit_rule.stet and
-// offer_rules.stet have the details of some.
+// A `keeps_rule` is proved for every mutation too. band_rules.stet, change_rules.stet,
+// limit_rule.stet and offer_rules.stet have the details of some.
 part of state
 
 pub State is saved_state.Stored {
@@ -68,7 +68,7 @@ pub State is saved_state.Stored {
     proved require kept_dates
 
     kept_memberships = tx.keeps_rule(
-      "someone on the list becomes a member only by accepting an offer",
+      "someone on the list or in the register gains hours only by accepting an offer",
       memberships_are_earned(before, after, tx.user_id, is_secretary),
     )
     proved require kept_memberships
@@ -215,6 +215,12 @@ fn dates_are_plausible(before: State, after: State, today: Date) -> Bool {
 fn memberships_are_earned(before: State, after: State, user_id: Str, is_secretary: Bool) -> Bool {
   after.memberships.all_changes(before.memberships, (id, old_membership, new_membership) => {
     membership = new_membership else return is_secretary or id == user_id
+    if id == user_id
+        and old_membership is some(earlier)
+        and is_giving_back(before, after, earlier, membership) {
+      return true
+    }
+
     offer_id = membership.offer_id
       else return is_secretary and old_membership is none and not before.places.has(id)
 

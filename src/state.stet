@@ -1,5 +1,6 @@
 // What the server saves. rules.stet has the rules that every change has to follow.
 part band_rules
+part change_rules
 part crowds
 part limit_rule
 part logbook

@@ -1,9 +1,11 @@
 // The front page, which says where the user stands with the club.
 import ../../src/account
 import ../../src/offers
+import ../../src/own_hours
 import ../../src/register
 import ../../src/visits
 import ../../src/waiting
+import ./hours_cards { HoursCard }
 import ./layout { Heading, Shell }
 import ./logbook_card { LogbookCard }
 import ./member_cards { MembershipCard, QuietestBands }
@@ -16,6 +18,7 @@ view HomeScreen() at "/" in Shell {
   live is_secretary = await Server.account.is_staff()
   live standing = await Server.waiting.standing()
   live membership = await Server.register.mine()
+  live limited_hours = await Server.own_hours.mine()
   live logbook = await Server.visits.logbook()
   live my_offers = await Server.offers.mine()
   live open_offers = @my_offers.filter(offer => offer.outcome is :open)
@@ -24,7 +27,13 @@ view HomeScreen() at "/" in Shell {
   <Heading title="Hei, {@name}" about="Here's where you stand with the club."/>
   for offer in @open_offers key offer.terms.id { <OpenOfferCard offer={offer}/> }
   if @is_secretary { <SecretaryCard/> }
-  if @membership is some(membership) {
+  if @membership is some(membership) and @limited_hours is some(hours) {
+    <div class="limited-cards">
+      <HoursCard membership={membership} bands={hours.bands}/>
+      <LogbookCard logbook={@logbook}/>
+      <QuietestBands/>
+    </div>
+  } else if @membership is some(membership) {
     <div class="member-columns">
       <LogbookCard logbook={@logbook}/>
       <div class="stack">

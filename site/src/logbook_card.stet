@@ -47,6 +47,7 @@ view VisitTick(date: Date, sitting: Sitting) {
       type="checkbox"
       aria-label="{dates.with_weekday(date)}, {sitting.slot.times()}"
       checked={@being_saved?.args.came else sitting.came}
+      disabled={sitting.is_fixed}
       on.change={Server.visits.log(date, sitting.band_id, checked)}
     />
     {sitting.slot.times()}

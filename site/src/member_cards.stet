@@ -7,6 +7,14 @@ import ../../src/register { Row }
 import ./week_chart { average_text }
 
 pub view MembershipCard(membership: Row) {
+  <div class="hero membership">
+    <h2>"{membership.kind.label} membership"</h2>
+    <p>"{membership.hours}. You joined on {dates.in_full(membership.joined)}."</p>
+    <ResignButton membership={membership}/>
+  </div>
+}
+
+pub view ResignButton(membership: Row) {
   live decision = calls.deciding_on(membership)
 
   fn resign() {
@@ -21,11 +29,7 @@ pub view MembershipCard(membership: Row) {
     }
   }
 
-  <div class="hero membership">
-    <h2>"{membership.kind.label} membership"</h2>
-    <p>"{membership.hours}. You joined on {dates.in_full(membership.joined)}."</p>
-    <button class="link" on.click={await resign()}>"Give up my membership"</button>
-  </div>
+  <button class="link" on.click={await resign()}>"Give up my membership"</button>
 }
 
 pub view QuietestBands() {
