@@ -31,3 +31,6 @@ pub fn Wish.suits(self, band_id: Str) -> Bool {
     :nothing => false
   }
 }
+
+// The bands that a limited member asks for, and those of their own that they'd give up in return.
+pub data Request { wanted: List<Text> = [], given_up: List<Text> = [] }

@@ -63,7 +63,7 @@ form.card:not(.short-form) { max-width: none }
 .offer .stack > * { margin: 0 }
 .offer h2 { font-family: var(--font-heading); font-size: 1.5rem }
 .offer-hours { font-size: 1.15rem; font-weight: 600 }
-.offer-terms { white-space: normal }
+.offer-terms, .wraps { white-space: normal }
 .offer-terms small { display: block; color: var(--muted-foreground) }
 
 .logbook { margin: 0; padding: 0; list-style: none }
@@ -81,6 +81,10 @@ form.card:not(.short-form) { max-width: none }
 .limited-cards { display: flex; flex-wrap: wrap; gap: 1rem }
 .limited-cards > * { flex: 1 1 max(40%, 20rem); min-width: 0; margin: 0 }
 .limited-cards .stack { align-content: start }
+.request dl { display: grid; grid-template-columns: auto 1fr; gap: .4rem 1rem; margin: 0 }
+.request dt { color: var(--muted-foreground); font-weight: 400 }
+.request dt, .request dd { margin: 0 }
+.request dd { font-weight: 600 }
 .own-hours > .link { justify-self: start; align-self: start }
 
 /* Charts. A bar has the same colors wherever it's drawn. */

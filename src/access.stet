@@ -3,6 +3,7 @@
 import calls
 import time { Date }
 import server/backend { Staff, User }
+import ../share/hours { Request }
 import ../share/round { Desk }
 import ../share/week
 import ./clock
@@ -55,6 +56,12 @@ pub fn all_memberships(db: State, _: Staff) -> List<(Text, Membership)> {
 pub fn membership_of(db: State, _: Staff, id: Str) -> Membership {
   db.memberships.get(id) else fail calls.not_found("They're no longer a member.")
 }
+
+// ## Requests
+
+pub fn own_request(db: State, user_id: Str) -> Request? { db.request_of(user_id) }
+
+pub fn request_of(db: State, _: Staff, id: Str) -> Request? { db.request_of(id) }
 
 // ## Offers
 

@@ -23,6 +23,12 @@ pub fn describe(db: State, hours: Hours) -> Text {
   included.map(((_, band)) => band.slot.label()).join(", ")
 }
 
+// As in "Tue 17–21, giving up Mon 6–9".
+pub fn describe_change(db: State, gained: List<Text>, given_up: List<Text>) -> Text {
+  loss: Text = if given_up.is_empty() { "nothing" } else { describe(db, :limited(given_up)) }
+  "{describe(db, :limited(gained))}, giving up {loss}"
+}
+
 // The bands that some hours include, in the order of the week.
 pub fn listed(db: State, hours: Hours) -> List<ListedBand> {
   db.timetable()

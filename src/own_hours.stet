@@ -1,13 +1,14 @@
 // What limited members do about their own hours.
-import calls { Seen }
+import calls { Edit, Seen }
 import server/backend { Tx, User }
+import ../share/hours { Request }
 import ../share/week { Slot }
 import ./access
 import ./bands
 import ./state { Membership, State }
 
 pub data OwnBand { key id: Text, slot: Slot }
-pub data OwnHours { bands: List<OwnBand> }
+pub data OwnHours { bands: List<OwnBand>, request: Request? }
 
 // Returns none unless the user is a limited member.
 export query mine(user: User, db: State) -> OwnHours? {
@@ -15,7 +16,38 @@ export query mine(user: User, db: State) -> OwnHours? {
   if membership.hours is :full { return none }
   OwnHours {
     bands: bands.listed(db, membership.hours).map(band => OwnBand { id: band.id, slot: band.slot }),
+    request: access.own_request(db, user.id),
   }
+}
+
+// Makes a request, or alters the one that they have. A band that has been removed is dropped.
+export mutation ask(edit db: State, edit tx: Tx, change: Edit<Request>) -> Request {
+  (_, own_ids) = access.own_limited_hours(db, tx.user_id)
+  if not db.places.has(tx.user_id) {
+    fail calls.invalid("Join the waiting list to ask for other hours.")
+  }
+
+  typed = change.over(access.own_request(db, tx.user_id) else Request {})
+  band_ids = db.bands.all().keys()
+  wanted = band_ids.filter(id => typed.wanted.has(id))
+  given_up = band_ids.filter(id => typed.given_up.has(id))
+  if wanted.is_empty() { fail calls.invalid("Tick at least one band that you want.") }
+  if wanted.any(id => own_ids.has(id)) {
+    fail calls.invalid("You can only ask for bands that you don't have.")
+  }
+
+  if not given_up.all(id => own_ids.has(id)) {
+    fail calls.invalid("You can only give up bands that you have.")
+  }
+
+  request = Request { wanted, given_up }
+  db.set_request(tx.user_id, request)
+  request
+}
+
+export mutation cancel(edit db: State, edit tx: Tx, seen: Seen<Request>) {
+  seen.check_unchanged(access.own_request(db, tx.user_id) else return)
+  db.set_request(tx.user_id, none)
 }
 
 export mutation give_back(edit db: State, edit tx: Tx, seen: Seen<OwnBand>) {

@@ -1,12 +1,12 @@
 import tasks
 import test_tabs { css }
-import server/scenarios { TestClient }
+import server/scenarios { TestClient, becomes_true, kill, start }
 import ./april_club { AprilClub, hours_of }
 import ./main { play }
 import ./offers { newest_offer }
 import ./register { old_member }
 import ./waiting { position_of }
-import ./waiting_list { date }
+import ./waiting_list { column, date, row_for }
 import ./attendance
 import ./visits
 
@@ -116,5 +116,136 @@ test "a limited member's front page has one picture, and gives back a band once 
     tab.click("Give up my membership")
     tab.click("Give it up")
     expect hours_of(club.ann) is none and tab.count(css(".own-hours")) == 0
+  })
+}
+
+// ## Asking
+
+pub fn request_of(person: TestClient) -> Request? { person.send(Server.own_hours.mine())?.request }
+
+// Returns "asked", or why it was refused.
+pub fn ask_for(
+  person: TestClient,
+  take wanted: List<Text>,
+  take given_up: List<Text> = [],
+) -> Text {
+  change = Edit.of(request_of(person) else Request {}, Request { wanted, given_up })
+  _ = person.send(Server.own_hours.ask(change)) catch refusal { return refusal.message }
+  "asked"
+}
+
+test "a request holds no room, costs no position, and outlasts a restart" {
+  play(() => {
+    club = AprilClub()
+    expect request_of(club.ann) is none
+    expect ask_for(club.ann, [club.tue, club.tue], given_up: [club.mon]) == "asked"
+    kill()
+    start([])
+    expect request_of(club.ann) == Request { wanted: [club.tue], given_up: [club.mon] }
+    expect club.room() == [6, 1, 3, 8] and position_of(club.ann) == 1
+    expect hours_of(club.ann) == "Mon 6–9, Thu 12–16"
+  })
+}
+
+test "a request is from a limited member on the list, for bands that they don't have" {
+  play(() => {
+    club = AprilClub()
+    for other in [copy club.bo, copy club.secretary, old_member(club.secretary, "aino")] {
+      expect ask_for(other, [club.tue]) == "You aren't a limited member."
+    }
+
+    expect ask_for(club.ann, [], given_up: [club.mon]) == "Tick at least one band that you want."
+    expect ask_for(club.ann, ["gone"]) == "Tick at least one band that you want."
+    expect ask_for(club.ann, [club.tue, club.mon])
+      == "You can only ask for bands that you don't have."
+    expect ask_for(club.ann, [club.tue], given_up: [club.wed])
+      == "You can only give up bands that you have."
+    club.ann.send(Server.waiting.leave())
+    expect ask_for(club.ann, [club.tue]) == "Join the waiting list to ask for other hours."
+  })
+}
+
+test "a request isn't altered or cancelled from a screen that shows an older one" {
+  play(() => {
+    club = AprilClub()
+    older = Request { wanted: [club.tue] }
+    expect ask_for(club.ann, [club.wed]) == "asked"
+    expect club.ann.send(Server.own_hours.cancel(Seen.of(older))) fails e
+      and e.code == "changed_elsewhere"
+    altering = Edit.of(older, Request { ..older, given_up: [club.mon] })
+    expect club.ann.send(Server.own_hours.ask(altering)) fails e and e.code == "changed_elsewhere"
+  })
+}
+
+test "a band that's removed or given back drops out of a request, which ends with its last" {
+  play(() => {
+    club = AprilClub()
+    expect ask_for(club.ann, [club.tue, club.wed], given_up: [club.mon, club.thu]) == "asked"
+    if each(true, false) {
+      expect hand_back(club.ann, club.mon) == "given back"
+    } else {
+      remove_band(club.secretary, club.mon)
+    }
+
+    remove_band(club.secretary, club.tue)
+    expect request_of(club.ann) == Request { wanted: [club.wed], given_up: [club.thu] }
+    remove_band(club.secretary, club.wed)
+    expect request_of(club.ann) is none
+      and row_for(club.secretary, "ann").meanwhile == "Has Thu 12–16"
+  })
+}
+
+test "a request doesn't come back when its member rejoins the list" {
+  play(() => {
+    club = AprilClub()
+    expect ask_for(club.ann, [club.tue]) == "asked"
+    club.ann.send(Server.waiting.leave())
+    club.ann.send(Server.waiting.join())
+    expect request_of(club.ann) is none
+    expect club.ann.open_tab("/").is_visible("Ask for other hours")
+  })
+}
+
+test "a member makes, alters and cancels a request, and the secretary's list follows it" {
+  play(() => {
+    club = AprilClub()
+    (tab, list) = (club.ann.open_tab("/"), club.secretary.open_tab("/waiting"))
+    tab.click("Ask for other hours")
+    expect tab.texts(css("dialog fieldset:first-of-type .pick")) == ["Tue 17–21", "Wed 17–21"]
+    expect tab.texts(css("dialog fieldset:last-of-type .pick")) == ["Mon 6–9", "Thu 12–16"]
+    tab.click("Save my request")
+    expect tab.is_visible("Tick at least one band that you want.")
+    tab.click("Want Wed 17–21")
+    tab.click("Save my request")
+    expect tab.texts(css(".request dd")) == ["Wed 17–21", "Nothing"]
+
+    tab.click("Alter my request")
+    expect tab.is_checked("Want Wed 17–21")
+    for label in ["Want Tue 17–21", "Give up Mon 6–9", "Save my request"] { tab.click(label) }
+    expect tab.texts(css(".request dd")) == ["Tue 17–21, Wed 17–21", "Mon 6–9"]
+    shown = "Has Mon 6–9, Thu 12–16. Wants Tue 17–21, Wed 17–21, giving up Mon 6–9"
+    expect becomes_true(15s, () => column(list, 4) == [shown, "Any band", "Any band"])
+
+    tab.click("Cancel my request")
+    expect request_of(club.ann) is none and tab.is_visible("Ask for other hours")
+    tab.click("Leave the list")
+    tab.click("Leave")
+    expect tab.is_visible("Join the waiting list to ask for other hours.")
+  })
+}
+
+test "a request can still be saved if a band that's ticked in its form goes meanwhile" {
+  play(() => {
+    club = AprilClub()
+    tab = club.ann.open_tab("/")
+    tab.click("Ask for other hours")
+    for label in ["Want Tue 17–21", "Want Wed 17–21", "Give up Mon 6–9"] { tab.click(label) }
+    remove_band(club.secretary, club.tue)
+    expect hand_back(club.ann, club.mon) == "given back"
+    expect becomes_true(15s, () => tab.is_visible("Want Mon 6–9"))
+    expect tab.count(css("dialog input:checked")) == 0
+    tab.click("Want Wed 17–21")
+    tab.click("Save my request")
+    expect request_of(club.ann) == Request { wanted: [club.wed] }
   })
 }

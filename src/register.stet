@@ -66,15 +66,14 @@ NewMember is backend.Change {
   }
 }
 
-// A limited member who leaves, by this or by `resign`, keeps their place on the waiting list.
 export mutation remove(staff: Staff, edit db: State, seen: Seen<Row>) {
   id = seen.value.id
   seen.check_unchanged(Row(db, id, access.membership_of(db, staff, id)))
-  db.memberships.remove(id)
+  db.end_membership(id)
 }
 
 export mutation resign(user: User, edit db: State, edit tx: Tx, seen: Seen<Row>) {
   membership = access.own_membership(db, user) else return
   seen.check_unchanged(Row(db, user.id, membership))
-  db.memberships.remove(tx.user_id)
+  db.end_membership(tx.user_id)
 }

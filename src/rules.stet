@@ -11,7 +11,7 @@ pub State is saved_state.Stored {
 
   fn rules(before: State, after: State, edit tx: saved_state.Tx) {
     // A new table won't compile until it's listed here, and so has been thought about.
-    State { names, bands, head_counts, places, memberships, offers, visits: _ } = after
+    State { names, bands, head_counts, places, memberships, offers, requests: _, visits: _ } = after
     is_secretary = tx.role >= Role.secretary.rank()
     today = clock.today(tx.now)
 
@@ -155,6 +155,16 @@ pub State is saved_state.Stored {
       all_new_offers(before, after, (_, offer) => not before.had_turn_at(offer, today)),
     )
     proved require kept_turns
+
+    kept_requests = tx.keeps_rule(
+      "only a limited member on the list makes a request, and only their own",
+      only_own_requests(before, after, tx.user_id),
+    )
+    proved require kept_requests
+
+    kept_endings =
+      tx.keeps_rule("a request ends with its membership or its place", requests_end(before, after))
+    proved require kept_endings
 
     kept_visits = tx.keeps_rule(
       "only a member logs their own visits, in their own hours",

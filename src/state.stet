@@ -5,6 +5,7 @@ part crowds
 part limit_rule
 part logbook
 part offer_rules
+part requests
 part round_proof
 part rules
 part turns
@@ -16,7 +17,7 @@ import server/members
 import server/saved_state
 import server/store
 import ../share/crowd { BandCrowd, Crowd, Limit, recent_weeks }
-import ../share/hours { Hours, Wish }
+import ../share/hours { Hours, Request, Wish }
 import ../share/round { Applicant, Desk, Proposal }
 import ../share/week { Slot }
 import ./clock
@@ -46,6 +47,7 @@ pub type State {
   pub places: store.Table<Text, Place> = store.Table(),                   // by account id
   pub memberships: store.Table<Text, Membership> = store.Table(),         // by account id
   pub offers: store.Table<Text, Offer, store.InMemory, OfferIndexes> = store.Table(),
+  requests: store.Table<Text, SavedRequest> = store.Table(),  // by account id
   visits: store.Table<VisitKey, Visit, store.InMemory, VisitIndexes> = store.Table(),
 }
 

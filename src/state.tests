@@ -252,10 +252,11 @@ test "only its member gives back a band, keeps another, and neither gains nor lo
   expect leave_eino(each("secretary", "ann"), ["evening"], _ => {}).contains(rule)
   wrong: List<Text> = each([], ["gone"], ["evening", "noon"])
   expect leave_eino("eino", wrong, _ => {}).contains(rule)
-  for other in 0..3 {
+  for other in 0..4 {
     broken = leave_eino("eino", ["evening"], club => match other {
       0 => club.places.remove("eino")
       1 => club.offers.put("his", offer_to("eino", :full, :declined))
+      2 => club.requests.put("eino", SavedRequest { wanted: ["noon"], given_up: [] })
       else =>
         club.memberships.put("eino", Membership { ..full_since(91), hours: :limited(["evening"]) })
     })
@@ -660,4 +661,47 @@ test "leaving the list withdraws an open offer, which its person can't otherwise
   expect broken_by(who, club => club.take_off_list("ann", today)) == ""
   expect broken_by(who, club => club.places.remove("ann")).contains("has no open offer")
   expect broken_by("ann", club => answer(edit club, :withdrawn)).contains("answers, once")
+}
+
+// ## Changing limited hours
+
+// Eino is first on the list, and has asked for the evening in return for the morning.
+fn with_request() -> State {
+  var club = sample_state()
+  club.places.put("eino", place_since(400, ticket: "0"))
+  club.requests.put("eino", SavedRequest { wanted: ["evening"], given_up: ["morning"] })
+  club
+}
+
+test "only a limited member on the list makes a request, and only their own" {
+  (before, request) = (with_request(), SavedRequest { wanted: ["evening"], given_up: [] })
+  expect broken_in(before, "eino", club => club.requests.put("eino", request)) == ""
+  expect broken_in(before, "eino", club => club.requests.remove("eino")) == ""
+
+  rule = "makes a request"
+  other = each("ann", "secretary")
+  expect broken_in(before, other, club => club.requests.put("eino", request)).contains(rule)
+  expect broken_in(before, other, club => club.requests.remove("eino")).contains(rule)
+  for id in ["aino", "bo", "eino"] {
+    expect broken_by(id, club => club.requests.put(id, request)).contains(rule)
+  }
+}
+
+test "a request wants bands that its member doesn't have, and gives up only their own" {
+  wrong = each(
+    SavedRequest { wanted: [], given_up: ["morning"] },
+    SavedRequest { wanted: ["evening", "morning"], given_up: [] },
+    SavedRequest { wanted: ["gone"], given_up: [] },
+    SavedRequest { wanted: ["evening"], given_up: ["evening"] },
+  )
+  expect broken_in(with_request(), "eino", club => club.requests.put("eino", wrong))
+    .contains("makes a request")
+}
+
+test "a request ends with its membership or its place" {
+  (before, who) = (with_request(), each("eino", "secretary"))
+  expect broken_in(before, who, club => club.take_off_list("eino", today)) == ""
+  expect broken_in(before, who, club => club.end_membership("eino")) == ""
+  expect broken_in(before, who, club => club.places.remove("eino")).contains("a request ends")
+  expect broken_in(before, who, club => club.memberships.remove("eino")).contains("a request ends")
 }

@@ -116,9 +116,10 @@ spec fn State.offer_as_of(self, id: Str, today: Date) -> Offer? {
   }
 }
 
-// Their open offers go too, so that those stop holding places.
+// Their request goes too, and their open offers, so that those stop holding places.
 pub fn State.take_off_list(edit self, person_id: Str, today: Date) {
   @places.remove(person_id)
+  @requests.remove(person_id)
   ids = @offers.all_with_key(it => it.person, person_id).keys()
   for done, id in ids {
     invariant every other: Text {

@@ -28,16 +28,18 @@ export query everyone(staff: Staff, db: State, now: Now) -> WaitingList {
       position: index + 1,
       name: account.name_of(db, id),
       since: place.since,
-      meanwhile: describe(db, id, place.wish),
+      meanwhile: describe(db, staff, id, place.wish),
     })
   }
 
   list
 }
 
-fn describe(db: State, person_id: Str, wish: Wish) -> Text {
+fn describe(db: State, staff: Staff, person_id: Str, wish: Wish) -> Text {
   if db.memberships.get(person_id) is some(membership) {
-    return "Has {bands.describe(db, membership.hours)}"
+    has: Text = "Has {bands.describe(db, membership.hours)}"
+    request = access.request_of(db, staff, person_id) else return has
+    return "{has}. Wants {bands.describe_change(db, request.wanted, request.given_up)}"
   }
 
   if wish.meanwhile is :any_band { return "Any band" }

@@ -11,6 +11,7 @@ import ./logbook_card { LogbookCard }
 import ./member_cards { MembershipCard, QuietestBands }
 import ./offer_cards { OpenOfferCard, PastOffers }
 import ./place_cards { JoinCard, PlaceCard, WishForm }
+import ./request_card { RequestCard }
 import ./secretary_card { SecretaryCard }
 
 view HomeScreen() at "/" in Shell {
@@ -30,6 +31,7 @@ view HomeScreen() at "/" in Shell {
   if @membership is some(membership) and @limited_hours is some(hours) {
     <div class="limited-cards">
       <HoursCard membership={membership} bands={hours.bands}/>
+      <RequestCard own={hours} is_waiting={@standing.place is not none}/>
       <LogbookCard logbook={@logbook}/>
       <QuietestBands/>
     </div>

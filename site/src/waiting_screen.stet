@@ -13,7 +13,7 @@ const columns: List<data_table.Column> = [
   data_table.column("name", "Name"),
   data_table.column("position", "Position", searchable: false),
   data_table.column("since", "Waiting since"),
-  data_table.column("meanwhile", "Limited hours meanwhile"),
+  data_table.column("meanwhile", "Limited hours meanwhile", cell_class: "wraps"),
   data_table.actions_column("Changes", width: 100),
 ]
 

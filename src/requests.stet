@@ -1,0 +1,40 @@
+// Limited members' requests. A saved one may name bands that have since been removed or given back,
+// so State's `requests` is private, and `request_of` gives one as it now stands.
+part of state
+
+data SavedRequest { wanted: List<Text>, given_up: List<Text> }
+
+// Returns none if they have no request, or no band that it wanted is left.
+pub fn State.request_of(self, person_id: Str) -> Request? {
+  claim (result is none) == every band_id: Text { not @asks_for(person_id, band_id) }
+  claim if result is some(request) {
+    every band_id: Text {
+      request.wanted.has(band_id) == @asks_for(person_id, band_id)
+        and request.given_up.has(band_id) == @would_give_up(person_id, band_id)
+    }
+  }
+
+  saved = try @requests.get(person_id)
+  :limited(own_ids) = (try @memberships.get(person_id)).hours else return none
+  wanted = saved.wanted.filter(id => @bands.has(id) and not own_ids.has(id))
+  if wanted.is_empty() { return none }
+  Request { wanted, given_up: saved.given_up.filter(id => @bands.has(id) and own_ids.has(id)) }
+}
+
+// With none, this ends their request.
+pub fn State.set_request(edit self, person_id: Str, request: Request?) {
+  // So asking holds no room, changes no offer and moves nobody on the list.
+  claim identical(self, State { ..old self, requests: @requests })
+
+  match request {
+    some(Request { wanted, given_up }) =>
+      @requests.put(person_id, SavedRequest { wanted, given_up })
+    none => @requests.remove(person_id)
+  }
+}
+
+// A limited member keeps their place on the waiting list.
+pub fn State.end_membership(edit self, person_id: Str) {
+  @memberships.remove(person_id)
+  @requests.remove(person_id)
+}
