@@ -16,7 +16,10 @@ fn is_giving_back(before: State, after: State, earlier: Membership, later: Membe
 fn only_own_requests(before: State, after: State, user_id: Str) -> Bool {
   after.requests.all_changes(before.requests, (id, _, new_request) => {
     if not (after.places.has(id) and after.memberships.has(id)) { return new_request is none }
+
+    // They may cancel it or accept a change, but no other answer ends it.
     request = new_request else return id == user_id
+      and after.offers.all_changes(before.offers, (_, _, offer) => offer?.status is some(:accepted))
     id == user_id
       and after.memberships.get(id)?.hours is some(:limited(own))
       and not request.wanted.is_empty()
@@ -32,6 +35,50 @@ fn requests_end(before: State, after: State) -> Bool {
     and after.memberships.all_changes(before.memberships, (id, _, membership) => {
       membership is not none or not after.requests.has(id)
     })
+}
+
+fn changes_end(before: State, after: State) -> Bool {
+  after.memberships.all_changes(before.memberships, (id, _, membership) => {
+    membership is not none
+      or not after.offers_to(id).any(offer => offer.is_binding() and offer.gives_up is not none)
+  })
+}
+
+// Limited hours for a member give up all that their request does, and no other offer gives up any.
+fn State.has_fair_return(self, offer: Offer) -> Bool {
+  (:limited(_), some(:limited(own))) =
+    (offer.hours, @memberships.get(offer.person_id)?.hours) else return offer.gives_up is none
+  (some(request), some(named)) = (@requests.get(offer.person_id), offer.gives_up) else return false
+  named.all(id => request.given_up.has(id) and own.has(id))
+    and request.given_up.all(id => named.has(id) or not (own.has(id) and @bands.has(id)))
+}
+
+fn State.is_too_soon_for(self, offer: Offer, today: Date) -> Bool {
+  offer.gives_up is not none
+    and @offers_to(offer.person_id).any(earlier => earlier.changed_hours_lately(today))
+}
+
+fn Offer.changed_hours_lately(self, today: Date) -> Bool {
+  @gives_up is not none and @status is :accepted and time.days_between(@made, today) < 56
+}
+
+// Whether its member has gained the bands that they accepted, lost just those that it gives up, and
+// has no request. They're new in the bands that they gained, and their other dates are as they
+// were.
+fn State.has_changed_hours(self, before: State, offer: Offer, today: Date) -> Bool {
+  earlier = before.memberships.get(offer.person_id) else return false
+  later = @memberships.get(offer.person_id) else return false
+  (:limited(had), :limited(own)) = (earlier.hours, later.hours) else return false
+  (:limited(offered), some(given_up)) = (offer.hours, offer.gives_up) else return false
+  gained = offered.filter(id => offer.grants(id))
+  not gained.is_empty()
+    and gained.all(id => own.has(id))
+    and had.all(id => own.has(id) or given_up.has(id))
+    and own.all(id => gained.has(id) or (had.has(id) and not given_up.has(id)))
+    and later.joined == earlier.joined
+    and later.hours_since == earlier.hours_since
+    and later.gains == earlier.gains + [Gain { band_ids: gained, date: today }]
+    and not @requests.has(offer.person_id)
 }
 
 // ## What the claims mean

@@ -139,6 +139,7 @@ fn Membership.is_new_in(self, band_id: Str, band: Band, today: Date) -> Bool {
 
   if not @hours.includes(band_id) { return false }
   is_recent(@hours_since, today)
+    or @gains.any(gain => gain.band_ids.has(band_id) and is_recent(gain.date, today))
     or (@hours is :limited(_) and band.void_through is some(moved) and is_recent(moved, today))
 }
 

@@ -60,8 +60,11 @@ fn Band.is_void_on(self, date: Date) -> Bool { @void_through is some(last) and d
 fn Membership.holds_place(self, band_id: Str, band: Band, today: Date) -> Bool {
   earliest = today.day_number() - 28
   has_new_times = band.void_through is some(date) and date.day_number() >= earliest
+  is_gained = @gains.any(gain => gain.date.day_number() >= earliest and gain.band_ids.has(band_id))
   @hours.includes(band_id)
-    and (@hours_since.day_number() >= earliest or (@hours is not :full and has_new_times))
+    and (@hours_since.day_number() >= earliest
+      or is_gained
+      or (@hours is not :full and has_new_times))
 }
 
 // ## What the claims mean

@@ -37,9 +37,14 @@ fn Offer.is_made_on(self, today: Date) -> Bool {
 fn State.suits_person(self, offer: Offer) -> Bool {
   place = @places.get(offer.person_id) else return false
   :limited(band_ids) = offer.hours else return @bands.size() > 0
-  not @memberships.has(offer.person_id)
-    and not band_ids.is_empty()
-    and band_ids.all(id => @bands.has(id) and place.wish.suits(id))
+  not band_ids.is_empty() and band_ids.all(id => {
+    @bands.has(id) and match @memberships.get(offer.person_id)?.hours {
+      none => place.wish.suits(id)
+      some(:limited(own)) =>
+        not own.has(id) and @requests.get(offer.person_id)?.wanted.has(id) == true
+      some(:full) => false
+    }
+  })
 }
 
 fn State.is_only_one_open(self, id: Str, offer: Offer) -> Bool {
@@ -119,12 +124,14 @@ spec fn State.could_take_full(self, person_id: Str, today: Date) -> Bool {
 }
 
 spec fn State.could_take_band(self, person_id: Str, wish: Wish, band_id: Str, today: Date) -> Bool {
+  is_member = @memberships.row(person_id) is not none
   @bands.row(band_id) is not none
-    and @memberships.row(person_id) is none
-    and wish.suits(band_id)
+    and (if is_member { @asks_for(person_id, band_id) } else { wish.suits(band_id) })
     and every id: Text {
       if @offers.row(id) is some(offer) and offer.person_id == person_id {
-        not offer.awaits_answer(today) and not offer.had_band_turned_down_lately(band_id, today)
+        not offer.awaits_answer(today)
+          and not offer.had_band_turned_down_lately(band_id, today)
+          and not (is_member and offer.changed_hours_lately(today))
       }
     }
 }

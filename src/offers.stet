@@ -6,17 +6,18 @@ import ./access
 import ./bands { ListedBand }
 import ./clock
 import ./register { Kind }
-import ./state { Membership, Offer, State }
+import ./state { Gain, Membership, Offer, State }
 
 pub type Outcome = state.Outcome
 
-// What someone is saying yes or no to. `hours` is in words.
+// What someone is saying yes or no to. `hours` is in words, with what a change gives up.
 pub data Terms { id: Text, kind: Kind, hours: Text }
 
 // If it's declined or lapses, the same hours aren't offered again before `next_turn`.
 // `choices` has the bands of limited hours that are still open.
 pub data OwnOffer {
   terms: Terms,
+  is_change: Bool,
   made: Date,
   answer_by: Date,
   next_turn: Date,
@@ -26,7 +27,13 @@ pub data OwnOffer {
 }
 
 fn Terms.new(db: State, id: Str, offer: Offer) -> Terms {
-  Terms { id, kind: Kind(offer.hours), hours: bands.describe(db, offer.hours) }
+  Terms { id, kind: Kind(offer.hours), hours: describe(db, offer) }
+}
+
+pub fn describe(db: State, offer: Offer) -> Text {
+  (:limited(gained), some(given_up)) =
+    (offer.hours, offer.gives_up) else return bands.describe(db, offer.hours)
+  "Gaining {bands.describe_change(db, gained, given_up)}"
 }
 
 // The bands that were taken, in words, if it was only accepted in part.
@@ -39,6 +46,7 @@ export query mine(user: User, db: State, now: Now) -> List<OwnOffer> {
   today = clock.today(now)
   access.own_offers(db, user).reversed().map(((id, offer)) => OwnOffer {
     terms: Terms(db, id, offer),
+    is_change: offer.gives_up is not none,
     made: offer.made,
     answer_by: offer.answer_by,
     next_turn: offer.next_turn(),
@@ -63,15 +71,29 @@ export mutation accept(
   today = clock.today(tx.now)
   open = offer_to_answer(db, tx.user_id, seen, today)
   offer = Offer { ..open, status: :accepted, declined_ids: left_out(open, band_ids) }
-  membership = Membership {
+  db.offers.put(seen.value.id, offer)
+
+  if (offer.taken(), offer.gives_up) is (:limited(gained), some(given_up)) {
+    (membership, own_ids) = access.own_limited_hours(db, tx.user_id)
+    db.memberships.put(tx.user_id, Membership {
+      ..membership,
+      hours: :limited(own_ids.filter(id => not given_up.has(id)) + gained),
+      offer_id: seen.value.id,
+      gains: membership.gains + [Gain { band_ids: gained, date: today }],
+    })
+
+    db.set_request(tx.user_id, none)
+    return
+  }
+
+  db.memberships.put(tx.user_id, Membership {
     hours: offer.taken(),
     joined: db.memberships.get(tx.user_id)?.joined else today,
     hours_since: today,
     offer_id: seen.value.id,
-  }
+    gains: [],
+  })
 
-  db.offers.put(seen.value.id, offer)
-  db.memberships.put(tx.user_id, membership)
   if offer.hours is :full { db.take_off_list(tx.user_id, today) }
 }
 

@@ -66,14 +66,14 @@ NewMember is backend.Change {
   }
 }
 
-export mutation remove(staff: Staff, edit db: State, seen: Seen<Row>) {
+export mutation remove(staff: Staff, edit db: State, edit tx: Tx, seen: Seen<Row>) {
   id = seen.value.id
   seen.check_unchanged(Row(db, id, access.membership_of(db, staff, id)))
-  db.end_membership(id)
+  db.end_membership(id, clock.today(tx.now))
 }
 
 export mutation resign(user: User, edit db: State, edit tx: Tx, seen: Seen<Row>) {
   membership = access.own_membership(db, user) else return
   seen.check_unchanged(Row(db, user.id, membership))
-  db.end_membership(tx.user_id)
+  db.end_membership(tx.user_id, clock.today(tx.now))
 }

@@ -32,9 +32,3 @@ pub fn State.set_request(edit self, person_id: Str, request: Request?) {
     none => @requests.remove(person_id)
   }
 }
-
-// A limited member keeps their place on the waiting list.
-pub fn State.end_membership(edit self, person_id: Str) {
-  @memberships.remove(person_id)
-  @requests.remove(person_id)
-}

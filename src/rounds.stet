@@ -41,7 +41,9 @@ Round is backend.Change {
       invariant db.has_added(before, @proposals[..done], today)
 
       id = tx.new_id()
-      db.offers.insert(id, Offer { person_id, hours, made: today, answer_by })
+      request = if hours is :full { none } else { access.request_of(db, staff, person_id) }
+      gives_up = request?.given_up
+      db.offers.insert(id, Offer { person_id, hours, made: today, answer_by, gives_up })
       offer_mail.announce(edit tx, id)
       people.renew_invitation(staff, edit tx, person_id)
     }
@@ -69,7 +71,7 @@ export query history(staff: Staff, db: State, now: Now) -> List<SentOffer> {
   sent = access.all_offers(db, staff).reversed().map(((id, offer)) => SentOffer {
     id,
     name: account.name_of(db, offer.person_id),
-    hours: if offer.hours is :full { "Full membership" } else { bands.describe(db, offer.hours) },
+    hours: if offer.hours is :full { "Full membership" } else { offers.describe(db, offer) },
     made: offer.made,
     answer_by: offer.answer_by,
     outcome: offer.outcome(clock.today(now)),

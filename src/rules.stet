@@ -139,10 +139,22 @@ pub State is saved_state.Stored {
     proved require kept_terms
 
     kept_hours = tx.keeps_rule(
-      "an offer is of bands that exist, and limited hours are for a non-member whom they suit",
+      "an offer is of bands that exist, and limited hours suit a non-member or were asked for",
       all_new_offers(before, after, (_, offer) => after.suits_person(offer)),
     )
     proved require kept_hours
+
+    kept_returns = tx.keeps_rule(
+      "a change gives up just what its member's request does",
+      all_new_offers(before, after, (_, offer) => before.has_fair_return(offer)),
+    )
+    proved require kept_returns
+
+    kept_pauses = tx.keeps_rule(
+      "someone who accepted a change isn't offered another for 8 weeks",
+      all_new_offers(before, after, (_, offer) => not before.is_too_soon_for(offer, today)),
+    )
+    proved require kept_pauses
 
     kept_single = tx.keeps_rule(
       "someone has only one open offer of each kind",
@@ -165,6 +177,10 @@ pub State is saved_state.Stored {
     kept_endings =
       tx.keeps_rule("a request ends with its membership or its place", requests_end(before, after))
     proved require kept_endings
+
+    kept_changes =
+      tx.keeps_rule("someone whose membership ends has no open change", changes_end(before, after))
+    proved require kept_changes
 
     kept_visits = tx.keeps_rule(
       "only a member logs their own visits, in their own hours",
@@ -264,10 +280,17 @@ fn only_own_answers(
     changed = new_offer else return false
     is_theirs = offer.person_id == user_id
     is_allowed = match changed.status {
-      :accepted => is_theirs and after.has_granted(changed, today)
+      :accepted => is_theirs
+        and if changed.hours is :limited(_) and changed.gives_up is not none {
+          after.has_changed_hours(before, changed, today)
+        } else {
+          after.has_granted(changed, today)
+        }
       :declined => is_theirs
       // If they could withdraw it and stay, they'd decline without using up their turn.
-      :withdrawn => is_secretary or (is_theirs and not after.places.has(user_id))
+      :withdrawn => is_secretary
+        or (is_theirs and not after.places.has(user_id))
+        or (is_theirs and offer.gives_up is not none and not after.memberships.has(user_id))
       :lapsed => is_secretary or is_theirs
       :unanswered => false
     }

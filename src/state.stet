@@ -36,9 +36,19 @@ pub data Band { slot: Slot, limit: Limit, added: Date, void_through: Date? = non
 // Someone's place on the waiting list. Tickets go up, and settle a tie between equal dates.
 pub data Place { since: Date, ticket: Text, wish: Wish = Wish {} }
 
+// The bands that a change added to a limited member's hours.
+pub data Gain { band_ids: List<Text>, date: Date }
+
 // `hours_since` is later than `joined` for a limited member who has become a full one. `offer_id`
-// is the offer that gave them their hours, or none if they were entered from the club's papers.
-pub data Membership { hours: Hours, joined: Date, hours_since: Date, offer_id: Text? = none }
+// is the offer that they last accepted, or none if they were entered from the club's papers.
+// A change leaves `hours_since` alone, and adds to `gains`.
+pub data Membership {
+  hours: Hours,
+  joined: Date,
+  hours_since: Date,
+  offer_id: Text? = none,
+  gains: List<Gain> = [],
+}
 
 pub type State {
   pub names: store.Table<Text, UserName> = store.Table(),  // by account id

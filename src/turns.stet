@@ -5,7 +5,8 @@ pub type Status = unanswered | accepted | declined | withdrawn | lapsed
 
 // One that's still unanswered after `answer_by` has lapsed. That's only saved as its status once a
 // change relies on it, so a clock that's briefly ahead doesn't end everyone's offers.
-// `declined_ids` has the bands that were left out when it was accepted.
+// `declined_ids` has the bands that were left out when it was accepted. A change is an offer of
+// limited hours to a member, and only that has `gives_up`, which may be empty.
 pub data Offer {
   person_id: Text,
   hours: Hours,
@@ -13,6 +14,7 @@ pub data Offer {
   answer_by: Date,
   status: Status = :unanswered,
   declined_ids: List<Text> = [],
+  gives_up: List<Text>? = none,
 }
 
 // `unanswered` is by the last day's number, since a proof can follow a range of Ints but not of
@@ -28,7 +30,8 @@ pub OfferIndexes is store.Indexes<Text, Offer> {
 
 pub const days_to_answer = 14
 
-// How long it is before the same hours are offered to the same person again.
+// How long it is before the same hours are offered to the same person again, or another change
+// after one that they accepted.
 const days_between_offers = 56
 
 pub fn Offer.is_open(self, today: Date) -> Bool { @status is :unanswered and today <= @answer_by }
@@ -120,15 +123,29 @@ spec fn State.offer_as_of(self, id: Str, today: Date) -> Offer? {
 pub fn State.take_off_list(edit self, person_id: Str, today: Date) {
   @places.remove(person_id)
   @requests.remove(person_id)
+  @withdraw_offers(person_id, today, only_changes: false)
+}
+
+// A limited member keeps their place on the waiting list, and any offer of a full membership.
+pub fn State.end_membership(edit self, person_id: Str, today: Date) {
+  @memberships.remove(person_id)
+  @requests.remove(person_id)
+  @withdraw_offers(person_id, today, only_changes: true)
+}
+
+fn State.withdraw_offers(edit self, person_id: Str, today: Date, only_changes: Bool) {
   ids = @offers.all_with_key(it => it.person, person_id).keys()
   for done, id in ids {
     invariant every other: Text {
       if @offers.row(other) is some(offer) and offer.person_id == person_id {
-        ids[done..].has(other) or not offer.is_binding()
+        ids[done..].has(other)
+          or not offer.is_binding()
+          or (only_changes and offer.gives_up is none)
       }
     }
 
     if @offers.get(id) is some(offer) and offer.status is :unanswered {
+      if only_changes and offer.gives_up is none { continue }
       status: Status = if offer.is_open(today) { :withdrawn } else { :lapsed }
       @offers.put(id, Offer { ..offer, status })
     }
@@ -146,9 +163,17 @@ fn State.applicant(self, id: Str, place: Place, today: Date) -> Applicant {
   claim result.id == id and @describes(result, place, today)
 
   offers = @offers_to(id)
-  wants_hours = not @memberships.has(id) and not offers.any(offer => offer.is_open(today))
+  (membership, request) = (@memberships.get(id), @request_of(id))
+  may_be_offered = not offers.any(offer => offer.is_open(today))
+    and (membership is none or is_due_change(offers, today))
   band_ids = @bands.all().keys().filter(band_id => {
-    wants_hours and place.wish.suits(band_id) and is_due_band(offers, band_id, today)
+    is_wanted = if membership is none {
+      place.wish.suits(band_id)
+    } else {
+      request is some(asked) and asked.wanted.has(band_id)
+    }
+
+    may_be_offered and is_wanted and is_due_band(offers, band_id, today)
   })
 
   prove is_due_full(offers, today) == @could_take_full(id, today)
@@ -183,6 +208,12 @@ fn is_due_full(offers: [Offer], today: Date) -> Bool {
   claim if every offer in offers { offer.hours is :limited(_) } { result }
 
   not offers.any(offer => offer.hours is :full and offer.used_turn(today))
+}
+
+fn is_due_change(offers: [Offer], today: Date) -> Bool {
+  not offers.any(offer => {
+    offer.gives_up is not none and offer.status is :accepted and offer.is_recent(today)
+  })
 }
 
 fn is_due_band(offers: [Offer], band_id: Str, today: Date) -> Bool {
