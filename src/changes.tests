@@ -1,18 +1,21 @@
 // A limited member is offered other hours, and answers.
-import calls { Seen }
-import server/scenarios { TestClient }
-import ../share/hours { Request }
+import calls { Edit, Seen }
+import tasks
+import test_tabs { css }
+import server/scenarios { TestClient, move_clock }
+import ../share/hours { Request, Wish }
 import ./april_club { AprilClub, hours_of }
 import ./bands { change_band }
 import ./main { play }
 import ./offers { newest_offer, outcomes }
-import ./own_hours { ask_for, request_of }
+import ./own_hours { ask_for, hand_back, remove_band, request_of }
 import ./waiting { position_of }
-import ./waiting_list { date }
+import ./waiting_list { column, date, row_for }
 import ./register
 import ./visits
+import ./rounds
 
-with scenarios
+with scenarios, test_tabs
 
 const ann_cannot = "ann can't be offered those hours now."
 const ann_is_first = "ann has waited longer, and has to be offered a place first."
@@ -145,5 +148,162 @@ test "an open change keeps its terms and its band's times, until its member resi
     expect club.offer("ann", [club.thu]) == "sent"
     club.ann.send(Server.offers.accept(newest_offer(club.ann)))
     expect hours_of(club.ann) == "Thu 12–16" and request_of(club.ann) is none
+  })
+}
+
+test "the hours that suited an applicant don't limit their request" {
+  play(() => {
+    club = AprilClub()
+    _ = club.ann.send(Server.waiting.set_wish(Edit.of(Wish {}, Wish { meanwhile: :nothing })))
+    expect ask_for(club.ann, [club.tue]) == "asked" and club.offer("ann", [club.tue]) == "sent"
+    expect newest_offer(club.ann).value.hours == "Gaining Tue 17–21, giving up nothing"
+  })
+}
+
+test "a change that lapses or is withdrawn leaves the hours and the request" {
+  play(() => {
+    var club = tuesday_for_monday()
+    is_withdrawn = each(true, false)
+    if is_withdrawn {
+      club.secretary.send(Server.rounds.withdraw(newest_offer(club.ann).value.id))
+    }
+
+    club.go_to("2027-04-20")
+    expect hours_of(club.ann) == "Mon 6–9, Thu 12–16" and club.room() == [6, 1, 3, 8]
+    expect request_of(club.ann) == Request { wanted: [club.tue], given_up: [club.mon] }
+    expect club.offer("ann", [club.tue]) == if is_withdrawn { "sent" } else { ann_cannot }
+  })
+}
+
+type Meanwhile = cancelled | altered | gave_back_monday | gave_back_thursday | monday_removed
+
+test "a change takes away just what it named, whatever has happened since it was offered" {
+  play(() => {
+    club = tuesday_for_monday()
+    meanwhile = Meanwhile.all[each(0..5)]
+    match meanwhile {
+      :cancelled => club.ann.send(Server.own_hours.cancel(Seen.of(request_of(club.ann) else never)))
+      :altered => {
+        expect ask_for(club.ann, [club.wed], given_up: [club.thu]) == "asked"
+      }
+      :gave_back_monday => { expect hand_back(club.ann, club.mon) == "given back" }
+      :gave_back_thursday => { expect hand_back(club.ann, club.thu) == "given back" }
+      :monday_removed => remove_band(club.secretary, club.mon)
+    }
+
+    club.ann.send(Server.offers.accept(newest_offer(club.ann)))
+    expect hours_of(club.ann)
+      == if meanwhile is :gave_back_thursday { "Tue 17–21" } else { "Tue 17–21, Thu 12–16" }
+    expect request_of(club.ann) is none
+  })
+}
+
+test "a change frees the place of a new member only once it's accepted" {
+  play(() => {
+    club = AprilClub()
+    expect club.offer("bo", [club.tue]) == "sent"
+    club.bo.send(Server.offers.accept(newest_offer(club.bo)))
+    expect ask_for(club.bo, [club.wed], given_up: [club.tue]) == "asked"
+    expect club.send([club.limited("bo", [club.wed]), club.limited("cy", [club.tue])])
+      == "Tue 17–21 has room for 0, and this round would add 1."
+    expect club.offer("bo", [club.wed]) == "sent" and club.room() == [6, 0, 2, 8]
+    club.bo.send(Server.offers.accept(newest_offer(club.bo)))
+    expect hours_of(club.bo) == "Wed 17–21" and club.room() == [6, 1, 2, 8]
+  })
+}
+
+test "a member who gets back a band that they gave back is new in it again" {
+  play(() => {
+    club = AprilClub()
+    expect hand_back(club.ann, club.mon) == "given back"
+    expect ask_for(club.ann, [club.mon]) == "asked" and club.offer("ann", [club.mon]) == "sent"
+    club.ann.send(Server.offers.accept(newest_offer(club.ann)))
+    expect club.room() == [5, 1, 3, 8]
+  })
+}
+
+type Ending = resigned | membership_ended | left_list | taken_off_list | became_full_member
+
+test "however the membership or the wait ends, the request and the open change end too" {
+  play(() => {
+    club = AprilClub()
+    expect ask_for(club.ann, [club.wed]) == "asked" and club.offer("ann", [club.wed]) == "sent"
+    change = newest_offer(club.ann)
+    expect club.send([club.full("ann")]) == "sent"
+    (ending, row) = (Ending.all[each(0..5)], row_for(club.secretary, "ann"))
+    match ending {
+      :resigned => resign(club.ann)
+      :membership_ended => club.secretary.send(
+        Server.register.remove(Seen.of(club.secretary.send(Server.register.everyone())[0]))
+      )
+      :left_list => club.ann.send(Server.waiting.leave())
+      :taken_off_list => club.secretary.send(Server.waiting_list.remove(Seen.of(waiting_list.Entry {
+        id: row.id,
+        since: row.since,
+      })))
+      :became_full_member => club.ann.send(Server.offers.accept(newest_offer(club.ann)))
+    }
+
+    expect request_of(club.ann) is none
+    expect club.ann.send(Server.offers.accept(change)) fails e
+      and e.message == "That offer has been withdrawn."
+    expect (outcomes(club.ann)[0] is :open) == (ending is :resigned | :membership_ended)
+  })
+}
+
+test "a lapsed change whose member has resigned stays lapsed if the clock is set back" {
+  play(() => {
+    var club = tuesday_for_monday()
+    club.go_to("2027-04-20")
+    resign(club.ann)
+    move_clock(-24h)
+    expect outcomes(club.ann) == [:lapsed, :accepted]
+  })
+}
+
+test "a change isn't accepted, nor a band given back, by a member who resigns at the same time" {
+  play(() => {
+    simulate(only: [], () => {
+      club = tuesday_for_monday()
+      accepting = Server.offers.accept(newest_offer(club.ann))
+      own = club.ann.send(Server.own_hours.mine()) else never
+      giving = Server.own_hours.give_back(Seen.of(own.bands[1]))
+      resigning = Server.register.resign(Seen.of(club.ann.send(Server.register.mine()) else never))
+      statuses = tasks.map_index(3, i => match i {
+        0 => club.ann.post_call(accepting).status()
+        1 => club.ann.post_call(giving).status()
+        else => club.ann.post_call(resigning).status()
+      })
+
+      // Resigning is refused if either of the others has changed the hours that it was shown.
+      expect match statuses[..] {
+        [400, 400, 200] => hours_of(club.ann) is none and club.room() == [6, 1, 3, 8]
+        [200, 200, 400] => hours_of(club.ann) == "Tue 17–21" and club.room() == [6, 0, 3, 8]
+        else => false
+      }
+    })
+  })
+}
+
+// ## Through the page
+
+test "a member accepts part of a change, and both lists say what was gained, given up and taken" {
+  play(() => {
+    club = AprilClub()
+    expect ask_for(club.ann, [club.tue, club.wed], given_up: [club.mon]) == "asked"
+    expect club.offer("ann", [club.tue, club.wed]) == "sent"
+    (tab, terms) = (club.ann.open_tab("/"), "Gaining Tue 17–21, Wed 17–21, giving up Mon 6–9")
+    expect tab.is_visible("You're offered a change of hours")
+      and tab.texts(css(".offer-hours")) == [terms]
+    expect tab.has_text(css(".offer"), "another change before 31 May 2027.")
+    tab.click("Take Tue 17–21")
+    tab.click("Accept a change of hours")
+    expect tab.texts(css(".own-hours li b")) == ["Wed 17–21", "Thu 12–16"]
+    expect tab.is_visible("Ask for other hours") and club.room() == [6, 1, 2, 8]
+    expect tab.texts(css(".past-offers li"))[0].starts_with(terms)
+      and tab.is_visible("You took only Wed 17–21")
+
+    desk = club.secretary.open_tab("/offers")
+    expect column(desk, 2)[0].starts_with(terms) and desk.is_visible("Took only Wed 17–21")
   })
 }

@@ -50,13 +50,16 @@ fn send(mailer: Mailer, site_url: Href, offer_id: Str) {
 }
 
 fn letter(db: State, offer: Offer, site_url: Href) -> Text {
-  what: Text = match offer.hours {
-    :full => "a full membership."
-    :limited(_) => "limited hours: {bands.describe(db, offer.hours)}. Whatever you answer, you keep your position for a full membership."
+  no_cost = "Whatever you answer, you keep your position for a full membership."
+  what: Text = match (offer.hours, offer.gives_up) {
+    (:full, _) => "a full membership."
+    (:limited(_), none) => "limited hours: {bands.describe(db, offer.hours)}. {no_cost}"
+    (:limited(gained), some(given_up)) =>
+      "a change of hours: gaining {bands.describe_change(db, gained, given_up)}. {no_cost}"
   }
 
   has_choice = offer.hours is :limited(ids) and ids.size > 1
-  choice = if has_choice { " You may accept just some of the bands." } else { "" }
+  choice = if has_choice { " You may accept just some of the bands that you'd gain." } else { "" }
 
   """
     Hei {account.name_of(db, offer.person_id)},

@@ -5,10 +5,12 @@ import server/scenarios {
 import ../share/round { Proposal }
 import ../share/week { Weekday }
 import ./account { signed_in }
+import ./april_club { AprilClub }
 import ./attendance { count_heads }
 import ./bands { add_band }
 import ./main { play }
 import ./offers { newest_offer }
+import ./own_hours { ask_for }
 import ./reset
 import ./rounds { small_club }
 import ./waiting_list { date, row_for }
@@ -31,6 +33,20 @@ test "each person in a round is mailed their own offer" {
       and to_ann.contains("15 Mar 2027, at https://app.example")
     expect to_bo.contains("Hei bo,") and to_bo.contains("limited hours: Mon 6–9.")
     expect letters_to("cy", since).is_empty()
+  })
+}
+
+test "a change's letter says what's gained and what's given up" {
+  play(() => {
+    club = AprilClub()
+    expect ask_for(club.ann, [club.tue, club.wed], given_up: [club.mon]) == "asked"
+    wait(1m)
+    since = checkpoint()
+    expect club.offer("ann", [club.wed, club.tue]) == "sent"
+    wait(1m)
+    [letter] = letters_to("ann", since) else panic("Ann should get one letter")
+    expect letter.contains("a change of hours: gaining Tue 17–21, Wed 17–21, giving up Mon 6–9.")
+    expect letter.contains("You may accept just some of the bands")
   })
 }
 

@@ -9,7 +9,7 @@ import ../../src/offers { Outcome, OwnOffer }
 pub view OpenOfferCard(offer: OwnOffer) {
   live decision = calls.deciding_on(offer.terms)
   live is_full = offer.terms.kind is :full
-  live title = if @is_full { "a full membership" } else { "limited hours" }
+  live title = if @is_full { "a full membership" } else if offer.is_change { "a change of hours" } else { "limited hours" }
   var unticked: List<Text> = []
   live ticked = offer.choices.map(band => band.id).filter(id => not @unticked.has(id))
 
@@ -20,7 +20,8 @@ pub view OpenOfferCard(offer: OwnOffer) {
 
   fn accept() {
     await Server.offers.accept(@decision.seen, band_ids: if @is_full { none } else { @ticked })
-    toasts.show("Tervetuloa! See you on the benches.", kind: :success)
+    welcome = if offer.is_change { "Your hours have changed." } else { "Tervetuloa! See you on the benches." }
+    toasts.show(welcome, kind: :success)
   }
 
   fn decline() {
@@ -51,6 +52,11 @@ pub view OpenOfferCard(offer: OwnOffer) {
         </div>
         <p class="muted">
           "Take at least one. Any that you untick count as declined, and won't be offered to you again before {dates.in_full(offer.next_turn)}."
+        </p>
+      }
+      if offer.is_change {
+        <p class="muted">
+          "Accepting any of it takes away all that it gives up, and ends your request. You wouldn't be offered another change before {dates.in_full(offer.next_turn)}."
         </p>
       }
       <p class="muted">
