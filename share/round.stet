@@ -2,15 +2,18 @@
 // The page asks as it's put together, and the server asks again as it's saved.
 import time { Date }
 import ./crowd { BandCrowd }
-import ./hours { Hours }
+import ./hours { Hours, Request }
 
-// Someone on the waiting list, and what they could be offered now if there were room.
+// Someone on the waiting list, and what they could be offered now if there were room. For a limited
+// member with a `request`, `band_ids` would be a change, and `hours` is what they have.
 pub data Applicant {
   key id: Text,
   name: Text,
   since: Date,
   can_take_full: Bool,
   band_ids: List<Text>,
+  hours: Hours? = none,
+  request: Request? = none,
 }
 
 pub data Proposal { person_id: Text, hours: Hours }

@@ -1,3 +1,4 @@
+import ./hours { Request }
 import ./round { band_with_room, full, limited, waiter }
 import ./week { Weekday }
 
@@ -19,17 +20,42 @@ test "full places go first, and then the emptiest bands that suit each person" {
   expect suggest(desk, 2) == [full("Bo"), limited("Ann", ["Wed", "Mon"]), limited("Di", ["Wed"])]
 }
 
+fn asker(name: Str, take band_ids: List<Text>) -> Applicant {
+  Applicant { ..waiter(name, copy band_ids), request: Request { wanted: band_ids } }
+}
+
+// Monday has room for three, and Tuesday for two.
+fn suggested(take line: List<Applicant>) -> List<Proposal> {
+  suggest(Desk { bands: [band_with_room(:monday, 3), band_with_room(:tuesday, 2)], line }, 2)
+}
+
+test "a change only comes before a full membership that would take its last place" {
+  (ann, bo, cy) = (waiter("Ann", []), waiter("Bo", []), waiter("Cy", []))
+  expect suggested([ann, asker("Bo", ["Tue"]), cy]) == [full("Ann"), limited("Bo", ["Tue"])]
+  expect suggested([asker("Ann", ["Tue"]), bo, cy]) == [full("Ann"), full("Bo")]
+  expect suggested([asker("Ann", ["Tue"])]) == [full("Ann")]
+  expect suggested([ann, asker("Bo", ["Mon", "Tue"]), cy]) == [full("Ann"), full("Bo")]
+  expect suggested([ann, bo, asker("Cy", ["Mon", "Tue"])])
+    == [full("Ann"), full("Bo"), limited("Cy", ["Mon"])]
+
+  // Bo keeps the full membership, since Di would get Tuesday before him.
+  di = waiter("Di", ["Tue"], can_take_full: false)
+  expect suggested([di, ann, asker("Bo", ["Tue"])]) == [full("Ann"), full("Bo")]
+}
+
 type Few = Int where 0 <= it <= 4
 
 test "a suggestion can always be sent, and leaves out nobody that there's room for" (
   rooms: [Few; 4],
-  people: List<(Bool, List<Few>)>,
+  people: List<(Bool, Bool, List<Few>)>,
   bands_each: Few,
 ) {
   var desk = Desk { bands: [], line: [] }
   for i, room in rooms { desk.bands.push(band_with_room(Weekday.all[i], room)) }
-  for i, (can_take_full, days) in people {
-    desk.line.push(waiter("{i}", days.map(day => Text(Weekday.all[day].short)), can_take_full))
+  for i, (can_take_full, is_asking, days) in people {
+    band_ids = days.map(day => Text(Weekday.all[day].short))
+    person = if is_asking { asker("{i}", band_ids) } else { waiter("{i}", band_ids) }
+    desk.line.push(Applicant { ..person, can_take_full })
   }
 
   proposals = suggest(desk, bands_each + 1)

@@ -146,6 +146,8 @@ form.card:not(.short-form) { max-width: none }
 .position { min-width: 1.5rem; font-family: var(--font-heading); font-size: 1.25rem; color: var(--muted-foreground) }
 .who { display: grid; min-width: 8rem; overflow-wrap: anywhere }
 .who small { color: var(--muted-foreground) }
+.asking { display: grid; margin-top: .2rem }
+.asking small { color: inherit }
 .chosen { display: flex; flex: 1; flex-wrap: wrap; justify-content: end; gap: .25rem }
 .meters li { display: grid; grid-template-columns: 7.5rem 1fr 3.5rem; align-items: center; gap: .5rem; margin: .35rem 0 0; font-size: .85rem }
 .meters b { text-align: end; font-variant-numeric: tabular-nums }

@@ -307,3 +307,35 @@ test "a member accepts part of a change, and both lists say what was gained, giv
     expect column(desk, 2)[0].starts_with(terms) and desk.is_visible("Took only Wed 17–21")
   })
 }
+
+test "the round shows what a member has, wants and would give up, and suggests their change" {
+  play(() => {
+    club = AprilClub()
+    expect ask_for(club.ann, [club.tue], given_up: [club.mon]) == "asked"
+    tab = club.secretary.open_tab("/offers/new")
+    expect tab.texts(css(".asking small"))
+      == ["Has Mon 6–9, Thu 12–16", "Wants Tue 17–21", "Would give up Mon 6–9"]
+    tab.click("Suggest a round")
+    expect tab.texts(css(".applicants li:first-child .chosen")) == ["Tue 17–21"]
+    expect tab.texts(css(".meters b")) == ["4 left", "Full", "3 left", "6 left"]
+    expect tab.is_visible("0 full, 2 with limited hours and 1 change, all within the limits.")
+    tab.click("Hours for ann")
+    expect tab.texts(css(".applicants li:first-child .pick")) == ["Full membership", "Tue 17–21"]
+    tab.click("Send offers")
+    expect newest_offer(club.ann).value.hours == "Gaining Tue 17–21, giving up Mon 6–9"
+  })
+}
+
+test "a change gives up what the request does as the round arrives, and needs it to stand" {
+  play(() => {
+    club = AprilClub()
+    expect ask_for(club.ann, [club.tue], given_up: [club.mon]) == "asked"
+    (round, is_still_wanted) = ([club.limited("ann", [club.tue])], each(true, false))
+    wanted = if is_still_wanted { copy club.tue } else { copy club.wed }
+    expect ask_for(club.ann, [wanted], given_up: [club.thu]) == "asked"
+    expect club.send(round) == if is_still_wanted { "sent" } else { ann_cannot }
+    if is_still_wanted {
+      expect newest_offer(club.ann).value.hours == "Gaining Tue 17–21, giving up Thu 12–16"
+    }
+  })
+}

@@ -188,6 +188,8 @@ fn State.applicant(self, id: Str, place: Place, today: Date) -> Applicant {
     since: place.since,
     can_take_full: is_due_full(offers, today),
     band_ids,
+    hours: membership?.hours,
+    request,
   }
 }
 

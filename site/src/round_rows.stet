@@ -1,7 +1,7 @@
 // One person in a round that's being put together, and the hours that are ticked for them.
 import ../../share/crowd { BandCrowd }
 import ../../share/dates
-import ../../share/hours { Hours }
+import ../../share/hours { Hours, Request }
 import ../../share/round { Applicant, Proposal }
 
 pub view ApplicantRow(
@@ -40,6 +40,9 @@ pub view ApplicantRow(
         <span class="position">{position}</span>
         <span class="who">
           <b>{person.name}</b><small>"Since {dates.in_full(person.since)}"</small>
+          if person.hours is some(own) and person.request is some(request) {
+            <RequestLines own={own} request={request} bands={bands}/>
+          }
         </span>
         <span class="chosen"><ChosenHours chosen={@chosen} bands={bands}/></span>
       </summary>
@@ -66,6 +69,19 @@ pub view ApplicantRow(
       </div>
     </details>
   </li>
+}
+
+view RequestLines(own: Hours, request: Request, bands: List<BandCrowd>) {
+  <span class="asking">
+    <small>"Has {labels(bands, own)}"</small>
+    <small>"Wants {labels(bands, :limited(request.wanted))}"</small>
+    <small>"Would give up {labels(bands, :limited(request.given_up))}"</small>
+  </span>
+}
+
+fn labels(bands: [BandCrowd], hours: Hours) -> Text {
+  included = bands.filter(band => hours.includes(band.id))
+  if included.is_empty() { "nothing" } else { included.map(band => band.slot.label()).join(", ") }
 }
 
 view ChosenHours(chosen: Hours?, bands: List<BandCrowd>) {

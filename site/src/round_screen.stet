@@ -38,7 +38,7 @@ view RoundScreen() at "/offers/new" in Shell {
     <RoomMeters bands={@desk.bands} proposals={@proposals}/>
   </div>
   <div class="send-bar">
-    <p role="status" class.danger={@refusal is not none}>{@refusal else summary(@proposals)}</p>
+    <p role="status" class.danger={@refusal is not none}>{@refusal else summary(@proposals, @desk)}</p>
     <button class="ghost" disabled={@proposals.is_empty()} on.click={@ticked = []}>"Clear"</button>
     <button
       class="primary"
@@ -76,10 +76,14 @@ view Suggester(desk: Desk, on.suggest: List<Proposal>) {
   }
 }
 
-fn summary(proposals: [Proposal]) -> Text {
+fn summary(proposals: [Proposal], desk: Desk) -> Text {
   if proposals.is_empty() { return "No offers chosen yet." }
   full = proposals.count(proposal => proposal.hours is :full)
-  "{full} full and {proposals.size - full} with limited hours, all within the limits."
+  asking = desk.line.filter(person => person.request is not none).map(person => person.id)
+  changes = proposals.count(it => it.hours is not :full and asking.has(it.person_id))
+  limited: Text = "{proposals.size - full - changes} with limited hours"
+  if changes == 0 { return "{full} full and {limited}, all within the limits." }
+  "{full} full, {limited} and {changes.with_noun("change", "changes")}, all within the limits."
 }
 
 view Applicants(desk: Desk, proposals: List<Proposal>, on.change: List<Proposal>) {
