@@ -72,16 +72,19 @@ form.card:not(.short-form) { max-width: none }
 
 .member-columns { display: grid; grid-template-columns: 3fr 2fr; align-items: start; gap: 1rem }
 .member-columns > *, .member-columns .stack > * { margin: 0 }
-.hero.membership { padding: 1.25rem 1.25rem 34% }
-.hero.membership::before { width: 100%; mask-image: none }
+.hero.membership, .standing .hero { padding: 1.25rem 1.25rem 34% }
+.hero.membership::before, .standing .hero::before { width: 100%; mask-image: none }
 .next-step { display: flex; flex-wrap: wrap; align-items: center; justify-content: space-between; gap: .75rem }
 @media (max-width: 48rem) { .member-columns { grid-template-columns: 1fr } }
 
-/* The cards in a row are equally tall, and one that's alone in its row fills it. */
-.limited-cards { display: flex; flex-wrap: wrap; gap: 1rem }
-.limited-cards > * { flex: 1 1 max(40%, 20rem); min-width: 0; margin: 0 }
+/* The cards in a row are equally tall, and the picture takes up whatever the logbook leaves. */
+.limited-cards { display: grid; grid-template-columns: repeat(2, minmax(0, 1fr)); gap: 1rem }
+.limited-cards > *, .standing > * { margin: 0 }
+.limited-cards > :has(.quietest) { grid-column: 1 / -1 }
+.standing { display: grid }
+@media (max-width: 48rem) { .limited-cards { grid-template-columns: minmax(0, 1fr) } }
 .limited-cards .stack { align-content: start }
-.request dl { display: grid; grid-template-columns: auto 1fr; gap: .4rem 1rem; margin: 0 }
+.request dl { display: grid; grid-template-columns: auto 1fr; align-items: baseline; gap: .4rem 1rem; margin: 0 }
 .request dt { color: var(--muted-foreground); font-weight: 400 }
 .request dt, .request dd { margin: 0 }
 .request dd { font-weight: 600 }

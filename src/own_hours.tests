@@ -249,3 +249,26 @@ test "a request can still be saved if a band that's ticked in its form goes mean
     expect request_of(club.ann) == Request { wanted: [club.wed] }
   })
 }
+
+test "a member's hours and request are in sight without scrolling, on a phone too" {
+  set_time_limit(2m)
+  play(() => {
+    club = AprilClub()
+    expect ask_for(club.ann, [club.tue, club.wed], given_up: [club.mon]) == "asked"
+    tab = club.ann.open_tab("/")
+    for width in [1280, 390] {
+      tab.resize(width, 800)
+      for card in tab.bounding_boxes(css(".own-hours, .request")) {
+        expect card.y + card.height < 740.0  // A phone's navigation is along the bottom.
+      }
+
+      expect not tab.overflows_horizontally(css("html, .limited-cards > *"))
+    }
+
+    // The picture is as tall as the logbook beside it, so it leaves no gap.
+    tab.resize(1280, 800)
+    (picture, logbook) =
+      (tab.bounding_box(css(".hero")), tab.bounding_box(css(".card:has(.logbook)")))
+    expect picture.y == logbook.y and picture.height == logbook.height
+  })
+}

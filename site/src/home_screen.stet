@@ -4,7 +4,7 @@ import ../../src/offers
 import ../../src/own_hours
 import ../../src/register
 import ../../src/visits
-import ../../src/waiting
+import ../../src/waiting { Standing }
 import ./hours_cards { HoursCard }
 import ./layout { Heading, Shell }
 import ./logbook_card { LogbookCard }
@@ -33,6 +33,7 @@ view HomeScreen() at "/" in Shell {
       <HoursCard membership={membership} bands={hours.bands}/>
       <RequestCard own={hours} is_waiting={@standing.place is not none}/>
       <LogbookCard logbook={@logbook}/>
+      <div class="standing"><StandingCard standing={@standing}/></div>
       <QuietestBands/>
     </div>
   } else if @membership is some(membership) {
@@ -43,12 +44,23 @@ view HomeScreen() at "/" in Shell {
         <QuietestBands/>
       </div>
     </div>
-  }
-  if @standing.place is some(place) {
-    <PlaceCard place={place} list_length={@standing.list_length} today={@standing.today}/>
-    if @membership is none { <WishForm wish={place.wish}/> }
-  } else if @membership?.kind is not some(:full) {
-    <JoinCard list_length={@standing.list_length}/>
+  } else {
+    <StandingCard standing={@standing}/>
+    if @standing.place is some(place) {
+      <WishForm wish={place.wish}/>
+    } else {
+      <p class="muted">
+        "Already a member, or on the club's paper list? Don't join here. Ask the secretary to enter you with your real date."
+      </p>
+    }
   }
   if not @past_offers.is_empty() { <PastOffers offers={@past_offers}/> }
+}
+
+view StandingCard(standing: Standing) {
+  if standing.place is some(place) {
+    <PlaceCard place={place} list_length={standing.list_length} today={standing.today}/>
+  } else {
+    <JoinCard list_length={standing.list_length}/>
+  }
 }

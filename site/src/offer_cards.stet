@@ -56,7 +56,7 @@ pub view OpenOfferCard(offer: OwnOffer) {
       }
       if offer.is_change {
         <p class="muted">
-          "Accepting any of it takes away all that it gives up, and ends your request. You wouldn't be offered another change before {dates.in_full(offer.next_turn)}."
+          "Accepting even one band completes the change, and ends your request. You wouldn't be offered another change before {dates.in_full(offer.next_turn)}."
         </p>
       }
       <p class="muted">

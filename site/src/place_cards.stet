@@ -21,14 +21,11 @@ pub view JoinCard(list_length: Int) {
     </p>
     <button class="primary" on.click={await Server.waiting.join()}>"Join the waiting list"</button>
   </div>
-  <p class="muted">
-    "Already a member, or on the club's paper list? Don't join here. Ask the secretary to enter you with your real date."
-  </p>
 }
 
 pub view PlaceCard(place: OwnPlace, list_length: Int, today: Date) {
   fn leave() {
-    detail = "You'd lose your position and any open offer. If you join again, you start at the end."
+    detail = "You'd lose your position, and any request or open offer. If you join again, you start at the end."
     if await dialog.confirm(
       "Leave the waiting list?",
       detail,
