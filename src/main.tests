@@ -2,9 +2,10 @@
 import calls { Edit, Seen }
 import test_tabs { css }
 import server/scenarios { TestClient, wait }
-import ../share/hours { Hours }
+import ../share/hours { Hours, Request }
 import ../share/round { Proposal }
 import ./account { joined, signed_in }
+import ./own_hours { ask_for, hand_back, request_of }
 import ./rounds { Club, small_club }
 import ./waiting { position_of }
 import ./waiting_list { row_for }
@@ -51,21 +52,35 @@ type Step =
   | offer(Package)
   | offer_two(Package, Package)
   | accept(Who)
+  | accept_tuesday_alone(Who)
   | decline(Who)
   | withdraw(Who)
   | rejoin(Who)
   | resign(Who)
+  | ask(Who, is_giving_up: Bool)
+  | cancel(Who)
+  | give_back(Who, is_monday: Bool)
   | pass_ten_days
 
-// An open offer or a new member, which takes a place in its bands through `last_day`.
-data Hold { who: Who, package: Package, is_offer: Bool, last_day: Int }
+// An open offer or a new member, which takes a place in its bands through `last_day`. Only a
+// change has `gives_up`.
+data Hold {
+  who: Who,
+  package: Package,
+  is_offer: Bool,
+  last_day: Int,
+  gives_up: List<Package>? = none,
+}
 
 data Ledger {
   day: Int = 0,
   line: List<Who> = [:ann, :bo, :cy],
-  members: List<Who> = [],
+  members: Map<Who, List<Package>> = Map(),
+  // what each would give up for the band they don't have
+  requests: Map<Who, List<Package>> = Map(),
   holds: List<Hold> = [],
   turned_down: List<Hold> = [],  // the offers that were declined, or that lapsed
+  changes: List<Hold> = [],      // those that were accepted
 }
 
 // What Monday and Tuesday have left of the two places and the one that they began with.
@@ -81,7 +96,12 @@ fn Ledger.could_take(self, who: Who, part: Package) -> Bool {
   open = @holds.filter(it => it.who == who and it.is_offer)
   recent = @turned_down.filter(it => it.who == who and @day < it.last_day - 14 + 56)
   if part is :full { return not (open + recent).any(it => it.package is :full) }
-  open.is_empty() and not @members.has(who) and not recent.any(it => parts(it.package).has(part))
+  if @members.get(who) is some(own) {
+    has_just_changed = @changes.any(it => it.who == who and @day < it.last_day - 14 + 56)
+    if own.has(part) or not @requests.has(who) or has_just_changed { return false }
+  }
+
+  open.is_empty() and not recent.any(it => parts(it.package).has(part))
 }
 
 fn parts(package: Package) -> List<Package> {
@@ -109,6 +129,22 @@ test "whatever happens, just the fair rounds are sent, and no answer costs a pos
   play_season(steps)
 }
 
+// Random seasons seldom get as far as a change.
+test "whatever happens to members who have asked, they have just the hours that they accepted" (
+  steps: [Step; 24],
+) with scenarios {
+  set_time_limit(5m)
+  opening: List<Step> = [
+    :offer(:monday),
+    :accept(:ann),
+    :accept(:bo),
+    :ask(:ann, is_giving_up: true),
+    :ask(:bo, is_giving_up: false),
+    :offer(:tuesday),
+  ]
+  play_season(opening + steps.map(step => step))
+}
+
 // Random seasons are seldom long enough for this.
 test "hours that were declined or left to lapse come round again" with scenarios {
   package = each(Package.monday, Package.full)
@@ -125,10 +161,29 @@ fn play_season(steps: [Step]) {
       expect club.room() == ledger.room()  // The club's is never below 0, so nor is the ledger's.
       for who in Who.all {
         expect position_of(client(club, who)) == ledger.line.find(who).map(index => index + 1)
+        check_hours(club, ledger, who)
       }
     }
   })
 }
+
+fn check_hours(club: Club, ledger: Ledger, who: Who) {
+  shown = client(club, who).send(Server.own_hours.mine())
+  own = (ledger.members.get(who) else []).filter(part => part is not :full)
+  expect (shown?.bands.map(band => band.id) else []) == ids_of(club, own)
+  expect shown?.request == ledger.requests.get(who).map(given_up => Request {
+    wanted: ids_of(club, others(own)),
+    given_up: ids_of(club, given_up),
+  })
+}
+
+fn ids_of(club: Club, bands: [Package]) -> List<Text> {
+  parts(:both)
+    .filter(part => bands.has(part))
+    .map(part => if part is :monday { copy club.monday } else { copy club.tuesday })
+}
+
+fn others(bands: [Package]) -> List<Package> { parts(:both).filter(part => not bands.has(part)) }
 
 fn client(club: Club, who: Who) -> TestClient { [club.ann, club.bo, club.cy][Int(who)] }
 
@@ -140,11 +195,19 @@ fn take_step(edit club: Club, edit ledger: Ledger, step: Step) {
     :offer_two(first, second) => if ledger.line is [a, b, ..] {
       send_round(club, edit ledger, [(a, first), (b, second)])
     }
-    :accept(who) => answer(club, edit ledger, who, is_yes: true)
-    :decline(who) => answer(club, edit ledger, who, is_yes: false)
+    :accept(who) => accept(club, edit ledger, who, is_choosy: false)
+    :accept_tuesday_alone(who) => accept(club, edit ledger, who, is_choosy: true)
+    :decline(who) => decline(club, edit ledger, who)
     :withdraw(who) => withdraw(club, edit ledger, who)
     :rejoin(who) => rejoin(club, edit ledger, who)
     :resign(who) => resign(club, edit ledger, who)
+    :ask(who, is_giving_up) => ask(club, edit ledger, who, is_giving_up)
+    :cancel(who) => if request_of(client(club, who)) is some(request) {
+      client(club, who).send(Server.own_hours.cancel(Seen.of(request)))
+      _ = ledger.requests.swap_remove(who)
+    }
+    :give_back(who, is_monday) =>
+      give_back(club, edit ledger, who, if is_monday { :monday } else { :tuesday })
     :pass_ten_days => pass_ten_days(edit club, edit ledger)
   }
 }
@@ -159,7 +222,8 @@ fn send_round(club: Club, edit ledger: Ledger, round: [(Who, Package)]) {
   expect status == if ledger.allows(round) { 200 } else { 400 }
   if status == 400 { return }
   for (who, package) in round {
-    ledger.holds.push(Hold { who, package, is_offer: true, last_day: ledger.day + 14 })
+    gives_up = if package is :full { none } else { copy ledger.requests.get(who) }
+    ledger.holds.push(Hold { who, package, is_offer: true, last_day: ledger.day + 14, gives_up })
   }
 }
 
@@ -180,22 +244,35 @@ fn close_offer(club: Club, edit ledger: Ledger, who: Who) -> (Hold, offers.Terms
   (ledger.holds.remove(try index), (try offer).terms)
 }
 
-fn answer(club: Club, edit ledger: Ledger, who: Who, is_yes: Bool) {
+fn decline(club: Club, edit ledger: Ledger, who: Who) {
   (offer, terms) = close_offer(club, edit ledger, who) else return
-  if not is_yes {
-    client(club, who).send(Server.offers.decline(Seen.of(terms)))
-    ledger.turned_down.push(offer)
-    return
+  client(club, who).send(Server.offers.decline(Seen.of(terms)))
+  ledger.turned_down.push(offer)
+}
+
+// Someone who is choosy leaves out Monday, if they're offered both bands.
+fn accept(club: Club, edit ledger: Ledger, who: Who, is_choosy: Bool) {
+  (offer, terms) = close_offer(club, edit ledger, who) else return
+  is_partial = is_choosy and offer.package is :both
+  band_ids = if is_partial { some(ids_of(club, [:tuesday])) } else { none }
+  client(club, who).send(Server.offers.accept(Seen.of(terms), band_ids: band_ids))
+  if is_partial { ledger.turned_down.push(Hold { ..offer, package: :monday }) }
+  if offer.gives_up is some(given_up) {
+    ledger.take_away(who, given_up)
+    ledger.changes.push(offer)
   }
 
-  client(club, who).send(Server.offers.accept(Seen.of(terms)))
   if offer.package is :full {
     ledger.holds.retain(hold => hold.who != who)
     ledger.line.retain(other => other != who)
+    ledger.members[who] = []
   }
 
-  ledger.members.push(who)
-  ledger.holds.push(Hold { ..offer, is_offer: false, last_day: ledger.day + 28 })
+  _ = ledger.requests.swap_remove(who)
+  for package in parts(if is_partial { :tuesday } else { offer.package }) {
+    ledger.members.get_or_insert(who, []).push(package)
+    ledger.holds.push(Hold { who, package, is_offer: false, last_day: ledger.day + 28 })
+  }
 }
 
 fn withdraw(club: Club, edit ledger: Ledger, who: Who) {
@@ -210,8 +287,9 @@ fn resign(club: Club, edit ledger: Ledger, who: Who) {
   expect (membership is not none) == ledger.members.has(who)
   person.send(Server.register.resign(Seen.of(membership else return)))
   person.send(Server.waiting.join())
-  ledger.members.retain(other => other != who)
-  ledger.holds.retain(hold => hold.who != who or hold.is_offer)
+  _ = ledger.members.swap_remove(who)
+  _ = ledger.requests.swap_remove(who)
+  ledger.holds.retain(hold => hold.who != who or (hold.is_offer and hold.gives_up is none))
   if not ledger.line.has(who) { ledger.line.push(who) }
 }
 
@@ -220,7 +298,27 @@ fn rejoin(club: Club, edit ledger: Ledger, who: Who) {
   client(club, who).send(Server.waiting.leave())
   client(club, who).send(Server.waiting.join())
   ledger.holds.retain(hold => hold.who != who or not hold.is_offer)
+  _ = ledger.requests.swap_remove(who)
   ledger.line = ledger.line.filter(other => other != who) + [who]
+}
+
+fn ask(club: Club, edit ledger: Ledger, who: Who, is_giving_up: Bool) {
+  own = copy ledger.members.get(who) else []
+  given_up = own.filter(_ => is_giving_up)
+  reply = ask_for(client(club, who), ids_of(club, others(own)), given_up: ids_of(club, given_up))
+  expect (reply == "asked") == (own is [:monday | :tuesday])
+  if reply == "asked" { ledger.requests[who] = given_up }
+}
+
+fn give_back(club: Club, edit ledger: Ledger, who: Who, part: Package) {
+  reply = hand_back(client(club, who), ids_of(club, [part])[0])
+  expect (reply == "given back") == (ledger.members.get(who)?.size == 2)
+  if reply == "given back" { ledger.take_away(who, [part]) }
+}
+
+fn Ledger.take_away(edit self, who: Who, bands: [Package]) {
+  @members.get_or_insert(who, []).retain(part => not bands.has(part))
+  @holds.retain(hold => hold.who != who or hold.is_offer or not bands.has(hold.package))
 }
 
 // Everyone then signs in again, since a session doesn't last all season. The secretary counts the
