@@ -1,15 +1,17 @@
-import calls { Edit }
+import calls { Edit, Seen }
 import server/access_test { Customer }
 import server/scenarios { TestClient, anonymous }
 import server/two_worlds
-import ../share/hours { Wish }
+import ../share/hours { Request, Wish }
 import ../share/round { Proposal }
 import ../share/week { Slot }
 import ./account { joined, signed_in }
+import ./april_club { AprilClub }
 import ./attendance { count_heads }
 import ./bands { add_band, at_hour }
 import ./main { play }
 import ./offers { newest_offer }
+import ./own_hours { OwnBand, ask_for, hand_back }
 import ./people { invited }
 import ./register { old_member }
 import ./rounds { small_club }
@@ -34,6 +36,7 @@ test "each route keeps users apart" {
     :shared_reply("/_calls/waiting/standing"),       // It counts everyone on the list.
     :shared_input("/_calls/visits/log", "band_id"),  // The bands are everyone's.
     :shared_input("/_calls/waiting/set_wish", "band_ids"),
+    :shared_input("/_calls/own_hours/ask", "wanted"),
   ])
 }
 
@@ -59,7 +62,7 @@ const only_for_admins = """
   """
 
 // This is called for each of two customers, on one server. Each is someone who is waiting and has
-// an open offer, and a member who has logged a visit.
+// an open offer, a member who has logged a visit, and a limited member with a request.
 fn set_up_users(name: Str) -> Customer {
   (user, signed_out, admin) = (applicant(name), joined("old-{name}"), signed_in("admin"))
   expect signed_out.post("/_calls/sign_out", "").status() == 204
@@ -68,6 +71,7 @@ fn set_up_users(name: Str) -> Customer {
   member = old_member(admin, "member-{name}")
 
   hour = if name == access_test.names[0] { 6 } else { 12 }
+  limited = limited_member(admin, "limited-{name}", hour)
   band_id = add_band(admin, :sunday, hour, hour + 3)
   member.send(Server.visits.log(date("2027-02-28"), band_id, true))
   wish = Wish { meanwhile: :chosen_bands, band_ids: [band_id] }
@@ -83,13 +87,32 @@ fn set_up_users(name: Str) -> Customer {
   )
   admin.send(Server.rounds.send([proposal]))
 
+  own_ids = (limited.send(Server.own_hours.mine()) else never).bands.map(band => band.id)
+  expect hand_back(limited, own_ids[2]) == "given back"
+  expect ask_for(limited, [band_id], given_up: [own_ids[0]]) == "asked"
+  change = Proposal { ..proposal, person_id: row_for(admin, "limited-{name}").id }
+  admin.send(Server.rounds.send([change]))
+  limited.send(Server.offers.decline(newest_offer(limited)))
+
   Customer {
-    people: [user, member],
+    people: [user, member, limited],
     staff: [copy admin, copy clerk],  // They may see every user's data.
     staff_only: only_for_the_secretary,
     refused: [(signed_out, "/_calls/account/my_name"), (clerk, only_for_admins)],
     leavers: [(leaver, admin.new_call(Server.people.set_disabled(leaver_id, true)))],
   }
+}
+
+// They're first on the list, and have accepted three bands on Saturday.
+fn limited_member(admin: TestClient, name: Str, hour: Int) -> TestClient {
+  person = applicant(name)
+  row = row_for(admin, name)
+  _ = admin.send(Server.waiting_list.set_date(row.id, Edit.of(row.since, date("1950-01-01"))))
+  band_ids = [0, 1, 2].map(later => add_band(admin, :saturday, hour + later, hour + later + 1))
+  for id in band_ids { count_heads(admin, id, "2027-02-20", 2) }
+  admin.send(Server.rounds.send([Proposal { person_id: row.id, hours: :limited(band_ids) }]))
+  person.send(Server.offers.accept(newest_offer(person)))
+  person
 }
 
 // ## Secrets
@@ -106,6 +129,8 @@ fn try_awkward_writes(outsider: TestClient, band_id: Text, person_id: Text) {
   )
   _ = outsider.post_call(Server.rounds.send([Proposal { person_id, hours: :full }]))
   _ = outsider.post_call(Server.visits.log(date("2027-02-28"), band_id, true))
+  band = OwnBand { id: band_id, slot: Slot { day: :monday, from: 360, until: 540 } }
+  _ = outsider.post_call(Server.own_hours.give_back(Seen.of(band)))
   _ = outsider.post_call(Server.reset.set_password("a-guess", "a-password"))
 }
 
@@ -182,5 +207,25 @@ test "others on the list can't tell whether an offer was declined or withdrawn" 
     expect club.bo.post_call(Server.visits.log(date("2027-03-01"), club.monday, true)).status()
       == 400
     try_awkward_writes(club.bo, club.monday, ann_id)
+  })
+}
+
+test "only its member and the secretary can tell what a request is, or that there is one" {
+  set_time_limit(10m)
+  two_worlds.run(play, worlds => {
+    club = AprilClub()
+    expect club.offer("bo", [club.mon, club.wed]) == "sent"
+    club.bo.send(Server.offers.accept(newest_offer(club.bo)))
+    request = Request { wanted: [club.tue], given_up: [club.mon] }
+    _ = worlds.secretly_either(
+      owner: club.ann,
+      outsiders: [copy club.bo, copy club.cy],
+      () => club.ann.post_call(Server.own_hours.ask(Edit.of(Request {}, request))),
+      () => club.ann.post_call(Server.own_hours.cancel(Seen.of(request))),
+    )
+
+    expect ask_for(club.bo, [club.tue]) == "asked"
+    ann_id = copy row_for(club.secretary, "ann").id
+    for outsider in [copy club.bo, copy club.cy] { try_awkward_writes(outsider, club.mon, ann_id) }
   })
 }
