@@ -47,6 +47,12 @@ pub fn Desk.has_something_for(self, person: Applicant) -> Bool {
     or @bands.any(band => person.band_ids.has(band.id) and band.crowd.room() > 0)
 }
 
+// What an offer of these hours would give up, or none if it wouldn't be a change.
+pub fn Desk.given_up_for(self, person_id: Str, hours: Hours) -> List<Text>? {
+  if hours is :full { return none }
+  @line.first_where(person => person.id == person_id)?.request?.given_up
+}
+
 // How many more visitors the round would bring to a band.
 pub fn added_to(band_id: Str, round: [Proposal]) -> Size {
   round.count(proposal => proposal.hours.includes(band_id))

@@ -54,6 +54,8 @@ fn State.has_fair_return(self, offer: Offer) -> Bool {
 }
 
 fn State.is_too_soon_for(self, offer: Offer, today: Date) -> Bool {
+  claim result == (offer.gives_up is not none and @has_changed_lately(offer.person_id, today))
+
   offer.gives_up is not none
     and @offers_to(offer.person_id).any(earlier => earlier.changed_hours_lately(today))
 }
@@ -62,23 +64,19 @@ fn Offer.changed_hours_lately(self, today: Date) -> Bool {
   @gives_up is not none and @status is :accepted and time.days_between(@made, today) < 56
 }
 
-// Whether its member has gained the bands that they accepted, lost just those that it gives up, and
-// has no request. They're new in the bands that they gained, and their other dates are as they
-// were.
-fn State.has_changed_hours(self, before: State, offer: Offer, today: Date) -> Bool {
-  earlier = before.memberships.get(offer.person_id) else return false
-  later = @memberships.get(offer.person_id) else return false
-  (:limited(had), :limited(own)) = (earlier.hours, later.hours) else return false
+// Whether it has gained the bands that were accepted, and lost just those that the change gives up.
+// It's new in the bands that it gained, and its other dates are as they were.
+fn Membership.is_changed_from(self, earlier: Membership, offer: Offer, today: Date) -> Bool {
+  (:limited(had), :limited(own)) = (earlier.hours, @hours) else return false
   (:limited(offered), some(given_up)) = (offer.hours, offer.gives_up) else return false
-  gained = offered.filter(id => offer.grants(id))
+  gained = offered.filter(id => not offer.declined_ids.has(id))
   not gained.is_empty()
     and gained.all(id => own.has(id))
     and had.all(id => own.has(id) or given_up.has(id))
     and own.all(id => gained.has(id) or (had.has(id) and not given_up.has(id)))
-    and later.joined == earlier.joined
-    and later.hours_since == earlier.hours_since
-    and later.gains == earlier.gains + [Gain { band_ids: gained, date: today }]
-    and not @requests.has(offer.person_id)
+    and @joined == earlier.joined
+    and @hours_since == earlier.hours_since
+    and @gains == earlier.gains + [Gain { band_ids: gained, date: today }]
 }
 
 // ## What the claims mean
@@ -98,4 +96,27 @@ spec fn State.would_give_up(self, person_id: Str, band_id: Str) -> Bool {
     and @bands.row(band_id) is not none
     and @memberships.row(person_id)?.hours is some(:limited(own))
     and own.has(band_id)
+}
+
+// It has just the bands that they still want and would give up, and is none if they want none.
+spec fn State.is_request_of(self, person_id: Str, request: Request?) -> Bool {
+  match request {
+    none => every band_id: Text { not @asks_for(person_id, band_id) }
+    some(Request { wanted, given_up }) => wanted.size > 0 and every band_id: Text {
+      wanted.has(band_id) == @asks_for(person_id, band_id)
+        and given_up.has(band_id) == @would_give_up(person_id, band_id)
+    }
+  }
+}
+
+spec fn State.has_changed_lately(self, person_id: Str, today: Date) -> Bool {
+  any id: Text {
+    @offers.row(id) is some(offer)
+      and offer.person_id == person_id
+      and offer.changed_hours_lately(today)
+  }
+}
+
+spec fn State.has_requests(self, line: [Applicant]) -> Bool {
+  every person in line { @is_request_of(person.id, person.request) }
 }

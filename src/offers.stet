@@ -6,7 +6,7 @@ import ./access
 import ./bands { ListedBand }
 import ./clock
 import ./register { Kind }
-import ./state { Gain, Membership, Offer, State }
+import ./state { Offer, State }
 
 pub type Outcome = state.Outcome
 
@@ -71,34 +71,25 @@ export mutation accept(
   today = clock.today(tx.now)
   open = offer_to_answer(db, tx.user_id, seen, today)
   offer = Offer { ..open, status: :accepted, declined_ids: left_out(open, band_ids) }
-  db.offers.put(seen.value.id, offer)
-
-  if (offer.taken(), offer.gives_up) is (:limited(gained), some(given_up)) {
-    (membership, own_ids) = access.own_limited_hours(db, tx.user_id)
-    db.memberships.put(tx.user_id, Membership {
-      ..membership,
-      hours: :limited(own_ids.filter(id => not given_up.has(id)) + gained),
-      offer_id: seen.value.id,
-      gains: membership.gains + [Gain { band_ids: gained, date: today }],
-    })
-
-    db.set_request(tx.user_id, none)
-    return
+  if offer.hours is not :full and offer.gives_up is not none {
+    db.change_hours(seen.value.id, offer, today)
+  } else {
+    db.grant_hours(seen.value.id, offer, today)
   }
 
-  db.memberships.put(tx.user_id, Membership {
-    hours: offer.taken(),
-    joined: db.memberships.get(tx.user_id)?.joined else today,
-    hours_since: today,
-    offer_id: seen.value.id,
-    gains: [],
-  })
-
+  db.offers.put(seen.value.id, offer)
   if offer.hours is :full { db.take_off_list(tx.user_id, today) }
 }
 
 // The offer's bands that aren't among those chosen.
 fn left_out(offer: Offer, band_ids: List<Text>?) -> List<Text> {
+  // What's accepted is just what was chosen, and that's never nothing.
+  claim if succeeds and offer.hours is :limited(ids) {
+    (any id in ids { not result.has(id) }) and every id in ids {
+      result.has(id) == (band_ids is some(own) and not own.has(id))
+    }
+  }
+
   :limited(offered) = offer.hours else {
     if band_ids is none { return [] }
     fail calls.invalid("A full membership can't be accepted in part.")

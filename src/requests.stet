@@ -6,13 +6,7 @@ data SavedRequest { wanted: List<Text>, given_up: List<Text> }
 
 // Returns none if they have no request, or no band that it wanted is left.
 pub fn State.request_of(self, person_id: Str) -> Request? {
-  claim (result is none) == every band_id: Text { not @asks_for(person_id, band_id) }
-  claim if result is some(request) {
-    every band_id: Text {
-      request.wanted.has(band_id) == @asks_for(person_id, band_id)
-        and request.given_up.has(band_id) == @would_give_up(person_id, band_id)
-    }
-  }
+  claim @is_request_of(person_id, result)
 
   saved = try @requests.get(person_id)
   :limited(own_ids) = (try @memberships.get(person_id)).hours else return none
@@ -25,6 +19,12 @@ pub fn State.request_of(self, person_id: Str) -> Request? {
 pub fn State.set_request(edit self, person_id: Str, request: Request?) {
   // So asking holds no room, changes no offer and moves nobody on the list.
   claim identical(self, State { ..old self, requests: @requests })
+  claim @requests.differs_only_at((old self).requests, person_id)
+  claim match (request, @requests.row(person_id)) {
+    (some(made), some(saved)) => saved.wanted == made.wanted and saved.given_up == made.given_up
+    (none, none) => true
+    _ => false
+  }
 
   match request {
     some(Request { wanted, given_up }) =>

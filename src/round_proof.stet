@@ -24,6 +24,17 @@ pub spec fn State.has_added(self, before: State, round: [Proposal], today: Date)
     }
 }
 
+// Each new offer gives up what the desk says that it would.
+pub spec fn State.has_added_returns(self, before: State, desk: Desk) -> Bool {
+  every id: Text {
+    if @new_offer(before, id) is some(offer) { offer.is_in_return_at(desk) }
+  }
+}
+
+pub spec fn Offer.is_in_return_at(self, desk: Desk) -> Bool {
+  @gives_up == desk.given_up_for(@person_id, @hours)
+}
+
 spec fn State.has_one_new_offer_each(self, before: State) -> Bool {
   every id: Text {
     every other_id: Text {
@@ -161,6 +172,55 @@ pub proof fn round_suits_people(
   }
 
   prove round.all_distinct(it => it.person_id)
+}
+
+// The desk has each member's request, and lists no band for one who has just had a change.
+pub proof fn round_follows_requests(
+  before: State,
+  after: State,
+  desk: Desk,
+  round: [Proposal],
+  today: Date,
+) {
+  require before.has_line(today, desk.line) and before.has_requests(desk.line)
+  require desk.suits_everyone(round)
+  require after.has_added(before, round, today) and after.has_added_returns(before, desk)
+  claim every id: Text {
+    if after.new_offer(before, id) is some(offer) {
+      after.has_fair_return(offer) and not after.is_too_soon_for(offer, today)
+    }
+  } by {
+    offer = after.new_offer(before, id) else never
+    proposal = round.first_where(it => offer.is_made_from(it, today)) else never
+    prove before.could_take_all_of(proposal.person_id, proposal.hours, today)
+    person = desk.line.first_where(it => it.id == offer.person_id) else never
+    prove if offer.hours is :limited(_) { offer.gives_up == person.request?.given_up }
+    offer_follows_request(before, after, offer, person.request, today)
+  }
+}
+
+proof fn offer_follows_request(
+  before: State,
+  after: State,
+  offer: Offer,
+  request: Request?,
+  today: Date,
+) {
+  require identical(after, State { ..before, offers: after.offers })
+  require every id: Text {
+    if after.offers.row(id) is some(other) and other.status is :accepted {
+      before.offers.row(id) == some(other)
+    }
+  }
+
+  require before.could_take_all_of(offer.person_id, offer.hours, today)
+  require before.is_request_of(offer.person_id, request)
+  require offer.gives_up == if offer.hours is :full { none } else { request?.given_up }
+  claim after.has_fair_return(offer)
+  claim not after.is_too_soon_for(offer, today)
+
+  prove if offer.hours is :limited(ids) { ids.has(ids[0]) }
+  prove if request is some(asked) { before.asks_for(offer.person_id, asked.wanted[0]) }
 }
 
 spec fn State.could_take_all_of(self, person_id: Str, hours: Hours, today: Date) -> Bool {

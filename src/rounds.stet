@@ -39,10 +39,10 @@ Round is backend.Change {
     answer_by = today.plus_days(days_to_answer) else panic("it isn't the year 9999")
     for done, Proposal { person_id, hours } in @proposals {
       invariant db.has_added(before, @proposals[..done], today)
+      invariant db.has_added_returns(before, judged_by)
 
       id = tx.new_id()
-      request = if hours is :full { none } else { access.request_of(db, staff, person_id) }
-      gives_up = request?.given_up
+      gives_up = judged_by.given_up_for(person_id, hours)
       db.offers.insert(id, Offer { person_id, hours, made: today, answer_by, gives_up })
       offer_mail.announce(edit tx, id)
       people.renew_invitation(staff, edit tx, person_id)
@@ -51,6 +51,7 @@ Round is backend.Change {
     proof state.round_keeps_limits(before, db, judged_by, @proposals, today)
     proof state.round_keeps_order(before, db, judged_by, @proposals, today)
     proof state.round_suits_people(before, db, judged_by, @proposals, today)
+    proof state.round_follows_requests(before, db, judged_by, @proposals, today)
   }
 }
 

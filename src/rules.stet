@@ -146,13 +146,13 @@ pub State is saved_state.Stored {
 
     kept_returns = tx.keeps_rule(
       "a change gives up just what its member's request does",
-      all_new_offers(before, after, (_, offer) => before.has_fair_return(offer)),
+      all_new_offers(before, after, (_, offer) => after.has_fair_return(offer)),
     )
     proved require kept_returns
 
     kept_pauses = tx.keeps_rule(
       "someone who accepted a change isn't offered another for 8 weeks",
-      all_new_offers(before, after, (_, offer) => not before.is_too_soon_for(offer, today)),
+      all_new_offers(before, after, (_, offer) => not after.is_too_soon_for(offer, today)),
     )
     proved require kept_pauses
 
@@ -280,12 +280,7 @@ fn only_own_answers(
     changed = new_offer else return false
     is_theirs = offer.person_id == user_id
     is_allowed = match changed.status {
-      :accepted => is_theirs
-        and if changed.hours is :limited(_) and changed.gives_up is not none {
-          after.has_changed_hours(before, changed, today)
-        } else {
-          after.has_granted(changed, today)
-        }
+      :accepted => is_theirs and after.has_granted(before, changed, today)
       :declined => is_theirs
       // If they could withdraw it and stay, they'd decline without using up their turn.
       :withdrawn => is_secretary
@@ -310,20 +305,23 @@ fn Offer.awaits_answer(self, today: Date) -> Bool { @status is :unanswered and t
 // back.
 fn Offer.is_binding(self) -> Bool { @status is :unanswered }
 
-// Whether the offer's person has just the hours that they accepted, and so is new in them.
-fn State.has_granted(self, offer: Offer, today: Date) -> Bool {
+fn State.has_granted(self, before: State, offer: Offer, today: Date) -> Bool {
   membership = @memberships.get(offer.person_id) else return false
-  membership.hours_since == today and match (offer.hours, membership.hours) {
+  if offer.hours is :full or offer.gives_up is none { return membership.is_from(offer, today) }
+  before.memberships.get(offer.person_id) is some(earlier)
+    and membership.is_changed_from(earlier, offer, today)
+    and not @requests.has(offer.person_id)
+}
+
+// Whether it has just the hours that were accepted, and so is new in them.
+fn Membership.is_from(self, offer: Offer, today: Date) -> Bool {
+  @hours_since == today and match (offer.hours, @hours) {
     (:full, :full) => true
     (:limited(offered), :limited(own)) => not own.is_empty()
-      and own.all(id => offer.grants(id))
+      and own.all(id => offered.has(id) and not offer.declined_ids.has(id))
       and offered.all(id => own.has(id) or offer.declined_ids.has(id))
     _ => false
   }
-}
-
-fn Offer.grants(self, band_id: Str) -> Bool {
-  @hours.includes(band_id) and not @declined_ids.has(band_id)
 }
 
 fn answers_keep_positions(before: State, after: State) -> Bool {

@@ -4,6 +4,7 @@ part change_rules
 part crowds
 part limit_rule
 part logbook
+part memberships
 part offer_rules
 part requests
 part round_proof

@@ -126,41 +126,52 @@ pub fn State.take_off_list(edit self, person_id: Str, today: Date) {
   @withdraw_offers(person_id, today, only_changes: false)
 }
 
-// A limited member keeps their place on the waiting list, and any offer of a full membership.
-pub fn State.end_membership(edit self, person_id: Str, today: Date) {
-  @memberships.remove(person_id)
-  @requests.remove(person_id)
-  @withdraw_offers(person_id, today, only_changes: true)
-}
-
 fn State.withdraw_offers(edit self, person_id: Str, today: Date, only_changes: Bool) {
+  claim identical(self, State { ..old self, offers: @offers })
+  claim every id: Text {
+    @offers.row(id) == (old self).offer_once_withdrawn(id, person_id, today, only_changes)
+  }
+
   ids = @offers.all_with_key(it => it.person, person_id).keys()
   for done, id in ids {
+    invariant identical(self, State { ..old self, offers: @offers })
     invariant every other: Text {
-      if @offers.row(other) is some(offer) and offer.person_id == person_id {
-        ids[done..].has(other)
-          or not offer.is_binding()
-          or (only_changes and offer.gives_up is none)
-      }
+      @offers.row(other) == (old self).offer_once_withdrawn(other, person_id, today, only_changes)
+        or (ids[done..].has(other) and @offers.row(other) == (old self).offers.row(other))
     }
 
-    if @offers.get(id) is some(offer) and offer.status is :unanswered {
-      if only_changes and offer.gives_up is none { continue }
+    offer = @offers.get(id) else panic("the index has only saved offers")
+    if offer.status is :unanswered and (offer.gives_up is not none or not only_changes) {
       status: Status = if offer.is_open(today) { :withdrawn } else { :lapsed }
       @offers.put(id, Offer { ..offer, status })
     }
   }
 }
 
+spec fn State.offer_once_withdrawn(
+  self,
+  id: Str,
+  person_id: Str,
+  today: Date,
+  only_changes: Bool,
+) -> Offer? {
+  offer = try @offers.row(id)
+  is_spared = offer.person_id != person_id or (only_changes and offer.gives_up is none)
+  if is_spared or not offer.is_binding() { return offer }
+  Offer { ..offer, status: if offer.answer_by < today { :lapsed } else { :withdrawn } }
+}
+
 pub fn State.desk(self, today: Date) -> Desk {
   claim @has_crowds(today, result.bands)
   claim @has_line(today, result.line)
+  claim @has_requests(result.line)
 
   Desk { bands: @crowds(today), line: @line().map(((id, place)) => @applicant(id, place, today)) }
 }
 
 fn State.applicant(self, id: Str, place: Place, today: Date) -> Applicant {
   claim result.id == id and @describes(result, place, today)
+  claim @is_request_of(id, result.request)
 
   offers = @offers_to(id)
   (membership, request) = (@memberships.get(id), @request_of(id))

@@ -35,7 +35,11 @@ view GiveBackButton(band: OwnBand) {
     }
   }
 
-  <button class="ghost small" aria-label="Give back {band.slot.label()}" on.click={await give_back()}>
+  <button
+    class="ghost small"
+    aria-label="Give back {band.slot.label()}"
+    on.click={await give_back()}
+  >
     "Give back"
   </button>
 }

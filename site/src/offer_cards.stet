@@ -9,7 +9,14 @@ import ../../src/offers { Outcome, OwnOffer }
 pub view OpenOfferCard(offer: OwnOffer) {
   live decision = calls.deciding_on(offer.terms)
   live is_full = offer.terms.kind is :full
-  live title = if @is_full { "a full membership" } else if offer.is_change { "a change of hours" } else { "limited hours" }
+  live title = if @is_full {
+    "a full membership"
+  } else if offer.is_change {
+    "a change of hours"
+  } else {
+    "limited hours"
+  }
+
   var unticked: List<Text> = []
   live ticked = offer.choices.map(band => band.id).filter(id => not @unticked.has(id))
 
@@ -20,7 +27,12 @@ pub view OpenOfferCard(offer: OwnOffer) {
 
   fn accept() {
     await Server.offers.accept(@decision.seen, band_ids: if @is_full { none } else { @ticked })
-    welcome = if offer.is_change { "Your hours have changed." } else { "Tervetuloa! See you on the benches." }
+    welcome = if offer.is_change {
+      "Your hours have changed."
+    } else {
+      "Tervetuloa! See you on the benches."
+    }
+
     toasts.show(welcome, kind: :success)
   }
 
@@ -66,7 +78,12 @@ pub view OpenOfferCard(offer: OwnOffer) {
         }
       </p>
       <div class="row">
-        <button class="primary" aria-label="Accept {@title}" disabled={not @is_full and @ticked.is_empty()} on.click={await accept()}>
+        <button
+          class="primary"
+          aria-label="Accept {@title}"
+          disabled={not @is_full and @ticked.is_empty()}
+          on.click={await accept()}
+        >
           "Accept"
         </button>
         <button aria-label="Decline {@title}" on.click={await decline()}>"Decline"</button>

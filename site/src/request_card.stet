@@ -33,7 +33,9 @@ pub view RequestCard(own: OwnHours, is_waiting: Bool) {
         <p>"You haven't asked for any other hours."</p>
         <div class="row"><button on.click={@is_editing = true}>"Ask for other hours"</button></div>
       }
-      if @is_editing { <RequestDialog own={own} bands={bands} on.close={@is_editing = false}/> }
+      if @is_editing {
+        <RequestDialog own={own} bands={bands} on.close={@is_editing = false}/>
+      }
     }
   </div>
 }
@@ -54,7 +56,7 @@ view CancelButton(request: Request) {
 view RequestDialog(own: OwnHours, bands: List<ListedBand>, on.close) {
   live own_ids = own.bands.map(band => band.id)
   live others = bands.filter(band => not @own_ids.has(band.id))
-  var draft = Draft.of(own.request else Request {})
+  var draft = Draft.of(copy own.request else Request {})
 
   <dialog.Dialog aria-label="Your request" on.close={on.close()}>
     <h2>"Which hours would you like?"</h2>
@@ -73,7 +75,12 @@ view RequestDialog(own: OwnHours, bands: List<ListedBand>, on.close) {
         <div class="chips">
           for band in @others {
             <label class="pick">
-              <input type="checkbox" aria-label="Want {band.slot.label()}" value={band.id} checked={edit @draft.wanted}/>
+              <input
+                type="checkbox"
+                aria-label="Want {band.slot.label()}"
+                value={band.id}
+                checked={edit @draft.wanted}
+              />
               {band.slot.label()}
             </label>
           }
@@ -84,7 +91,12 @@ view RequestDialog(own: OwnHours, bands: List<ListedBand>, on.close) {
         <div class="chips">
           for band in own.bands {
             <label class="pick">
-              <input type="checkbox" aria-label="Give up {band.slot.label()}" value={band.id} checked={edit @draft.given_up}/>
+              <input
+                type="checkbox"
+                aria-label="Give up {band.slot.label()}"
+                value={band.id}
+                checked={edit @draft.given_up}
+              />
               {band.slot.label()}
             </label>
           }

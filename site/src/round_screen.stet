@@ -38,7 +38,9 @@ view RoundScreen() at "/offers/new" in Shell {
     <RoomMeters bands={@desk.bands} proposals={@proposals}/>
   </div>
   <div class="send-bar">
-    <p role="status" class.danger={@refusal is not none}>{@refusal else summary(@proposals, @desk)}</p>
+    <p role="status" class.danger={@refusal is not none}>
+      {@refusal else summary(@proposals, @desk)}
+    </p>
     <button class="ghost" disabled={@proposals.is_empty()} on.click={@ticked = []}>"Clear"</button>
     <button
       class="primary"
