@@ -25,8 +25,13 @@ pub fn describe(db: State, hours: Hours) -> Text {
 
 // As in "Tue 17–21, giving up Mon 6–9".
 pub fn describe_change(db: State, gained: List<Text>, given_up: List<Text>) -> Text {
-  loss: Text = if given_up.is_empty() { "nothing" } else { describe(db, :limited(given_up)) }
-  "{describe(db, :limited(gained))}, giving up {loss}"
+  "{in_words(db, gained)}, giving up {in_words(db, given_up)}"
+}
+
+fn in_words(db: State, ids: List<Text>) -> Text {
+  if ids.is_empty() { return "nothing" }
+  if not ids.any(id => db.bands.has(id)) { return "a band that has been removed" }
+  describe(db, :limited(ids))
 }
 
 // The bands that some hours include, in the order of the week.

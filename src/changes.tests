@@ -191,6 +191,8 @@ test "a change takes away just what it named, whatever has happened since it was
       :monday_removed => remove_band(club.secretary, club.mon)
     }
 
+    loss = if meanwhile is :monday_removed { "a band that has been removed" } else { "Mon 6–9" }
+    expect newest_offer(club.ann).value.hours == "Gaining Tue 17–21, giving up {loss}"
     club.ann.send(Server.offers.accept(newest_offer(club.ann)))
     expect hours_of(club.ann)
       == if meanwhile is :gave_back_thursday { "Tue 17–21" } else { "Tue 17–21, Thu 12–16" }
