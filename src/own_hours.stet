@@ -22,6 +22,8 @@ export query mine(user: User, db: State) -> OwnHours? {
 
 // Makes a request, or alters the one that they have. A band that has been removed is dropped.
 export mutation ask(edit db: State, edit tx: Tx, change: Edit<Request>) -> Request {
+  claim keeps_list_and_offers(old db, db)
+
   (_, own_ids) = access.own_limited_hours(db, tx.user_id)
   if not db.places.has(tx.user_id) {
     fail calls.invalid("Join the waiting list to ask for other hours.")
@@ -46,11 +48,15 @@ export mutation ask(edit db: State, edit tx: Tx, change: Edit<Request>) -> Reque
 }
 
 export mutation cancel(edit db: State, edit tx: Tx, seen: Seen<Request>) {
+  claim keeps_list_and_offers(old db, db)
+
   seen.check_unchanged(access.own_request(db, tx.user_id) else return)
   db.set_request(tx.user_id, none)
 }
 
 export mutation give_back(edit db: State, edit tx: Tx, seen: Seen<OwnBand>) {
+  claim keeps_list_and_offers(old db, db)
+
   id = seen.value.id
   (membership, own_ids) = access.own_limited_hours(db, tx.user_id)
   if not own_ids.has(id) { fail calls.invalid("That band isn't in your hours.") }
@@ -63,4 +69,9 @@ export mutation give_back(edit db: State, edit tx: Tx, seen: Seen<OwnBand>) {
   }
 
   db.memberships.put(tx.user_id, Membership { ..membership, hours: :limited(kept) })
+}
+
+// Someone's position, and whether they're due a full membership, depend on just these.
+spec fn keeps_list_and_offers(before: State, after: State) -> Bool {
+  identical(after.places, before.places) and identical(after.offers, before.offers)
 }
