@@ -38,7 +38,6 @@ fn State.settled_turnouts(self, band_id: Str, band: Band, today: Date) -> List<S
 
   dates = band.slot.day.dates_before(today, recent_weeks)
     .filter(date => time.days_between(date, today) > days_to_log)
-  prove dates == band.settled_dates(today)
   @turnouts(band_id, band, dates)
 }
 
@@ -122,7 +121,6 @@ pub fn State.forget_head_counts(edit self, band_id: Str) {
 
   keys = @head_counts.keys_in(:under(band_id))
   for done, key in keys {
-    invariant identical(self, State { ..old self, head_counts: @head_counts })
     invariant every other: (Text, Date) {
       @head_counts.row(other)
         == if keys[..done].has(other) { none } else { (old self).head_counts.row(other) }

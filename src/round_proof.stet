@@ -112,8 +112,7 @@ pub proof fn round_keeps_order(
       }
     } by {
       earlier = desk.line.find_where(it => it.id == id) else never
-      prove earlier < later
-      prove desk.line[..later][earlier].has_had_turn_at(proposal.hours, round)
+      prove earlier < later  // The desk's line is in the list's order.
       turn_is_used(before, after, desk.line[earlier], place, proposal.hours, round, today)
     }
   }
@@ -132,13 +131,6 @@ proof fn turn_is_used(
   require before.describes(person, place, today) and person.has_had_turn_at(hours, round)
   require after.has_added(before, round, today)
   claim not after.could_take_any_of(person.id, place.wish, hours, today)
-
-  prove if after.could_take_full(person.id, today) { before.could_take_full(person.id, today) }
-  prove every band_id: Text {
-    if after.could_take_band(person.id, place.wish, band_id, today) {
-      before.could_take_band(person.id, place.wish, band_id, today)
-    }
-  }
 }
 
 // The desk only lists hours that a person could take, and a round has one offer for each person.
@@ -218,9 +210,6 @@ proof fn offer_follows_request(
   require offer.gives_up == if offer.hours is :full { none } else { request?.given_up }
   claim after.has_fair_return(offer)
   claim not after.is_too_soon_for(offer, today)
-
-  prove if offer.hours is :limited(ids) { ids.has(ids[0]) }
-  prove if request is some(asked) { before.asks_for(offer.person_id, asked.wanted[0]) }
 }
 
 spec fn State.could_take_all_of(self, person_id: Str, hours: Hours, today: Date) -> Bool {

@@ -134,7 +134,6 @@ fn State.withdraw_offers(edit self, person_id: Str, today: Date, only_changes: B
 
   ids = @offers.all_with_key(it => it.person, person_id).keys()
   for done, id in ids {
-    invariant identical(self, State { ..old self, offers: @offers })
     invariant every other: Text {
       @offers.row(other) == (old self).offer_once_withdrawn(other, person_id, today, only_changes)
         or (ids[done..].has(other) and @offers.row(other) == (old self).offers.row(other))

@@ -77,6 +77,7 @@ proof fn fuller_has_no_more_room(was: Crowd, now: Crowd) {
   require now.visitors * was.sittings >= was.visitors * now.sittings
   claim now.room() <= was.room()
 
+  // The room that's left now would have fitted before too, under the lower average.
   if now.room() > 0 {
     prove now.has_room_for(now.room())
     spare = was.limit - was.new_members - was.open_offers - now.room()
