@@ -1,12 +1,12 @@
 # Notes
 
 ## Open questions
-- **Should a suggested round ever put a change before a full membership?** In the ticket's first case there's room for one full member, and A is first in line for it, yet the suggested round is to have Tue for A. So it does, but only in that situation: the last full place would go to a member, and would take the last place in every band that they could be offered as a change. Otherwise full memberships come first, as they always have. A keeps their position, and the secretary can tick Full membership instead, but once Tue is taken there's no room for a full member. Suggesting the full membership, which includes Tue, may serve A better.
+- **Should a lapsed offer get another week when someone who has waited longer could now be offered its hours?** It doesn't, since opening it again would put those hours on offer ahead of them, against rule 2. That can be common: whoever turned down Monday in the same round could now be offered this person's Wednesday. The secretary is told who it is, and can give the week after making them an offer, if there's still room. The other reading is that the offer had its turn when it was made. An offer that's still open isn't affected.
 
 ## Rules that always hold
 1. No offer pushes a band over its limit. Each open offer and each new member counts as one more visitor, and so do the offers that are sent together.
 2. Nobody is offered hours ahead of someone who has waited longer and could be offered them. Someone with an open offer, even one from the same round, can't be offered limited hours or a change.
-3. Only the person who was offered a place can accept or decline it. They can do so once, while it's open, and its bands and last day never change.
+3. Only the person who was offered a place can accept or decline it. They can do so once, while it's open, and its bands never change. Its last day changes only when it's given another week.
 4. Declining limited hours never costs anyone their position for a full membership. Nor does accepting them, or letting the offer lapse. Nor does asking for a change, answering one or giving a band back.
 5. People join the list at its end. Only the secretary can enter or correct a date.
 6. Someone on the list becomes a member only by accepting an offer, and gets just the hours of it that they accept.
@@ -18,6 +18,8 @@
 12. A limited member gains a band only by accepting an offer of it. A change takes away only the bands that it named, as it's accepted.
 13. For the bands that it adds, a change follows every rule of an offer of limited hours, here and below. So none pushes a band over its limit, or passes over someone who has waited longer.
 14. Only a limited member on the list has a request. Only they can make it, and only they and the secretary see it.
+15. Only the secretary gives an offer another week, and no offer is answered later than the 21st day after it was made.
+16. Giving another week moves nobody on the list.
 
 ### Who may see and do what
 | Who | Sees | Does |
@@ -26,7 +28,7 @@
 | Anyone with an account | The bands and how crowded they are, as numbers. The length of the list. Their own position, offers and visits | Joins or leaves the list, says which hours suit them, and answers their own offers |
 | A member | The same | Also logs their visits, and may resign |
 | A limited member | Also their own request | Also gives back a band, and if they're on the list, makes, alters or cancels a request |
-| The secretary | Also the whole list, the members, and every request and offer, but not who came when | Sets bands and head counts, makes and withdraws offers, keeps the list and the register, and invites or disables people |
+| The secretary | Also the whole list, the members, and every request and offer, but not who came when | Sets bands and head counts, makes and withdraws offers, gives them another week, keeps the list and the register, and invites or disables people |
 | An admin | What the secretary does | Also gives out roles |
 
 ## Other rules
@@ -44,13 +46,14 @@
 - A sitting that has a head count counts as that or its logged visits, whichever is higher.
 - A head count can be entered or changed only for one of its band's last four sittings. It's refused if the band has gained hours since the sheet showed it.
 - Within a round, the secretary chooses who gets which hours, so the first in line can be given Monday and the second the only Tuesday.
+- A suggested round always puts full memberships first, even for a member who has asked for a change.
 - A withdrawn offer costs its person neither position nor turn, and the round's other offers stand.
 - Declining a full membership costs no position either, and nor does leaving it unanswered.
 - A limited member who is offered a full membership counts twice in their own bands, since the offer is one more visitor.
-- An offer is open through the 14th day after it's made. It's honored even if the band has filled up since.
-- If the server's clock is set back, a lapsed offer stays lapsed if a round has been sent or a band removed or given new times since, or its person has left the list. So does a change whose membership has ended. Otherwise it's open again.
-- Each offer is mailed to its person, along with a new invitation if they still have no password, unless their role is as high as the sender's. An invitation lasts 16 days, so it outlasts the offer.
-- No round is sent while a mail setting is missing or wrong. An offer's letter is tried until it goes or the offer closes. An invitation is tried for three days, and after that "Forgot your password?" sends another.
+- An offer is open through the 14th day after it's made, or the 21st if it's given another week. It's honored even if the band has filled up since.
+- If the server's clock is set back, a lapsed offer stays lapsed if a round has been sent or a band removed or given new times since, or its person has left the list. So does a change whose membership has ended. Otherwise it's open again. Either way, it may still be given another week.
+- Each offer is mailed to its person, along with a new invitation if they still have no password, unless their role is as high as the sender's. Every invitation lasts 23 days, so it outlasts an offer that has another week.
+- No round is sent, and no offer given another week, while a mail setting is missing or wrong. An offer's letter is tried until it goes or the offer closes. An invitation is tried for three days, and after that "Forgot your password?" sends another.
 - Hours that someone declined or left unanswered aren't offered to them again until 8 weeks after that offer, so that the people behind them get a turn. A full membership and limited hours are counted apart.
 - Someone can have one open offer of each kind. Accepting a full membership, or leaving the list, withdraws the rest.
 - Limited hours are offered only to people who aren't members and have no open offer, and only in bands that they say would suit them. A limited member can be offered a change instead.
@@ -64,6 +67,18 @@
 - A full member can't be on the list. A limited member stays on it, and keeps their position if their membership ends.
 - An invitation can't be deleted while its person is on the list or in the register.
 - A band can't be removed while it's in an open offer of limited hours, or is all that a limited member has.
+
+### Another week
+- An offer of any kind that's open or has lapsed can be given another week, once, through the 21st day after it was made. That becomes its last day. It stays the same offer, and every 8 weeks' wait still runs from the day that it was made.
+- Its person is mailed the new last day, along with a new invitation if an offer would bring one. If the week can't be given, the secretary is told why, and nothing is changed or mailed.
+- An open offer has held its place all along, so it gets the week even if its band has filled up since.
+- A lapsed offer has let its place go, so the rules that always hold bind it as they would a new one. It's refused the week if:
+  - its person isn't on the list, or has an open offer that would stand in the way of a new one;
+  - one of its bands has no room or no figures, or someone who has waited longer could be offered one of them;
+  - it's of limited hours or a change, and one of its bands has been removed or has other times than were offered. That includes one that an earlier release saved as lapsed, since the times weren't recorded;
+  - it's of limited hours, and its person has become a member;
+  - it's a change, and that membership has ended, or has had another change in the past 8 weeks.
+- A wish or a request that has been altered or cancelled doesn't stand in the way, and a change still gives up what it named.
 
 ### Changing limited hours
 - A *request* has at least one band that the member wants and doesn't have, and any of their own that they'd give up, even all of them. They have one at most, and it holds no room. The hours that suited them as an applicant neither make a request nor limit one.
