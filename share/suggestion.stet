@@ -7,25 +7,6 @@ import ./round { Applicant, Desk, Proposal }
 pub fn suggest(desk: Desk, bands_each: Size) -> List<Proposal> {
   var due_full = desk.line.filter(person => person.can_take_full)
   due_full.truncate(crowd.room_for_full_members(desk.bands))
-
-  // A member gets the change that they asked for if a full membership would take its last place.
-  // Nobody behind them could have had that membership. See the open question in NOTES.md.
-  if due_full.last() is some(last) and asks_only_for(last, desk, due_full.size) {
-    with_change = share_out(desk, due_full[..due_full.size - 1], bands_each)
-    if with_change.any(it => it.person_id == last.id) { return with_change }
-  }
-
-  share_out(desk, due_full, bands_each)
-}
-
-// Whether they could be offered a change, and all of its bands have just that much room.
-fn asks_only_for(person: Applicant, desk: Desk, room: Size) -> Bool {
-  person.request is not none
-    and not person.band_ids.is_empty()
-    and desk.bands.all(band => not person.band_ids.has(band.id) or band.crowd.room() == room)
-}
-
-fn share_out(desk: Desk, due_full: [Applicant], bands_each: Size) -> List<Proposal> {
   var proposals = due_full.map(person => Proposal { person_id: person.id, hours: :full })
   for person in desk.line {
     if proposals.any(it => it.person_id == person.id) { continue }

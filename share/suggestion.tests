@@ -29,16 +29,15 @@ fn suggested(take line: List<Applicant>) -> List<Proposal> {
   suggest(Desk { bands: [band_with_room(:monday, 3), band_with_room(:tuesday, 2)], line }, 2)
 }
 
-test "a change only comes before a full membership that would take its last place" {
+test "a full membership comes before a change, even if it takes the change's last place" {
   (ann, bo, cy) = (waiter("Ann", []), waiter("Bo", []), waiter("Cy", []))
-  expect suggested([ann, asker("Bo", ["Tue"]), cy]) == [full("Ann"), limited("Bo", ["Tue"])]
+  expect suggested([ann, asker("Bo", ["Tue"]), cy]) == [full("Ann"), full("Bo")]
   expect suggested([asker("Ann", ["Tue"]), bo, cy]) == [full("Ann"), full("Bo")]
   expect suggested([asker("Ann", ["Tue"])]) == [full("Ann")]
   expect suggested([ann, asker("Bo", ["Mon", "Tue"]), cy]) == [full("Ann"), full("Bo")]
   expect suggested([ann, bo, asker("Cy", ["Mon", "Tue"])])
     == [full("Ann"), full("Bo"), limited("Cy", ["Mon"])]
 
-  // Bo keeps the full membership, since Di would get Tuesday before him.
   di = waiter("Di", ["Tue"], can_take_full: false)
   expect suggested([di, ann, asker("Bo", ["Tue"])]) == [full("Ann"), full("Bo")]
 }
@@ -60,6 +59,8 @@ test "a suggestion can always be sent, and leaves out nobody that there's room f
 
   proposals = suggest(desk, bands_each + 1)
   expect desk.refusal(proposals) is none
+  full_places = min(rooms.min() else never, desk.line.count(person => person.can_take_full))
+  expect proposals.count(proposal => proposal.hours is :full) == full_places
   for person in desk.line {
     if proposals.any(it => it.person_id == person.id) { continue }
     for band in desk.bands {

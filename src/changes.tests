@@ -310,7 +310,7 @@ test "a member accepts part of a change, and both lists say what was gained, giv
   })
 }
 
-test "the round shows what a member has, wants and would give up, and suggests their change" {
+test "the round shows a member's request, and suggests their change if no full member fits" {
   play(() => {
     club = AprilClub()
     expect ask_for(club.ann, [club.tue], given_up: [club.mon]) == "asked"
@@ -318,11 +318,16 @@ test "the round shows what a member has, wants and would give up, and suggests t
     expect tab.texts(css(".asking small"))
       == ["Has Mon 6–9, Thu 12–16", "Wants Tue 17–21", "Would give up Mon 6–9"]
     tab.click("Suggest a round")
-    expect tab.texts(css(".applicants li:first-child .chosen")) == ["Tue 17–21"]
-    expect tab.texts(css(".meters b")) == ["4 left", "Full", "3 left", "6 left"]
-    expect tab.is_visible("0 full, 2 with limited hours and 1 change, all within the limits.")
+    expect tab.texts(css(".applicants li:first-child .chosen")) == ["Full membership"]
     tab.click("Hours for ann")
     expect tab.texts(css(".applicants li:first-child .pick")) == ["Full membership", "Tue 17–21"]
+
+    expect change_band(club.secretary, club.wed, 17, 21, limit: 7) == "saved"
+    tab.reload()
+    tab.click("Suggest a round")
+    expect tab.texts(css(".applicants li:first-child .chosen")) == ["Tue 17–21"]
+    expect tab.texts(css(".meters b")) == ["4 left", "Full", "Full", "6 left"]
+    expect tab.is_visible("0 full, 2 with limited hours and 1 change, all within the limits.")
     tab.click("Send offers")
     expect newest_offer(club.ann).value.hours == "Gaining Tue 17–21, giving up Mon 6–9"
   })
