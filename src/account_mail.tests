@@ -22,6 +22,7 @@ test "whatever promises someone a mail is refused while a mail setting is wrong"
       secretary.post_call(Server.register.add("Di", email, since)),
       secretary.post_call(Server.waiting_list.add("Di", email, since)),
       secretary.post_call(Server.rounds.send([club.full("ann")])),
+      secretary.post_call(Server.rounds.extend("any")),
     ]
 
     for reply in replies { expect reply.contains("This site can't send email yet.") }

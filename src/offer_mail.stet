@@ -60,11 +60,12 @@ fn letter(db: State, offer: Offer, site_url: Href) -> Text {
 
   has_choice = offer.hours is :limited(ids) and ids.size > 1
   choice = if has_choice { " You may accept just some of the bands that you'd gain." } else { "" }
+  extension = if offer.has_extra_week() { "You've been given another week to answer. " } else { "" }
 
   """
     Hei {account.name_of(db, offer.person_id)},
 
-    The club can offer you {what}{choice}
+    {extension}The club can offer you {what}{choice}
 
     Please accept or decline by the end of {dates.in_full(offer.answer_by)}, at {site_url}
     """

@@ -12,12 +12,12 @@ import ./main { play }
 import ./offers { newest_offer }
 import ./own_hours { ask_for }
 import ./reset
-import ./rounds { small_club }
+import ./rounds { Club, small_club }
 import ./waiting_list { date, row_for }
 
 with scenarios
 
-fn letters_to(name: Str, since: Checkpoint) -> List<Text> {
+pub fn letters_to(name: Str, since: Checkpoint) -> List<Text> {
   since.outgoing_calls("MAIL {name}@example.com").map(call => call.body)
 }
 
@@ -69,11 +69,18 @@ fn accept_from_mail(name: Str, since: Checkpoint) {
   expect person.send(Server.offers.mine())[0].outcome is :accepted
 }
 
+// By the time that an invitation has expired, the club's first head counts are too old to count.
+fn count_again(club: Club) {
+  count_heads(club.secretary, club.monday, "2027-03-22", 8)
+  count_heads(club.secretary, club.tuesday, "2027-03-23", 9)
+}
+
 test "someone from the paper list whose invitation has expired can still answer their offer" {
   play(() => {
     club = small_club()
     club.secretary.send(Server.waiting_list.add("Veikko", "veikko@example.com", date("2020-01-01")))
-    wait(24h * 17)
+    wait(24h * 24)
+    count_again(club)
     since = checkpoint()
     expect club.offer([club.full("Veikko")]) == "sent"
     wait(1m)
@@ -99,11 +106,30 @@ test "someone with no password can answer from their mail until the last minute 
     )
     person_id = row_for(secretary, "Veikko").id
     secretary.send(Server.rounds.send([Proposal { person_id, hours: :full }]))
+    if each(false, true) {
+      secretary.send(Server.rounds.extend(secretary.send(Server.rounds.history())[0].id))
+    }
 
     last_day = secretary.send(Server.rounds.history())[0].answer_by
     wait(58m)
     while clock.today(Clock.now() + 1h) <= last_day { move_clock(1h) }
     accept_from_mail("veikko", since)
+  })
+}
+
+test "another week brings a new invitation, which lasts until late on the 21st day" {
+  play(() => {
+    club = AprilClub()
+    club.secretary.send(Server.waiting_list.add("Di", "di@example.com", date("2020-01-01")))
+    expect club.send([club.full("Di")]) == "sent"
+    wait(1m)
+    since = checkpoint()
+    club.secretary.send(Server.rounds.extend(club.secretary.send(Server.rounds.history())[0].id))
+    wait(1m)
+    letters = letters_to("di", since)
+    expect letters.size == 2 and letters.any(letter => letter.contains("26 Apr 2027"))
+    move_clock((time.parse("2027-04-26T23:55:00+03:00") else never) - Clock.now())
+    accept_from_mail("di", since)
   })
 }
 
@@ -139,7 +165,8 @@ test "an invitation that was lost in an outage can be asked for while the offer 
     club = small_club()
     club.secretary.send(Server.waiting_list.add("Veikko", "veikko@example.com", date("2020-01-01")))
     wait(1m)
-    move_clock(24h * 17)
+    move_clock(24h * 24)
+    count_again(club)
     set_peer("smtp", :down)
     expect club.offer([club.full("Veikko")]) == "sent"
     wait(24h * 4)

@@ -78,7 +78,7 @@ test "an invitation that has expired can be sent again" with scenarios, test_tab
     admin = signed_in("admin")
     first = checkpoint()
     admin.send(Server.people.invite("Ann", "ann@example.com", :swimmer))
-    wait(24h * 16 + 1h)
+    wait(24h * 23 + 1h)
     expect anonymous()
         .send(Server.reset.set_password(mailed_code("ann", first), "a-password")) fails e
       and e.message.contains("expired")

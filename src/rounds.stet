@@ -88,3 +88,23 @@ export mutation withdraw(staff: Staff, edit db: State, edit tx: Tx, id: Text) {
   offers.check_open(offer, clock.today(tx.now))
   db.offers.put(id, Offer { ..offer, status: :withdrawn })
 }
+
+// Gives an offer another week. Its new last day depends only on when it was made.
+export mutation extend(_: Staff, id: Text) -> After<ExtraWeek, ()> {
+  account_mail.check_can_send()
+  After(ExtraWeek { id })
+}
+
+data ExtraWeek { id: Text }
+
+ExtraWeek is backend.Change {
+  fn save(self, staff: Staff, edit db: State, edit tx: Tx) {
+    offer = access.any_offer(db, staff, @id)
+    offers.check_open(offer, clock.today(tx.now))
+    if offer.has_extra_week() { fail calls.invalid("That offer has already had another week.") }
+
+    db.offers.put(@id, Offer { ..offer, answer_by: offer.extended_last_day() })
+    offer_mail.announce(edit tx, @id)
+    people.renew_invitation(staff, edit tx, offer.person_id)
+  }
+}

@@ -1,7 +1,7 @@
 // The rules that run after every change, whichever mutation, job or sign-up made it. If one is
 // broken, nothing is saved. The mutations check first, so that they can say what's wrong.
 // A `keeps_rule` is proved for every mutation too. band_rules.stet, change_rules.stet,
-// limit_rule.stet and offer_rules.stet have the details of some.
+// extra_week_rules.stet, limit_rule.stet and offer_rules.stet have the details of some.
 part of state
 
 pub State is saved_state.Stored {
@@ -93,6 +93,20 @@ pub State is saved_state.Stored {
       only_own_answers(before, after, tx.user_id, is_secretary, today),
     )
     proved require kept_answers
+
+    kept_weeks = tx.keeps_rule(
+      "only the secretary gives another week, once, through an offer's 21st day",
+      all_extended_offers(before, after, (_, earlier, offer) => {
+        is_secretary and offer.is_extended_from(earlier, today)
+      }),
+    )
+    proved require kept_weeks
+
+    kept_line = tx.keeps_rule(
+      "giving another week moves nobody on the list",
+      extensions_keep_positions(before, after),
+    )
+    proved require kept_line
 
     kept_positions = tx.keeps_rule(
       "declining an offer or taking limited hours moves nobody on the list",
@@ -268,6 +282,7 @@ fn full_members_are_off_list(before: State, after: State) -> Bool {
 }
 
 // An offer is never deleted, and only its answer can change. After its last day, it can only lapse.
+// A change to its last day is left to the rules about another week.
 fn only_own_answers(
   before: State,
   after: State,
@@ -278,6 +293,7 @@ fn only_own_answers(
   after.offers.all_changes(before.offers, (_, old_offer, new_offer) => {
     offer = old_offer else return true
     changed = new_offer else return false
+    if changed.answer_by != offer.answer_by { return true }
     is_theirs = offer.person_id == user_id
     is_allowed = match changed.status {
       :accepted => is_theirs and after.has_granted(before, changed, today)

@@ -2,6 +2,8 @@
 part band_rules
 part change_rules
 part crowds
+part extra_week
+part extra_week_rules
 part limit_rule
 part logbook
 part memberships

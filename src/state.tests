@@ -589,7 +589,7 @@ test "an offer only lapses after its last day, and then can't be answered" {
 test "an offer's terms are fixed, and accepting it gives just its hours" {
   expect broken_by("ann", club => club.offers.remove("first")).contains("answers, once")
   longer = Offer { ..offer_to("ann", :limited(["morning"])), answer_by: days_ago(-99) }
-  expect broken_by("ann", club => club.offers.put("first", longer)).contains("answers, once")
+  expect broken_by("ann", club => club.offers.put("first", longer)).contains("another week")
   taking_more = broken_by("ann", club => {
     answer(edit club, :accepted)
     club.memberships.put("ann", Membership { ..full_since(0), offer_id: "first" })
@@ -824,4 +824,62 @@ test "ending a membership withdraws its open change, which the member can't othe
   expect leaving_it_open.contains("has no open change")
   expect broken_in(before, "eino", club => club.offers.put("change", change_for_eino(:withdrawn)))
     .contains("answers, once")
+}
+
+// ## Another week
+
+// Ann's offer of the morning, as it is if it was made that many days ago.
+fn offer_from(days: Int, status: Status = :unanswered) -> Offer {
+  Offer {
+    ..offer_to("ann", :limited(["morning"]), status),
+    made: days_ago(days),
+    answer_by: days_ago(days - 14),
+  }
+}
+
+fn extended(offer: Offer, days: Int = 21) -> Offer {
+  Offer { ..offer, status: :unanswered, answer_by: offer.made.plus_days(days) else never }
+}
+
+fn replaced_by(user_id: Str, earlier: Offer, offer: Offer) -> Text {
+  var before = sample_state()
+  before.offers.put("first", earlier)
+  broken_in(before, user_id, club => club.offers.put("first", offer))
+}
+
+test "only the secretary gives another week, which changes nothing else about the offer" {
+  offer = offer_from(each(0, 14))
+  right = extended(offer)
+  expect replaced_by("secretary", offer, right) == ""
+
+  rule = "gives another week"
+  expect replaced_by(each("ann", "bo"), offer, right).contains(rule)
+  for wrong in [
+    extended(offer, days: 20),
+    extended(offer, days: 22),
+    extended(offer_from(-1)),
+    Offer { ..right, hours: :limited(["evening"]) },
+    Offer { ..right, person_id: "bo" },
+    Offer { ..right, status: :declined },
+  ] {
+    expect replaced_by("secretary", offer, wrong).contains(rule)
+  }
+}
+
+test "another week is given once, through the 21st day, to an offer that wasn't closed" {
+  rule = "gives another week"
+  closed = offer_from(1, each(Status.accepted, Status.declined, Status.withdrawn))
+  expect replaced_by("secretary", closed, extended(closed)).contains(rule)
+  expect replaced_by("secretary", offer_from(22), extended(offer_from(22))).contains(rule)
+  once = extended(offer_from(14))
+  expect replaced_by("secretary", once, extended(once, days: each(14, 28))).contains(rule)
+}
+
+test "giving another week moves nobody on the list" {
+  moving = broken_by("secretary", club => {
+    club.offers.put("first", extended(offer_from(0)))
+    club.places.put("ann", place_since(100, ticket: "1"))
+  })
+
+  expect moving.contains("another week moves nobody")
 }
