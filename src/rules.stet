@@ -306,10 +306,21 @@ fn only_own_answers(
       :unanswered => false
     }
 
+    lapsed_slots = if changed.status is :lapsed {
+      before.slots_of(offer.hours)
+    } else {
+      offer.lapsed_slots
+    }
+
     is_allowed
       and offer.is_binding()
       and (changed.status is :lapsed) == (offer.answer_by < today)
-      and changed == Offer { ..offer, status: changed.status, declined_ids: changed.declined_ids }
+      and changed == Offer {
+        ..offer,
+        status: changed.status,
+        declined_ids: changed.declined_ids,
+        lapsed_slots,
+      }
       and (changed.status is :accepted or changed.declined_ids == offer.declined_ids)
   })
 }

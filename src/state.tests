@@ -576,12 +576,30 @@ test "an offer that has lapsed or been answered stays as it is" {
   expect not only_own_answers(before, after, "ann", true, today)
 }
 
+fn with_morning_slot(offer: Offer) -> Offer {
+  Offer { ..offer, lapsed_slots: [band_at(6, 9).slot] }
+}
+
+test "a lapse records the times that were offered, even if its band gets others along with it" {
+  var before = sample_state()
+  before.offers.put("first", offer_from(15))
+  recorded: List<List<Slot?>> = [[band_at(6, 9).slot], [band_at(7, 9).slot], []]
+  choice = each(0..3)
+  broken = broken_in(before, "secretary", club => {
+    club.offers.put("first", Offer { ..offer_from(15, :lapsed), lapsed_slots: recorded[choice] })
+    club.bands.put("morning", band_at(7, 9))
+  })
+
+  expect if choice == 0 { broken == "" } else { broken.contains("answers, once") }
+}
+
 test "an offer only lapses after its last day, and then can't be answered" {
   var before = sample_state()
   (days, status) = (each(0, 1), each(Status.lapsed, Status.declined))
   offer = Offer { ..offer_to("ann", :limited(["morning"])), answer_by: days_ago(days) }
   before.offers.put("first", offer)
-  broken = broken_in(before, "ann", club => club.offers.put("first", Offer { ..offer, status }))
+  closed = if status is :lapsed { with_morning_slot(offer) } else { copy offer }
+  broken = broken_in(before, "ann", club => club.offers.put("first", Offer { ..closed, status }))
   is_allowed = (status is :lapsed) == (days == 1)
   expect if is_allowed { broken == "" } else { broken.contains("answers, once") }
 }

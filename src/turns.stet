@@ -7,6 +7,7 @@ pub type Status = unanswered | accepted | declined | withdrawn | lapsed
 // change relies on it, so a clock that's briefly ahead doesn't end everyone's offers.
 // `declined_ids` has the bands that were left out when it was accepted. A change is an offer of
 // limited hours to a member, and only that has `gives_up`, which may be empty.
+// Its bands keep their times until it's saved as lapsed, and `lapsed_slots` then records them.
 pub data Offer {
   person_id: Text,
   hours: Hours,
@@ -15,6 +16,7 @@ pub data Offer {
   status: Status = :unanswered,
   declined_ids: List<Text> = [],
   gives_up: List<Text>? = none,
+  lapsed_slots: List<Slot?> = [],
 }
 
 // `unanswered` is by the last day's number, since a proof can follow a range of Ints but not of
@@ -91,6 +93,16 @@ fn State.open_offers(self, today: Date) -> Map<Text, Offer> {
   @offers.all_by(it => it.unanswered).from(today.day_number()).to_map()
 }
 
+// The times of each band of limited hours, or none for one that has been removed.
+fn State.slots_of(self, hours: Hours) -> List<Slot?> {
+  :limited(ids) = hours else return []
+  ids.map(id => @bands.get(id)?.slot)
+}
+
+fn State.as_lapsed(self, offer: Offer) -> Offer {
+  Offer { ..offer, status: :lapsed, lapsed_slots: @slots_of(offer.hours) }
+}
+
 // Call this before relying on an offer's having lapsed, or it would be open again if the clock were
 // set back.
 pub fn State.save_lapses(edit self, today: Date) {
@@ -106,17 +118,13 @@ pub fn State.save_lapses(edit self, today: Date) {
     }
 
     offer = @offers.get(id) else panic("the index has only saved offers")
-    @offers.put(id, Offer { ..offer, status: :lapsed })
+    @offers.put(id, @as_lapsed(offer))
   }
 }
 
 spec fn State.offer_as_of(self, id: Str, today: Date) -> Offer? {
   offer = try @offers.row(id)
-  if offer.is_binding() and offer.answer_by < today {
-    Offer { ..offer, status: :lapsed }
-  } else {
-    offer
-  }
+  if offer.is_binding() and offer.answer_by < today { @as_lapsed(offer) } else { offer }
 }
 
 // Their request goes too, and their open offers, so that those stop holding places.
@@ -141,8 +149,8 @@ fn State.withdraw_offers(edit self, person_id: Str, today: Date, only_changes: B
 
     offer = @offers.get(id) else panic("the index has only saved offers")
     if offer.status is :unanswered and (offer.gives_up is not none or not only_changes) {
-      status: Status = if offer.is_open(today) { :withdrawn } else { :lapsed }
-      @offers.put(id, Offer { ..offer, status })
+      withdrawn = Offer { ..offer, status: :withdrawn }
+      @offers.put(id, if offer.is_open(today) { withdrawn } else { @as_lapsed(offer) })
     }
   }
 }
@@ -157,7 +165,7 @@ spec fn State.offer_once_withdrawn(
   offer = try @offers.row(id)
   is_spared = offer.person_id != person_id or (only_changes and offer.gives_up is none)
   if is_spared or not offer.is_binding() { return offer }
-  Offer { ..offer, status: if offer.answer_by < today { :lapsed } else { :withdrawn } }
+  if offer.answer_by < today { @as_lapsed(offer) } else { Offer { ..offer, status: :withdrawn } }
 }
 
 pub fn State.desk(self, today: Date) -> Desk {
