@@ -51,7 +51,7 @@
 - Declining a full membership costs no position either, and nor does leaving it unanswered.
 - A limited member who is offered a full membership counts twice in their own bands, since the offer is one more visitor.
 - An offer is open through the 14th day after it's made, or the 21st if it's given another week. It's honored even if the band has filled up since.
-- If the server's clock is set back, a lapsed offer stays lapsed if a round has been sent or a band removed or given new times since, or its person has left the list. So does a change whose membership has ended. Otherwise it's open again. Either way, it may still be given another week.
+- If the server's clock is set back, a lapsed offer stays lapsed if a round has been sent, a lapsed offer opened again, or a band removed or given new times since, or its person has left the list. So does a change whose membership has ended. Otherwise it's open again. Either way, it may still be given another week.
 - Each offer is mailed to its person, along with a new invitation if they still have no password, unless their role is as high as the sender's. Every invitation lasts 23 days, so it outlasts an offer that has another week.
 - No round is sent, and no offer given another week, while a mail setting is missing or wrong. An offer's letter is tried until it goes or the offer closes. An invitation is tried for three days, and after that "Forgot your password?" sends another.
 - Hours that someone declined or left unanswered aren't offered to them again until 8 weeks after that offer, so that the people behind them get a turn. A full membership and limited hours are counted apart.

@@ -1,12 +1,15 @@
 // The secretary gives an offer another week.
-import server/scenarios { TestClient, checkpoint, wait }
+import calls { Edit }
+import tasks
+import server/scenarios { TestClient, checkpoint, move_clock, wait }
+import ../share/hours { Wish }
 import ./april_club { AprilClub, hours_of }
-import ./bands { change_band }
-import ./changes { tuesday_for_monday }
+import ./bands { add_band, change_band }
+import ./changes { resign, tuesday_for_monday }
 import ./main { play }
 import ./offer_mail { letters_to }
 import ./offers { newest_offer, outcomes }
-import ./own_hours { ask_for }
+import ./own_hours { ask_for, remove_band }
 import ./waiting { position_of }
 import ./waiting_list { date }
 import ./register
@@ -140,5 +143,203 @@ test "an open offer gets its week whatever has filled up, and holds its place an
     }
 
     expect club.offer("ann", [club.wed]) == "sent"
+  })
+}
+
+// ## Offers that have lapsed
+
+fn not_reopened(reason: Str) -> Text {
+  "That offer has lapsed, and can't be opened again. {reason}"
+}
+
+test "a lapsed offer is opened again, takes back its place, and can be accepted in part" {
+  play(() => {
+    var club = AprilClub()
+    expect club.offer("bo", [club.wed, club.thu]) == "sent"
+    club.go_to("2027-04-21")
+    expect outcomes(club.bo) == [:lapsed] and club.room() == [6, 1, 3, 8]
+    expect club.bo.send(Server.offers.accept(newest_offer(club.bo))) fails e
+      and e.message == run_out
+
+    expect give_week(club.secretary, newest_id(club.bo)) == "given"
+    expect outcomes(club.bo) == [:open] and club.room() == [6, 1, 2, 7]
+    expect club.bo.send(Server.offers.mine())[0].answer_by == date("2027-04-26")
+    club.go_to("2027-04-22")
+    club.bo.send(Server.offers.accept(newest_offer(club.bo), band_ids: some([club.thu])))
+    expect hours_of(club.bo) == "Thu 12–16"
+  })
+}
+
+test "a week that's given on the 21st day is just that day, and on the 22nd it's too late" {
+  play(() => {
+    var (club, id) = wednesday_for_bo()
+    is_in_time = each(true, false)
+    club.go_to("2027-04-26")
+    if is_in_time {
+      expect give_week(club.secretary, id) == "given" and outcomes(club.bo) == [:open]
+    }
+
+    club.go_to("2027-04-27")
+    expect give_week(club.secretary, id)
+      == if is_in_time {
+        "That offer has already had another week."
+      } else {
+        "It's too late, since another week would have ended on 26 Apr 2027."
+      }
+
+    expect outcomes(club.bo) == [:lapsed]
+  })
+}
+
+// What happens between the lapse of Bo's offer of Tuesday and Wednesday, and the secretary's try.
+table Sequel        | refusal: Str {
+  other_hours_given | ""
+  wish_changed      | ""
+  other_band_moved  | ""
+  place_given_away  | "Tue 17–21 no longer has room for it."
+  limit_lowered     | "Wed 17–21 no longer has room for it."
+  band_shortened    | "One of its bands no longer has the times that were offered."
+  band_moved        | "One of its bands no longer has the times that were offered."
+  band_moved_back   | "Wed 17–21 has no attendance figures."
+  band_removed      | "One of its bands has been removed."
+  left_list         | "They're no longer on the waiting list."
+  went_to_end       | "cy has waited longer, and has to be offered a place first."
+  ann_asked         | "ann has waited longer, and has to be offered a place first."
+  offered_monday    | "They have another offer that's still open."
+  accepted_monday   | "They've become a member since it was made."
+}
+
+fn bring_about(club: AprilClub, sequel: Sequel) {
+  match sequel {
+    :other_hours_given => { expect club.offer("cy", [club.wed]) == "sent" }
+    :wish_changed => {
+      _ = club.bo.send(Server.waiting.set_wish(Edit.of(Wish {}, Wish { meanwhile: :nothing })))
+    }
+    :other_band_moved => {
+      expect change_band(club.secretary, club.mon, 7, 10) == "saved"
+    }
+    :place_given_away => { expect club.offer("cy", [club.tue]) == "sent" }
+    :limit_lowered => {
+      expect change_band(club.secretary, club.wed, 17, 21, limit: 7) == "saved"
+    }
+    :band_shortened => {
+      expect change_band(club.secretary, club.wed, 18, 21) == "saved"
+    }
+    :band_moved => {
+      expect change_band(club.secretary, club.wed, 6, 9) == "saved"
+    }
+    :band_moved_back => for from in [18, 17] {
+      expect change_band(club.secretary, club.wed, from, 21) == "saved"
+    }
+    :band_removed => remove_band(club.secretary, club.wed)
+    :left_list => club.bo.send(Server.waiting.leave())
+    :went_to_end => {
+      club.bo.send(Server.waiting.leave())
+      club.bo.send(Server.waiting.join())
+    }
+    :ann_asked => { expect ask_for(club.ann, [club.wed]) == "asked" }
+    :offered_monday => { expect club.offer("bo", [club.mon]) == "sent" }
+    :accepted_monday => {
+      expect club.offer("bo", [club.mon]) == "sent"
+      club.bo.send(Server.offers.accept(newest_offer(club.bo)))
+    }
+  }
+}
+
+test "a lapsed offer isn't opened again if the club has moved on, even if the clock is set back" {
+  set_time_limit(3m)
+  play(() => {
+    var club = AprilClub()
+    expect club.offer("bo", [club.tue, club.wed]) == "sent"
+    (id, sequel) = (newest_id(club.bo), Sequel.all[each(0..Sequel.all.size)])
+    club.go_to("2027-04-20")
+    bring_about(club, sequel)
+    if sequel is :place_given_away | :band_shortened and each(false, true) { move_clock(-24h) }
+    expect give_week(club.secretary, id)
+      == if sequel.refusal == "" { "given" } else { not_reopened(sequel.refusal) }
+  })
+}
+
+test "once whoever has waited longer has their offer, a lapsed one can be opened again" {
+  play(() => {
+    var (club, id) = wednesday_for_bo()
+    club.go_to("2027-04-20")
+    expect ask_for(club.ann, [club.wed]) == "asked" and club.offer("ann", [club.wed]) == "sent"
+    expect give_week(club.secretary, id) == "given" and club.room() == [6, 1, 1, 8]
+  })
+}
+
+test "a lapsed full membership needs room in every band, as they now are" {
+  play(() => {
+    var club = AprilClub()
+    expect club.send([club.full("ann")]) == "sent"
+    id = newest_id(club.ann)
+    club.go_to("2027-04-20")
+    match each(0..4) {
+      0 => {
+        expect club.send([club.full("bo")]) == "sent"
+        expect give_week(club.secretary, id) == not_reopened("Tue 17–21 no longer has room for it.")
+      }
+      1 => {
+        _ = add_band(club.secretary, :friday, 6, 9)
+        expect give_week(club.secretary, id) == not_reopened("Fri 6–9 has no attendance figures.")
+      }
+      2 => {
+        club.secretary.send(Server.waiting_list.add("Di", "di@example.com", date("2020-01-01")))
+        expect give_week(club.secretary, id).contains("Di has waited longer")
+      }
+      else => {
+        // Neither new times nor an open change stands in its way.
+        expect change_band(club.secretary, club.tue, 18, 21) == "saved"
+        expect ask_for(club.ann, [club.wed]) == "asked" and club.offer("ann", [club.wed]) == "sent"
+        expect give_week(club.secretary, id) == "given" and club.room() == [5, 0, 1, 7]
+      }
+    }
+  })
+}
+
+test "a lapsed change keeps its terms, and is only opened again for the same membership" {
+  play(() => {
+    var club = tuesday_for_monday()
+    (change, sequel) = (newest_offer(club.ann), each(0..4))
+    club.go_to("2027-04-20")
+    expect ask_for(club.ann, [club.wed], given_up: [club.thu]) == "asked"
+    if sequel >= 2 { resign(club.ann) }
+    if sequel is 1 | 3 {
+      expect club.offer("ann", [club.wed]) == "sent"
+      club.ann.send(Server.offers.accept(newest_offer(club.ann)))
+    }
+
+    expect give_week(club.secretary, change.value.id) == match sequel {
+      0 => "given"
+      1 => not_reopened("They've accepted another change since it was made.")
+      else => not_reopened("The membership that it would have changed has ended.")
+    }
+
+    if sequel == 0 {
+      club.ann.send(Server.offers.accept(change))
+      expect hours_of(club.ann) == "Tue 17–21, Thu 12–16"
+    }
+  })
+}
+
+test "if a lapsed offer's place is given away as it's twice given a week, just one is saved" {
+  set_time_limit(3m)
+  play(() => {
+    simulate(only: [], () => {
+      var club = AprilClub()
+      expect club.offer("bo", [club.tue]) == "sent"
+      club.go_to("2027-04-20")
+      extending = Server.rounds.extend(newest_id(club.bo))
+      round = Server.rounds.send([club.limited("cy", [club.tue])])
+      statuses = tasks.map_index(3, i => match i {
+        0 => club.secretary.post_call(round).status()
+        else => club.secretary.post_call(extending).status()
+      })
+
+      expect statuses.sorted() == [200, 400, 400]
+      expect outcomes(club.bo) == if statuses[0] == 200 { [:lapsed] } else { [:open] }
+      expect outcomes(club.cy) == if statuses[0] == 200 { [:open] } else { [] }
+    })
   })
 }

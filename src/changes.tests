@@ -28,7 +28,7 @@ pub fn tuesday_for_monday() -> AprilClub {
   club
 }
 
-fn resign(person: TestClient) {
+pub fn resign(person: TestClient) {
   person.send(Server.register.resign(Seen.of(person.send(Server.register.mine()) else never)))
 }
 

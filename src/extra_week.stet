@@ -11,3 +11,72 @@ pub fn Offer.extended_last_day(self) -> Date {
 }
 
 pub fn Offer.has_extra_week(self) -> Bool { @answer_by >= @extended_last_day() }
+
+// Opens the offer through its 21st day. Call `reopening_refusal` first if it has lapsed.
+pub fn Offer.with_extra_week(self) -> Offer {
+  Offer { ..self, answer_by: @extended_last_day(), status: :unanswered, lapsed_slots: [] }
+}
+
+// Returns why an offer that's saved as lapsed can't be opened again, in words for the secretary, or
+// none if it can. It has let its place go, so much that binds a new offer binds it too.
+pub fn State.reopening_refusal(self, offer: Offer, today: Date) -> Text? {
+  own_place = @places.get(offer.person_id) else return "They're no longer on the waiting list."
+  if @why_outdated(offer, today) is some(reason) { return reason }
+  is_in_the_way = @offers_to(offer.person_id)
+    .any(other => other.is_open(today) and (other.hours is :full or offer.hours is not :full))
+  if is_in_the_way { return "They have another offer that's still open." }
+
+  if @first_without_room(offer.hours, today) is some(band) {
+    if band.crowd.sittings == 0 { return "{band.slot.label()} has no attendance figures." }
+    return "{band.slot.label()} no longer has room for it."
+  }
+
+  ahead = try @first_owed(offer.hours, own_place, today)
+  "{ahead.name} has waited longer, and has to be offered a place first."
+}
+
+// Says so if it could no longer give its person just what it offered.
+fn State.why_outdated(self, offer: Offer, today: Date) -> Str? {
+  :limited(band_ids) = offer.hours else {
+    return if @bands.size() == 0 { "All of the bands have been removed." } else { none }
+  }
+
+  if not band_ids.all(id => @bands.has(id)) { return "One of its bands has been removed." }
+  if offer.lapsed_slots.is_empty() { return "The times that it offered weren't recorded." }
+  if offer.lapsed_slots != @slots_of(offer.hours) {
+    return "One of its bands no longer has the times that were offered."
+  }
+
+  membership = @memberships.get(offer.person_id)
+  if offer.gives_up is none {
+    return if membership is none { none } else { "They've become a member since it was made." }
+  }
+
+  is_same = membership is some(own) and own.hours is :limited(_) and own.hours_since <= offer.made
+  if not is_same {
+    return "The membership that it would have changed has ended."
+  }
+
+  if is_due_change(@offers_to(offer.person_id), today) { return none }
+  "They've accepted another change since it was made."
+}
+
+fn State.first_without_room(self, hours: Hours, today: Date) -> BandCrowd? {
+  @crowds(today).first_where(band => hours.includes(band.id) and band.crowd.room() == 0)
+}
+
+// The first person ahead of that place who could be offered any of these hours.
+fn State.first_owed(self, hours: Hours, own_place: Place, today: Date) -> Applicant? {
+  for (id, place) in @line() {
+    if not place.is_ahead_of(own_place) { continue }
+    person = @applicant(id, place, today)
+    is_owed = match hours {
+      :full => person.can_take_full
+      :limited(band_ids) => band_ids.any(band_id => person.band_ids.has(band_id))
+    }
+
+    if is_owed { return person }
+  }
+
+  none
+}

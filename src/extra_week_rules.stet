@@ -11,8 +11,8 @@ fn all_extended_offers(before: State, after: State, rule: fn(Str, Offer, Offer) 
 
 // Whether it's the same offer, now open through its 21st day. That can only happen once.
 fn Offer.is_extended_from(self, earlier: Offer, today: Date) -> Bool {
-  earlier.awaits_answer(today)
-    and self == Offer { ..earlier, answer_by: @answer_by }
+  earlier.status is :unanswered | :lapsed
+    and self == Offer { ..earlier, answer_by: @answer_by, status: :unanswered, lapsed_slots: [] }
     and time.days_between(@made, @answer_by) == 21
     and earlier.answer_by < @answer_by
     and today <= @answer_by
@@ -21,4 +21,46 @@ fn Offer.is_extended_from(self, earlier: Offer, today: Date) -> Bool {
 fn extensions_keep_positions(before: State, after: State) -> Bool {
   after.places.all_changes(before.places, (_, _, _) => false)
     or all_extended_offers(before, after, (_, _, _) => false)
+}
+
+// The same as `all_extended_offers`, for just those that had lapsed, whether or not that was saved.
+fn all_reopened_offers(
+  before: State,
+  after: State,
+  today: Date,
+  rule: fn(Str, Offer, Offer) -> Bool,
+) -> Bool {
+  all_extended_offers(before, after, (id, earlier, offer) => {
+    earlier.awaits_answer(today) or rule(id, earlier, offer)
+  })
+}
+
+fn State.is_within_limits(self, hours: Hours, today: Date) -> Bool {
+  @bands.all()
+    .to_list()
+    .all(((id, band)) => { not hours.includes(id) or @is_within_limit(id, band, today) })
+}
+
+// A band keeps its times until its offers are saved as lapsed, so only those need comparing.
+fn State.has_offered_bands(self, earlier: Offer) -> Bool {
+  :limited(band_ids) = earlier.hours else return @bands.size() > 0
+  band_ids.all(id => @bands.has(id))
+    and (earlier.is_binding() or earlier.lapsed_slots == band_ids.map(id => @bands.get(id)?.slot))
+}
+
+// Limited hours are for someone who isn't a member, and a change is for the membership that it was
+// offered to. Neither is for someone who has another open offer.
+fn State.is_still_for_person(self, id: Str, offer: Offer, today: Date) -> Bool {
+  if offer.hours is :full { return @is_only_one_open(id, offer) }
+  is_alone = @offers
+    .all_with_key(it => it.person, offer.person_id)
+    .to_list()
+    .all(((other_id, other)) => other_id == id or not other.is_binding())
+  is_alone and match @memberships.get(offer.person_id) {
+    none => offer.gives_up is none
+    some(membership) => offer.gives_up is not none
+      and membership.hours is :limited(_)
+      and membership.hours_since <= offer.made
+      and not @is_too_soon_for(offer, today)
+  }
 }

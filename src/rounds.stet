@@ -3,6 +3,7 @@ import calls
 import fields
 import time { Date }
 import server/backend { After, Now, Staff, Tx }
+import ../share/dates
 import ../share/round { Desk, Proposal }
 import ./access
 import ./account
@@ -99,11 +100,23 @@ data ExtraWeek { id: Text }
 
 ExtraWeek is backend.Change {
   fn save(self, staff: Staff, edit db: State, edit tx: Tx) {
-    offer = access.any_offer(db, staff, @id)
-    offers.check_open(offer, clock.today(tx.now))
+    (offer, today) = (access.any_offer(db, staff, @id), clock.today(tx.now))
+    has_lapsed = offer.outcome(today) is :lapsed
+    if not has_lapsed { offers.check_open(offer, today) }
     if offer.has_extra_week() { fail calls.invalid("That offer has already had another week.") }
+    if today > offer.extended_last_day() {
+      last_day = dates.in_full(offer.extended_last_day())
+      fail calls.invalid("It's too late, since another week would have ended on {last_day}.")
+    }
 
-    db.offers.put(@id, Offer { ..offer, answer_by: offer.extended_last_day() })
+    if has_lapsed {
+      db.save_lapses(today)
+      if db.reopening_refusal(access.any_offer(db, staff, @id), today) is some(reason) {
+        fail calls.invalid("That offer has lapsed, and can't be opened again. {reason}")
+      }
+    }
+
+    db.offers.put(@id, offer.with_extra_week())
     offer_mail.announce(edit tx, @id)
     people.renew_invitation(staff, edit tx, offer.person_id)
   }

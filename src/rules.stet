@@ -108,6 +108,44 @@ pub State is saved_state.Stored {
     )
     proved require kept_line
 
+    kept_room = tx.keeps_rule(
+      "opening a lapsed offer again pushes no band over its limit",
+      all_reopened_offers(
+        before,
+        after,
+        today,
+        (_, _, it) => after.is_within_limits(it.hours, today),
+      ),
+    )
+    proved require kept_room
+
+    kept_waiters = tx.keeps_rule(
+      "a lapsed offer is only opened again for whoever is next on the list",
+      all_reopened_offers(before, after, today, (_, _, offer) => {
+        after.is_next_for(offer.person_id, offer.hours, today)
+      }),
+    )
+    proved require kept_waiters
+
+    kept_slots = tx.keeps_rule(
+      "a lapsed offer is only opened again for the bands and times that were offered",
+      all_reopened_offers(
+        before,
+        after,
+        today,
+        (_, earlier, _) => after.has_offered_bands(earlier),
+      ),
+    )
+    proved require kept_slots
+
+    kept_standing = tx.keeps_rule(
+      "a lapsed offer isn't opened again once another offer or membership has taken its place",
+      all_reopened_offers(before, after, today, (id, _, offer) => {
+        after.is_still_for_person(id, offer, today)
+      }),
+    )
+    proved require kept_standing
+
     kept_positions = tx.keeps_rule(
       "declining an offer or taking limited hours moves nobody on the list",
       answers_keep_positions(before, after),

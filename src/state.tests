@@ -901,3 +901,63 @@ test "giving another week moves nobody on the list" {
 
   expect moving.contains("another week moves nobody")
 }
+
+// Opens Ann's lapsed offer of the morning again, after this edit to the sample. A lapse is judged
+// in the same way whether or not it has been saved.
+fn reopened_after(make_edit: fn(edit State), offer: Offer = offer_from(15)) -> Text {
+  var before = sample_state()
+  before.offers.put("first", offer)
+  if each(true, false) { before.save_lapses(today) }
+  make_edit(edit before)
+  broken_in(before, "secretary", club => club.offers.put("first", extended(offer)))
+}
+
+test "a lapsed offer is only opened again within the limit, and in its turn" {
+  expect reopened_after(club => club.head_counts.put(("morning", days_ago(7)), 2)) == ""
+  expect reopened_after(club => club.head_counts.put(("morning", days_ago(7)), 3))
+    .contains("over its limit")
+  expect reopened_after(club => club.places.put("cy", place_since(400)))
+    .contains("next on the list")
+  expect reopened_after(club => club.places.remove("ann")).contains("next on the list")
+}
+
+test "a lapsed offer is only opened again at times that are known to be those that were offered" {
+  rule = "the bands and times that were offered"
+  expect reopened_after(club => club.bands.remove("morning")).contains(rule)
+  expect reopened_after(club => {
+    club.save_lapses(today)
+    club.bands.put("morning", band_at(7, 9))
+  }).contains(rule)
+
+  // An earlier release saved this one.
+  var before = sample_state()
+  unrecorded = offer_from(15, :lapsed)
+  before.offers.put("first", unrecorded)
+  expect replaced_by("secretary", unrecorded, extended(unrecorded)).contains(rule)
+  expect before.reopening_refusal(unrecorded, today)
+    == "The times that it offered weren't recorded."
+}
+
+test "a lapsed offer isn't opened again beside another, or for another membership" {
+  rule = "has taken its place"
+  other = offer_to("ann", each(Hours.full, Hours.limited(["evening"])))
+  expect reopened_after(club => club.offers.put("second", other)).contains(rule)
+  member = Membership { ..full_since(15), hours: :limited(["evening"]) }
+  expect reopened_after(club => club.memberships.put("ann", member)).contains(rule)
+}
+
+test "a lapsed change is only opened again for its membership, if that has had no other" {
+  change = Offer { ..offer_from(15), gives_up: some([]) }
+  (days, has_changed) = (each(none, some(1), some(15)), each(true, false))
+  broken = reopened_after(offer: change, club => {
+    if days is some(age) {
+      club.memberships.put("ann", Membership { ..full_since(age), hours: :limited(["evening"]) })
+    }
+
+    if has_changed {
+      club.offers.put("second", Offer { ..change, made: today, status: :accepted })
+    }
+  })
+
+  expect if days == 15 and not has_changed { broken == "" } else { broken.contains("its place") }
+}
