@@ -64,6 +64,8 @@ form.card:not(.short-form) { max-width: none }
 .offer h2 { font-family: var(--font-heading); font-size: 1.5rem }
 .offer-hours { font-size: 1.15rem; font-weight: 600 }
 .offer-terms, .wraps { white-space: normal }
+.offer-changes { display: grid; justify-items: end; gap: .25rem; padding-block: .2rem; text-align: end; white-space: normal }
+.offer-changes small { padding-inline-end: .75rem }
 .offer-terms small { display: block; color: var(--muted-foreground) }
 
 .logbook { margin: 0; padding: 0; list-style: none }

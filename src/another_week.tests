@@ -1,7 +1,8 @@
 // The secretary gives an offer another week.
 import calls { Edit }
 import tasks
-import server/scenarios { TestClient, checkpoint, move_clock, wait }
+import test_tabs { css }
+import server/scenarios { TestClient, becomes_true, checkpoint, move_clock, wait }
 import ../share/hours { Wish }
 import ./april_club { AprilClub, hours_of }
 import ./bands { add_band, change_band }
@@ -11,11 +12,11 @@ import ./offer_mail { letters_to }
 import ./offers { newest_offer, outcomes }
 import ./own_hours { ask_for, remove_band }
 import ./waiting { position_of }
-import ./waiting_list { date }
+import ./waiting_list { column, date }
 import ./register
 import ./rounds
 
-with scenarios
+with scenarios, test_tabs
 
 const run_out = "The time to answer that offer has run out."
 
@@ -341,5 +342,49 @@ test "if a lapsed offer's place is given away as it's twice given a week, just o
       expect outcomes(club.bo) == if statuses[0] == 200 { [:lapsed] } else { [:open] }
       expect outcomes(club.cy) == if statuses[0] == 200 { [:open] } else { [] }
     })
+  })
+}
+
+// ## Through the page
+
+test "the secretary confirms another week, and both pages show the new last day" {
+  play(() => {
+    var (club, _) = wednesday_for_bo()
+    wait(1m)
+    club.go_to(each("2027-04-12", "2027-04-21"))
+    (tab, since) = (club.secretary.open_tab("/offers"), checkpoint())
+    tab.click("Another week for bo")
+    expect tab.has_text(css("dialog"), "open through 26 Apr 2027")
+    tab.click("Cancel")
+    expect column(tab, 4) == ["19 Apr 2027", "15 Mar 2027"]
+
+    tab.click("Another week for bo")
+    tab.set_network(:lost_reply(1))
+    tab.click("Give another week")
+    expect becomes_true(45s, () => tab.is_visible("bo can now answer through 26 Apr 2027."))
+    expect column(tab, 1) == ["bo", "ann"] and column(tab, 3) == ["5 Apr 2027", "1 Mar 2027"]
+    expect column(tab, 4) == ["26 Apr 2027", "15 Mar 2027"]
+      and column(tab, 5) == ["Open", "Accepted"]
+    expect tab.texts(css(".offer-changes > *")) == ["Given another week", "Withdraw"]
+    expect club.bo.open_tab("/").has_text(css(".offer"), "through Mon 26 Apr.")
+    wait(1m)
+    expect letters_to("bo", since).size == 1
+  })
+}
+
+test "the list of offers says why the week can't be given" {
+  play(() => {
+    var (club, _) = wednesday_for_bo()
+    club.go_to("2027-04-26")
+    expect change_band(club.secretary, club.wed, 17, 21, limit: 7) == "saved"
+    tab = club.secretary.open_tab("/offers")
+    tab.click("Another week for bo")
+    tab.click("Give another week")
+    expect tab.is_visible(not_reopened("Wed 17–21 no longer has room for it."))
+    expect column(tab, 5) == ["Lapsed", "Accepted"]
+
+    club.go_to("2027-04-27")
+    expect club.secretary.open_tab("/offers").texts(css(".offer-changes > *"))
+      == ["Too late for another week"]
   })
 }

@@ -56,6 +56,15 @@ Round is backend.Change {
   }
 }
 
+// Whether an offer could be given another week. One that has lapsed may still be refused it.
+pub type ExtraWeek = possible | given | too_late | not_needed
+
+fn ExtraWeek.new(offer: Offer, today: Date) -> ExtraWeek {
+  if offer.outcome(today) is not :open | :lapsed { return :not_needed }
+  if offer.has_extra_week() { return :given }
+  if today > offer.extended_last_day() { :too_late } else { :possible }
+}
+
 pub data SentOffer {
   key id: Text,
   name: Text,
@@ -64,26 +73,31 @@ pub data SentOffer {
   answer_by: Date,
   outcome: Outcome,
   taken: Text?,  // if it was accepted in part
+  extra_week: ExtraWeek,
+  extended_last_day: Date,
 }
 
 pub SentOffer is fields.Fields
 
 // Open offers come first, and then the newest.
 export query history(staff: Staff, db: State, now: Now) -> List<SentOffer> {
+  today = clock.today(now)
   sent = access.all_offers(db, staff).reversed().map(((id, offer)) => SentOffer {
     id,
     name: account.name_of(db, offer.person_id),
     hours: if offer.hours is :full { "Full membership" } else { offers.describe(db, offer) },
     made: offer.made,
     answer_by: offer.answer_by,
-    outcome: offer.outcome(clock.today(now)),
+    outcome: offer.outcome(today),
     taken: offers.part_taken(db, offer),
+    extra_week: ExtraWeek(offer, today),
+    extended_last_day: offer.extended_last_day(),
   })
 
   sent.sorted_by(offer => offer.outcome is not :open)
 }
 
-// An id is enough here, since all that can happen to an open offer is that it closes.
+// An id is enough here, since an offer's person and hours never change.
 export mutation withdraw(staff: Staff, edit db: State, edit tx: Tx, id: Text) {
   offer = access.any_offer(db, staff, id)
   offers.check_open(offer, clock.today(tx.now))
@@ -91,19 +105,22 @@ export mutation withdraw(staff: Staff, edit db: State, edit tx: Tx, id: Text) {
 }
 
 // Gives an offer another week. Its new last day depends only on when it was made.
-export mutation extend(_: Staff, id: Text) -> After<ExtraWeek, ()> {
+export mutation extend(_: Staff, id: Text) -> After<Extension, ()> {
   account_mail.check_can_send()
-  After(ExtraWeek { id })
+  After(Extension { id })
 }
 
-data ExtraWeek { id: Text }
+data Extension { id: Text }
 
-ExtraWeek is backend.Change {
+Extension is backend.Change {
   fn save(self, staff: Staff, edit db: State, edit tx: Tx) {
     (offer, today) = (access.any_offer(db, staff, @id), clock.today(tx.now))
     has_lapsed = offer.outcome(today) is :lapsed
     if not has_lapsed { offers.check_open(offer, today) }
-    if offer.has_extra_week() { fail calls.invalid("That offer has already had another week.") }
+    if offer.has_extra_week() {
+      fail calls.invalid("That offer has already had another week.")
+    }
+
     if today > offer.extended_last_day() {
       last_day = dates.in_full(offer.extended_last_day())
       fail calls.invalid("It's too late, since another week would have ended on {last_day}.")

@@ -2,6 +2,7 @@
 import icons { Icon }
 import extra/data_table { DataTable }
 import widgets/dialog
+import widgets/toasts
 import ../../share/dates
 import ../../src/rounds { SentOffer }
 import ./layout { Heading, Shell }
@@ -13,7 +14,7 @@ const columns: List<data_table.Column> = [
   data_table.column("made", "Offered"),
   data_table.column("answer_by", "Answer by"),
   data_table.column("outcome", "Outcome", filter: true),
-  data_table.actions_column("Changes", width: 110),
+  data_table.actions_column("Changes", width: 130),
 ]
 
 view OffersScreen() at "/offers" in Shell {
@@ -37,11 +38,34 @@ view OffersScreen() at "/offers" in Shell {
         "made" => "{dates.in_full(offer.made)}"
         "answer_by" => "{dates.in_full(offer.answer_by)}"
         "outcome" => <OutcomeBadge outcome={offer.outcome}/>
-        "actions" => if offer.outcome is :open { <WithdrawButton offer={offer}/> }
+        "actions" => <div class="offer-changes">
+          match offer.extra_week {
+            :possible => <ExtraWeekButton offer={offer}/>
+            :given => <small class="muted">"Given another week"</small>
+            :too_late => <small class="muted">"Too late for another week"</small>
+            :not_needed => {}
+          }
+          if offer.outcome is :open { <WithdrawButton offer={offer}/> }
+        </div>
         else => "{@table.cell_text(offer, field)}"
       }
     }
   </DataTable>
+}
+
+view ExtraWeekButton(offer: SentOffer) {
+  fn extend() {
+    (name, last_day) = (copy offer.name, dates.in_full(offer.extended_last_day))
+    detail = "The offer will be open through {last_day}, and they'll be mailed that. This can only be done once."
+    if await dialog.confirm("Give {name} another week?", detail, accept: "Give another week") {
+      await Server.rounds.extend(offer.id)
+      toasts.show("{name} can now answer through {last_day}.", kind: :success)
+    }
+  }
+
+  <button class="ghost small" aria-label="Another week for {offer.name}" on.click={await extend()}>
+    "Another week"
+  </button>
 }
 
 view WithdrawButton(offer: SentOffer) {
