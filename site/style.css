@@ -63,6 +63,7 @@ form.card:not(.short-form) { max-width: none }
 .offer .stack > * { margin: 0 }
 .offer h2 { font-family: var(--font-heading); font-size: 1.5rem }
 .offer-hours { font-size: 1.15rem; font-weight: 600 }
+.band-label { white-space: nowrap }
 .offer-terms, .wraps { white-space: normal }
 .offer-changes { display: grid; justify-items: end; gap: .25rem; padding-block: .2rem; text-align: end; white-space: normal }
 .offer-changes small { padding-inline-end: .75rem }

@@ -1,7 +1,7 @@
 // A limited member is offered other hours, and answers.
 import calls { Edit, Seen }
 import tasks
-import test_tabs { css }
+import test_tabs { BrowserTab, css }
 import server/scenarios { TestClient, move_clock }
 import ../share/hours { Request, Wish }
 import ./april_club { AprilClub, hours_of }
@@ -343,6 +343,38 @@ test "a change gives up what the request does as the round arrives, and needs it
     expect club.send(round) == if is_still_wanted { "sent" } else { ann_cannot }
     if is_still_wanted {
       expect newest_offer(club.ann).value.hours == "Gaining Tue 17–21, giving up Thu 12–16"
+    }
+  })
+}
+
+// Checks that these are the bands in that part of the page, and that each is one line high.
+fn check_unbroken(tab: BrowserTab, part: Str, bands: List<Text>) {
+  labels = css("{part} .band-label")
+  expect tab.texts(labels).map(text => text.replace(",", "").replace(".", "")) == bands
+  expect tab.bounding_boxes(labels).all(box => box.height < 26.0)
+  expect not tab.overflows_horizontally(css("html, {part}"))
+}
+
+test "on a phone, no band of a request or an offer is split between lines" {
+  set_time_limit(3m)
+  play(() => {
+    club = AprilClub()
+    (wanted, own): (List<Text>, List<Text>) = (["Tue 17–21", "Wed 17–21"], ["Mon 6–9", "Thu 12–16"])
+    expect ask_for(club.ann, [club.tue, club.wed], given_up: [club.mon, club.thu]) == "asked"
+    desk = club.secretary.open_tab("/offers/new")
+    desk.resize(390, 800)
+    check_unbroken(desk, ".asking", own + wanted + own)
+    desk.visit("/waiting")
+    check_unbroken(desk, "tbody", own + wanted + own)
+
+    expect club.offer("ann", [club.tue, club.wed]) == "sent"
+    desk.visit("/offers")
+    check_unbroken(desk, ".offer-terms", wanted + own + own)
+    tab = club.ann.open_tab("/")
+    for width in [320, 360, 390] {
+      tab.resize(width, 800)
+      for part in [".request", ".offer"] { check_unbroken(tab, part, wanted + own) }
+      check_unbroken(tab, ".past-offers", own)
     }
   })
 }

@@ -5,6 +5,7 @@ import widgets/dialog
 import widgets/toasts
 import ../../share/dates
 import ../../src/offers { Outcome, OwnOffer }
+import ./band_text { BandText }
 
 pub view OpenOfferCard(offer: OwnOffer) {
   live decision = calls.deciding_on(offer.terms)
@@ -47,7 +48,7 @@ pub view OpenOfferCard(offer: OwnOffer) {
     <Icon name={icons.flame}/>
     <div class="stack">
       <h2>"You're offered {@title}"</h2>
-      <p class="offer-hours">{offer.terms.hours}</p>
+      <p class="offer-hours"><BandText text={offer.terms.hours}/></p>
       if offer.choices.size > 1 {
         <div class="chips" role="group" aria-label="Bands to accept">
           for band in offer.choices {
@@ -99,8 +100,8 @@ pub view PastOffers(offers: List<OwnOffer>) {
       for offer in offers key offer.terms.id {
         <li>
           <div>
-            if offer.terms.kind is :full { "Full membership" } else { {offer.terms.hours} }
-            if offer.taken is some(taken) { <small>"You took only {taken}"</small> }
+            if offer.terms.kind is :full { "Full membership" } else { <BandText text={offer.terms.hours}/> }
+            if offer.taken is some(taken) { <small><BandText text="You took only {taken}"/></small> }
             <small>"Offered on {dates.in_full(offer.made)}"</small>
           </div>
           <OutcomeBadge outcome={offer.outcome}/>

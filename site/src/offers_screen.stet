@@ -5,6 +5,7 @@ import widgets/dialog
 import widgets/toasts
 import ../../share/dates
 import ../../src/rounds { SentOffer }
+import ./band_text { BandText }
 import ./layout { Heading, Shell }
 import ./offer_cards { OutcomeBadge }
 
@@ -32,8 +33,8 @@ view OffersScreen() at "/offers" in Shell {
     view cell(offer, field) {
       match field {
         "hours" => <div class="offer-terms">
-          {offer.hours}
-          if offer.taken is some(taken) { <small>"Took only {taken}"</small> }
+          <BandText text={offer.hours}/>
+          if offer.taken is some(taken) { <small><BandText text="Took only {taken}"/></small> }
         </div>
         "made" => "{dates.in_full(offer.made)}"
         "answer_by" => "{dates.in_full(offer.answer_by)}"

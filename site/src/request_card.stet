@@ -5,6 +5,7 @@ import widgets/dialog
 import ../../share/hours { Request }
 import ../../src/bands { ListedBand }
 import ../../src/own_hours { OwnHours }
+import ./band_text { BandText }
 
 pub view RequestCard(own: OwnHours, is_waiting: Bool) {
   live listed = Server.bands.list()
@@ -21,9 +22,9 @@ pub view RequestCard(own: OwnHours, is_waiting: Bool) {
       if own.request is some(request) {
         <dl>
           <dt>"You want"</dt>
-          <dd>{labels(bands, request.wanted)}</dd>
+          <dd><BandText text={labels(bands, request.wanted)}/></dd>
           <dt>"You'd give up"</dt>
-          <dd>{labels(bands, request.given_up)}</dd>
+          <dd><BandText text={labels(bands, request.given_up)}/></dd>
         </dl>
         <div class="row">
           <button on.click={@is_editing = true}>"Alter my request"</button>

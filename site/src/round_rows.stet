@@ -3,6 +3,7 @@ import ../../share/crowd { BandCrowd }
 import ../../share/dates
 import ../../share/hours { Hours, Request }
 import ../../share/round { Applicant, Proposal }
+import ./band_text { BandText }
 
 pub view ApplicantRow(
   position: Int,
@@ -73,9 +74,9 @@ pub view ApplicantRow(
 
 view RequestLines(own: Hours, request: Request, bands: List<BandCrowd>) {
   <span class="asking">
-    <small>"Has {labels(bands, own)}"</small>
-    <small>"Wants {labels(bands, :limited(request.wanted))}"</small>
-    <small>"Would give up {labels(bands, :limited(request.given_up))}"</small>
+    <small><BandText text="Has {labels(bands, own)}"/></small>
+    <small><BandText text="Wants {labels(bands, :limited(request.wanted))}"/></small>
+    <small><BandText text="Would give up {labels(bands, :limited(request.given_up))}"/></small>
   </span>
 }
 

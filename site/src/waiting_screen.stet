@@ -6,6 +6,7 @@ import extra/data_table { DataTable }
 import widgets/dialog
 import ../../share/dates
 import ../../src/waiting_list { Entry, Row }
+import ./band_text { BandText }
 import ./entry_dialog { EntryDialog, date_problem }
 import ./layout { Field, Heading, Shell }
 
@@ -36,6 +37,7 @@ view WaitingScreen() at "/waiting" in Shell {
           "{dates.in_full(row.since)} "
           <small class="muted">"({dates.span(row.since, @list.today)})"</small>
         </span>
+        "meanwhile" => <span><BandText text={row.meanwhile}/></span>
         "actions" => <RowButtons row={row} on.correct={@correcting = row.id}/>
         else => "{@table.cell_text(row, field)}"
       }
