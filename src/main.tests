@@ -42,6 +42,23 @@ test "each link in the header opens its screen, and only the secretary has them 
   })
 }
 
+test "the secretary's header fits in a narrow window, and no two parts of it touch"
+    with scenarios, test_tabs {
+  set_time_limit(2m)
+  play(() => {
+    tab = signed_in("admin").open_tab("/members")
+    for width in [769, 800, 860, 900, 960, 961, 1280] {
+      tab.resize(width, 800)
+      header = tab.bounding_box(css(".shell > header"))
+      boxes = tab.bounding_boxes(css(".shell > header a, .shell > header button"))
+      expect boxes.size == 8
+        and boxes.all(box => box.y >= 0.0 and box.y + box.height <= header.height)
+      for i in 1..boxes.size { expect boxes[i - 1].x + boxes[i - 1].width < boxes[i].x }
+      expect not tab.overflows_horizontally(css("html, .shell > header, .shell > header > *"))
+    }
+  })
+}
+
 // ## A season
 // Things happen in any order, and the server is compared with a ledger that's kept by hand.
 
