@@ -5,11 +5,11 @@ import server/scenarios { TestClient, wait }
 import ../share/hours { Hours, Request }
 import ../share/round { Proposal }
 import ./account { joined, signed_in }
+import ./offers { newest_offer }
 import ./own_hours { ask_for, hand_back, request_of }
 import ./rounds { Club, small_club }
 import ./waiting { position_of }
 import ./waiting_list { row_for }
-import ./offers
 import ./attendance
 import ./register
 
@@ -72,6 +72,7 @@ type Step =
   | accept_tuesday_alone(Who)
   | decline(Who)
   | withdraw(Who)
+  | give_weeks(Who)
   | rejoin(Who)
   | resign(Who)
   | ask(Who, is_giving_up: Bool)
@@ -80,13 +81,15 @@ type Step =
   | pass_ten_days
 
 // An open offer or a new member, which takes a place in its bands through `last_day`. Only a
-// change has `gives_up`.
+// change has `gives_up`, and only an offer has `id` and `made`.
 data Hold {
   who: Who,
   package: Package,
   is_offer: Bool,
   last_day: Int,
   gives_up: List<Package>? = none,
+  id: Text = "",
+  made: Int = 0,
 }
 
 data Ledger {
@@ -97,7 +100,8 @@ data Ledger {
   requests: Map<Who, List<Package>> = Map(),
   holds: List<Hold> = [],
   turned_down: List<Hold> = [],  // the offers that were declined, or that lapsed
-  changes: List<Hold> = [],      // those that were accepted
+  lapsed: List<Hold> = [],  // those that lapsed, apart from changes to a membership that has ended
+  changes: List<Hold> = [],  // those that were accepted
 }
 
 // What Monday and Tuesday have left of the two places and the one that they began with.
@@ -111,10 +115,10 @@ fn Ledger.room(self) -> (Int, Int) {
 // Whether they could be offered a full membership, or else the one band.
 fn Ledger.could_take(self, who: Who, part: Package) -> Bool {
   open = @holds.filter(it => it.who == who and it.is_offer)
-  recent = @turned_down.filter(it => it.who == who and @day < it.last_day - 14 + 56)
+  recent = @turned_down.filter(it => it.who == who and @day < it.made + 56)
   if part is :full { return not (open + recent).any(it => it.package is :full) }
   if @members.get(who) is some(own) {
-    has_just_changed = @changes.any(it => it.who == who and @day < it.last_day - 14 + 56)
+    has_just_changed = @changes.any(it => it.who == who and @day < it.made + 56)
     if own.has(part) or not @requests.has(who) or has_just_changed { return false }
   }
 
@@ -128,6 +132,14 @@ fn parts(package: Package) -> List<Package> {
 fn Ledger.allows(self, round: [(Who, Package)]) -> Bool {
   for (who, package) in round {
     if not parts(package).all(part => @could_take(who, part)) { return false }
+  }
+
+  @is_fair(round)
+}
+
+// Whether it passes nobody over, and fits the limits.
+fn Ledger.is_fair(self, round: [(Who, Package)]) -> Bool {
+  for (who, package) in round {
     for ahead in @line[..@line.find(who) else never] {
       is_served = round.any(it => it.0 == ahead and (it.1 is :full or package is not :full))
       if not is_served and parts(package).any(part => @could_take(ahead, part)) { return false }
@@ -137,6 +149,15 @@ fn Ledger.allows(self, round: [(Who, Package)]) -> Bool {
   (monday, tuesday) = @room()
   round.count(it => it.1 is not :tuesday) <= monday
     and round.count(it => it.1 is not :monday) <= tuesday
+}
+
+fn Ledger.may_reopen(self, offer: Hold) -> Bool {
+  if offer.last_day != offer.made + 14 or @day > offer.made + 21 { return false }
+  if not @line.has(offer.who) or not @is_fair([(offer.who, offer.package)]) { return false }
+  open = @holds.filter(it => it.who == offer.who and it.is_offer)
+  if offer.package is :full { return not open.any(it => it.package is :full) }
+  if offer.gives_up is none { return open.is_empty() and not @members.has(offer.who) }
+  open.is_empty() and not @changes.any(it => it.who == offer.who and it.made >= offer.made)
 }
 
 test "whatever happens, just the fair rounds are sent, and no answer costs a position" (
@@ -160,6 +181,17 @@ test "whatever happens to members who have asked, they have just the hours that 
     :offer(:tuesday),
   ]
   play_season(opening + steps.map(step => step))
+}
+
+// Nor do they often ask for another week just after an offer has lapsed.
+test "whatever follows a lapse, just the offers that are still fair are opened again" (
+  packages: (Package, Package),
+  steps: [Step; 5],
+) with scenarios {
+  set_time_limit(5m)
+  opening: List<Step> = [:offer(packages.0), :offer(packages.1), :pass_ten_days, :pass_ten_days]
+  ending: List<Step> = [:give_weeks(:cy), :give_weeks(:bo), :give_weeks(:ann), :accept(:bo)]
+  play_season(opening + steps.map(step => step) + ending)
 }
 
 // Random seasons are seldom long enough for this.
@@ -216,6 +248,7 @@ fn take_step(edit club: Club, edit ledger: Ledger, step: Step) {
     :accept_tuesday_alone(who) => accept(club, edit ledger, who, is_choosy: true)
     :decline(who) => decline(club, edit ledger, who)
     :withdraw(who) => withdraw(club, edit ledger, who)
+    :give_weeks(who) => give_weeks(club, edit ledger, who)
     :rejoin(who) => rejoin(club, edit ledger, who)
     :resign(who) => resign(club, edit ledger, who)
     :ask(who, is_giving_up) => ask(club, edit ledger, who, is_giving_up)
@@ -240,7 +273,16 @@ fn send_round(club: Club, edit ledger: Ledger, round: [(Who, Package)]) {
   if status == 400 { return }
   for (who, package) in round {
     gives_up = if package is :full { none } else { copy ledger.requests.get(who) }
-    ledger.holds.push(Hold { who, package, is_offer: true, last_day: ledger.day + 14, gives_up })
+    (id, made) = (newest_offer(client(club, who)).value.id, ledger.day)
+    ledger.holds.push(Hold {
+      who,
+      package,
+      is_offer: true,
+      last_day: made + 14,
+      gives_up,
+      id,
+      made,
+    })
   }
 }
 
@@ -256,7 +298,8 @@ fn hours_in(club: Club, package: Package) -> Hours {
 // Takes their newest open offer out of the ledger, if they have one, and finds it on the server.
 fn close_offer(club: Club, edit ledger: Ledger, who: Who) -> (Hold, offers.Terms)? {
   offer = client(club, who).send(Server.offers.mine()).first_where(it => it.outcome is :open)
-  index = ledger.holds.find_last_where(it => it.who == who and it.is_offer)
+  expect (offer is none) == not ledger.holds.any(it => it.who == who and it.is_offer)
+  index = ledger.holds.find_where(it => it.id == offer?.terms.id)
   expect (offer is none) == (index is none)
   (ledger.holds.remove(try index), (try offer).terms)
 }
@@ -297,6 +340,22 @@ fn withdraw(club: Club, edit ledger: Ledger, who: Who) {
   club.secretary.send(Server.rounds.withdraw(terms.id))
 }
 
+// Tries every offer that they've ever had.
+fn give_weeks(club: Club, edit ledger: Ledger, who: Who) {
+  for offer in client(club, who).send(Server.offers.mine()) {
+    id = offer.terms.id
+    due = ledger.holds.first_where(it => it.id == id and it.last_day == it.made + 14)
+      else ledger.lapsed.first_where(it => it.id == id and ledger.may_reopen(it))
+    status = club.secretary.post_call(Server.rounds.extend(id)).status()
+    expect status == if due is none { 400 } else { 200 }
+    hold = copy due else continue
+    ledger.holds.retain(it => it.id != id)
+    ledger.lapsed.retain(it => it.id != id)
+    ledger.turned_down.retain(it => it.id != id)
+    ledger.holds.push(Hold { ..hold, last_day: hold.made + 21 })
+  }
+}
+
 // A full member then joins the list again, and a limited one is still on it.
 fn resign(club: Club, edit ledger: Ledger, who: Who) {
   person = client(club, who)
@@ -307,6 +366,7 @@ fn resign(club: Club, edit ledger: Ledger, who: Who) {
   _ = ledger.members.swap_remove(who)
   _ = ledger.requests.swap_remove(who)
   ledger.holds.retain(hold => hold.who != who or (hold.is_offer and hold.gives_up is none))
+  ledger.lapsed.retain(hold => hold.who != who or hold.gives_up is none)
   if not ledger.line.has(who) { ledger.line.push(who) }
 }
 
@@ -344,7 +404,9 @@ fn pass_ten_days(edit club: Club, edit ledger: Ledger) {
   wait(240h)
   ledger.day += 10
   today = ledger.day
-  ledger.turned_down += ledger.holds.filter(hold => hold.is_offer and hold.last_day < today)
+  lapsed = ledger.holds.filter(hold => hold.is_offer and hold.last_day < today)
+  ledger.turned_down += lapsed
+  ledger.lapsed += lapsed
   ledger.holds.retain(hold => hold.last_day >= today)
   club.secretary = signed_in("admin")
   (club.ann, club.bo, club.cy) = (signed_in("ann"), signed_in("bo"), signed_in("cy"))
