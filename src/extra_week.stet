@@ -20,6 +20,13 @@ pub fn Offer.with_extra_week(self) -> Offer {
 // Returns why an offer that's saved as lapsed can't be opened again, in words for the secretary, or
 // none if it can. It has let its place go, so much that binds a new offer binds it too.
 pub fn State.reopening_refusal(self, offer: Offer, today: Date) -> Text? {
+  // Refusing every offer would be safe too, so this says exactly which are opened again.
+  claim (result is none)
+    == (@can_still_give(offer, today)
+      and @has_no_rival(offer, today)
+      and @has_room_for_one(offer.hours, today)
+      and @passes_nobody_over(offer.person_id, offer.hours, today))
+
   own_place = @places.get(offer.person_id) else return "They're no longer on the waiting list."
   if @why_outdated(offer, today) is some(reason) { return reason }
   is_in_the_way = @offers_to(offer.person_id)
@@ -37,6 +44,8 @@ pub fn State.reopening_refusal(self, offer: Offer, today: Date) -> Text? {
 
 // Says so if it could no longer give its person just what it offered.
 fn State.why_outdated(self, offer: Offer, today: Date) -> Str? {
+  claim (result is none) == @can_still_give(offer, today)
+
   :limited(band_ids) = offer.hours else {
     return if @bands.size() == 0 { "All of the bands have been removed." } else { none }
   }
@@ -62,11 +71,26 @@ fn State.why_outdated(self, offer: Offer, today: Date) -> Str? {
 }
 
 fn State.first_without_room(self, hours: Hours, today: Date) -> BandCrowd? {
-  @crowds(today).first_where(band => hours.includes(band.id) and band.crowd.room() == 0)
+  claim (result is none) == @has_room_for_one(hours, today)
+
+  crowds = @crowds(today)
+  prove every listed in crowds {
+    @bands.row(listed.id) is some(band)
+      and @bands.entries().has((listed.id, band))
+      and (listed.crowd.room() > 0) == @fits_one_more(listed.id, band, today)
+  } by {
+    prove (listed.crowd.room() > 0) == listed.crowd.has_room_for(1)
+  }
+
+  crowds.first_where(band => hours.includes(band.id) and band.crowd.room() == 0)
 }
 
 // The first person ahead of that place who could be offered any of these hours.
 fn State.first_owed(self, hours: Hours, own_place: Place, today: Date) -> Applicant? {
+  claim (result is none) == every (id, place) in @places.entries() {
+    if place.is_ahead_of(own_place) { not @could_take_any_of(id, place.wish, hours, today) }
+  }
+
   for (id, place) in @line() {
     if not place.is_ahead_of(own_place) { continue }
     person = @applicant(id, place, today)
@@ -79,4 +103,51 @@ fn State.first_owed(self, hours: Hours, own_place: Place, today: Date) -> Applic
   }
 
   none
+}
+
+// There was room for one more, and the offer is all that has changed the count.
+pub proof fn reopening_keeps_limits(before: State, after: State, hours: Hours, today: Date) {
+  require before.has_saved_lapses(today)
+    and identical(after, State { ..before, offers: after.offers })
+  require before.has_room_for_one(hours, today)
+  require every band_id: Text {
+    after.places_promised(band_id) <= before.places_promised(band_id) + 1
+  }
+
+  claim every (band_id, band) in after.bands.entries() {
+    if hours.includes(band_id) { after.keeps_limit(band_id, band, today) }
+  } by {
+    prove before.fits_one_more(band_id, band, today)
+    prove after.recent_visitors(band_id, band, today)
+      == before.recent_visitors(band_id, band, today)
+    prove after.recent_sittings(band_id, band, today)
+      == before.recent_sittings(band_id, band, today)
+    prove after.new_members_in(band_id, band, today) == before.new_members_in(band_id, band, today)
+    prove before.places_promised(band_id) == before.places_offered(band_id, today)
+  }
+}
+
+// Only its own person's offers have changed, so those ahead could take just what they could before.
+pub proof fn reopening_keeps_order(
+  before: State,
+  after: State,
+  id: Str,
+  offer: Offer,
+  today: Date,
+) {
+  require identical(after, State { ..before, offers: after.offers })
+  require after.offers.differs_only_at(before.offers, id)
+  require before.offers.row(id)?.person_id == some(offer.person_id)
+  require before.passes_nobody_over(offer.person_id, offer.hours, today)
+  claim after.passes_nobody_over(offer.person_id, offer.hours, today)
+
+  own_place = before.places.row(offer.person_id) else never
+  prove every (other_id, place) in before.places.entries() {
+    if place.is_ahead_of(own_place) {
+      not after.could_take_any_of(other_id, place.wish, offer.hours, today)
+    }
+  } by {
+    prove other_id != offer.person_id
+    prove not before.could_take_any_of(other_id, place.wish, offer.hours, today)
+  }
 }

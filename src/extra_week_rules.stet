@@ -18,6 +18,13 @@ fn Offer.is_extended_from(self, earlier: Offer, today: Date) -> Bool {
     and today <= @answer_by
 }
 
+fn answers_are_in_time(before: State, after: State, today: Date) -> Bool {
+  after.offers.all_changes(before.offers, (_, old_offer, new_offer) => {
+    (some(earlier), some(offer)) = (old_offer, new_offer) else return true
+    offer.status is not :accepted | :declined or time.days_between(earlier.made, today) <= 21
+  })
+}
+
 fn extensions_keep_positions(before: State, after: State) -> Bool {
   after.places.all_changes(before.places, (_, _, _) => false)
     or all_extended_offers(before, after, (_, _, _) => false)
@@ -36,6 +43,10 @@ fn all_reopened_offers(
 }
 
 fn State.is_within_limits(self, hours: Hours, today: Date) -> Bool {
+  claim result == every (id, band) in @bands.entries() {
+    if hours.includes(id) { @keeps_limit(id, band, today) }
+  }
+
   @bands.all()
     .to_list()
     .all(((id, band)) => { not hours.includes(id) or @is_within_limit(id, band, today) })
@@ -63,4 +74,50 @@ fn State.is_still_for_person(self, id: Str, offer: Offer, today: Date) -> Bool {
       and membership.hours_since <= offer.made
       and not @is_too_soon_for(offer, today)
   }
+}
+
+// ## What the claims mean
+
+spec fn State.has_no_late_offer(self) -> Bool {
+  every id: Text {
+    if @offers.row(id) is some(offer) { time.days_between(offer.made, offer.answer_by) <= 21 }
+  }
+}
+
+pub proof fn new_state_has_no_late_offer() { claim State {}.has_no_late_offer() }
+
+// Its bands are as they were when it lapsed, and so is its person's membership or lack of one.
+spec fn State.can_still_give(self, offer: Offer, today: Date) -> Bool {
+  :limited(band_ids) = offer.hours else return @bands.size() > 0
+  (every id in band_ids { @bands.row(id) is not none })
+    and offer.lapsed_slots.size > 0
+    and offer.lapsed_slots == @slots_of(offer.hours)
+    and match @memberships.row(offer.person_id) {
+      none => offer.gives_up is none
+      some(membership) => offer.gives_up is not none
+        and membership.hours is :limited(_)
+        and membership.hours_since <= offer.made
+        and not @has_changed_lately(offer.person_id, today)
+    }
+}
+
+// Its person has no open offer, unless this is a full membership and that one isn't.
+spec fn State.has_no_rival(self, offer: Offer, today: Date) -> Bool {
+  every id: Text {
+    if @offers.row(id) is some(other) and other.person_id == offer.person_id {
+      not other.awaits_answer(today) or (offer.hours is :full and other.hours is not :full)
+    }
+  }
+}
+
+spec fn State.has_room_for_one(self, hours: Hours, today: Date) -> Bool {
+  every (id, band) in @bands.entries() {
+    if hours.includes(id) { @fits_one_more(id, band, today) }
+  }
+}
+
+spec fn State.fits_one_more(self, band_id: Str, band: Band, today: Date) -> Bool {
+  sittings = @recent_sittings(band_id, band, today)
+  held = @new_members_in(band_id, band, today) + @places_offered(band_id, today) + 1
+  sittings > 0 and @recent_visitors(band_id, band, today) + held * sittings <= band.limit * sittings
 }

@@ -133,7 +133,13 @@ Extension is backend.Change {
       }
     }
 
+    spec before = db
     db.offers.put(@id, offer.with_extra_week())
+    if has_lapsed {
+      proof state.reopening_keeps_limits(before, db, offer.hours, today)
+      proof state.reopening_keeps_order(before, db, @id, offer, today)
+    }
+
     offer_mail.announce(edit tx, @id)
     people.renew_invitation(staff, edit tx, offer.person_id)
   }

@@ -102,6 +102,12 @@ pub State is saved_state.Stored {
     )
     proved require kept_weeks
 
+    is_in_time = answers_are_in_time(before, after, today)
+    tx.guard_rule("no offer is answered after its 21st day", is_in_time)
+    if not tx.skips_proof {
+      proved require if before.has_no_late_offer() { is_in_time }
+    }
+
     kept_line = tx.keeps_rule(
       "giving another week moves nobody on the list",
       extensions_keep_positions(before, after),
@@ -245,6 +251,21 @@ pub State is saved_state.Stored {
       only_recent_sittings(before, after, tx.now),
     )
     proved require kept_sittings
+  }
+
+  // This is also tested of the rows that an earlier release saved, as the server starts.
+  fn invariants(before: State, after: State, edit checks: saved_state.Checks) {
+    end_in_time = after.offers.all_new_values(
+      before.offers,
+      offer => time.days_between(offer.made, offer.answer_by),
+      days => days <= 21,
+    )
+
+    kept_ends = checks.keeps_rule("no offer's last day is after its 21st", end_in_time)
+    proved require kept_ends
+    proved require if before.has_no_late_offer() and checks.have_passed() {
+      after.has_no_late_offer()
+    }
   }
 }
 

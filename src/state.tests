@@ -961,3 +961,10 @@ test "a lapsed change is only opened again for its membership, if that has had n
 
   expect if days == 15 and not has_changed { broken == "" } else { broken.contains("its place") }
 }
+
+test "no offer is answered after its 21st day, whatever its last day says" {
+  days = each(21, 22)
+  offer = Offer { ..offer_from(days), answer_by: today }
+  broken = replaced_by("ann", offer, Offer { ..offer, status: :declined })
+  expect if days == 21 { broken == "" } else { broken.contains("answered after its 21st day") }
+}

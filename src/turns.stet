@@ -95,6 +95,11 @@ fn State.open_offers(self, today: Date) -> Map<Text, Offer> {
 
 // The times of each band of limited hours, or none for one that has been removed.
 fn State.slots_of(self, hours: Hours) -> List<Slot?> {
+  // The rules and the code that they judge both rest on this.
+  claim if hours is :limited(ids) {
+    result.size == ids.size and every i in 0..ids.size { result[i] == @bands.row(ids[i])?.slot }
+  }
+
   :limited(ids) = hours else return []
   ids.map(id => @bands.get(id)?.slot)
 }

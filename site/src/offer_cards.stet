@@ -100,8 +100,14 @@ pub view PastOffers(offers: List<OwnOffer>) {
       for offer in offers key offer.terms.id {
         <li>
           <div>
-            if offer.terms.kind is :full { "Full membership" } else { <BandText text={offer.terms.hours}/> }
-            if offer.taken is some(taken) { <small><BandText text="You took only {taken}"/></small> }
+            if offer.terms.kind is :full {
+              "Full membership"
+            } else {
+              <BandText text={offer.terms.hours}/>
+            }
+            if offer.taken is some(taken) {
+              <small><BandText text="You took only {taken}"/></small>
+            }
             <small>"Offered on {dates.in_full(offer.made)}"</small>
           </div>
           <OutcomeBadge outcome={offer.outcome}/>
