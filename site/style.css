@@ -12,12 +12,13 @@
 }
 
 h1 { font-size: 2rem }
-.brand { font-family: var(--font-heading); font-size: 1.1rem; white-space: nowrap }
+.brand { font-family: var(--font-heading); font-size: 1.1rem }
 .brand svg { color: #ffc466; background: var(--night) }
 .account-link { display: flex; text-decoration: none }
 
 /* In a window that's only just wider than a phone, the secretary's five links have no room for icons. */
 @media (48rem < width <= 60rem) {
+  .brand { white-space: nowrap }
   .shell > header:has(nav > :nth-child(5)) { gap: .75rem }
   .shell > header nav:has(> :nth-child(5)) svg { display: none }
 }
