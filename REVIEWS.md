@@ -20,3 +20,26 @@ I saw each of these, and each may be what you want. Cases start from the club in
 7. **A name that's typed for a known address is dropped without a word.** Enter "Veiko" from the paper list, take him off, and enter "Veikko" with the same address. The page says "Added.", and lists Veiko. "Invite someone" does the opposite: inviting "Liisa" at that address puts her name on his place.
 8. **On a slow connection, a head count that's corrected at once keeps its first value.** With the first save 5 s late, type 1 and then 12. The 1 is saved, and lowers the average. The page does say that the 12 didn't go through.
 9. **Long names push the buttons out of the list of offers.** At 800 px, with a name of 35 characters, "Another week" is cut to "An" at the table's edge, and "Withdraw" is out of sight.
+
+## 9 January 2027, second review, at 578f612
+**No bug found.** I read the server and the page, and tried what the review above didn't:
+- **In Chromium, with real keys:** reloading, Back and other people's saves in the middle of a head count, a round, an answer, a wish, a request and a band's form. Typing all 448 head counts of a week with 112 bands. Sorting and searching Finnish names, a shared device, being demoted with the list open, and another time zone.
+- **On the built server:** nine kinds of missing, wrong or unusual mail settings, two admins demoting each other at once, and ADMIN_EMAIL set to a demoted, invited or ordinary account. A data file cut short and a missing store, which both stop it with a clear message, a linked folder, and a second server on the same data. With 900 members, 2,000 waiting and 40 front pages open, 60 people logged visits at once, and the slowest save took 24 ms.
+- **Earlier releases' data,** from builds of c1a99af and 95d9e7c with their dates set 16 days back. The last release's lapses are given or refused their week as NOTES.md says. For the first release's, see 8 below.
+- **In scenes:** a logbook that's open past midnight, quick ticks on a bad connection, a session that ends during an answer, "Forgot your password?" during an invitation, and 750 random steps on the page.
+
+I didn't try the Docker image, out/backup, a relay with TLS, or any browser but Chromium.
+
+### For the owner to decide
+I saw each of these, and each may be what you want. A, B, C and the bands are as in the review above.
+
+1. **One tick can give a new band room that isn't there.** Add Tue 17–21, with a limit of 10, on Tuesday 2 March. One member logs 23 February, on the last day that it can be logged, and nine log that evening. On 3 March the average is 5, there's room for 5, and an offer is sent. Without that tick it would have no average yet. A band that gains hours ignores visits to its earlier sittings, but a new one doesn't.
+2. **A lapsed offer can take the last place from someone ahead, whose offer lapsed with it.** One round offers B and C Wed, and both lapse. On 20 April Wed has room for 1. C is given another week with no warning, and B's is then refused for lack of room.
+3. **Nobody is mailed when something is taken away.** A has Mon 6–9 and Thu. Monday is moved to 19–22 and Thursday is removed, so A has only Mon 19–22, and gets no letter. Nor does someone whose offer is withdrawn, whose membership is ended, or who is taken off the list.
+4. **Ending the wrong limited membership can't be undone.** B has Tue, which is now full, and the secretary ends the membership by mistake. "Add a present member" refuses B, and only makes full members anyway. A new offer is refused for lack of room.
+5. **Namesakes can't be told apart by address.** Anyone can take the name of someone else on the list. The waiting list and the round show no address, so the secretary has only the date to go by when correcting one or taking someone off.
+6. **A secretary can put themselves first.** They join the list, correct their own date to 2001, offer themselves the only full membership, and accept. The list doesn't mark a date as corrected.
+7. **One newcomer during a wrong clock misdates those who follow.** D joins while the server's clock is a year ahead. After it's put right, E joins on 6 April 2027 and is dated 5 April 2028. Someone who is later entered with 20 May 2027 goes ahead of both. Nothing warns the secretary.
+8. **An offer whose band the first release moved is opened again at the new times.** That release offers Wed 17–21, and moves the band to 6–9. After an upgrade the lapsed offer gets its week, and is accepted as Wed 6–9, on the evening's figures. It needs an upgrade from that release within 21 days of the offer.
+9. **Some unsaved work goes without a word.** Reloading loses a round's ticks, and a head count whose box hasn't been left. Reloading an offer, or looking at "The week" and coming back, ticks all of its bands again.
+10. **A visit can drop out of the logbook's list,** though the total still has it. That happens when its band is removed. If today's band is moved to later in the day, the visit is hidden while the new time hasn't come.
