@@ -26,6 +26,7 @@ pub data AprilClub {
   ann: TestClient,
   bo: TestClient,
   cy: TestClient,
+  uncounted: List<Text> = [],  // the bands that get no more head counts as time passes
 }
 
 pub fn AprilClub.new() -> AprilClub {
@@ -59,6 +60,7 @@ pub fn AprilClub.go_to(edit self, day: Str) {
 // The crowds are the same every week.
 fn AprilClub.count_heads(self) {
   for row in @secretary.send(Server.attendance.count_sheet()) {
+    if @uncounted.has(row.id) { continue }
     heads = [4, 9, 7, 2][Int(row.slot.day)]
     for sitting in row.sittings {
       if sitting.head_count is not none { continue }

@@ -4,6 +4,7 @@ import ../share/crowd { Crowd }
 import ../share/hours { Hours }
 import ../share/round { Proposal }
 import ./account { joined, signed_in }
+import ./april_club { AprilClub }
 import ./bands { add_band, change_band }
 import ./main { play }
 import ./register { old_member }
@@ -197,6 +198,32 @@ test "the latest sitting makes no average by itself, until it has a head count" 
     expect offer_ann(secretary, :limited([morning])) == "Sun 6–9 has no attendance figures yet."
     count_heads(secretary, morning, "2027-03-07", 2)
     expect average_and_room(secretary, morning) == (some(3.0), 7)
+  })
+}
+
+// ## Sittings that are left out
+
+test "an evening that nobody counts or logs has no average, whatever is logged that morning" {
+  play(() => {
+    var club = AprilClub()
+    morning = add_band(club.secretary, :tuesday, 6, 9)
+    club.uncounted = [club.tue, morning]
+    _ = old_member(club.secretary, "aino")
+    for day in ["06", "13", "20", "27"] {
+      club.go_to("2027-04-{day}")
+      signed_in("aino").send(Server.visits.log(date("2027-04-{day}"), morning, true))
+      wait(24h)
+      if day == "13" {
+        expect average_and_room(club.secretary, club.tue) == (some(9.0), 1)
+      }
+    }
+
+    expect average_and_room(club.secretary, club.tue) == (none, 0)
+    no_figures = "Tue 17–21 has no attendance figures yet."
+    expect club.offer("bo", [club.tue]) == no_figures
+      and club.send([club.full("ann")]) == no_figures
+    count_heads(club.secretary, club.tue, "2027-04-20", 0)
+    expect average_and_room(club.secretary, club.tue) == (some(0.0), 10)
   })
 }
 
