@@ -257,7 +257,6 @@ data GuestBook {
   gained_hours: Int? = none,
   logged: Map<Int, Int> = Map(),
   head_counts: Map<Int, HeadCount> = Map(),
-  open_days: Set<Int> = Set(),
 }
 
 fn GuestBook.latest_sitting(self) -> Int { (@today - 1).floor_div(7) * 7 }
@@ -266,7 +265,7 @@ fn GuestBook.figure(self, day: Int) -> Int? {
   if @gained_hours is some(changed) and day <= changed { return @head_counts.get(day) }
   logged = @logged.get(day) else 0
   if @head_counts.get(day) is some(heads) { return max(heads, logged) }
-  if logged > 0 or (day > 0 and @open_days.has(day)) { logged } else { none }
+  if logged > 0 { logged } else { none }
 }
 
 fn GuestBook.visitors_and_sittings(self) -> (Int, Int) {
@@ -309,12 +308,9 @@ fn play_event(edit book: GuestBook, event: Event, band: Str, other: Str) {
       day = if is_a_week_ago { book.latest_sitting() } else { monday }
       signed_in("member{i}").send(Server.visits.log(date_of(day), band, true))
       book.logged[day] = max(book.logged.get(day) else 0, i + 1)
-      book.open_days.add(day)
     }
-    :visit_to_other_band => {
+    :visit_to_other_band =>
       signed_in("member0").send(Server.visits.log(date_of(monday), other, true))
-      book.open_days.add(monday)
-    }
     :head_count(weeks_ago, heads) => {
       day = book.latest_sitting() - weeks_ago * 7
       change = Edit.of(book.head_counts.get(day), heads.map(it => HeadCount(it)))

@@ -25,6 +25,11 @@ pub fn State.turnout(self, band_id: Str, band: Band, date: Date) -> Size? {
   claim (result is not none) == @has_figure(band_id, band, date)
   claim (result else 0) == @came_to(band_id, band, date)
 
+  // A sitting that nobody recorded never passes for an empty one.
+  claim if result is not none and @head_counts.row((band_id, date)) is none {
+    @visits.count_in(:under((date, band_id))) > 0 and result != 0
+  }
+
   logged = @logged_for(band_id, band, date)
   if @head_counts.get((band_id, date)) is some(counted) { return max(logged, counted) }
   was_there = date > band.added and band.counts_visits_on(date)

@@ -50,9 +50,7 @@ fn State.heads_at(self, band_id: Str, band: Band, date: Date) -> Int {
 fn State.is_counted(self, band_id: Str, band: Band, date: Date) -> Bool {
   claim result == @has_figure(band_id, band, date)
 
-  @head_counts.has((band_id, date))
-    or @heads_at(band_id, band, date) > 0
-    or (band.added < date and not band.is_void_on(date) and @visits.count_under(date) > 0)
+  @head_counts.has((band_id, date)) or @heads_at(band_id, band, date) > 0
 }
 
 fn Band.is_void_on(self, date: Date) -> Bool { @void_through is some(last) and date <= last }
@@ -112,11 +110,9 @@ spec fn State.came_to(self, band_id: Str, band: Band, date: Date) -> Int {
   max(logged, @head_counts.row((band_id, date)) else 0)
 }
 
-// A sitting that nobody came to counts if the band was there, and the sauna was open that day.
+// Only a head count says that nobody came.
 spec fn State.has_figure(self, band_id: Str, band: Band, date: Date) -> Bool {
-  @head_counts.row((band_id, date)) is not none
-    or @came_to(band_id, band, date) > 0
-    or (band.added < date and not band.is_void_on(date) and @visits.count_in(:under(date)) > 0)
+  @head_counts.row((band_id, date)) is not none or @came_to(band_id, band, date) > 0
 }
 
 spec fn State.new_members_in(self, band_id: Str, band: Band, today: Date) -> Int {

@@ -397,15 +397,15 @@ test "the limit goes by the higher of visits and head count, over the last four 
   expect has_room == (visitors == 2 or days == 35)
 }
 
-test "a band with no figure has no room, and an empty sitting is a figure if the sauna was open" {
-  (was_open, added) = (each(true, false), each(14, 15))
+test "a band with no figure has no room, and a visit to another band gives it none" {
+  (logged, added) = (each(none, some("morning"), some("evening")), each(14, 15))
   has_room = evening_has_room(club => {
     club.head_counts.remove(("evening", days_ago(7)))
     club.bands.put("evening", Band { ..band_at(17, 20), added: days_ago(added) })
-    if was_open { add_visit(edit club, "morning", "eino", date: days_ago(14)) }
+    if logged is some(band_id) { add_visit(edit club, band_id, "aino", date: days_ago(14)) }
   })
 
-  expect has_room == (was_open and added == 15)
+  expect has_room == (logged == "evening")
 }
 
 test "without a head count, the latest sitting can take room away but can't make any" {
@@ -441,7 +441,7 @@ test "visits from before a band gained hours neither take its room, nor make any
     }
   })
 
-  expect has_room == if void_days == 14 { heads is not none } else { visitors == 0 }
+  expect has_room == (heads is not none and (void_days == 14 or visitors == 0))
 }
 
 test "offers go to those who have waited longest" {
