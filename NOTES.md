@@ -34,10 +34,10 @@
 ## Other rules
 - Days and times are Helsinki's, wherever the reader is.
 - A band is a stretch of one weekday, so it has one *sitting* a week. Its limit can always be changed, and its day never. Its times can be changed unless it's in an open offer of limited hours.
-- A band whose new times include a minute that the old ones didn't starts afresh. Its sittings up to and including that day lose their figures, and only a head count that's entered afterwards gives one a figure again. Visits to them stay in their members' logbooks, under the band's new times, and still show other bands that the sauna was open. A band that's only shortened keeps its figures.
+- A band whose new times include a minute that the old ones didn't starts afresh. Its sittings up to and including that day lose their figures, and only a head count that's entered afterwards gives one a figure again. Visits to them stay in their members' logbooks, under the band's new times. A band that's only shortened keeps its figures.
 - If the server's clock has been set back since someone logged a later day, a band that starts afresh loses its sittings through that day too.
 - Limited members keep a band at its new times. So do the wishes that name it, and the 8 weeks' wait of anyone who turned it down.
-- A band's average is over its last four sittings before today. A sitting with no figure is left out if nobody logged a visit that whole day, as when the sauna was closed, or if the band hadn't been added yet. Otherwise it counts as 0.
+- A band's average is over its last four sittings before today. A sitting with no head count and no visit that counts for it is left out, whatever was logged elsewhere that day. Only a head count of 0 says that nobody came.
 - A band's latest sitting, the one in the 7 days before today, is still being logged. Unless it has a head count, it's in the average only if another of the four has a figure, and its visits are above the average of those that do. No older sitting takes its place.
 - A band with no average can't be offered. A full membership needs room in every band.
 - A full member is new for 28 days after getting their hours, until every sitting in the average could include them.

@@ -51,7 +51,7 @@ test "a sitting counts as the higher of its head count and its logged visits" {
   })
 }
 
-test "an empty sitting counts as nobody, but not on a closed day or before its band was added" {
+test "a sitting that nobody logged is left out, whether or not the sauna was open that day" {
   play(() => {
     secretary = signed_in("admin")
     (morning, evening) =
@@ -63,7 +63,7 @@ test "an empty sitting counts as nobody, but not on a closed day or before its b
     aino.send(Server.visits.log(date("2027-03-02"), evening, true))
     wait(24h * 6)  // so that neither day is still being logged
     expect visitors_and_sittings(aino, evening) == (2, 2)
-    expect visitors_and_sittings(aino, morning) == (0, 1)
+    expect visitors_and_sittings(aino, morning) == (0, 0)
     expect visitors_and_sittings(aino, closed) == (0, 0)
   })
 }
@@ -427,6 +427,7 @@ test "the secretary types head counts into the sheet, beside what was logged" {
     old_member(secretary, "aino").send(Server.visits.log(date("2027-02-28"), sunday, true))
     tab = secretary.open_tab("/week")
     tab.click("Head counts")
+    expect tab.has_text(css("main"), "Only a head count of 0 says that nobody came.")
     expect tab.texts(css(".count small")).map(text => text.contains("1 logged"))
       == [false, false, false, true]
     for (typed, average) in [("6", "6"), ("0", "0.5"), ("", "?")] {

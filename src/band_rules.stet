@@ -75,7 +75,7 @@ fn State.has_no_figures(self, band_id: Str, band: Band) -> Bool {
   }
 
   prove every date: Date {
-    if @visits.count_in(:under(date)) + @visits.count_in(:under((date, band_id))) > 0 {
+    if @visits.count_in(:under((date, band_id))) > 0 {
       any (key, _) in @visits.entries() { key.0 == date }
     }
   } by {
@@ -109,10 +109,6 @@ pub spec fn State.is_wiped(self, band_id: Str, band: Band) -> Bool {
 }
 
 proof fn counted_visit_exists(db: State, band_id: Str, date: Date) {
-  claim if db.visits.count_in(:under(date)) > 0 {
-    any (key, _) in db.visits.entries() { key.0 == date }
-  }
-
   claim if db.visits.count_in(:under((date, band_id))) > 0 {
     any (key, _) in db.visits.entries() { key.0 == date }
   }

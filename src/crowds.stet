@@ -19,8 +19,8 @@ pub fn State.logged_for(self, band_id: Str, band: Band, date: Date) -> Size {
   if band.counts_visits_on(date) { @visits_to(date, band_id) } else { 0 }
 }
 
-// How many came to a sitting, or none if it isn't known. A day on which nobody came at all is
-// taken to be closed, or else a holiday or the summer would make a packed band look quiet.
+// How many came to a sitting, or none if it isn't known. People forget to log, so only a head count
+// says that nobody came.
 pub fn State.turnout(self, band_id: Str, band: Band, date: Date) -> Size? {
   claim (result is not none) == @has_figure(band_id, band, date)
   claim (result else 0) == @came_to(band_id, band, date)
@@ -32,8 +32,7 @@ pub fn State.turnout(self, band_id: Str, band: Band, date: Date) -> Size? {
 
   logged = @logged_for(band_id, band, date)
   if @head_counts.get((band_id, date)) is some(counted) { return max(logged, counted) }
-  was_there = date > band.added and band.counts_visits_on(date)
-  if logged > 0 or (was_there and @had_visits(date)) { logged } else { none }
+  if logged > 0 { logged } else { none }
 }
 
 // The figures of the sittings in a band's average that can no longer be logged.

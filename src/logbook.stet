@@ -18,8 +18,6 @@ pub const days_to_log = 7
 
 fn State.visits_to(self, date: Date, band_id: Str) -> Size { @visits.count_under((date, band_id)) }
 
-fn State.had_visits(self, date: Date) -> Bool { @visits.count_under(date) > 0 }
-
 // That's today, unless the clock has been set back since someone logged a later sitting.
 pub fn State.last_logging_day(self, today: Date) -> Date {
   claim today <= result and every (key, _) in @visits.entries() { key.0 <= result }
@@ -72,5 +70,4 @@ pub fn counts_hide_visitors(
   swapped.visits.remove(visit)
   swapped.visits.insert(others_visit, row)
   swapped.visits_to(date, band_id) == db.visits_to(date, band_id)
-    and swapped.had_visits(date) == db.had_visits(date)
 }

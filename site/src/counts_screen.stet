@@ -25,7 +25,7 @@ view CountsScreen() at "/week/counts" in Shell {
 
   <Heading
     title="Head counts"
-    about="Copy these from the sauna's guest book, to catch visits that weren't logged. The higher figure is used. Leave a closed day blank. Each is saved as you leave its box."
+    about="Copy these from the sauna's guest book, to catch visits that weren't logged. The higher figure is used. Only a head count of 0 says that nobody came. A blank with no visits is left out of the average, so leave a closed day blank. Each is saved as you leave its box."
   >
     <a class="button" href="/week">"Back to the week"</a>
   </Heading>
