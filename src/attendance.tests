@@ -227,6 +227,25 @@ test "an evening that nobody counts or logs has no average, whatever is logged t
   })
 }
 
+test "visits from up to the day that a band was added give it no average without a head count" {
+  play(() => {
+    var club = AprilClub()
+    club.go_to("2027-04-09")
+    friday = add_band(club.secretary, :friday, 17, 21)
+    wait(7h)  // It's just after 19:00.
+    members = log_visits(club.secretary, friday, "2027-04-09", 9)
+    members[0].send(Server.visits.log(date("2027-04-02"), friday, true))
+
+    wait(14h)
+    expect average_and_room(club.secretary, friday) == (none, 0)
+    expect club.offer("bo", [friday]) == "Fri 17–21 has no attendance figures yet."
+    expect members.map(member => member.send(Server.visits.logbook()).visit_count)
+      == [2, 1, 1, 1, 1, 1, 1, 1, 1]
+    count_heads(club.secretary, friday, "2027-04-09", 8)
+    expect average_and_room(club.secretary, friday) == (some(9.0), 1)
+  })
+}
+
 // ## Some weeks of one band
 // Things happen in any order, and the band's average is compared with a guest book that's kept by
 // hand. Days are counted from Monday 1 March, when the band is added.
