@@ -284,7 +284,7 @@ fn GuestBook.figure(self, day: Int) -> Int? {
   if @gained_hours is some(changed) and day <= changed { return @head_counts.get(day) }
   logged = @logged.get(day) else 0
   if @head_counts.get(day) is some(heads) { return max(heads, logged) }
-  if logged > 0 { logged } else { none }
+  if logged > 0 and day > 0 { logged } else { none }
 }
 
 fn GuestBook.visitors_and_sittings(self) -> (Int, Int) {

@@ -25,9 +25,9 @@ pub fn State.turnout(self, band_id: Str, band: Band, date: Date) -> Size? {
   claim (result is not none) == @has_figure(band_id, band, date)
   claim (result else 0) == @came_to(band_id, band, date)
 
-  // A sitting that nobody recorded never passes for an empty one.
+  // A sitting never passes for a quiet one because nobody recorded it, or few knew to log it.
   claim if result is not none and @head_counts.row((band_id, date)) is none {
-    @visits.count_in(:under((date, band_id))) > 0 and result != 0
+    @visits.count_in(:under((date, band_id))) > 0 and result != 0 and date > band.added
   }
 
   logged = @logged_for(band_id, band, date)

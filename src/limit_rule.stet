@@ -43,6 +43,7 @@ fn State.is_within_limit(self, band_id: Str, band: Band, today: Date) -> Bool {
 fn State.heads_at(self, band_id: Str, band: Band, date: Date) -> Int {
   claim result == @came_to(band_id, band, date)
 
+  if date <= band.added and not @head_counts.has((band_id, date)) { return 0 }
   logged = if band.is_void_on(date) { 0 } else { @visits.count_under((date, band_id)) }
   max(logged, @head_counts.get((band_id, date)) else 0)
 }
@@ -105,7 +106,9 @@ spec fn Band.settled_dates(self, today: Date) -> List<Date> {
   @slot.day.dates_in_weeks_before(today, 4).filter(date => time.days_between(date, today) > 7)
 }
 
+// Up to and including the day that the band was added, visits count only beside a head count.
 spec fn State.came_to(self, band_id: Str, band: Band, date: Date) -> Int {
+  if date <= band.added and @head_counts.row((band_id, date)) is none { return 0 }
   logged = if band.is_void_on(date) { 0 } else { @visits.count_in(:under((date, band_id))) }
   max(logged, @head_counts.row((band_id, date)) else 0)
 }

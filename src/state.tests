@@ -388,11 +388,12 @@ test "a limited member holds a place for 28 days after their band gains hours" {
 
 test "the limit goes by the higher of visits and head count, over the last four sittings" {
   (days, visitors) = (each(7, 28, 35), each(2, 3))
-  has_room = evening_has_room(
-    club => for member in 0..visitors {
+  has_room = evening_has_room(club => {
+    club.bands.put("evening", Band { ..band_at(17, 20), added: days_ago(99) })
+    for member in 0..visitors {
       add_visit(edit club, "evening", "{member}", date: days_ago(days))
     }
-  )
+  })
 
   expect has_room == (visitors == 2 or days == 35)
 }
@@ -405,7 +406,22 @@ test "a band with no figure has no room, and a visit to another band gives it no
     if logged is some(band_id) { add_visit(edit club, band_id, "aino", date: days_ago(14)) }
   })
 
-  expect has_room == (logged == "evening")
+  expect has_room == (logged == "evening" and added == 15)
+}
+
+test "through the day that a band was added, its visits count only beside a head count" {
+  (days, days_after_adding, heads) = (each(7, 14), each(-1, 0, 1), each(none, some(0)))
+  has_room = evening_has_room(club => {
+    club.bands.put("evening", Band { ..band_at(17, 20), added: days_ago(days + days_after_adding) })
+    club.head_counts.remove(("evening", days_ago(7)))
+    club.head_counts.put(("evening", days_ago(21)), 2)
+    if heads is some(count) { club.head_counts.put(("evening", days_ago(days)), count) }
+    for member in 0..3 {
+      add_visit(edit club, "evening", "{member}", date: days_ago(days))
+    }
+  })
+
+  expect has_room == (heads is none and days_after_adding <= 0)
 }
 
 test "without a head count, the latest sitting can take room away but can't make any" {
