@@ -20,6 +20,7 @@
 14. Only a limited member on the list has a request. Only they can make it, and only they and the secretary see it.
 15. Only the secretary gives an offer another week, and no offer is answered later than the 21st day after it was made.
 16. Giving another week moves nobody on the list.
+17. Without a head count, a sitting is in an average only if somebody logged it, and it's after the day that its band was added.
 
 ### Who may see and do what
 | Who | Sees | Does |
@@ -38,6 +39,7 @@
 - If the server's clock has been set back since someone logged a later day, a band that starts afresh loses its sittings through that day too.
 - Limited members keep a band at its new times. So do the wishes that name it, and the 8 weeks' wait of anyone who turned it down.
 - A band's average is over its last four sittings before today. A sitting with no head count and no visit that counts for it is left out, whatever was logged elsewhere that day. Only a head count of 0 says that nobody came.
+- A sitting on or before the day that its band was added is left out unless it has a head count. Its visits stay in their members' logbooks.
 - A band's latest sitting, the one in the 7 days before today, is still being logged. Unless it has a head count, it's in the average only if another of the four has a figure, and its visits are above the average of those that do. No older sitting takes its place.
 - A band with no average can't be offered. A full membership needs room in every band.
 - A full member is new for 28 days after getting their hours, until every sitting in the average could include them.

@@ -8,7 +8,7 @@ import ../share/week { Slot }
 import ./account { joined, signed_in }
 import ./april_club { AprilClub }
 import ./attendance { count_heads }
-import ./bands { add_band, at_hour }
+import ./bands { add_band, add_older_band, at_hour }
 import ./main { play }
 import ./offers { newest_offer }
 import ./own_hours { OwnBand, ask_for, hand_back }
@@ -170,7 +170,7 @@ test "nobody else can tell which member came to a sitting, not even the secretar
   set_time_limit(5m)
   two_worlds.run(play, worlds => {
     admin = signed_in("admin")
-    sunday = add_band(admin, :sunday, 8, 10, 1)
+    sunday = add_older_band(admin, :sunday, 8, 10, 1)
     count_heads(admin, sunday, "2027-02-21", 0)
     visit = Server.visits.log(date("2027-02-28"), sunday, true)
     (aino, eino) = (old_member(admin, "aino"), old_member(admin, "eino"))

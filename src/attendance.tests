@@ -5,7 +5,7 @@ import ../share/hours { Hours }
 import ../share/round { Proposal }
 import ./account { joined, signed_in }
 import ./april_club { AprilClub }
-import ./bands { add_band, change_band }
+import ./bands { add_band, add_older_band, change_band }
 import ./main { play }
 import ./register { old_member }
 import ./waiting { applicant }
@@ -55,7 +55,7 @@ test "a sitting that nobody logged is left out, whether or not the sauna was ope
   play(() => {
     secretary = signed_in("admin")
     (morning, evening) =
-      (add_band(secretary, :tuesday, 6, 9), add_band(secretary, :tuesday, 17, 20))
+      (add_band(secretary, :tuesday, 6, 9), add_older_band(secretary, :tuesday, 17, 20))
     closed = add_band(secretary, :wednesday, 6, 9)
     aino = old_member(secretary, "aino")
     aino.send(Server.visits.log(date("2027-02-23"), evening, true))
@@ -71,7 +71,7 @@ test "a sitting that nobody logged is left out, whether or not the sauna was ope
 test "at Helsinki's midnight the day's sitting enters the average, and the oldest leaves it" {
   play(() => {
     secretary = signed_in("admin")
-    monday = add_band(secretary, :monday, 6, 9)
+    monday = add_older_band(secretary, :monday, 6, 9)
     count_heads(secretary, monday, "2027-02-01", 30)
     count_heads(secretary, monday, "2027-02-08", 0)
     old_member(secretary, "aino").send(Server.visits.log(date("2027-03-01"), monday, true))
@@ -442,7 +442,7 @@ test "a band's own screen says that its latest sitting is left out, for just as 
 test "the secretary types head counts into the sheet, beside what was logged" {
   play(() => {
     secretary = signed_in("admin")
-    sunday = add_band(secretary, :sunday, 8, 10)
+    sunday = add_older_band(secretary, :sunday, 8, 10)
     old_member(secretary, "aino").send(Server.visits.log(date("2027-02-28"), sunday, true))
     tab = secretary.open_tab("/week")
     tab.click("Head counts")

@@ -27,6 +27,20 @@ pub fn add_band(
   secretary.send(Server.bands.list()).map(band => band.id).max() else never
 }
 
+// The same, for a band that has been there for two weeks, so that the past week's visits count.
+pub fn add_older_band(
+  secretary: TestClient,
+  day: Weekday,
+  from: Int,
+  until: Int,
+  limit: Limit = 10,
+) -> Text {
+  move_clock(-24h * 14)
+  id = add_band(secretary, day, from, until, limit)
+  move_clock(24h * 14)
+  id
+}
+
 fn labels(reader: TestClient) -> List<Text> {
   reader.send(Server.bands.list()).map(band => band.slot.label())
 }
@@ -167,7 +181,7 @@ test "visits from before a band gained hours no longer count, but stay in the lo
 test "a band loses its older figures too, and changing its times back restores none" {
   play(() => {
     secretary = signed_in("admin")
-    monday = add_band(secretary, :monday, 6, 9)
+    monday = add_older_band(secretary, :monday, 6, 9)
     count_heads(secretary, monday, "2027-02-01", 2)
     _ = log_visits(secretary, monday, "2027-03-01", 1)
     wait(24h * 8)

@@ -20,7 +20,7 @@ pub fn State.logged_for(self, band_id: Str, band: Band, date: Date) -> Size {
 }
 
 // How many came to a sitting, or none if it isn't known. People forget to log, so only a head count
-// says that nobody came.
+// says that nobody came. Nor could everyone log a sitting from before its band was there.
 pub fn State.turnout(self, band_id: Str, band: Band, date: Date) -> Size? {
   claim (result is not none) == @has_figure(band_id, band, date)
   claim (result else 0) == @came_to(band_id, band, date)
@@ -32,7 +32,7 @@ pub fn State.turnout(self, band_id: Str, band: Band, date: Date) -> Size? {
 
   logged = @logged_for(band_id, band, date)
   if @head_counts.get((band_id, date)) is some(counted) { return max(logged, counted) }
-  if logged > 0 { logged } else { none }
+  if logged > 0 and date > band.added { logged } else { none }
 }
 
 // The figures of the sittings in a band's average that can no longer be logged.
