@@ -115,3 +115,78 @@ test "each form says whose address it is, and keeps what was typed" {
     expect tab.has_text(css("dialog"), belongs_to("D")) and tab.value("Their name") == "F"
   })
 }
+
+// ## One address
+// Things happen to it in any order, and the server is compared with a card that's kept by hand.
+
+type Spelling = Int where 0 <= it <= 1
+type Event = typed(Form, Spelling) | removed | password_chosen
+
+// `name` is none while the address has no account.
+data Card {
+  name: Text? = none,
+  has_password: Bool = false,
+  is_on_list: Bool = false,
+  is_member: Bool = false,
+}
+
+// Part of the reply to that form. A name is only looked at if nothing else is wrong.
+fn Card.reply_to(self, form: Form, typed: Str) -> Text {
+  match form {
+    :invitation => if @has_password { return "already has an account" }
+    :paper_list | :present_member => {
+      if @is_member { return "They're already a" }
+      if @is_on_list {
+        return if form is :paper_list { "already on" } else { "need an offer" }
+      }
+    }
+  }
+
+  is_settled = @has_password or @is_on_list or @is_member
+  if is_settled and @name is some(name) and name != typed { belongs_to(name) } else { "accepted" }
+}
+
+test "whatever is typed for an address, it's accepted under that name or refused" (
+  events: [Event; 16],
+) {
+  set_time_limit(3m)
+  play(() => {
+    (secretary, since) = (signed_in("admin"), checkpoint())
+    var card = Card {}
+    for event in events {
+      play_event(secretary, edit card, event, since)
+      (accounts, listed, members) = records(secretary)
+      names = accounts.filter(it => it.email == "d@example.com").map(it => it.name)
+      expect names.first() == card.name
+      expect listed == names.filter(_ => card.is_on_list)
+        and members == names.filter(_ => card.is_member)
+    }
+  })
+}
+
+fn play_event(secretary: TestClient, edit card: Card, event: Event, since: scenarios.Checkpoint) {
+  match event {
+    :typed(form, spelling) => {
+      name = ["Di", "di"][spelling]
+      reply = enter(secretary, form, name, "d@example.com")
+      expect reply.contains(card.reply_to(form, name))
+      if reply != "accepted" { return }
+      card.name = name
+      if form is :paper_list { card.is_on_list = true }
+      if form is :present_member { card.is_member = true }
+    }
+    :removed => {
+      for name in on_list(secretary) { take_off(secretary, name) }
+      for row in secretary.send(Server.register.everyone()) {
+        secretary.send(Server.register.remove(Seen.of(row)))
+      }
+
+      (card.is_on_list, card.is_member) = (false, false)
+    }
+    :password_chosen => if card.name is not none and not card.has_password {
+      wait(1m)
+      anonymous().send(Server.reset.set_password(mailed_code("d", since), "a-password"))
+      card.has_password = true
+    }
+  }
+}

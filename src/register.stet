@@ -53,6 +53,11 @@ data NewMember { name: UserName, email: Text, since: Date }
 
 NewMember is backend.Change {
   fn save(self, staff: Staff, edit db: State, edit tx: Tx) {
+    // Nobody gets a membership that was entered under another name.
+    claim every id: Text {
+      if db.memberships.row(id) != (old db).memberships.row(id) { db.names.row(id) == some(@name) }
+    }
+
     clock.check_since(@since, tx.now)
     id = people.find_or_invite(staff, edit db, edit tx, @name, @email)
     if db.memberships.has(id) { fail calls.invalid("They're already a member.") }

@@ -18,6 +18,12 @@ pub State is saved_state.Stored {
     only_own_name = names.all_changes(before.names, (id, _, _) => id == tx.user_id)
     tx.guard_rule("only the secretary sets someone else's name", is_secretary or only_own_name)
 
+    kept_names = tx.keeps_rule(
+      "no entry or invitation renames someone who is on the list, is a member or has a password",
+      settled_names_stay(before, after, tx),
+    )
+    proved require kept_names
+
     same_bands = bands.all_changes(before.bands, (_, _, _) => false)
       and head_counts.all_changes(before.head_counts, (_, _, _) => false)
     kept_bands =
@@ -272,6 +278,16 @@ pub State is saved_state.Stored {
 // The order of the list. `State.line` sorts by a key of its own, and is proved to agree with this.
 pub fn Place.is_ahead_of(self, other: Place) -> Bool {
   @since < other.since or (@since == other.since and @ticket < other.ticket)
+}
+
+// People may rename themselves, but a secretary can't do so by entering their own address.
+fn settled_names_stay(before: State, after: State, tx: saved_state.Tx) -> Bool {
+  after.names.all_changes(before.names, (id, old_name, name) => {
+    if old_name is none or name is none or old_name == name { return true }
+    standing = (before.places.has(id), before.memberships.has(id))
+    (id == tx.user_id and standing == (after.places.has(id), after.memberships.has(id)))
+      or (standing == (false, false) and tx.members.get(id)?.invited == true)
+  })
 }
 
 fn only_own_place(before: State, after: State, user_id: Str, today: Date) -> Bool {

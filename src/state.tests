@@ -55,6 +55,23 @@ test "only the secretary sets someone else's name" {
   expect broken_by("bo", club => club.names.put("ann", "Ann")).contains("someone else's name")
 }
 
+test "only they themselves rename someone who is on the list, is a member or has a password" {
+  var before = sample_state()
+  id = each("ann", "aino", "eino", "cy")
+  for named in [id, "secretary"] { before.names.put(named, "Old") }
+  expect broken_in(before, id, club => club.names.put(id, "New")) == ""
+  expect broken_in(before, "secretary", club => club.names.put(id, "Old")) == ""
+
+  rule = "no entry or invitation renames"
+  expect broken_in(before, "secretary", club => club.names.put(id, "New")).contains(rule)
+  entering_themselves = broken_in(before, "secretary", club => {
+    club.names.put("secretary", "New")
+    club.places.put("secretary", place_since(0))
+  })
+
+  expect entering_themselves.contains(rule)
+}
+
 test "only the secretary sets the bands and head counts" {
   expect broken_by("secretary", club => club.bands.put("morning", band_at(6, 9, 50))) == ""
   expect broken_by("ann", club => club.bands.put("morning", band_at(6, 9, 50))).contains("bands")

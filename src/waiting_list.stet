@@ -57,6 +57,11 @@ data NewEntry { name: UserName, email: Text, since: Date }
 
 NewEntry is backend.Change {
   fn save(self, staff: Staff, edit db: State, edit tx: Tx) {
+    // Nobody gets a place that was entered under another name.
+    claim every id: Text {
+      if db.places.row(id) != (old db).places.row(id) { db.names.row(id) == some(@name) }
+    }
+
     clock.check_since(@since, tx.now)
     id = people.find_or_invite(staff, edit db, edit tx, @name, @email)
     if db.is_full_member(id) { fail calls.invalid("They're already a full member.") }
