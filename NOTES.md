@@ -21,6 +21,7 @@
 15. Only the secretary gives an offer another week, and no offer is answered later than the 21st day after it was made.
 16. Giving another week moves nobody on the list.
 17. Without a head count, a sitting is in an average only if somebody logged it, and it's after the day that its band was added.
+18. No entry or invitation renames someone who is on the list, is a member or has a password.
 
 ### Who may see and do what
 | Who | Sees | Does |
@@ -63,6 +64,7 @@
 - Anyone with an email address can join the list, once for each address and with no approval. It shows only the name that they chose.
 - A disabled account stays on the list, and is offered a place in its turn. That holds the place for 14 days, unless the secretary withdraws the offer or takes them off the list.
 - The secretary enters the present members and the paper list, with their real dates. That isn't an offer, so it isn't held to the limits or the order. The secretary is trusted with it, as with correcting a date or taking someone off the list.
+- If the address in a paper entry, a present member or an invitation has an account whose name isn't exactly the typed one, the typed name replaces it, so long as the account has no password and is neither on the list nor a member. Otherwise it's refused, the secretary is told whose address it is, and nothing is changed or mailed. Any other reason to refuse it is given first.
 - A date that the secretary enters or corrects has to be from 1 January 1900 through today. An earlier one that's already saved stays, and on the list it can be corrected.
 - Of two people with the same date, the one who was entered first is ahead.
 - A newcomer's date is today's. If the server's clock has been set back and the list ends with a later date, they get that date, so that they're still last.

@@ -54,7 +54,7 @@ export query list(staff: Staff) -> List<Person> {
 }
 
 // Adds a member, and mails them a link. Until they've used it, inviting them again replaces the
-// invitation, along with its name and role.
+// invitation, along with its role, and its name if `match_name` allows that.
 // Checking the mail settings needs a port, which a transaction can't use. So this returns `After`,
 // and Invitation's `save` is the transaction.
 export mutation invite(_: Staff, name: UserName, email: Text, role: Role) -> After<Invitation, ()> {
@@ -69,7 +69,7 @@ Invitation is backend.Change {
     if @role is not :swimmer { roles.check_at_least(staff.role, :admin) }
     member = password_reset.invite(edit tx, @email, members.as_staff(staff), database)
     members.set_role(edit tx, member.id, @role.rank(), members.as_staff(staff), database)
-    db.names.put(member.id, @name)
+    match_name(edit db, tx, member.id, @name)
   }
 }
 
@@ -91,18 +91,25 @@ NewLink is backend.Change {
   }
 }
 
-// Returns the id of the account that has this address. If there's none, this invites them.
-pub fn find_or_invite(
-  staff: Staff,
-  edit db: State,
-  edit tx: Tx,
-  name: UserName,
-  email: Str,
-) -> Text {
+// Returns the id of the account that has this address. If there's none, this invites them. Call
+// `match_name` once nothing else would refuse the entry.
+pub fn find_or_invite(staff: Staff, edit tx: Tx, email: Str) -> Text {
   if tx.members.by_name(email) is some(known) { return known.id }
-  invitee = password_reset.invite(edit tx, email, members.as_staff(staff), database)
-  db.names.put(invitee.id, name)
-  invitee.id
+  password_reset.invite(edit tx, email, members.as_staff(staff), database).id
+}
+
+// Gives the account the name that the secretary typed, or refuses if it's settled under another.
+pub fn match_name(edit db: State, tx: Tx, id: Str, typed: UserName) {
+  is_settled = tx.members.get(id)?.invited != true or db.places.has(id) or db.memberships.has(id)
+  if is_settled and db.names.get(id) is some(name) {
+    if name == typed { return }
+    fail calls.invalid(
+      "That address belongs to {name}. Check the address and the name.",
+      field: "email",
+    )
+  }
+
+  db.names.put(id, typed)
 }
 
 // Sends a new link to someone who still has no password, since their last may have expired.

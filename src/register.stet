@@ -59,7 +59,7 @@ NewMember is backend.Change {
     }
 
     clock.check_since(@since, tx.now)
-    id = people.find_or_invite(staff, edit db, edit tx, @name, @email)
+    id = people.find_or_invite(staff, edit tx, @email)
     if db.memberships.has(id) { fail calls.invalid("They're already a member.") }
     if db.places.has(id) {
       fail calls.invalid(
@@ -67,6 +67,7 @@ NewMember is backend.Change {
       )
     }
 
+    people.match_name(edit db, tx, id, @name)
     db.memberships.insert(id, Membership { hours: :full, joined: @since, hours_since: @since })
   }
 }

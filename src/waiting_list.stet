@@ -63,12 +63,13 @@ NewEntry is backend.Change {
     }
 
     clock.check_since(@since, tx.now)
-    id = people.find_or_invite(staff, edit db, edit tx, @name, @email)
+    id = people.find_or_invite(staff, edit tx, @email)
     if db.is_full_member(id) { fail calls.invalid("They're already a full member.") }
     if db.places.has(id) {
       fail calls.invalid("They're already on the list. You can correct their date there.")
     }
 
+    people.match_name(edit db, tx, id, @name)
     db.places.insert(id, Place { since: @since, ticket: tx.new_id() })
   }
 }
