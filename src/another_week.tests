@@ -270,6 +270,54 @@ test "once whoever has waited longer has their offer, a lapsed one can be opened
   })
 }
 
+// What else happens, once a round has offered Bo Monday and Cy Wednesday.
+table Aftermath | refusal: Str {
+  nothing       | ""
+  bo_withdrawn  | "bo has waited longer, and has to be offered a place first."
+  ann_asked     | "ann has waited longer, and has to be offered a place first."
+  limit_lowered | "Wed 17–21 no longer has room for it."
+}
+
+test "someone who declined other hours in the same round doesn't stop a lapsed offer's week" {
+  play(() => {
+    var club = AprilClub()
+    aftermath = Aftermath.all[each(0..Aftermath.all.size)]
+    expect club.send([club.limited("bo", [club.mon]), club.limited("cy", [club.wed])]) == "sent"
+    if aftermath is :bo_withdrawn {
+      club.secretary.send(Server.rounds.withdraw(newest_id(club.bo)))
+    } else {
+      club.bo.send(Server.offers.decline(newest_offer(club.bo)))
+    }
+
+    club.go_to("2027-04-06")
+    if aftermath is :ann_asked { expect ask_for(club.ann, [club.wed]) == "asked" }
+    club.go_to("2027-04-20")
+    if aftermath is :limit_lowered {
+      expect change_band(club.secretary, club.wed, 17, 21, limit: 7) == "saved"
+    }
+
+    reply = give_week(club.secretary, newest_id(club.cy))
+    if aftermath is :nothing {
+      expect reply == "given" and club.room() == [6, 1, 2, 8]
+      expect club.cy.send(Server.offers.mine())[0].answer_by == date("2027-04-26")
+    } else {
+      expect reply == not_reopened(aftermath.refusal)
+    }
+  })
+}
+
+test "of two offers that lapsed together, the first to be given its week takes the last place" {
+  play(() => {
+    var club = AprilClub()
+    expect club.send(["bo", "cy"].map(name => club.limited(name, [club.wed]))) == "sent"
+    club.go_to("2027-04-20")
+    expect change_band(club.secretary, club.wed, 17, 21, limit: 8) == "saved"
+    expect give_week(club.secretary, newest_id(club.cy)) == "given"
+    expect give_week(club.secretary, newest_id(club.bo))
+      == not_reopened("Wed 17–21 no longer has room for it.")
+  })
+}
+
 test "a lapsed full membership needs room in every band, as they now are" {
   play(() => {
     var club = AprilClub()
