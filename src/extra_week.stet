@@ -25,7 +25,7 @@ pub fn State.reopening_refusal(self, offer: Offer, today: Date) -> Text? {
     == (@can_still_give(offer, today)
       and @has_no_rival(offer, today)
       and @has_room_for_one(offer.hours, today)
-      and @passes_nobody_over(offer.person_id, offer.hours, today))
+      and @is_still_in_turn(offer, today))
 
   own_place = @places.get(offer.person_id) else return "They're no longer on the waiting list."
   if @why_outdated(offer, today) is some(reason) { return reason }

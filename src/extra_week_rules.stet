@@ -52,6 +52,25 @@ fn State.is_within_limits(self, hours: Hours, today: Date) -> Bool {
     .all(((id, band)) => { not hours.includes(id) or @is_within_limit(id, band, today) })
 }
 
+// This is the order that binds a new offer, with one exception: whoever had their turn on the day
+// that it was made doesn't stop limited hours or a change.
+fn State.is_next_again(self, offer: Offer, today: Date) -> Bool {
+  claim result == @is_still_in_turn(offer, today)
+
+  own_place = @places.get(offer.person_id) else return false
+  @places.all().to_list().all(((id, place)) => {
+    if not place.is_ahead_of(own_place) { return true }
+    ahead = @applicant(id, place, today)
+    :limited(band_ids) = offer.hours else return not ahead.can_take_full
+    @offers_to(id).any(other => other.was_turn_on(offer.made))
+      or not band_ids.any(band_id => ahead.band_ids.has(band_id))
+  })
+}
+
+fn Offer.was_turn_on(self, day: Date) -> Bool {
+  @made == day and @status is :unanswered | :accepted | :declined | :lapsed
+}
+
 // A band keeps its times until its offers are saved as lapsed, so only those need comparing.
 fn State.has_offered_bands(self, earlier: Offer) -> Bool {
   :limited(band_ids) = earlier.hours else return @bands.size() > 0
@@ -107,6 +126,24 @@ spec fn State.has_no_rival(self, offer: Offer, today: Date) -> Bool {
     if @offers.row(id) is some(other) and other.person_id == offer.person_id {
       not other.awaits_answer(today) or (offer.hours is :full and other.hours is not :full)
     }
+  }
+}
+
+// Its person is on the list, and nobody who has waited longer is owed its hours.
+spec fn State.is_still_in_turn(self, offer: Offer, today: Date) -> Bool {
+  @places.row(offer.person_id) is some(own_place) and every (id, place) in @places.entries() {
+    if place.is_ahead_of(own_place) { not @is_owed_first(id, place.wish, offer, today) }
+  }
+}
+
+spec fn State.is_owed_first(self, person_id: Str, wish: Wish, offer: Offer, today: Date) -> Bool {
+  @could_take_any_of(person_id, wish, offer.hours, today)
+    and (offer.hours is :full or not @had_turn_on(person_id, offer.made))
+}
+
+spec fn State.had_turn_on(self, person_id: Str, day: Date) -> Bool {
+  any id: Text {
+    @offers.row(id) is some(other) and other.person_id == person_id and other.was_turn_on(day)
   }
 }
 

@@ -101,7 +101,7 @@ data Ledger {
   holds: List<Hold> = [],
   turned_down: List<Hold> = [],  // the offers that were declined, or that lapsed
   lapsed: List<Hold> = [],  // those that lapsed, apart from changes to a membership that has ended
-  changes: List<Hold> = [],  // those that were accepted
+  accepted: List<Hold> = [],
 }
 
 // What Monday and Tuesday have left of the two places and the one that they began with.
@@ -118,11 +118,15 @@ fn Ledger.could_take(self, who: Who, part: Package) -> Bool {
   recent = @turned_down.filter(it => it.who == who and @day < it.made + 56)
   if part is :full { return not (open + recent).any(it => it.package is :full) }
   if @members.get(who) is some(own) {
-    has_just_changed = @changes.any(it => it.who == who and @day < it.made + 56)
+    has_just_changed = @changes(who).any(it => @day < it.made + 56)
     if own.has(part) or not @requests.has(who) or has_just_changed { return false }
   }
 
   open.is_empty() and not recent.any(it => parts(it.package).has(part))
+}
+
+fn Ledger.changes(self, who: Who) -> List<Hold> {
+  @accepted.filter(it => it.who == who and it.gives_up is not none)
 }
 
 fn parts(package: Package) -> List<Package> {
@@ -137,10 +141,11 @@ fn Ledger.allows(self, round: [(Who, Package)]) -> Bool {
   @is_fair(round)
 }
 
-// Whether it passes nobody over, and fits the limits.
-fn Ledger.is_fair(self, round: [(Who, Package)]) -> Bool {
+// Whether it passes nobody over but those who `had_turn`, and fits the limits.
+fn Ledger.is_fair(self, round: [(Who, Package)], had_turn: [Who] = []) -> Bool {
   for (who, package) in round {
     for ahead in @line[..@line.find(who) else never] {
+      if package is not :full and had_turn.has(ahead) { continue }
       is_served = round.any(it => it.0 == ahead and (it.1 is :full or package is not :full))
       if not is_served and parts(package).any(part => @could_take(ahead, part)) { return false }
     }
@@ -153,11 +158,16 @@ fn Ledger.is_fair(self, round: [(Who, Package)]) -> Bool {
 
 fn Ledger.may_reopen(self, offer: Hold) -> Bool {
   if offer.last_day != offer.made + 14 or @day > offer.made + 21 { return false }
-  if not @line.has(offer.who) or not @is_fair([(offer.who, offer.package)]) { return false }
+  if not @line.has(offer.who) { return false }
+
+  // The ledger keeps no offer that was withdrawn.
+  offers = @holds.filter(it => it.is_offer) + @turned_down + @accepted
+  had_turn = offers.filter(it => it.made == offer.made).map(it => it.who)
+  if not @is_fair([(offer.who, offer.package)], had_turn: had_turn) { return false }
   open = @holds.filter(it => it.who == offer.who and it.is_offer)
   if offer.package is :full { return not open.any(it => it.package is :full) }
   if offer.gives_up is none { return open.is_empty() and not @members.has(offer.who) }
-  open.is_empty() and not @changes.any(it => it.who == offer.who and it.made >= offer.made)
+  open.is_empty() and not @changes(offer.who).any(it => it.made >= offer.made)
 }
 
 test "whatever happens, just the fair rounds are sent, and no answer costs a position" (
@@ -317,11 +327,8 @@ fn accept(club: Club, edit ledger: Ledger, who: Who, is_choosy: Bool) {
   band_ids = if is_partial { some(ids_of(club, [:tuesday])) } else { none }
   client(club, who).send(Server.offers.accept(Seen.of(terms), band_ids: band_ids))
   if is_partial { ledger.turned_down.push(Hold { ..offer, package: :monday }) }
-  if offer.gives_up is some(given_up) {
-    ledger.take_away(who, given_up)
-    ledger.changes.push(offer)
-  }
-
+  if offer.gives_up is some(given_up) { ledger.take_away(who, given_up) }
+  ledger.accepted.push(offer)
   if offer.package is :full {
     ledger.holds.retain(hold => hold.who != who)
     ledger.line.retain(other => other != who)

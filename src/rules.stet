@@ -133,9 +133,7 @@ pub State is saved_state.Stored {
 
     kept_waiters = tx.keeps_rule(
       "a lapsed offer is only opened again for whoever is next on the list",
-      all_reopened_offers(before, after, today, (_, _, offer) => {
-        after.is_next_for(offer.person_id, offer.hours, today)
-      }),
+      all_reopened_offers(before, after, today, (_, _, offer) => after.is_next_again(offer, today)),
     )
     proved require kept_waiters
 

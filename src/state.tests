@@ -954,6 +954,30 @@ test "a lapsed offer is only opened again within the limit, and in its turn" {
   expect reopened_after(club => club.places.remove("ann")).contains("next on the list")
 }
 
+// Bo is put ahead of Ann, and has an offer of his own.
+fn put_bo_first(edit club: State, own: Offer) {
+  club.places.put("bo", place_since(400))
+  club.offers.put("his", Offer { ..own, person_id: "bo" })
+}
+
+test "an offer from the same day was a turn at lapsed limited hours, unless it was withdrawn" {
+  (days, status) = (each(14, 15, 16), each(Status.declined, Status.lapsed, Status.withdrawn))
+  his = Offer { ..offer_from(days, status), hours: each(Hours.full, Hours.limited(["evening"])) }
+  broken = reopened_after(club => put_bo_first(edit club, his))
+  had_turn = days == 15 and status is not :withdrawn
+  expect if had_turn { broken == "" } else { broken.contains("next on the list") }
+}
+
+test "an offer from the same day is no turn at a lapsed full membership, or at a new offer" {
+  full = Offer { ..offer_from(15), hours: :full }
+  expect reopened_after(offer: full, club => put_bo_first(edit club, offer_from(15, :declined)))
+    .contains("next on the list")
+
+  var before = sample_state()
+  before.offers.put("first", offer_from(0, :declined))
+  expect offer_bo(before, :limited(["evening"])).contains("waited longest")
+}
+
 test "a lapsed offer is only opened again at times that are known to be those that were offered" {
   rule = "the bands and times that were offered"
   expect reopened_after(club => club.bands.remove("morning")).contains(rule)
