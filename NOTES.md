@@ -1,11 +1,11 @@
 # Notes
 
 ## Open questions
-- **Should a lapsed offer get another week when someone who has waited longer could now be offered its hours?** It doesn't, since opening it again would put those hours on offer ahead of them, against rule 2. That can be common: whoever turned down Monday in the same round could now be offered this person's Wednesday. The secretary is told who it is, and can give the week after making them an offer, if there's still room. The other reading is that the offer had its turn when it was made. An offer that's still open isn't affected.
+None.
 
 ## Rules that always hold
-1. No offer pushes a band over its limit. Each open offer and each new member counts as one more visitor, and so do the offers that are sent together.
-2. Nobody is offered hours ahead of someone who has waited longer and could be offered them. Someone with an open offer, even one from the same round, can't be offered limited hours or a change.
+1. No offer pushes a band over its limit, and nor does another week for a lapsed one. Each open offer and each new member counts as one more visitor, and so do the offers that are sent together.
+2. Nobody is offered hours ahead of someone who has waited longer and could be offered them. Someone with an open offer, even one from the same round, can't be offered limited hours or a change. There's one deliberate exception: whoever was made an offer of any kind on the same day as lapsed limited hours or a lapsed change has had their turn, unless theirs was withdrawn, and doesn't stop it from getting another week.
 3. Only the person who was offered a place can accept or decline it. They can do so once, while it's open, and its bands never change. Its last day changes only when it's given another week.
 4. Declining limited hours never costs anyone their position for a full membership. Nor does accepting them, or letting the offer lapse. Nor does asking for a change, answering one or giving a band back.
 5. People join the list at its end. Only the secretary can enter or correct a date.
@@ -16,7 +16,7 @@
 10. Limited hours are accepted only at the times that were offered.
 11. No new offer rests on anything that was logged or entered before its band gained hours.
 12. A limited member gains a band only by accepting an offer of it. A change takes away only the bands that it named, as it's accepted.
-13. For the bands that it adds, a change follows every rule of an offer of limited hours, here and below. So none pushes a band over its limit, or passes over someone who has waited longer.
+13. For the bands that it adds, a change follows every rule of an offer of limited hours, here and below. So rules 1 and 2 bind it in the same way.
 14. Only a limited member on the list has a request. Only they can make it, and only they and the secretary see it.
 15. Only the secretary gives an offer another week, and no offer is answered later than the 21st day after it was made.
 16. Giving another week moves nobody on the list.
@@ -76,12 +76,14 @@
 - An offer of any kind that's open or has lapsed can be given another week, once, through the 21st day after it was made. That becomes its last day. It stays the same offer, and every 8 weeks' wait still runs from the day that it was made.
 - Its person is mailed the new last day, along with a new invitation if an offer would bring one. If the week can't be given, the secretary is told why, and nothing is changed or mailed.
 - An open offer has held its place all along, so it gets the week even if its band has filled up since.
-- A lapsed offer has let its place go, so the rules that always hold bind it as they would a new one. It's refused the week if:
+- A lapsed offer has let its place go, so the rules that always hold bind it as they would a new one, apart from the exception in rule 2. It's refused the week if:
   - its person isn't on the list, or has an open offer that would stand in the way of a new one;
-  - one of its bands has no room or no figures, or someone who has waited longer could be offered one of them;
+  - one of its bands has no room or no figures, or someone who has waited longer could be offered one of them, and that exception doesn't cover them;
   - it's of limited hours or a change, and one of its bands has been removed or has other times than were offered. That includes one that an earlier release saved as lapsed, since the times weren't recorded;
   - it's of limited hours, and its person has become a member;
   - it's a change, and that membership has ended, or has had another change in the past 8 weeks.
+- An offer that ended because its person left the list, or their membership ended, counts as withdrawn for that exception too.
+- If offers lapsed together and there's room for only some, it goes to those that the secretary gives the week first.
 - A wish or a request that has been altered or cancelled doesn't stand in the way, and a change still gives up what it named.
 
 ### Changing limited hours

@@ -38,7 +38,7 @@ pub fn State.reopening_refusal(self, offer: Offer, today: Date) -> Text? {
     return "{band.slot.label()} no longer has room for it."
   }
 
-  ahead = try @first_owed(offer.hours, own_place, today)
+  ahead = try @first_owed(offer, own_place, today)
   "{ahead.name} has waited longer, and has to be offered a place first."
 }
 
@@ -85,18 +85,20 @@ fn State.first_without_room(self, hours: Hours, today: Date) -> BandCrowd? {
   crowds.first_where(band => hours.includes(band.id) and band.crowd.room() == 0)
 }
 
-// The first person ahead of that place who could be offered any of these hours.
-fn State.first_owed(self, hours: Hours, own_place: Place, today: Date) -> Applicant? {
+// The first person ahead of that place who could be offered any of the offer's hours. Whoever got
+// an offer on the day that it was made has had their turn at limited hours.
+fn State.first_owed(self, offer: Offer, own_place: Place, today: Date) -> Applicant? {
   claim (result is none) == every (id, place) in @places.entries() {
-    if place.is_ahead_of(own_place) { not @could_take_any_of(id, place.wish, hours, today) }
+    if place.is_ahead_of(own_place) { not @is_owed_first(id, place.wish, offer, today) }
   }
 
   for (id, place) in @line() {
     if not place.is_ahead_of(own_place) { continue }
     person = @applicant(id, place, today)
-    is_owed = match hours {
+    is_owed = match offer.hours {
       :full => person.can_take_full
       :limited(band_ids) => band_ids.any(band_id => person.band_ids.has(band_id))
+        and not @offers_to(id).any(it => it.made == offer.made and it.status is not :withdrawn)
     }
 
     if is_owed { return person }
@@ -138,16 +140,14 @@ pub proof fn reopening_keeps_order(
   require identical(after, State { ..before, offers: after.offers })
   require after.offers.differs_only_at(before.offers, id)
   require before.offers.row(id)?.person_id == some(offer.person_id)
-  require before.passes_nobody_over(offer.person_id, offer.hours, today)
-  claim after.passes_nobody_over(offer.person_id, offer.hours, today)
+  require before.is_still_in_turn(offer, today)
+  claim after.is_still_in_turn(offer, today)
 
   own_place = before.places.row(offer.person_id) else never
   prove every (other_id, place) in before.places.entries() {
-    if place.is_ahead_of(own_place) {
-      not after.could_take_any_of(other_id, place.wish, offer.hours, today)
-    }
+    if place.is_ahead_of(own_place) { not after.is_owed_first(other_id, place.wish, offer, today) }
   } by {
     prove other_id != offer.person_id
-    prove not before.could_take_any_of(other_id, place.wish, offer.hours, today)
+    prove not before.is_owed_first(other_id, place.wish, offer, today)
   }
 }
