@@ -1,12 +1,16 @@
-import server/scenarios { Checkpoint, PeerResponse, checkpoint, kill, set_peer, start, wait }
+import server/scenarios {
+  Checkpoint, PeerResponse, TestClient, checkpoint, kill, set_peer, start, wait,
+}
 import ./april_club { AprilClub, hours_of }
 import ./bands { change_band }
+import ./changes { resign }
 import ./main { play }
 import ./offer_mail { letters_to }
 import ./offers { newest_offer, outcomes }
-import ./own_hours { ask_for, remove_band }
+import ./own_hours { ask_for, hand_back, remove_band }
 import ./register { old_member }
 import ./rounds
+import ./waiting
 
 with scenarios
 
@@ -74,5 +78,113 @@ test "a withdrawal takes effect at once, and its letter outlasts an outage and a
     expect only_letter("bo", since).contains(
       "Your offer of Wed 17–21 was withdrawn. You keep your position on the waiting list."
     )
+  })
+}
+
+// ## Whatever is taken away
+// Things happen in any order. Whatever the secretary takes from someone's own page, they have to
+// get one letter about, which says how it was then, however late it goes.
+
+type Who = ann | bo | cy
+type WhichBand = Int where 0 <= it <= 3
+type Hour = Int where 6 <= it <= 8
+
+type Event =
+  | new_terms(WhichBand, from: Hour, until: Hour)
+  | remove(WhichBand)
+  | offer(WhichBand)
+  | withdraw(Who)
+  | accept(Who)
+  | give_back(Who, WhichBand)
+  | rejoin(Who)
+  | resign(Who)
+
+fn client(club: AprilClub, who: Who) -> TestClient { [club.ann, club.bo, club.cy][Int(who)] }
+
+// Each of their bands, by its id.
+fn own_bands(person: TestClient) -> Map<Text, Text> {
+  Map.of(person.send(Server.own_hours.mine())?.bands else [], it => (it.id, it.slot.label()))
+}
+
+// Returns each piece of news that someone is owed.
+fn play_event(club: AprilClub, event: Event) -> List<(Who, Text)> {
+  ids: List<Text> = [club.mon, club.tue, club.wed, club.thu]
+  present = club.secretary.send(Server.bands.list()).map(band => band.id)
+  before = Who.all.map(who => own_bands(client(club, who)))
+  match event {
+    :new_terms(band, from, until) => if present.has(ids[band]) {
+      _ = change_band(club.secretary, ids[band], from, until + 3, limit: 12)
+    }
+    :remove(band) => if present.has(ids[band]) {
+      _ = remove_band(club.secretary, ids[band]) catch refusal { expect refusal.kind is :invalid }
+    }
+    :offer(band) => for who in Who.all { _ = club.offer(who.name, [ids[band]]) }
+    :withdraw(who) => for offer in client(club, who).send(Server.offers.mine()) {
+      status = club.secretary.post_call(Server.rounds.withdraw(offer.terms.id)).status()
+      expect (status == 200) == (offer.outcome is :open)
+      if status == 200 { return [(who, withdrawal_of(offer.terms.hours))] }
+    }
+    :accept(who) => if outcomes(client(club, who)) is [:open, ..] {
+      client(club, who).send(Server.offers.accept(newest_offer(client(club, who))))
+    }
+    :give_back(who, band) => if before[Int(who)].has(ids[band]) {
+      _ = hand_back(client(club, who), ids[band])
+    }
+    :rejoin(who) => {
+      client(club, who).send(Server.waiting.leave())
+      client(club, who).send(Server.waiting.join())
+    }
+    :resign(who) => if hours_of(client(club, who)) is not none { resign(client(club, who)) }
+  }
+
+  if event is not :new_terms(_, _, _) | :remove(_) { return [] }
+  Who.all.flat_map(who => news_of(client(club, who), before[Int(who)]).map(news => (who, news)))
+}
+
+fn withdrawal_of(hours: Str) -> Text {
+  "Your offer of {hours} was withdrawn. You keep your position on the waiting list."
+}
+
+fn news_of(person: TestClient, before: Map<Text, Text>) -> List<Text> {
+  var news = List<Text>()
+  (after, left) = (own_bands(person), hours_of(person) else "")
+  for id, label in before {
+    if after.get(id) == label { continue }
+    what: Text = match after.get(id) {
+      some(new_label) => "has new times, and is now {new_label}"
+      none => "has gone, since it was removed"
+    }
+
+    news.push("Your band {label} {what}. That leaves you with {left}.")
+  }
+
+  news
+}
+
+test "whatever the secretary takes away, its person gets one letter, and nothing else is mailed" (
+  events: [Event; 16],
+  is_relay_down: Bool,
+) {
+  set_time_limit(5m)
+  play(() => {
+    club = AprilClub()
+    _ = old_member(club.secretary, "aino")
+    expect club.offer("bo", [club.mon, club.wed]) == "sent"
+    club.bo.send(Server.offers.accept(newest_offer(club.bo)))
+    expect club.offer("cy", [club.tue]) == "sent"
+    since = after_mail()
+    if is_relay_down { set_peer("smtp", :down) }
+    owed = events.flat_map(event => play_event(club, event))
+    set_peer("smtp", :ok)
+    wait(30m)
+
+    is_news = "This happened on"
+    letters = since.outgoing_calls("MAIL").filter(it => not it.body.contains("can offer you"))
+    expect letters.size == owed.size
+    for who in Who.all {
+      news = letters_to(who.name, since).filter(it => it.contains(is_news))
+      expect news.map(letter => Text(letter.lines()[2])).sorted()
+        == owed.filter(it => it.0 == who).map(it => it.1).sorted()
+    }
   })
 }
