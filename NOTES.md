@@ -72,6 +72,12 @@ None.
 - An invitation can't be deleted while its person is on the list or in the register.
 - A band can't be removed while it's in an open offer of limited hours, or is all that a limited member has.
 
+### When something is taken away
+- Each limited member is mailed once when a band of theirs gets new times, even shorter ones, or is removed. The letter has its old times, any new ones, and the hours that this leaves them.
+- Someone is mailed once when the secretary presses "Withdraw" on their offer. The letter says what it was, and that they keep their position. An offer that ends in any other way brings no letter.
+- Trouble with mail never stops these changes. Each letter is tried for three days from its first try, even if the relay refuses it. While a mail setting is missing or wrong, it waits for that first try.
+- A letter says how things stood just after its change, and when that was, since letters that were held up may arrive in any order.
+
 ### Another week
 - An offer of any kind that's open or has lapsed can be given another week, once, through the 21st day after it was made. That becomes its last day. It stays the same offer, and every 8 weeks' wait still runs from the day that it was made.
 - Its person is mailed the new last day, along with a new invitation if an offer would bring one. If the week can't be given, the secretary is told why, and nothing is changed or mailed.

@@ -7,6 +7,7 @@ import ../share/hours { Hours }
 import ../share/week { Slot, Weekday }
 import ./access
 import ./clock
+import ./notices
 import ./state { Band, State }
 
 pub data ListedBand { key id: Text, slot: Slot, limit: Limit }
@@ -117,6 +118,7 @@ export mutation update(
   }
 
   db.bands.put(id, changed)
+  if changed.slot != band.slot { notices.announce_band(db, edit tx, id, band.slot) }
   Terms(changed)
 }
 
@@ -129,6 +131,7 @@ export mutation remove(_: Staff, edit db: State, edit tx: Tx, seen: Seen<ListedB
   check_not_needed(db, id)
   db.bands.remove(id)
   db.forget_head_counts(id)
+  notices.announce_band(db, edit tx, id, band.slot)
 }
 
 // Whether it's in an offer of limited hours that hasn't been saved as closed.

@@ -1,3 +1,4 @@
+import tasks
 import server/scenarios {
   Checkpoint, PeerResponse, TestClient, checkpoint, kill, set_peer, start, wait,
 }
@@ -9,7 +10,7 @@ import ./offer_mail { letters_to }
 import ./offers { newest_offer, outcomes }
 import ./own_hours { ask_for, hand_back, remove_band }
 import ./register { old_member }
-import ./rounds
+import ./rounds { small_club }
 import ./waiting
 
 with scenarios
@@ -39,7 +40,7 @@ test "a limited member is mailed once when their band is moved or removed, and n
     _ = old_member(club.secretary, "aino")
     var since = after_mail()
     expect change_band(club.secretary, club.mon, 19, 22) == "saved"
-    expect only_letter("ann", since) == """
+    expect only_letter("ann", since).trim() == """
       Hei ann,
 
       Your band Mon 6–9 has new times, and is now Mon 19–22. That leaves you with Mon 19–22, Thu 12–16.
@@ -78,6 +79,75 @@ test "a withdrawal takes effect at once, and its letter outlasts an outage and a
     expect only_letter("bo", since).contains(
       "Your offer of Wed 17–21 was withdrawn. You keep your position on the waiting list."
     )
+  })
+}
+
+test "a withdrawn change's letter says what it was, even if its bands change before that goes" {
+  play(() => {
+    club = AprilClub()
+    expect ask_for(club.ann, [club.tue], given_up: [club.mon]) == "asked"
+    expect club.offer("ann", [club.tue]) == "sent"
+    since = after_mail()
+    set_peer("smtp", :down)
+    club.secretary.send(Server.rounds.withdraw(newest_offer(club.ann).value.id))
+    remove_band(club.secretary, club.tue)
+    set_peer("smtp", :ok)
+    expect only_letter("ann", since).contains(
+      "Your offer of a change of hours (gaining Tue 17–21, giving up Mon 6–9) was withdrawn."
+    )
+  })
+}
+
+test "a letter is tried for three days, whether the relay is down or refuses it" {
+  play(() => {
+    club = AprilClub()
+    _ = after_mail()
+    set_peer("smtp", each(PeerResponse.down, PeerResponse.status(451), PeerResponse.status(550)))
+    remove_band(club.secretary, club.thu)
+    wait(36h)
+    start([])
+    is_in_time = each(true, false)
+    wait(if is_in_time { 35h } else { 37h })
+    since = checkpoint()
+    set_peer("smtp", :ok)
+    wait(2h)
+    expect letters_to("ann", since).size == if is_in_time { 1 } else { 0 }
+  })
+}
+
+test "a missing mail setting stops none of these changes, and their letters go once it's back" {
+  play(() => {
+    club = AprilClub()
+    expect club.offer("bo", [club.wed]) == "sent"
+    since = after_mail()
+    (name, value) = each(
+      ("SITE_URL", "https://app.example"),
+      ("MAIL_FROM", "app@example.com"),
+      ("SMTP", scenarios.mail_relay_address("smtp")),
+    )
+    start(["{name}="])
+    withdraw_bos_offer(club)
+    expect change_band(club.secretary, club.mon, 7, 9) == "saved"
+    remove_band(club.secretary, club.thu)
+    wait(48h)
+    expect hours_of(club.ann) == "Mon 7–9" and since.outgoing_calls("MAIL").is_empty()
+    start(["{name}={value}"])
+    wait(30m)
+    expect letters_to("ann", since).size == 2 and letters_to("bo", since).size == 1
+  })
+}
+
+test "of several presses of Withdraw at once, just one sends a letter" {
+  set_time_limit(3m)
+  play(() => {
+    simulate(only: [], () => {
+      club = small_club()
+      expect club.offer([club.limited("bo", club.monday), club.full("ann")]) == "sent"
+      (withdrawal, since) = (Server.rounds.withdraw(newest_offer(club.bo).value.id), after_mail())
+      statuses = tasks.map_index(3, _ => club.secretary.post_call(withdrawal).status())
+      expect statuses.sorted() == [200, 400, 400]
+      expect only_letter("bo", since).contains("Your offer of Mon 6–9 was withdrawn.")
+    })
   })
 }
 

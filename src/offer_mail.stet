@@ -1,13 +1,10 @@
 // Tells people of their offers. After years on the list, nobody looks at the site every week.
-import error
-import smtp
 import server/jobs
-import server/mail
 import server/saved_state
 import ../share/dates
-import ./account
 import ./bands
 import ./clock
+import ./letters
 import ./mail_settings { Mailer }
 import ./state { database, Offer, State }
 
@@ -36,17 +33,8 @@ fn send(mailer: Mailer, site_url: Href, offer_id: Str) {
   offer = database.state().offers.get(offer_id) else return
   if not offer.is_open(clock.today(Clock.now())) { return }
   person = database.members().get(offer.person_id) else return
-  address = smtp.Address.parse_international(person.name)
-    else fail jobs.give_up(error.other("the address can't be mailed"))
-
-  message = smtp.Mail {
-    sender: smtp.Mailbox { name: "Room in the Sauna", address: mailer.sender },
-    to: [smtp.Mailbox { name: "", address }],
-    subject: "There's room for you in the sauna",
-    text: letter(database.state(), offer, site_url),
-  }
-
-  with mail.Transport = mailer.relay { jobs.require_sent(mail.try_send("", message)) }
+  text = letter(database.state(), offer, site_url)
+  jobs.require_sent(letters.try_send(mailer, person, "There's room for you in the sauna", text))
 }
 
 fn letter(db: State, offer: Offer, site_url: Href) -> Text {
@@ -63,8 +51,6 @@ fn letter(db: State, offer: Offer, site_url: Href) -> Text {
   extension = if offer.has_extra_week() { "You've been given another week to answer. " } else { "" }
 
   """
-    Hei {account.name_of(db, offer.person_id)},
-
     {extension}The club can offer you {what}{choice}
 
     Please accept or decline by the end of {dates.in_full(offer.answer_by)}, at {site_url}

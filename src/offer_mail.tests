@@ -143,7 +143,9 @@ test "mail that was held up goes out later, but not for an offer that has been w
     since = checkpoint()
     set_peer("smtp", :ok)
     wait(30m)
-    expect letters_to("ann", since).is_empty() and letters_to("bo", since).size == 1
+    [to_ann] = letters_to("ann", since) else panic("Ann should only hear of the withdrawal")
+    expect to_ann.contains("Your offer of a full membership was withdrawn.")
+    expect letters_to("bo", since).size == 1
   })
 }
 

@@ -10,6 +10,7 @@ import ./account
 import ./account_mail
 import ./bands
 import ./clock
+import ./notices
 import ./offer_mail
 import ./offers
 import ./people
@@ -102,6 +103,7 @@ export mutation withdraw(staff: Staff, edit db: State, edit tx: Tx, id: Text) {
   offer = access.any_offer(db, staff, id)
   offers.check_open(offer, clock.today(tx.now))
   db.offers.put(id, Offer { ..offer, status: :withdrawn })
+  notices.announce_withdrawal(db, edit tx, offer)
 }
 
 // Gives an offer another week. Its new last day depends only on when it was made.

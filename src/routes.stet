@@ -5,6 +5,7 @@ import ./account
 import ./account_mail
 import ./attendance
 import ./bands
+import ./notices
 import ./offer_mail
 import ./offers
 import ./own_hours
@@ -41,6 +42,7 @@ pub fn add(edit router: backend.Router) {
   backend.add_sign_out(edit router, database)
   router.background(() => account_mail.send_codes(database))
   router.background(() => account_mail.send_links(database))
+  router.background(() => notices.send_all())
   router.background(() => offer_mail.send_all())
 }
 
