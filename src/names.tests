@@ -88,7 +88,7 @@ test "nobody is entered at the address of someone else who has a password" {
   })
 }
 
-test "each form says whose address it is, and keeps what was typed" {
+test "each form says whose address it is, and lets the name be put right" {
   play(() => {
     secretary = signed_in("admin")
     expect enter(secretary, :invitation, "D", "d@example.com") == "accepted"
@@ -106,6 +106,9 @@ test "each form says whose address it is, and keeps what was typed" {
     tab.click("Add")
     expect tab.has_text(css("dialog"), belongs_to("e")) and not tab.is_visible("Added.")
     expect tab.value("Name") == "F"
+    tab.type("Name", "e")
+    tab.click("Add")
+    expect tab.is_visible("Added.")
 
     tab.visit("/people")
     tab.click("Invite someone")
@@ -113,6 +116,9 @@ test "each form says whose address it is, and keeps what was typed" {
     tab.type("Their email", "d@example.com")
     tab.click("Invite")
     expect tab.has_text(css("dialog"), belongs_to("D")) and tab.value("Their name") == "F"
+    tab.type("Their name", "D")
+    tab.click("Invite")
+    expect tab.count(css("dialog")) == 0
   })
 }
 
