@@ -6,15 +6,15 @@ import ../share/hours { Request, Wish }
 import ../share/round { Proposal }
 import ../share/week { Slot }
 import ./account { joined, signed_in }
-import ./april_club { AprilClub }
 import ./attendance { count_heads }
 import ./bands { add_band, add_older_band, at_hour }
+import ./club { april_club, small_club }
 import ./main { play }
 import ./offers { newest_offer }
 import ./own_hours { OwnBand, ask_for, hand_back }
 import ./people { invited }
 import ./register { old_member }
-import ./rounds { small_club }
+import ./rounds
 import ./visits
 import ./waiting { applicant }
 import ./waiting_list { date, row_for }
@@ -194,7 +194,7 @@ test "others on the list can't tell whether an offer was declined or withdrawn" 
   set_time_limit(5m)
   two_worlds.run(play, worlds => {
     club = small_club()
-    expect club.offer([club.limited("ann", club.monday)]) == "sent"
+    expect club.offer("ann", [club.mon]) == "sent"
     (offer, ann_id) = (newest_offer(club.ann), copy row_for(club.secretary, "ann").id)
     _ = worlds.secretly_either(
       owner: club.ann,
@@ -204,16 +204,15 @@ test "others on the list can't tell whether an offer was declined or withdrawn" 
     )
 
     expect club.bo.post_call(Server.offers.accept(offer)).status() == 404
-    expect club.bo.post_call(Server.visits.log(date("2027-03-01"), club.monday, true)).status()
-      == 400
-    try_awkward_writes(club.bo, club.monday, ann_id)
+    expect club.bo.post_call(Server.visits.log(date("2027-03-01"), club.mon, true)).status() == 400
+    try_awkward_writes(club.bo, club.mon, ann_id)
   })
 }
 
 test "only its member and the secretary can tell what a request is, or that there is one" {
   set_time_limit(10m)
   two_worlds.run(play, worlds => {
-    club = AprilClub()
+    club = april_club()
     expect club.offer("bo", [club.mon, club.wed]) == "sent"
     club.bo.send(Server.offers.accept(newest_offer(club.bo)))
     request = Request { wanted: [club.tue], given_up: [club.mon] }

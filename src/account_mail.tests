@@ -1,10 +1,11 @@
 import server/scenarios { anonymous, start }
 import ./account
+import ./club { small_club }
 import ./main { play }
 import ./people
 import ./register
 import ./reset
-import ./rounds { small_club }
+import ./rounds
 import ./waiting_list { date }
 
 with scenarios
@@ -26,6 +27,6 @@ test "whatever promises someone a mail is refused while a mail setting is wrong"
     ]
 
     for reply in replies { expect reply.contains("This site can't send email yet.") }
-    expect club.room() == (2, 1) and secretary.send(Server.people.list()).size == 4
+    expect club.room() == [2, 1] and secretary.send(Server.people.list()).size == 4
   })
 }

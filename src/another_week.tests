@@ -4,9 +4,9 @@ import tasks
 import test_tabs { css }
 import server/scenarios { TestClient, becomes_true, checkpoint, move_clock, wait }
 import ../share/hours { Wish }
-import ./april_club { AprilClub, hours_of }
 import ./bands { add_band, change_band }
-import ./changes { resign, tuesday_for_monday }
+import ./changes { resign }
+import ./club { Club, april_club, hours_of, tuesday_for_monday }
 import ./main { play }
 import ./offer_mail { letters_to }
 import ./offers { newest_offer, outcomes }
@@ -37,8 +37,8 @@ pub fn give_week(secretary: TestClient, offer_id: Text) -> Text {
 fn newest_id(person: TestClient) -> Text { newest_offer(person).value.id }
 
 // Bo is offered Wednesday on 5 April. This returns the offer's id too.
-fn wednesday_for_bo() -> (AprilClub, Text) {
-  club = AprilClub()
+fn wednesday_for_bo() -> (Club, Text) {
+  club = april_club()
   expect club.offer("bo", [club.wed]) == "sent"
   id = newest_id(club.bo)
   (club, id)
@@ -155,7 +155,7 @@ fn not_reopened(reason: Str) -> Text {
 
 test "a lapsed offer is opened again, takes back its place, and can be accepted in part" {
   play(() => {
-    var club = AprilClub()
+    var club = april_club()
     expect club.offer("bo", [club.wed, club.thu]) == "sent"
     club.go_to("2027-04-21")
     expect outcomes(club.bo) == [:lapsed] and club.room() == [6, 1, 3, 8]
@@ -210,7 +210,7 @@ table Sequel        | refusal: Str {
   accepted_monday   | "They've become a member since it was made."
 }
 
-fn bring_about(club: AprilClub, sequel: Sequel) {
+fn bring_about(club: Club, sequel: Sequel) {
   match sequel {
     :other_hours_given => { expect club.offer("cy", [club.wed]) == "sent" }
     :wish_changed => {
@@ -250,7 +250,7 @@ fn bring_about(club: AprilClub, sequel: Sequel) {
 test "a lapsed offer isn't opened again if the club has moved on, even if the clock is set back" {
   set_time_limit(3m)
   play(() => {
-    var club = AprilClub()
+    var club = april_club()
     expect club.offer("bo", [club.tue, club.wed]) == "sent"
     (id, sequel) = (newest_id(club.bo), Sequel.all[each(0..Sequel.all.size)])
     club.go_to("2027-04-20")
@@ -280,7 +280,7 @@ table Aftermath | refusal: Str {
 
 test "someone who declined other hours in the same round doesn't stop a lapsed offer's week" {
   play(() => {
-    var club = AprilClub()
+    var club = april_club()
     aftermath = Aftermath.all[each(0..Aftermath.all.size)]
     expect club.send([club.limited("bo", [club.mon]), club.limited("cy", [club.wed])]) == "sent"
     if aftermath is :bo_withdrawn {
@@ -308,7 +308,7 @@ test "someone who declined other hours in the same round doesn't stop a lapsed o
 
 test "of two offers that lapsed together, the first to be given its week takes the last place" {
   play(() => {
-    var club = AprilClub()
+    var club = april_club()
     expect club.send(["bo", "cy"].map(name => club.limited(name, [club.wed]))) == "sent"
     club.go_to("2027-04-20")
     expect change_band(club.secretary, club.wed, 17, 21, limit: 8) == "saved"
@@ -320,7 +320,7 @@ test "of two offers that lapsed together, the first to be given its week takes t
 
 test "a lapsed full membership needs room in every band, as they now are" {
   play(() => {
-    var club = AprilClub()
+    var club = april_club()
     expect club.send([club.full("ann")]) == "sent"
     id = newest_id(club.ann)
     club.go_to("2027-04-20")
@@ -376,7 +376,7 @@ test "if a lapsed offer's place is given away as it's twice given a week, just o
   set_time_limit(3m)
   play(() => {
     simulate(only: [], () => {
-      var club = AprilClub()
+      var club = april_club()
       expect club.offer("bo", [club.tue]) == "sent"
       club.go_to("2027-04-20")
       extending = Server.rounds.extend(newest_id(club.bo))

@@ -1,17 +1,13 @@
 import test_tabs { BrowserTab, css }
 import server/scenarios { TestClient, wait }
 import ../share/crowd { Crowd }
-import ../share/hours { Hours }
-import ../share/round { Proposal }
 import ./account { joined, signed_in }
-import ./april_club { AprilClub }
 import ./bands { add_band, add_older_band, change_band }
+import ./club { april_club, club_without_bands }
 import ./main { play }
 import ./register { old_member }
-import ./waiting { applicant }
 import ./waiting_list { date, row_for }
 import ./visits
-import ./rounds
 
 with scenarios, test_tabs
 
@@ -124,13 +120,6 @@ pub fn log_visits(secretary: TestClient, band_id: Str, day: Str, count: Size) ->
   members
 }
 
-// Returns "sent", or why the offer was refused.
-pub fn offer_ann(secretary: TestClient, take hours: Hours) -> Text {
-  round: List<Proposal> = [Proposal { person_id: row_for(secretary, "ann").id, hours }]
-  secretary.send(Server.rounds.send(round)) catch refusal { return refusal.message }
-  "sent"
-}
-
 // Adds Sun 17–21 with the same head count for three weeks, and waits until Monday 8 March.
 fn counted_evening(secretary: TestClient, limit: Int, heads: HeadCount) -> Text {
   evening = add_band(secretary, :sunday, 17, 21, limit)
@@ -144,19 +133,18 @@ fn counted_evening(secretary: TestClient, limit: Int, heads: HeadCount) -> Text 
 
 test "a packed evening gets no room from a sitting that people haven't logged yet" {
   play(() => {
-    (secretary, _) = (signed_in("admin"), applicant("ann"))
-    morning = add_band(secretary, :sunday, 6, 9)
-    evening = counted_evening(secretary, limit: 20, heads: 20)
-    aino = old_member(secretary, "aino")
+    club = club_without_bands()
+    morning = add_band(club.secretary, :sunday, 6, 9)
+    evening = counted_evening(club.secretary, limit: 20, heads: 20)
+    aino = old_member(club.secretary, "aino")
     for band_id in [copy morning, copy evening] {
       aino.send(Server.visits.log(date("2027-03-07"), band_id, true))
-      expect average_and_room(secretary, evening) == (some(20.0), 0)
-      expect offer_ann(secretary, :limited([evening]))
-        == "Sun 17–21 has room for 0, and this round would add 1."
+      expect average_and_room(club.secretary, evening) == (some(20.0), 0)
+      expect club.offer("ann", [evening]) == "Sun 17–21 has room for 0, and this round would add 1."
     }
 
-    count_heads(secretary, evening, "2027-03-07", 12)
-    expect average_and_room(secretary, evening) == (some(18.0), 2)
+    count_heads(club.secretary, evening, "2027-03-07", 12)
+    expect average_and_room(club.secretary, evening) == (some(18.0), 2)
   })
 }
 
@@ -190,14 +178,14 @@ test "the latest sitting enters the average once its visits are above it" {
 
 test "the latest sitting makes no average by itself, until it has a head count" {
   play(() => {
-    (secretary, _) = (signed_in("admin"), applicant("ann"))
-    morning = add_band(secretary, :sunday, 6, 9)
+    club = club_without_bands()
+    morning = add_band(club.secretary, :sunday, 6, 9)
     wait(24h * 7)
-    _ = log_visits(secretary, morning, "2027-03-07", 3)
-    expect average_and_room(secretary, morning) == (none, 0)
-    expect offer_ann(secretary, :limited([morning])) == "Sun 6–9 has no attendance figures yet."
-    count_heads(secretary, morning, "2027-03-07", 2)
-    expect average_and_room(secretary, morning) == (some(3.0), 7)
+    _ = log_visits(club.secretary, morning, "2027-03-07", 3)
+    expect average_and_room(club.secretary, morning) == (none, 0)
+    expect club.offer("ann", [morning]) == "Sun 6–9 has no attendance figures yet."
+    count_heads(club.secretary, morning, "2027-03-07", 2)
+    expect average_and_room(club.secretary, morning) == (some(3.0), 7)
   })
 }
 
@@ -205,9 +193,9 @@ test "the latest sitting makes no average by itself, until it has a head count" 
 
 test "an evening that nobody counts or logs has no average, whatever is logged that morning" {
   play(() => {
-    var club = AprilClub()
+    var club = april_club()
     morning = add_band(club.secretary, :tuesday, 6, 9)
-    club.uncounted = [club.tue, morning]
+    club.usual_heads.retain((id, _) => id != club.tue)
     _ = old_member(club.secretary, "aino")
     for day in ["06", "13", "20", "27"] {
       club.go_to("2027-04-{day}")
@@ -229,7 +217,7 @@ test "an evening that nobody counts or logs has no average, whatever is logged t
 
 test "visits from up to the day that a band was added give it no average without a head count" {
   play(() => {
-    var club = AprilClub()
+    var club = april_club()
     club.go_to("2027-04-09")
     friday = add_band(club.secretary, :friday, 17, 21)
     wait(7h)  // It's just after 19:00.

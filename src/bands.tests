@@ -2,13 +2,12 @@ import tasks
 import test_tabs { BrowserTab, css }
 import server/scenarios { TestClient, anonymous, kill, move_clock, start, wait }
 import ./account { joined, signed_in }
-import ./april_club { AprilClub }
-import ./attendance { average_and_room, count_heads, log_visits, offer_ann }
+import ./attendance { average_and_room, count_heads, log_visits }
+import ./club { april_club, club_without_bands, small_club }
 import ./main { play }
 import ./offers { newest_offer }
 import ./register { old_member }
-import ./rounds { small_club }
-import ./waiting { applicant }
+import ./rounds
 import ./visits
 
 with scenarios, test_tabs
@@ -145,18 +144,18 @@ fn turnouts(reader: TestClient, id: Str) -> List<Int> {
 
 test "a band that's shortened keeps its figures, and one that's moved loses them" {
   play(() => {
-    (secretary, _) = (signed_in("admin"), applicant("ann"))
-    monday = add_band(secretary, :monday, 6, 9)
-    for day in ["2027-02-15", "2027-02-22"] { count_heads(secretary, monday, day, 2) }
-    expect change_band(secretary, monday, 7, 9) == "saved"
-    expect average_and_room(secretary, monday) == (some(2.0), 8)
+    club = club_without_bands()
+    monday = add_band(club.secretary, :monday, 6, 9)
+    for day in ["2027-02-15", "2027-02-22"] { count_heads(club.secretary, monday, day, 2) }
+    expect change_band(club.secretary, monday, 7, 9) == "saved"
+    expect average_and_room(club.secretary, monday) == (some(2.0), 8)
 
-    expect change_band(secretary, monday, 17, 21) == "saved"
-    expect average_and_room(secretary, monday) == (none, 0)
-    expect offer_ann(secretary, :limited([monday])) == "Mon 17–21 has no attendance figures yet."
-    expect offer_ann(secretary, :full) == "Mon 17–21 has no attendance figures yet."
-    count_heads(secretary, monday, "2027-02-22", 9)
-    expect average_and_room(secretary, monday) == (some(9.0), 1)
+    expect change_band(club.secretary, monday, 17, 21) == "saved"
+    expect average_and_room(club.secretary, monday) == (none, 0)
+    expect club.offer("ann", [monday]) == "Mon 17–21 has no attendance figures yet."
+    expect club.send([club.full("ann")]) == "Mon 17–21 has no attendance figures yet."
+    count_heads(club.secretary, monday, "2027-02-22", 9)
+    expect average_and_room(club.secretary, monday) == (some(9.0), 1)
   })
 }
 
@@ -210,7 +209,7 @@ test "a visit that was logged before a band gained hours doesn't count if the cl
 
 test "a limited member is new in a band for 28 days after it gains hours, and a full one isn't" {
   play(() => {
-    var club = AprilClub()
+    var club = april_club()
     _ = old_member(club.secretary, "aino")
     expect change_band(club.secretary, club.thu, 13, 16) == "saved"
     expect change_band(club.secretary, club.mon, 6, 10) == "saved"
@@ -228,16 +227,16 @@ fn warnings(tab: BrowserTab) -> List<Text> { tab.texts(css("dialog .warning")) }
 test "a band's times wait for the answer to an offer of it, and its members then keep it" {
   play(() => {
     club = small_club()
-    expect club.offer([club.limited("ann", club.monday)]) == "sent"
-    expect change_band(club.secretary, club.monday, 7, 9, limit: 12)
+    expect club.offer("ann", [club.mon]) == "sent"
+    expect change_band(club.secretary, club.mon, 7, 9, limit: 12)
       == "That band is in an open offer, so its times can't be changed. Wait for the answer, or withdraw the offer."
     expect labels(club.secretary)[0] == "Mon 6–9"
       and club.secretary.send(Server.bands.list())[0].limit == 10
-    expect change_band(club.secretary, club.monday, 6, 9, limit: 12) == "saved"
-    expect club.room() == (3, 1)
+    expect change_band(club.secretary, club.mon, 6, 9, limit: 12) == "saved"
+    expect club.room() == [3, 1]
 
     club.ann.send(Server.offers.accept(newest_offer(club.ann)))
-    tab = club.secretary.open_tab("/week/{club.monday}")
+    tab = club.secretary.open_tab("/week/{club.mon}")
     tab.click("Change")
     tab.type("From", "17:00")
     tab.type("Until", "21:00")
@@ -253,8 +252,8 @@ test "a band's times wait for the answer to an offer of it, and its members then
 test "an offer of a full membership, or of another band, doesn't hold a band's times" {
   play(() => {
     club = small_club()
-    expect club.offer([club.full("ann"), club.limited("bo", club.monday)]) == "sent"
-    expect change_band(club.secretary, club.tuesday, 6, 9) == "saved"
+    expect club.send([club.full("ann"), club.limited("bo", [club.mon])]) == "sent"
+    expect change_band(club.secretary, club.tue, 6, 9) == "saved"
     club.ann.send(Server.offers.accept(newest_offer(club.ann)))
   })
 }
@@ -263,12 +262,12 @@ test "the form warns of new times alone, and counts just the band's own limited 
   play(() => {
     club = small_club()
     _ = old_member(club.secretary, "aino")
-    expect club.offer(["ann", "bo"].map(name => club.limited(name, club.monday))) == "sent"
+    expect club.send(["ann", "bo"].map(name => club.limited(name, [club.mon]))) == "sent"
     for person in [copy club.ann, copy club.bo] {
       person.send(Server.offers.accept(newest_offer(person)))
     }
 
-    tab = club.secretary.open_tab("/week/{club.monday}")
+    tab = club.secretary.open_tab("/week/{club.mon}")
     tab.click("Change")
     tab.type("Crowd limit", "12")
     expect warnings(tab).is_empty()
@@ -278,7 +277,7 @@ test "the form warns of new times alone, and counts just the band's own limited 
     ]
     tab.click("Cancel")
 
-    tab.visit("/week/{club.tuesday}")
+    tab.visit("/week/{club.tue}")
     tab.click("Change")
     tab.type("Until", each("20:01", "00:00"))
     expect warnings(tab)
@@ -289,7 +288,7 @@ test "the form warns of new times alone, and counts just the band's own limited 
 test "new times can't be saved until the form knows who has the band" {
   play(() => {
     club = small_club()
-    tab = club.secretary.open_tab("/week/{club.monday}")
+    tab = club.secretary.open_tab("/week/{club.mon}")
     tab.set_network(:late_request(5s), only: "limited_members")
     tab.click("Change")
     tab.type("From", "05:00")
@@ -303,10 +302,10 @@ test "if a band is moved just as it's offered, only one of the two is saved" {
   play(() => {
     simulate(only: [], () => {
       club = small_club()
-      round = Server.rounds.send([club.limited("ann", club.monday)])
+      round = Server.rounds.send([club.limited("ann", [club.mon])])
       morning = Terms { from: at_hour(6), until: at_hour(9), limit: 10 }
       evening = Terms { ..morning, from: at_hour(17), until: at_hour(21) }
-      moving = Server.bands.update(club.monday, Edit.of(morning, evening))
+      moving = Server.bands.update(club.mon, Edit.of(morning, evening))
       statuses = tasks.map_index(2, i => match i {
         0 => club.secretary.post_call(round).status()
         else => club.secretary.post_call(moving).status()

@@ -4,8 +4,8 @@ import tasks
 import test_tabs { BrowserTab, css }
 import server/scenarios { TestClient, move_clock }
 import ../share/hours { Request, Wish }
-import ./april_club { AprilClub, hours_of }
 import ./bands { change_band }
+import ./club { april_club, hours_of, tuesday_for_monday }
 import ./main { play }
 import ./offers { newest_offer, outcomes }
 import ./own_hours { ask_for, hand_back, remove_band, request_of }
@@ -20,21 +20,13 @@ with scenarios, test_tabs
 const ann_cannot = "ann can't be offered those hours now."
 const ann_is_first = "ann has waited longer, and has to be offered a place first."
 
-// Ann has asked for Tuesday, giving up Monday, and has been offered that.
-pub fn tuesday_for_monday() -> AprilClub {
-  club = AprilClub()
-  expect ask_for(club.ann, [club.tue], given_up: [club.mon]) == "asked"
-  expect club.offer("ann", [club.tue]) == "sent"
-  club
-}
-
 pub fn resign(person: TestClient) {
   person.send(Server.register.resign(Seen.of(person.send(Server.register.mine()) else never)))
 }
 
 test "a member is offered only what they ask for, and takes their turn for it" {
   play(() => {
-    club = AprilClub()
+    club = april_club()
     expect club.offer("ann", [club.tue]) == ann_cannot
     expect ask_for(club.ann, [club.tue], given_up: [club.mon]) == "asked"
     expect club.room() == [6, 1, 3, 8]
@@ -94,7 +86,7 @@ test "a declined change leaves the hours and the request, and lets the next pers
 
 test "a band that was left out of limited hours waits its 8 weeks in a change too" {
   play(() => {
-    var club = AprilClub()
+    var club = april_club()
     expect club.offer("bo", [club.tue, club.wed]) == "sent"
     club.bo.send(Server.offers.accept(newest_offer(club.bo), band_ids: some([club.wed])))
     expect ask_for(club.bo, [club.mon, club.tue]) == "asked"
@@ -112,7 +104,7 @@ test "a band that was left out of limited hours waits its 8 weeks in a change to
 
 test "a member is new in each band for 28 days after getting it" {
   play(() => {
-    var club = AprilClub()
+    var club = april_club()
     expect club.offer("bo", [club.wed]) == "sent"
     club.bo.send(Server.offers.accept(newest_offer(club.bo)))
     expect ask_for(club.bo, [club.mon]) == "asked"
@@ -153,7 +145,7 @@ test "an open change keeps its terms and its band's times, until its member resi
 
 test "the hours that suited an applicant don't limit their request" {
   play(() => {
-    club = AprilClub()
+    club = april_club()
     _ = club.ann.send(Server.waiting.set_wish(Edit.of(Wish {}, Wish { meanwhile: :nothing })))
     expect ask_for(club.ann, [club.tue]) == "asked" and club.offer("ann", [club.tue]) == "sent"
     expect newest_offer(club.ann).value.hours == "Gaining Tue 17–21, giving up nothing"
@@ -202,7 +194,7 @@ test "a change takes away just what it named, whatever has happened since it was
 
 test "a change frees the place of a new member only once it's accepted" {
   play(() => {
-    club = AprilClub()
+    club = april_club()
     expect club.offer("bo", [club.tue]) == "sent"
     club.bo.send(Server.offers.accept(newest_offer(club.bo)))
     expect ask_for(club.bo, [club.wed], given_up: [club.tue]) == "asked"
@@ -216,7 +208,7 @@ test "a change frees the place of a new member only once it's accepted" {
 
 test "a member who gets back a band that they gave back is new in it again" {
   play(() => {
-    club = AprilClub()
+    club = april_club()
     expect hand_back(club.ann, club.mon) == "given back"
     expect ask_for(club.ann, [club.mon]) == "asked" and club.offer("ann", [club.mon]) == "sent"
     club.ann.send(Server.offers.accept(newest_offer(club.ann)))
@@ -228,7 +220,7 @@ type Ending = resigned | membership_ended | left_list | taken_off_list | became_
 
 test "however the membership or the wait ends, the request and the open change end too" {
   play(() => {
-    club = AprilClub()
+    club = april_club()
     expect ask_for(club.ann, [club.wed]) == "asked" and club.offer("ann", [club.wed]) == "sent"
     change = newest_offer(club.ann)
     expect club.send([club.full("ann")]) == "sent"
@@ -291,7 +283,7 @@ test "a change isn't accepted, nor a band given back, by a member who resigns at
 
 test "a member accepts part of a change, and both lists say what was gained, given up and taken" {
   play(() => {
-    club = AprilClub()
+    club = april_club()
     expect ask_for(club.ann, [club.tue, club.wed], given_up: [club.mon]) == "asked"
     expect club.offer("ann", [club.tue, club.wed]) == "sent"
     (tab, terms) = (club.ann.open_tab("/"), "Gaining Tue 17–21, Wed 17–21, giving up Mon 6–9")
@@ -312,7 +304,7 @@ test "a member accepts part of a change, and both lists say what was gained, giv
 
 test "the round shows a member's request, and suggests their change if no full member fits" {
   play(() => {
-    club = AprilClub()
+    club = april_club()
     expect ask_for(club.ann, [club.tue], given_up: [club.mon]) == "asked"
     tab = club.secretary.open_tab("/offers/new")
     expect tab.texts(css(".asking small"))
@@ -335,7 +327,7 @@ test "the round shows a member's request, and suggests their change if no full m
 
 test "a change gives up what the request does as the round arrives, and needs it to stand" {
   play(() => {
-    club = AprilClub()
+    club = april_club()
     expect ask_for(club.ann, [club.tue], given_up: [club.mon]) == "asked"
     (round, is_still_wanted) = ([club.limited("ann", [club.tue])], each(true, false))
     wanted = if is_still_wanted { copy club.tue } else { copy club.wed }
@@ -358,7 +350,7 @@ fn check_unbroken(tab: BrowserTab, part: Str, bands: List<Text>) {
 test "on a phone, no band of a request or an offer is split between lines" {
   set_time_limit(3m)
   play(() => {
-    club = AprilClub()
+    club = april_club()
     (wanted, own): (List<Text>, List<Text>) = (["Tue 17–21", "Wed 17–21"], ["Mon 6–9", "Thu 12–16"])
     expect ask_for(club.ann, [club.tue, club.wed], given_up: [club.mon, club.thu]) == "asked"
     desk = club.secretary.open_tab("/offers/new")

@@ -5,9 +5,10 @@ import server/scenarios { TestClient, wait }
 import ../share/hours { Hours, Request }
 import ../share/round { Proposal }
 import ./account { joined, signed_in }
+import ./club { Club, small_club }
 import ./offers { newest_offer }
 import ./own_hours { ask_for, hand_back, request_of }
-import ./rounds { Club, small_club }
+import ./rounds
 import ./waiting { position_of }
 import ./waiting_list { row_for }
 import ./attendance
@@ -105,11 +106,11 @@ data Ledger {
 }
 
 // What Monday and Tuesday have left of the two places and the one that they began with.
-fn Ledger.room(self) -> (Int, Int) {
-  (
+fn Ledger.room(self) -> List<Int> {
+  [
     2 - @holds.count(it => it.package is not :tuesday),
     1 - @holds.count(it => it.package is not :monday),
-  )
+  ]
 }
 
 // Whether they could be offered a full membership, or else the one band.
@@ -151,7 +152,7 @@ fn Ledger.is_fair(self, round: [(Who, Package)], had_turn: [Who] = []) -> Bool {
     }
   }
 
-  (monday, tuesday) = @room()
+  [monday, tuesday] = @room() else never
   round.count(it => it.1 is not :tuesday) <= monday
     and round.count(it => it.1 is not :monday) <= tuesday
 }
@@ -239,7 +240,7 @@ fn check_hours(club: Club, ledger: Ledger, who: Who) {
 fn ids_of(club: Club, bands: [Package]) -> List<Text> {
   parts(:both)
     .filter(part => bands.has(part))
-    .map(part => if part is :monday { copy club.monday } else { copy club.tuesday })
+    .map(part => if part is :monday { copy club.mon } else { copy club.tue })
 }
 
 fn others(bands: [Package]) -> List<Package> { parts(:both).filter(part => not bands.has(part)) }
@@ -298,9 +299,9 @@ fn send_round(club: Club, edit ledger: Ledger, round: [(Who, Package)]) {
 
 fn hours_in(club: Club, package: Package) -> Hours {
   match package {
-    :monday => :limited([club.monday])
-    :tuesday => :limited([club.tuesday])
-    :both => :limited([club.monday, club.tuesday])
+    :monday => :limited([club.mon])
+    :tuesday => :limited([club.tue])
+    :both => :limited([club.mon, club.tue])
     :full => :full
   }
 }
@@ -418,7 +419,7 @@ fn pass_ten_days(edit club: Club, edit ledger: Ledger) {
   club.secretary = signed_in("admin")
   (club.ann, club.bo, club.cy) = (signed_in("ann"), signed_in("bo"), signed_in("cy"))
   for row in club.secretary.send(Server.attendance.count_sheet()) {
-    heads = if row.id == club.monday { 8 } else { 9 }
+    heads = if row.id == club.mon { 8 } else { 9 }
     latest = row.sittings.last() else never
     _ = club.secretary.send(
       Server.attendance.set_head_count(row.id, latest.date, Edit.of(none, heads))

@@ -3,7 +3,7 @@ import calls { Seen }
 import test_tabs { css }
 import server/scenarios { TestClient, anonymous, checkpoint, wait }
 import ./account { joined, mailed_code, signed_in }
-import ./april_club { AprilClub }
+import ./club { april_club }
 import ./main { play }
 import ./waiting { position_of }
 import ./waiting_list { Entry, date, row_for }
@@ -57,7 +57,7 @@ fn belongs_to(name: Str) -> Text {
 
 test "a misspelled name is put right by entering it again, and no invitation then changes it" {
   play(() => {
-    club = AprilClub()
+    club = april_club()
     since = checkpoint()
     expect enter(club.secretary, :paper_list, "Dd", "d@example.com") == "accepted"
     take_off(club.secretary, "Dd")
@@ -74,7 +74,7 @@ test "a misspelled name is put right by entering it again, and no invitation the
 
 test "nobody is entered at the address of someone else who has a password" {
   play(() => {
-    (club, e) = (AprilClub(), joined("e"))
+    (club, e) = (april_club(), joined("e"))
     for form in [Form.paper_list, Form.present_member] {
       for name in ["F", "E", "e "] {
         expect enter(club.secretary, form, name, "e@example.com") == belongs_to("e")

@@ -2,15 +2,15 @@ import tasks
 import server/scenarios {
   Checkpoint, PeerResponse, TestClient, checkpoint, kill, set_peer, start, wait,
 }
-import ./april_club { AprilClub, hours_of }
 import ./bands { change_band }
 import ./changes { resign }
+import ./club { Club, april_club, hours_of, small_club }
 import ./main { play }
 import ./offer_mail { letters_to }
 import ./offers { newest_offer, outcomes }
 import ./own_hours { ask_for, hand_back, remove_band }
 import ./register { old_member }
-import ./rounds { small_club }
+import ./rounds
 import ./waiting
 
 with scenarios
@@ -29,14 +29,14 @@ fn only_letter(name: Str, since: Checkpoint) -> Text {
   letters[0]
 }
 
-fn withdraw_bos_offer(club: AprilClub) {
+fn withdraw_bos_offer(club: Club) {
   club.secretary.send(Server.rounds.withdraw(newest_offer(club.bo).value.id))
   expect outcomes(club.bo) == [:withdrawn]
 }
 
 test "a limited member is mailed once when their band is moved or removed, and nobody else is" {
   play(() => {
-    club = AprilClub()
+    club = april_club()
     _ = old_member(club.secretary, "aino")
     var since = after_mail()
     expect change_band(club.secretary, club.mon, 19, 22) == "saved"
@@ -64,7 +64,7 @@ test "a limited member is mailed once when their band is moved or removed, and n
 
 test "a withdrawal takes effect at once, and its letter outlasts an outage and a restart" {
   play(() => {
-    club = AprilClub()
+    club = april_club()
     var since = after_mail()
     expect club.offer("bo", [club.wed]) == "sent"
     expect only_letter("bo", since).contains("limited hours: Wed 17–21.")
@@ -84,7 +84,7 @@ test "a withdrawal takes effect at once, and its letter outlasts an outage and a
 
 test "a withdrawn change's letter says what it was, even if its bands change before that goes" {
   play(() => {
-    club = AprilClub()
+    club = april_club()
     expect ask_for(club.ann, [club.tue], given_up: [club.mon]) == "asked"
     expect club.offer("ann", [club.tue]) == "sent"
     since = after_mail()
@@ -100,7 +100,7 @@ test "a withdrawn change's letter says what it was, even if its bands change bef
 
 test "a letter is tried for three days, whether the relay is down or refuses it" {
   play(() => {
-    club = AprilClub()
+    club = april_club()
     _ = after_mail()
     set_peer("smtp", each(PeerResponse.down, PeerResponse.status(451), PeerResponse.status(550)))
     remove_band(club.secretary, club.thu)
@@ -117,7 +117,7 @@ test "a letter is tried for three days, whether the relay is down or refuses it"
 
 test "a missing mail setting stops none of these changes, and their letters go once it's back" {
   play(() => {
-    club = AprilClub()
+    club = april_club()
     expect club.offer("bo", [club.wed]) == "sent"
     since = after_mail()
     (name, value) = each(
@@ -142,7 +142,7 @@ test "of several presses of Withdraw at once, just one sends a letter" {
   play(() => {
     simulate(only: [], () => {
       club = small_club()
-      expect club.offer([club.limited("bo", club.monday), club.full("ann")]) == "sent"
+      expect club.send([club.limited("bo", [club.mon]), club.full("ann")]) == "sent"
       (withdrawal, since) = (Server.rounds.withdraw(newest_offer(club.bo).value.id), after_mail())
       statuses = tasks.map_index(3, _ => club.secretary.post_call(withdrawal).status())
       expect statuses.sorted() == [200, 400, 400]
@@ -169,7 +169,7 @@ type Event =
   | rejoin(Who)
   | resign(Who)
 
-fn client(club: AprilClub, who: Who) -> TestClient { [club.ann, club.bo, club.cy][Int(who)] }
+fn client(club: Club, who: Who) -> TestClient { [club.ann, club.bo, club.cy][Int(who)] }
 
 // Each of their bands, by its id.
 fn own_bands(person: TestClient) -> Map<Text, Text> {
@@ -177,7 +177,7 @@ fn own_bands(person: TestClient) -> Map<Text, Text> {
 }
 
 // Returns each piece of news that someone is owed.
-fn play_event(club: AprilClub, event: Event) -> List<(Who, Text)> {
+fn play_event(club: Club, event: Event) -> List<(Who, Text)> {
   ids: List<Text> = [club.mon, club.tue, club.wed, club.thu]
   present = club.secretary.send(Server.bands.list()).map(band => band.id)
   before = Who.all.map(who => own_bands(client(club, who)))
@@ -237,7 +237,7 @@ test "whatever the secretary takes away, its person gets one letter, and nothing
 ) {
   set_time_limit(5m)
   play(() => {
-    club = AprilClub()
+    club = april_club()
     _ = old_member(club.secretary, "aino")
     expect club.offer("bo", [club.mon, club.wed]) == "sent"
     club.bo.send(Server.offers.accept(newest_offer(club.bo)))

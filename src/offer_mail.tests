@@ -5,14 +5,14 @@ import server/scenarios {
 import ../share/round { Proposal }
 import ../share/week { Weekday }
 import ./account { signed_in }
-import ./april_club { AprilClub }
 import ./attendance { count_heads }
 import ./bands { add_band }
+import ./club { Club, april_club, small_club }
 import ./main { play }
 import ./offers { newest_offer }
 import ./own_hours { ask_for }
 import ./reset
-import ./rounds { Club, small_club }
+import ./rounds
 import ./waiting_list { date, row_for }
 
 with scenarios
@@ -25,7 +25,7 @@ test "each person in a round is mailed their own offer" {
   play(() => {
     club = small_club()
     since = checkpoint()
-    expect club.offer([club.full("ann"), club.limited("bo", club.monday)]) == "sent"
+    expect club.send([club.full("ann"), club.limited("bo", [club.mon])]) == "sent"
     wait(1m)
     [to_ann] = letters_to("ann", since) else panic("Ann should get one letter")
     [to_bo] = letters_to("bo", since) else panic("Bo should get one letter")
@@ -38,7 +38,7 @@ test "each person in a round is mailed their own offer" {
 
 test "a change's letter says what's gained and what's given up" {
   play(() => {
-    club = AprilClub()
+    club = april_club()
     expect ask_for(club.ann, [club.tue, club.wed], given_up: [club.mon]) == "asked"
     wait(1m)
     since = checkpoint()
@@ -54,7 +54,7 @@ test "a round that's refused mails nobody" {
   play(() => {
     club = small_club()
     since = checkpoint()
-    expect club.offer([club.full("ann"), club.full("bo")]) != "sent"
+    expect club.send([club.full("ann"), club.full("bo")]) != "sent"
     expect not becomes_true(1m, () => not since.outgoing_calls("MAIL").is_empty())
   })
 }
@@ -71,8 +71,8 @@ fn accept_from_mail(name: Str, since: Checkpoint) {
 
 // By the time that an invitation has expired, the club's first head counts are too old to count.
 fn count_again(club: Club) {
-  count_heads(club.secretary, club.monday, "2027-03-22", 8)
-  count_heads(club.secretary, club.tuesday, "2027-03-23", 9)
+  count_heads(club.secretary, club.mon, "2027-03-22", 8)
+  count_heads(club.secretary, club.tue, "2027-03-23", 9)
 }
 
 test "someone from the paper list whose invitation has expired can still answer their offer" {
@@ -82,7 +82,7 @@ test "someone from the paper list whose invitation has expired can still answer 
     wait(24h * 24)
     count_again(club)
     since = checkpoint()
-    expect club.offer([club.full("Veikko")]) == "sent"
+    expect club.send([club.full("Veikko")]) == "sent"
     wait(1m)
     accept_from_mail("veikko", since)
   })
@@ -119,7 +119,7 @@ test "someone with no password can answer from their mail until the last minute 
 
 test "another week brings a new invitation, which lasts until late on the 21st day" {
   play(() => {
-    club = AprilClub()
+    club = april_club()
     club.secretary.send(Server.waiting_list.add("Di", "di@example.com", date("2020-01-01")))
     expect club.send([club.full("Di")]) == "sent"
     wait(1m)
@@ -137,7 +137,7 @@ test "mail that was held up goes out later, but not for an offer that has been w
   play(() => {
     club = small_club()
     set_peer("smtp", :down)
-    expect club.offer([club.full("ann"), club.limited("bo", club.monday)]) == "sent"
+    expect club.send([club.full("ann"), club.limited("bo", [club.mon])]) == "sent"
     wait(1m)
     club.secretary.send(Server.rounds.withdraw(newest_offer(club.ann).value.id))
     since = checkpoint()
@@ -153,7 +153,7 @@ test "an offer is still mailed if the relay comes back after days" {
   play(() => {
     club = small_club()
     set_peer("smtp", each(PeerResponse.down, PeerResponse.status(550)))
-    expect club.offer([club.full("ann")]) == "sent"
+    expect club.send([club.full("ann")]) == "sent"
     wait(24h * 4)
     since = checkpoint()
     set_peer("smtp", :ok)
@@ -170,7 +170,7 @@ test "an invitation that was lost in an outage can be asked for while the offer 
     move_clock(24h * 24)
     count_again(club)
     set_peer("smtp", :down)
-    expect club.offer([club.full("Veikko")]) == "sent"
+    expect club.send([club.full("Veikko")]) == "sent"
     wait(24h * 4)
     since = checkpoint()
     set_peer("smtp", :ok)

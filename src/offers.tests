@@ -3,11 +3,11 @@ import tasks
 import test_tabs { css }
 import server/scenarios { TestClient, kill, move_clock, start, wait }
 import ./account { signed_in }
-import ./april_club { AprilClub, hours_of }
 import ./attendance { crowd_in }
 import ./bands { change_band }
+import ./club { april_club, hours_of, small_club }
 import ./main { play }
-import ./rounds { small_club }
+import ./rounds
 import ./waiting { position_of }
 import ./waiting_list { column, date, row_for }
 import ./visits
@@ -25,7 +25,7 @@ pub fn outcomes(person: TestClient) -> List<Outcome> {
 test "someone who accepts limited hours may log just those, and is still first for a full place" {
   play(() => {
     club = small_club()
-    expect club.offer([club.limited("ann", club.monday)]) == "sent"
+    expect club.offer("ann", [club.mon]) == "sent"
     tab = club.ann.open_tab("/")
     expect tab.texts(css(".offer-hours")) == ["Mon 6–9"]
       and tab.has_text(css(".offer"), "Mon 15 Mar")
@@ -35,28 +35,27 @@ test "someone who accepts limited hours may log just those, and is still first f
       and tab.is_visible("You're number 1 of 3")
     expect tab.texts(css(".logbook label")) == ["6–9"]
       and tab.texts(css(".quietest a")) == ["Mon 6–9"]
-    expect club.ann.send(Server.visits.log(date("2027-02-23"), club.tuesday, true)) fails e
+    expect club.ann.send(Server.visits.log(date("2027-02-23"), club.tue, true)) fails e
       and e.message == "That band isn't in your hours."
 
     expect row_for(club.secretary, "ann").meanwhile == "Has Mon 6–9"
     expect club.secretary.open_tab("/members").is_visible("0 full and 1 with limited hours.")
 
     // She now counts as a new member, in place of her offer.
-    expect crowd_in(club.secretary, club.monday).new_members == 1 and club.room() == (1, 1)
-    expect club.offer([club.full("bo")]).starts_with("ann has waited longer")
-    expect club.offer([club.full("ann")]) == "sent"
+    expect crowd_in(club.secretary, club.mon).new_members == 1 and club.room() == [1, 1]
+    expect club.send([club.full("bo")]).starts_with("ann has waited longer")
+    expect club.send([club.full("ann")]) == "sent"
   })
 }
 
 test "a limited member is next offered only a full membership, and keeps the day they joined" {
   play(() => {
     club = small_club()
-    expect club.offer([club.limited("ann", club.monday)]) == "sent"
+    expect club.offer("ann", [club.mon]) == "sent"
     club.ann.send(Server.offers.accept(newest_offer(club.ann)))
-    expect club.offer([club.limited("ann", club.tuesday)])
-      == "ann can't be offered those hours now."
+    expect club.offer("ann", [club.tue]) == "ann can't be offered those hours now."
     wait(48h)
-    expect club.offer([club.full("ann")]) == "sent"
+    expect club.send([club.full("ann")]) == "sent"
     club.ann.send(Server.offers.accept(newest_offer(club.ann)))
     expect club.ann.open_tab("/").is_visible("Every band. You joined on 1 Mar 2027.")
   })
@@ -65,7 +64,7 @@ test "a limited member is next offered only a full membership, and keeps the day
 test "declining limited hours frees them for the next person, and costs nothing" {
   play(() => {
     club = small_club()
-    expect club.offer([club.limited("ann", club.monday)]) == "sent"
+    expect club.offer("ann", [club.mon]) == "sent"
     tab = club.ann.open_tab("/")
     tab.click("Decline limited hours")
     expect tab.has_text(css("dialog"), "again before 26 Apr 2027.")
@@ -73,18 +72,18 @@ test "declining limited hours frees them for the next person, and costs nothing"
     expect tab.is_visible("You're number 1 of 3")
       and tab.texts(css(".past-offers .badge")) == ["Declined"]
 
-    expect club.offer([club.limited("ann", club.monday)]) == "ann can't be offered those hours now."
-    expect club.offer([club.limited("bo", club.monday)]) == "sent"
-    expect club.offer([club.full("bo")]).starts_with("ann has waited longer")
-    expect club.offer([club.full("ann")]) == "sent"
+    expect club.offer("ann", [club.mon]) == "ann can't be offered those hours now."
+    expect club.offer("bo", [club.mon]) == "sent"
+    expect club.send([club.full("bo")]).starts_with("ann has waited longer")
+    expect club.send([club.full("ann")]) == "sent"
   })
 }
 
 test "someone with both offers can decline limited hours, and then accept a full membership" {
   play(() => {
     club = small_club()
-    expect club.offer([club.limited("ann", club.monday)]) == "sent"
-    expect club.offer([club.full("ann")]) == "sent"
+    expect club.offer("ann", [club.mon]) == "sent"
+    expect club.send([club.full("ann")]) == "sent"
     tab = club.ann.open_tab("/")
     tab.click("Decline limited hours")
     tab.click("Yes, decline")
@@ -96,15 +95,15 @@ test "someone with both offers can decline limited hours, and then accept a full
 test "accepting a full membership ends the wait, and withdraws the other offer" {
   play(() => {
     club = small_club()
-    expect club.offer([club.limited("ann", club.monday)]) == "sent"
+    expect club.offer("ann", [club.mon]) == "sent"
     limited_hours = newest_offer(club.ann)
-    expect club.offer([club.full("ann")]) == "sent"
+    expect club.send([club.full("ann")]) == "sent"
     club.ann.open_tab("/").click("Accept a full membership")
     kill()
     start([])
     expect club.ann.send(Server.offers.accept(limited_hours)) fails e
       and e.message == "That offer has been withdrawn."
-    expect club.ann.send(Server.register.mine())?.kind == some(:full) and club.room() == (1, 0)
+    expect club.ann.send(Server.register.mine())?.kind == some(:full) and club.room() == [1, 0]
     expect position_of(club.ann) is none and position_of(club.bo) == 1
   })
 }
@@ -112,9 +111,9 @@ test "accepting a full membership ends the wait, and withdraws the other offer" 
 test "someone who declines a full membership lets the next have a turn, for eight weeks" {
   play(() => {
     club = small_club()
-    expect club.offer([club.full("ann")]) == "sent"
+    expect club.send([club.full("ann")]) == "sent"
     club.ann.send(Server.offers.decline(newest_offer(club.ann)))
-    expect position_of(club.ann) == 1 and club.offer([club.full("bo")]) == "sent"
+    expect position_of(club.ann) == 1 and club.send([club.full("bo")]) == "sent"
 
     wait(24h * 55)
     expect not signed_in("admin").send(Server.rounds.desk()).line[0].can_take_full
@@ -126,7 +125,7 @@ test "someone who declines a full membership lets the next have a turn, for eigh
 test "nobody else can answer an offer, even the secretary" {
   play(() => {
     club = small_club()
-    expect club.offer([club.full("ann")]) == "sent"
+    expect club.send([club.full("ann")]) == "sent"
     anns = newest_offer(club.ann)
     for other in [copy club.bo, copy club.secretary] {
       expect other.send(Server.offers.accept(anns)) fails e and e.kind is :not_found
@@ -140,7 +139,7 @@ test "an offer that's accepted and declined at once gets one answer" {
   play(() => {
     simulate(only: [], () => {
       club = small_club()
-      expect club.offer([club.full("ann")]) == "sent"
+      expect club.send([club.full("ann")]) == "sent"
       answers = [
         Server.offers.accept(newest_offer(club.ann)),
         Server.offers.decline(newest_offer(club.ann)),
@@ -155,7 +154,7 @@ test "an offer that's accepted and declined at once gets one answer" {
 test "an offer can't be accepted once it has lapsed, but its person keeps their position" {
   play(() => {
     club = small_club()
-    expect club.offer([club.limited("ann", club.monday)]) == "sent"
+    expect club.offer("ann", [club.mon]) == "sent"
     wait(24h * 15)
     ann = signed_in("ann")
     expect ann.send(Server.offers.accept(newest_offer(ann))) fails e
@@ -175,27 +174,25 @@ type Sequel =
 test "a lapsed offer that the club has moved on from stays lapsed if the clock is set back" {
   play(() => {
     club = small_club()
-    expect club.offer([club.limited("ann", club.monday)]) == "sent"
+    expect club.offer("ann", [club.mon]) == "sent"
     lapsed = newest_offer(club.ann)
     sequel = Sequel.all[each(0..6)]
     wait(48h)
-    if sequel is :became_full_member { expect club.offer([club.full("ann")]) == "sent" }
+    if sequel is :became_full_member { expect club.send([club.full("ann")]) == "sent" }
 
     wait(24h * 12 + 13h)  // It's just after midnight, at the end of the offer's last day.
     match sequel {
       :given_to_bo => {
-        expect club.offer(["bo", "cy"].map(name => club.limited(name, club.monday))) == "sent"
+        expect club.send(["bo", "cy"].map(name => club.limited(name, [club.mon]))) == "sent"
       }
-      :offered_other_hours => {
-        expect club.offer([club.limited("ann", club.tuesday)]) == "sent"
-      }
+      :offered_other_hours => { expect club.offer("ann", [club.tue]) == "sent" }
       :left_list => club.ann.send(Server.waiting.leave())
       :became_full_member => club.ann.send(Server.offers.accept(newest_offer(club.ann)))
       :band_removed => club.secretary.send(
         Server.bands.remove(Seen.of(club.secretary.send(Server.bands.list())[0]))
       )
       :band_moved => {
-        expect change_band(club.secretary, club.monday, 17, 21) == "saved"
+        expect change_band(club.secretary, club.mon, 17, 21) == "saved"
       }
     }
 
@@ -209,9 +206,9 @@ test "a lapsed offer that the club has moved on from stays lapsed if the clock i
 test "an offer stands if its band fills up, but isn't accepted for hours that it doesn't name" {
   play(() => {
     club = small_club()
-    expect club.offer([club.limited("ann", club.monday)]) == "sent"
+    expect club.offer("ann", [club.mon]) == "sent"
     as_first_read = newest_offer(club.ann)
-    expect change_band(club.secretary, club.monday, 6, 9, limit: 1) == "saved"
+    expect change_band(club.secretary, club.mon, 6, 9, limit: 1) == "saved"
     misread = Seen.of(Terms { ..as_first_read.value, hours: "Mon 6–7" })
     expect club.ann.send(Server.offers.accept(misread)) fails e and e.code == "changed_elsewhere"
     club.ann.send(Server.offers.accept(as_first_read))
@@ -221,7 +218,7 @@ test "an offer stands if its band fills up, but isn't accepted for hours that it
 test "leaving the list, or being taken off it, frees the place that was held" {
   play(() => {
     club = small_club()
-    expect club.offer([club.full("ann"), club.limited("bo", club.monday)]) == "sent"
+    expect club.send([club.full("ann"), club.limited("bo", [club.mon])]) == "sent"
     club.ann.send(Server.waiting.leave())
     row = row_for(club.secretary, "bo")
     club.secretary.send(Server.waiting_list.remove(Seen.of(waiting_list.Entry {
@@ -229,7 +226,7 @@ test "leaving the list, or being taken off it, frees the place that was held" {
       since: row.since,
     })))
 
-    expect club.room() == (2, 1)
+    expect club.room() == [2, 1]
       and outcomes(club.ann) + outcomes(club.bo) == [:withdrawn, :withdrawn]
   })
 }
@@ -237,7 +234,7 @@ test "leaving the list, or being taken off it, frees the place that was held" {
 test "a band can't be removed from under an open offer, or a member who has no other" {
   play(() => {
     club = small_club()
-    expect club.offer([club.limited("ann", club.monday)]) == "sent"
+    expect club.offer("ann", [club.mon]) == "sent"
     removal = Server.bands.remove(Seen.of(club.secretary.send(Server.bands.list())[0]))
     expect club.secretary.send(removal) fails e and e.message.contains("open offer")
     club.ann.send(Server.offers.accept(newest_offer(club.ann)))
@@ -249,7 +246,7 @@ test "a band can't be removed from under an open offer, or a member who has no o
 
 test "some of an offer's bands can be accepted, but not none or another, and the rest are freed" {
   play(() => {
-    club = AprilClub()
+    club = april_club()
     expect club.offer("bo", [club.tue, club.wed]) == "sent" and club.room() == [6, 0, 2, 8]
     offer = newest_offer(club.bo)
     expect club.bo.send(Server.offers.accept(offer, band_ids: some([]))) fails e
@@ -267,7 +264,7 @@ test "some of an offer's bands can be accepted, but not none or another, and the
 
 test "a band that was left out waits its 8 weeks, and one that was taken doesn't" {
   play(() => {
-    var club = AprilClub()
+    var club = april_club()
     expect club.offer("bo", [club.tue, club.wed]) == "sent"
     club.bo.send(Server.offers.accept(newest_offer(club.bo), band_ids: some([club.wed])))
     club.bo.send(Server.register.resign(Seen.of(club.bo.send(Server.register.mine()) else never)))
@@ -282,16 +279,16 @@ test "a band that was left out waits its 8 weeks, and one that was taken doesn't
 test "a full membership is all or nothing" {
   play(() => {
     club = small_club()
-    expect club.offer([club.full("ann")]) == "sent"
+    expect club.send([club.full("ann")]) == "sent"
     expect club.ann.open_tab("/").count(css(".offer input")) == 0
-    in_part = Server.offers.accept(newest_offer(club.ann), band_ids: some([club.monday]))
+    in_part = Server.offers.accept(newest_offer(club.ann), band_ids: some([club.mon]))
     expect club.ann.send(in_part) fails e and e.message.contains("can't be accepted in part")
   })
 }
 
 test "someone unticks a band of their offer, and both lists of offers show what they took" {
   play(() => {
-    club = AprilClub()
+    club = april_club()
     expect club.offer("bo", [club.wed, club.tue]) == "sent"
     tab = club.bo.open_tab("/")
     expect tab.texts(css(".offer .pick")) == ["Tue 17–21", "Wed 17–21"]

@@ -1,7 +1,7 @@
 import tasks
 import test_tabs { css }
 import server/scenarios { TestClient, becomes_true, kill, start }
-import ./april_club { AprilClub, hours_of }
+import ./club { april_club, hours_of }
 import ./main { play }
 import ./offers { newest_offer }
 import ./register { old_member }
@@ -33,7 +33,7 @@ pub fn remove_band(secretary: TestClient, id: Str) {
 
 test "a member gives back any band but their last, and is then no longer new in it" {
   play(() => {
-    club = AprilClub()
+    club = april_club()
     club.ann.send(Server.visits.log(date("2027-04-05"), club.mon, true))
     expect hand_back(club.ann, club.mon) == "given back"
     expect hours_of(club.ann) == "Thu 12–16" and position_of(club.ann) == 1
@@ -49,7 +49,7 @@ test "a member gives back any band but their last, and is then no longer new in 
 
 test "a visit to a band that was given back still counts, and can't be taken back" {
   play(() => {
-    var club = AprilClub()
+    var club = april_club()
     club.ann.send(Server.visits.log(date("2027-04-05"), club.mon, true))
     expect hand_back(club.ann, club.mon) == "given back"
     expect club.ann.send(Server.visits.log(date("2027-04-05"), club.mon, false)) fails e
@@ -65,7 +65,7 @@ test "a visit to a band that was given back still counts, and can't be taken bac
 
 test "only a limited member gives back a band, and only their own, but needn't be on the list" {
   play(() => {
-    club = AprilClub()
+    club = april_club()
     for other in [copy club.bo, old_member(club.secretary, "aino")] {
       expect hand_back(other, club.mon) == "You aren't a limited member."
     }
@@ -78,7 +78,7 @@ test "only a limited member gives back a band, and only their own, but needn't b
 
 test "a band that has been removed doesn't count as another" {
   play(() => {
-    club = AprilClub()
+    club = april_club()
     remove_band(club.secretary, club.thu)
     expect hand_back(club.ann, club.mon).starts_with("That's your last band.")
   })
@@ -87,7 +87,7 @@ test "a band that has been removed doesn't count as another" {
 test "a member keeps one band, even if both are given back and one is removed at once" {
   play(() => {
     simulate(only: [], () => {
-      club = AprilClub()
+      club = april_club()
       giving = [club.mon, club.thu].map(id => Server.own_hours.give_back(seen_band(club.ann, id)))
       removal = Server.bands.remove(Seen.of(club.secretary.send(Server.bands.list())[0]))
       _ = tasks.map_index(3, i => match i {
@@ -102,7 +102,7 @@ test "a member keeps one band, even if both are given back and one is removed at
 
 test "a limited member's front page has one picture, and gives back a band once that's confirmed" {
   play(() => {
-    club = AprilClub()
+    club = april_club()
     if each(false, true) { club.ann.send(Server.waiting.leave()) }
     tab = club.ann.open_tab("/")
     expect tab.count(css(".hero")) == 1
@@ -136,7 +136,7 @@ pub fn ask_for(
 
 test "a request holds no room, costs no position, and outlasts a restart" {
   play(() => {
-    club = AprilClub()
+    club = april_club()
     expect request_of(club.ann) is none
     expect ask_for(club.ann, [club.tue, club.tue], given_up: [club.mon]) == "asked"
     kill()
@@ -149,7 +149,7 @@ test "a request holds no room, costs no position, and outlasts a restart" {
 
 test "a request is from a limited member on the list, for bands that they don't have" {
   play(() => {
-    club = AprilClub()
+    club = april_club()
     for other in [copy club.bo, copy club.secretary, old_member(club.secretary, "aino")] {
       expect ask_for(other, [club.tue]) == "You aren't a limited member."
     }
@@ -167,7 +167,7 @@ test "a request is from a limited member on the list, for bands that they don't 
 
 test "a request isn't altered or cancelled from a screen that shows an older one" {
   play(() => {
-    club = AprilClub()
+    club = april_club()
     older = Request { wanted: [club.tue] }
     expect ask_for(club.ann, [club.wed]) == "asked"
     expect club.ann.send(Server.own_hours.cancel(Seen.of(older))) fails e
@@ -179,7 +179,7 @@ test "a request isn't altered or cancelled from a screen that shows an older one
 
 test "a band that's removed or given back drops out of a request, which ends with its last" {
   play(() => {
-    club = AprilClub()
+    club = april_club()
     expect ask_for(club.ann, [club.tue, club.wed], given_up: [club.mon, club.thu]) == "asked"
     if each(true, false) {
       expect hand_back(club.ann, club.mon) == "given back"
@@ -197,7 +197,7 @@ test "a band that's removed or given back drops out of a request, which ends wit
 
 test "a request doesn't come back when its member rejoins the list" {
   play(() => {
-    club = AprilClub()
+    club = april_club()
     expect ask_for(club.ann, [club.tue]) == "asked"
     club.ann.send(Server.waiting.leave())
     club.ann.send(Server.waiting.join())
@@ -208,7 +208,7 @@ test "a request doesn't come back when its member rejoins the list" {
 
 test "a member makes, alters and cancels a request, and the secretary's list follows it" {
   play(() => {
-    club = AprilClub()
+    club = april_club()
     (tab, list) = (club.ann.open_tab("/"), club.secretary.open_tab("/waiting"))
     tab.click("Ask for other hours")
     expect tab.texts(css("dialog fieldset:first-of-type .pick")) == ["Tue 17–21", "Wed 17–21"]
@@ -236,7 +236,7 @@ test "a member makes, alters and cancels a request, and the secretary's list fol
 
 test "a request can still be saved if a band that's ticked in its form goes meanwhile" {
   play(() => {
-    club = AprilClub()
+    club = april_club()
     tab = club.ann.open_tab("/")
     tab.click("Ask for other hours")
     for label in ["Want Tue 17–21", "Want Wed 17–21", "Give up Mon 6–9"] { tab.click(label) }
@@ -253,7 +253,7 @@ test "a request can still be saved if a band that's ticked in its form goes mean
 test "a member's hours and request are in sight without scrolling, on a phone too" {
   set_time_limit(2m)
   play(() => {
-    club = AprilClub()
+    club = april_club()
     expect ask_for(club.ann, [club.tue, club.wed], given_up: [club.mon]) == "asked"
     tab = club.ann.open_tab("/")
     for width in [1280, 390] {

@@ -8,6 +8,7 @@ import ../share/week { Weekday }
 import ./account { signed_in }
 import ./attendance { count_heads, crowd_in, height }
 import ./bands { add_band, at_hour }
+import ./club { small_club }
 import ./main { play }
 import ./offers { newest_offer }
 import ./people { invited }
@@ -16,67 +17,22 @@ import ./waiting_list { column, row_for }
 
 with scenarios, test_tabs
 
-// Ann, Bo and Cy are waiting, in that order. Each band's limit is 10. Monday 6–9 has room for two,
-// and Tuesday 17–20 for one.
-pub data Club {
-  secretary: TestClient,
-  monday: Text,
-  tuesday: Text,
-  ann: TestClient,
-  bo: TestClient,
-  cy: TestClient,
-}
-
-pub fn small_club() -> Club {
-  secretary = signed_in("admin")
-  (monday, tuesday) = (add_band(secretary, :monday, 6, 9), add_band(secretary, :tuesday, 17, 20))
-  count_heads(secretary, monday, "2027-02-22", 8)
-  count_heads(secretary, tuesday, "2027-02-23", 9)
-  Club {
-    secretary,
-    monday,
-    tuesday,
-    ann: applicant("ann"),
-    bo: applicant("bo"),
-    cy: applicant("cy"),
-  }
-}
-
-pub fn Club.full(self, name: Str) -> Proposal {
-  Proposal { person_id: row_for(@secretary, name).id, hours: :full }
-}
-
-pub fn Club.limited(self, name: Str, band_id: Text) -> Proposal {
-  Proposal { person_id: row_for(@secretary, name).id, hours: :limited([band_id]) }
-}
-
-// Returns "sent", or why the round was refused.
-pub fn Club.offer(self, round: List<Proposal>) -> Text {
-  @secretary.send(Server.rounds.send(round)) catch refusal { return refusal.message }
-  "sent"
-}
-
-// What Monday and Tuesday have room for.
-pub fn Club.room(self) -> (Int, Int) {
-  (crowd_in(@secretary, @monday).room(), crowd_in(@secretary, @tuesday).room())
-}
-
 test "an open offer takes a place in each of its bands" {
   play(() => {
     club = small_club()
-    expect club.offer([club.full("ann")]) == "sent" and club.room() == (1, 0)
-    expect club.offer([club.full("bo")]) == "Tue 17–20 has room for 0, and this round would add 1."
-    expect club.offer([club.limited("bo", club.monday)]) == "sent" and club.room() == (0, 0)
+    expect club.send([club.full("ann")]) == "sent" and club.room() == [1, 0]
+    expect club.send([club.full("bo")]) == "Tue 17–20 has room for 0, and this round would add 1."
+    expect club.offer("bo", [club.mon]) == "sent" and club.room() == [0, 0]
   })
 }
 
 test "a round that's too large saves none of its offers" {
   play(() => {
     club = small_club()
-    round = ["ann", "bo", "cy"].map(name => club.limited(name, club.monday))
-    expect club.offer(round) == "Mon 6–9 has room for 2, and this round would add 3."
-    expect club.offer([]) == "Choose at least one offer to send."
-    expect club.room() == (2, 1)
+    round = ["ann", "bo", "cy"].map(name => club.limited(name, [club.mon]))
+    expect club.send(round) == "Mon 6–9 has room for 2, and this round would add 3."
+    expect club.send([]) == "Choose at least one offer to send."
+    expect club.room() == [2, 1]
   })
 }
 
@@ -86,12 +42,12 @@ test "of two secretaries who offer the last place at once, one is refused" {
       club = small_club()
       secretaries = [copy club.secretary, invited("di", :secretary).0]
       rounds: List<List<Proposal>> = [
-        [club.limited("ann", club.tuesday)],
-        [club.limited("ann", club.monday), club.limited("bo", club.tuesday)],
+        [club.limited("ann", [club.tue])],
+        [club.limited("ann", [club.mon]), club.limited("bo", [club.tue])],
       ]
       replies = tasks.map_index(2, i => secretaries[i].post_call(Server.rounds.send(rounds[i])))
       expect replies.map(reply => reply.status()).sorted() == [200, 400]
-      expect crowd_in(club.secretary, club.tuesday).open_offers == 1
+      expect crowd_in(club.secretary, club.tue).open_offers == 1
     })
   })
 }
@@ -100,7 +56,7 @@ test "an offer is never left open if its band is removed, or its person leaves, 
   play(() => {
     simulate(only: [], () => {
       club = small_club()
-      round = Server.rounds.send([club.limited("ann", club.monday)])
+      round = Server.rounds.send([club.limited("ann", [club.mon])])
       removal = Server.bands.remove(Seen.of(club.secretary.send(Server.bands.list())[0]))
       statuses = tasks.map_index(3, i => match i {
         0 => club.secretary.post_call(round).status()
@@ -120,33 +76,33 @@ test "an offer is never left open if its band is removed, or its person leaves, 
 test "a round is saved once and whole, even if the server crashes or its disk fails" {
   play(() => {
     club = small_club()
-    call = Server.rounds.send([club.full("ann"), club.limited("bo", club.monday)])
+    call = Server.rounds.send([club.full("ann"), club.limited("bo", [club.mon])])
     same_call = club.secretary.with_header("idempotency-key", "first-round")
     _ = simulate(() => same_call.post_call(call))
     same_call.send(call)
-    expect crowd_in(club.secretary, club.monday).open_offers == 2
+    expect crowd_in(club.secretary, club.mon).open_offers == 2
   })
 }
 
 test "an offer holds its place through its 14th day" {
   play(() => {
     club = small_club()
-    expect club.offer([club.full("ann")]) == "sent"
+    expect club.send([club.full("ann")]) == "sent"
     wait(24h * 14 + 12h)
-    expect crowd_in(signed_in("admin"), club.tuesday).open_offers == 1
+    expect crowd_in(signed_in("admin"), club.tue).open_offers == 1
     wait(1h)
-    expect crowd_in(signed_in("admin"), club.tuesday).open_offers == 0
+    expect crowd_in(signed_in("admin"), club.tue).open_offers == 0
   })
 }
 
 test "nobody is passed over, unless they've said that the band wouldn't suit them" {
   play(() => {
     club = small_club()
-    expect club.offer([club.limited("bo", club.monday)]).starts_with("ann has waited longer")
-    only_tuesday = Wish { meanwhile: :chosen_bands, band_ids: [club.tuesday] }
+    expect club.offer("bo", [club.mon]).starts_with("ann has waited longer")
+    only_tuesday = Wish { meanwhile: :chosen_bands, band_ids: [club.tue] }
     _ = club.ann.send(Server.waiting.set_wish(Edit.of(Wish {}, only_tuesday)))
-    expect club.offer([club.limited("ann", club.monday)]) == "ann can't be offered those hours now."
-    expect club.offer([club.limited("bo", club.monday)]) == "sent"
+    expect club.offer("ann", [club.mon]) == "ann can't be offered those hours now."
+    expect club.offer("bo", [club.mon]) == "sent"
   })
 }
 
@@ -162,7 +118,7 @@ test "only the secretary makes offers, or sees who could take one" {
 test "an offer that was accepted just before it's withdrawn stays accepted" {
   play(() => {
     club = small_club()
-    expect club.offer([club.full("ann")]) == "sent"
+    expect club.send([club.full("ann")]) == "sent"
     withdrawal = Server.rounds.withdraw(newest_offer(club.ann).value.id)
     expect club.bo.send(withdrawal) fails e and e.kind is :forbidden
     club.ann.send(Server.offers.accept(newest_offer(club.ann)))
@@ -176,7 +132,7 @@ test "an offer that was accepted just before it's withdrawn stays accepted" {
 test "the secretary sees each offer's outcome, and withdrawing one gives back its turn" {
   play(() => {
     club = small_club()
-    expect club.offer([club.full("ann"), club.limited("bo", club.monday)]) == "sent"
+    expect club.send([club.full("ann"), club.limited("bo", [club.mon])]) == "sent"
     club.bo.send(Server.offers.decline(newest_offer(club.bo)))
     tab = club.secretary.open_tab("/offers")
     expect tab.is_visible("1 offer is waiting for an answer.")
@@ -186,8 +142,8 @@ test "the secretary sees each offer's outcome, and withdrawing one gives back it
 
     tab.click("Withdraw the offer to ann")
     tab.click("Withdraw it")
-    expect column(tab, 5) == ["Declined", "Withdrawn"] and club.room() == (2, 1)
-    expect club.offer([club.full("bo")]).starts_with("ann has waited longer")
+    expect column(tab, 5) == ["Declined", "Withdrawn"] and club.room() == [2, 1]
+    expect club.send([club.full("bo")]).starts_with("ann has waited longer")
   })
 }
 
@@ -232,7 +188,7 @@ test "a suggested round can be sent as it is" {
     expect tab.texts(css(".chosen")) == ["Full membership", "Mon 6–9", "No offer"]
     expect tab.texts(css(".meters b")) == ["Full", "Full"]
     tab.click("Send offers")
-    expect club.room() == (0, 0) and tab.address() == "/offers"
+    expect club.room() == [0, 0] and tab.address() == "/offers"
   })
 }
 
@@ -244,12 +200,12 @@ test "a round that another secretary has overtaken is refused, with the reason" 
     tick(tab, "bo", "Tue 17–20")
     tab.set_network(:late_request(2s))
     tab.click("Send offers")
-    di.send(Server.rounds.send([club.limited("ann", club.tuesday)]))
+    di.send(Server.rounds.send([club.limited("ann", [club.tue])]))
     expect becomes_true(
       10s,
       () => tab.has_text(css(".send-bar"), "ann can't be offered those hours"),
     )
-    expect club.room() == (2, 0)
+    expect club.room() == [2, 0]
   })
 }
 
@@ -268,14 +224,12 @@ test "whatever changes under a round, its ticks are all that it has, so untickin
       :band_removed => club.secretary.send(
         Server.bands.remove(Seen.of(club.secretary.send(Server.bands.list())[0]))
       )
-      :band_filled => count_heads(club.secretary, club.monday, "2027-02-15", 30)
+      :band_filled => count_heads(club.secretary, club.mon, "2027-02-15", 30)
       :person_left => club.bo.send(Server.waiting.leave())
       :wish_changed => {
         _ = club.bo.send(Server.waiting.set_wish(Edit.of(Wish {}, Wish { meanwhile: :nothing })))
       }
-      :offered_elsewhere => {
-        expect club.offer([club.limited("ann", club.monday)]) == "sent"
-      }
+      :offered_elsewhere => { expect club.offer("ann", [club.mon]) == "sent" }
     }
 
     wait(15s)
@@ -296,10 +250,9 @@ test "whatever changes under a round, its ticks are all that it has, so untickin
 test "the chart draws an open offer in its band alone" {
   play(() => {
     club = small_club()
-    expect club.offer([club.limited("ann", club.monday)]) == "sent"
+    expect club.offer("ann", [club.mon]) == "sent"
     tab = club.cy.open_tab("/week")
-    expect height(tab, club.monday, "offered") == "10%"
-      and height(tab, club.tuesday, "offered") == "0%"
+    expect height(tab, club.mon, "offered") == "10%" and height(tab, club.tue, "offered") == "0%"
     expect tab.texts(css(".band .badge")) == ["+1", "+1"]
   })
 }
