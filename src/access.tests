@@ -5,19 +5,21 @@ import server/two_worlds
 import ../share/hours { Request, Wish }
 import ../share/round { Proposal }
 import ../share/week { Slot }
-import ./account { joined, signed_in }
-import ./attendance { count_heads }
-import ./bands { add_band, add_older_band, at_hour }
+import ./attendance
+import ./bands
 import ./club { april_club, small_club }
+import ./helpers {
+  add_band, add_older_band, applicant, ask_for, at_hour, count_heads, date, hand_back, invited,
+  joined, newest_offer, old_member, row_for, signed_in,
+}
 import ./main { play }
-import ./offers { newest_offer }
-import ./own_hours { OwnBand, ask_for, hand_back }
-import ./people { invited }
-import ./register { old_member }
+import ./offers
+import ./own_hours { OwnBand }
+import ./people
 import ./rounds
 import ./visits
-import ./waiting { applicant }
-import ./waiting_list { date, row_for }
+import ./waiting
+import ./waiting_list
 import ./reset
 
 with scenarios

@@ -1,12 +1,13 @@
 import server/scenarios { anonymous, start }
 import ./account
 import ./club { small_club }
+import ./helpers { date }
 import ./main { play }
 import ./people
 import ./register
 import ./reset
 import ./rounds
-import ./waiting_list { date }
+import ./waiting_list
 
 with scenarios
 

@@ -4,37 +4,21 @@ import tasks
 import test_tabs { css }
 import server/scenarios { TestClient, becomes_true, checkpoint, move_clock, wait }
 import ../share/hours { Wish }
-import ./bands { add_band, change_band }
-import ./changes { resign }
-import ./club { Club, april_club, hours_of, tuesday_for_monday }
+import ./club { Club, april_club, tuesday_for_monday }
+import ./helpers {
+  add_band, ask_for, change_band, column, date, give_week, hours_of, letters_to, newest_id,
+  newest_offer, outcomes, position_of, remove_band, resign, withdraw_offer,
+}
 import ./main { play }
-import ./offer_mail { letters_to }
-import ./offers { newest_offer, outcomes }
-import ./own_hours { ask_for, remove_band }
-import ./waiting { position_of }
-import ./waiting_list { column, date }
+import ./offers
+import ./waiting
+import ./waiting_list
 import ./register
 import ./rounds
 
 with scenarios, test_tabs
 
 const run_out = "The time to answer that offer has run out."
-
-// Returns "given", or why the week was refused. A refusal has to change and mail nothing.
-pub fn give_week(secretary: TestClient, offer_id: Text) -> Text {
-  wait(1m)
-  (since, listed) = (checkpoint(), secretary.send(Server.rounds.history()))
-  secretary.send(Server.rounds.extend(offer_id)) catch refusal {
-    wait(1m)
-    expect since.outgoing_calls("MAIL").is_empty()
-    expect secretary.send(Server.rounds.history()) == listed
-    return refusal.message
-  }
-
-  "given"
-}
-
-fn newest_id(person: TestClient) -> Text { newest_offer(person).value.id }
 
 // Bo is offered Wednesday on 5 April. This returns the offer's id too.
 fn wednesday_for_bo() -> (Club, Text) {
@@ -284,7 +268,7 @@ test "someone who declined other hours in the same round doesn't stop a lapsed o
     aftermath = Aftermath.all[each(0..Aftermath.all.size)]
     expect club.send([club.limited("bo", [club.mon]), club.limited("cy", [club.wed])]) == "sent"
     if aftermath is :bo_withdrawn {
-      club.secretary.send(Server.rounds.withdraw(newest_id(club.bo)))
+      withdraw_offer(club.secretary, club.bo)
     } else {
       club.bo.send(Server.offers.decline(newest_offer(club.bo)))
     }

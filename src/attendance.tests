@@ -1,24 +1,15 @@
 import test_tabs { BrowserTab, css }
 import server/scenarios { TestClient, wait }
-import ../share/crowd { Crowd }
-import ./account { joined, signed_in }
-import ./bands { add_band, add_older_band, change_band }
 import ./club { april_club, club_without_bands }
+import ./helpers {
+  add_band, add_older_band, average_and_room, change_band, count_heads, crowd_in, date, height,
+  joined, log_visits, old_member, signed_in,
+}
 import ./main { play }
-import ./register { old_member }
-import ./waiting_list { date, row_for }
+import ./register
 import ./visits
 
 with scenarios, test_tabs
-
-pub fn crowd_in(reader: TestClient, band_id: Str) -> Crowd {
-  found = reader.send(Server.attendance.week()).first_where(band => band.id == band_id)
-  found?.crowd else panic("there's no such band")
-}
-
-pub fn count_heads(secretary: TestClient, band_id: Str, day: Str, heads: HeadCount) {
-  _ = secretary.send(Server.attendance.set_head_count(band_id, date(day), Edit.of(none, heads)))
-}
 
 fn visitors_and_sittings(reader: TestClient, band_id: Str) -> (Int, Int) {
   found = crowd_in(reader, band_id)
@@ -107,18 +98,6 @@ test "a head count is only for a recent sitting, from the secretary, and never o
 }
 
 // ## The latest sitting
-
-pub fn average_and_room(reader: TestClient, band_id: Str) -> (F64?, Int) {
-  found = crowd_in(reader, band_id)
-  (found.average(), found.room())
-}
-
-// Has that many members log a sitting, and returns them.
-pub fn log_visits(secretary: TestClient, band_id: Str, day: Str, count: Size) -> List<TestClient> {
-  members = List.filled_by(count, i => old_member(secretary, "member{i}"))
-  for member in members { member.send(Server.visits.log(date(day), band_id, true)) }
-  members
-}
 
 // Adds Sun 17–21 with the same head count for three weeks, and waits until Monday 8 March.
 fn counted_evening(secretary: TestClient, limit: Int, heads: HeadCount) -> Text {
@@ -344,12 +323,6 @@ fn pass_days(edit book: GuestBook, days: Int) {
 }
 
 // ## Through the page
-
-// The height of one part of a band's column.
-pub fn height(tab: BrowserTab, band_id: Str, part: Str) -> Text {
-  style = tab.attribute(css("[href='/week/{band_id}'] .{part}"), "style") else ""
-  style.replace("height:", "").replace(";", "").trim()
-}
 
 test "the chart draws each band's average, new members, limit and room to one scale" {
   play(() => {

@@ -1,44 +1,19 @@
 import tasks
 import test_tabs { BrowserTab, css }
 import server/scenarios { TestClient, anonymous, kill, move_clock, start, wait }
-import ./account { joined, signed_in }
-import ./attendance { average_and_room, count_heads, log_visits }
+import ./attendance
 import ./club { april_club, club_without_bands, small_club }
+import ./helpers {
+  add_band, add_older_band, at_hour, average_and_room, change_band, count_heads, joined, log_visits,
+  newest_offer, old_member, signed_in,
+}
 import ./main { play }
-import ./offers { newest_offer }
-import ./register { old_member }
+import ./offers
+import ./register
 import ./rounds
 import ./visits
 
 with scenarios, test_tabs
-
-pub fn at_hour(hour: Int) -> TimeOfDay { TimeOfDay.of(hour, 0, 0) else never }
-
-// Returns the new band's id.
-pub fn add_band(
-  secretary: TestClient,
-  day: Weekday,
-  from: Int,
-  until: Int,
-  limit: Limit = 10,
-) -> Text {
-  secretary.send(Server.bands.add([day], at_hour(from), at_hour(until), limit))
-  secretary.send(Server.bands.list()).map(band => band.id).max() else never
-}
-
-// The same, for a band that has been there for two weeks, so that the past week's visits count.
-pub fn add_older_band(
-  secretary: TestClient,
-  day: Weekday,
-  from: Int,
-  until: Int,
-  limit: Limit = 10,
-) -> Text {
-  move_clock(-24h * 14)
-  id = add_band(secretary, day, from, until, limit)
-  move_clock(24h * 14)
-  id
-}
 
 fn labels(reader: TestClient) -> List<Text> {
   reader.send(Server.bands.list()).map(band => band.slot.label())
@@ -116,26 +91,6 @@ test "only the secretary adds bands, and a visitor can't see them" {
 }
 
 // ## New times
-
-// Returns "saved", or why the change was refused.
-pub fn change_band(
-  secretary: TestClient,
-  id: Str,
-  from: Int,
-  until: Int,
-  limit: Limit = 10,
-) -> Text {
-  band = secretary.send(Server.bands.list()).first_where(it => it.id == id) else never
-  saved = Terms {
-    from: week.time_at(band.slot.from),
-    until: week.time_at(band.slot.until),
-    limit: band.limit,
-  }
-
-  change = Edit.of(saved, Terms { from: at_hour(from), until: at_hour(until), limit })
-  _ = secretary.send(Server.bands.update(id, change)) catch refusal { return refusal.message }
-  "saved"
-}
 
 // The figures on a band's own screen, oldest first.
 fn turnouts(reader: TestClient, id: Str) -> List<Int> {

@@ -4,25 +4,22 @@ import tasks
 import test_tabs { BrowserTab, css }
 import server/scenarios { TestClient, move_clock }
 import ../share/hours { Request, Wish }
-import ./bands { change_band }
-import ./club { april_club, hours_of, tuesday_for_monday }
+import ./club { april_club, tuesday_for_monday }
+import ./helpers {
+  ask_for, change_band, column, date, end_membership, hand_back, hours_of, newest_offer, outcomes,
+  position_of, remove_band, request_of, resign, take_off, withdraw_offer,
+}
 import ./main { play }
-import ./offers { newest_offer, outcomes }
-import ./own_hours { ask_for, hand_back, remove_band, request_of }
-import ./waiting { position_of }
-import ./waiting_list { column, date, row_for }
+import ./offers
+import ./own_hours
+import ./waiting
 import ./register
 import ./visits
-import ./rounds
 
 with scenarios, test_tabs
 
 const ann_cannot = "ann can't be offered those hours now."
 const ann_is_first = "ann has waited longer, and has to be offered a place first."
-
-pub fn resign(person: TestClient) {
-  person.send(Server.register.resign(Seen.of(person.send(Server.register.mine()) else never)))
-}
 
 test "a member is offered only what they ask for, and takes their turn for it" {
   play(() => {
@@ -156,9 +153,7 @@ test "a change that lapses or is withdrawn leaves the hours and the request" {
   play(() => {
     var club = tuesday_for_monday()
     is_withdrawn = each(true, false)
-    if is_withdrawn {
-      club.secretary.send(Server.rounds.withdraw(newest_offer(club.ann).value.id))
-    }
+    if is_withdrawn { withdraw_offer(club.secretary, club.ann) }
 
     club.go_to("2027-04-20")
     expect hours_of(club.ann) == "Mon 6–9, Thu 12–16" and club.room() == [6, 1, 3, 8]
@@ -224,17 +219,12 @@ test "however the membership or the wait ends, the request and the open change e
     expect ask_for(club.ann, [club.wed]) == "asked" and club.offer("ann", [club.wed]) == "sent"
     change = newest_offer(club.ann)
     expect club.send([club.full("ann")]) == "sent"
-    (ending, row) = (Ending.all[each(0..5)], row_for(club.secretary, "ann"))
+    ending = Ending.all[each(0..5)]
     match ending {
       :resigned => resign(club.ann)
-      :membership_ended => club.secretary.send(
-        Server.register.remove(Seen.of(club.secretary.send(Server.register.everyone())[0]))
-      )
+      :membership_ended => end_membership(club.secretary, "ann")
       :left_list => club.ann.send(Server.waiting.leave())
-      :taken_off_list => club.secretary.send(Server.waiting_list.remove(Seen.of(waiting_list.Entry {
-        id: row.id,
-        since: row.since,
-      })))
+      :taken_off_list => take_off(club.secretary, "ann")
       :became_full_member => club.ann.send(Server.offers.accept(newest_offer(club.ann)))
     }
 

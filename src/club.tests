@@ -3,15 +3,12 @@ import calls { Edit }
 import time
 import server/scenarios { TestClient, move_clock }
 import ../share/round { Proposal }
-import ./account { signed_in }
-import ./attendance { HeadCount, count_heads }
-import ./bands { add_band }
+import ./attendance { HeadCount }
 import ./clock
-import ./offers { newest_offer }
-import ./own_hours { ask_for }
-import ./waiting { applicant }
-import ./waiting_list { date, row_for }
-import ./register
+import ./helpers {
+  add_band, applicant, ask_for, count_heads, date, newest_offer, row_for, signed_in,
+}
+import ./offers
 import ./rounds
 
 with scenarios
@@ -119,5 +116,3 @@ pub fn Club.send(self, round: List<Proposal>) -> Text {
 pub fn Club.offer(self, name: Str, take band_ids: List<Text>) -> Text {
   @send([@limited(name, band_ids)])
 }
-
-pub fn hours_of(person: TestClient) -> Text? { person.send(Server.register.mine())?.hours }

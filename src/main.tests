@@ -4,13 +4,14 @@ import test_tabs { css }
 import server/scenarios { TestClient, wait }
 import ../share/hours { Hours, Request }
 import ../share/round { Proposal }
-import ./account { joined, signed_in }
 import ./club { Club, small_club }
-import ./offers { newest_offer }
-import ./own_hours { ask_for, hand_back, request_of }
+import ./helpers {
+  ask_for, hand_back, joined, newest_id, position_of, request_of, row_for, signed_in,
+}
+import ./offers
+import ./own_hours
 import ./rounds
-import ./waiting { position_of }
-import ./waiting_list { row_for }
+import ./waiting
 import ./attendance
 import ./register
 
@@ -284,7 +285,7 @@ fn send_round(club: Club, edit ledger: Ledger, round: [(Who, Package)]) {
   if status == 400 { return }
   for (who, package) in round {
     gives_up = if package is :full { none } else { copy ledger.requests.get(who) }
-    (id, made) = (newest_offer(client(club, who)).value.id, ledger.day)
+    (id, made) = (newest_id(client(club, who)), ledger.day)
     ledger.holds.push(Hold {
       who,
       package,

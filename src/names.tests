@@ -2,11 +2,11 @@
 import calls { Seen }
 import test_tabs { css }
 import server/scenarios { TestClient, anonymous, checkpoint, wait }
-import ./account { joined, mailed_code, signed_in }
+import ./account
 import ./club { april_club }
+import ./helpers { date, end_membership, joined, mailed_code, position_of, signed_in, take_off }
 import ./main { play }
-import ./waiting { position_of }
-import ./waiting_list { Entry, date, row_for }
+import ./waiting_list { Entry }
 import ./people
 import ./register
 import ./reset
@@ -44,11 +44,6 @@ fn on_list(secretary: TestClient) -> List<Text> {
 
 fn in_register(secretary: TestClient) -> List<Text> {
   secretary.send(Server.register.everyone()).map(row => row.name)
-}
-
-fn take_off(secretary: TestClient, name: Str) {
-  row = row_for(secretary, name)
-  secretary.send(Server.waiting_list.remove(Seen.of(Entry { id: row.id, since: row.since })))
 }
 
 fn belongs_to(name: Str) -> Text {
@@ -183,10 +178,7 @@ fn play_event(secretary: TestClient, edit card: Card, event: Event, since: scena
     }
     :removed => {
       for name in on_list(secretary) { take_off(secretary, name) }
-      for row in secretary.send(Server.register.everyone()) {
-        secretary.send(Server.register.remove(Seen.of(row)))
-      }
-
+      for name in in_register(secretary) { end_membership(secretary, name) }
       (card.is_on_list, card.is_member) = (false, false)
     }
     :password_chosen => if card.name is not none and not card.has_password {

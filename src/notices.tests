@@ -2,35 +2,22 @@ import tasks
 import server/scenarios {
   Checkpoint, PeerResponse, TestClient, checkpoint, kill, set_peer, start, wait,
 }
-import ./bands { change_band }
-import ./changes { resign }
-import ./club { Club, april_club, hours_of, small_club }
+import ./bands
+import ./club { Club, april_club, small_club }
+import ./helpers {
+  after_mail, ask_for, change_band, hand_back, hours_of, letters_to, newest_id, newest_offer,
+  old_member, only_letter, outcomes, remove_band, resign, withdraw_offer,
+}
 import ./main { play }
-import ./offer_mail { letters_to }
-import ./offers { newest_offer, outcomes }
-import ./own_hours { ask_for, hand_back, remove_band }
-import ./register { old_member }
+import ./offers
+import ./own_hours
 import ./rounds
 import ./waiting
 
 with scenarios
 
-// Lets the mail that's on its way go out first.
-fn after_mail() -> Checkpoint {
-  wait(1m)
-  checkpoint()
-}
-
-// The one letter that anyone gets, which has to be to them.
-fn only_letter(name: Str, since: Checkpoint) -> Text {
-  wait(30m)
-  letters = letters_to(name, since)
-  expect letters.size == 1 and since.outgoing_calls("MAIL").size == 1
-  letters[0]
-}
-
 fn withdraw_bos_offer(club: Club) {
-  club.secretary.send(Server.rounds.withdraw(newest_offer(club.bo).value.id))
+  withdraw_offer(club.secretary, club.bo)
   expect outcomes(club.bo) == [:withdrawn]
 }
 
@@ -89,7 +76,7 @@ test "a withdrawn change's letter says what it was, even if its bands change bef
     expect club.offer("ann", [club.tue]) == "sent"
     since = after_mail()
     set_peer("smtp", :down)
-    club.secretary.send(Server.rounds.withdraw(newest_offer(club.ann).value.id))
+    withdraw_offer(club.secretary, club.ann)
     remove_band(club.secretary, club.tue)
     set_peer("smtp", :ok)
     expect only_letter("ann", since).contains(
@@ -143,7 +130,7 @@ test "of several presses of Withdraw at once, just one sends a letter" {
     simulate(only: [], () => {
       club = small_club()
       expect club.send([club.limited("bo", [club.mon]), club.full("ann")]) == "sent"
-      (withdrawal, since) = (Server.rounds.withdraw(newest_offer(club.bo).value.id), after_mail())
+      (withdrawal, since) = (Server.rounds.withdraw(newest_id(club.bo)), after_mail())
       statuses = tasks.map_index(3, _ => club.secretary.post_call(withdrawal).status())
       expect statuses.sorted() == [200, 400, 400]
       expect only_letter("bo", since).contains("Your offer of Mon 6–9 was withdrawn.")

@@ -4,22 +4,18 @@ import server/scenarios {
 }
 import ../share/round { Proposal }
 import ../share/week { Weekday }
-import ./account { signed_in }
-import ./attendance { count_heads }
-import ./bands { add_band }
 import ./club { Club, april_club, small_club }
+import ./helpers {
+  add_band, after_mail, ask_for, count_heads, date, letters_to, newest_offer, row_for, signed_in,
+  withdraw_offer,
+}
 import ./main { play }
-import ./offers { newest_offer }
-import ./own_hours { ask_for }
+import ./offers
 import ./reset
 import ./rounds
-import ./waiting_list { date, row_for }
+import ./waiting_list
 
 with scenarios
-
-pub fn letters_to(name: Str, since: Checkpoint) -> List<Text> {
-  since.outgoing_calls("MAIL {name}@example.com").map(call => call.body)
-}
 
 test "each person in a round is mailed their own offer" {
   play(() => {
@@ -40,8 +36,7 @@ test "a change's letter says what's gained and what's given up" {
   play(() => {
     club = april_club()
     expect ask_for(club.ann, [club.tue, club.wed], given_up: [club.mon]) == "asked"
-    wait(1m)
-    since = checkpoint()
+    since = after_mail()
     expect club.offer("ann", [club.wed, club.tue]) == "sent"
     wait(1m)
     [letter] = letters_to("ann", since) else panic("Ann should get one letter")
@@ -122,8 +117,7 @@ test "another week brings a new invitation, which lasts until late on the 21st d
     club = april_club()
     club.secretary.send(Server.waiting_list.add("Di", "di@example.com", date("2020-01-01")))
     expect club.send([club.full("Di")]) == "sent"
-    wait(1m)
-    since = checkpoint()
+    since = after_mail()
     club.secretary.send(Server.rounds.extend(club.secretary.send(Server.rounds.history())[0].id))
     wait(1m)
     letters = letters_to("di", since)
@@ -139,7 +133,7 @@ test "mail that was held up goes out later, but not for an offer that has been w
     set_peer("smtp", :down)
     expect club.send([club.full("ann"), club.limited("bo", [club.mon])]) == "sent"
     wait(1m)
-    club.secretary.send(Server.rounds.withdraw(newest_offer(club.ann).value.id))
+    withdraw_offer(club.secretary, club.ann)
     since = checkpoint()
     set_peer("smtp", :ok)
     wait(30m)

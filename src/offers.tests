@@ -2,25 +2,17 @@ import calls { Edit }
 import tasks
 import test_tabs { css }
 import server/scenarios { TestClient, kill, move_clock, start, wait }
-import ./account { signed_in }
-import ./attendance { crowd_in }
-import ./bands { change_band }
-import ./club { april_club, hours_of, small_club }
+import ./club { april_club, small_club }
+import ./helpers {
+  change_band, column, crowd_in, date, hours_of, newest_offer, outcomes, position_of, remove_band,
+  resign, row_for, signed_in, take_off,
+}
 import ./main { play }
 import ./rounds
-import ./waiting { position_of }
-import ./waiting_list { column, date, row_for }
+import ./waiting
 import ./visits
 
 with scenarios, test_tabs
-
-pub fn newest_offer(person: TestClient) -> Seen<Terms> {
-  Seen.of(person.send(Server.offers.mine())[0].terms)
-}
-
-pub fn outcomes(person: TestClient) -> List<Outcome> {
-  person.send(Server.offers.mine()).map(offer => offer.outcome)
-}
 
 test "someone who accepts limited hours may log just those, and is still first for a full place" {
   play(() => {
@@ -188,9 +180,7 @@ test "a lapsed offer that the club has moved on from stays lapsed if the clock i
       :offered_other_hours => { expect club.offer("ann", [club.tue]) == "sent" }
       :left_list => club.ann.send(Server.waiting.leave())
       :became_full_member => club.ann.send(Server.offers.accept(newest_offer(club.ann)))
-      :band_removed => club.secretary.send(
-        Server.bands.remove(Seen.of(club.secretary.send(Server.bands.list())[0]))
-      )
+      :band_removed => remove_band(club.secretary, club.mon)
       :band_moved => {
         expect change_band(club.secretary, club.mon, 17, 21) == "saved"
       }
@@ -220,12 +210,7 @@ test "leaving the list, or being taken off it, frees the place that was held" {
     club = small_club()
     expect club.send([club.full("ann"), club.limited("bo", [club.mon])]) == "sent"
     club.ann.send(Server.waiting.leave())
-    row = row_for(club.secretary, "bo")
-    club.secretary.send(Server.waiting_list.remove(Seen.of(waiting_list.Entry {
-      id: row.id,
-      since: row.since,
-    })))
-
+    take_off(club.secretary, "bo")
     expect club.room() == [2, 1]
       and outcomes(club.ann) + outcomes(club.bo) == [:withdrawn, :withdrawn]
   })
@@ -235,10 +220,9 @@ test "a band can't be removed from under an open offer, or a member who has no o
   play(() => {
     club = small_club()
     expect club.offer("ann", [club.mon]) == "sent"
-    removal = Server.bands.remove(Seen.of(club.secretary.send(Server.bands.list())[0]))
-    expect club.secretary.send(removal) fails e and e.message.contains("open offer")
+    expect remove_band(club.secretary, club.mon) fails e and e.message.contains("open offer")
     club.ann.send(Server.offers.accept(newest_offer(club.ann)))
-    expect club.secretary.send(removal) fails e and e.message.contains("the only band")
+    expect remove_band(club.secretary, club.mon) fails e and e.message.contains("the only band")
   })
 }
 
@@ -267,7 +251,7 @@ test "a band that was left out waits its 8 weeks, and one that was taken doesn't
     var club = april_club()
     expect club.offer("bo", [club.tue, club.wed]) == "sent"
     club.bo.send(Server.offers.accept(newest_offer(club.bo), band_ids: some([club.wed])))
-    club.bo.send(Server.register.resign(Seen.of(club.bo.send(Server.register.mine()) else never)))
+    resign(club.bo)
     club.go_to("2027-05-30")
     expect club.secretary.send(Server.rounds.desk()).line[1].band_ids
       == [club.mon, club.wed, club.thu]

@@ -1,35 +1,20 @@
 import tasks
 import test_tabs { css }
 import server/scenarios { TestClient, becomes_true, kill, start }
-import ./club { april_club, hours_of }
+import ./club { april_club }
+import ./helpers {
+  ask_for, column, date, hand_back, hours_of, newest_offer, old_member, position_of, remove_band,
+  request_of, row_for, seen_band, seen_own_band,
+}
 import ./main { play }
-import ./offers { newest_offer }
-import ./register { old_member }
-import ./waiting { position_of }
-import ./waiting_list { column, date, row_for }
+import ./offers
+import ./waiting
 import ./attendance
 import ./visits
 
 with scenarios, test_tabs
 
 // ## Giving back
-
-fn seen_band(person: TestClient, id: Str) -> Seen<OwnBand> {
-  band = person.send(Server.bands.list()).first_where(it => it.id == id) else never
-  Seen.of(OwnBand { id, slot: band.slot })
-}
-
-// Returns "given back", or why it was refused.
-pub fn hand_back(person: TestClient, id: Str) -> Text {
-  call = Server.own_hours.give_back(seen_band(person, id))
-  person.send(call) catch refusal { return refusal.message }
-  "given back"
-}
-
-pub fn remove_band(secretary: TestClient, id: Str) {
-  band = secretary.send(Server.bands.list()).first_where(it => it.id == id) else never
-  secretary.send(Server.bands.remove(Seen.of(band)))
-}
 
 test "a member gives back any band but their last, and is then no longer new in it" {
   play(() => {
@@ -88,8 +73,9 @@ test "a member keeps one band, even if both are given back and one is removed at
   play(() => {
     simulate(only: [], () => {
       club = april_club()
-      giving = [club.mon, club.thu].map(id => Server.own_hours.give_back(seen_band(club.ann, id)))
-      removal = Server.bands.remove(Seen.of(club.secretary.send(Server.bands.list())[0]))
+      giving =
+        [club.mon, club.thu].map(id => Server.own_hours.give_back(seen_own_band(club.ann, id)))
+      removal = Server.bands.remove(seen_band(club.secretary, club.mon))
       _ = tasks.map_index(3, i => match i {
         2 => club.secretary.post_call(removal).status()
         else => club.ann.post_call(giving[i]).status()
@@ -120,19 +106,6 @@ test "a limited member's front page has one picture, and gives back a band once 
 }
 
 // ## Asking
-
-pub fn request_of(person: TestClient) -> Request? { person.send(Server.own_hours.mine())?.request }
-
-// Returns "asked", or why it was refused.
-pub fn ask_for(
-  person: TestClient,
-  take wanted: List<Text>,
-  take given_up: List<Text> = [],
-) -> Text {
-  change = Edit.of(request_of(person) else Request {}, Request { wanted, given_up })
-  _ = person.send(Server.own_hours.ask(change)) catch refusal { return refusal.message }
-  "asked"
-}
 
 test "a request holds no room, costs no position, and outlasts a restart" {
   play(() => {

@@ -1,18 +1,11 @@
 import test_tabs { css }
 import server/scenarios { TestClient }
-import ./account { joined, signed_in }
+import ./helpers { applicant, column, date, old_member, position_of, signed_in }
 import ./main { play }
-import ./waiting { applicant, position_of }
-import ./waiting_list { column, date }
+import ./waiting
+import ./waiting_list
 
 with scenarios, test_tabs
-
-// Returns someone who has been a full member for years.
-pub fn old_member(secretary: TestClient, name: Str) -> TestClient {
-  person = joined(name)
-  secretary.send(Server.register.add(name, "{name}@example.com", date("2019-10-05")))
-  person
-}
 
 test "the secretary enters present members, even themselves, and ends a membership" {
   play(() => {

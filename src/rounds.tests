@@ -5,15 +5,16 @@ import server/scenarios { TestClient, becomes_true, wait }
 import ../share/crowd { Limit }
 import ../share/hours { Wish }
 import ../share/week { Weekday }
-import ./account { signed_in }
-import ./attendance { count_heads, crowd_in, height }
-import ./bands { add_band, at_hour }
+import ./attendance
+import ./bands
 import ./club { small_club }
+import ./helpers {
+  add_band, applicant, at_hour, column, count_heads, crowd_in, height, invited, newest_id,
+  newest_offer, remove_band, seen_band, signed_in,
+}
 import ./main { play }
-import ./offers { newest_offer }
-import ./people { invited }
-import ./waiting { applicant }
-import ./waiting_list { column, row_for }
+import ./offers
+import ./waiting
 
 with scenarios, test_tabs
 
@@ -57,7 +58,7 @@ test "an offer is never left open if its band is removed, or its person leaves, 
     simulate(only: [], () => {
       club = small_club()
       round = Server.rounds.send([club.limited("ann", [club.mon])])
-      removal = Server.bands.remove(Seen.of(club.secretary.send(Server.bands.list())[0]))
+      removal = Server.bands.remove(seen_band(club.secretary, club.mon))
       statuses = tasks.map_index(3, i => match i {
         0 => club.secretary.post_call(round).status()
         1 => club.secretary.post_call(removal).status()
@@ -119,7 +120,7 @@ test "an offer that was accepted just before it's withdrawn stays accepted" {
   play(() => {
     club = small_club()
     expect club.send([club.full("ann")]) == "sent"
-    withdrawal = Server.rounds.withdraw(newest_offer(club.ann).value.id)
+    withdrawal = Server.rounds.withdraw(newest_id(club.ann))
     expect club.bo.send(withdrawal) fails e and e.kind is :forbidden
     club.ann.send(Server.offers.accept(newest_offer(club.ann)))
     expect club.secretary.send(withdrawal) fails e
@@ -221,9 +222,7 @@ test "whatever changes under a round, its ticks are all that it has, so untickin
 
     upset = Upset.all[each(0..5)]
     match upset {
-      :band_removed => club.secretary.send(
-        Server.bands.remove(Seen.of(club.secretary.send(Server.bands.list())[0]))
-      )
+      :band_removed => remove_band(club.secretary, club.mon)
       :band_filled => count_heads(club.secretary, club.mon, "2027-02-15", 30)
       :person_left => club.bo.send(Server.waiting.leave())
       :wish_changed => {

@@ -1,11 +1,7 @@
 import test_tabs { css }
 import server/scenarios { TestClient, wait }
-import ./account { signed_in }
-import ./bands { add_band }
+import ./helpers { add_band, applicant, date, old_member, signed_in }
 import ./main { play }
-import ./register { old_member }
-import ./waiting { applicant }
-import ./waiting_list { date }
 
 with scenarios, test_tabs
 

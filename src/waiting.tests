@@ -1,22 +1,11 @@
 import tasks
 import test_tabs { css }
 import server/scenarios { TestClient, becomes_true, kill, move_clock, start, wait }
-import ./account { joined, signed_in }
-import ./bands { at_hour }
+import ./bands
+import ./helpers { applicant, at_hour, joined, position_of, signed_in }
 import ./main { play }
 
 with scenarios, test_tabs
-
-// Returns someone who has made an account and joined the list.
-pub fn applicant(name: Str) -> TestClient {
-  person = joined(name)
-  person.send(Server.waiting.join())
-  person
-}
-
-pub fn position_of(person: TestClient) -> Int? {
-  person.send(Server.waiting.standing()).place?.position
-}
 
 test "people join at the end, and move up when someone ahead of them leaves" {
   play(() => {

@@ -1,25 +1,13 @@
 import test_tabs { BrowserTab, css }
 import server/scenarios { TestClient, anonymous, checkpoint, wait }
-import ./account { mailed_code, signed_in }
-import ./bands { at_hour }
+import ./bands
+import ./helpers { applicant, at_hour, column, date, mailed_code, position_of, row_for, signed_in }
 import ./main { play }
-import ./waiting { applicant, position_of }
+import ./waiting
 import ./reset
 import ./register
 
 with scenarios, test_tabs
-
-pub fn date(text: Str) -> Date { Date.parse(text) else never }
-
-pub fn row_for(secretary: TestClient, name: Str) -> Row {
-  rows = secretary.send(Server.waiting_list.everyone()).rows
-  rows.first_where(row => row.name == name) else panic("they aren't on the list")
-}
-
-// The text in each row of a table's column, where the first column is 1.
-pub fn column(tab: BrowserTab, number: Int) -> List<Text> {
-  tab.texts(css("tbody tr > :nth-child({number})"))
-}
 
 test "someone from the paper list goes in by their date, and is invited" {
   play(() => {
