@@ -4,6 +4,7 @@ import tasks
 import test_tabs { css }
 import server/scenarios { TestClient, becomes_true, checkpoint, move_clock, wait }
 import ../share/hours { Wish }
+import ./bands
 import ./club { Club, april_club, tuesday_for_monday }
 import ./helpers {
   add_band, ask_for, change_band, column, date, give_week, hours_of, letters_to, newest_id,
@@ -328,6 +329,18 @@ test "a lapsed full membership needs room in every band, as they now are" {
         expect give_week(club.secretary, id) == "given" and club.room() == [5, 0, 1, 7]
       }
     }
+  })
+}
+
+test "a lapsed full membership isn't opened again once every band has been removed" {
+  play(() => {
+    var club = april_club()
+    resign(club.ann)
+    expect club.send([club.full("ann")]) == "sent"
+    club.go_to("2027-04-20")
+    for band in club.secretary.send(Server.bands.list()) { remove_band(club.secretary, band.id) }
+    expect give_week(club.secretary, newest_id(club.ann))
+      == not_reopened("All of the bands have been removed.")
   })
 }
 

@@ -2,12 +2,12 @@
 import calls { Edit, Seen }
 import tasks
 import test_tabs { BrowserTab, css }
-import server/scenarios { TestClient, move_clock }
+import server/scenarios { TestClient, move_clock, wait }
 import ../share/hours { Request, Wish }
 import ./club { april_club, tuesday_for_monday }
 import ./helpers {
-  ask_for, change_band, column, date, end_membership, hand_back, hours_of, newest_offer, outcomes,
-  position_of, remove_band, request_of, resign, take_off, withdraw_offer,
+  after_mail, ask_for, change_band, column, date, end_membership, hand_back, hours_of, newest_offer,
+  outcomes, position_of, remove_band, request_of, resign, take_off, withdraw_offer,
 }
 import ./main { play }
 import ./offers
@@ -232,6 +232,23 @@ test "however the membership or the wait ends, the request and the open change e
     expect club.ann.send(Server.offers.accept(change)) fails e
       and e.message == "That offer has been withdrawn."
     expect (outcomes(club.ann)[0] is :open) == (ending is :resigned | :membership_ended)
+  })
+}
+
+test "ending a membership frees the place of its change, and a full offer can still be accepted" {
+  play(() => {
+    club = april_club()
+    expect ask_for(club.ann, [club.wed]) == "asked" and club.offer("ann", [club.wed]) == "sent"
+    expect club.send([club.full("ann")]) == "sent" and club.room() == [5, 0, 1, 7]
+    since = after_mail()
+    end_membership(club.secretary, "ann")
+    wait(30m)
+    expect since.outgoing_calls("MAIL").is_empty()
+    expect outcomes(club.ann) == [:open, :withdrawn, :accepted] and club.room() == [5, 0, 2, 7]
+
+    club.ann.send(Server.offers.accept(newest_offer(club.ann)))
+    expect club.ann.open_tab("/").is_visible("Every band. You joined on 5 Apr 2027.")
+    expect position_of(club.bo) == 1 and club.room() == [5, 0, 2, 7]
   })
 }
 

@@ -4,7 +4,9 @@ import test_tabs { css }
 import server/scenarios { TestClient, anonymous, checkpoint, wait }
 import ./account
 import ./club { april_club }
-import ./helpers { date, end_membership, joined, mailed_code, position_of, signed_in, take_off }
+import ./helpers {
+  date, end_membership, id_of, joined, mailed_code, old_member, position_of, signed_in, take_off,
+}
 import ./main { play }
 import ./waiting_list { Entry }
 import ./people
@@ -80,6 +82,37 @@ test "nobody is entered at the address of someone else who has a password" {
 
     expect enter(club.secretary, :paper_list, "e", "E@Example.com") == "accepted"
     expect position_of(e) == 1
+  })
+}
+
+test "an entry for someone who is on the list or a member is refused as that, whatever its name" {
+  play(() => {
+    club = april_club()
+    _ = old_member(club.secretary, "aino")
+    expect enter(club.secretary, :paper_list, "F", "ann@example.com")
+      == "They're already on the list. You can correct their date there."
+    expect enter(club.secretary, :present_member, "F", "ann@example.com")
+      == "They're already a member."
+    expect enter(club.secretary, :paper_list, "F", "aino@example.com")
+      == "They're already a full member."
+  })
+}
+
+test "a member's invitation is deleted only once their membership ends, which frees the address" {
+  play(() => {
+    club = april_club()
+    expect enter(club.secretary, :present_member, "D", "d@example.com") == "accepted"
+    id = id_of(club.secretary, "d")
+    expect club.secretary.send(Server.people.withdraw(id)) fails e
+      and e.message == "End their membership first."
+    club.secretary.send(Server.people.set_disabled(id, true))
+    expect club.secretary.send(Server.people.resend(id)) fails e
+      and e.message == "Enable their account first."
+
+    end_membership(club.secretary, "D")
+    club.secretary.send(Server.people.withdraw(id))
+    expect enter(club.secretary, :paper_list, "E", "d@example.com") == "accepted"
+    expect on_list(club.secretary) == ["E", "ann", "bo", "cy"]
   })
 }
 

@@ -1,6 +1,7 @@
 import tasks
 import test_tabs { css }
 import server/scenarios { TestClient, becomes_true, kill, start }
+import ../share/hours { Wish }
 import ./club { april_club }
 import ./helpers {
   ask_for, column, date, hand_back, hours_of, newest_offer, old_member, position_of, remove_band,
@@ -8,9 +9,9 @@ import ./helpers {
 }
 import ./main { play }
 import ./offers
-import ./waiting
 import ./attendance
 import ./visits
+import ./waiting
 
 with scenarios, test_tabs
 
@@ -204,6 +205,24 @@ test "a member makes, alters and cancels a request, and the secretary's list fol
     tab.click("Leave the list")
     tab.click("Leave")
     expect tab.is_visible("Join the waiting list to ask for other hours.")
+  })
+}
+
+test "each screen has its word for no bands, and the waiting list drops those that are removed" {
+  play(() => {
+    club = april_club()
+    expect ask_for(club.ann, [club.tue, club.wed]) == "asked"
+    expect club.ann.open_tab("/").texts(css(".request dt, .request dd"))
+      == ["You want", "Tue 17–21, Wed 17–21", "You'd give up", "Nothing"]
+    expect club.secretary.open_tab("/offers/new").texts(css(".asking small"))[2]
+      == "Would give up nothing"
+    wish = Wish { meanwhile: :chosen_bands, band_ids: [club.mon, club.wed] }
+    _ = club.bo.send(Server.waiting.set_wish(Edit.of(Wish {}, wish)))
+    expect column(club.secretary.open_tab("/waiting"), 4)[1] == "Mon 6–9, Wed 17–21"
+
+    for id in [copy club.mon, copy club.wed] { remove_band(club.secretary, id) }
+    expect column(club.secretary.open_tab("/waiting"), 4)
+      == ["Has Thu 12–16. Wants Tue 17–21, giving up nothing", "Full membership only", "Any band"]
   })
 }
 

@@ -1,7 +1,9 @@
 import test_tabs { css }
 import server/scenarios { TestClient, wait }
-import ./helpers { add_band, applicant, date, old_member, signed_in }
+import ./club { april_club }
+import ./helpers { add_band, applicant, date, newest_offer, old_member, signed_in }
 import ./main { play }
+import ./offers
 
 with scenarios, test_tabs
 
@@ -62,5 +64,20 @@ test "a visit is refused if it's too early, too late, on the wrong day or not a 
 
     expect applicant("ann").send(Server.visits.log(date("2027-02-28"), sunday, true)) fails e
       and e.message == "Only members can log visits."
+  })
+}
+
+test "a new member logs only the sittings since they joined" {
+  play(() => {
+    var club = april_club()
+    expect club.offer("bo", [club.wed, club.thu]) == "sent"
+    club.bo.send(Server.offers.accept(newest_offer(club.bo)))
+    expect club.bo.send(Server.visits.log(date("2027-04-01"), club.thu, true)) fails e
+      and e.message == "That was before you joined."
+
+    club.go_to("2027-04-08")
+    wait(2h)  // It's just after 14:00.
+    expect club.bo.open_tab("/").texts(css(".logbook strong, .logbook label"))
+      == ["Today", "12–16", "Yesterday", "17–21"]
   })
 }
