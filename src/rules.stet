@@ -11,9 +11,14 @@ pub State is saved_state.Stored {
 
   fn rules(before: State, after: State, edit tx: saved_state.Tx) {
     // A new table won't compile until it's listed here, and so has been thought about.
-    State { names, bands, head_counts, places, memberships, offers, requests: _, visits: _ } = after
+    State { names, bands, head_counts, places, memberships, offers: _, requests: _, visits: _ } =
+      after
     is_secretary = tx.role >= Role.secretary.rank()
     today = clock.today(tx.now)
+
+    check_limit(before, after, edit tx, today)
+    check_new_offers(before, after, edit tx, is_secretary, today)
+    check_answers(before, after, edit tx, is_secretary, today)
 
     only_own_name = names.all_changes(before.names, (id, _, _) => id == tx.user_id)
     tx.guard_rule("only the secretary sets someone else's name", is_secretary or only_own_name)
@@ -87,19 +92,6 @@ pub State is saved_state.Stored {
     )
     proved require kept_accounts
 
-    are_made_properly = offers.all_changes(before.offers, (_, old_offer, new_offer) => {
-      old_offer is not none or (is_secretary and new_offer?.status == some(:unanswered))
-    })
-
-    kept_making = tx.keeps_rule("only the secretary makes an offer", are_made_properly)
-    proved require kept_making
-
-    kept_answers = tx.keeps_rule(
-      "only the person who was offered a place answers, once, while it's open",
-      only_own_answers(before, after, tx.user_id, is_secretary, today),
-    )
-    proved require kept_answers
-
     kept_weeks = tx.keeps_rule(
       "only the secretary gives another week, once, through an offer's 21st day",
       all_extended_offers(before, after, (_, earlier, offer) => {
@@ -156,18 +148,6 @@ pub State is saved_state.Stored {
     )
     proved require kept_standing
 
-    kept_positions = tx.keeps_rule(
-      "declining an offer or taking limited hours moves nobody on the list",
-      answers_keep_positions(before, after),
-    )
-    proved require kept_positions
-
-    kept_full_offers = tx.keeps_rule(
-      "answering limited hours leaves an offer of a full membership alone",
-      answers_keep_full_offers(before, after),
-    )
-    proved require kept_full_offers
-
     kept_leaving = tx.keeps_rule(
       "someone who leaves the list has no open offer",
       leavers_hold_nothing(before, after),
@@ -177,34 +157,6 @@ pub State is saved_state.Stored {
     kept_off_list =
       tx.keeps_rule("a full member isn't on the list", full_members_are_off_list(before, after))
     proved require kept_off_list
-
-    kept_limits = tx.keeps_rule(
-      "no offer pushes a band over its limit",
-      offers_keep_limits(before, after, today),
-    )
-    proved require kept_limits
-
-    kept_order = tx.keeps_rule(
-      "offers go to those who have waited longest",
-      all_new_offers(
-        before,
-        after,
-        (_, offer) => after.is_next_for(offer.person_id, offer.hours, today),
-      ),
-    )
-    proved require kept_order
-
-    kept_terms = tx.keeps_rule(
-      "an offer is open for 14 days from today",
-      all_new_offers(before, after, (_, offer) => offer.is_made_on(today)),
-    )
-    proved require kept_terms
-
-    kept_hours = tx.keeps_rule(
-      "an offer is of bands that exist, and limited hours suit a non-member or were asked for",
-      all_new_offers(before, after, (_, offer) => after.suits_person(offer)),
-    )
-    proved require kept_hours
 
     kept_returns = tx.keeps_rule(
       "a change gives up just what its member's request does",
@@ -217,18 +169,6 @@ pub State is saved_state.Stored {
       all_new_offers(before, after, (_, offer) => not after.is_too_soon_for(offer, today)),
     )
     proved require kept_pauses
-
-    kept_single = tx.keeps_rule(
-      "someone has only one open offer of each kind",
-      all_new_offers(before, after, (id, offer) => after.is_only_one_open(id, offer)),
-    )
-    proved require kept_single
-
-    kept_turns = tx.keeps_rule(
-      "hours that were turned down aren't offered again for 8 weeks",
-      all_new_offers(before, after, (_, offer) => not before.had_turn_at(offer, today)),
-    )
-    proved require kept_turns
 
     kept_requests = tx.keeps_rule(
       "only a limited member on the list makes a request, and only their own",
@@ -354,92 +294,12 @@ fn full_members_are_off_list(before: State, after: State) -> Bool {
   })
 }
 
-// An offer is never deleted, and only its answer can change. After its last day, it can only lapse.
-// A change to its last day is left to the rules about another week.
-fn only_own_answers(
-  before: State,
-  after: State,
-  user_id: Str,
-  is_secretary: Bool,
-  today: Date,
-) -> Bool {
-  after.offers.all_changes(before.offers, (_, old_offer, new_offer) => {
-    offer = old_offer else return true
-    changed = new_offer else return false
-    if changed.answer_by != offer.answer_by { return true }
-    is_theirs = offer.person_id == user_id
-    is_allowed = match changed.status {
-      :accepted => is_theirs and after.has_granted(before, changed, today)
-      :declined => is_theirs
-      // If they could withdraw it and stay, they'd decline without using up their turn.
-      :withdrawn => is_secretary
-        or (is_theirs and not after.places.has(user_id))
-        or (is_theirs and offer.gives_up is not none and not after.memberships.has(user_id))
-      :lapsed => is_secretary or is_theirs
-      :unanswered => false
-    }
-
-    lapsed_slots = if changed.status is :lapsed {
-      before.slots_of(offer.hours)
-    } else {
-      offer.lapsed_slots
-    }
-
-    is_allowed
-      and offer.is_binding()
-      and (changed.status is :lapsed) == (offer.answer_by < today)
-      and changed == Offer {
-        ..offer,
-        status: changed.status,
-        declined_ids: changed.declined_ids,
-        lapsed_slots,
-      }
-      and (changed.status is :accepted or changed.declined_ids == offer.declined_ids)
-  })
-}
-
 // The claims don't call `is_open`, which the mutations do, so that a slip there would show.
 fn Offer.awaits_answer(self, today: Date) -> Bool { @status is :unanswered and today <= @answer_by }
 
 // Whether it could ever be accepted. Its last day doesn't settle that, since the clock may be set
 // back.
 fn Offer.is_binding(self) -> Bool { @status is :unanswered }
-
-fn State.has_granted(self, before: State, offer: Offer, today: Date) -> Bool {
-  membership = @memberships.get(offer.person_id) else return false
-  if offer.hours is :full or offer.gives_up is none { return membership.is_from(offer, today) }
-  before.memberships.get(offer.person_id) is some(earlier)
-    and membership.is_changed_from(earlier, offer, today)
-    and not @requests.has(offer.person_id)
-}
-
-// Whether it has just the hours that were accepted, and so is new in them.
-fn Membership.is_from(self, offer: Offer, today: Date) -> Bool {
-  @hours_since == today and match (offer.hours, @hours) {
-    (:full, :full) => true
-    (:limited(offered), :limited(own)) => not own.is_empty()
-      and own.all(id => offered.has(id) and not offer.declined_ids.has(id))
-      and offered.all(id => own.has(id) or offer.declined_ids.has(id))
-    _ => false
-  }
-}
-
-fn answers_keep_positions(before: State, after: State) -> Bool {
-  is_same_list = after.places.all_changes(before.places, (_, _, _) => false)
-  is_same_list or after.offers.all_changes(before.offers, (_, _, new_offer) => {
-    offer = new_offer else return true
-    offer.status is not :declined and (offer.status is not :accepted or offer.hours is :full)
-  })
-}
-
-fn answers_keep_full_offers(before: State, after: State) -> Bool {
-  are_same =
-    after.offers.all_changes(before.offers, (_, _, offer) => offer?.hours is not some(:full))
-  are_same or after.offers.all_changes(before.offers, (_, _, new_offer) => {
-    offer = new_offer else return true
-    offer.hours is :full or offer.status is not :accepted | :declined
-  })
-}
 
 fn leavers_hold_nothing(before: State, after: State) -> Bool {
   after.places.all_changes(before.places, (id, _, place) => {

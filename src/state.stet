@@ -4,13 +4,14 @@ part change_rules
 part crowds
 part extra_week
 part extra_week_rules
-part limit_rule
 part logbook
 part memberships
-part offer_rules
 part requests
 part round_proof
 part rules
+part rules/answers
+part rules/limit
+part rules/new_offers
 part turns
 part visit_proof
 

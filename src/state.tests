@@ -1,6 +1,5 @@
 // These tests break each rule in `State.rules` on purpose. The mutations never do, so nothing else
 // would notice if a rule were weakened or removed.
-import ../share/hours { Meanwhile }
 
 const today = Date { year: 2027, month: 3, day: 1 }  // a Monday
 
@@ -128,8 +127,18 @@ test "a band keeps its times while an offer of it could be accepted, or is being
   broken = broken_in(before, "secretary", club => club.bands.put("morning", band_at(7, 9)))
   is_held = status is :unanswered and hours is :limited(ids) and ids.has("morning")
   expect if is_held { broken.contains(rule) } else { broken == "" }
-  expect broken_by("secretary", club => {
-    answer(edit club, :accepted)
+
+  // Only a secretary who has an offer could do both in one save, and break no other rule.
+  own = offer_to("secretary", :limited(["morning"]))
+  before.offers.put("first", own)
+  expect broken_in(before, "secretary", club => {
+    club.offers.put("first", Offer { ..own, status: :accepted })
+    club.memberships.put("secretary", Membership {
+      ..full_since(0),
+      hours: own.hours,
+      offer_id: "first",
+    })
+
     club.bands.put("morning", band_at(7, 9))
   }).contains(rule)
 }
@@ -347,232 +356,8 @@ test "a visit isn't from before its member joined, and an old one isn't taken ba
     .contains(rule)
 }
 
-test "only the secretary makes an offer, and it begins unanswered" {
-  expect broken_by("secretary", club => club.offers.put("new", offer_to("ann", :full))) == ""
-
-  rule = "only the secretary makes an offer"
-  expect broken_by("ann", club => club.offers.put("new", offer_to("ann", :full))).contains(rule)
-  answered = offer_to("ann", :full, :declined)
-  expect broken_by("secretary", club => club.offers.put("new", answered)).contains(rule)
-}
-
-// Offers Ann a full membership and Bo one band, in one change.
-fn offer_both(edit club: State, band_id: Text) {
-  club.offers.put("to ann", offer_to("ann", :full))
-  club.offers.put("to bo", offer_to("bo", :limited([band_id])))
-}
-
-test "no offer pushes a band over its limit, counting other offers and new members" {
-  expect broken_by("secretary", club => offer_both(edit club, "morning")) == ""
-
-  rule = "over its limit"
-  expect broken_by("secretary", club => offer_both(edit club, "evening")).contains(rule)
-  with_new_member = broken_by("secretary", club => {
-    club.memberships.put("cy", Membership { ..full_since(28), hours: :limited(["morning"]) })
-    offer_both(edit club, "morning")
-  })
-
-  expect with_new_member.contains(rule)
-}
-
-// Whether the evening still has its one place for Ann, after this edit to the sample.
-fn evening_has_room(make_edit: fn(edit State)) -> Bool {
-  var before = sample_state()
-  make_edit(edit before)
-  broken = broken_in(before, "secretary", club => club.offers.put("new", offer_to("ann", :full)))
-  expect broken == "" or broken.contains("over its limit")
-  broken == ""
-}
-
-test "an offer holds a place until it's saved as closed, and a new member for 28 days" {
-  days = each(0, 1)
-  offer = Offer { ..offer_to("bo", :limited(["evening"])), answer_by: days_ago(days) }
-  expect not evening_has_room(club => club.offers.put("second", offer))
-  closed = Offer { ..offer, status: each(Status.declined, Status.lapsed) }
-  expect evening_has_room(club => club.offers.put("second", closed))
-  expect evening_has_room(club => club.memberships.put("cy", full_since(28 + days))) == (days == 1)
-}
-
-test "a limited member holds a place for 28 days after their band gains hours" {
-  (days, hours) = (each(28, 29), each(Hours.full, Hours.limited(["evening"])))
-  has_room = evening_has_room(club => {
-    club.bands.put("evening", Band { ..band_at(17, 20), void_through: days_ago(days) })
-    club.memberships.put("cy", Membership { ..full_since(90), hours })
-  })
-
-  expect has_room == (days == 29 or hours is :full)
-}
-
-test "the limit goes by the higher of visits and head count, over the last four sittings" {
-  (days, visitors) = (each(7, 28, 35), each(2, 3))
-  has_room = evening_has_room(club => {
-    club.bands.put("evening", Band { ..band_at(17, 20), added: days_ago(99) })
-    for member in 0..visitors {
-      add_visit(edit club, "evening", "{member}", date: days_ago(days))
-    }
-  })
-
-  expect has_room == (visitors == 2 or days == 35)
-}
-
-test "a band with no figure has no room, and a visit to another band gives it none" {
-  (logged, added) = (each(none, some("morning"), some("evening")), each(14, 15))
-  has_room = evening_has_room(club => {
-    club.head_counts.remove(("evening", days_ago(7)))
-    club.bands.put("evening", Band { ..band_at(17, 20), added: days_ago(added) })
-    if logged is some(band_id) { add_visit(edit club, band_id, "aino", date: days_ago(14)) }
-  })
-
-  expect has_room == (logged == "evening" and added == 15)
-}
-
-test "through the day that a band was added, its visits count only beside a head count" {
-  (days, days_after_adding, heads) = (each(7, 14), each(-1, 0, 1), each(none, some(0)))
-  has_room = evening_has_room(club => {
-    club.bands.put("evening", Band { ..band_at(17, 20), added: days_ago(days + days_after_adding) })
-    club.head_counts.remove(("evening", days_ago(7)))
-    club.head_counts.put(("evening", days_ago(21)), 2)
-    if heads is some(count) { club.head_counts.put(("evening", days_ago(days)), count) }
-    for member in 0..3 {
-      add_visit(edit club, "evening", "{member}", date: days_ago(days))
-    }
-  })
-
-  expect has_room == (heads is none and days_after_adding <= 0)
-}
-
-test "without a head count, the latest sitting can take room away but can't make any" {
-  (earlier, visitors) = (each(none, some(2), some(3)), each(0..4))
-  has_room = evening_has_room(club => {
-    club.bands.put("evening", Band { ..band_at(17, 20), added: days_ago(99) })
-    club.head_counts.remove(("evening", days_ago(7)))
-    if earlier is some(heads) { club.head_counts.put(("evening", days_ago(14)), heads) }
-    add_visit(edit club, "morning", "eino", date: days_ago(7))
-    for member in 0..visitors {
-      add_visit(edit club, "evening", "{member}", date: days_ago(7))
-    }
-  })
-
-  expect has_room == (earlier == 2 and visitors <= 2)
-}
-
-test "visits from before a band gained hours neither take its room, nor make any" {
-  (void_days, heads) = (each(14, 15), each(none, some(2)))
-  visitors = each(0, 3)
-  has_room = evening_has_room(club => {
-    club.bands.put("evening", Band {
-      ..band_at(17, 20),
-      added: days_ago(99),
-      void_through: days_ago(void_days),
-    })
-
-    club.head_counts.remove(("evening", days_ago(7)))
-    if heads is some(count) { club.head_counts.put(("evening", days_ago(14)), count) }
-    add_visit(edit club, "morning", "eino", date: days_ago(14))
-    for member in 0..visitors {
-      add_visit(edit club, "evening", "{member}", date: days_ago(14))
-    }
-  })
-
-  expect has_room == (heads is not none and (void_days == 14 or visitors == 0))
-}
-
-test "offers go to those who have waited longest" {
-  rule = "waited longest"
-  expect broken_by("secretary", club => club.offers.put("new", offer_to(each("bo", "cy"), :full)))
-    .contains(rule)
-  expect broken_by("secretary", club => {
-    club.places.put("cy", place_since(250))
-    club.offers.put("new", offer_to("bo", :limited(["evening"])))
-  }).contains(rule)
-}
-
-test "of two people with the same date, the lower ticket is offered first" {
-  var before = sample_state()
-  ticket = each("0", "3")
-  before.places.put("cy", place_since(300, ticket: ticket))
-  broken = broken_in(before, "secretary", club => club.offers.put("new", offer_to("ann", :full)))
-  expect if ticket == "0" { broken.contains("waited longest") } else { broken == "" }
-}
-
-test "an offer is open for 14 days from today" {
-  offer = offer_to("ann", :full)
-  misdated = each(
-    Offer { ..offer, answer_by: days_ago(-13) },
-    Offer { ..offer, answer_by: days_ago(-15) },
-    Offer { ..offer, made: days_ago(60) },
-  )
-  expect broken_by("secretary", club => club.offers.put("new", misdated)).contains("14 days")
-}
-
 fn offer_bo(before: State, take hours: Hours) -> Text {
   broken_in(before, "secretary", club => club.offers.put("new", offer_to("bo", hours)))
-}
-
-test "an offer is of bands that exist" {
-  rule = "bands that exist"
-  expect offer_bo(sample_state(), :limited(["evening"])) == ""
-  band_ids: List<Text> = each([], ["gone"], ["evening", "gone"])
-  expect offer_bo(sample_state(), :limited(band_ids)).contains(rule)
-
-  var without_bands = State {}
-  without_bands.places.put("bo", place_since(200))
-  expect offer_bo(without_bands, :full).contains(rule)
-}
-
-test "limited hours aren't offered to a member who hasn't asked, or to someone whom they wouldn't suit" {
-  var member = sample_state(), choosy = sample_state()
-  hours = each(Hours.full, Hours.limited(["morning"]))
-  member.memberships.put("bo", Membership { ..full_since(90), hours })
-  wish = Wish { meanwhile: each(Meanwhile.nothing, Meanwhile.chosen_bands), band_ids: ["morning"] }
-  choosy.places.put("bo", Place { ..place_since(200), wish })
-
-  rule = "suit a non-member or were asked for"
-  expect offer_bo(member, :limited(["evening"])).contains(rule)
-  expect offer_bo(choosy, :limited(["evening"])).contains(rule)
-}
-
-test "someone has only one open offer of each kind" {
-  rule = "only one open offer"
-  second = offer_to("ann", :limited([each("morning", "evening")]))
-  expect broken_by("secretary", club => club.offers.put("new", second)).contains(rule)
-  twice_at_once = broken_by("secretary", club => {
-    club.head_counts.put(("evening", days_ago(7)), 0)
-    for id in ["new", "newer"] { club.offers.put(id, offer_to("ann", :full)) }
-  })
-
-  expect twice_at_once.contains(rule)
-}
-
-test "an offer that's past its last day is saved as lapsed before its person gets another" {
-  var before = sample_state()
-  before.places.remove("ann")
-  before.offers.put("first", Offer {
-    ..offer_to("bo", :limited(["morning"])),
-    made: days_ago(60),
-    answer_by: days_ago(46),
-  })
-
-  expect offer_bo(before, :limited(["evening"])).contains("only one open offer")
-  before.save_lapses(today)
-  expect offer_bo(before, :limited(["evening"])) == ""
-}
-
-test "hours that were turned down aren't offered again for 8 weeks" {
-  var before = sample_state()
-  before.places.remove("ann")
-  kinds: List<Hours> = [:full, :limited(["morning"]), :limited(["evening"])]
-  (earlier, again, days) = (each(0..3), each(0..3), each(55, 56))
-  status = each(Status.declined, Status.lapsed, Status.withdrawn)
-  before.offers.put("first", Offer {
-    ..offer_to("bo", kinds[earlier], status),
-    made: days_ago(days),
-    answer_by: days_ago(days - 14),
-  })
-
-  broken = offer_bo(before, kinds[again])
-  is_too_soon = earlier == again and days == 55 and status is not :withdrawn
-  expect if is_too_soon { broken.contains("8 weeks") } else { broken == "" }
 }
 
 // Sets the status of Ann's offer, and gives her its hours if she accepts.
@@ -585,126 +370,6 @@ fn answer(edit club: State, status: Status) {
       offer_id: "first",
     })
   }
-}
-
-test "only the person who was offered a place answers" {
-  status = each(Status.accepted, Status.declined)
-  expect broken_by("ann", club => answer(edit club, status)) == ""
-  expect broken_by(each("bo", "secretary"), club => answer(edit club, status))
-    .contains("answers, once")
-  expect broken_by("secretary", club => answer(edit club, :withdrawn)) == ""
-  expect broken_by("bo", club => answer(edit club, :withdrawn)).contains("answers, once")
-}
-
-test "an offer that has lapsed or been answered stays as it is" {
-  closed = each(offer_to("ann", :limited(["morning"]), :declined), Offer {
-    ..offer_to("ann", :limited(["morning"])),
-    answer_by: days_ago(1),
-  })
-
-  var before = sample_state()
-  before.offers.put("first", closed)
-  var after = copy before
-  after.offers.put("first", Offer { ..closed, status: :withdrawn })
-  expect not only_own_answers(before, after, "ann", true, today)
-}
-
-fn with_morning_slot(offer: Offer) -> Offer {
-  Offer { ..offer, lapsed_slots: [band_at(6, 9).slot] }
-}
-
-test "a lapse records the times that were offered, even if its band gets others along with it" {
-  var before = sample_state()
-  before.offers.put("first", offer_from(15))
-  recorded: List<List<Slot?>> = [[band_at(6, 9).slot], [band_at(7, 9).slot], []]
-  choice = each(0..3)
-  broken = broken_in(before, "secretary", club => {
-    club.offers.put("first", Offer { ..offer_from(15, :lapsed), lapsed_slots: recorded[choice] })
-    club.bands.put("morning", band_at(7, 9))
-  })
-
-  expect if choice == 0 { broken == "" } else { broken.contains("answers, once") }
-}
-
-test "an offer only lapses after its last day, and then can't be answered" {
-  var before = sample_state()
-  (days, status) = (each(0, 1), each(Status.lapsed, Status.declined))
-  offer = Offer { ..offer_to("ann", :limited(["morning"])), answer_by: days_ago(days) }
-  before.offers.put("first", offer)
-  closed = if status is :lapsed { with_morning_slot(offer) } else { copy offer }
-  broken = broken_in(before, "ann", club => club.offers.put("first", Offer { ..closed, status }))
-  is_allowed = (status is :lapsed) == (days == 1)
-  expect if is_allowed { broken == "" } else { broken.contains("answers, once") }
-}
-
-test "an offer's terms are fixed, and accepting it gives just its hours" {
-  expect broken_by("ann", club => club.offers.remove("first")).contains("answers, once")
-  longer = Offer { ..offer_to("ann", :limited(["morning"])), answer_by: days_ago(-99) }
-  expect broken_by("ann", club => club.offers.put("first", longer)).contains("another week")
-  taking_more = broken_by("ann", club => {
-    answer(edit club, :accepted)
-    club.memberships.put("ann", Membership { ..full_since(0), offer_id: "first" })
-  })
-
-  expect taking_more.contains("answers, once")
-}
-
-test "accepting in part gives at least one band, and just those that weren't declined" {
-  var before = sample_state()
-  offer = offer_to("ann", :limited(["morning", "evening"]))
-  before.offers.put("first", offer)
-  subsets: List<List<Text>> = [[], ["morning"], ["evening"], ["morning", "evening"]]
-  (declined, own) = (each(0..4), each(0..4))
-  broken = broken_in(before, "ann", club => {
-    club.offers.put("first", Offer { ..offer, status: :accepted, declined_ids: subsets[declined] })
-    club.memberships.put("ann", Membership {
-      ..full_since(0),
-      hours: :limited(subsets[own]),
-      offer_id: "first",
-    })
-  })
-
-  expect if own > 0 and declined + own == 3 {
-    broken == ""
-  } else {
-    broken.contains("answers, once")
-  }
-}
-
-test "a band that was left out of an acceptance isn't offered again for 8 weeks" {
-  var before = sample_state()
-  before.places.remove("ann")
-  (band_id, days) = (each("morning", "evening"), each(55, 56))
-  before.offers.put("first", Offer {
-    ..offer_to("bo", :limited(["morning", "evening"]), :accepted),
-    made: days_ago(days),
-    declined_ids: ["evening"],
-  })
-
-  broken = offer_bo(before, :limited([band_id]))
-  expect if band_id == "evening" and days == 55 { broken.contains("8 weeks") } else { broken == "" }
-}
-
-test "declining an offer or taking limited hours moves nobody on the list" {
-  dropping_out = broken_by("ann", club => {
-    answer(edit club, each(Status.accepted, Status.declined))
-    club.places.remove("ann")
-  })
-
-  expect dropping_out.contains("moves nobody")
-}
-
-test "answering limited hours leaves an offer of a full membership alone" {
-  var before = sample_state()
-  before.offers.put("full", offer_to("ann", :full))
-  status = each(Status.accepted, Status.declined)
-  expect broken_in(before, "ann", club => answer(edit club, status)) == ""
-  declining_both = broken_in(before, "ann", club => {
-    answer(edit club, status)
-    club.offers.put("full", offer_to("ann", :full, :declined))
-  })
-
-  expect declining_both.contains("full membership alone")
 }
 
 test "leaving the list withdraws an open offer, which its person can't otherwise do" {
@@ -842,17 +507,6 @@ test "accepting a change swaps just its bands, keeps the member's dates and ends
     Membership { ..right, gains: [] },
   )
   expect accept_change(wrong).contains("answers, once")
-}
-
-test "a member holds a place for 28 days in a band that a change added, and in no other" {
-  (band_id, days) = (each("morning", "evening"), each(28, 29))
-  has_room = evening_has_room(club => club.memberships.put("eino", Membership {
-    ..full_since(90),
-    hours: :limited(["morning", "evening"]),
-    gains: [Gain { band_ids: [band_id], date: days_ago(days) }],
-  }))
-
-  expect has_room == (band_id == "morning" or days == 29)
 }
 
 test "declining a change leaves the request" {

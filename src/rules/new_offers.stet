@@ -1,6 +1,55 @@
-// What the rules about new offers mean. rules.stet applies them to every change. They don't use
-// `Desk.refusal`, so that a slip there can't get past them too.
+// Who may be offered what, and in which order. These don't use `Desk.refusal`, so that a slip there
+// can't get past them too.
 part of state
+
+fn check_new_offers(
+  before: State,
+  after: State,
+  edit tx: saved_state.Tx,
+  is_secretary: Bool,
+  today: Date,
+) {
+  are_made_properly = after.offers.all_changes(before.offers, (_, old_offer, new_offer) => {
+    old_offer is not none or (is_secretary and new_offer?.status == some(:unanswered))
+  })
+
+  kept_making = tx.keeps_rule("only the secretary makes an offer", are_made_properly)
+  proved require kept_making
+
+  kept_order = tx.keeps_rule(
+    "offers go to those who have waited longest",
+    all_new_offers(
+      before,
+      after,
+      (_, offer) => after.is_next_for(offer.person_id, offer.hours, today),
+    ),
+  )
+  proved require kept_order
+
+  kept_terms = tx.keeps_rule(
+    "an offer is open for 14 days from today",
+    all_new_offers(before, after, (_, offer) => offer.is_made_on(today)),
+  )
+  proved require kept_terms
+
+  kept_hours = tx.keeps_rule(
+    "an offer is of bands that exist, and limited hours suit a non-member or were asked for",
+    all_new_offers(before, after, (_, offer) => after.suits_person(offer)),
+  )
+  proved require kept_hours
+
+  kept_single = tx.keeps_rule(
+    "someone has only one open offer of each kind",
+    all_new_offers(before, after, (id, offer) => after.is_only_one_open(id, offer)),
+  )
+  proved require kept_single
+
+  kept_turns = tx.keeps_rule(
+    "hours that were turned down aren't offered again for 8 weeks",
+    all_new_offers(before, after, (_, offer) => not before.had_turn_at(offer, today)),
+  )
+  proved require kept_turns
+}
 
 // The rules ask this first, which settles their proofs for the mutations that only answer offers.
 fn adds_no_offer(before: State, after: State) -> Bool {

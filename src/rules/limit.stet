@@ -1,9 +1,15 @@
-// The brief's main rule: no offer pushes a band over its limit. It's judged on the rows as a change
+// The brief's main rule: no offer pushes a band over its limit. It's judged on the rows as a save
 // leaves them, with all of its offers in place.
 //
 // This counts the rows afresh, and writes out the numbers in NOTES.md, so that a slip in
 // crowds.stet can't get past it too. Don't merge the two.
 part of state
+
+fn check_limit(before: State, after: State, edit tx: saved_state.Tx, today: Date) {
+  kept_limits =
+    tx.keeps_rule("no offer pushes a band over its limit", offers_keep_limits(before, after, today))
+  proved require kept_limits
+}
 
 fn offers_keep_limits(before: State, after: State, today: Date) -> Bool {
   adds_no_offer(before, after) or after.bands.all().to_list().all(((id, band)) => {
