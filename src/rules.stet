@@ -19,6 +19,8 @@ pub State is saved_state.Stored {
     check_limit(before, after, edit tx, today)
     check_new_offers(before, after, edit tx, is_secretary, today)
     check_answers(before, after, edit tx, is_secretary, today)
+    check_another_week(before, after, edit tx, is_secretary, today)
+    check_changes_of_hours(before, after, edit tx, today)
 
     only_own_name = names.all_changes(before.names, (id, _, _) => id == tx.user_id)
     tx.guard_rule("only the secretary sets someone else's name", is_secretary or only_own_name)
@@ -92,62 +94,6 @@ pub State is saved_state.Stored {
     )
     proved require kept_accounts
 
-    kept_weeks = tx.keeps_rule(
-      "only the secretary gives another week, once, through an offer's 21st day",
-      all_extended_offers(before, after, (_, earlier, offer) => {
-        is_secretary and offer.is_extended_from(earlier, today)
-      }),
-    )
-    proved require kept_weeks
-
-    is_in_time = answers_are_in_time(before, after, today)
-    tx.guard_rule("no offer is answered after its 21st day", is_in_time)
-    if not tx.skips_proof {
-      proved require if before.has_no_late_offer() { is_in_time }
-    }
-
-    kept_line = tx.keeps_rule(
-      "giving another week moves nobody on the list",
-      extensions_keep_positions(before, after),
-    )
-    proved require kept_line
-
-    kept_room = tx.keeps_rule(
-      "opening a lapsed offer again pushes no band over its limit",
-      all_reopened_offers(
-        before,
-        after,
-        today,
-        (_, _, it) => after.is_within_limits(it.hours, today),
-      ),
-    )
-    proved require kept_room
-
-    kept_waiters = tx.keeps_rule(
-      "a lapsed offer is only opened again for whoever is next on the list",
-      all_reopened_offers(before, after, today, (_, _, offer) => after.is_next_again(offer, today)),
-    )
-    proved require kept_waiters
-
-    kept_slots = tx.keeps_rule(
-      "a lapsed offer is only opened again for the bands and times that were offered",
-      all_reopened_offers(
-        before,
-        after,
-        today,
-        (_, earlier, _) => after.has_offered_bands(earlier),
-      ),
-    )
-    proved require kept_slots
-
-    kept_standing = tx.keeps_rule(
-      "a lapsed offer isn't opened again once another offer or membership has taken its place",
-      all_reopened_offers(before, after, today, (id, _, offer) => {
-        after.is_still_for_person(id, offer, today)
-      }),
-    )
-    proved require kept_standing
-
     kept_leaving = tx.keeps_rule(
       "someone who leaves the list has no open offer",
       leavers_hold_nothing(before, after),
@@ -157,32 +103,6 @@ pub State is saved_state.Stored {
     kept_off_list =
       tx.keeps_rule("a full member isn't on the list", full_members_are_off_list(before, after))
     proved require kept_off_list
-
-    kept_returns = tx.keeps_rule(
-      "a change gives up just what its member's request does",
-      all_new_offers(before, after, (_, offer) => after.has_fair_return(offer)),
-    )
-    proved require kept_returns
-
-    kept_pauses = tx.keeps_rule(
-      "someone who accepted a change isn't offered another for 8 weeks",
-      all_new_offers(before, after, (_, offer) => not after.is_too_soon_for(offer, today)),
-    )
-    proved require kept_pauses
-
-    kept_requests = tx.keeps_rule(
-      "only a limited member on the list makes a request, and only their own",
-      only_own_requests(before, after, tx.user_id),
-    )
-    proved require kept_requests
-
-    kept_endings =
-      tx.keeps_rule("a request ends with its membership or its place", requests_end(before, after))
-    proved require kept_endings
-
-    kept_changes =
-      tx.keeps_rule("someone whose membership ends has no open change", changes_end(before, after))
-    proved require kept_changes
 
     kept_visits = tx.keeps_rule(
       "only a member logs their own visits, in their own hours",

@@ -1,15 +1,15 @@
 // What the server saves. rules.stet has the rules that every change has to follow.
 part band_rules
-part change_rules
 part crowds
 part extra_week
-part extra_week_rules
 part logbook
 part memberships
 part requests
 part round_proof
 part rules
+part rules/another_week
 part rules/answers
+part rules/changes_of_hours
 part rules/limit
 part rules/new_offers
 part turns

@@ -379,160 +379,6 @@ test "leaving the list withdraws an open offer, which its person can't otherwise
   expect broken_by("ann", club => answer(edit club, :withdrawn)).contains("answers, once")
 }
 
-// ## Changing limited hours
-
-// Eino is first on the list, and has asked for the evening in return for the morning.
-fn with_request() -> State {
-  var club = sample_state()
-  club.places.put("eino", place_since(400, ticket: "0"))
-  club.requests.put("eino", SavedRequest { wanted: ["evening"], given_up: ["morning"] })
-  club
-}
-
-test "only a limited member on the list makes a request, and only their own" {
-  (before, request) = (with_request(), SavedRequest { wanted: ["evening"], given_up: [] })
-  expect broken_in(before, "eino", club => club.requests.put("eino", request)) == ""
-  expect broken_in(before, "eino", club => club.requests.remove("eino")) == ""
-
-  rule = "makes a request"
-  other = each("ann", "secretary")
-  expect broken_in(before, other, club => club.requests.put("eino", request)).contains(rule)
-  expect broken_in(before, other, club => club.requests.remove("eino")).contains(rule)
-  for id in ["aino", "bo", "eino"] {
-    expect broken_by(id, club => club.requests.put(id, request)).contains(rule)
-  }
-}
-
-test "a request wants bands that its member doesn't have, and gives up only their own" {
-  wrong = each(
-    SavedRequest { wanted: [], given_up: ["morning"] },
-    SavedRequest { wanted: ["evening", "morning"], given_up: [] },
-    SavedRequest { wanted: ["gone"], given_up: [] },
-    SavedRequest { wanted: ["evening"], given_up: ["evening"] },
-  )
-  expect broken_in(with_request(), "eino", club => club.requests.put("eino", wrong))
-    .contains("makes a request")
-}
-
-test "a request ends with its membership or its place" {
-  (before, who) = (with_request(), each("eino", "secretary"))
-  expect broken_in(before, who, club => club.take_off_list("eino", today)) == ""
-  expect broken_in(before, who, club => club.end_membership("eino", today)) == ""
-  expect broken_in(before, who, club => club.places.remove("eino")).contains("a request ends")
-  expect broken_in(before, who, club => club.memberships.remove("eino")).contains("a request ends")
-}
-
-fn change_for_eino(status: Status = :unanswered) -> Offer {
-  Offer { ..offer_to("eino", :limited(["evening"]), status), gives_up: some(["morning"]) }
-}
-
-fn offered_in(before: State, offer: Offer) -> Text {
-  broken_in(before, "secretary", club => club.offers.put("new", offer))
-}
-
-test "a change is of bands that were asked for, in return for just what the request gives up" {
-  var before = with_request()
-  before.bands.put("noon", band_at(11, 13))
-  before.head_counts.put(("noon", days_ago(7)), 0)
-  change = change_for_eino()
-  expect offered_in(before, change) == ""
-  expect offered_in(before, Offer { ..change, hours: :limited([each("noon", "morning")]) })
-    .contains("were asked for")
-
-  rule = "gives up just what"
-  wrong: List<List<Text>?> = [none, some([]), some(["morning", "noon"])]
-  for gives_up in wrong {
-    expect offered_in(before, Offer { ..change, gives_up }).contains(rule)
-  }
-
-  expect offered_in(before, Offer { ..change, hours: :full }).contains(rule)
-  expect offered_in(sample_state(), Offer { ..change, person_id: "bo" }).contains(rule)
-}
-
-test "a change keeps to the limit and the order, and its member isn't passed over" {
-  var full = with_request(), behind = with_request()
-  full.head_counts.put(("evening", days_ago(7)), 3)
-  expect offered_in(full, change_for_eino()).contains("over its limit")
-  behind.places.put("eino", place_since(100))
-  expect offered_in(behind, change_for_eino()).contains("waited longest")
-  expect offer_bo(with_request(), :limited(["evening"])).contains("waited longest")
-  expect offer_bo(with_request(), :limited(["morning"])) == ""
-}
-
-test "someone who accepted a change isn't offered another for 8 weeks" {
-  var before = with_request()
-  days = each(55, 56)
-  before.offers.put("earlier", Offer { ..change_for_eino(:accepted), made: days_ago(days) })
-  broken = offered_in(before, change_for_eino())
-  expect if days == 55 { broken.contains("another for 8 weeks") } else { broken == "" }
-}
-
-// Eino also has noon, and an open change.
-fn with_change() -> State {
-  var club = with_request()
-  club.memberships.put("eino", Membership {
-    ..full_since(90),
-    hours: :limited(["morning", "noon"]),
-  })
-
-  club.offers.put("change", change_for_eino())
-  club
-}
-
-fn accept_change(membership: Membership, keeps_request: Bool = false) -> Text {
-  broken_in(with_change(), "eino", club => {
-    club.offers.put("change", change_for_eino(:accepted))
-    club.memberships.put("eino", membership)
-    if not keeps_request { club.requests.remove("eino") }
-  })
-}
-
-test "accepting a change swaps just its bands, keeps the member's dates and ends the request" {
-  right = Membership {
-    ..full_since(90),
-    hours: :limited(["evening", "noon"]),
-    offer_id: "change",
-    gains: [Gain { band_ids: ["evening"], date: today }],
-  }
-
-  expect accept_change(right) == ""
-  expect accept_change(right, keeps_request: true).contains("answers, once")
-  wrong = each(
-    Membership { ..right, hours: :limited(["evening"]) },
-    Membership { ..right, hours: :limited(["noon"]) },
-    Membership { ..right, hours: :limited(["evening", "noon", "morning"]) },
-    Membership { ..right, hours: :limited(["evening", "noon", "night"]) },
-    Membership { ..right, joined: today },
-    Membership { ..right, hours_since: today },
-    Membership { ..right, gains: [] },
-  )
-  expect accept_change(wrong).contains("answers, once")
-}
-
-test "declining a change leaves the request" {
-  dropping = broken_in(with_change(), "eino", club => {
-    club.offers.put("change", change_for_eino(:declined))
-    club.requests.remove("eino")
-  })
-
-  expect dropping.contains("makes a request")
-}
-
-test "ending a membership withdraws its open change, which the member can't otherwise do" {
-  (before, who) = (with_change(), each("eino", "secretary"))
-  expect broken_in(before, who, club => club.end_membership("eino", today)) == ""
-  leaving_it_open = broken_in(before, who, club => {
-    club.memberships.remove("eino")
-    club.requests.remove("eino")
-  })
-
-  expect leaving_it_open.contains("has no open change")
-  expect broken_in(before, "eino", club => club.offers.put("change", change_for_eino(:withdrawn)))
-    .contains("answers, once")
-}
-
-// ## Another week
-
 // Ann's offer of the morning, as it is if it was made that many days ago.
 fn offer_from(days: Int, status: Status = :unanswered) -> Offer {
   Offer {
@@ -540,142 +386,4 @@ fn offer_from(days: Int, status: Status = :unanswered) -> Offer {
     made: days_ago(days),
     answer_by: days_ago(days - 14),
   }
-}
-
-fn extended(offer: Offer, days: Int = 21) -> Offer {
-  Offer { ..offer, status: :unanswered, answer_by: offer.made.plus_days(days) else never }
-}
-
-fn replaced_by(user_id: Str, earlier: Offer, offer: Offer) -> Text {
-  var before = sample_state()
-  before.offers.put("first", earlier)
-  broken_in(before, user_id, club => club.offers.put("first", offer))
-}
-
-test "only the secretary gives another week, which changes nothing else about the offer" {
-  offer = offer_from(each(0, 14))
-  right = extended(offer)
-  expect replaced_by("secretary", offer, right) == ""
-
-  rule = "gives another week"
-  expect replaced_by(each("ann", "bo"), offer, right).contains(rule)
-  for wrong in [
-    extended(offer, days: 20),
-    extended(offer, days: 22),
-    extended(offer_from(-1)),
-    Offer { ..right, hours: :limited(["evening"]) },
-    Offer { ..right, person_id: "bo" },
-    Offer { ..right, status: :declined },
-  ] {
-    expect replaced_by("secretary", offer, wrong).contains(rule)
-  }
-}
-
-test "another week is given once, through the 21st day, to an offer that wasn't closed" {
-  rule = "gives another week"
-  closed = offer_from(1, each(Status.accepted, Status.declined, Status.withdrawn))
-  expect replaced_by("secretary", closed, extended(closed)).contains(rule)
-  expect replaced_by("secretary", offer_from(22), extended(offer_from(22))).contains(rule)
-  once = extended(offer_from(14))
-  expect replaced_by("secretary", once, extended(once, days: each(14, 28))).contains(rule)
-}
-
-test "giving another week moves nobody on the list" {
-  moving = broken_by("secretary", club => {
-    club.offers.put("first", extended(offer_from(0)))
-    club.places.put("ann", place_since(100, ticket: "1"))
-  })
-
-  expect moving.contains("another week moves nobody")
-}
-
-// Opens Ann's lapsed offer of the morning again, after this edit to the sample. A lapse is judged
-// in the same way whether or not it has been saved.
-fn reopened_after(make_edit: fn(edit State), offer: Offer = offer_from(15)) -> Text {
-  var before = sample_state()
-  before.offers.put("first", offer)
-  if each(true, false) { before.save_lapses(today) }
-  make_edit(edit before)
-  broken_in(before, "secretary", club => club.offers.put("first", extended(offer)))
-}
-
-test "a lapsed offer is only opened again within the limit, and in its turn" {
-  expect reopened_after(club => club.head_counts.put(("morning", days_ago(7)), 2)) == ""
-  expect reopened_after(club => club.head_counts.put(("morning", days_ago(7)), 3))
-    .contains("over its limit")
-  expect reopened_after(club => club.places.put("cy", place_since(400)))
-    .contains("next on the list")
-  expect reopened_after(club => club.places.remove("ann")).contains("next on the list")
-}
-
-// Bo is put ahead of Ann, and has an offer of his own.
-fn put_bo_first(edit club: State, own: Offer) {
-  club.places.put("bo", place_since(400))
-  club.offers.put("his", Offer { ..own, person_id: "bo" })
-}
-
-test "an offer from the same day was a turn at lapsed limited hours, unless it was withdrawn" {
-  (days, status) = (each(14, 15, 16), each(Status.declined, Status.lapsed, Status.withdrawn))
-  his = Offer { ..offer_from(days, status), hours: each(Hours.full, Hours.limited(["evening"])) }
-  broken = reopened_after(club => put_bo_first(edit club, his))
-  had_turn = days == 15 and status is not :withdrawn
-  expect if had_turn { broken == "" } else { broken.contains("next on the list") }
-}
-
-test "an offer from the same day is no turn at a lapsed full membership, or at a new offer" {
-  full = Offer { ..offer_from(15), hours: :full }
-  expect reopened_after(offer: full, club => put_bo_first(edit club, offer_from(15, :declined)))
-    .contains("next on the list")
-
-  var before = sample_state()
-  before.offers.put("first", offer_from(0, :declined))
-  expect offer_bo(before, :limited(["evening"])).contains("waited longest")
-}
-
-test "a lapsed offer is only opened again at times that are known to be those that were offered" {
-  rule = "the bands and times that were offered"
-  expect reopened_after(club => club.bands.remove("morning")).contains(rule)
-  expect reopened_after(club => {
-    club.save_lapses(today)
-    club.bands.put("morning", band_at(7, 9))
-  }).contains(rule)
-
-  // An earlier release saved this one.
-  var before = sample_state()
-  unrecorded = offer_from(15, :lapsed)
-  before.offers.put("first", unrecorded)
-  expect replaced_by("secretary", unrecorded, extended(unrecorded)).contains(rule)
-  expect before.reopening_refusal(unrecorded, today)
-    == "The times that it offered weren't recorded."
-}
-
-test "a lapsed offer isn't opened again beside another, or for another membership" {
-  rule = "has taken its place"
-  other = offer_to("ann", each(Hours.full, Hours.limited(["evening"])))
-  expect reopened_after(club => club.offers.put("second", other)).contains(rule)
-  member = Membership { ..full_since(15), hours: :limited(["evening"]) }
-  expect reopened_after(club => club.memberships.put("ann", member)).contains(rule)
-}
-
-test "a lapsed change is only opened again for its membership, if that has had no other" {
-  change = Offer { ..offer_from(15), gives_up: some([]) }
-  (days, has_changed) = (each(none, some(1), some(15)), each(true, false))
-  broken = reopened_after(offer: change, club => {
-    if days is some(age) {
-      club.memberships.put("ann", Membership { ..full_since(age), hours: :limited(["evening"]) })
-    }
-
-    if has_changed {
-      club.offers.put("second", Offer { ..change, made: today, status: :accepted })
-    }
-  })
-
-  expect if days == 15 and not has_changed { broken == "" } else { broken.contains("its place") }
-}
-
-test "no offer is answered after its 21st day, whatever its last day says" {
-  days = each(21, 22)
-  offer = Offer { ..offer_from(days), answer_by: today }
-  broken = replaced_by("ann", offer, Offer { ..offer, status: :declined })
-  expect if days == 21 { broken == "" } else { broken.contains("answered after its 21st day") }
 }

@@ -1,5 +1,34 @@
-// What the rules about changing limited hours mean. rules.stet applies them to every change.
+// A limited member's request, and the change of hours that they may be offered in answer to it.
+// That's an offer of limited hours too, so the rules about those bind it as well.
 part of state
+
+fn check_changes_of_hours(before: State, after: State, edit tx: saved_state.Tx, today: Date) {
+  kept_requests = tx.keeps_rule(
+    "only a limited member on the list makes a request, and only their own",
+    only_own_requests(before, after, tx.user_id),
+  )
+  proved require kept_requests
+
+  kept_endings =
+    tx.keeps_rule("a request ends with its membership or its place", requests_end(before, after))
+  proved require kept_endings
+
+  kept_returns = tx.keeps_rule(
+    "a change gives up just what its member's request does",
+    all_new_offers(before, after, (_, offer) => after.has_fair_return(offer)),
+  )
+  proved require kept_returns
+
+  kept_pauses = tx.keeps_rule(
+    "someone who accepted a change isn't offered another for 8 weeks",
+    all_new_offers(before, after, (_, offer) => not after.is_too_soon_for(offer, today)),
+  )
+  proved require kept_pauses
+
+  kept_changes =
+    tx.keeps_rule("someone whose membership ends has no open change", changes_end(before, after))
+  proved require kept_changes
+}
 
 // Whether a limited member has only lost bands, and still has one. Nothing may happen to an offer,
 // a request or the list along with it, or else a slip in asking or answering could pass for this.

@@ -1,5 +1,67 @@
-// What the rules about giving an offer another week mean. rules.stet applies them to every change.
+// When an offer may be given another week, and what binds one that has lapsed as it's opened again.
 part of state
+
+fn check_another_week(
+  before: State,
+  after: State,
+  edit tx: saved_state.Tx,
+  is_secretary: Bool,
+  today: Date,
+) {
+  kept_weeks = tx.keeps_rule(
+    "only the secretary gives another week, once, through an offer's 21st day",
+    all_extended_offers(before, after, (_, earlier, offer) => {
+      is_secretary and offer.is_extended_from(earlier, today)
+    }),
+  )
+  proved require kept_weeks
+
+  // This rests on `State.invariants`, which `keeps_rule` can't assume, so its two halves are
+  // written out. `skips_proof` is set by the tests that break rules on purpose, which would
+  // otherwise have to prove this one. No mutation can set it, since package.stet forbids that.
+  is_in_time = answers_are_in_time(before, after, today)
+  tx.guard_rule("no offer is answered after its 21st day", is_in_time)
+  if not tx.skips_proof {
+    proved require if before.has_no_late_offer() { is_in_time }
+  }
+
+  kept_line = tx.keeps_rule(
+    "giving another week moves nobody on the list",
+    extensions_keep_positions(before, after),
+  )
+  proved require kept_line
+
+  kept_room = tx.keeps_rule(
+    "opening a lapsed offer again pushes no band over its limit",
+    all_reopened_offers(
+      before,
+      after,
+      today,
+      (_, _, it) => after.is_within_limits(it.hours, today),
+    ),
+  )
+  proved require kept_room
+
+  kept_waiters = tx.keeps_rule(
+    "a lapsed offer is only opened again for whoever is next on the list",
+    all_reopened_offers(before, after, today, (_, _, offer) => after.is_next_again(offer, today)),
+  )
+  proved require kept_waiters
+
+  kept_slots = tx.keeps_rule(
+    "a lapsed offer is only opened again for the bands and times that were offered",
+    all_reopened_offers(before, after, today, (_, earlier, _) => after.has_offered_bands(earlier)),
+  )
+  proved require kept_slots
+
+  kept_standing = tx.keeps_rule(
+    "a lapsed offer isn't opened again once another offer or membership has taken its place",
+    all_reopened_offers(before, after, today, (id, _, offer) => {
+      after.is_still_for_person(id, offer, today)
+    }),
+  )
+  proved require kept_standing
+}
 
 // Applies `rule` to each offer whose last day changes, with its id, as it was and as it now is.
 fn all_extended_offers(before: State, after: State, rule: fn(Str, Offer, Offer) -> Bool) -> Bool {
