@@ -11,6 +11,9 @@ part rules/another_week
 part rules/answers
 part rules/changes_of_hours
 part rules/limit
+part rules/list
+part rules/memberships
+part rules/names
 part rules/new_offers
 part turns
 part visit_proof

@@ -49,28 +49,6 @@ fn broken_in(before: State, user_id: Str, make_edit: fn(edit State)) -> Text {
   tx.broken_rule.map(broken => "{broken.text()}") else ""
 }
 
-test "only the secretary sets someone else's name" {
-  expect broken_by(each("ann", "secretary"), club => club.names.put("ann", "Ann")) == ""
-  expect broken_by("bo", club => club.names.put("ann", "Ann")).contains("someone else's name")
-}
-
-test "only they themselves rename someone who is on the list, is a member or has a password" {
-  var before = sample_state()
-  id = each("ann", "aino", "eino", "cy")
-  for named in [id, "secretary"] { before.names.put(named, "Old") }
-  expect broken_in(before, id, club => club.names.put(id, "New")) == ""
-  expect broken_in(before, "secretary", club => club.names.put(id, "Old")) == ""
-
-  rule = "no entry or invitation renames"
-  expect broken_in(before, "secretary", club => club.names.put(id, "New")).contains(rule)
-  entering_themselves = broken_in(before, "secretary", club => {
-    club.names.put("secretary", "New")
-    club.places.put("secretary", place_since(0))
-  })
-
-  expect entering_themselves.contains(rule)
-}
-
 test "only the secretary sets the bands and head counts" {
   expect broken_by("secretary", club => club.bands.put("morning", band_at(6, 9, 50))) == ""
   expect broken_by("ann", club => club.bands.put("morning", band_at(6, 9, 50))).contains("bands")
@@ -185,135 +163,6 @@ test "a head count is for one of its band's last four sittings" {
     .contains("last four sittings")
 }
 
-test "people join the list at its end, and change only their own place" {
-  expect broken_by("cy", club => club.places.put("cy", place_since(0))) == ""
-  expect broken_by("bo", club => club.places.remove("bo")) == ""
-  expect broken_by("secretary", club => club.places.put("bo", place_since(400, ticket: "2"))) == ""
-
-  rule = "people join the list at its end"
-  expect broken_by("cy", club => club.places.put("cy", place_since(1))).contains(rule)
-  expect broken_by("bo", club => club.places.put("bo", place_since(400, ticket: "2")))
-    .contains(rule)
-  expect broken_by("bo", club => club.places.remove("ann")).contains(rule)
-  jumped = Place { ..place_since(200), ticket: "0" }
-  expect broken_by("bo", club => club.places.put("bo", jumped)).contains(rule)
-}
-
-test "nobody joins ahead of those who joined today, even if the secretary enters them" {
-  var before = sample_state()
-  before.places.put("cy", place_since(0, ticket: "5"))
-  who = each("di", "secretary")
-  expect broken_in(before, who, club => club.places.put("di", place_since(0, ticket: "6"))) == ""
-
-  rule = "the highest ticket"
-  early = place_since(0, ticket: each("4", "5"))
-  expect broken_in(before, who, club => club.places.put("di", early)).contains(rule)
-  expect broken_in(before, "secretary", club => club.places.put("cy", place_since(0, ticket: "9")))
-    .contains(rule)
-}
-
-test "a newcomer's date is only later than today if the list's last date is" {
-  var before = sample_state()
-  before.places.put("cy", place_since(-2))
-  expect broken_in(before, "di", club => club.places.put("di", place_since(-2, ticket: "4"))) == ""
-  wrong = place_since(each(0, -1, -3), ticket: "4")
-  expect broken_in(before, "di", club => club.places.put("di", wrong)).contains("at its end")
-}
-
-test "nobody is backdated to before 1900" {
-  since = each(Date { year: 1899, month: 12, day: 31 }, Date { year: 1900, month: 1, day: 1 })
-  broken = broken_by("secretary", club => match each(0..3) {
-    0 => club.places.put("cy", Place { since, ticket: "3" })
-    1 => club.places.put("bo", Place { since, ticket: "2" })
-    else =>
-      club.memberships.put("cy", Membership { hours: :full, joined: since, hours_since: since })
-  })
-
-  expect if since.year == 1899 { broken.contains("before 1900") } else { broken == "" }
-}
-
-test "a date from before 1900 that's already saved stays, and can be corrected" {
-  var before = sample_state()
-  slip = Place { since: Date { year: 24, month: 3, day: 1 }, ticket: "2" }
-  before.places.put("bo", slip)
-  choosier = Place { ..slip, wish: Wish { meanwhile: :nothing } }
-  expect broken_in(before, "bo", club => club.places.put("bo", choosier)) == ""
-  expect broken_in(
-    before,
-    "secretary",
-    club => club.places.put("bo", place_since(200, ticket: "2")),
-  ) == ""
-}
-
-test "the secretary enters present members, but nobody from the list" {
-  expect broken_by("secretary", club => club.memberships.put("cy", full_since(90))) == ""
-  expect broken_by(each("aino", "secretary"), club => club.memberships.remove("aino")) == ""
-
-  rule = "only by accepting an offer"
-  expect broken_by("cy", club => club.memberships.put("cy", full_since(90))).contains(rule)
-  expect broken_by("secretary", club => club.memberships.put("bo", full_since(90))).contains(rule)
-  expect broken_by("bo", club => club.memberships.remove("aino")).contains(rule)
-  unaccepted = Membership { ..full_since(0), offer_id: "first" }
-  expect broken_by("ann", club => club.memberships.put("ann", unaccepted)).contains(rule)
-}
-
-// Gives Eino these bands in place of the morning, the evening and one that has been removed.
-fn leave_eino(user_id: Str, take band_ids: List<Text>, also: fn(edit State)) -> Text {
-  var before = sample_state()
-  eino = Membership { ..full_since(90), hours: :limited(["morning", "evening", "gone"]) }
-  before.memberships.put("eino", eino)
-  before.bands.put("noon", band_at(11, 13))
-  before.places.put("eino", place_since(100))
-  before.offers.put("his", offer_to("eino", :full))
-  broken_in(before, user_id, club => {
-    club.memberships.put("eino", Membership { ..eino, hours: :limited(band_ids) })
-    also(edit club)
-  })
-}
-
-test "only its member gives back a band, keeps another, and neither gains nor loses anything else" {
-  expect leave_eino("eino", ["evening"], _ => {}) == ""
-
-  rule = "only by accepting an offer"
-  expect leave_eino(each("secretary", "ann"), ["evening"], _ => {}).contains(rule)
-  wrong: List<Text> = each([], ["gone"], ["evening", "noon"])
-  expect leave_eino("eino", wrong, _ => {}).contains(rule)
-  for other in 0..4 {
-    broken = leave_eino("eino", ["evening"], club => match other {
-      0 => club.places.remove("eino")
-      1 => club.offers.put("his", offer_to("eino", :full, :declined))
-      2 => club.requests.put("eino", SavedRequest { wanted: ["noon"], given_up: [] })
-      else =>
-        club.memberships.put("eino", Membership { ..full_since(91), hours: :limited(["evening"]) })
-    })
-
-    expect broken.contains(rule)
-  }
-}
-
-test "a full member isn't on the list" {
-  expect broken_by("eino", club => club.places.put("eino", place_since(0))) == ""
-
-  rule = "a full member isn't on the list"
-  expect broken_by("aino", club => club.places.put("aino", place_since(0))).contains(rule)
-  var before = sample_state()
-  before.offers.put("first", offer_to("ann", :full))
-  staying_on = broken_in(before, "ann", club => {
-    club.offers.put("first", offer_to("ann", :full, :accepted))
-    club.memberships.put("ann", Membership { ..full_since(0), offer_id: "first" })
-  })
-
-  expect staying_on.contains(rule)
-}
-
-test "nobody is deleted while they're on the list or in the register" {
-  var before = sample_state()
-  for id in ["aino", "bo", "cy"] { before.names.put(id, "Someone") }
-  expect broken_in(before, "secretary", club => club.names.remove("cy")) == ""
-  expect broken_in(before, "secretary", club => club.names.remove(each("aino", "bo")))
-    .contains("nobody is deleted")
-}
-
 fn add_visit(edit club: State, band_id: Str, member_id: Str, date: Date = today) {
   club.visits.put((date, band_id, member_id), Visit { logged_at: Moment.epoch() })
 }
@@ -370,13 +219,6 @@ fn answer(edit club: State, status: Status) {
       offer_id: "first",
     })
   }
-}
-
-test "leaving the list withdraws an open offer, which its person can't otherwise do" {
-  who = each("ann", "secretary")
-  expect broken_by(who, club => club.take_off_list("ann", today)) == ""
-  expect broken_by(who, club => club.places.remove("ann")).contains("has no open offer")
-  expect broken_by("ann", club => answer(edit club, :withdrawn)).contains("answers, once")
 }
 
 // Ann's offer of the morning, as it is if it was made that many days ago.

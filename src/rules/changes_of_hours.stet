@@ -30,18 +30,6 @@ fn check_changes_of_hours(before: State, after: State, edit tx: saved_state.Tx, 
   proved require kept_changes
 }
 
-// Whether a limited member has only lost bands, and still has one. Nothing may happen to an offer,
-// a request or the list along with it, or else a slip in asking or answering could pass for this.
-fn is_giving_back(before: State, after: State, earlier: Membership, later: Membership) -> Bool {
-  (:limited(had), :limited(kept)) = (earlier.hours, later.hours) else return false
-  later == Membership { ..earlier, hours: later.hours }
-    and kept.all(id => had.has(id))
-    and kept.any(id => after.bands.has(id))
-    and after.offers.all_changes(before.offers, (_, _, _) => false)
-    and after.requests.all_changes(before.requests, (_, _, _) => false)
-    and after.places.all_changes(before.places, (_, _, _) => false)
-}
-
 fn only_own_requests(before: State, after: State, user_id: Str) -> Bool {
   after.requests.all_changes(before.requests, (id, _, new_request) => {
     if not (after.places.has(id) and after.memberships.has(id)) { return new_request is none }
