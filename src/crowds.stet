@@ -1,5 +1,5 @@
 // Works out each band's crowd from the saved rows. The offers and the charts share this, and
-// it's proved to agree with the plain count in limit_rule.stet.
+// it's proved to agree with the plain count in rules/limit.stet.
 part of state
 
 // The bands with their ids, in the order of the week.

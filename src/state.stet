@@ -1,5 +1,4 @@
-// What the server saves. rules.stet has the rules that every change has to follow.
-part band_rules
+// What the server saves. rules.stet has the rules that every save has to follow.
 part crowds
 part extra_week
 part logbook
@@ -9,12 +8,14 @@ part round_proof
 part rules
 part rules/another_week
 part rules/answers
+part rules/bands
 part rules/changes_of_hours
 part rules/limit
 part rules/list
 part rules/memberships
 part rules/names
 part rules/new_offers
+part rules/visits
 part turns
 part visit_proof
 

@@ -1,5 +1,49 @@
-// What the rules about bands and head counts mean. rules.stet applies them to every change.
+// What may happen to a band and its head counts.
 part of state
+
+fn check_bands(
+  before: State,
+  after: State,
+  edit tx: saved_state.Tx,
+  is_secretary: Bool,
+  today: Date,
+) {
+  same_bands = after.bands.all_changes(before.bands, (_, _, _) => false)
+    and after.head_counts.all_changes(before.head_counts, (_, _, _) => false)
+  kept_bands =
+    tx.keeps_rule("only the secretary sets the bands and head counts", is_secretary or same_bands)
+  proved require kept_bands
+
+  kept_apart = tx.keeps_rule("bands never overlap", bands_stay_apart(before, after))
+  proved require kept_apart
+
+  kept_days = tx.keeps_rule("a band keeps its day", bands_keep_days(before, after))
+  proved require kept_days
+
+  kept_needed = tx.keeps_rule(
+    "a band isn't removed while an offer or a member needs it",
+    needed_bands_stay(before, after),
+  )
+  proved require kept_needed
+
+  kept_times = tx.keeps_rule(
+    "limited hours are accepted only at the times that were offered",
+    offered_times_stay(before, after),
+  )
+  proved require kept_times
+
+  kept_afresh = tx.keeps_rule(
+    "a band that gains hours starts afresh",
+    new_hours_start_afresh(before, after, today),
+  )
+  proved require kept_afresh
+
+  kept_counts = tx.keeps_rule(
+    "a head count is for one of its band's last four sittings",
+    only_recent_counts(before, after, today),
+  )
+  proved require kept_counts
+}
 
 fn Band.is_held_on(self, date: Date) -> Bool { date.weekday() == Int(@slot.day) + 1 }
 
