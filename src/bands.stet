@@ -2,6 +2,7 @@
 import calls { Edit, Seen }
 import time { Date, TimeOfDay }
 import server/backend { Staff, Tx, User }
+import ../share/band_words
 import ../share/crowd { Limit }
 import ../share/hours { Hours }
 import ../share/week { Slot, Weekday }
@@ -16,24 +17,18 @@ pub fn find(db: State, id: Str) -> Band {
   db.bands.get(id) else fail calls.not_found("That band has been removed.")
 }
 
-// As in "Mon 6–9, Wed 6–9". A band that has been removed is left out.
+// As in "Every band" or "Mon 6–9, Wed 6–9".
 pub fn describe(db: State, hours: Hours) -> Text {
-  if hours is :full { return "Every band" }
-  included = db.timetable().filter(((id, _)) => hours.includes(id))
-  if included.is_empty() { return "A band that has been removed" }
-  included.map(((_, band)) => band.slot.label()).join(", ")
+  :limited(ids) = hours else return "Every band"
+  band_words.capitalized(in_words(db, ids))
 }
 
 // As in "Tue 17–21, giving up Mon 6–9".
-pub fn describe_change(db: State, gained: List<Text>, given_up: List<Text>) -> Text {
+pub fn describe_change(db: State, gained: [Text], given_up: [Text]) -> Text {
   "{in_words(db, gained)}, giving up {in_words(db, given_up)}"
 }
 
-fn in_words(db: State, ids: List<Text>) -> Text {
-  if ids.is_empty() { return "nothing" }
-  if not ids.any(id => db.bands.has(id)) { return "a band that has been removed" }
-  describe(db, :limited(ids))
-}
+fn in_words(db: State, ids: [Text]) -> Text { band_words.list(ids, id => db.bands.get(id)?.slot) }
 
 // The bands that some hours include, in the order of the week.
 pub fn listed(db: State, hours: Hours) -> List<ListedBand> {

@@ -2,6 +2,7 @@
 import calls
 import editing { Draft }
 import widgets/dialog
+import ../../share/band_words
 import ../../share/hours { Request }
 import ../../src/bands { ListedBand }
 import ../../src/own_hours { OwnHours }
@@ -21,10 +22,8 @@ pub view RequestCard(own: OwnHours, is_waiting: Bool) {
     } else if @listed is some(bands) {
       if own.request is some(request) {
         <dl>
-          <dt>"You want"</dt>
-          <dd><BandText text={labels(bands, request.wanted)}/></dd>
-          <dt>"You'd give up"</dt>
-          <dd><BandText text={labels(bands, request.given_up)}/></dd>
+          <RequestPart label="You want" ids={request.wanted} bands={bands}/>
+          <RequestPart label="You'd give up" ids={request.given_up} bands={bands}/>
         </dl>
         <div class="row">
           <button on.click={@is_editing = true}>"Alter my request"</button>
@@ -41,9 +40,13 @@ pub view RequestCard(own: OwnHours, is_waiting: Bool) {
   </div>
 }
 
-fn labels(bands: [ListedBand], ids: [Text]) -> Text {
-  if ids.is_empty() { return "Nothing" }
-  bands.filter(band => ids.has(band.id)).map(band => band.slot.label()).join(", ")
+// `bands` comes from another query than the request, so one that's missing may just be new.
+view RequestPart(label: Str, ids: List<Text>, bands: List<ListedBand>) {
+  live words =
+    band_words.list(ids, id => bands.first_where(it => it.id == id)?.slot, if_all_removed: "")
+
+  <dt>{label}</dt>
+  <dd><BandText text={band_words.capitalized(@words)}/></dd>
 }
 
 view CancelButton(request: Request) {

@@ -1,4 +1,5 @@
 // One person in a round that's being put together, and the hours that are ticked for them.
+import ../../share/band_words
 import ../../share/crowd { BandCrowd }
 import ../../share/dates
 import ../../share/hours { Hours, Request }
@@ -41,8 +42,12 @@ pub view ApplicantRow(
         <span class="position">{position}</span>
         <span class="who">
           <b>{person.name}</b><small>"Since {dates.in_full(person.since)}"</small>
-          if person.hours is some(own) and person.request is some(request) {
-            <RequestLines own={own} request={request} bands={bands}/>
+          if person.hours is some(:limited(own_ids)) and person.request is some(request) {
+            <span class="asking">
+              <RequestLine label="Has" ids={own_ids} bands={bands}/>
+              <RequestLine label="Wants" ids={request.wanted} bands={bands}/>
+              <RequestLine label="Would give up" ids={request.given_up} bands={bands}/>
+            </span>
           }
         </span>
         <span class="chosen"><ChosenHours chosen={@chosen} bands={bands}/></span>
@@ -72,17 +77,10 @@ pub view ApplicantRow(
   </li>
 }
 
-view RequestLines(own: Hours, request: Request, bands: List<BandCrowd>) {
-  <span class="asking">
-    <small><BandText text="Has {labels(bands, own)}"/></small>
-    <small><BandText text="Wants {labels(bands, :limited(request.wanted))}"/></small>
-    <small><BandText text="Would give up {labels(bands, :limited(request.given_up))}"/></small>
-  </span>
-}
+view RequestLine(label: Str, ids: List<Text>, bands: List<BandCrowd>) {
+  live words = band_words.list(ids, id => bands.first_where(it => it.id == id)?.slot)
 
-fn labels(bands: [BandCrowd], hours: Hours) -> Text {
-  included = bands.filter(band => hours.includes(band.id))
-  if included.is_empty() { "nothing" } else { included.map(band => band.slot.label()).join(", ") }
+  <small><BandText text="{label} {@words}"/></small>
 }
 
 view ChosenHours(chosen: Hours?, bands: List<BandCrowd>) {
