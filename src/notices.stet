@@ -9,6 +9,7 @@ import ./bands
 import ./clock
 import ./letters
 import ./mail_settings { Mailer }
+import ./offer_words { OfferWords }
 import ./state { database, Offer, State }
 
 // The news is put in words by the change that causes it, since the bands may change again before
@@ -42,13 +43,7 @@ pub fn announce_band(db: State, edit tx: Tx, band_id: Str, was: Slot) {
 }
 
 pub fn announce_withdrawal(db: State, edit tx: Tx, offer: Offer) {
-  what: Text = match (offer.hours, offer.gives_up) {
-    (:full, _) => "a full membership"
-    (:limited(_), none) => bands.describe(db, offer.hours)
-    (:limited(gained), some(given_up)) =>
-      "a change of hours (gaining {bands.describe_change(db, gained, given_up)})"
-  }
-
+  what = OfferWords(db, offer).withdrawn
   Notices {}.add(edit tx, "club", Notice {
     person_id: offer.person_id,
     subject: "Your offer has been withdrawn",

@@ -2,10 +2,10 @@
 import server/jobs
 import server/saved_state
 import ../share/dates
-import ./bands
 import ./clock
 import ./letters
 import ./mail_settings { Mailer }
+import ./offer_words { OfferWords }
 import ./state { database, Offer, State }
 
 // A job holds an offer's id.
@@ -38,12 +38,10 @@ fn send(mailer: Mailer, site_url: Href, offer_id: Str) {
 }
 
 fn letter(db: State, offer: Offer, site_url: Href) -> Text {
-  no_cost = "Whatever you answer, you keep your position for a full membership."
-  what: Text = match (offer.hours, offer.gives_up) {
-    (:full, _) => "a full membership."
-    (:limited(_), none) => "limited hours: {bands.describe(db, offer.hours)}. {no_cost}"
-    (:limited(gained), some(given_up)) =>
-      "a change of hours: gaining {bands.describe_change(db, gained, given_up)}. {no_cost}"
+  no_cost = if offer.kind() is :full {
+    ""
+  } else {
+    " Whatever you answer, you keep your position for a full membership."
   }
 
   has_choice = offer.hours is :limited(ids) and ids.size > 1
@@ -51,7 +49,7 @@ fn letter(db: State, offer: Offer, site_url: Href) -> Text {
   extension = if offer.has_extra_week() { "You've been given another week to answer. " } else { "" }
 
   """
-    {extension}The club can offer you {what}{choice}
+    {extension}The club can offer you {OfferWords(db, offer).offered}.{no_cost}{choice}
 
     Please accept or decline by the end of {dates.in_full(offer.answer_by)}, at {site_url}
     """

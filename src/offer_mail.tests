@@ -25,7 +25,7 @@ test "each person in a round is mailed their own offer" {
     wait(1m)
     [to_ann] = letters_to("ann", since) else panic("Ann should get one letter")
     [to_bo] = letters_to("bo", since) else panic("Bo should get one letter")
-    expect to_ann.contains("a full membership.")
+    expect to_ann.lines()[2] == "The club can offer you a full membership."
       and to_ann.contains("15 Mar 2027, at https://app.example")
     expect to_bo.contains("Hei bo,") and to_bo.contains("limited hours: Mon 6–9.")
     expect letters_to("cy", since).is_empty()

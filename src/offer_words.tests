@@ -22,6 +22,8 @@ test "each letter says what kind of offer it's about, and names its bands" {
     [to_bo] = letters_to("bo", since) else panic("Bo should get one letter")
     expect to_ann.contains("a change of hours: gaining Wed 17–21, giving up Mon 6–9, Thu 12–16.")
     expect to_bo.contains("limited hours: Mon 6–9, Wed 17–21.")
+    no_cost = ". Whatever you answer, you keep your position for a full membership."
+    expect to_ann.contains(no_cost) and to_bo.contains(no_cost)
     choice = "You may accept just some of the bands that you'd gain."
     expect to_bo.contains(choice) and not to_ann.contains(choice)
 

@@ -5,6 +5,7 @@ import server/backend { Now, Tx, User }
 import ./access
 import ./bands { ListedBand }
 import ./clock
+import ./offer_words { OfferWords }
 import ./register { Kind }
 import ./state { Offer, State }
 
@@ -14,9 +15,12 @@ pub type Outcome = state.Outcome
 pub data Terms { id: Text, kind: Kind, hours: Text }
 
 // If it's declined or lapses, the same hours aren't offered again before `next_turn`.
-// `choices` has the bands of limited hours that are still open.
+// `choices` has the bands of limited hours that are still open. `title` and `summary` are its
+// words.
 pub data OwnOffer {
   terms: Terms,
+  title: Text,
+  summary: Text,
   is_change: Bool,
   made: Date,
   answer_by: Date,
@@ -26,37 +30,28 @@ pub data OwnOffer {
   taken: Text?,
 }
 
-fn Terms.new(db: State, id: Str, offer: Offer) -> Terms {
-  Terms { id, kind: Kind(offer.hours), hours: describe(db, offer) }
-}
-
-pub fn describe(db: State, offer: Offer) -> Text {
-  (:limited(gained), some(given_up)) =
-    (offer.hours, offer.gives_up) else return bands.describe(db, offer.hours)
-  "Gaining {bands.describe_change(db, gained, given_up)}"
-}
-
-// The bands that were taken, in words, if it was only accepted in part.
-pub fn part_taken(db: State, offer: Offer) -> Text? {
-  if offer.declined_ids.is_empty() { none } else { bands.describe(db, offer.taken()) }
+fn Terms.new(id: Str, offer: Offer, words: OfferWords) -> Terms {
+  Terms { id, kind: Kind(offer.hours), hours: words.hours }
 }
 
 // The newest comes first.
 export query mine(user: User, db: State, now: Now) -> List<OwnOffer> {
   today = clock.today(now)
-  access.own_offers(db, user).reversed().map(((id, offer)) => OwnOffer {
-    terms: Terms(db, id, offer),
-    is_change: offer.gives_up is not none,
-    made: offer.made,
-    answer_by: offer.answer_by,
-    next_turn: offer.next_turn(),
-    outcome: offer.outcome(today),
-    choices: if offer.is_open(today) and offer.hours is not :full {
-      bands.listed(db, offer.hours)
-    } else {
-      []
-    },
-    taken: part_taken(db, offer),
+  access.own_offers(db, user).reversed().map(((id, offer)) => {
+    words = OfferWords(db, offer)
+    has_choices = offer.is_open(today) and offer.kind() is not :full
+    OwnOffer {
+      terms: Terms(id, offer, words),
+      title: words.title,
+      summary: words.summary,
+      is_change: offer.kind() is :change_of_hours(_, _),
+      made: offer.made,
+      answer_by: offer.answer_by,
+      next_turn: offer.next_turn(),
+      outcome: offer.outcome(today),
+      choices: if has_choices { bands.listed(db, offer.hours) } else { [] },
+      taken: offer_words.part_taken(db, offer),
+    }
   })
 }
 
@@ -71,14 +66,13 @@ export mutation accept(
   today = clock.today(tx.now)
   open = offer_to_answer(db, tx.user_id, seen, today)
   offer = Offer { ..open, status: :accepted, declined_ids: left_out(open, band_ids) }
-  if offer.hours is not :full and offer.gives_up is not none {
-    db.change_hours(seen.value.id, offer, today)
-  } else {
-    db.grant_hours(seen.value.id, offer, today)
+  match offer.kind() {
+    :full | :limited_hours => db.grant_hours(seen.value.id, offer, today)
+    :change_of_hours(_, _) => db.change_hours(seen.value.id, offer, today)
   }
 
   db.offers.put(seen.value.id, offer)
-  if offer.hours is :full { db.take_off_list(tx.user_id, today) }
+  if offer.kind() is :full { db.take_off_list(tx.user_id, today) }
 }
 
 // The offer's bands that aren't among those chosen.
@@ -112,7 +106,7 @@ export mutation decline(edit db: State, edit tx: Tx, seen: Seen<Terms>) {
 fn offer_to_answer(db: State, user_id: Str, seen: Seen<Terms>, today: Date) -> Offer {
   offer = access.own_offer(db, user_id, seen.value.id)
   check_open(offer, today)
-  seen.check_unchanged(Terms(db, seen.value.id, offer))
+  seen.check_unchanged(Terms(seen.value.id, offer, OfferWords(db, offer)))
   offer
 }
 

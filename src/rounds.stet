@@ -8,10 +8,10 @@ import ../share/round { Desk, Proposal }
 import ./access
 import ./account
 import ./account_mail
-import ./bands
 import ./clock
 import ./notices
 import ./offer_mail
+import ./offer_words { OfferWords }
 import ./offers
 import ./people
 import ./state { Offer, Outcome, State, days_to_answer }
@@ -86,11 +86,11 @@ export query history(staff: Staff, db: State, now: Now) -> List<SentOffer> {
   sent = access.all_offers(db, staff).reversed().map(((id, offer)) => SentOffer {
     id,
     name: account.name_of(db, offer.person_id),
-    hours: if offer.hours is :full { "Full membership" } else { offers.describe(db, offer) },
+    hours: OfferWords(db, offer).summary,
     made: offer.made,
     answer_by: offer.answer_by,
     outcome: offer.outcome(today),
-    taken: offers.part_taken(db, offer),
+    taken: offer_words.part_taken(db, offer),
     extra_week: ExtraWeek(offer, today),
     extended_last_day: offer.extended_last_day(),
   })

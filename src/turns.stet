@@ -38,6 +38,13 @@ const days_between_offers = 56
 
 pub fn Offer.is_open(self, today: Date) -> Bool { @status is :unanswered and today <= @answer_by }
 
+pub type OfferKind = full | limited_hours | change_of_hours(gained: [Text], given_up: [Text])
+
+pub fn Offer.kind(self) -> OfferKind {
+  :limited(gained) = @hours else return :full
+  if @gives_up is some(given_up) { :change_of_hours(gained, given_up) } else { :limited_hours }
+}
+
 // The hours that its person took, once it has been accepted.
 pub fn Offer.taken(self) -> Hours {
   :limited(ids) = @hours else return :full

@@ -10,14 +10,6 @@ import ./band_text { BandText }
 pub view OpenOfferCard(offer: OwnOffer) {
   live decision = calls.deciding_on(offer.terms)
   live is_full = offer.terms.kind is :full
-  live title = if @is_full {
-    "a full membership"
-  } else if offer.is_change {
-    "a change of hours"
-  } else {
-    "limited hours"
-  }
-
   var unticked: List<Text> = []
   live ticked = offer.choices.map(band => band.id).filter(id => not @unticked.has(id))
 
@@ -39,7 +31,7 @@ pub view OpenOfferCard(offer: OwnOffer) {
 
   fn decline() {
     detail = "You keep your position on the list, but won't be offered these hours again before {dates.in_full(offer.next_turn)}."
-    if await dialog.confirm("Decline {@title}?", detail, accept: "Yes, decline") {
+    if await dialog.confirm("Decline {offer.title}?", detail, accept: "Yes, decline") {
       await Server.offers.decline(@decision.seen)
     }
   }
@@ -47,7 +39,7 @@ pub view OpenOfferCard(offer: OwnOffer) {
   <div class="card offer">
     <Icon name={icons.flame}/>
     <div class="stack">
-      <h2>"You're offered {@title}"</h2>
+      <h2>"You're offered {offer.title}"</h2>
       <p class="offer-hours"><BandText text={offer.terms.hours}/></p>
       if offer.choices.size > 1 {
         <div class="chips" role="group" aria-label="Bands to accept">
@@ -81,13 +73,13 @@ pub view OpenOfferCard(offer: OwnOffer) {
       <div class="row">
         <button
           class="primary"
-          aria-label="Accept {@title}"
+          aria-label="Accept {offer.title}"
           disabled={not @is_full and @ticked.is_empty()}
           on.click={await accept()}
         >
           "Accept"
         </button>
-        <button aria-label="Decline {@title}" on.click={await decline()}>"Decline"</button>
+        <button aria-label="Decline {offer.title}" on.click={await decline()}>"Decline"</button>
       </div>
     </div>
   </div>
@@ -100,11 +92,7 @@ pub view PastOffers(offers: List<OwnOffer>) {
       for offer in offers key offer.terms.id {
         <li>
           <div>
-            if offer.terms.kind is :full {
-              "Full membership"
-            } else {
-              <BandText text={offer.terms.hours}/>
-            }
+            <BandText text={offer.summary}/>
             if offer.taken is some(taken) {
               <small><BandText text="You took only {taken}"/></small>
             }
