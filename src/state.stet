@@ -1,10 +1,6 @@
-// What the server saves. rules.stet has the rules that every save has to follow.
-part crowds
-part extra_week
+// What the server saves. The parts in state/ read and edit the rows, and rules.stet has the rules
+// that every save has to follow.
 part logbook
-part memberships
-part requests
-part round_proof
 part rules
 part rules/another_week
 part rules/answers
@@ -16,8 +12,16 @@ part rules/memberships
 part rules/names
 part rules/new_offers
 part rules/visits
-part turns
-part visit_proof
+part state/crowds
+part state/desk
+part state/extra_week
+part state/lapses
+part state/leaving
+part state/memberships
+part state/offers
+part state/requests
+part state/round_proof
+part state/visit_proof
 
 import time { Date }
 import server/backend { User }

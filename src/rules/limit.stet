@@ -2,7 +2,7 @@
 // leaves them, with all of its offers in place.
 //
 // This counts the rows afresh, and writes out the numbers in NOTES.md, so that a slip in
-// crowds.stet can't get past it too. Don't merge the two.
+// state/crowds.stet can't get past it too. Don't merge the two.
 part of state
 
 fn check_limit(before: State, after: State, edit tx: saved_state.Tx, today: Date) {

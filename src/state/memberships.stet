@@ -1,4 +1,4 @@
-// How a membership begins, changes and ends.
+// The hours that someone gets by accepting an offer.
 part of state
 
 // Gives the offer's person the hours that they've accepted, in place of any that they had.
@@ -47,11 +47,4 @@ pub fn State.change_hours(edit self, offer_id: Str, offer: Offer, today: Date) {
   })
 
   @requests.remove(offer.person_id)
-}
-
-// A limited member keeps their place on the waiting list, and any offer of a full membership.
-pub fn State.end_membership(edit self, person_id: Str, today: Date) {
-  @memberships.remove(person_id)
-  @requests.remove(person_id)
-  @withdraw_offers(person_id, today, only_changes: true)
 }
