@@ -1,8 +1,7 @@
-// The secretary gives an offer another week.
 import calls { Edit }
 import tasks
 import test_tabs { css }
-import server/scenarios { TestClient, becomes_true, checkpoint, move_clock, wait }
+import server/scenarios { becomes_true, checkpoint, move_clock, wait }
 import ../share/hours { Wish }
 import ./bands
 import ./club { Club, april_club, tuesday_for_monday }

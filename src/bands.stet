@@ -1,6 +1,6 @@
 // The secretary divides the week into bands, which everyone with an account can see.
 import calls { Edit, Seen }
-import time { Date, TimeOfDay }
+import time { TimeOfDay }
 import server/backend { Staff, Tx, User }
 import ../share/band_words
 import ../share/crowd { Limit }

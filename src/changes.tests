@@ -2,7 +2,7 @@
 import calls { Edit, Seen }
 import tasks
 import test_tabs { BrowserTab, css }
-import server/scenarios { TestClient, move_clock, wait }
+import server/scenarios { move_clock, wait }
 import ../share/hours { Request, Wish }
 import ./club { april_club, tuesday_for_monday }
 import ./helpers {

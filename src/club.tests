@@ -1,5 +1,4 @@
 // The clubs that scenes start from.
-import calls { Edit }
 import time
 import server/scenarios { TestClient, move_clock }
 import ../share/round { Proposal }

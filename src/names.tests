@@ -1,5 +1,4 @@
 // What becomes of the name that the secretary types beside an address.
-import calls { Seen }
 import test_tabs { css }
 import server/scenarios { TestClient, anonymous, checkpoint, wait }
 import ./account
@@ -8,7 +7,7 @@ import ./helpers {
   date, end_membership, id_of, joined, mailed_code, old_member, position_of, signed_in, take_off,
 }
 import ./main { play }
-import ./waiting_list { Entry }
+import ./waiting_list
 import ./people
 import ./register
 import ./reset

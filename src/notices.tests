@@ -1,7 +1,5 @@
 import tasks
-import server/scenarios {
-  Checkpoint, PeerResponse, TestClient, checkpoint, kill, set_peer, start, wait,
-}
+import server/scenarios { PeerResponse, TestClient, checkpoint, kill, set_peer, start, wait }
 import ./bands
 import ./club { Club, april_club, small_club }
 import ./helpers {

@@ -1,7 +1,6 @@
-import calls { Edit }
 import tasks
 import test_tabs { css }
-import server/scenarios { TestClient, kill, move_clock, start, wait }
+import server/scenarios { kill, move_clock, start, wait }
 import ./club { april_club, small_club }
 import ./helpers {
   change_band, column, crowd_in, date, hours_of, newest_offer, outcomes, position_of, remove_band,

@@ -1,5 +1,5 @@
 import test_tabs { css }
-import server/scenarios { TestClient }
+import server/scenarios
 import ./helpers { applicant, column, date, old_member, position_of, signed_in }
 import ./main { play }
 import ./waiting

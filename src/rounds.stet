@@ -1,20 +1,15 @@
-// The secretary makes offers, and follows what becomes of them.
+// The secretary sends a round of offers.
 import calls
-import fields
-import time { Date }
 import server/backend { After, Now, Staff, Tx }
-import ../share/dates
 import ../share/round { Desk, Proposal }
 import ./access
-import ./account
 import ./account_mail
+import ./another_week { Extension }
 import ./clock
-import ./notices
 import ./offer_mail
-import ./offer_words { OfferWords }
-import ./offers
 import ./people
-import ./state { Offer, Outcome, State, days_to_answer }
+import ./sent_offers { SentOffer }
+import ./state { Offer, State, days_to_answer }
 
 export query desk(staff: Staff, db: State, now: Now) -> Desk {
   access.desk(db, staff, clock.today(now))
@@ -57,92 +52,19 @@ Round is backend.Change {
   }
 }
 
-// Whether an offer could be given another week. One that has lapsed may still be refused it.
-pub type ExtraWeek = possible | given | too_late | not_needed
+// ## Routes for offers that have been sent
+// A route's address is its file and its name, so these stay here for pages that are already open.
 
-fn ExtraWeek.new(offer: Offer, today: Date) -> ExtraWeek {
-  if offer.outcome(today) is not :open | :lapsed { return :not_needed }
-  if offer.has_extra_week() { return :given }
-  if today > offer.extended_last_day() { :too_late } else { :possible }
-}
-
-pub data SentOffer {
-  key id: Text,
-  name: Text,
-  hours: Text,
-  made: Date,
-  answer_by: Date,
-  outcome: Outcome,
-  taken: Text?,  // if it was accepted in part
-  extra_week: ExtraWeek,
-  extended_last_day: Date,
-}
-
-pub SentOffer is fields.Fields
-
-// Open offers come first, and then the newest.
 export query history(staff: Staff, db: State, now: Now) -> List<SentOffer> {
-  today = clock.today(now)
-  sent = access.all_offers(db, staff).reversed().map(((id, offer)) => SentOffer {
-    id,
-    name: account.name_of(db, offer.person_id),
-    hours: OfferWords(db, offer).summary,
-    made: offer.made,
-    answer_by: offer.answer_by,
-    outcome: offer.outcome(today),
-    taken: offer_words.part_taken(db, offer),
-    extra_week: ExtraWeek(offer, today),
-    extended_last_day: offer.extended_last_day(),
-  })
-
-  sent.sorted_by(offer => offer.outcome is not :open)
+  sent_offers.list(staff, db, clock.today(now))
 }
 
-// An id is enough here, since an offer's person and hours never change.
 export mutation withdraw(staff: Staff, edit db: State, edit tx: Tx, id: Text) {
-  offer = access.any_offer(db, staff, id)
-  offers.check_open(offer, clock.today(tx.now))
-  db.offers.put(id, Offer { ..offer, status: :withdrawn })
-  notices.announce_withdrawal(db, edit tx, offer)
+  sent_offers.withdraw(staff, edit db, edit tx, id)
 }
 
 // Gives an offer another week. Its new last day depends only on when it was made.
 export mutation extend(_: Staff, id: Text) -> After<Extension, ()> {
   account_mail.check_can_send()
   After(Extension { id })
-}
-
-data Extension { id: Text }
-
-Extension is backend.Change {
-  fn save(self, staff: Staff, edit db: State, edit tx: Tx) {
-    (offer, today) = (access.any_offer(db, staff, @id), clock.today(tx.now))
-    has_lapsed = offer.outcome(today) is :lapsed
-    if not has_lapsed { offers.check_open(offer, today) }
-    if offer.has_extra_week() {
-      fail calls.invalid("That offer has already had another week.")
-    }
-
-    if today > offer.extended_last_day() {
-      last_day = dates.in_full(offer.extended_last_day())
-      fail calls.invalid("It's too late, since another week would have ended on {last_day}.")
-    }
-
-    if has_lapsed {
-      db.save_lapses(today)
-      if db.reopening_refusal(access.any_offer(db, staff, @id), today) is some(reason) {
-        fail calls.invalid("That offer has lapsed, and can't be opened again. {reason}")
-      }
-    }
-
-    spec before = db
-    db.offers.put(@id, offer.with_extra_week())
-    if has_lapsed {
-      proof state.reopening_keeps_limits(before, db, offer.hours, today)
-      proof state.reopening_keeps_order(before, db, @id, offer, today)
-    }
-
-    offer_mail.announce(edit tx, @id)
-    people.renew_invitation(staff, edit tx, offer.person_id)
-  }
 }

@@ -1,5 +1,5 @@
-import test_tabs { BrowserTab, css }
-import server/scenarios { TestClient, anonymous, checkpoint, wait }
+import test_tabs { css }
+import server/scenarios { anonymous, checkpoint, wait }
 import ./bands
 import ./helpers { applicant, at_hour, column, date, mailed_code, position_of, row_for, signed_in }
 import ./main { play }

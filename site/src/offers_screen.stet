@@ -4,7 +4,8 @@ import extra/data_table { DataTable }
 import widgets/dialog
 import widgets/toasts
 import ../../share/dates
-import ../../src/rounds { SentOffer }
+import ../../src/rounds
+import ../../src/sent_offers { SentOffer }
 import ./band_text { BandText }
 import ./layout { Heading, Shell }
 import ./offer_cards { OutcomeBadge }

@@ -2,7 +2,7 @@
 import ../../share/band_words
 import ../../share/crowd { BandCrowd }
 import ../../share/dates
-import ../../share/hours { Hours, Request }
+import ../../share/hours { Hours }
 import ../../share/round { Applicant, Proposal }
 import ./band_text { BandText }
 
