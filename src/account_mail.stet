@@ -9,12 +9,12 @@ import server/mail
 import server/members
 import server/password_reset
 import ./mail_settings { Mailer }
-import ./state { days_with_extra_week }
+import ./state { days_with_another_week }
 
 // The invitation that's sent with an offer has to outlast it, even if it's given another week at
 // once. An offer is open for the rest of the day that it's made on too, and the clocks may go back
 // an hour meanwhile. Every invitation lasts this long, since each one ends the one before.
-const days_to_accept_invitation = days_with_extra_week + 2
+const days_to_accept_invitation = days_with_another_week + 2
 
 // Keeps someone from waiting for a mail that can't come.
 pub fn check_can_send() {

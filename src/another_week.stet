@@ -1,4 +1,4 @@
-// The secretary gives an offer another week. rounds.stet has the route, and state/extra_week.stet
+// The secretary gives an offer another week. rounds.stet has the route, and state/another_week.stet
 // judges an offer that has lapsed.
 import calls
 import time { Date }
@@ -12,29 +12,29 @@ import ./people
 import ./state { Offer, State }
 
 // Whether an offer could be given another week. One that has lapsed may still be refused it.
-pub type ExtraWeek = possible | given | too_late | not_needed
+pub type AnotherWeekStatus = possible | given | too_late | not_needed
 
-pub fn ExtraWeek.new(offer: Offer, today: Date) -> ExtraWeek {
+pub fn AnotherWeekStatus.new(offer: Offer, today: Date) -> AnotherWeekStatus {
   if offer.outcome(today) is not :open | :lapsed { return :not_needed }
-  if offer.has_extra_week() { return :given }
-  if today > offer.extended_last_day() { :too_late } else { :possible }
+  if offer.has_had_another_week() { return :given }
+  if today > offer.last_day_with_another_week() { :too_late } else { :possible }
 }
 
 fn check_possible(offer: Offer, today: Date) {
-  match ExtraWeek(offer, today) {
+  match AnotherWeekStatus(offer, today) {
     :possible => {}
     :not_needed => offers.check_open(offer, today)  // It isn't, and this says why.
     :given => fail calls.invalid("That offer has already had another week.")
     :too_late => {
-      last_day = dates.in_full(offer.extended_last_day())
+      last_day = dates.in_full(offer.last_day_with_another_week())
       fail calls.invalid("It's too late, since another week would have ended on {last_day}.")
     }
   }
 }
 
-pub data Extension { id: Text }
+pub data AnotherWeek { id: Text }
 
-pub Extension is backend.Change {
+pub AnotherWeek is backend.Change {
   fn save(self, staff: Staff, edit db: State, edit tx: Tx) {
     (offer, today) = (access.any_offer(db, staff, @id), clock.today(tx.now))
     check_possible(offer, today)
@@ -47,7 +47,7 @@ pub Extension is backend.Change {
     }
 
     spec before = db
-    db.offers.put(@id, offer.with_extra_week())
+    db.offers.put(@id, offer.with_another_week())
     if has_lapsed {
       proof state.reopening_keeps_limits(before, db, offer.hours, today)
       proof state.reopening_keeps_order(before, db, @id, offer, today)

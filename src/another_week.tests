@@ -57,7 +57,7 @@ test "only the secretary gives another week, and the same offer is then open thr
   })
 }
 
-test "there's no second extra week, and the 8 weeks run from the day that the offer was made" {
+test "another week is given only once, and the 8 weeks run from the day that the offer was made" {
   play(() => {
     var (club, id) = wednesday_for_bo()
     club.go_to("2027-04-12")
@@ -95,7 +95,7 @@ test "an offer that was accepted, declined or withdrawn gets no other week" {
   })
 }
 
-test "a change that's accepted in its extra week waits 8 weeks from the day that it was made" {
+test "a change that's accepted after being given another week waits 8 weeks from the day that it was made" {
   play(() => {
     var club = tuesday_for_monday()
     club.go_to("2027-04-19")
@@ -375,11 +375,11 @@ test "if a lapsed offer's place is given away as it's twice given a week, just o
       var club = april_club()
       expect club.offer("bo", [club.tue]) == "sent"
       club.go_to("2027-04-20")
-      extending = Server.rounds.extend(newest_id(club.bo))
+      giving_week = Server.rounds.extend(newest_id(club.bo))
       round = Server.rounds.send([club.limited("cy", [club.tue])])
       statuses = tasks.map_index(3, i => match i {
         0 => club.secretary.post_call(round).status()
-        else => club.secretary.post_call(extending).status()
+        else => club.secretary.post_call(giving_week).status()
       })
 
       expect statuses.sorted() == [200, 400, 400]

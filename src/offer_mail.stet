@@ -46,10 +46,14 @@ fn letter(db: State, offer: Offer, site_url: Href) -> Text {
 
   has_choice = offer.hours is :limited(ids) and ids.size > 1
   choice = if has_choice { " You may accept just some of the bands that you'd gain." } else { "" }
-  extension = if offer.has_extra_week() { "You've been given another week to answer. " } else { "" }
+  another_week = if offer.has_had_another_week() {
+    "You've been given another week to answer. "
+  } else {
+    ""
+  }
 
   """
-    {extension}The club can offer you {OfferWords(db, offer).offered}.{no_cost}{choice}
+    {another_week}The club can offer you {OfferWords(db, offer).offered}.{no_cost}{choice}
 
     Please accept or decline by the end of {dates.in_full(offer.answer_by)}, at {site_url}
     """

@@ -4,7 +4,7 @@ import server/backend { After, Now, Staff, Tx }
 import ../share/round { Desk, Proposal }
 import ./access
 import ./account_mail
-import ./another_week { Extension }
+import ./another_week { AnotherWeek }
 import ./clock
 import ./offer_mail
 import ./people
@@ -64,7 +64,7 @@ export mutation withdraw(staff: Staff, edit db: State, edit tx: Tx, id: Text) {
 }
 
 // Gives an offer another week. Its new last day depends only on when it was made.
-export mutation extend(_: Staff, id: Text) -> After<Extension, ()> {
+export mutation extend(_: Staff, id: Text) -> After<AnotherWeek, ()> {
   account_mail.check_can_send()
-  After(Extension { id })
+  After(AnotherWeek { id })
 }

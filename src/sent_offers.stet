@@ -4,13 +4,14 @@ import time { Date }
 import server/backend { Staff, Tx }
 import ./access
 import ./account
-import ./another_week { ExtraWeek }
+import ./another_week { AnotherWeekStatus }
 import ./clock
 import ./notices
 import ./offer_words { OfferWords }
 import ./offers
 import ./state { Offer, Outcome, State }
 
+// Pages that are already open read `extra_week` and `extended_last_day`, so those keep their names.
 pub data SentOffer {
   key id: Text,
   name: Text,
@@ -19,7 +20,7 @@ pub data SentOffer {
   answer_by: Date,
   outcome: Outcome,
   taken: Text?,  // if it was accepted in part
-  extra_week: ExtraWeek,
+  extra_week: AnotherWeekStatus,
   extended_last_day: Date,
 }
 
@@ -35,8 +36,8 @@ pub fn list(staff: Staff, db: State, today: Date) -> List<SentOffer> {
     answer_by: offer.answer_by,
     outcome: offer.outcome(today),
     taken: offer_words.part_taken(db, offer),
-    extra_week: ExtraWeek(offer, today),
-    extended_last_day: offer.extended_last_day(),
+    extra_week: AnotherWeekStatus(offer, today),
+    extended_last_day: offer.last_day_with_another_week(),
   })
 
   sent.sorted_by(offer => offer.outcome is not :open)

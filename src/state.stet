@@ -12,9 +12,9 @@ part rules/memberships
 part rules/names
 part rules/new_offers
 part rules/visits
+part state/another_week
 part state/crowds
 part state/desk
-part state/extra_week
 part state/lapses
 part state/leaving
 part state/memberships

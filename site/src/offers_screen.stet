@@ -42,7 +42,7 @@ view OffersScreen() at "/offers" in Shell {
         "outcome" => <OutcomeBadge outcome={offer.outcome}/>
         "actions" => <div class="offer-changes">
           match offer.extra_week {
-            :possible => <ExtraWeekButton offer={offer}/>
+            :possible => <AnotherWeekButton offer={offer}/>
             :given => <small class="muted">"Given another week"</small>
             :too_late => <small class="muted">"Too late for another week"</small>
             :not_needed => {}
@@ -55,8 +55,8 @@ view OffersScreen() at "/offers" in Shell {
   </DataTable>
 }
 
-view ExtraWeekButton(offer: SentOffer) {
-  fn extend() {
+view AnotherWeekButton(offer: SentOffer) {
+  fn give_week() {
     (name, last_day) = (copy offer.name, dates.in_full(offer.extended_last_day))
     detail = "The offer will be open through {last_day}, and they'll be mailed that. This can only be done once."
     if await dialog.confirm("Give {name} another week?", detail, accept: "Give another week") {
@@ -65,7 +65,11 @@ view ExtraWeekButton(offer: SentOffer) {
     }
   }
 
-  <button class="ghost small" aria-label="Another week for {offer.name}" on.click={await extend()}>
+  <button
+    class="ghost small"
+    aria-label="Another week for {offer.name}"
+    on.click={await give_week()}
+  >
     "Another week"
   </button>
 }

@@ -10,8 +10,8 @@ fn check_another_week(
 ) {
   kept_weeks = tx.keeps_rule(
     "only the secretary gives another week, once, through an offer's 21st day",
-    all_extended_offers(before, after, (_, earlier, offer) => {
-      is_secretary and offer.is_extended_from(earlier, today)
+    all_given_another_week(before, after, (_, earlier, offer) => {
+      is_secretary and offer.is_given_week_from(earlier, today)
     }),
   )
   proved require kept_weeks
@@ -27,7 +27,7 @@ fn check_another_week(
 
   kept_line = tx.keeps_rule(
     "giving another week moves nobody on the list",
-    extensions_keep_positions(before, after),
+    another_week_keeps_positions(before, after),
   )
   proved require kept_line
 
@@ -64,7 +64,11 @@ fn check_another_week(
 }
 
 // Applies `rule` to each offer whose last day changes, with its id, as it was and as it now is.
-fn all_extended_offers(before: State, after: State, rule: fn(Str, Offer, Offer) -> Bool) -> Bool {
+fn all_given_another_week(
+  before: State,
+  after: State,
+  rule: fn(Str, Offer, Offer) -> Bool,
+) -> Bool {
   after.offers.all_changes(before.offers, (id, old_offer, new_offer) => {
     (some(earlier), some(offer)) = (old_offer, new_offer) else return true
     offer.answer_by == earlier.answer_by or rule(id, earlier, offer)
@@ -72,7 +76,7 @@ fn all_extended_offers(before: State, after: State, rule: fn(Str, Offer, Offer) 
 }
 
 // Whether it's the same offer, now open through its 21st day. That can only happen once.
-fn Offer.is_extended_from(self, earlier: Offer, today: Date) -> Bool {
+fn Offer.is_given_week_from(self, earlier: Offer, today: Date) -> Bool {
   earlier.status is :unanswered | :lapsed
     and self == Offer { ..earlier, answer_by: @answer_by, status: :unanswered, lapsed_slots: [] }
     and time.days_between(@made, @answer_by) == 21
@@ -87,19 +91,20 @@ fn answers_are_in_time(before: State, after: State, today: Date) -> Bool {
   })
 }
 
-fn extensions_keep_positions(before: State, after: State) -> Bool {
+fn another_week_keeps_positions(before: State, after: State) -> Bool {
   after.places.all_changes(before.places, (_, _, _) => false)
-    or all_extended_offers(before, after, (_, _, _) => false)
+    or all_given_another_week(before, after, (_, _, _) => false)
 }
 
-// The same as `all_extended_offers`, for just those that had lapsed, whether or not that was saved.
+// The same as `all_given_another_week`, for just those that had lapsed, whether or not that was
+// saved.
 fn all_reopened_offers(
   before: State,
   after: State,
   today: Date,
   rule: fn(Str, Offer, Offer) -> Bool,
 ) -> Bool {
-  all_extended_offers(before, after, (id, earlier, offer) => {
+  all_given_another_week(before, after, (id, earlier, offer) => {
     earlier.awaits_answer(today) or rule(id, earlier, offer)
   })
 }

@@ -1,7 +1,7 @@
 // These break the rules in another_week.stet on purpose. state.tests has the club that they start
 // from.
 
-fn extended(offer: Offer, days: Int = 21) -> Offer {
+fn given_week(offer: Offer, days: Int = 21) -> Offer {
   Offer { ..offer, status: :unanswered, answer_by: offer.made.plus_days(days) else never }
 }
 
@@ -13,15 +13,15 @@ fn replaced_by(user_id: Str, earlier: Offer, offer: Offer) -> Text {
 
 test "only the secretary gives another week, which changes nothing else about the offer" {
   offer = offer_from(each(0, 14))
-  right = extended(offer)
+  right = given_week(offer)
   expect replaced_by("secretary", offer, right) == ""
 
   rule = "gives another week"
   expect replaced_by(each("ann", "bo"), offer, right).contains(rule)
   for wrong in [
-    extended(offer, days: 20),
-    extended(offer, days: 22),
-    extended(offer_from(-1)),
+    given_week(offer, days: 20),
+    given_week(offer, days: 22),
+    given_week(offer_from(-1)),
     Offer { ..right, hours: :limited(["evening"]) },
     Offer { ..right, person_id: "bo" },
     Offer { ..right, status: :declined },
@@ -33,10 +33,10 @@ test "only the secretary gives another week, which changes nothing else about th
 test "another week is given once, through the 21st day, to an offer that wasn't closed" {
   rule = "gives another week"
   closed = offer_from(1, each(Status.accepted, Status.declined, Status.withdrawn))
-  expect replaced_by("secretary", closed, extended(closed)).contains(rule)
-  expect replaced_by("secretary", offer_from(22), extended(offer_from(22))).contains(rule)
-  once = extended(offer_from(14))
-  expect replaced_by("secretary", once, extended(once, days: each(14, 28))).contains(rule)
+  expect replaced_by("secretary", closed, given_week(closed)).contains(rule)
+  expect replaced_by("secretary", offer_from(22), given_week(offer_from(22))).contains(rule)
+  once = given_week(offer_from(14))
+  expect replaced_by("secretary", once, given_week(once, days: each(14, 28))).contains(rule)
 }
 
 test "no offer is answered after its 21st day, whatever its last day says" {
@@ -48,7 +48,7 @@ test "no offer is answered after its 21st day, whatever its last day says" {
 
 test "giving another week moves nobody on the list" {
   moving = broken_by("secretary", club => {
-    club.offers.put("first", extended(offer_from(0)))
+    club.offers.put("first", given_week(offer_from(0)))
     club.places.put("ann", place_since(100, ticket: "1"))
   })
 
@@ -62,7 +62,7 @@ fn reopened_after(make_edit: fn(edit State), offer: Offer = offer_from(15)) -> T
   before.offers.put("first", offer)
   if each(true, false) { before.save_lapses(today) }
   make_edit(edit before)
-  broken_in(before, "secretary", club => club.offers.put("first", extended(offer)))
+  broken_in(before, "secretary", club => club.offers.put("first", given_week(offer)))
 }
 
 test "a lapsed offer is only opened again within the limit, and in its turn" {
@@ -110,7 +110,7 @@ test "a lapsed offer is only opened again at times that are known to be those th
   var before = sample_state()
   unrecorded = offer_from(15, :lapsed)
   before.offers.put("first", unrecorded)
-  expect replaced_by("secretary", unrecorded, extended(unrecorded)).contains(rule)
+  expect replaced_by("secretary", unrecorded, given_week(unrecorded)).contains(rule)
   expect before.reopening_refusal(unrecorded, today)
     == "The times that it offered weren't recorded."
 }

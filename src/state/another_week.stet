@@ -1,20 +1,20 @@
-// Giving an offer another week.
+// What another week does to an offer, and whether one that has lapsed may have it.
 part of state
 
-pub const days_with_extra_week = days_to_answer + 7
+pub const days_with_another_week = days_to_answer + 7
 
 // Its last day if it's given another week, which is also the last day for giving that.
-pub fn Offer.extended_last_day(self) -> Date {
+pub fn Offer.last_day_with_another_week(self) -> Date {
   claim time.days_between(@made, result) == 21
 
-  @made.plus_days(days_with_extra_week) else panic("it isn't the year 9999")
+  @made.plus_days(days_with_another_week) else panic("it isn't the year 9999")
 }
 
-pub fn Offer.has_extra_week(self) -> Bool { @answer_by >= @extended_last_day() }
+pub fn Offer.has_had_another_week(self) -> Bool { @answer_by >= @last_day_with_another_week() }
 
 // Opens the offer through its 21st day. Call `reopening_refusal` first if it has lapsed.
-pub fn Offer.with_extra_week(self) -> Offer {
-  Offer { ..self, answer_by: @extended_last_day(), status: :unanswered, lapsed_slots: [] }
+pub fn Offer.with_another_week(self) -> Offer {
+  Offer { ..self, answer_by: @last_day_with_another_week(), status: :unanswered, lapsed_slots: [] }
 }
 
 // Returns why an offer that's saved as lapsed can't be opened again, in words for the secretary, or
