@@ -5,7 +5,7 @@ import ./crowd { BandCrowd }
 import ./hours { Hours, Request }
 
 // Someone on the waiting list, and what they could be offered now if there were room. For a limited
-// member with a `request`, `band_ids` would be a change, and `hours` is what they have.
+// member with a `request`, `band_ids` would be a change of hours, and `hours` is what they have.
 pub data Applicant {
   key id: Text,
   name: Text,
@@ -47,7 +47,7 @@ pub fn Desk.has_something_for(self, person: Applicant) -> Bool {
     or @bands.any(band => person.band_ids.has(band.id) and band.crowd.room() > 0)
 }
 
-// What an offer of these hours would give up, or none if it wouldn't be a change.
+// What an offer of these hours would give up, or none if it wouldn't be a change of hours.
 pub fn Desk.given_up_for(self, person_id: Str, hours: Hours) -> List<Text>? {
   if hours is :full { return none }
   @line.first_where(person => person.id == person_id)?.request?.given_up

@@ -1,73 +1,36 @@
-// Who came when is the most personal thing that the club knows, so State's `visits` is private.
-// Apart from the rules, these functions are the only way to it. They give out counts, and the
-// caller's own visits.
-part of state
+// The logbook that a member sees, where they tick the sittings that they came to.
+import time { Date }
+import server/backend { User }
+import ../share/week { Slot }
+import ./access
+import ./clock
+import ./state { State, days_to_log }
 
-// A visit is to one band on one date, by one member, so none can be counted twice.
-type VisitKey = (Date, Text, Text)
+// A visit `is_fixed` if it's to a band that the member no longer has.
+pub data Sitting { key band_id: Text, slot: Slot, came: Bool, is_fixed: Bool }
+pub data Day { key date: Date, sittings: List<Sitting> }
 
-data Visit { logged_at: Moment }
-data VisitIndexes { member: store.Index<Text> }
+// `days` has the sittings that can be logged now and the week's fixed visits, with the latest day
+// first.
+pub data Logbook { today: Date, days: List<Day>, visit_count: Int }
 
-VisitIndexes is store.Indexes<VisitKey, Visit> {
-  fn add_keys(edit self, key: VisitKey, _visit: Visit) { @member.add(key.2) }
-}
+pub fn Logbook.new(db: State, user: User, now: Moment) -> Logbook {
+  (today, visits) = (clock.today(now), db.own_visits(user))
+  hours = access.own_membership(db, user)?.hours
+  var days = List<Day>()
+  for age in 0..=days_to_log {
+    date = today.plus_days(-age) else continue
+    sittings = db.timetable().filter_map(((id, band)) => {
+      is_fixed = hours is some(own) and not own.includes(id) and visits.has((date, id))
+      if not is_fixed and access.visit_refusal(db, user.id, now, date, id) is not none {
+        return none
+      }
 
-// How long after a visit it can still be logged or taken back.
-pub const days_to_log = 7
+      some(Sitting { band_id: id, slot: band.slot, came: visits.has((date, id)), is_fixed })
+    })
 
-fn State.visits_to(self, date: Date, band_id: Str) -> Size { @visits.count_under((date, band_id)) }
-
-// That's today, unless the clock has been set back since someone logged a later sitting.
-pub fn State.last_logging_day(self, today: Date) -> Date {
-  claim today <= result and every (key, _) in @visits.entries() { key.0 <= result }
-
-  max(today, @visits.all().keys().map(key => key.0).max() else today)
-}
-
-// The date and the band of each.
-pub fn State.own_visits(self, user: User) -> List<(Date, Text)> {
-  claim every (date, band_id) in result { @visits.row((date, band_id, user.id)) is not none }
-  claim every ((date, band_id, member_id), _) in @visits.entries() {
-    if member_id == user.id { result.has((date, band_id)) }
+    if not sittings.is_empty() { days.push(Day { date, sittings }) }
   }
 
-  @visits.all_with_key(it => it.member, user.id).keys().map(key => (key.0, key.1))
-}
-
-pub fn State.set_own_visit(edit self, tx: saved_state.Tx, date: Date, band_id: Str, came: Bool) {
-  // A visit can only show that the sauna is fuller than it seemed, so it makes room in no band.
-  spec today = clock.today(tx.now)
-  proved require time.days_between(date, today) <= 7
-  claim if came { @has_no_more_room_than(old self, today) }
-
-  key: VisitKey = (date, band_id, tx.user_id)
-  if not came {
-    @visits.remove(key)
-  } else if not @visits.has(key) {
-    @visits.insert(key, Visit { logged_at: tx.now })
-    proof visit_makes_no_room(old self, self, key, today)
-  }
-}
-
-// Proves that no count tells who came: none changes if a visit was someone else's instead. Nothing
-// calls this.
-pub fn counts_hide_visitors(
-  db: State,
-  visit: (Date, Text, Text),
-  other_id: Text,
-  date: Date,
-  band_id: Text,
-) -> Bool fails nothing {
-  claim result
-
-  row = db.visits.get(visit) else return true
-  others_visit: VisitKey = (visit.0, visit.1, other_id)
-  if db.visits.has(others_visit) { return true }
-  var swapped = copy db
-
-  // allow(lost-edit): the copy is only compared with the original.
-  swapped.visits.remove(visit)
-  swapped.visits.insert(others_visit, row)
-  swapped.visits_to(date, band_id) == db.visits_to(date, band_id)
+  Logbook { today, days, visit_count: visits.size }
 }

@@ -12,8 +12,8 @@ import ./mail_settings { Mailer }
 import ./offer_words { OfferWords }
 import ./state { database, Offer, State }
 
-// The news is put in words by the change that causes it, since the bands may change again before
-// the letter goes. Adding one reads no setting, so trouble with mail can't stop that change.
+// The news is put in words by the save that causes it, since the bands may change again before
+// the letter goes. Adding one reads no setting, so trouble with mail can't stop that save.
 data Notice { person_id: Text, subject: Text, news: Text }
 Notice is Json { is_saved = true }
 

@@ -12,7 +12,7 @@ import ./state { database, Offer, State }
 data OfferMails {}
 OfferMails is jobs.Queue { name = "offer_mails" }
 
-// Call this in the change that saves the offer, so that a crash can't save one without the other.
+// Call this in the same save as the offer, so that a crash can't keep one without the other.
 pub fn announce(edit tx: saved_state.Tx, offer_id: Text) {
   OfferMails {}.add(edit tx, "club", offer_id)
 }

@@ -11,7 +11,7 @@ import ./state { Offer, State }
 
 pub type Outcome = state.Outcome
 
-// What someone is saying yes or no to. `hours` is in words, with what a change gives up.
+// What someone is saying yes or no to. `hours` is in words, with any that they give up.
 pub data Terms { id: Text, kind: Kind, hours: Text }
 
 // If it's declined or lapses, the same hours aren't offered again before `next_turn`.

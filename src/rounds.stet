@@ -36,7 +36,7 @@ Round is backend.Change {
     answer_by = today.plus_days(days_to_answer) else panic("it isn't the year 9999")
     for done, Proposal { person_id, hours } in @proposals {
       invariant db.has_added(before, @proposals[..done], today)
-      invariant db.has_added_returns(before, judged_by)
+      invariant db.new_offers_give_up_as_planned(before, judged_by)
 
       id = tx.new_id()
       gives_up = judged_by.given_up_for(person_id, hours)

@@ -54,9 +54,12 @@ pub State is saved_state.Stored {
   }
 }
 
-// The claims don't call `is_open`, which the mutations do, so that a slip there would show.
-fn Offer.awaits_answer(self, today: Date) -> Bool { @status is :unanswered and today <= @answer_by }
+// Whether no answer, withdrawal or lapse has been saved, whatever its last day. Such an offer could
+// still be accepted, since the clock may be set back.
+fn Offer.is_saved_as_open(self) -> Bool { @status is :unanswered }
 
-// Whether it could ever be accepted. Its last day doesn't settle that, since the clock may be set
-// back.
-fn Offer.is_binding(self) -> Bool { @status is :unanswered }
+// Whether it's saved as open, and its last day isn't over. The claims use this in place of
+// `is_open`, which the mutations call, so that a slip there would show.
+fn Offer.can_be_answered_on(self, today: Date) -> Bool {
+  @status is :unanswered and today <= @answer_by
+}

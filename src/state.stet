@@ -1,6 +1,5 @@
 // What the server saves. The parts in state/ read and edit the rows, and rules.stet has the rules
 // that every save has to follow.
-part logbook
 part rules
 part rules/another_week
 part rules/answers
@@ -22,6 +21,7 @@ part state/offers
 part state/requests
 part state/round_proof
 part state/visit_proof
+part state/visits
 
 import time { Date }
 import server/backend { User }
@@ -48,12 +48,12 @@ pub data Band { slot: Slot, limit: Limit, added: Date, void_through: Date? = non
 // Someone's place on the waiting list. Tickets go up, and settle a tie between equal dates.
 pub data Place { since: Date, ticket: Text, wish: Wish = Wish {} }
 
-// The bands that a change added to a limited member's hours.
+// The bands that a limited member gained by a change of hours.
 pub data Gain { band_ids: List<Text>, date: Date }
 
 // `hours_since` is later than `joined` for a limited member who has become a full one. `offer_id`
 // is the offer that they last accepted, or none if they were entered from the club's papers.
-// A change leaves `hours_since` alone, and adds to `gains`.
+// A change of hours leaves `hours_since` alone, and adds to `gains`.
 pub data Membership {
   hours: Hours,
   joined: Date,

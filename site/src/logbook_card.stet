@@ -1,7 +1,8 @@
 // Where a member ticks the sittings that they came to.
 import time { Date }
 import ../../share/dates
-import ../../src/visits { Logbook, Sitting }
+import ../../src/logbook { Logbook, Sitting }
+import ../../src/visits
 
 pub view LogbookCard(logbook: Logbook) {
   <div class="card stack">

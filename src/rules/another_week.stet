@@ -105,7 +105,7 @@ fn all_reopened_offers(
   rule: fn(Str, Offer, Offer) -> Bool,
 ) -> Bool {
   all_given_another_week(before, after, (id, earlier, offer) => {
-    earlier.awaits_answer(today) or rule(id, earlier, offer)
+    earlier.can_be_answered_on(today) or rule(id, earlier, offer)
   })
 }
 
@@ -120,7 +120,7 @@ fn State.is_within_limits(self, hours: Hours, today: Date) -> Bool {
 }
 
 // This is the order that binds a new offer, with one exception: whoever had their turn on the day
-// that it was made doesn't stop limited hours or a change.
+// that it was made doesn't stop limited hours or a change of hours.
 fn State.is_next_again(self, offer: Offer, today: Date) -> Bool {
   claim result == @is_still_in_turn(offer, today)
 
@@ -142,17 +142,18 @@ fn Offer.was_turn_on(self, day: Date) -> Bool {
 fn State.has_offered_bands(self, earlier: Offer) -> Bool {
   :limited(band_ids) = earlier.hours else return @bands.size() > 0
   band_ids.all(id => @bands.has(id))
-    and (earlier.is_binding() or earlier.lapsed_slots == band_ids.map(id => @bands.get(id)?.slot))
+    and (earlier.is_saved_as_open()
+      or earlier.lapsed_slots == band_ids.map(id => @bands.get(id)?.slot))
 }
 
-// Limited hours are for someone who isn't a member, and a change is for the membership that it was
-// offered to. Neither is for someone who has another open offer.
+// Limited hours are for someone who isn't a member, and a change of hours is for the membership
+// that it was offered to. Neither is for someone who has another open offer.
 fn State.is_still_for_person(self, id: Str, offer: Offer, today: Date) -> Bool {
   if offer.hours is :full { return @is_only_one_open(id, offer) }
   is_alone = @offers
     .all_with_key(it => it.person, offer.person_id)
     .to_list()
-    .all(((other_id, other)) => other_id == id or not other.is_binding())
+    .all(((other_id, other)) => other_id == id or not other.is_saved_as_open())
   is_alone and match @memberships.get(offer.person_id) {
     none => offer.gives_up is none
     some(membership) => offer.gives_up is not none
@@ -183,7 +184,7 @@ spec fn State.can_still_give(self, offer: Offer, today: Date) -> Bool {
       some(membership) => offer.gives_up is not none
         and membership.hours is :limited(_)
         and membership.hours_since <= offer.made
-        and not @has_changed_lately(offer.person_id, today)
+        and not @has_changed_hours_lately(offer.person_id, today)
     }
 }
 
@@ -191,7 +192,7 @@ spec fn State.can_still_give(self, offer: Offer, today: Date) -> Bool {
 spec fn State.has_no_rival(self, offer: Offer, today: Date) -> Bool {
   every id: Text {
     if @offers.row(id) is some(other) and other.person_id == offer.person_id {
-      not other.awaits_answer(today) or (offer.hours is :full and other.hours is not :full)
+      not other.can_be_answered_on(today) or (offer.hours is :full and other.hours is not :full)
     }
   }
 }

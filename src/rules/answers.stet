@@ -28,7 +28,7 @@ fn check_answers(
 }
 
 // An offer is never deleted, and only its answer can change. After its last day, it can only lapse.
-// A change to its last day is left to the rules about another week.
+// A new last day is left to the rules about another week.
 fn only_own_answers(
   before: State,
   after: State,
@@ -59,7 +59,7 @@ fn only_own_answers(
     }
 
     is_allowed
-      and offer.is_binding()
+      and offer.is_saved_as_open()
       and (changed.status is :lapsed) == (offer.answer_by < today)
       and changed == Offer {
         ..offer,

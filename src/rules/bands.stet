@@ -75,7 +75,7 @@ fn needed_bands_stay(before: State, after: State) -> Bool {
   after.bands.all_changes(before.bands, (id, _, new_band) => {
     if new_band is not none { return true }
     is_offered = after.offers.all().values().any(offer => {
-      offer.is_binding() and offer.hours is :limited(ids) and ids.has(id)
+      offer.is_saved_as_open() and offer.hours is :limited(ids) and ids.has(id)
     })
 
     strands_member = after.memberships.all().values().any(membership => {
@@ -86,13 +86,13 @@ fn needed_bands_stay(before: State, after: State) -> Bool {
   })
 }
 
-// From the change that makes an offer to the one that accepts it, its bands keep their times.
+// From the save that makes an offer to the one that accepts it, its bands keep their times.
 fn offered_times_stay(before: State, after: State) -> Bool {
   after.bands.all_changes(before.bands, (id, old_band, new_band) => {
     if old_band?.slot == new_band?.slot or old_band is none { return true }
     after.offers.all().to_list().all(((offer_id, offer)) => {
       is_just_accepted = offer.status is :accepted and before.offers.get(offer_id) != some(offer)
-      not ((offer.is_binding() or is_just_accepted)
+      not ((offer.is_saved_as_open() or is_just_accepted)
         and offer.hours is :limited(ids)
         and ids.has(id))
     })
@@ -103,7 +103,7 @@ fn Band.has_gained_on(self, earlier: Band) -> Bool {
   @slot.from < earlier.slot.from or earlier.slot.until < @slot.until
 }
 
-// No other change moves `void_through`, so none brings back a figure that was lost.
+// No other save moves `void_through`, so none brings back a figure that was lost.
 fn new_hours_start_afresh(before: State, after: State, today: Date) -> Bool {
   after.bands.all_changes(before.bands, (id, old_band, new_band) => {
     (some(earlier), some(band)) = (old_band, new_band) else return true

@@ -13,11 +13,11 @@ fn check_changes_of_hours(before: State, after: State, edit tx: saved_state.Tx, 
     tx.keeps_rule("a request ends with its membership or its place", requests_end(before, after))
   proved require kept_endings
 
-  kept_returns = tx.keeps_rule(
+  kept_given_up = tx.keeps_rule(
     "a change gives up just what its member's request does",
-    all_new_offers(before, after, (_, offer) => after.has_fair_return(offer)),
+    all_new_offers(before, after, (_, offer) => after.gives_up_as_requested(offer)),
   )
-  proved require kept_returns
+  proved require kept_given_up
 
   kept_pauses = tx.keeps_rule(
     "someone who accepted a change isn't offered another for 8 weeks",
@@ -25,16 +25,18 @@ fn check_changes_of_hours(before: State, after: State, edit tx: saved_state.Tx, 
   )
   proved require kept_pauses
 
-  kept_changes =
-    tx.keeps_rule("someone whose membership ends has no open change", changes_end(before, after))
-  proved require kept_changes
+  kept_closing = tx.keeps_rule(
+    "someone whose membership ends has no open change",
+    changes_of_hours_end(before, after),
+  )
+  proved require kept_closing
 }
 
 fn only_own_requests(before: State, after: State, user_id: Str) -> Bool {
   after.requests.all_changes(before.requests, (id, _, new_request) => {
     if not (after.places.has(id) and after.memberships.has(id)) { return new_request is none }
 
-    // They may cancel it or accept a change, but no other answer ends it.
+    // They may cancel it or accept a change of hours, but no other answer ends it.
     request = new_request else return id == user_id
       and after.offers.all_changes(before.offers, (_, _, offer) => offer?.status is some(:accepted))
     id == user_id
@@ -54,15 +56,16 @@ fn requests_end(before: State, after: State) -> Bool {
     })
 }
 
-fn changes_end(before: State, after: State) -> Bool {
+fn changes_of_hours_end(before: State, after: State) -> Bool {
   after.memberships.all_changes(before.memberships, (id, _, membership) => {
     membership is not none
-      or not after.offers_to(id).any(offer => offer.is_binding() and offer.gives_up is not none)
+      or not after.offers_to(id)
+        .any(offer => offer.is_saved_as_open() and offer.gives_up is not none)
   })
 }
 
 // Limited hours for a member give up all that their request does, and no other offer gives up any.
-fn State.has_fair_return(self, offer: Offer) -> Bool {
+fn State.gives_up_as_requested(self, offer: Offer) -> Bool {
   (:limited(_), some(:limited(own))) =
     (offer.hours, @memberships.get(offer.person_id)?.hours) else return offer.gives_up is none
   (some(request), some(named)) = (@requests.get(offer.person_id), offer.gives_up) else return false
@@ -71,7 +74,7 @@ fn State.has_fair_return(self, offer: Offer) -> Bool {
 }
 
 fn State.is_too_soon_for(self, offer: Offer, today: Date) -> Bool {
-  claim result == (offer.gives_up is not none and @has_changed_lately(offer.person_id, today))
+  claim result == (offer.gives_up is not none and @has_changed_hours_lately(offer.person_id, today))
 
   offer.gives_up is not none
     and @offers_to(offer.person_id).any(earlier => earlier.changed_hours_lately(today))
@@ -81,7 +84,7 @@ fn Offer.changed_hours_lately(self, today: Date) -> Bool {
   @gives_up is not none and @status is :accepted and time.days_between(@made, today) < 56
 }
 
-// Whether it has gained the bands that were accepted, and lost just those that the change gives up.
+// Whether it has gained the bands that were accepted, and lost just those that the offer gives up.
 // It's new in the bands that it gained, and its other dates are as they were.
 fn Membership.is_changed_from(self, earlier: Membership, offer: Offer, today: Date) -> Bool {
   (:limited(had), :limited(own)) = (earlier.hours, @hours) else return false
@@ -126,7 +129,7 @@ spec fn State.is_request_of(self, person_id: Str, request: Request?) -> Bool {
   }
 }
 
-spec fn State.has_changed_lately(self, person_id: Str, today: Date) -> Bool {
+spec fn State.has_changed_hours_lately(self, person_id: Str, today: Date) -> Bool {
   any id: Text {
     @offers.row(id) is some(offer)
       and offer.person_id == person_id

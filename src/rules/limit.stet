@@ -38,7 +38,8 @@ fn State.is_within_limit(self, band_id: Str, band: Band, today: Date) -> Bool {
   }
 
   new_members = @memberships.all().values().count(it => it.holds_place(band_id, band, today))
-  open_offers = @offers.all().values().count(it => it.is_binding() and it.hours.includes(band_id))
+  open_offers =
+    @offers.all().values().count(it => it.is_saved_as_open() and it.hours.includes(band_id))
   prove visitors == @recent_visitors(band_id, band, today)
   prove sittings == @recent_sittings(band_id, band, today)
   prove new_members == @new_members_in(band_id, band, today)
@@ -129,5 +130,6 @@ spec fn State.new_members_in(self, band_id: Str, band: Band, today: Date) -> Int
 }
 
 spec fn State.places_promised(self, band_id: Str) -> Int {
-  @offers.entries().count(((_, offer)) => offer.is_binding() and offer.hours.includes(band_id))
+  @offers.entries()
+    .count(((_, offer)) => offer.is_saved_as_open() and offer.hours.includes(band_id))
 }

@@ -1,6 +1,6 @@
 // These break the rules in limit.stet on purpose. state.tests has the club that they start from.
 
-// Offers Ann a full membership and Bo one band, in one change.
+// Offers Ann a full membership and Bo one band, in one save.
 fn offer_both(edit club: State, band_id: Text) {
   club.offers.put("to ann", offer_to("ann", :full))
   club.offers.put("to bo", offer_to("bo", :limited([band_id])))

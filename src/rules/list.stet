@@ -77,7 +77,7 @@ fn dates_are_plausible(before: State, after: State, today: Date) -> Bool {
 fn leavers_hold_nothing(before: State, after: State) -> Bool {
   after.places.all_changes(before.places, (id, _, place) => {
     place is not none
-      or not after.offers.all().values().any(it => it.person_id == id and it.is_binding())
+      or not after.offers.all().values().any(it => it.person_id == id and it.is_saved_as_open())
   })
 }
 

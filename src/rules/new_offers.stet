@@ -100,7 +100,9 @@ fn State.is_only_one_open(self, id: Str, offer: Offer) -> Bool {
   claim result == @has_no_twin(id, offer)
 
   @offers.all_with_key(it => it.person, offer.person_id).to_list().all(((other_id, other)) => {
-    other_id == id or not other.is_binding() or (other.hours is :full) != (offer.hours is :full)
+    other_id == id
+      or not other.is_saved_as_open()
+      or (other.hours is :full) != (offer.hours is :full)
   })
 }
 
@@ -157,7 +159,7 @@ spec fn State.has_no_twin(self, id: Str, offer: Offer) -> Bool {
     if other_id != id
         and @offers.row(other_id) is some(other)
         and other.person_id == offer.person_id {
-      not other.is_binding() or (other.hours is :full) != (offer.hours is :full)
+      not other.is_saved_as_open() or (other.hours is :full) != (offer.hours is :full)
     }
   }
 }
@@ -167,7 +169,7 @@ spec fn State.has_no_twin(self, id: Str, offer: Offer) -> Bool {
 spec fn State.could_take_full(self, person_id: Str, today: Date) -> Bool {
   every id: Text {
     if @offers.row(id) is some(offer) and offer.person_id == person_id and offer.hours is :full {
-      not offer.awaits_answer(today) and not offer.was_turned_down_lately(today)
+      not offer.can_be_answered_on(today) and not offer.was_turned_down_lately(today)
     }
   }
 }
@@ -178,7 +180,7 @@ spec fn State.could_take_band(self, person_id: Str, wish: Wish, band_id: Str, to
     and (if is_member { @asks_for(person_id, band_id) } else { wish.suits(band_id) })
     and every id: Text {
       if @offers.row(id) is some(offer) and offer.person_id == person_id {
-        not offer.awaits_answer(today)
+        not offer.can_be_answered_on(today)
           and not offer.had_band_turned_down_lately(band_id, today)
           and not (is_member and offer.changed_hours_lately(today))
       }

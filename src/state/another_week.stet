@@ -66,7 +66,7 @@ fn State.why_outdated(self, offer: Offer, today: Date) -> Str? {
     return "The membership that it would have changed has ended."
   }
 
-  if is_due_change(@offers_to(offer.person_id), today) { return none }
+  if is_due_change_of_hours(@offers_to(offer.person_id), today) { return none }
   "They've accepted another change since it was made."
 }
 

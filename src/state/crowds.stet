@@ -164,7 +164,7 @@ spec fn State.places_offered(self, band_id: Str, today: Date) -> Int {
 }
 
 spec fn Offer.holds_place(self, band_id: Str, today: Date) -> Bool {
-  @hours.includes(band_id) and @awaits_answer(today)
+  @hours.includes(band_id) and @can_be_answered_on(today)
 }
 
 // Every band is listed with its true figures, and nothing else is.

@@ -16,7 +16,7 @@ fn State.applicant(self, id: Str, place: Place, today: Date) -> Applicant {
   offers = @offers_to(id)
   (membership, request) = (@memberships.get(id), @request_of(id))
   may_be_offered = not offers.any(offer => offer.is_open(today))
-    and (membership is none or is_due_change(offers, today))
+    and (membership is none or is_due_change_of_hours(offers, today))
   band_ids = @bands.all().keys().filter(band_id => {
     is_wanted = if membership is none {
       place.wish.suits(band_id)
@@ -46,8 +46,8 @@ fn State.applicant(self, id: Str, place: Place, today: Date) -> Applicant {
 
 // ## Whose turn it is
 
-// How long it is before the same hours are offered to the same person again, or another change
-// after one that they accepted.
+// How long it is before the same hours are offered to the same person again, or another change of
+// hours after one that they accepted.
 const days_between_offers = 56
 
 pub fn Offer.next_turn(self) -> Date {
@@ -59,7 +59,7 @@ pub fn Offer.next_turn(self) -> Date {
 // Whether its person has had their turn at its hours for now. Without this, someone who always
 // declines or never answers would hold up everyone behind them.
 fn Offer.used_turn(self, today: Date) -> Bool {
-  claim result == (@awaits_answer(today) or @was_turned_down_lately(today))
+  claim result == (@can_be_answered_on(today) or @was_turned_down_lately(today))
 
   @is_open(today) or (@status is :unanswered | :declined | :lapsed and @is_recent(today))
 }
@@ -75,7 +75,7 @@ fn is_due_full(offers: [Offer], today: Date) -> Bool {
   not offers.any(offer => offer.hours is :full and offer.used_turn(today))
 }
 
-fn is_due_change(offers: [Offer], today: Date) -> Bool {
+fn is_due_change_of_hours(offers: [Offer], today: Date) -> Bool {
   not offers.any(offer => {
     offer.gives_up is not none and offer.status is :accepted and offer.is_recent(today)
   })

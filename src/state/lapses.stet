@@ -37,5 +37,5 @@ fn State.slots_of(self, hours: Hours) -> List<Slot?> {
 
 spec fn State.offer_as_of(self, id: Str, today: Date) -> Offer? {
   offer = try @offers.row(id)
-  if offer.is_binding() and offer.answer_by < today { @as_lapsed(offer) } else { offer }
+  if offer.is_saved_as_open() and offer.answer_by < today { @as_lapsed(offer) } else { offer }
 }

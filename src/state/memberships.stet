@@ -23,7 +23,7 @@ pub fn State.grant_hours(edit self, offer_id: Str, offer: Offer, today: Date) {
   })
 }
 
-// Makes a change that its member has accepted, which ends their request.
+// Makes a change of hours that its member has accepted, which ends their request.
 pub fn State.change_hours(edit self, offer_id: Str, offer: Offer, today: Date) {
   proved require offer.gives_up is not none
   proved require offer.hours is :limited(ids) and any id in ids { not offer.declined_ids.has(id) }

@@ -3,10 +3,10 @@ part of state
 
 pub type Status = unanswered | accepted | declined | withdrawn | lapsed
 
-// One that's still unanswered after `answer_by` has lapsed. That's only saved as its status once a
-// change relies on it, so a clock that's briefly ahead doesn't end everyone's offers.
-// `declined_ids` has the bands that were left out when it was accepted. A change is an offer of
-// limited hours to a member, and only that has `gives_up`, which may be empty.
+// One that's still unanswered after `answer_by` has lapsed. That only becomes its status once a
+// save relies on it, so a clock that's briefly ahead doesn't end everyone's offers.
+// `declined_ids` has the bands that were left out when it was accepted. A change of hours is an
+// offer of limited hours to a member, and only that has `gives_up`, which may be empty.
 // Its bands keep their times until it's saved as lapsed, and `lapsed_slots` then records them.
 pub data Offer {
   person_id: Text,
@@ -68,11 +68,13 @@ pub fn Offer.outcome(self, today: Date) -> Outcome {
 
 fn State.open_offers(self, today: Date) -> Map<Text, Offer> {
   claim every id, offer in result {
-    @offers.row(id) == some(offer) and offer.awaits_answer(today)
+    @offers.row(id) == some(offer) and offer.can_be_answered_on(today)
   }
 
   claim every id: Text {
-    if @offers.row(id) is some(offer) and offer.awaits_answer(today) { result.get(id) == offer }
+    if @offers.row(id) is some(offer) and offer.can_be_answered_on(today) {
+      result.get(id) == offer
+    }
   }
 
   @offers.all_by(it => it.unanswered).from(today.day_number()).to_map()

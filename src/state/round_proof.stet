@@ -2,7 +2,7 @@
 // runs.
 part of state
 
-// Whether this is `before` with an offer for each of the proposals, and with no other change.
+// Whether this is `before` with an offer for each of the proposals, and with no other edit.
 pub spec fn State.has_added(self, before: State, round: [Proposal], today: Date) -> Bool {
   identical(self, State { ..before, offers: @offers })
     and (every id: Text {
@@ -25,13 +25,13 @@ pub spec fn State.has_added(self, before: State, round: [Proposal], today: Date)
 }
 
 // Each new offer gives up what the desk says that it would.
-pub spec fn State.has_added_returns(self, before: State, desk: Desk) -> Bool {
+pub spec fn State.new_offers_give_up_as_planned(self, before: State, desk: Desk) -> Bool {
   every id: Text {
-    if @new_offer(before, id) is some(offer) { offer.is_in_return_at(desk) }
+    if @new_offer(before, id) is some(offer) { offer.gives_up_as_planned(desk) }
   }
 }
 
-pub spec fn Offer.is_in_return_at(self, desk: Desk) -> Bool {
+pub spec fn Offer.gives_up_as_planned(self, desk: Desk) -> Bool {
   @gives_up == desk.given_up_for(@person_id, @hours)
 }
 
@@ -47,7 +47,9 @@ spec fn State.has_one_new_offer_each(self, before: State) -> Bool {
 
 spec fn State.has_saved_lapses(self, today: Date) -> Bool {
   every id: Text {
-    if @offers.row(id) is some(offer) and offer.is_binding() { offer.awaits_answer(today) }
+    if @offers.row(id) is some(offer) and offer.is_saved_as_open() {
+      offer.can_be_answered_on(today)
+    }
   }
 }
 
@@ -166,7 +168,7 @@ pub proof fn round_suits_people(
   prove round.all_distinct(it => it.person_id)
 }
 
-// The desk has each member's request, and lists no band for one who has just had a change.
+// The desk has each member's request, and lists no band for one who has just had a change of hours.
 pub proof fn round_follows_requests(
   before: State,
   after: State,
@@ -176,10 +178,11 @@ pub proof fn round_follows_requests(
 ) {
   require before.has_line(today, desk.line) and before.has_requests(desk.line)
   require desk.suits_everyone(round)
-  require after.has_added(before, round, today) and after.has_added_returns(before, desk)
+  require after.has_added(before, round, today)
+    and after.new_offers_give_up_as_planned(before, desk)
   claim every id: Text {
     if after.new_offer(before, id) is some(offer) {
-      after.has_fair_return(offer) and not after.is_too_soon_for(offer, today)
+      after.gives_up_as_requested(offer) and not after.is_too_soon_for(offer, today)
     }
   } by {
     offer = after.new_offer(before, id) else never
@@ -208,7 +211,7 @@ proof fn offer_follows_request(
   require before.could_take_all_of(offer.person_id, offer.hours, today)
   require before.is_request_of(offer.person_id, request)
   require offer.gives_up == if offer.hours is :full { none } else { request?.given_up }
-  claim after.has_fair_return(offer)
+  claim after.gives_up_as_requested(offer)
   claim not after.is_too_soon_for(offer, today)
 }
 

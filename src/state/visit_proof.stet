@@ -14,7 +14,7 @@ spec fn State.has_no_more_room_than(self, before: State, today: Date) -> Bool {
   }
 }
 
-// Whether this is `before` with one more visit, and with no other change.
+// Whether this is `before` with one more visit, and with no other edit.
 spec fn State.has_logged(self, before: State, key: VisitKey) -> Bool {
   identical(self, State { ..before, visits: @visits })
     and @visits.differs_only_at(before.visits, key)
