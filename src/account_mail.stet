@@ -1,31 +1,20 @@
 // The mail that shows that an address is someone's: a code to join, and a link to choose a
 // password.
-import calls
-import logging
 import smtp
 import server/email_codes
 import server/jobs
 import server/mail
-import server/members
 import server/password_reset
 import ./mail_settings { Mailer }
-import ./state { days_with_another_week }
+import ./state { database, days_with_another_week }
 
 // The invitation that's sent with an offer has to outlast it, even if it's given another week at
 // once. An offer is open for the rest of the day that it's made on too, and the clocks may go back
 // an hour meanwhile. Every invitation lasts this long, since each one ends the one before.
 const days_to_accept_invitation = days_with_another_week + 2
 
-// Keeps someone from waiting for a mail that can't come.
-pub fn check_can_send() {
-  _ = read_settings() catch _ { fail calls.forbidden("This site can't send email yet.") }
-}
-
-fn read_settings() -> (Mailer, Href) { (mail_settings.mailer(), mail_settings.site_url()) }
-
-// Sends the codes to join until the server stops. `send_links` logs what's wrong with the settings.
-pub fn send_codes<D: email_codes.Database>(database: D) {
-  (mailer, _) = read_settings() catch _ { return }
+// Sends the codes to join until the server stops.
+pub fn send_codes(mailer: Mailer) {
   email_codes.send_codes(database, (address, code) => send_code(mailer, address, code))
 }
 
@@ -42,21 +31,16 @@ fn send_code(mailer: Mailer, address: smtp.Address, code: Str) {
 }
 
 // Sends the links to choose a password until the server stops.
-pub fn send_links<D: members.Database>(database: D) {
-  (mailer, site_url) = read_settings() catch e {
-    logging.warn("nobody can join, be invited or reset a password, since mail can't be sent: {e}")
-    return
-  }
-
+pub fn send_links(mailer: Mailer) {
   with mail.Transport = mailer.relay {
     password_reset.mail_codes(
       mailer.sender.as_str(),
       database,
-      code => link_text(site_url, code, "an hour"),
+      code => link_text(mailer.site_url, code, "an hour"),
       subject: "Reset your password",
       invitation_lifetime: 24h * days_to_accept_invitation,
       invitation_text: code => link_text(
-        site_url,
+        mailer.site_url,
         code,
         "{days_to_accept_invitation} days of being invited",
       ),

@@ -51,18 +51,14 @@ pub fn announce_withdrawal(db: State, edit tx: Tx, offer: Offer) {
   })
 }
 
-// Runs until the server stops. While a setting is wrong, which account_mail logs, the letters wait.
-pub fn send_all() {
-  (mailer, site_url) = (mail_settings.mailer(), mail_settings.site_url()) catch _ { return }
-  Notices {}.run_calls(
-    database,
-    :one_peer,
-    job => send(mailer, site_url, job),
-    options: jobs.Options { give_up: :after(24h * 3) },
-  )
+// Runs until the server stops.
+pub fn send_all(mailer: Mailer) {
+  Notices {}.run_calls(database, :one_peer, job => send(mailer, job), options: jobs.Options {
+    give_up: :after(24h * 3),
+  })
 }
 
-fn send(mailer: Mailer, site_url: Href, job: jobs.Job<Notice>) {
+fn send(mailer: Mailer, job: jobs.Job<Notice>) {
   person = database.members().get(job.value.person_id) else return
 
   // Letters that were held up may arrive in any order, so each says when it was true.
@@ -71,7 +67,7 @@ fn send(mailer: Mailer, site_url: Href, job: jobs.Job<Notice>) {
   text = """
     {job.value.news}
 
-    This happened on {when}. You can see how things stand now at {site_url}
+    This happened on {when}. You can see how things stand now at {mailer.site_url}
     """
 
   verdict = letters.try_send(mailer, person, job.value.subject, text, key: job.idempotency_key)

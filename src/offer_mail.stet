@@ -17,23 +17,22 @@ pub fn announce(edit tx: saved_state.Tx, offer_id: Text) {
   OfferMails {}.add(edit tx, "club", offer_id)
 }
 
-// Runs until the server stops. account_mail logs what's wrong with the settings.
-pub fn send_all() {
-  (mailer, site_url) = (mail_settings.mailer(), mail_settings.site_url()) catch _ { return }
+// Runs until the server stops.
+pub fn send_all(mailer: Mailer) {
   OfferMails {}.run_calls(
     database,
     :one_peer,
-    job => send(mailer, site_url, job.value),
+    job => send(mailer, job.value),
     options: jobs.Options { give_up: :not_ever },
   )
 }
 
 // If this fails, it's called again until it works or the offer closes.
-fn send(mailer: Mailer, site_url: Href, offer_id: Str) {
+fn send(mailer: Mailer, offer_id: Str) {
   offer = database.state().offers.get(offer_id) else return
   if not offer.is_open(clock.today(Clock.now())) { return }
   person = database.members().get(offer.person_id) else return
-  text = letter(database.state(), offer, site_url)
+  text = letter(database.state(), offer, mailer.site_url)
   jobs.require_sent(letters.try_send(mailer, person, "There's room for you in the sauna", text))
 }
 

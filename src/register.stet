@@ -6,9 +6,9 @@ import server/backend { After, Staff, Tx, User }
 import ../share/hours { Hours }
 import ./access
 import ./account { UserName }
-import ./account_mail
 import ./bands
 import ./clock
+import ./mail_settings
 import ./people
 import ./state { Membership, State }
 
@@ -45,7 +45,7 @@ export query mine(user: User, db: State) -> Row? {
 
 // Enters a full member from the club's paper records, and invites them if they have no account.
 export mutation add(_: Staff, name: UserName, email: Text, since: Date) -> After<NewMember, ()> {
-  account_mail.check_can_send()
+  mail_settings.check_can_send()
   After(NewMember { name, email, since })
 }
 

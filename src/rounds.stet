@@ -3,9 +3,9 @@ import calls
 import server/backend { After, Now, Staff, Tx }
 import ../share/round { Desk, Proposal }
 import ./access
-import ./account_mail
 import ./another_week { AnotherWeek }
 import ./clock
+import ./mail_settings
 import ./offer_mail
 import ./people
 import ./sent_offers { SentOffer }
@@ -16,7 +16,7 @@ export query desk(staff: Staff, db: State, now: Now) -> Desk {
 }
 
 export mutation send(_: Staff, round: List<Proposal>) -> After<Round, ()> {
-  account_mail.check_can_send()
+  mail_settings.check_can_send()
   After(Round { proposals: round })
 }
 
@@ -65,6 +65,6 @@ export mutation withdraw(staff: Staff, edit db: State, edit tx: Tx, id: Text) {
 
 // Gives an offer another week. Its new last day depends only on when it was made.
 export mutation extend(_: Staff, id: Text) -> After<AnotherWeek, ()> {
-  account_mail.check_can_send()
+  mail_settings.check_can_send()
   After(AnotherWeek { id })
 }

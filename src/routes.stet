@@ -5,6 +5,7 @@ import ./account
 import ./account_mail
 import ./attendance
 import ./bands
+import ./mail_settings { with_mailer }
 import ./notices
 import ./offer_mail
 import ./offers
@@ -40,10 +41,11 @@ pub fn add(edit router: backend.Router) {
   waiting.add_routes(edit router)
   waiting_list.add_routes(edit router)
   backend.add_sign_out(edit router, database)
-  router.background(() => account_mail.send_codes(database))
-  router.background(() => account_mail.send_links(database))
-  router.background(() => notices.send_all())
-  router.background(() => offer_mail.send_all())
+  router.background(() => mail_settings.warn_if_wrong())
+  router.background(() => with_mailer(account_mail.send_codes))
+  router.background(() => with_mailer(account_mail.send_links))
+  router.background(() => with_mailer(notices.send_all))
+  router.background(() => with_mailer(offer_mail.send_all))
 }
 
 // Says who sent each request.

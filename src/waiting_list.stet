@@ -6,9 +6,9 @@ import server/backend { After, Now, Staff, Tx }
 import ../share/hours { Wish }
 import ./access
 import ./account { UserName }
-import ./account_mail
 import ./bands
 import ./clock
+import ./mail_settings
 import ./people
 import ./state { Place, State }
 
@@ -49,7 +49,7 @@ fn describe(db: State, staff: Staff, person_id: Str, wish: Wish) -> Text {
 
 // Enters someone from the club's paper list, and invites them if they have no account.
 export mutation add(_: Staff, name: UserName, email: Text, since: Date) -> After<NewEntry, ()> {
-  account_mail.check_can_send()
+  mail_settings.check_can_send()
   After(NewEntry { name, email, since })
 }
 

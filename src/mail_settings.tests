@@ -1,4 +1,4 @@
-import server/scenarios { anonymous, start }
+import server/scenarios { anonymous, checkpoint, start, wait }
 import ./account
 import ./club { small_club }
 import ./helpers { date }
@@ -29,5 +29,15 @@ test "whatever promises someone a mail is refused while a mail setting is wrong"
 
     for reply in replies { expect reply.contains("This site can't send email yet.") }
     expect club.room() == [2, 1] and secretary.send(Server.people.list()).size == 4
+  })
+}
+
+test "a wrong mail setting is logged once as the server starts, by its name" {
+  play(() => {
+    (name, since) = (each("SITE_URL", "MAIL_FROM"), checkpoint())
+    start(["{name}=nonsense"])
+    wait(1h)
+    warnings = since.log_lines().filter(line => line.contains("mail can't be sent"))
+    expect warnings.size == 1 and warnings[0].contains(name)
   })
 }
