@@ -12,7 +12,6 @@ import server/scenarios {
 }
 import ../share/crowd { Crowd, Limit }
 import ../share/hours { Request }
-import ../share/joining { anyone_may_join }
 import ../share/week { Weekday }
 import ./account
 import ./attendance { HeadCount }
@@ -34,7 +33,6 @@ with scenarios, test_tabs
 
 // Returns someone who has made an account.
 pub fn joined(name: Str) -> TestClient {
-  if not anyone_may_join { return invited(name).0 }
   since = checkpoint()
   _ = post_join(name, none)
   as_user(name).with_login(post_join(name, mailed_code(name, since)))
