@@ -113,6 +113,7 @@ export mutation update(
   }
 
   db.bands.put(id, changed)
+  prove db.is_free(changed.slot, id)
   if changed.slot != band.slot { notices.announce_band(db, edit tx, id, band.slot) }
   Terms(changed)
 }

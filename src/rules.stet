@@ -2,7 +2,8 @@
 // broken, nothing is saved, and the log names the first. The mutations check beforehand, so that
 // they can say what's wrong. A `keeps_rule` is proved for every mutation too.
 //
-// Each subject has a file in rules/, which begins with its rules. The tests beside it break them.
+// The limit comes first. Each other subject has a file in rules/, which begins with its rules, and
+// the tests beside it break them.
 part of state
 
 pub State is saved_state.Stored {
@@ -26,7 +27,14 @@ pub State is saved_state.Stored {
     is_secretary = tx.role >= Role.secretary.rank()
     today = clock.today(tx.now)
 
-    check_limit(before, after, edit tx, today)
+    // This is the brief's main rule, and rules/limit.stet has its details. Keep it here: without a
+    // `proved require` of its own, this function wouldn't pass on the others' to the mutations.
+    kept_limits = tx.keeps_rule(
+      "no offer pushes a band over its limit",
+      offers_keep_limits(before, after, today),
+    )
+    proved require kept_limits
+
     check_new_offers(before, after, edit tx, is_secretary, today)
     check_answers(before, after, edit tx, is_secretary, today)
     check_another_week(before, after, edit tx, is_secretary, today)

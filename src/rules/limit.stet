@@ -5,12 +5,6 @@
 // state/crowds.stet can't get past it too. Don't merge the two.
 part of state
 
-fn check_limit(before: State, after: State, edit tx: saved_state.Tx, today: Date) {
-  kept_limits =
-    tx.keeps_rule("no offer pushes a band over its limit", offers_keep_limits(before, after, today))
-  proved require kept_limits
-}
-
 fn offers_keep_limits(before: State, after: State, today: Date) -> Bool {
   adds_no_offer(before, after) or after.bands.all().to_list().all(((id, band)) => {
     gets_no_offer = after.offers.all_changes(before.offers, (_, old_offer, new_offer) => {

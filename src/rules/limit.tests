@@ -1,4 +1,4 @@
-// These break the rules in limit.stet on purpose. state.tests has the club that they start from.
+// These break the limit on purpose. state.tests has the club that they start from.
 
 // Offers Ann a full membership and Bo one band, in one save.
 fn offer_both(edit club: State, band_id: Text) {
