@@ -9,7 +9,7 @@ import ./bands
 import ./clock
 import ./letters
 import ./mail_settings { Mailer }
-import ./offer_words { OfferWords }
+import ./offer_words
 import ./state { database, Offer, State }
 
 // The news is put in words by the save that causes it, since the bands may change again before
@@ -43,7 +43,7 @@ pub fn announce_band(db: State, edit tx: Tx, band_id: Str, was: Slot) {
 }
 
 pub fn announce_withdrawal(db: State, edit tx: Tx, offer: Offer) {
-  what = OfferWords(db, offer).withdrawn
+  what = offer_words.in_letters(db, offer).withdrawn
   Notices {}.add(edit tx, "club", Notice {
     person_id: offer.person_id,
     subject: "Your offer has been withdrawn",

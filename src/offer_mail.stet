@@ -5,7 +5,7 @@ import ../share/dates
 import ./clock
 import ./letters
 import ./mail_settings { Mailer }
-import ./offer_words { OfferWords }
+import ./offer_words
 import ./state { database, Offer, State }
 
 // A job holds an offer's id.
@@ -52,7 +52,7 @@ fn letter(db: State, offer: Offer, site_url: Href) -> Text {
   }
 
   """
-    {another_week}The club can offer you {OfferWords(db, offer).offered}.{no_cost}{choice}
+    {another_week}The club can offer you {offer_words.in_letters(db, offer).offered}.{no_cost}{choice}
 
     Please accept or decline by the end of {dates.in_full(offer.answer_by)}, at {site_url}
     """

@@ -2,35 +2,40 @@
 import ./bands
 import ./state { Offer, State }
 
-pub data OfferWords {
-  title: Text,  // as in "You're offered …"
-  hours: Text,  // under that title. An answer is refused if this has changed since it was shown.
-  summary: Text,  // in a list of offers
-  offered: Text,  // as in "The club can offer you …"
-  withdrawn: Text,  // as in "Your offer of … was withdrawn"
+// As in "You're offered …".
+pub fn title(offer: Offer) -> Str {
+  match offer.kind() {
+    :full => "a full membership"
+    :limited_hours => "limited hours"
+    :change_of_hours(_, _) => "a change of hours"
+  }
 }
 
-pub fn OfferWords.new(db: State, offer: Offer) -> OfferWords {
+// What's shown under that title. An answer is refused if this has changed since it was shown.
+pub fn hours(db: State, offer: Offer) -> Text {
+  :change_of_hours(gained, given_up) = offer.kind() else return bands.describe(db, offer.hours)
+  "Gaining {bands.describe_change(db, gained, given_up)}"
+}
+
+// For a list of offers.
+pub fn summary(db: State, offer: Offer) -> Text {
+  if offer.kind() is :full { "Full membership" } else { hours(db, offer) }
+}
+
+// As in "The club can offer you …" and "Your offer of … was withdrawn".
+pub data InLetters { offered: Text, withdrawn: Text }
+
+pub fn in_letters(db: State, offer: Offer) -> InLetters {
+  what = title(offer)
   match offer.kind() {
-    :full => {
-      title = "a full membership"
-      hours = bands.describe(db, :full)
-      OfferWords { title, hours, summary: "Full membership", offered: title, withdrawn: title }
-    }
+    :full => InLetters { offered: what, withdrawn: what }
     :limited_hours => {
-      (title, hours) = ("limited hours", bands.describe(db, offer.hours))
-      OfferWords { title, hours, summary: hours, offered: "{title}: {hours}", withdrawn: hours }
+      labels = hours(db, offer)
+      InLetters { offered: "{what}: {labels}", withdrawn: labels }
     }
     :change_of_hours(gained, given_up) => {
-      (title, swap) = ("a change of hours", bands.describe_change(db, gained, given_up))
-      hours: Text = "Gaining {swap}"
-      OfferWords {
-        title,
-        hours,
-        summary: hours,
-        offered: "{title}: gaining {swap}",
-        withdrawn: "{title} (gaining {swap})",
-      }
+      swap: Text = "gaining {bands.describe_change(db, gained, given_up)}"
+      InLetters { offered: "{what}: {swap}", withdrawn: "{what} ({swap})" }
     }
   }
 }

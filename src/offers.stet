@@ -5,7 +5,7 @@ import server/backend { Now, Tx, User }
 import ./access
 import ./bands { ListedBand }
 import ./clock
-import ./offer_words { OfferWords }
+import ./offer_words
 import ./register { Kind }
 import ./state { Offer, State }
 
@@ -15,8 +15,7 @@ pub type Outcome = state.Outcome
 pub data Terms { id: Text, kind: Kind, hours: Text }
 
 // If it's declined or lapses, the same hours aren't offered again before `next_turn`.
-// `choices` has the bands of limited hours that are still open. `title` and `summary` are its
-// words.
+// `choices` has the bands of limited hours that are still open.
 pub data OwnOffer {
   terms: Terms,
   title: Text,
@@ -30,20 +29,19 @@ pub data OwnOffer {
   taken: Text?,
 }
 
-fn Terms.new(id: Str, offer: Offer, words: OfferWords) -> Terms {
-  Terms { id, kind: Kind(offer.hours), hours: words.hours }
+fn Terms.new(db: State, id: Str, offer: Offer) -> Terms {
+  Terms { id, kind: Kind(offer.hours), hours: offer_words.hours(db, offer) }
 }
 
 // The newest comes first.
 export query mine(user: User, db: State, now: Now) -> List<OwnOffer> {
   today = clock.today(now)
   access.own_offers(db, user).reversed().map(((id, offer)) => {
-    words = OfferWords(db, offer)
     has_choices = offer.is_open(today) and offer.kind() is not :full
     OwnOffer {
-      terms: Terms(id, offer, words),
-      title: words.title,
-      summary: words.summary,
+      terms: Terms(db, id, offer),
+      title: offer_words.title(offer),
+      summary: offer_words.summary(db, offer),
       is_change: offer.kind() is :change_of_hours(_, _),
       made: offer.made,
       answer_by: offer.answer_by,
@@ -106,7 +104,7 @@ export mutation decline(edit db: State, edit tx: Tx, seen: Seen<Terms>) {
 fn offer_to_answer(db: State, user_id: Str, seen: Seen<Terms>, today: Date) -> Offer {
   offer = access.own_offer(db, user_id, seen.value.id)
   check_open(offer, today)
-  seen.check_unchanged(Terms(seen.value.id, offer, OfferWords(db, offer)))
+  seen.check_unchanged(Terms(db, seen.value.id, offer))
   offer
 }
 

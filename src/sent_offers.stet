@@ -7,7 +7,7 @@ import ./account
 import ./another_week { AnotherWeekStatus }
 import ./clock
 import ./notices
-import ./offer_words { OfferWords }
+import ./offer_words
 import ./offers
 import ./state { Offer, Outcome, State }
 
@@ -31,7 +31,7 @@ pub fn list(staff: Staff, db: State, today: Date) -> List<SentOffer> {
   sent = access.all_offers(db, staff).reversed().map(((id, offer)) => SentOffer {
     id,
     name: account.name_of(db, offer.person_id),
-    hours: OfferWords(db, offer).summary,
+    hours: offer_words.summary(db, offer),
     made: offer.made,
     answer_by: offer.answer_by,
     outcome: offer.outcome(today),
