@@ -27,33 +27,28 @@ pub data Club {
 }
 
 // It's Monday 1 March 2027, just after 11:00 in Helsinki, as it is when any scene starts.
-pub fn club_without_bands() -> Club {
-  Club {
-    secretary: signed_in("admin"),
-    ann: applicant("ann"),
-    bo: applicant("bo"),
-    cy: applicant("cy"),
-  }
+pub fn club_without_bands() -> Club { with_applicants(signed_in("admin")) }
+
+fn with_applicants(secretary: TestClient) -> Club {
+  Club { secretary, ann: applicant("ann"), bo: applicant("bo"), cy: applicant("cy") }
 }
 
 // Mon 6–9 has room for 2, and Tue 17–20 for 1.
 pub fn small_club() -> Club {
-  var club = club_without_bands()
-  club.mon = add_band(club.secretary, :monday, 6, 9)
-  club.tue = add_band(club.secretary, :tuesday, 17, 20)
-  count_heads(club.secretary, club.mon, "2027-02-22", 8)
-  count_heads(club.secretary, club.tue, "2027-02-23", 9)
-  club
+  secretary = signed_in("admin")
+  (mon, tue) = (add_band(secretary, :monday, 6, 9), add_band(secretary, :tuesday, 17, 20))
+  count_heads(secretary, mon, "2027-02-22", 8)
+  count_heads(secretary, tue, "2027-02-23", 9)
+  Club { ..with_applicants(secretary), mon, tue }
 }
 
 // It's Monday 5 April, and Ann accepted Monday and Thursday on 1 March. The bands are Mon 6–9,
 // Tue 17–21, Wed 17–21 and Thu 12–16, and have room for 6, 1, 3 and 8.
 pub fn april_club() -> Club {
-  var club = club_without_bands()
-  club.mon = add_band(club.secretary, :monday, 6, 9)
-  club.tue = add_band(club.secretary, :tuesday, 17, 21)
-  club.wed = add_band(club.secretary, :wednesday, 17, 21)
-  club.thu = add_band(club.secretary, :thursday, 12, 16)
+  secretary = signed_in("admin")
+  (mon, tue) = (add_band(secretary, :monday, 6, 9), add_band(secretary, :tuesday, 17, 21))
+  (wed, thu) = (add_band(secretary, :wednesday, 17, 21), add_band(secretary, :thursday, 12, 16))
+  var club = Club { ..with_applicants(secretary), mon, tue, wed, thu }
   club.usual_heads[club.mon] = 4
   club.usual_heads[club.tue] = 9
   club.usual_heads[club.wed] = 7
